@@ -1,0 +1,98 @@
+// A snapshot of a terminal, as a grid that can be searched by row and column.
+import unicode
+import extra/tui
+
+// Stands in the second column of a character that takes two.
+pub const wide_filler = '\u{ffff}'
+
+// `char` is what text is matched against, and `text` is the whole grapheme, for showing it again.
+pub data Cell { char: Char = ' ', text: Text = " ", style: tui.Style = tui.Style {} }
+
+// The columns from `start` up to, but not including, `end`.
+pub data Span { row: Int, start: Int, end: Int }
+
+pub fn Span.contains(self, other: Span) -> Bool {
+  @row == other.row and @start <= other.start and other.end <= @end
+}
+
+pub fn Span.overlaps(self, other: Span) -> Bool {
+  @row == other.row and @start < other.end and other.start < @end
+}
+
+pub type Screen { pub readonly columns: Int, pub readonly rows: List<List<Cell>> }
+
+// One cell for each column that the text takes. Accents are composed, since a catalog and a
+// program needn't agree on how to encode them.
+pub fn cells_of(text: Str, style: tui.Style = tui.Style {}) -> List<Cell> {
+  var cells = List<Cell>()
+  for grapheme in unicode.graphemes(text) {
+    width = unicode.display_width(grapheme)
+    if width == 0 { continue }
+    char = unicode.nfc(grapheme).char_list()[0]
+    cells.push(Cell { char, text: grapheme, style })
+    for _ in 1..width { cells.push(Cell { char: wide_filler, text: "", style }) }
+  }
+
+  cells
+}
+
+pub fn Screen.of_frame(frame: tui.Frame) -> Screen {
+  rows = frame.runs().map(runs => {
+    var cells = runs.flat_map(run => cells_of(run.text, run.style))
+    cells.grow_to(frame.columns, Cell {})
+    cells
+  })
+
+  Screen { columns: frame.columns, rows }
+}
+
+// Everything beyond the screen's edges reads as blank.
+pub fn Screen.char_at(self, row: Int, column: Int) -> Char {
+  cells = @rows.get(row) else return ' '
+  cells.get(column)?.char else ' '
+}
+
+// Spaces that don't break count too, as in the French "Montant :".
+pub fn Screen.is_blank(self, row: Int, column: Int) -> Bool { @char_at(row, column).is_space() }
+
+pub fn Screen.is_letter(self, row: Int, column: Int) -> Bool {
+  unicode.is_letter(@char_at(row, column))
+}
+
+// A wall is a border's character, a scroll bar's, or the edge of the screen.
+pub fn Screen.is_wall(self, row: Int, column: Int) -> Bool {
+  not (0 <= column < @columns) or @char_at(row, column) is '|' | '\u{2500}'..='\u{259f}'
+}
+
+// A phrase is a run of text whose words are one space apart. This says whether a cell is outside
+// all phrases.
+pub fn Screen.is_break(self, row: Int, column: Int) -> Bool {
+  @is_wall(row, column)
+    or (@is_blank(row, column)
+      and [column - 1, column + 1].any(beside => @is_blank(row, beside) or @is_wall(row, beside)))
+}
+
+// The first column at or after this one that isn't blank, or else the screen's width.
+pub fn Screen.skip_blanks(self, row: Int, column: Int) -> Int {
+  var at = column
+  while at < @columns and @is_blank(row, at) { at += 1 }
+  at
+}
+
+// Where the phrase that goes on at this column ends.
+pub fn Screen.phrase_end(self, row: Int, column: Int) -> Int {
+  var end = column
+  while not @is_break(row, end) { end += 1 }
+  end
+}
+
+// Where the phrase that reaches up to this column starts.
+pub fn Screen.phrase_start(self, row: Int, column: Int) -> Int {
+  var start = column
+  while not @is_break(row, start - 1) { start -= 1 }
+  start
+}
+
+pub fn Screen.text_in(self, span: Span) -> Text {
+  @rows[span.row][span.start..span.end].map(cell => cell.text).join("")
+}
