@@ -1,0 +1,120 @@
+import ./helpers { screen_of }
+
+table Sample | text: Str  | group: Str | point: Str {
+  swiss      | "1'234.50" | "’"        | "."
+  french     | "1 234,50" | "\u{202f}" | ","
+  spaced     | "1 234,50" | " "        | ","
+  italian    | "1.234,50" | "."        | ","
+  english    | "1,234.50" | ","        | "."
+  plain      | "1234.50"  | ""         | "."
+}
+
+fn format_of(sample: Str) -> Format { Format.from_sample(sample) else panic("a bad sample") }
+
+fn figures_in(line: Str, sample: Str = "1'234.50", others: [Str] = []) -> List<Figure> {
+  find(screen_of(line, 120), [format_of(sample)], others.map(other => format_of(other)))
+}
+
+fn spelled(value: Value) -> Text {
+  match value {
+    :amount(amount) => {
+      whole = amount.whole.reversed().map(digit => "{digit}").join("")
+      fraction = amount.fraction.map(digit => "{digit}").join("")
+      "{if amount.is_negative { "-" } else { "" }}{whole}.{fraction}"
+    }
+    :date(year, month, day) => "{year}/{month}/{day}"
+    :code(text) => "code {text}"
+  }
+}
+
+fn values(line: Str, sample: Str = "1'234.50", others: [Str] = []) -> Text {
+  figures_in(line, sample, others).map(figure => spelled(figure.value)).join(" ")
+}
+
+test "local formatting is removed" {
+  expect values("1’234’567.80 and 1'000 and 120.– and 7.") == "1234567.8 1000. 120. 7."
+  expect values("1 234 567,80 et 1\u{a0}000, 5", "1 234,50") == "1234567.8 1000. 5."
+  expect values("1.234", "1.234,50") == "1234."
+  expect values("1.234") == "1.234"
+}
+
+test "no digit is lost, however many there are" {
+  expect values("9'007'199'254'740'993'000'000.000000000000000000001")
+    == "9007199254740993000000.000000000000000000001"
+}
+
+test "a minus may stand in several places" {
+  expect values(each("-12.50", "−12.50", "CHF-12.50", "-CHF 12.50", "CHF -12.50", "12.50-"))
+    == "-12.5"
+  expect values(each("(12.50)", "(CHF 12.50)", "CHF (12.50)", "(12.50 CHF)"), "(1'234.50)")
+    == "-12.5"
+}
+
+test "a hyphen isn't a minus" {
+  expect values("S-2026-0042, 5-jährig, --7--, a - 3, (4)") == "2026. 42. 5. 7. 3. 4."
+  expect figures_in("1,-1").map(figure => figure.text) == ["1", "-1"]
+}
+
+test "a space only joins groups of three" {
+  expect values("2026 450,00 120,00 12 34", "1 234,50") == "2026. 450. 120. 12. 34."
+  expect values("12 450,00", "1\u{a0}234,50") == "12. 450."
+}
+
+test "a currency belongs to one figure" {
+  figures = figures_in("12.00 CHF 13.00 €  Fr. 5  7 EURO")
+  expect figures.map(figure => figure.currency else "none") == ["CHF", "EUR", "CHF", "none"]
+}
+
+test "dates are read in any of their spellings, and times are left out" {
+  expect values(each("08.01.2027", "8/1/2027", "2027-01-08")) == "2027/1/8"
+  expect values("9:05 14:30:59 14h30") == ""
+  expect values("4711:25.50") == "4711. 25.5"
+  expect values("1:25.50") == "1. 25.5"
+}
+
+test "another language's format is used only if it leaves no doubt" {
+  expect values("v2.1", "1 234,50", ["1'234.50"]) == "2.1"
+  expect values("1.234", "1 234,50", ["1'234.50", "1.234,50"]) == "code 1.234"
+  expect values("756.1234.5678.97 12'34.50") == "code 756.1234.5678.97 code 12'34.50"
+}
+
+test "a sample has to show 1234.50" {
+  expect Format.from_sample(each("", "(", "1.234.50", "1234", "1x234.50", "1234'50")) is none
+}
+
+fn written(cents: Int, sample: Sample) -> Text {
+  size = i128(cents).abs()
+  whole = Int(size / 100).with_commas().replace(",", sample.group)
+  "{if cents < 0 { "-" } else { "" }}{whole}{sample.point}{Int(size % 100).zero_pad(2)}"
+}
+
+test "two amounts in any formats are equal just when their cents are" (
+  cents: Int,
+  difference: i8,
+  first: Sample,
+  second: Sample,
+) {
+  other_cents = cents.checked_add(difference) else cents
+  [a] = figures_in("Total {written(cents, first)} CHF", first.text) else panic("not one figure")
+  [b] = figures_in("CHF {written(other_cents, second)}.", second.text) else panic("not one figure")
+  expect a.value is :amount(_)
+  expect (a.value == b.value) == (cents == other_cents)
+}
+
+table Piece | text: Str {
+  one       | "1"
+  group     | "234"
+  space     | " "
+  point     | "."
+  comma     | ","
+  dash      | "-"
+  francs    | "CHF"
+  colon     | ":"
+}
+
+test "figures never overlap" (pieces: List<Piece>, sample: Sample) {
+  figures = figures_in(pieces.map(piece => piece.text).join(""), sample.text)
+  for index in 1..figures.size {
+    expect not figures[index - 1].span.overlaps(figures[index].span)
+  }
+}
