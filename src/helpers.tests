@@ -1,5 +1,7 @@
 // What the tests of several modules share.
 import extra/tui
+import ./catalog { Message }
+import ./phrasebook { Language, Phrasebook }
 import ./screen { Screen }
 
 // The screen of a terminal that has printed these lines, which may contain escape sequences.
@@ -7,4 +9,23 @@ pub fn screen_of(lines: Str, columns: tui.Dimension = 60) -> Screen {
   var pane = tui.Pane.new(columns, 16, 0)
   _ = pane.push(lines.replace("\n", "\r\n").bytes)
   Screen.of_frame(pane.frame(0))
+}
+
+// A phrasebook of German and French, and of Italian if there's a fourth column. Each line is
+// "msgid = German = French", and a blank column is a missing translation.
+pub fn book_of(lines: Str, source: Str = "") -> Phrasebook {
+  rows = lines.lines().map(line => line.split('=').map(column => Text(column.trim())))
+  var languages = List<Language>()
+  for index, name in ["de", "fr", "it"][..rows[0].size - 1] {
+    messages = rows.map(row => Message {
+      context: none,
+      id: row[0],
+      plural_id: if row[0].contains("(s)") { row[0] } else { none },
+      translations: row[index + 1].split(';').filter(form => form != "").map(form => Text(form)),
+    })
+
+    languages.push(Language { name, is_source: name == source, messages })
+  }
+
+  Phrasebook(languages, '&')
 }
