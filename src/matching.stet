@@ -1,0 +1,226 @@
+// Matches one wording against the text at one place on a screen.
+import unicode
+import ./screen { Screen, Span }
+import ./wording { Token, Wording }
+
+// Where a placeholder's value is. One at either end of a message is open, since nothing marks how
+// far it goes, and it's taken to fill the rest of its phrase.
+pub data Filling { name: Text, span: Span, is_open: Bool }
+
+// What follows the last of a message that's only partly there.
+pub type Cut = ellipsis | wall_in_word | wall | other
+
+pub data Match {
+  spans: List<Span> = [],  // the wording's own text, without its values
+  fillings: List<Filling> = [],
+  chars: Int = 0,  // how many of its characters are shown, apart from blanks
+  letters: Int = 0,
+  key_cell: Span? = none,
+  cut: Cut? = none,
+}
+
+// A match so far. `token` is the next one to match, and `column` is just past what has matched.
+data Progress { found: Match = Match {}, token: Int, row: Int, column: Int }
+
+// A word also ends where a capital follows a small letter, as when a value overwrites its label.
+fn is_word_edge(screen: Screen, row: Int, column: Int) -> Bool {
+  before = screen.char_at(row, column - 1)
+  after = screen.char_at(row, column)
+  if before.is_digit() and after.is_digit() { return false }
+  not (unicode.is_letter(before) and unicode.is_letter(after))
+    or (unicode.is_lower(before) and unicode.is_upper(after))
+}
+
+// The columns of the next row where text that ends here may go on, nearest first. They're the
+// starts of phrases within the same walls, or the left edge if the terminal wrapped the line.
+fn continuations(screen: Screen, row: Int, end: Int) -> List<Int> {
+  var starts = List<Int>()
+  if not screen.is_break(row, end) { return starts }
+  for column in reverse 0..end {
+    if screen.is_wall(row, column) { break }
+    if screen.is_break(row + 1, column - 1) and not screen.is_break(row + 1, column) {
+      starts.push(column)
+    }
+  }
+
+  if end == screen.columns { starts.push_unique(screen.skip_blanks(row + 1, 0)) }
+  starts
+}
+
+fn Progress.take_char(edit self, wording: Wording, char: Char, column: Int, joins: Bool) {
+  cell = Span { row: @row, start: column, end: column + 1 }
+  if joins { @found.spans[@found.spans.size - 1].end = cell.end } else { @found.spans.push(cell) }
+  if wording.shortcut?.token == @token { @found.key_cell = cell }
+  if unicode.is_letter(char) { @found.letters += 1 }
+  @found.chars += 1
+  @column = cell.end
+}
+
+// Matches tokens up to the next hole, and returns whether they were all there.
+fn Progress.read_text(edit self, screen: Screen, wording: Wording) -> Bool {
+  var next = @column, joins = false, lacks_blank = false
+  while wording.tokens.get(@token) is some(token) {
+    match token {
+      :hole(_) => return true
+      :space | :gap => {
+        lacks_blank = not screen.is_blank(@row, next)
+        next = if token is :gap { screen.skip_blanks(@row, next) } else { next + 1 }
+      }
+      :char(char) => {
+        if lacks_blank or screen.char_at(@row, next) != char {
+          return @read_next_row(screen, wording, char)
+        }
+
+        @take_char(wording, char, next, joins)
+        (next, joins, lacks_blank) = (@column, true, false)
+      }
+    }
+
+    @token += 1
+  }
+
+  true
+}
+
+fn Progress.read_next_row(edit self, screen: Screen, wording: Wording, char: Char) -> Bool {
+  starts = continuations(screen, @row, @column)
+  column = starts.first_where(start => screen.char_at(@row + 1, start) == char) else return false
+  var trial = Progress { ..self, row: @row + 1, column }
+  is_whole = trial.read_text(screen, wording)
+  if is_whole or trial.improves_on(self, screen, wording) { self = trial }
+  is_whole
+}
+
+// A few characters on a new row are more likely to be chance than the rest of a message.
+const min_continued_chars = 3
+
+// Whether this is the better account of a message that isn't all there.
+fn Progress.improves_on(self, other: Progress, screen: Screen, wording: Wording) -> Bool {
+  needed = if @row > other.row { min_continued_chars } else { 1 }
+  @found.chars - other.found.chars >= needed and @cut(screen, wording) is not none
+}
+
+// Skips holes and the blanks around them, and returns their name. Holes with no text between them
+// can't be told apart, so they count as one.
+fn skip_holes(tokens: [Token], edit at: Int) -> Text? {
+  var names = List<Text>()
+  while tokens.get(at) is some(token) and token is not :char(_) {
+    if token is :hole(name) { names.push(name) }
+    at += 1
+  }
+
+  if names.is_empty() { none } else { names.sorted().join("+") }
+}
+
+// The phrase after a column, past any padding.
+fn phrase_after(screen: Screen, row: Int, column: Int) -> Span {
+  start = screen.skip_blanks(row, column)
+  Span { row, start, end: screen.phrase_end(row, start) }
+}
+
+// Finds the end of a value, which is where the text after it first appears. That may be on the next
+// row, but never inside a figure. If none of that text is there in full, it takes the most of it.
+fn Progress.read_value(
+  edit self,
+  screen: Screen,
+  figures: [Span],
+  wording: Wording,
+  name: Str,
+) -> Bool {
+  first = phrase_after(screen, @row, @column)
+  var areas: List<Span> = [first]
+  end = if first.start < first.end { first.end } else { @column }
+  if continuations(screen, @row, end).first() is some(start) {
+    areas.push(phrase_after(screen, @row + 1, start))
+  }
+
+  var best = self
+  best.found.fillings.push(Filling { name, span: first, is_open: true })
+  best.column = end
+  for index, area in areas {
+    for column in area.start..=screen.skip_blanks(area.row, area.end) {
+      if wording.tokens[@token] != :char(screen.char_at(area.row, column)) { continue }
+      if figures.any(span => span.row == area.row and span.start < column < span.end) { continue }
+      if wording.tokens[@token - 1] is not :hole(_) and not is_word_edge(screen, area.row, column) {
+        continue
+      }
+
+      var trial = Progress { ..self, row: area.row, column }
+      for span in areas[..index] + [Span { ..area, end: column }] {
+        trial.found.fillings.push(Filling { name, span, is_open: false })
+      }
+
+      if trial.read_text(screen, wording) {
+        self = trial
+        return true
+      }
+
+      if trial.improves_on(best, screen, wording) { best = trial }
+    }
+  }
+
+  self = best
+  false
+}
+
+// Returns none if the text goes on as some other word, since then it wasn't cut off.
+fn Progress.cut(self, screen: Screen, wording: Wording) -> Cut? {
+  after = if screen.is_blank(@row, @column) { @column + 1 } else { @column }
+  last = screen.char_at(@row, @column - 1)
+  next = screen.char_at(@row, after)
+  if last == '…' or next == '…' or (next == '.' and screen.char_at(@row, after + 1) == '.') {
+    :ellipsis
+  } else if screen.is_wall(@row, after) {
+    is_in_word = unicode.is_letter(last)
+      and wording.tokens[@token - 1] == :char(last)
+      and wording.tokens[@token] is :char(missing)
+      and unicode.is_letter(missing)
+    if is_in_word { :wall_in_word } else { :wall }
+  } else if is_word_edge(screen, @row, @column) {
+    :other
+  } else {
+    none
+  }
+}
+
+// Matches a wording, or the beginning of it, whose first fixed character is at this cell.
+pub fn match_at(
+  screen: Screen,
+  figures: [Span],
+  wording: Wording,
+  row: Int,
+  column: Int,
+) -> Match? {
+  var progress = Progress { token: 0, row, column }
+  leading = skip_holes(wording.tokens, edit progress.token)
+  touches_value = progress.token > 0 and wording.tokens[progress.token - 1] is :hole(_)
+  if not touches_value and not is_word_edge(screen, row, column) { return none }
+  if wording.tokens.get(progress.token) != :char(screen.char_at(row, column)) { return none }
+  if leading is some(name) {
+    var end = column
+    while end > 0 and screen.is_blank(row, end - 1) { end -= 1 }
+    span = Span { row, start: screen.phrase_start(row, end), end }
+    progress.found.fillings.push(Filling { name, span, is_open: true })
+  }
+
+  var is_whole = progress.read_text(screen, wording)
+  while is_whole and skip_holes(wording.tokens, edit progress.token) is some(name) {
+    if progress.token == wording.tokens.size {
+      span = phrase_after(screen, progress.row, progress.column)
+      progress.found.fillings.push(Filling { name, span, is_open: true })
+    } else {
+      is_whole = progress.read_value(screen, figures, wording, name)
+    }
+  }
+
+  if not is_whole {
+    return Match { ..progress.found, cut: try progress.cut(screen, wording) }
+  }
+
+  ends_in_value = wording.tokens is [.., :char(_), :hole(_)]
+  if ends_in_value or is_word_edge(screen, progress.row, progress.column) {
+    progress.found
+  } else {
+    none
+  }
+}
