@@ -1,8 +1,10 @@
 // What the tests of several modules share.
 import extra/tui
 import ./catalog { Message }
+import ./figures { Format }
 import ./phrasebook { Language, Phrasebook }
 import ./screen { Screen }
+import ./tracing { View }
 
 // The screen of a terminal that has printed these lines, which may contain escape sequences.
 pub fn screen_of(lines: Str, columns: tui.Dimension = 60) -> Screen {
@@ -28,4 +30,15 @@ pub fn book_of(lines: Str, source: Str = "") -> Phrasebook {
   }
 
   Phrasebook(languages, '&')
+}
+
+// One screen for each language, in order. German writes 1'234.50, and the others 1 234,50.
+pub fn views_of(screens: [Str]) -> List<View> {
+  swiss = Format { group_mark: '\'', decimal_mark: '.' }
+  french = Format { group_mark: ' ', decimal_mark: ',' }
+  List.filled_by(screens.size, language => {
+    screen = screen_of(screens[language])
+    own = if language == 0 { swiss } else { french }
+    View { language, screen, figures: figures.find(screen, [own], [swiss, french]) }
+  })
 }

@@ -1,0 +1,218 @@
+// Decides which catalog entries the text on a screen came from.
+//
+// One screen often leaves that open. Two entries may have the same text, and a clipped label may
+// look like data. So each screen is traced alone first, and then again in the light of the others.
+import ./figures { Figure }
+import ./matching { Match }
+import ./phrasebook { EntryId, LanguageId, Phrase, PhraseId, Phrasebook }
+import ./screen { Screen, Span }
+
+// What one version showed.
+pub data View { language: LanguageId, screen: Screen, figures: List<Figure> }
+
+pub data Reading { phrase: PhraseId, entry: EntryId, found: Match }
+
+// A piece of text on a screen. `readings` has every way to explain all of it, the likeliest first.
+// It stands alone unless it's among other words, where it may just be part of someone's data.
+pub data Sighting { readings: List<Reading>, stands_alone: Bool = true } where readings.size > 0
+
+pub fn Sighting.best(self) -> read Reading { @readings[0] }
+
+pub fn Sighting.may_be(self, entry: EntryId) -> Bool {
+  @readings.any(reading => reading.entry == entry)
+}
+
+pub fn Reading.start(self) -> Span { @found.spans[0] }
+
+// The more of the screen that a reading explains, the better it is.
+fn Reading.weight(self) -> Int {
+  @found.chars + if @found.cut == :ellipsis { 1 } else { 0 }
+}
+
+const min_clipped_letters = 3
+
+// Whether the screen alone shows that a message was cut, and isn't data that begins like one.
+fn Reading.is_convincing(self) -> Bool {
+  match @found.cut else return true {
+    :ellipsis => true
+    :wall_in_word => @found.letters >= 8
+    :wall => @found.letters >= 16
+    :other => false
+  }
+}
+
+fn find_readings(book: Phrasebook, view: View) -> List<Reading> {
+  figure_spans = view.figures.map(figure => figure.span)
+  var readings = List<Reading>()
+  for row, cells in view.screen.rows {
+    for column, cell in cells {
+      for id in book.starting_with(cell.char) {
+        phrase = book.phrases[id]
+        found =
+          matching.match_at(view.screen, figure_spans, phrase.wording, row, column) else continue
+        if found.cut is none or found.letters >= min_clipped_letters {
+          readings.push(Reading { phrase: id, entry: phrase.entry, found })
+        }
+      }
+    }
+  }
+
+  readings
+}
+
+// Where another version seems to show an entry, and in which words.
+data Hint { span: Span, text: Text }
+
+// `hints` has a map for each other version. `missing` says how many more times an entry should be
+// on this screen than it has been found.
+data Evidence { hints: List<Map<EntryId, List<Hint>>> = [], missing: Map<EntryId, Int> = Map() }
+
+// How far a reading is from the nearest place where each other version shows its entry, in all.
+fn Evidence.doubt(self, reading: Reading, screen: Screen) -> Int {
+  here = reading.start()
+  nowhere = screen.rows.size * screen.columns
+  @hints.sum(version => {
+    hints = version.get(reading.entry) else return nowhere
+    distances = hints.map(hint => {
+      (hint.span.row - here.row).abs() * screen.columns + (hint.span.start - here.start).abs()
+    })
+
+    distances.min() else nowhere
+  })
+}
+
+// Data is the same in every version, so an entry that another shows in other words is a message.
+fn Evidence.vouches_for(self, phrase: Phrase) -> Bool {
+  @hints.any(version => {
+    version.get(phrase.entry) is some(hints) and hints.any(hint => hint.text != phrase.text)
+  })
+}
+
+// Whether a shortcut's letter is in brackets, or is drawn unlike the letters beside it.
+fn is_key_marked(screen: Screen, reading: Reading) -> Bool {
+  key = reading.found.key_cell else return false
+  cells = screen.rows[key.row]
+  screen.char_at(key.row, key.start - 1) is '[' | '(' or reading.found.spans.any(span => {
+    span.row == key.row
+      and cells[span.start..span.end].any(cell => cell.style != cells[key.start].style)
+  })
+}
+
+// Lower is likelier. The version's own words come before anything that the other screens suggest.
+fn rank(book: Phrasebook, view: View, evidence: Evidence, reading: Reading) -> [Int; 5] {
+  phrase = book.phrases[reading.phrase]
+  key_rank = if reading.found.key_cell is none {
+    1
+  } else if is_key_marked(view.screen, reading) {
+    0
+  } else {
+    2
+  }
+
+  [
+    -reading.weight(),
+    if phrase.language == view.language { 0 } else { 1 },
+    evidence.doubt(reading, view.screen),
+    if reading.found.cut is none { 0 } else { 1 },
+    key_rank,
+  ]
+}
+
+// Whether a word that isn't one of `known` adjoins the given end of a span.
+fn has_stray_word(screen: Screen, known: [Span], row: Int, last: Int, step: Int) -> Bool {
+  joint = screen.char_at(row, last + step)
+  word = last + 2 * step
+  cell = Span { row, start: word, end: word + 1 }
+  screen.is_letter(row, last)
+    and screen.is_letter(row, word)
+    and (joint.is_space() or joint is '-' | '\'' | '’' | '.' | '@' | '/' | '_')
+    and not known.any(span => span.contains(cell))
+}
+
+fn stands_alone(screen: Screen, own_text: [Span], found: Match) -> Bool {
+  known = own_text + found.fillings.map(filling => filling.span)
+  first = found.spans[0]
+  last = found.spans[found.spans.size - 1]
+  not has_stray_word(screen, known, first.row, first.start, -1)
+    and not has_stray_word(screen, known, last.row, last.end - 1, 1)
+}
+
+// Gives each piece of text to the likeliest reading of it. Returns them in reading order.
+fn choose(book: Phrasebook, view: View, readings: [Reading], evidence: Evidence) -> List<Sighting> {
+  plausible =
+    readings.filter(reading => reading.is_convincing() or evidence.missing.has(reading.entry))
+  var sightings = List<Sighting>(), missing = copy evidence.missing
+  for reading in plausible.sorted_by(each_one => rank(book, view, evidence, each_one)) {
+    spans = reading.found.spans
+    taken = sightings.find_where(sighting => {
+      sighting.best().found.spans.any(span => spans.any(other => span.overlaps(other)))
+    })
+
+    if taken is some(index) {
+      if sightings[index].best().found.spans == spans { sightings[index].readings.push(reading) }
+    } else if reading.is_convincing() {
+      sightings.push(Sighting { readings: [reading] })
+    } else if edit missing.get(reading.entry) is some(count) and count > 0 {
+      count -= 1
+      sightings.push(Sighting { readings: [reading] })
+    }
+  }
+
+  own_text = sightings
+    .filter(sighting => book.phrases[sighting.best().phrase].language == view.language)
+    .flat_map(sighting => sighting.best().found.spans)
+  for edit sighting in sightings {
+    sighting.stands_alone = stands_alone(view.screen, own_text, sighting.best().found)
+  }
+
+  // Another language's word in the middle of some text is most likely a name.
+  sightings.retain(sighting => {
+    phrase = book.phrases[sighting.best().phrase]
+    sighting.stands_alone or phrase.language == view.language or evidence.vouches_for(phrase)
+  })
+
+  sightings.sorted_by(sighting => (sighting.best().start().row, sighting.best().start().start))
+}
+
+// The readings that one screen gives no reason to prefer each other to.
+fn Sighting.ties(self, book: Phrasebook) -> List<Reading> {
+  best = @best()
+  @readings.filter(reading => {
+    reading.found.cut == best.found.cut
+      and book.phrases[reading.phrase].language == book.phrases[best.phrase].language
+  })
+}
+
+fn hints_from(book: Phrasebook, sightings: [Sighting]) -> Map<EntryId, List<Hint>> {
+  var hints = Map<EntryId, List<Hint>>()
+  for sighting in sightings {
+    for reading in sighting.ties(book) {
+      hint = Hint { span: reading.start(), text: book.phrases[reading.phrase].text }
+      hints.get_or_insert(reading.entry, []).push_unique(hint)
+    }
+  }
+
+  hints
+}
+
+// Traces the screens that several versions showed at one step. Returns a list for each.
+pub fn trace(book: Phrasebook, views: [View]) -> List<List<Sighting>> {
+  readings = views.map(view => find_readings(book, view))
+  hints = List.filled_by(views.size, index => {
+    hints_from(book, choose(book, views[index], readings[index], Evidence {}))
+  })
+
+  List.filled_by(views.size, index => {
+    var evidence = Evidence { hints: hints[..index] + hints[index + 1..] }
+    var missing = Map<EntryId, Int>()
+    for version in evidence.hints {
+      for entry, places in version {
+        shortfall = places.size - (hints[index].get(entry)?.size else 0)
+        if shortfall > (missing.get(entry) else 0) { missing[entry] = shortfall }
+      }
+    }
+
+    evidence.missing = missing
+    choose(book, views[index], readings[index], evidence)
+  })
+}
