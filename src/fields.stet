@@ -1,0 +1,134 @@
+// Pairs each figure on one version's screen with its counterparts on the others.
+import ./boxes { Frame }
+import ./figures { Figure, Value }
+import ./phrasebook { EntryId }
+import ./screen { Span }
+import ./tracing { Sighting }
+
+// What a figure belongs to. That's the same in every language, wherever the figure is drawn.
+pub type Anchor =
+  | wording(EntryId)            // it's part of a message's own text
+  | placeholder(EntryId, Text)  // it's a value in a message
+  | label(EntryId)              // it's on a message's row
+  | unlabeled
+
+pub fn Anchor.entry(self) -> EntryId? {
+  match self {
+    :wording(entry) | :placeholder(entry, _) | :label(entry) => entry
+    :unlabeled => none
+  }
+}
+
+pub data Anchored { anchor: Anchor, figure: Figure }
+
+// One place in the form, with what each version shows there.
+pub data Field { anchor: Anchor, figures: List<Figure?> }
+
+// The number of columns between two spans on one row.
+fn distance(a: Span, b: Span) -> Int { max(a.start - b.end, b.start - a.end) }
+
+pub fn anchor_of(figure: Span, sightings: [Sighting], frames: [Frame]) -> Anchor {
+  box = boxes.innermost(frames, figure.row, figure.start)
+
+  // Each candidate has a class and a distance, and the lowest wins.
+  var candidates = List<(Int, Int, Anchor)>()
+  for sighting in sightings {
+    best = sighting.best()
+    spans = best.found.spans.filter(span => span.row == figure.row)
+    if spans.any(span => span.contains(figure)) { return :wording(best.entry) }
+    nearest = spans.min_by(span => distance(span, figure))
+    apart = if nearest is some(span) { distance(span, figure) } else { 0 }
+    for filling in best.found.fillings {
+      if filling.span.overlaps(figure) {
+        class = if filling.is_open { 1 } else { 0 }
+        candidates.push((class, apart, :placeholder(best.entry, filling.name)))
+      }
+    }
+
+    if nearest is some(span) and boxes.innermost(frames, span.row, span.start) == box {
+      class = if span.start < figure.start { 2 } else { 3 }
+      candidates.push((class, apart, :label(best.entry)))
+    }
+  }
+
+  (_, _, anchor) = candidates.min_by(candidate => (candidate.0, candidate.1)) else return :unlabeled
+  anchor
+}
+
+// The first figure of each version makes a field, then the second of each, and so on.
+fn pair_in_order(versions: [List<Anchored>]) -> List<Field> {
+  count = versions.map(figures => figures.size).max() else 0
+  List.filled_by(count, index => {
+    shown = versions.filter_map(figures => try figures.get(index))
+    anchor = shown.first_where(each_one => each_one.anchor != :unlabeled)?.anchor else :unlabeled
+    Field { anchor, figures: versions.map(figures => figures.get(index)?.figure) }
+  })
+}
+
+// For figures whose places don't correspond. Those that every version shows are paired first, so
+// that one missing figure doesn't throw off all that follow it.
+fn pair_by_value(versions: [List<Anchored>]) -> List<Field> {
+  var fields = List<Field>(), rest = copy versions
+  for wanted in versions[0] {
+    places = rest.filter_map(figures => {
+      figures.find_where(each_one => each_one.figure.value == wanted.figure.value)
+    })
+
+    if places.size < rest.size { continue }
+    var figures = List<Figure?>()
+    for version, place in places { figures.push(rest[version].remove(place).figure) }
+    fields.push(Field { anchor: wanted.anchor, figures })
+  }
+
+  fields + pair_in_order(rest)
+}
+
+// Takes each version's figures in reading order.
+pub fn pair(versions: [List<Anchored>]) -> List<Field> {
+  var groups = Map<Anchor, List<List<Anchored>>>()
+  for version, figures in versions {
+    for figure in figures {
+      groups.get_or_insert(figure.anchor, List.filled(versions.size, []))[version].push(figure)
+    }
+  }
+
+  var fields = List<Field>(), unpaired = List.filled(versions.size, List<Anchored>())
+  for anchor, group in groups {
+    is_even = group.all(figures => figures.size == group[0].size)
+    if anchor is :wording(_) {
+      // A translator may reorder a message's own figures, or spell them out.
+      if is_even { fields.append(pair_by_value(group)) }
+    } else if is_even {
+      fields.append(pair_in_order(group))
+    } else {
+      for version, figures in group { unpaired[version].extend(figures) }
+    }
+  }
+
+  for edit figures in unpaired {
+    figures.sort_by(each_one => (each_one.figure.span.row, each_one.figure.span.start))
+  }
+
+  if versions.is_empty() { fields } else { fields + pair_by_value(unpaired) }
+}
+
+// Says of each version whether it's out of line. That's every version that isn't in a majority.
+pub fn odd_ones_out<T: Equal>(values: [T]) -> List<Bool> {
+  claim result.size == values.size
+
+  // If two versions differ, at least one of them is marked.
+  claim every a in 0..values.size {
+    every b in 0..values.size {
+      if values[a] != values[b] { result[a] or result[b] }
+    }
+  }
+
+  // A version is only marked if another one differs from it.
+  claim every a in 0..values.size {
+    if result[a] {
+      any other in values { other != values[a] }
+    }
+  }
+
+  values.map(value => 2 * values.count(other => other == value) <= values.size)
+}
