@@ -64,8 +64,12 @@ fn find_readings(book: Phrasebook, view: View) -> List<Reading> {
 data Hint { span: Span, text: Text }
 
 // `hints` has a map for each other version. `missing` says how many more times an entry should be
-// on this screen than it has been found.
-data Evidence { hints: List<Map<EntryId, List<Hint>>> = [], missing: Map<EntryId, Int> = Map() }
+// on this screen than it has been found. `sought` is the entry that a task is waiting for.
+data Evidence {
+  hints: List<Map<EntryId, List<Hint>>> = [],
+  missing: Map<EntryId, Int> = Map(),
+  sought: EntryId? = none,
+}
 
 // How far a reading is from the nearest place where each other version shows its entry, in all.
 fn Evidence.doubt(self, reading: Reading, screen: Screen) -> Int {
@@ -83,19 +87,18 @@ fn Evidence.doubt(self, reading: Reading, screen: Screen) -> Int {
 
 // Data is the same in every version, so an entry that another shows in other words is a message.
 fn Evidence.vouches_for(self, phrase: Phrase) -> Bool {
-  @hints.any(version => {
+  @sought == phrase.entry or @hints.any(version => {
     version.get(phrase.entry) is some(hints) and hints.any(hint => hint.text != phrase.text)
   })
 }
 
-// Whether a shortcut's letter is in brackets, or is drawn unlike the letters beside it.
-fn is_key_marked(screen: Screen, reading: Reading) -> Bool {
-  key = reading.found.key_cell else return false
-  cells = screen.rows[key.row]
-  screen.char_at(key.row, key.start - 1) is '[' | '(' or reading.found.spans.any(span => {
-    span.row == key.row
-      and cells[span.start..span.end].any(cell => cell.style != cells[key.start].style)
-  })
+// Whether a shortcut's letter is in brackets, or is drawn unlike the rest of its message.
+pub fn Reading.is_key_marked(self, screen: Screen) -> Bool {
+  key = @found.key_cell else return false
+  style = screen.rows[key.row][key.start].style
+  cells = @found.spans.flat_map(span => copy screen.rows[span.row][span.start..span.end])
+  screen.char_at(key.row, key.start - 1) is '[' | '('
+    or (cells.size > 1 and cells.count(cell => cell.style == style) == 1)
 }
 
 // Lower is likelier. The version's own words come before anything that the other screens suggest.
@@ -103,7 +106,7 @@ fn rank(book: Phrasebook, view: View, evidence: Evidence, reading: Reading) -> [
   phrase = book.phrases[reading.phrase]
   key_rank = if reading.found.key_cell is none {
     1
-  } else if is_key_marked(view.screen, reading) {
+  } else if reading.is_key_marked(view.screen) {
     0
   } else {
     2
@@ -215,4 +218,27 @@ pub fn trace(book: Phrasebook, views: [View]) -> List<List<Sighting>> {
     evidence.missing = missing
     choose(book, views[index], readings[index], evidence)
   })
+}
+
+// Traces one screen that should show an entry. Since nothing else backs that up, a text that just
+// stops short has to have half of the entry's letters.
+pub fn look_for(book: Phrasebook, view: View, entry: EntryId) -> List<Sighting> {
+  readings = find_readings(book, view).filter(reading => {
+    reading.is_convincing()
+      or 2 * reading.found.letters >= book.phrases[reading.phrase].wording.letter_count()
+  })
+
+  choose(book, view, readings, Evidence { missing: Map.of_pairs([(entry, 1)]), sought: entry })
+}
+
+// A whole message isn't taken for the beginning of a longer one.
+pub fn Sighting.reading_as(self, entry: EntryId) -> Reading? {
+  is_clipped = @best().found.cut is not none
+  try @readings.first_where(reading => {
+    reading.entry == entry and (is_clipped or reading.found.cut is none)
+  })
+}
+
+pub fn shows(book: Phrasebook, view: View, entry: EntryId) -> Bool {
+  look_for(book, view, entry).any(sighting => sighting.reading_as(entry) is not none)
 }

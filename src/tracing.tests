@@ -61,3 +61,17 @@ test "a marked letter tells a menu item from a title" {
   expect traced(catalogs, ["Schäden\n\u{1b}[4mS\u{1b}[mchäden", "Sinistres\n[S]inistres"])
     == ["Claims, &Claims", "Claims, &Claims"]
 }
+
+fn french_shows_first_entry(lines: Str) -> Bool {
+  book = book_of("Open claims = Offene Schäden = Sinistres ouverts\nClaims = Schäden = Sinistres")
+  shows(book, views_of(["", lines])[1], 0)
+}
+
+test "a message that's clipped or untranslated is still shown" {
+  expect french_shows_first_entry(each("Sinistres ouverts", "Sinistres ouv  1", "Sini…"))
+  expect french_shows_first_entry(each("Offene Schäden", "q Open claims"))
+}
+
+test "a shorter message or a few letters aren't taken for it" {
+  expect not french_shows_first_entry(each("", "Sinistres", "Sinistres oubliés", "Sini  1"))
+}

@@ -1,0 +1,84 @@
+// Finds the menu items on a screen, and the keys that choose them.
+import ./boxes { Frame }
+import ./phrasebook { EntryId, Phrasebook }
+import ./screen { Screen, Span }
+import ./tracing { Reading, Sighting, View }
+
+// A menu is the items in one box, or those outside all boxes. `entries` has more than one if
+// several have the same text and key.
+pub data Item { entries: List<EntryId>, key: Char, box: Int?, spans: List<Span>, text: Text }
+
+fn item_of(book: Phrasebook, frames: [Frame], sighting: Sighting, reading: Reading) -> Item? {
+  phrase = book.phrases[reading.phrase]
+  key = (try phrase.wording.shortcut).key
+  var entries: List<EntryId> = [reading.entry]
+  for other in sighting.readings {
+    is_alike = book.phrases[other.phrase].wording.shortcut?.key == key
+      and other.found.cut == reading.found.cut
+    if is_alike { entries.push_unique(other.entry) }
+  }
+
+  box = boxes.innermost(frames, reading.start().row, reading.start().start)
+  Item { entries, key, box, spans: reading.found.spans, text: phrase.text }
+}
+
+pub fn items_on(book: Phrasebook, screen: Screen, sightings: [Sighting]) -> List<Item> {
+  frames = boxes.find(screen)
+  sightings
+    .filter(sighting => sighting.stands_alone or sighting.best().is_key_marked(screen))
+    .filter_map(sighting => item_of(book, frames, sighting, sighting.best()))
+}
+
+// An item that's merely shown twice doesn't clash with itself.
+pub fn Item.clashes_with(self, other: Item) -> Bool {
+  @key == other.key
+    and @box == other.box
+    and @spans != other.spans
+    and not (@entries.size == 1 and @entries == other.entries)
+}
+
+pub type Choice = key(Char) | shared(Item, Item) | no_shortcut
+
+pub fn choose_among(items: [Item], entry: EntryId) -> Choice {
+  // The key is the entry's own, and nothing else in its menu has that key.
+  claim if result is :key(key) {
+    any item in items {
+      item.entries.has(entry) and item.key == key and every other in items {
+        if other.key == key and other.box == item.box and other.spans != item.spans {
+          other.entries == [entry]
+        }
+      }
+    }
+  }
+
+  // It only refuses if there's no such item, or if two items do have the same key.
+  claim (result is :no_shortcut) == every item in items { not item.entries.has(entry) }
+  claim if result is :shared(item, rival) {
+    items.has(item)
+      and items.has(rival)
+      and item.entries.has(entry)
+      and item.key == rival.key
+      and item.spans != rival.spans
+  }
+
+  item = items.first_where(each_one => each_one.entries.has(entry)) else return :no_shortcut
+  rival = items.first_where(other => item.clashes_with(other)) else return :key(item.key)
+  :shared(item, rival)
+}
+
+// Finds the key for an entry that's on the screen. It goes by the words that are shown, so a
+// missing translation is chosen by the key of the text that stands in for it.
+pub fn choose(book: Phrasebook, view: View, entry: EntryId) -> Choice {
+  sightings = tracing.look_for(book, view, entry)
+  var items = items_on(book, view.screen, sightings)
+
+  // A highlighted item may have lost the mark on its letter, and so look like a title.
+  if not items.any(item => item.entries.has(entry)) {
+    frames = boxes.find(view.screen)
+    items.append(sightings.filter_map(sighting => {
+      item_of(book, frames, sighting, try sighting.reading_as(entry))
+    }))
+  }
+
+  choose_among(items, entry)
+}

@@ -1,0 +1,48 @@
+import ./helpers { book_of, views_of }
+
+const catalogs = """
+  &Save = S&peichern = &Sauver
+  &Delete = &Löschen = &Supprimer
+  &Print = &Drucken =
+  Save = Speichern = Sauver
+  &Close = &Zu = &Fermer
+  &Shut = Z&u = &Fermer
+  """
+
+// What's done to choose an entry from one language's screen.
+fn chosen(name: Str, language: Int, lines: Str) -> Text {
+  book = book_of(catalogs)
+  entry = book.find(name) else panic("no such entry")
+  match choose(book, views_of([lines, lines])[language], entry) {
+    :key(key) => "{key}"
+    :shared(item, rival) => "{item.text} or {rival.text}"
+    :no_shortcut => "no shortcut"
+  }
+}
+
+test "each language has its own key" {
+  expect chosen("&Save", 0, each("Speichern  Löschen", "S[p]eichern")) == "p"
+  expect chosen("&Save", 1, "Sauver") == "s"
+  expect chosen("Save", 1, "Sauver") == "no shortcut"
+}
+
+test "an untranslated item has the key of the text that's shown" {
+  expect chosen("&Print", 1, "Drucken") == "d"
+  expect chosen("&Print", 1, "Print") == "p"
+}
+
+test "a key that two items share is refused" {
+  expect chosen("&Delete", 1, "[S]auver  [S]upprimer") == "[S]upprimer or [S]auver"
+  expect chosen("&Close", 1, "Fermer  Fermer") == "Fermer or Fermer"
+}
+
+test "a title, a repeat or an item of another menu is no rival" {
+  expect chosen("&Delete", 1, "Sauver\n[S]upprimer  [S]upprimer") == "s"
+  expect chosen("&Delete", 1, "[S]auver\n┌───────────┐\n│[S]upprimer│\n└───────────┘") == "s"
+}
+
+test "the marked letter tells two items with one text apart" {
+  lines = "Z\u{1b}[4mu\u{1b}[m  \u{1b}[4mZ\u{1b}[mu"
+  expect chosen("&Close", 0, lines) == "z"
+  expect chosen("&Shut", 0, lines) == "u"
+}
