@@ -1,0 +1,72 @@
+import ./helpers { book_of }
+
+const languages = """
+  language de
+    source
+    amounts 1'234.50
+  language fr
+    catalog po/fr.po
+    amounts 1 234,50
+  """
+
+fn setup_mistake(text: Str) -> Text {
+  _ = parse_setup(text) catch e { return "{e.line}: {e.reason}" }
+  "none"
+}
+
+fn tasks_of(lines: Str) -> List<Task> {
+  parse_tasks("task Pay\n{lines}", book_of("Main menu = a = b\n&Pay = c = d"))
+}
+
+fn task_mistake(lines: Str) -> Text {
+  _ = tasks_of(lines) catch e { return "{e.line}: {e.reason}" }
+  "none"
+}
+
+test "a language inherits the plan's command and variables, and may replace them" {
+  setup = parse_setup(
+    "# Claims\nscreen 100x30\ntimeout 2s\nmarker _\nrun ./claims 'a b'\nenv A=1\n{languages}\nenv A=2=3\nrun other"
+  )
+  expect (setup.columns, setup.rows, setup.timeout, setup.marker) == (100, 30, 2s, '_')
+  expect setup.versions.map(version => version.command) == [["./claims", "a b"], ["other"]]
+  expect setup.versions.map(version => version.environment) == [[("A", "1")], [("A", "2=3")]]
+  expect setup.versions.map(version => version.catalog) == [none, "po/fr.po"]
+}
+
+test "a mistake in the setup is reported with its line" {
+  expect setup_mistake(languages) == "1: de needs a run line"
+  expect setup_mistake("run") == "1: run needs a value"
+  expect setup_mistake("run x") == "1: a plan needs two languages or more"
+  expect setup_mistake("\nscreen {each("0x24", "80", "80x65536")}")
+    == "2: expected a size such as 80x24"
+  expect setup_mistake("timeout {each("0s", "5")}") == "1: expected a time such as 5s or 200ms"
+  expect setup_mistake("timeout 100ms") == "1: timeout has to be longer than quiet"
+  expect setup_mistake("run x\n{languages}\nsource") == "5: de is already the source"
+  expect setup_mistake("run x\n{languages}\n{languages}") == "8: de is listed twice"
+  expect setup_mistake("run x\n{languages}\nlanguage it") == "8: it needs a catalog line"
+  expect setup_mistake("run x\n{languages}\nsee x") == "8: a language has no setting called see"
+}
+
+test "a step is some actions and the messages that follow them" {
+  [task] = tasks_of(
+    "see Main menu\nchoose &Pay\npress down f2\ntype-amount -1.50\nsee &Pay\nsee Main menu"
+  ) else panic("not one task")
+  down = tui.Keystroke { key: :down }
+  f2 = tui.Keystroke { key: :function(2) }
+  expect task.steps == [
+    Step { landmarks: [0] },
+    Step {
+      actions: [:choose(1, :plain), :press(down), :press(f2), :type_amount("-1.50")],
+      landmarks: [1, 0],
+    },
+  ]
+}
+
+test "a mistake in a task is reported with its line" {
+  expect task_mistake(each("", "press enter\nsee &Pay", "see &Pay\npress enter"))
+    == "1: a task has to begin and end with a see line"
+  expect task_mistake("see Pay") == `2: no catalog has the msgid "Pay"`
+  expect task_mistake("see &Pay\npress entre\nsee &Pay") == "3: there's no key called entre"
+  expect task_mistake("see &Pay\ntype-amount {each("1,50", "1.", "1.2.3", "-")}\nsee &Pay")
+    == "3: expected an amount such as 1234.50"
+}
