@@ -1,0 +1,147 @@
+// Walks the versions through a task. Each goes at its own pace, so none can hold up another.
+import tasks
+import extra/tui
+import ./figures
+import ./menus
+import ./phrasebook { EntryId, LanguageId, Phrasebook }
+import ./plan { Action, Setup, Step, Task }
+import ./screen { Screen }
+import ./session { NotStarted, Outcome, Session }
+import ./tracing { View }
+
+// Why a version lost its way, and what it showed then, if it started at all.
+pub data Loss { reason: Text, screen: Screen? }
+
+// `screens` has one for each step that the version reached. If it got lost, that was at the next.
+pub data Walk { screens: List<Screen>, loss: Loss? }
+
+data Lost { reason: Text }
+
+pub fn view_of(setup: Setup, language: LanguageId, screen: Screen) -> View {
+  claim result.language == language and result.screen == screen
+
+  all_formats = setup.versions.flat_map(version => version.formats)
+  found = figures.find(screen, setup.versions[language].formats, all_formats)
+  View { language, screen, figures: found }
+}
+
+// Leads one version.
+type Guide { setup: read Setup, book: read Phrasebook, language: LanguageId }
+
+fn Guide.name(self, entry: EntryId) -> Text { "\"{@book.entries[entry].name}\"" }
+
+fn Guide.absent(self, screen: Screen, entries: [EntryId]) -> List<EntryId> {
+  view = view_of(@setup, @language, screen)
+  entries.filter(entry => not tracing.shows(@book, view, entry))
+}
+
+// Waits for a still screen that has all of these entries, and fails if none comes.
+fn Guide.reach(self, edit session: Session, entries: [EntryId], needs_response: Bool) {
+  outcome = session.watch(needs_response, screen => @absent(screen, entries).is_empty())
+  reason = match outcome {
+    :arrived => return
+    :elsewhere => {
+      names = @absent(session.screen(), entries).map(entry => @name(entry))
+      "{names.join(" and ")} didn't appear within {@setup.timeout}"
+    }
+    :unresponsive => "the screen didn't change within {@setup.timeout} of the step's last key"
+    :restless => "the screen was still changing after {@setup.timeout}"
+    :ended(how) => "the program {how}"
+  }
+
+  fail Lost { reason }
+}
+
+fn typed(text: Str) -> List<tui.Keystroke> {
+  text.char_list().map(char => tui.Keystroke { key: if char == '\t' { :tab } else { :char(char) } })
+}
+
+fn Guide.keys_for(self, action: Action, screen: Screen) -> List<tui.Keystroke> {
+  match action {
+    :press(stroke) => [stroke]
+    :type_text(text) => typed(text)
+    :type_amount(amount) =>
+      typed(amount.replace(".", "{@setup.versions[@language].formats[0].decimal_mark}"))
+    :choose(entry, mods) => match menus.choose(@book, view_of(@setup, @language, screen), entry) {
+      :key(key) => [tui.Keystroke { key: :char(key), mods }]
+      :no_shortcut => fail Lost { reason: "{@name(entry)} has no shortcut in this language" }
+      :shared(item, rival) => fail Lost {
+        reason: "can't choose \"{item.text}\", since \"{rival.text}\" has the key {item.key} too",
+      }
+    }
+  }
+}
+
+// Returns the screen that the step leads to.
+fn Guide.take_step(self, edit session: Session, step: Step) -> Screen {
+  for index, action in step.actions {
+    // The first action follows a screen that has only just settled.
+    if action is :choose(entry, _) {
+      @reach(edit session, [entry], false)
+    } else if index > 0 {
+      @reach(edit session, [], false)
+    }
+
+    if not session.send(@keys_for(action, session.screen())) {
+      fail Lost { reason: "the program stopped taking keys" }
+    }
+  }
+
+  @reach(edit session, step.landmarks, true)
+  session.screen()
+}
+
+fn Guide.walk(self, task: Task, folder: Path) -> Walk {
+  // A version has either reached every step, or is said to have lost its way at one of them.
+  claim result.screens.size <= task.steps.size
+  claim if result.screens.size < task.steps.size { result.loss is not none }
+
+  // Once a version has missed a screen, it isn't sent another key.
+  claim before Session.send(_, _) { Guide.reach never failed }
+
+  var session = Session.start(@setup, @setup.versions[@language], folder) catch NotStarted(e) {
+    return Walk { screens: [], loss: Loss { reason: e.reason, screen: none } }
+  }
+
+  var screens = List<Screen>(), loss: Loss? = none
+  for step in task.steps {
+    screens.push(@take_step(edit session, step) catch Lost(e) {
+      loss = Loss { reason: e.reason, screen: session.screen() }
+      break
+    })
+  }
+
+  session.finish()
+  Walk { screens, loss }
+}
+
+// Starts every version afresh, in this folder, and returns a walk for each.
+pub fn walk_all(setup: Setup, book: Phrasebook, task: Task, folder: Path) -> List<Walk> {
+  tasks.map_index(setup.versions.size, language => {
+    Guide { setup, book, language }.walk(task, folder)
+  })
+}
+
+// What's compared at a step.
+pub fn views_at(setup: Setup, walks: [Walk], step: Size) -> List<View> {
+  // Each is the screen that its own version showed at this very step.
+  claim every view in result {
+    view.language < walks.size
+      and step < walks[view.language].screens.size
+      and view.screen == walks[view.language].screens[step]
+  }
+
+  // No version that got this far is left out, whatever became of the others.
+  claim every language, walk in walks {
+    if step < walk.screens.size {
+      any view in result { view.language == language }
+    }
+  }
+
+  var views = List<View>()
+  for language, walk in walks {
+    if walk.screens.get(step) is some(screen) { views.push(view_of(setup, language, screen)) }
+  }
+
+  views
+}
