@@ -22,6 +22,7 @@ pub type Phrasebook {
   pub readonly entries: List<Entry> = [],
   pub readonly phrases: List<Phrase> = [],
   by_first_char: Map<Char, List<PhraseId>> = Map(),
+  letterless: Set<(EntryId, LanguageId?)> = Set(),
 }
 
 pub fn Phrasebook.new(languages: [Language], marker: Char) -> Phrasebook {
@@ -62,7 +63,11 @@ fn one_line(text: Str) -> Text { unicode.words(unicode.nfc(text)).join(" ") }
 fn Phrasebook.add(edit self, entry: EntryId, language: LanguageId?, text: Str, marker: Char) {
   for rendering in wording.renderings(text, marker) {
     // A text with no letters, such as "%s: %s", would match nearly anything.
-    if rendering.letter_count() == 0 { continue }
+    if rendering.letter_count() == 0 {
+      @letterless.add((entry, language))
+      continue
+    }
+
     some(:char(first)) = rendering.tokens.first_where(token => token is :char(_)) else continue
     @by_first_char.get_or_insert(first, []).push(@phrases.size)
     @phrases.push(Phrase { entry, language, text: rendering.text(), wording: rendering })
@@ -82,6 +87,11 @@ pub fn Phrasebook.starting_with(self, char: Char) -> [PhraseId] {
 
 pub fn Phrasebook.has_translation(self, entry: EntryId, language: LanguageId) -> Bool {
   @phrases.any(phrase => phrase.entry == entry and phrase.language == language)
+}
+
+// Whether the entry would be recognized if this language showed it.
+pub fn Phrasebook.is_traceable(self, entry: EntryId, language: LanguageId) -> Bool {
+  not @letterless.has((entry, language))
 }
 
 // Whether it's a missed translation to show this phrase in the given language.

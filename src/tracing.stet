@@ -57,7 +57,29 @@ fn find_readings(book: Phrasebook, view: View) -> List<Reading> {
     }
   }
 
-  readings
+  own = readings
+    .filter(
+      reading => book.phrases[reading.phrase].language == view.language
+        and reading.found.cut is none
+    )
+    .map(reading => reading.found.spans)
+
+  // The version's own messages, side by side, may happen to spell one of another language's. But a
+  // reading of just the same text stays, since it ranks lower and may still name the right entry.
+  readings.filter(reading => {
+    spans = reading.found.spans
+    book.phrases[reading.phrase].language == view.language
+      or own.has(spans)
+      or not spans.all(span => are_letters_covered(view.screen, span, own))
+  })
+}
+
+fn are_letters_covered(screen: Screen, span: Span, texts: [List<Span>]) -> Bool {
+  every column in span.start..span.end {
+    not screen.is_letter(span.row, column) or texts.any(text => {
+      text.any(part => part.contains(Span { row: span.row, start: column, end: column + 1 }))
+    })
+  }
 }
 
 // Where another version seems to show an entry, and in which words.

@@ -1,0 +1,137 @@
+// Compares the screens that the versions showed at one step.
+import ./boxes { Frame }
+import ./findings { Finding }
+import ./menus
+import ./phrasebook { EntryId, LanguageId, Phrasebook }
+import ./screen { Span }
+import ./tracing { Reading, Sighting, View }
+
+// A version's screen, with all that has been recognized on it.
+data Traced { view: View, sightings: List<Sighting>, frames: List<Frame> }
+
+type Comparison { book: read Phrasebook, screens: List<Traced> }
+
+fn Comparison.name(self, entry: EntryId) -> Text { "\"{@book.entries[entry].name}\"" }
+
+fn Comparison.others(self, traced: Traced) -> List<Traced> {
+  @screens.filter(other => other.view.language != traced.view.language)
+}
+
+// A message as it stands on the screen, with the values inside it.
+fn Traced.quote(self, reading: Reading) -> Text {
+  rows = reading.found.spans.chunks_by(span => span.row).map(spans => {
+    @view.screen.text_in(Span { ..spans[0], end: spans[spans.size - 1].end })
+  })
+
+  rows.join(" ")
+}
+
+fn Comparison.clipped(self, traced: Traced) -> List<Finding> {
+  traced.sightings.filter_map(sighting => {
+    best = sighting.best()
+    if best.found.cut is none { return none }
+    text = "\"{@book.phrases[best.phrase].text}\" is cut off after \"{traced.quote(best)}\""
+    Finding { language: traced.view.language, kind: :clipped, text, spans: best.found.spans }
+  })
+}
+
+fn Comparison.untranslated(self, traced: Traced, data: [Text]) -> List<Finding> {
+  language = traced.view.language
+  traced.sightings.filter_map(sighting => {
+    best = sighting.best()
+    phrase = @book.phrases[best.phrase]
+    if not @book.is_untranslated(phrase, language) or data.has(traced.quote(best)) { return none }
+
+    origin = if phrase.language is some(other) { @book.languages[other] } else { "source" }
+    cause = if @book.has_translation(best.entry, language) {
+      "whose translation isn't being used"
+    } else {
+      "which has no translation"
+    }
+
+    text = "\"{phrase.text}\" is the {origin} text of {@name(best.entry)}, {cause}"
+    Finding { language, kind: :untranslated, text, spans: best.found.spans }
+  })
+}
+
+// Messages that every other version shows. They may be cut beyond recognition here, or garbled.
+fn Comparison.missing(self, traced: Traced) -> List<Finding> {
+  language = traced.view.language
+  others = @others(traced)
+  first = others.first() else return []
+  first.sightings.filter_map(candidate => {
+    entry = candidate.best().entry
+    is_expected = @book.is_traceable(entry, language) and others.all(other => {
+      other.sightings.any(sighting => sighting.stands_alone and sighting.best().entry == entry)
+    })
+
+    if not is_expected or traced.sightings.any(sighting => sighting.may_be(entry)) { return none }
+    Finding {
+      language,
+      kind: :missing,
+      text: "{@name(entry)} is on every other screen, but not on this one",
+    }
+  })
+}
+
+fn Comparison.clashes(self, traced: Traced) -> List<Finding> {
+  items = menus.items_on(@book, traced.view.screen, traced.sightings)
+  clashing = items.filter(item => items.any(other => item.clashes_with(other)))
+  clashing.group_by(item => (item.box, item.key)).values().map(group => Finding {
+    language: traced.view.language,
+    kind: :shortcut,
+    text: "{group.map(item => "\"{item.text}\"").join(" and ")} have the same key, {group[0].key}",
+    spans: group.flat_map(item => item.spans),
+  })
+}
+
+fn Comparison.borders(self, traced: Traced) -> List<Finding> {
+  var found = List<Finding>()
+  screen = traced.view.screen
+  for index, frame in traced.frames {
+    var spans = boxes.damage(screen, traced.frames, index)
+
+    // Text in the bottom edge is a caption if every version has it there.
+    if boxes.text_in_bottom(screen, traced.frames, index) is some(text) {
+      is_overflow = @others(traced).any(other => {
+        other.frames.size == traced.frames.size
+          and boxes.text_in_bottom(other.view.screen, other.frames, index) is none
+      })
+
+      if is_overflow { spans.push(text) }
+    }
+
+    first = spans.map(span => span.row).min() else continue
+    problem = if frame.right == screen.columns or frame.bottom == screen.rows.size {
+      "runs off the screen"
+    } else {
+      "is broken on row {first + 1}"
+    }
+
+    text = "the box at row {frame.top + 1}, column {frame.left + 1} {problem}"
+    found.push(Finding { language: traced.view.language, kind: :border, text, spans })
+  }
+
+  found
+}
+
+// `data` is texts that are never translated, though a catalog happens to have them.
+pub fn compare(book: Phrasebook, views: [View], data: [Text]) -> List<Finding> {
+  sightings = tracing.trace(book, views)
+  screens = List.filled_by(views.size, index => {
+    Traced {
+      view: views[index],
+      sightings: sightings[index],
+      frames: boxes.find(views[index].screen),
+    }
+  })
+
+  comparison = Comparison { book, screens }
+  findings.merged(comparison.screens.flat_map(traced => {
+    comparison.clipped(traced)
+      + comparison.borders(traced)
+      + comparison.clashes(traced)
+      + comparison.untranslated(traced, data)
+      + comparison.missing(traced)
+  }))
+}

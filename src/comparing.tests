@@ -1,0 +1,99 @@
+import ./helpers { book_of, views_of }
+
+const catalogs = """
+  Refund = Zahlung = Remboursement = Rimborso
+  Total = Total = Total = Totale
+  Policy = Police = Police = Polizza
+  Note = Notiz = = Nota
+  &Save = S&peichern = &Sauver = &Salva
+  &Delete = &Löschen = &Supprimer = &Elimina
+  Number = Nummer = # = Numero
+  Claim %s is closed = %s ist zu = Le dossier %s est clos = %s chiuso
+  """
+
+fn found(screens: [Str], data: [Text] = [], book: Str = catalogs) -> List<Text> {
+  all = compare(book_of(book), views_of(screens), data)
+  all.map(finding => "{["de", "fr", "it"][finding.language]} {finding.kind.title}: {finding.text}")
+}
+
+test "sound screens have no findings" {
+  expect found(["Zahlung  Total  Nummer", "Remboursement  Total  #", "Rimborso  Totale  Numero"])
+    == []
+}
+
+test "a clipped message is reported once, however often it's shown" {
+  expect found(["Zahlung\nZahlung", "Rembour\nRembour", "Rimborso\nRimborso"])
+    == [`fr clipped: "Remboursement" is cut off after "Rembour"`]
+  expect found(["47 ist zu", "Le dossier 47 es…"])
+    == [`fr clipped: "Le dossier {} est clos" is cut off after "Le dossier 47 es"`]
+}
+
+test "fallback text says where it's from, and whether there's a translation" {
+  expect found(["Notiz  Zahlung", "Notiz  Refund"]) == [
+    `fr untranslated: "Notiz" is the de text of "Note", which has no translation`,
+    `fr untranslated: "Refund" is the source text of "Refund", whose translation isn't being used`,
+  ]
+}
+
+test "text that two languages share is only untranslated in a third" {
+  expect found(["Police", "Police", "Police"])
+    == [`it untranslated: "Police" is the de text of "Policy", whose translation isn't being used`]
+  expect found(["Police", "Police", "Police"], data: ["Police"]) == []
+}
+
+test "a language's own words aren't untranslated for spelling another's message together" {
+  book = "Total = Total = Total\nTotal: = Total: = Total :\nA = Bonus = Bonus\nB = Total Bonus = Bonus total"
+  shown = each("Total: 5", "Total Bonus", "Total\nBonus")
+  expect found([shown, shown], book: book).all(finding => not finding.contains("untranslated"))
+}
+
+table Word | text: Str {
+  total    | "Total"
+  colon    | "Total:"
+  value    | "Total %s"
+  marked   | "T&otal"
+  longer   | "Total Bonus"
+  bonus    | "Bonus"
+  other    | "Prime"
+}
+
+test "a screen of a language's own messages has nothing untranslated" (
+  entries: List<(Word, Word)>,
+  is_on_one_row: Bool,
+) {
+  rows = [(Word.total, Word.total)] + entries.first_items(8)
+  book =
+    List.filled_by(rows.size, id => "id{id} = {rows[id].0.text} = {rows[id].1.text}").join("\n")
+  screens = [rows.map(row => row.0), rows.map(row => row.1)].map(words => {
+    texts = words.map(word => word.text.replace("&", "").replace("%s", "7"))
+    texts.first_items(if is_on_one_row { 4 } else { 9 })
+      .join(if is_on_one_row { " " } else { "\n" })
+  })
+
+  expect compare(book_of(book), views_of([screens[0], screens[1]]), [])
+    .all(finding => finding.kind != :untranslated)
+}
+
+test "a message is missing if every other version shows it" {
+  expect found(["Zahlung", "Re", "Rimborso"])
+    == [`fr missing: "Refund" is on every other screen, but not on this one`]
+  expect found(["Zahlung", "", ""]) == []
+}
+
+test "two items with one key clash" {
+  expect found(["Speichern  Löschen", "Sauver  Supprimer"])
+    == [`fr clashing shortcut: "Sauver" and "Supprimer" have the same key, s`]
+}
+
+test "a message that overruns its box breaks the border" {
+  expect found(["┌───────┐\n│Zahlung│\n└───────┘", "┌───────┐\n│Remboursement\n└───────┘"])
+    == ["fr broken border: the box at row 1, column 1 is broken on row 2"]
+}
+
+test "text in the bottom edge is an overflow, unless every version has it" {
+  german = "┌────────────┐\n│4 ist zu    │\n"
+  french = "┌────────────┐\n│Le dossier 4│\n└est clos────┘"
+  expect found([german + "└────────────┘", french])
+    == ["fr broken border: the box at row 1, column 1 is broken on row 3"]
+  expect found([german + "└─ F1 ───────┘", french]) == []
+}
