@@ -1,5 +1,7 @@
 // Compares the screens that the versions showed at one step.
 import ./boxes { Frame }
+import ./fields { Anchor, Anchored }
+import ./figures { Figure }
 import ./findings { Finding }
 import ./menus
 import ./phrasebook { EntryId, LanguageId, Phrasebook }
@@ -115,6 +117,74 @@ fn Comparison.borders(self, traced: Traced) -> List<Finding> {
   found
 }
 
+// A plural form may spell out its number, as "un sinistre" does.
+fn Comparison.spells_out(self, traced: Traced, anchor: Anchor) -> Bool {
+  :placeholder(entry, name) = anchor else return false
+  @book.entries[entry].is_plural and traced.sightings.any(sighting => {
+    best = sighting.best()
+    best.entry == entry and best.found.fillings.all(filling => filling.name != name)
+  })
+}
+
+// What one version shows in a field. `text` is for the report, and `key` is what's compared.
+data Reported { language: LanguageId, key: figures.Value?, text: Text, spans: List<Span> }
+
+fn value_shown(language: LanguageId, figure: Figure?) -> Reported {
+  some(shown) = figure else return Reported { language, key: none, text: "nothing", spans: [] }
+  Reported { language, key: shown.value, text: shown.text, spans: [shown.span] }
+}
+
+fn currency_shown(language: LanguageId, figure: Figure) -> Reported? {
+  currency = try figure.currency
+  Reported {
+    language,
+    key: :code(currency),
+    text: "{currency} {figure.text}",
+    spans: [figure.span],
+  }
+}
+
+fn Comparison.disagreements(self, anchor: Anchor, field: [Reported]) -> List<Finding> {
+  place = if anchor.entry() is some(entry) { "at {@name(entry)}, " } else { "" }
+  var found = List<Finding>()
+  for index, is_odd in fields.odd_ones_out(field.map(shown => shown.key)) {
+    if not is_odd { continue }
+    odd = field[index]
+    others = field
+      .filter(other => other.key != odd.key)
+      .map(other => "{@book.languages[other.language]} has {other.text}")
+    text = "{place}this has {odd.text} where {others.join("; ")}"
+    found.push(Finding { language: odd.language, kind: :figure, text, spans: odd.spans })
+  }
+
+  found
+}
+
+fn Traced.anchored_figures(self) -> List<Anchored> {
+  @view.figures.map(figure => {
+    Anchored { anchor: fields.anchor_of(figure.span, @sightings, @frames), figure }
+  })
+}
+
+fn Comparison.figures(self) -> List<Finding> {
+  fields.pair(@screens.map(traced => traced.anchored_figures())).flat_map(field => {
+    var values = List<Reported>(), currencies = List<Reported>()
+    for index, figure in field.figures {
+      traced = @screens[index]
+      language = traced.view.language
+      if figure is none and @spells_out(traced, field.anchor) { continue }
+      values.push(value_shown(language, figure))
+
+      // A version needn't name the currency, but those that do have to agree.
+      if figure is some(shown) and currency_shown(language, shown) is some(currency) {
+        currencies.push(currency)
+      }
+    }
+
+    @disagreements(field.anchor, values) + @disagreements(field.anchor, currencies)
+  })
+}
+
 // `data` is texts that are never translated, though a catalog happens to have them.
 pub fn compare(book: Phrasebook, views: [View], data: [Text]) -> List<Finding> {
   sightings = tracing.trace(book, views)
@@ -127,11 +197,13 @@ pub fn compare(book: Phrasebook, views: [View], data: [Text]) -> List<Finding> {
   })
 
   comparison = Comparison { book, screens }
-  findings.merged(comparison.screens.flat_map(traced => {
-    comparison.clipped(traced)
-      + comparison.borders(traced)
-      + comparison.clashes(traced)
-      + comparison.untranslated(traced, data)
-      + comparison.missing(traced)
-  }))
+  findings.merged(
+    comparison.figures() + comparison.screens.flat_map(traced => {
+      comparison.clipped(traced)
+        + comparison.borders(traced)
+        + comparison.clashes(traced)
+        + comparison.untranslated(traced, data)
+        + comparison.missing(traced)
+    })
+  )
 }

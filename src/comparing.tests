@@ -95,5 +95,64 @@ test "text in the bottom edge is an overflow, unless every version has it" {
   french = "┌────────────┐\n│Le dossier 4│\n└est clos────┘"
   expect found([german + "└────────────┘", french])
     == ["fr broken border: the box at row 1, column 1 is broken on row 3"]
-  expect found([german + "└─ F1 ───────┘", french]) == []
+  expect found([german + "└─ Hilfe ────┘", french]) == []
+}
+
+test "amounts that differ only in their formatting agree" {
+  expect found(["Zahlung CHF-1'200.50", "Remboursement -1 200,5 CHF", "Rimborso -1200,50"]) == []
+}
+
+test "the version whose amount is a cent out is named" {
+  expect found(["Total 1'200.50", "Total 1 200,50", "Totale 1 200,51"])
+    == [`it figure: at "Total", this has 1 200,51 where de has 1'200.50; fr has 1 200,50`]
+}
+
+test "a lost sign, a lost digit or another currency is a difference" {
+  french = each("Total 1 200,55 CHF", "Total -1 200,5 CHF", "Total -1 200,55 €")
+  [finding] = found(["Total -1'200.55 CHF", french, "Totale Fr. -1 200,55"]) else panic("not one")
+  expect finding.starts_with("fr figure")
+}
+
+test "a figure may be absent" {
+  expect found(["Total 5", "Total ####", "Totale 5"])
+    == [`fr figure: at "Total", this has nothing where de has 5; it has 5`]
+}
+
+test "only a plural form may spell out its number" {
+  expect found(
+    ["1 Schaden", "un sinistre"],
+    book: "%d claim(s) = %d Schaden = un sinistre;%d sinistres",
+  ) == []
+  expect found(["1 Schaden", "un sinistre"], book: "%d claims = %d Schaden = un sinistre").size == 2
+}
+
+test "data that's the same on every screen agrees, whatever it looks like" {
+  data = each("+41 44 123 45 67", "044 123 45 67", "756.1234.5678.97", "CH93 0076 2011 6", "v2.1")
+  expect found([data, data, data]) == []
+}
+
+fn amount_text(cents: Int, language: Int) -> Text {
+  whole = (cents / 100).with_commas().replace(",", if language == 0 { "'" } else { " " })
+  "{whole}{if language == 0 { "." } else { "," }}{(cents % 100).zero_pad(2)}"
+}
+
+test "a changed amount is reported in its own version and nowhere else" (
+  amounts: [u32; 3],
+  change: u8,
+  place: (u8, u8),
+) {
+  labels = [["Zahlung", "Total", ""], ["Remboursement", "Total", ""], ["Rimborso", "Totale", ""]]
+  (wrong_language, wrong_row) = (Int(place.0) % 3, Int(place.1) % 3)
+  screens = List.filled_by(3, language => {
+    rows = List.filled_by(3, row => {
+      error = if (language, row) == (wrong_language, wrong_row) { Int(change) } else { 0 }
+      "{labels[language][row]}  {amount_text(Int(amounts[row]) + error, language)}"
+    })
+
+    rows.join("\n")
+  })
+
+  all = compare(book_of(catalogs), views_of([screens[0], screens[1], screens[2]]), [])
+  expect all.map(finding => (finding.language, finding.spans[0].row))
+    == if change == 0 { [] } else { [(wrong_language, wrong_row)] }
 }

@@ -145,8 +145,10 @@ fn Row.time_end(self, start: Int) -> Int? {
   }
 }
 
-// Returns where the digits that start here end, along with the marks between them.
-fn Row.number_end(self, start: Int, own: [Format]) -> Int {
+// Returns where the digits that start here end, along with the marks between them. If any language
+// groups digits with spaces they all do here, so that a phone number is split alike on every
+// screen.
+fn Row.number_end(self, start: Int, formats: [Format]) -> Int {
   var end = start + @count_digits(start)
   var may_have_spaces = end - start <= 3
   loop {
@@ -156,7 +158,7 @@ fn Row.number_end(self, start: Int, own: [Format]) -> Int {
       may_have_spaces = false
     } else if not (may_have_spaces
         and digits == 3
-        and own.any(format => format.groups_with(mark))) {
+        and formats.any(format => format.groups_with(mark))) {
       return end
     }
 
@@ -251,7 +253,7 @@ pub fn find(screen: Screen, own: [Format], others: [Format]) -> List<Figure> {
         figures.push(Figure { span, text: screen.text_in(span), value, currency: none })
         at = end
       } else {
-        digits = Span { row: index, start: at, end: row.number_end(at, own) }
+        digits = Span { row: index, start: at, end: row.number_end(at, own + others) }
         dressed = row.dress(digits.start, digits.end, free, own)
         span = Span { row: index, start: dressed.start, end: dressed.end }
         text = screen.text_in(span)
