@@ -1,0 +1,84 @@
+// Everything that a run found, by task and step.
+import printf
+import ./comparing
+import ./findings { Finding }
+import ./phrasebook { LanguageId, Phrasebook }
+import ./plan { Setup, Task }
+import ./screen { Screen }
+import ./walking { Loss, Walk }
+
+// How one version stood at a step. It's `stopped` if it lost its way at an earlier one.
+pub type Standing = arrived(Screen) | lost(Loss) | stopped
+
+pub data StepResult { title: Text, standings: List<Standing>, findings: List<Finding> }
+pub data TaskResult { title: Text, steps: List<StepResult> }
+pub data Results { languages: List<Text>, tasks: List<TaskResult> }
+
+fn standing_at(walk: Walk, step: Size) -> Standing {
+  if walk.screens.get(step) is some(screen) { return :arrived(screen) }
+  if step == walk.screens.size and walk.loss is some(loss) { :lost(loss) } else { :stopped }
+}
+
+pub fn judge(setup: Setup, book: Phrasebook, task: Task, walks: [Walk]) -> TaskResult {
+  steps = List.filled_by(task.steps.size, step => StepResult {
+    title: task.steps[step].landmarks.map(entry => book.entries[entry].name).join(", "),
+    standings: walks.map(walk => standing_at(walk, step)),
+    findings: comparing.compare(book, walking.views_at(setup, walks, step), setup.data),
+  })
+
+  TaskResult { title: task.title, steps }
+}
+
+pub fn StepResult.is_clean(self) -> Bool {
+  @findings.is_empty() and @standings.all(standing => standing is :arrived(_))
+}
+
+pub fn Results.has_passed(self) -> Bool {
+  // A run passes just when every version reached every step, and nothing was found there.
+  claim result == every task in @tasks {
+    every step in task.steps {
+      step.findings.size == 0 and every standing in step.standings { standing is :arrived(_) }
+    }
+  }
+
+  @tasks.all(task => task.steps.all(step => step.is_clean()))
+}
+
+// The findings for one language at this step, and one more if it lost its way here.
+pub fn StepResult.problem_count(self, language: LanguageId) -> Int {
+  lost = if @standings[language] is :lost(_) { 1 } else { 0 }
+  lost + @findings.count(finding => finding.language == language)
+}
+
+pub fn Results.problem_count(self, language: LanguageId) -> Int {
+  @tasks.sum(task => task.steps.sum(step => step.problem_count(language)))
+}
+
+// A line for each problem under a heading for its step, and then each language's total.
+pub fn Results.summary(self) -> Text {
+  var lines = List<Text>()
+  for task in @tasks {
+    for index, step in task.steps {
+      var problems = List<Text>()
+      for language, name in @languages {
+        if step.standings[language] is :lost(loss) {
+          problems.push("  {name} lost its way: {loss.reason}")
+        }
+
+        for finding in step.findings.filter(each_one => each_one.language == language) {
+          problems.push("  {name} {finding.kind.title}: {finding.text}")
+        }
+      }
+
+      if problems.is_empty() { continue }
+      lines.push("{task.title}, step {index + 1} ({step.title})")
+      lines.append(problems + [""])
+    }
+  }
+
+  for language, name in @languages {
+    lines.push("{name}: {@problem_count(language).with_noun("problem", "problems")}")
+  }
+
+  lines.map(line => "{printf.replace_control_chars(line)}\n").join("")
+}
