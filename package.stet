@@ -4,6 +4,7 @@ stet 55 sha384:26ddffcae810c9e652173bd82c143449b901fbec22662ef3d37be99e9c436ea6b
 limits src/main.stet
   // A plan chooses its own catalogs and programs.
   may read anything
+  may edit $--report
   may run anything
   only src/main may use files
   only src/session may use programs

@@ -1,4 +1,4 @@
-// sameform PLAN
+// sameform PLAN [--report FILE]
 //
 // Walks several language versions of a terminal program through the tasks in a plan, and compares
 // their screens.
@@ -8,14 +8,18 @@ import system
 import ./catalog { BadLine }
 import ./phrasebook { Language, Phrasebook }
 import ./plan { Version }
+import ./report
 import ./results { Results }
 import ./walking
 
 // Walks each language version of a terminal program through the tasks in PLAN, and compares their
 // screens. Exits with 1 if there are problems, and with 2 if it couldn't check.
-data Options { plan: cli.File }
+data Options {
+  plan: cli.File,
+  report: cli.File?,  // write the screens side by side, as a web page
+}
 
-Options is cli.Cli { plan as "PLAN" }
+Options is cli.Cli { plan as "PLAN", report as "--report FILE" }
 
 // The reason that the check couldn't be made or reported.
 data Failure { message: Text }
@@ -40,6 +44,14 @@ fn load_language(version: Version, folder: system.Setting) -> Language {
   language
 }
 
+fn protect_input(input: Path, options: Options) {
+  output = options.report else return
+  is_same = io.is_same_file(input, output.path()) catch e { fail Failure { message: e.unquoted() } }
+  if is_same {
+    fail Failure { message: "the report would overwrite {input}" }
+  }
+}
+
 fn check(options: Options) -> Results {
   file = options.plan.path()
   folder = options.plan.setting().parent_folder()
@@ -47,6 +59,9 @@ fn check(options: Options) -> Results {
   setup = plan.parse_setup(text) catch e { fail failure_in(file, e) }
   book = Phrasebook(setup.versions.map(version => load_language(version, folder)), setup.marker)
   tasks = plan.parse_tasks(text, book) catch e { fail failure_in(file, e) }
+  for input in [file] + setup.versions.filter_map(version => catalog_path(version, folder)) {
+    protect_input(input, options)
+  }
 
   Results {
     languages: book.languages,
@@ -58,6 +73,12 @@ fn check(options: Options) -> Results {
 
 fn run(options: Options) -> Bool {
   found = check(options)
+  if options.report is some(file) {
+    io.save(file.path(), report.page(found).text()) catch e {
+      fail Failure { message: e.unquoted() }
+    }
+  }
+
   io.write_stdout(found.summary()) catch e {
     fail Failure { message: "the summary is incomplete: {e.text()}" }
   }

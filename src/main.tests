@@ -1,6 +1,6 @@
 // These tests run the real main on a simulated machine, where the versions are scripts.
 import exec { Script }
-import server/scenarios { CommandResult, run_command, write_file }
+import server/scenarios { CommandResult, read_file, run_command, write_file }
 
 with scenarios
 
@@ -90,5 +90,44 @@ test "nothing is started if a file is missing or wrong" {
     write_file("po/fr.po", "msgid \"a\"")
     expect run_command("qa/plan") == refusal("qa/../po/fr.po:1: the message has no msgstr")
     expect Exec.calls.is_empty()
+  })
+}
+
+fn report_of(arguments: Str) -> Text {
+  expect run_command("{arguments} --report out.html").exit_code == 1
+  read_file("out.html") else panic("there's no report")
+}
+
+test "the report marks each finding on its own screen, and escapes what the programs print" {
+  with_french("Betrag 1 200,05 <b>", () => {
+    page = report_of("qa/plan")
+    [_, first, second] = page.split_text("<details").list() else panic("not two steps")
+    expect first.starts_with(" >") and second.starts_with(" open")
+
+    [_, german, french] = second.split_text("<figure>").list() else panic("not two screens")
+    expect german.contains(`Betrag <span class="figure">1&#39;200.50</span>`)
+    expect french.contains(
+      `<span class="untranslated">Betrag</span> <span class="figure">1 200,05</span> &lt;b&gt;`
+    )
+  })
+}
+
+test "the report shows where a version got lost, and that it went no further" {
+  with_french("Erreur 99", () => {
+    write_file("qa/plan", plan_text + "\npress enter\nsee Betrag")
+    [_, _, second, third] =
+      report_of("qa/plan").split_text("<details").list() else panic("not three steps")
+    expect second.contains("<pre>\nErreur 99") and second.contains("lost its way")
+    expect third.contains("It stopped at an earlier step") and not third.contains("Erreur")
+  })
+}
+
+test "the report never replaces an input, and one that can't be saved is an error" {
+  with_french("Montant 1 200,50", () => {
+    expect run_command("qa/plan --report qa/plan") == refusal("the report would overwrite qa/plan")
+    expect run_command("qa/plan --report po/fr.po")
+      == refusal("the report would overwrite qa/../po/fr.po")
+    expect run_command("qa/plan --report no/out.html")
+      == refusal("no/out.html: no such file or folder")
   })
 }

@@ -1,0 +1,126 @@
+// The page for translators, which has each step's screens side by side with their findings marked.
+import markup
+import ./findings { Finding }
+import ./phrasebook { LanguageId }
+import ./results { Results, StepResult }
+import ./screen { Cell, Screen, Span }
+
+const style: Html = embed "style.html"
+
+// A program's own colors are left out, so that the only colors are the findings'.
+fn classes_of(cell: Cell, place: Span, found: [Finding]) -> Text {
+  var classes = List<Str>()
+  if cell.style.bold { classes.push("bold") }
+  if cell.style.underline { classes.push("underline") }
+  if cell.style.reverse { classes.push("reverse") }
+  for finding in found {
+    if finding.spans.any(span => span.contains(place)) { classes.push_unique(finding.kind.name) }
+  }
+
+  classes.join(" ")
+}
+
+fn screen_html(screen: Screen, found: [Finding]) -> Html {
+  var parts = List<Html>()
+  for row, cells in screen.rows {
+    drawn = List.filled_by(cells.size, column => {
+      cell = cells[column]
+
+      // A narrow space would shift the rest of its row in many fonts, and fake a broken border.
+      text: Text = if cell.char.is_space() { " " } else { cell.text }
+      (classes_of(cell, Span { row, start: column, end: column + 1 }, found), text)
+    })
+
+    for run in drawn.chunks_by(cell => cell.0) {
+      classes = run[0].0
+      text = run.map(cell => cell.1).join("")
+      parts.push(
+        if classes.is_empty() { "{text}" } else { "<span class=\"{classes}\">{text}</span>" }
+      )
+    }
+
+    parts.push("\n")
+  }
+
+  "<pre>\n{parts}</pre>"
+}
+
+fn version_html(step: StepResult, language: LanguageId, name: Str) -> Html {
+  found = step.findings.filter(finding => finding.language == language)
+  var notes = List<Html>()
+  for finding in found {
+    notes.push("<li><b class=\"{finding.kind.name}\">{finding.kind.title}</b> {finding.text}</li>")
+  }
+
+  var shown: Html = ""
+  match step.standings[language] {
+    :arrived(screen) => shown = screen_html(screen, found)
+    :lost(loss) => {
+      if loss.screen is some(screen) { shown = screen_html(screen, []) }
+      notes.push("<li><b class=\"lost\">lost its way</b> {loss.reason}. It wasn't compared.</li>")
+    }
+    :stopped => notes.push("<li class=\"stopped\">It stopped at an earlier step.</li>")
+  }
+
+  "<figure><figcaption>{name}</figcaption>{shown}<ul>{notes}</ul></figure>\n"
+}
+
+fn problems(count: Int) -> Text { count.with_noun("problem", "problems") }
+
+// A step with nothing to fix starts out folded.
+fn step_html(step: StepResult, number: Int, languages: [Text]) -> Html {
+  versions = List.filled_by(languages.size, language => {
+    version_html(step, language, languages[language])
+  })
+
+  count = List.filled_by(languages.size, language => step.problem_count(language)).sum()
+  """
+    <details open={count > 0}>
+    <summary>Step {number}: {step.title} <small>{problems(count)}</small></summary>
+    <div class="screens">{versions}</div>
+    </details>
+
+    """
+}
+
+fn overview_html(results: Results) -> Html {
+  var headings = List<Html>(), rows = List<Html>()
+  for name in results.languages { headings.push("<th>{name}</th>") }
+  for index, task in results.tasks {
+    var cells = List<Html>()
+    for language in 0..results.languages.size {
+      count = task.steps.sum(step => step.problem_count(language))
+      cells.push(
+        if count == 0 { "<td>fine</td>" } else { "<td class=\"bad\">{problems(count)}</td>" }
+      )
+    }
+
+    rows.push("<tr><th><a href=\"#task-{index + 1}\">{task.title}</a></th>{cells}</tr>\n")
+  }
+
+  "<table><tr><th>Task</th>{headings}</tr>\n{rows}</table>"
+}
+
+pub fn page(results: Results) -> Html {
+  var sections = List<Html>()
+  for index, task in results.tasks {
+    sections.push("<h2 id=\"task-{index + 1}\">{task.title}</h2>\n")
+    for number, step in task.steps {
+      sections.push(step_html(step, number + 1, results.languages))
+    }
+  }
+
+  title = "The same screens in {results.languages.join(", ")}"
+  """
+    <!doctype html>
+    <html lang="en">
+    <meta charset="utf-8">
+    <title>{title}</title>
+    {style}
+    <h1>{title}</h1>
+    {overview_html(results)}
+    {sections}
+    </html>
+
+    """
+}
