@@ -156,3 +156,15 @@ test "a changed amount is reported in its own version and nowhere else" (
   expect all.map(finding => (finding.language, finding.spans[0].row))
     == if change == 0 { [] } else { [(wrong_language, wrong_row)] }
 }
+
+test "a name isn't untranslated for having another language's short message in it" {
+  book = "%s of %s = %s von %s = %s de %s = %s di %s"
+  names = "Urs von Arx\nJean de Weck\n"
+  expect found([names + "1 von 3", names + "1 de 3", names + "1 di 3"], book: book) == []
+  expect found([names + "1 von 3", names + "1 von 3", names + "1 di 3"], book: book).size == 1
+  expect found([names, names], book: book) == []
+}
+
+test "a name isn't clipped for beginning like a message" {
+  expect found(["Garage Total", "Garage Total", "Garage Total"]) == []
+}

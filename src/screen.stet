@@ -96,3 +96,7 @@ pub fn Screen.phrase_start(self, row: Int, column: Int) -> Int {
 pub fn Screen.text_in(self, span: Span) -> Text {
   @rows[span.row][span.start..span.end].map(cell => cell.text).join("")
 }
+
+pub fn Screen.text(self) -> Text {
+  @rows.map(cells => cells.map(cell => cell.text).join("")).join("\n")
+}

@@ -85,10 +85,11 @@ fn are_letters_covered(screen: Screen, span: Span, texts: [List<Span>]) -> Bool 
 // Where another version seems to show an entry, and in which words.
 data Hint { span: Span, text: Text }
 
-// `hints` has a map for each other version. `missing` says how many more times an entry should be
-// on this screen than it has been found. `sought` is the entry that a task is waiting for.
+// `hints` and `texts` are from the other versions' screens. `missing` says how many more times an
+// entry should be on this one than it has been found. `sought` is the entry that a task waits for.
 data Evidence {
   hints: List<Map<EntryId, List<Hint>>> = [],
+  texts: List<Text> = [],
   missing: Map<EntryId, Int> = Map(),
   sought: EntryId? = none,
 }
@@ -112,6 +113,17 @@ fn Evidence.vouches_for(self, phrase: Phrase) -> Bool {
   @sought == phrase.entry or @hints.any(version => {
     version.get(phrase.entry) is some(hints) and hints.any(hint => hint.text != phrase.text)
   })
+}
+
+// Whether every other screen has this text with the same words beside it, as it would a name.
+fn Evidence.repeats(self, screen: Screen, span: Span) -> Bool {
+  var start = span.start, end = span.end
+  if screen.is_letter(span.row, start - 2) { start -= 1 }
+  while screen.is_letter(span.row, start - 1) { start -= 1 }
+  if screen.is_letter(span.row, end + 1) { end += 1 }
+  while screen.is_letter(span.row, end) { end += 1 }
+  words = screen.text_in(Span { row: span.row, start, end })
+  not @texts.is_empty() and @texts.all(text => text.contains(words))
 }
 
 // Whether a shortcut's letter is in brackets, or is drawn unlike the rest of its message.
@@ -154,8 +166,16 @@ fn has_stray_word(screen: Screen, known: [Span], row: Int, last: Int, step: Int)
     and not known.any(span => span.contains(cell))
 }
 
+// With fewer letters, as in "%s von %s", the words around a message can't be assumed to be its
+// values.
+const min_telling_letters = 6
+
 fn stands_alone(screen: Screen, own_text: [Span], found: Match) -> Bool {
-  known = own_text + found.fillings.map(filling => filling.span)
+  var known = copy own_text
+  if found.letters >= min_telling_letters {
+    known.append(found.fillings.map(filling => filling.span))
+  }
+
   first = found.spans[0]
   last = found.spans[found.spans.size - 1]
   not has_stray_word(screen, known, first.row, first.start, -1)
@@ -190,10 +210,13 @@ fn choose(book: Phrasebook, view: View, readings: [Reading], evidence: Evidence)
     sighting.stands_alone = stands_alone(view.screen, own_text, sighting.best().found)
   }
 
-  // Another language's word in the middle of some text is most likely a name.
+  // Among other words, another language's word or the start of a message is most likely a name.
   sightings.retain(sighting => {
-    phrase = book.phrases[sighting.best().phrase]
-    sighting.stands_alone or phrase.language == view.language or evidence.vouches_for(phrase)
+    best = sighting.best()
+    phrase = book.phrases[best.phrase]
+    is_own = phrase.language == view.language
+    if sighting.stands_alone or (is_own and best.is_convincing()) { return true }
+    (is_own or evidence.vouches_for(phrase)) and not evidence.repeats(view.screen, best.start())
   })
 
   sightings.sorted_by(sighting => (sighting.best().start().row, sighting.best().start().start))
@@ -223,21 +246,22 @@ fn hints_from(book: Phrasebook, sightings: [Sighting]) -> Map<EntryId, List<Hint
 // Traces the screens that several versions showed at one step. Returns a list for each.
 pub fn trace(book: Phrasebook, views: [View]) -> List<List<Sighting>> {
   readings = views.map(view => find_readings(book, view))
+  texts = views.map(view => view.screen.text())
   hints = List.filled_by(views.size, index => {
     hints_from(book, choose(book, views[index], readings[index], Evidence {}))
   })
 
   List.filled_by(views.size, index => {
-    var evidence = Evidence { hints: hints[..index] + hints[index + 1..] }
+    others = hints[..index] + hints[index + 1..]
     var missing = Map<EntryId, Int>()
-    for version in evidence.hints {
+    for version in others {
       for entry, places in version {
         shortfall = places.size - (hints[index].get(entry)?.size else 0)
         if shortfall > (missing.get(entry) else 0) { missing[entry] = shortfall }
       }
     }
 
-    evidence.missing = missing
+    evidence = Evidence { hints: others, texts: texts[..index] + texts[index + 1..], missing }
     choose(book, views[index], readings[index], evidence)
   })
 }
