@@ -87,8 +87,16 @@ fn Comparison.clashes(self, traced: Traced) -> List<Finding> {
   })
 }
 
+// A box whose left corners are overwritten isn't recognized as one, so it's missed by its absence.
+fn Comparison.lost_boxes(self, traced: Traced) -> List<Finding> {
+  expected = @others(traced).map(other => other.frames.size).min() else return []
+  if traced.frames.size >= expected { return [] }
+  text = "a box that every other screen has is absent here, or has lost a left corner"
+  [Finding { language: traced.view.language, kind: :border, text }]
+}
+
 fn Comparison.borders(self, traced: Traced) -> List<Finding> {
-  var found = List<Finding>()
+  var found = @lost_boxes(traced)
   screen = traced.view.screen
   for index, frame in traced.frames {
     var spans = boxes.damage(screen, traced.frames, index)

@@ -168,3 +168,10 @@ test "a name isn't untranslated for having another language's short message in i
 test "a name isn't clipped for beginning like a message" {
   expect found(["Garage Total", "Garage Total", "Garage Total"]) == []
 }
+
+test "a box may be broken beyond recognition" {
+  expect found(["┌ Zahlung ┐\n│         │\n└─────────┘", "Remboursement\n│         │\n└─────────┘"])
+    == [
+      "fr broken border: a box that every other screen has is absent here, or has lost a left corner",
+    ]
+}
