@@ -5,13 +5,14 @@ import ./figures { Figure }
 import ./findings { Finding }
 import ./menus
 import ./phrasebook { EntryId, LanguageId, Phrasebook }
+import ./plan { Exemptions }
 import ./screen { Span }
 import ./tracing { Reading, Sighting, View }
 
 // A version's screen, with all that has been recognized on it.
 data Traced { view: View, sightings: List<Sighting>, frames: List<Frame> }
 
-type Comparison { book: read Phrasebook, screens: List<Traced> }
+type Comparison { book: read Phrasebook, exemptions: read Exemptions, screens: List<Traced> }
 
 fn Comparison.name(self, entry: EntryId) -> Text { "\"{@book.entries[entry].name}\"" }
 
@@ -37,12 +38,14 @@ fn Comparison.clipped(self, traced: Traced) -> List<Finding> {
   })
 }
 
-fn Comparison.untranslated(self, traced: Traced, data: [Text]) -> List<Finding> {
+fn Comparison.untranslated(self, traced: Traced) -> List<Finding> {
   language = traced.view.language
   traced.sightings.filter_map(sighting => {
     best = sighting.best()
     phrase = @book.phrases[best.phrase]
-    if not @book.is_untranslated(phrase, language) or data.has(traced.quote(best)) { return none }
+    if not @book.is_untranslated(phrase, language) or @exemptions.data.has(traced.quote(best)) {
+      return none
+    }
 
     origin = if phrase.language is some(other) { @book.languages[other] } else { "source" }
     cause = if @book.has_translation(best.entry, language) {
@@ -168,14 +171,16 @@ fn Comparison.disagreements(self, anchor: Anchor, field: [Reported]) -> List<Fin
   found
 }
 
-fn Traced.anchored_figures(self) -> List<Anchored> {
-  @view.figures.map(figure => {
-    Anchored { anchor: fields.anchor_of(figure.span, @sightings, @frames), figure }
+fn Comparison.anchored_figures(self, traced: Traced) -> List<Anchored> {
+  traced.view.figures.filter_map(figure => {
+    anchor = fields.anchor_of(figure.span, traced.sightings, traced.frames)
+    if anchor.entry() is some(entry) and @exemptions.varying.has(entry) { return none }
+    Anchored { anchor, figure }
   })
 }
 
 fn Comparison.figures(self) -> List<Finding> {
-  fields.pair(@screens.map(traced => traced.anchored_figures())).flat_map(field => {
+  fields.pair(@screens.map(traced => @anchored_figures(traced))).flat_map(field => {
     var values = List<Reported>(), currencies = List<Reported>()
     for index, figure in field.figures {
       traced = @screens[index]
@@ -193,8 +198,7 @@ fn Comparison.figures(self) -> List<Finding> {
   })
 }
 
-// `data` is texts that are never translated, though a catalog happens to have them.
-pub fn compare(book: Phrasebook, views: [View], data: [Text]) -> List<Finding> {
+pub fn compare(book: Phrasebook, views: [View], exemptions: Exemptions) -> List<Finding> {
   sightings = tracing.trace(book, views)
   screens = List.filled_by(views.size, index => {
     Traced {
@@ -204,13 +208,13 @@ pub fn compare(book: Phrasebook, views: [View], data: [Text]) -> List<Finding> {
     }
   })
 
-  comparison = Comparison { book, screens }
+  comparison = Comparison { book, exemptions, screens }
   findings.merged(
     comparison.figures() + comparison.screens.flat_map(traced => {
       comparison.clipped(traced)
         + comparison.borders(traced)
         + comparison.clashes(traced)
-        + comparison.untranslated(traced, data)
+        + comparison.untranslated(traced)
         + comparison.missing(traced)
     })
   )

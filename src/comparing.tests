@@ -11,8 +11,8 @@ const catalogs = """
   Claim %s is closed = %s ist zu = Le dossier %s est clos = %s chiuso
   """
 
-fn found(screens: [Str], data: [Text] = [], book: Str = catalogs) -> List<Text> {
-  all = compare(book_of(book), views_of(screens), data)
+fn found(screens: [Str], exempt: Exemptions = Exemptions {}, book: Str = catalogs) -> List<Text> {
+  all = compare(book_of(book), views_of(screens), exempt)
   all.map(finding => "{["de", "fr", "it"][finding.language]} {finding.kind.title}: {finding.text}")
 }
 
@@ -38,7 +38,7 @@ test "fallback text says where it's from, and whether there's a translation" {
 test "text that two languages share is only untranslated in a third" {
   expect found(["Police", "Police", "Police"])
     == [`it untranslated: "Police" is the de text of "Policy", whose translation isn't being used`]
-  expect found(["Police", "Police", "Police"], data: ["Police"]) == []
+  expect found(["Police", "Police", "Police"], exempt: Exemptions { data: ["Police"] }) == []
 }
 
 test "a language's own words aren't untranslated for spelling another's message together" {
@@ -70,7 +70,7 @@ test "a screen of a language's own messages has nothing untranslated" (
       .join(if is_on_one_row { " " } else { "\n" })
   })
 
-  expect compare(book_of(book), views_of([screens[0], screens[1]]), [])
+  expect compare(book_of(book), views_of([screens[0], screens[1]]), Exemptions {})
     .all(finding => finding.kind != :untranslated)
 }
 
@@ -152,7 +152,7 @@ test "a changed amount is reported in its own version and nowhere else" (
     rows.join("\n")
   })
 
-  all = compare(book_of(catalogs), views_of([screens[0], screens[1], screens[2]]), [])
+  all = compare(book_of(catalogs), views_of([screens[0], screens[1], screens[2]]), Exemptions {})
   expect all.map(finding => (finding.language, finding.spans[0].row))
     == if change == 0 { [] } else { [(wrong_language, wrong_row)] }
 }
@@ -174,4 +174,11 @@ test "a box may be broken beyond recognition" {
     == [
       "fr broken border: a box that every other screen has is absent here, or has lost a left corner",
     ]
+}
+
+test "the figures of a message that varies aren't compared, and the rest are" {
+  screens = ["47 ist zu\nTotal 5", "Le dossier 48 est clos\nTotal {each(5, 6)}"]
+  is_same = screens[1].ends_with("5")
+  expect found([screens[0], screens[1]], Exemptions { varying: [7] }).size
+    == if is_same { 0 } else { 2 }
 }

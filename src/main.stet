@@ -59,6 +59,7 @@ fn check(options: Options) -> Results {
   setup = plan.parse_setup(text) catch e { fail failure_in(file, e) }
   book = Phrasebook(setup.versions.map(version => load_language(version, folder)), setup.marker)
   tasks = plan.parse_tasks(text, book) catch e { fail failure_in(file, e) }
+  exemptions = plan.parse_exemptions(text, book) catch e { fail failure_in(file, e) }
   for input in [file] + setup.versions.filter_map(version => catalog_path(version, folder)) {
     protect_input(input, options)
   }
@@ -66,7 +67,7 @@ fn check(options: Options) -> Results {
   Results {
     languages: book.languages,
     tasks: tasks.map(task => {
-      results.judge(setup, book, task, walking.walk_all(setup, book, task, "{folder}"))
+      results.judge(setup, book, exemptions, task, walking.walk_all(setup, book, task, "{folder}"))
     }),
   }
 }

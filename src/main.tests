@@ -131,3 +131,12 @@ test "the report never replaces an input, and one that can't be saved is an erro
       == refusal("no/out.html: no such file or folder")
   })
 }
+
+test "a plan may exempt a text and a figure" {
+  with_french("Betrag 1 200,05", () => {
+    write_file("qa/plan", "data Betrag\nvaries Betrag\n" + plan_text)
+    expect run_command("qa/plan") == CommandResult { stdout: "de: 0 problems\nfr: 0 problems\n" }
+    write_file("qa/plan", "varies Summe\n" + plan_text)
+    expect run_command("qa/plan") == refusal(`qa/plan:1: no catalog has the msgid "Summe"`)
+  })
+}

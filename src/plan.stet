@@ -17,14 +17,13 @@ pub data Version {
   formats: List<Format> = [],
 }
 
-// A screen counts once it hasn't changed for `quiet`. `data` is texts that are never translated.
+// A screen counts once it hasn't changed for `quiet`.
 pub data Setup {
   columns: tui.Dimension = 80,
   rows: tui.Dimension = 24,
   timeout: Duration = 10s,
   quiet: Duration = 200ms,
   marker: Char = '&',
-  data: List<Text> = [],
   versions: List<Version> = [],
 }
 
@@ -38,6 +37,10 @@ pub type Action =
 pub data Step { actions: List<Action> = [], landmarks: List<EntryId> = [] }
 
 pub data Task { title: Text, steps: List<Step> }
+
+// `data` is texts that are never translated, though a catalog happens to have them. `varying` is
+// messages whose figures differ from run to run, such as a new claim's number.
+pub data Exemptions { data: List<Text> = [], varying: List<EntryId> = [] }
 
 // A word, and the rest of its line.
 data Line { number: Int, keyword: Text, value: Text }
@@ -124,7 +127,7 @@ fn Setup.apply(edit self, edit common: Version, line: Line) {
       [marker] = line.value.char_list() else fail line.mistake("expected one character")
       @marker = marker
     }
-    "data" => @data.push(line.value)
+    "data" | "varies" => {}  // These are for parse_exemptions.
     "run" | "env" => common.apply(line)
     else => fail line.mistake("a plan has no setting called {line.keyword}")
   }
@@ -214,4 +217,12 @@ pub fn parse_tasks(text: Str, book: Phrasebook) -> List<Task> {
   sections = read_sections(text).1.filter(section => section.head.keyword == "task")
   if sections.is_empty() { fail BadLine { line: 1, reason: "a plan needs a task" } }
   sections.map(section => section.task(book))
+}
+
+pub fn parse_exemptions(text: Str, book: Phrasebook) -> Exemptions {
+  top = read_sections(text).0
+  Exemptions {
+    data: top.filter(line => line.keyword == "data").map(line => line.value),
+    varying: top.filter(line => line.keyword == "varies").map(line => line.entry(book)),
+  }
 }

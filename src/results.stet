@@ -3,7 +3,7 @@ import printf
 import ./comparing
 import ./findings { Finding }
 import ./phrasebook { LanguageId, Phrasebook }
-import ./plan { Setup, Task }
+import ./plan { Exemptions, Setup, Task }
 import ./screen { Screen }
 import ./walking { Loss, Walk }
 
@@ -19,11 +19,17 @@ fn standing_at(walk: Walk, step: Size) -> Standing {
   if step == walk.screens.size and walk.loss is some(loss) { :lost(loss) } else { :stopped }
 }
 
-pub fn judge(setup: Setup, book: Phrasebook, task: Task, walks: [Walk]) -> TaskResult {
+pub fn judge(
+  setup: Setup,
+  book: Phrasebook,
+  exemptions: Exemptions,
+  task: Task,
+  walks: [Walk],
+) -> TaskResult {
   steps = List.filled_by(task.steps.size, step => StepResult {
     title: task.steps[step].landmarks.map(entry => book.entries[entry].name).join(", "),
     standings: walks.map(walk => standing_at(walk, step)),
-    findings: comparing.compare(book, walking.views_at(setup, walks, step), setup.data),
+    findings: comparing.compare(book, walking.views_at(setup, walks, step), exemptions),
   })
 
   TaskResult { title: task.title, steps }
