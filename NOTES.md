@@ -3,6 +3,8 @@
 ## Open questions
 - The spec names no catalog format. This reads gettext's .po files, in UTF-8.
 - The spec doesn't say how anyone knows that a version is still on its way. Here each step of a task names the messages that its screen has to show.
+- If the key that a task needs is shared by two menu items, should it be pressed anyway? It might pay or delete something, so that version stops instead.
+- A blank translation whose msgid happens to be right, such as "Total", is reported as untranslated, since the catalog doesn't have it. Filling it in ends that.
 
 ## Rules that must always hold
 1. Screens are only compared with those from the same step of the same task.
@@ -11,3 +13,23 @@
 4. Amounts are compared exactly. A difference in any digit is reported, and a difference in local formatting never is.
 5. A menu is chosen by the key that this language shows for it, and never by a key that two of its items share.
 6. A run in which a version lost its way never passes.
+
+## Other rules
+- A plan may have any number of languages from two up. They run at the same time, and the tasks run one after another.
+- After a step's last key, the screen has to change. One that never stops changing, as with a spinner, loses its way. A ticking clock counts as a change, so only the step's messages then tell its screen from the last one.
+- A message still counts for `see` and `choose` if it's untranslated, or is clipped but recognizable. An untranslated item is chosen by the key of the text that's shown.
+- A task may end with the program exiting with 0. Any other exit loses its way.
+- At the end of a task, a version gets SIGHUP. A second later, it and all that it started are killed.
+- A version gets TERM=xterm-256color unless the plan sets it, and doesn't inherit COLUMNS or LINES.
+- A fuzzy or blank translation counts as none, as it does in gettext.
+- Text is matched with its case. A message may wrap over rows. One with no letters isn't traced.
+- Text that's in no catalog is taken for data. So is another language's word among other words, unless some version shows that message translated.
+- A message that just stops short is clipped only if another version shows it, or it ends in an ellipsis, or a good part of it runs up to a border.
+- A menu is the items in one box, or those outside all boxes. Shortcuts ignore case.
+- A figure is paired by its message's placeholder, or else by the nearest message on its row, or else in reading order.
+- The versions outside the majority are blamed for a figure. Without a majority, all are.
+- 12.5 equals 12.50, and the Swiss 12.– equals 12. CHF, Fr. and SFr. are one currency, and EUR, USD and GBP are known too. A version may leave the currency out.
+- A figure that doesn't fit its language's format is read by the others' formats if they agree, and is otherwise compared as text.
+- If a language's `amounts` line has a plain space, "12 450" is one figure on every screen. Write a no-break space there if the program uses one.
+- Dates are day, month and year, or ISO. Times of day aren't compared.
+- The report shows bold, underlined and reversed text, but not the program's colors.
