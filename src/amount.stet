@@ -32,11 +32,7 @@ fn trimmed(digits: [Digit]) -> List<Digit> {
   claim (result.size == 0) == is_zero(digits)
 
   var size = digits.size
-  while size > 0 and digits[size - 1] == 0 {
-    invariant 0 <= size <= digits.size and every place in size..digits.size { digits[place] == 0 }
-
-    size -= 1
-  }
+  while size > 0 and digits[size - 1] == 0 { size -= 1 }
 
   copy digits[..size]
 }
@@ -58,20 +54,4 @@ pub proof fn equality_is_exact(a: Amount, b: Amount) {
     == (a.is_negative == b.is_negative
       and has_same_digits(a.whole, b.whole)
       and has_same_digits(a.fraction, b.fraction))
-
-  one_form(a.whole, b.whole)
-  one_form(a.fraction, b.fraction)
-}
-
-proof fn one_form(a: [Digit], b: [Digit]) {
-  require is_trimmed(a), is_trimmed(b)
-  claim if has_same_digits(a, b) { a == b }
-
-  if has_same_digits(a, b) {
-    prove digit_at(a, a.size - 1) == digit_at(b, a.size - 1)
-    prove digit_at(a, b.size - 1) == digit_at(b, b.size - 1)
-    prove every place in 0..a.size {
-      digit_at(a, place) == digit_at(b, place) and a[place] == b[place]
-    }
-  }
 }
