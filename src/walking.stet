@@ -37,6 +37,8 @@ fn Guide.absent(self, screen: Screen, entries: [EntryId]) -> List<EntryId> {
 
 // Waits for a still screen that has all of these entries, and fails if none comes.
 fn Guide.reach(self, edit session: Session, entries: [EntryId], needs_response: Bool) {
+  claim if succeeds { last Session.watch returned :arrived }
+
   outcome = session.watch(needs_response, screen => @absent(screen, entries).is_empty())
   reason = match outcome {
     :arrived => return
