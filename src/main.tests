@@ -140,3 +140,77 @@ test "a plan may exempt a text and a figure" {
     expect run_command("qa/plan") == refusal(`qa/plan:1: no catalog has the msgid "Summe"`)
   })
 }
+
+table Locale | sample: Str | claim_word: Str | payout: Str  | excess: Str {
+  de         | "1’234.50"  | "Schadenfall"   | "Auszahlung" | "Selbstbehalt"
+  fr         | "1 234,50"  | "Sinistre"      | "Versement"  | "Franchise"
+  it         | "1.234,50"  | "Sinistro"      | "Versamento" | "Franchigia"
+  rm         | "1'234.50"  | "Cas da donn"   | "Pajament"   | "Resalva"
+}
+
+// Checks four versions that show these forms, and expects a figure to be wrong in just one, or
+// none.
+fn check_forms(forms: [Str; 4], wrong: Locale? = none, finding: Str = "") {
+  scenarios.run(main, autostart: false, () => {
+    var plan = "", totals = ""
+    for language in Locale.all {
+      name = language.name
+      plan.add("language {name}\nrun {name}\ncatalog {name}.po\namounts {language.sample}\n")
+      totals.add("{name}: {if language == wrong { "1 problem" } else { "0 problems" }}\n")
+      catalog = """
+        msgid "Claim"
+        msgstr "{language.claim_word}"
+        msgid "Payout"
+        msgstr "{language.payout}"
+        msgid "Excess"
+        msgstr "{language.excess}"
+        """
+
+      write_file("{name}.po", catalog)
+      screen = "{language.claim_word}\n\n{forms[Int(language)]}\n".replace("\n", "\r\n")
+      Exec.register(name, Script { steps: [:stdout(screen)] })
+    }
+
+    write_file("plan", plan + "task Pay\nsee Claim\n")
+    var expected = CommandResult { stdout: totals }
+    if wrong is some(language) {
+      stdout = "Pay, step 1 (Claim)\n  {language.name} figure: {finding}\n\n{totals}"
+      expected = CommandResult { exit_code: 1, stdout }
+    }
+
+    expect run_command("plan") == expected
+  })
+}
+
+test "another currency is reported when it stands far before its amount" {
+  forms = [
+    "Auszahlung      CHF    200.00",
+    "Versement       CHF    200,00",
+    "Versamento      EUR    200,00",
+    "Pajament        CHF    200.00",
+  ]
+  finding = "this has EUR 200,00 where de has CHF 200.00; fr has CHF 200,00; rm has CHF 200.00"
+  check_forms(forms, :it, "at \"Payout\", {finding}")
+}
+
+test "another currency is reported when it stands far after its amount, and may be left out" {
+  forms = [
+    "Auszahlung      200.00   CHF",
+    "Versement       200,00   EUR",
+    "Versamento      200,00   CHF",
+    "Pajament        200.00",
+  ]
+  finding = "this has EUR 200,00 where de has CHF 200.00; it has CHF 200,00"
+  check_forms(forms, :fr, "at \"Payout\", {finding}")
+}
+
+test "each of a row's amounts has its own currency" {
+  forms = [
+    "Auszahlung      4711   CHF    100.00  EUR    200.00",
+    "Versement       4711      100,00 CHF     200,00 EUR",
+    "Versamento      4711   CHF    100,00  EUR    200,00",
+    "Pajament        4711   CHF    100.00  CHF    200.00",
+  ]
+  finding = "this has CHF 200.00 where de has EUR 200.00; fr has EUR 200,00; it has EUR 200,00"
+  check_forms(forms, :rm, "at \"Payout\", {finding}")
+}
