@@ -1,4 +1,4 @@
-import ./helpers { screen_of }
+import ./helpers { Drawing, Padding, screen_of }
 
 table Sample | text: Str  | group: Str | point: Str {
   swiss      | "1'234.50" | "’"        | "."
@@ -117,4 +117,27 @@ test "figures never overlap" (pieces: List<Piece>, sample: Sample) {
   for index in 1..figures.size {
     expect not figures[index - 1].span.overlaps(figures[index].span)
   }
+}
+
+table Divider | text: Str {
+  spaces      | "  "
+  wall        | " │"
+  word        | " und  "
+  time        | "  14:30  "
+}
+
+test "a row of amounts reads as it was meant, however it's lined up" (
+  cells: [(u16, Drawing, Divider, Padding); 3],
+  sample: Sample,
+) {
+  var line = ""
+  for (size, drawing, divider, padding) in cells {
+    line.add(drawing.text(written(Int(size) * 11, sample)) + " ".repeat(padding))
+    line.add(if divider == :spaces and drawing.layout.needs_divider { "│" } else { divider.text })
+  }
+
+  expect figures_in(line, sample.text).map(figure => (spelled(figure.value), figure.currency))
+    == cells[..].map(((size, drawing, _, _)) => {
+      (values(written(Int(size) * 11, :plain)), drawing.currency_code())
+    })
 }

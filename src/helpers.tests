@@ -42,3 +42,45 @@ pub fn views_of(screens: [Str]) -> List<View> {
     View { language, screen, figures: figures.find(screen, [own], [swiss, french]) }
   })
 }
+
+// The ways that a form may draw an amount. N is its digits, C is its currency, _ is any number of
+// spaces, and ~ is one or none. If a layout `needs_divider`, the next amount on its row would take
+// its currency.
+pub table Layout | pattern: Str | needs_divider: Bool {
+  bare           | "N"          | false
+  before         | "C_N"        | false
+  close_after    | "N~C"        | false
+  far_after      | "N_C"        | true
+}
+
+pub table Currency | spelling: Str | code: Str {
+  francs           | "CHF"         | "CHF"
+  short_francs     | "Fr."         | "CHF"
+  euros            | "EUR"         | "EUR"
+  euro_sign        | "€"           | "EUR"
+}
+
+pub type Padding = Int where 0 <= it <= 6
+
+pub data Drawing { layout: Layout, currency: Currency, paddings: [Padding; 2] }
+
+pub fn Drawing.text(self, digits: Str) -> Text {
+  var text = "", gaps = 0
+  for char in @layout.pattern.chars {
+    match char {
+      'N' => text.add(digits)
+      'C' => text.add(@currency.spelling)
+      '_' | '~' => {
+        text.add(" ".repeat(if char == '~' { @paddings[gaps] % 2 } else { @paddings[gaps] }))
+        gaps += 1
+      }
+      else => text.push_char(char)
+    }
+  }
+
+  text
+}
+
+pub fn Drawing.currency_code(self) -> Text? {
+  if @layout.pattern.contains("C") { @currency.code } else { none }
+}
