@@ -29,7 +29,8 @@
 - A figure is paired by its message's placeholder, or else by the nearest message on its row, or else in reading order.
 - The versions outside the majority are blamed for a figure. Without a majority, all are.
 - 12.5 equals 12.50, and the Swiss 12.– equals 12. CHF, Fr. and SFr. are one currency, and EUR, USD and GBP are known too. A version may leave the currency out.
-- A figure that doesn't fit its language's format is read by the others' formats if they agree, and is otherwise compared as text.
+- A currency may be any number of spaces from its amount, on the same row, with no border or other text between them. It belongs to the amount after it, unless it stands at most one space after an amount that has no currency before it. With no amount after it, it belongs to the one before. An amount has one currency at most.
+- A figure that doesn't fit its language's format is read by the others' formats if they agree, and is otherwise compared as text. It then counts as an amount if it seems to have decimals, as 1,234.50 does. One like 756.1234.5678.97 only gets a currency that no amount takes.
 - If a language's `amounts` line has a plain space, "12 450" is one figure on every screen. Write a no-break space there if the program uses one.
 - Dates are day, month and year, or ISO. Times of day aren't compared.
 - The report shows bold, underlined and reversed text, but not the program's colors.

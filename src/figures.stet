@@ -84,20 +84,30 @@ fn Format.read(self, has_minus: Bool, chars: [Char]) -> Amount? {
 
 // A language's own formats come first. The others serve for a figure that was never localized, such
 // as a version number, but only if they agree about it.
-fn read_amount(has_minus: Bool, chars: [Char], own: [Format], others: [Format]) -> Amount? {
+fn format_for(chars: [Char], own: [Format], others: [Format]) -> Format? {
   for formats in [own, others] {
-    readings = formats.filter_map(format => format.read(has_minus, chars))
-    first = readings.first() else continue
-    return if readings.all(reading => reading == first) { first } else { none }
+    fitting = formats.filter(format => format.read(false, chars) is not none)
+    first = fitting.first() else continue
+    reading = first.read(false, chars)
+    return if fitting.all(format => format.read(false, chars) == reading) { first } else { none }
   }
 
   none
 }
 
+// Digits that no format reads may still be money, as 1,234.50 is and 756.1234.5678.97 isn't.
+fn shows_decimals(chars: [Char], format: Format?) -> Bool {
+  if format is some(known) { return chars.has(known.decimal_mark) }
+  mark = chars.last_where(char => is_mark(char)) else return false
+  mark is '.' | ',' and chars.count(char => char == mark) == 1
+}
+
 // One row of a screen, which reads as blank beyond its ends.
-type Row { chars: List<Char> }
+type Row { screen: read Screen, index: Int, chars: List<Char> }
 
 fn Row.at(self, column: Int) -> Char { @chars.get(column) else ' ' }
+
+fn Row.span(self, start: Int, end: Int) -> Span { Span { row: @index, start, end } }
 
 fn Row.count_digits(self, column: Int) -> Int {
   var count = 0
@@ -170,19 +180,20 @@ fn Row.is_word(self, column: Int) -> Bool {
   @at(column).is_digit() or unicode.is_letter(@at(column))
 }
 
-// Returns the currency that's next to this column on the given side, and the column beyond it.
-fn Row.currency_beside(self, column: Int, side: Side) -> (Text, Int)? {
+fn Row.padding_start(self, end: Int) -> Int { @screen.skip_blanks_back(@index, end) }
+fn Row.padding_end(self, start: Int) -> Int { @screen.skip_blanks(@index, start) }
+
+data Currency { code: Text, start: Int, end: Int }
+
+// Returns the currency that touches this column on the given side.
+fn Row.currency_beside(self, column: Int, side: Side) -> Currency? {
   for (spelling, code) in currencies {
     chars = spelling.char_list()
-    start = match side {
-      :before => column - chars.size - (if @at(column - 1).is_space() { 1 } else { 0 })
-      :after => column + (if @at(column).is_space() { 1 } else { 0 })
-    }
-
+    start = if side == :before { column - chars.size } else { column }
     end = start + chars.size
     if start < 0 or end > @chars.size or @chars[start..end] != chars { continue }
-    if side == :before and not unicode.is_letter(@at(start - 1)) { return (code, start) }
-    if side == :after and not unicode.is_letter(@at(end)) { return (code, end) }
+    beyond = if side == :before { start - 1 } else { end }
+    if not unicode.is_letter(@at(beyond)) { return Currency { code, start, end } }
   }
 
   none
@@ -195,45 +206,124 @@ fn Row.has_minus_before(self, column: Int) -> Bool {
   is_minus(@at(column - 1)) and not @is_word(column - 2) and not is_minus(@at(column - 2))
 }
 
-// A figure's digits with what's around them. `resume` is past the currency, if that comes after.
-data Dressed { start: Int, end: Int, has_minus: Bool, currency: Text?, resume: Int }
+// A figure's digits, and what has been found around them so far. `span` takes in its sign, and
+// `extent` its currency too.
+data Number {
+  digits: Span,
+  format: Format?,
+  has_decimals: Bool,
+  span: Span,
+  extent: Span,
+  has_minus: Bool = false,
+  currency: Text? = none,
+}
 
-// Looks for a sign and a currency around some digits. All before `free` belongs to another figure.
-fn Row.dress(self, digits_start: Int, digits_end: Int, free: Int, own: [Format]) -> Dressed {
-  var start = digits_start, end = digits_end, has_minus = false
+fn Number.is_amount(self) -> Bool { @format is not none or @has_decimals }
+
+fn Number.add_minus(edit self, cell: Span) {
+  @has_minus = true
+  @span = @span.joined(cell)
+  @extent = @extent.joined(cell)
+}
+
+fn Number.add_currency(edit self, currency: Currency) {
+  @currency = currency.code
+  @extent = @extent.joined(Span { row: @extent.row, start: currency.start, end: currency.end })
+}
+
+// Reads the digits that start here, with any sign that touches them.
+fn Row.number_at(self, start: Int, own: [Format], others: [Format]) -> Number {
+  end = @number_end(start, own + others)
+  format = format_for(@chars[start..end], own, others)
 
   // The Swiss write whole francs as 120.–, and a negative amount as CHF-120.00.
   has_dash = is_minus(@at(end + 1)) or @at(end + 1) == '—'
-  if @at(end) is '.' | ',' and has_dash and not @is_word(end + 2) { end += 2 }
+  is_whole = @at(end) is '.' | ',' and has_dash and @may_end_number(end + 2)
+  span = @span(start, if is_whole { end + 2 } else { end })
+  has_decimals = is_whole or shows_decimals(@chars[start..end], format)
+  var number = Number { digits: @span(start, end), format, has_decimals, span, extent: span }
   follows_currency = is_minus(@at(start - 1)) and @currency_beside(start - 1, :before) is not none
   if follows_currency or @has_minus_before(start) {
-    has_minus = true
-    start -= 1
-  } else if end == digits_end
-      and is_minus(@at(end))
-      and not @is_word(end + 1)
-      and not is_minus(@at(end + 1)) {
-    has_minus = true
-    end += 1
+    number.add_minus(@span(start - 1, start))
+  } else if is_minus(@at(end)) and not @is_word(end + 1) and not is_minus(@at(end + 1)) {
+    number.add_minus(@span(end, end + 1))
   }
 
-  var currency: Text? = none, outer_start = start, resume = end
-  if @currency_beside(start, :before) is some((code, beyond)) and beyond >= free {
-    currency = code
-    outer_start = beyond
-    if @has_minus_before(beyond) {
-      has_minus = true
-      start = beyond - 1
+  number
+}
+
+fn Row.may_end_number(self, column: Int) -> Bool {
+  not @is_word(column) or @currency_beside(column, :after) is not none
+}
+
+fn Row.currency_before(self, number: Number) -> Currency? {
+  @currency_beside(@padding_start(number.extent.start), :before)
+}
+
+fn Row.currency_after(self, number: Number) -> Currency? {
+  @currency_beside(@padding_end(number.extent.end), :after)
+}
+
+// Whether the currency after a number that has none before it belongs to the next number instead.
+fn Row.goes_to_next(self, currency: Currency, number: Number, next: Number?) -> Bool {
+  rival = next else return false
+  if @currency_before(rival) != currency { return false }
+  if number.is_amount() != rival.is_amount() { return rival.is_amount() }
+  currency.start - number.extent.end > 1
+}
+
+// Looks further out for a number's currency and sign. All before `free` belongs to another figure.
+fn Row.dress(self, take number: Number, next: Number?, free: Int, own: [Format]) -> Number {
+  if @currency_before(number) is some(currency) and currency.start >= free {
+    number.add_currency(currency)
+    if currency.start > free and @has_minus_before(currency.start) {
+      number.add_minus(@span(currency.start - 1, currency.start))
     }
-  } else if @currency_beside(end, :after) is some((code, beyond)) {
-    currency = code
-    resume = beyond
+  } else if @currency_after(number) is some(currency)
+      and not @goes_to_next(currency, number, next) {
+    number.add_currency(currency)
   }
 
-  is_enclosed = [outer_start, start].any(left => @at(left - 1) == '(')
-    and [end, resume].any(right => @at(right) == ')')
-  if is_enclosed and own.any(format => format.has_parentheses) { has_minus = true }
-  Dressed { start, end, has_minus, currency, resume }
+  spans = [number.span, number.extent]
+  is_enclosed =
+    spans.any(span => @at(span.start - 1) == '(') and spans.any(span => @at(span.end) == ')')
+  if is_enclosed and own.any(format => format.has_parentheses) { number.has_minus = true }
+  number
+}
+
+fn Row.figure(self, number: Number) -> Figure {
+  text = @screen.text_in(number.span)
+  amount = number.format?.read(number.has_minus, @chars[number.digits.start..number.digits.end])
+  value: Value = if amount is some(exact) { :amount(exact) } else { :code(text) }
+  Figure { span: number.span, text, value, currency: number.currency }
+}
+
+fn Row.figures(self, own: [Format], others: [Format]) -> List<Figure> {
+  var figures = List<Figure>(), numbers = List<Number>(), at = 0
+  while at < @chars.size {
+    if not @at(at).is_digit() {
+      at += 1
+    } else if @time_end(at) is some(end) {
+      at = end
+    } else if @date_at(at) is some((value, end)) {
+      span = @span(at, end)
+      figures.push(Figure { span, text: @screen.text_in(span), value, currency: none })
+      at = end
+    } else {
+      number = @number_at(at, own, others)
+      at = number.extent.end
+      numbers.push(number)
+    }
+  }
+
+  var free = 0
+  for index, number in numbers {
+    dressed = @dress(number, numbers.get(index + 1), free, own)
+    figures.push(@figure(dressed))
+    free = dressed.extent.end
+  }
+
+  figures.sorted_by(figure => figure.span.start)
 }
 
 // Returns a screen's figures in reading order. Times of day are left out, since no two runs agree
@@ -241,29 +331,8 @@ fn Row.dress(self, digits_start: Int, digits_end: Int, free: Int, own: [Format])
 pub fn find(screen: Screen, own: [Format], others: [Format]) -> List<Figure> {
   var figures = List<Figure>()
   for index, cells in screen.rows {
-    row = Row { chars: cells.map(cell => cell.char) }
-    var at = 0, free = 0
-    while at < cells.size {
-      if not row.at(at).is_digit() {
-        at += 1
-      } else if row.time_end(at) is some(end) {
-        at = end
-      } else if row.date_at(at) is some((value, end)) {
-        span = Span { row: index, start: at, end }
-        figures.push(Figure { span, text: screen.text_in(span), value, currency: none })
-        at = end
-      } else {
-        digits = Span { row: index, start: at, end: row.number_end(at, own + others) }
-        dressed = row.dress(digits.start, digits.end, free, own)
-        span = Span { row: index, start: dressed.start, end: dressed.end }
-        text = screen.text_in(span)
-        amount = read_amount(dressed.has_minus, row.chars[digits.start..digits.end], own, others)
-        value: Value = if amount is some(exact) { :amount(exact) } else { :code(text) }
-        figures.push(Figure { span, text, value, currency: dressed.currency })
-        at = dressed.resume
-        free = at
-      }
-    }
+    row = Row { screen, index, chars: cells.map(cell => cell.char) }
+    figures.append(row.figures(own, others))
   }
 
   figures

@@ -65,6 +65,38 @@ test "a currency belongs to one figure" {
   expect figures.map(figure => figure.currency else "none") == ["CHF", "EUR", "CHF", "none"]
 }
 
+fn currencies_in(line: Str) -> Text {
+  figures_in(line).map(figure => figure.currency else "none").join(" ")
+}
+
+test "a currency between two amounts goes to the second, unless it's close to a first that has none" {
+  expect currencies_in(each("100  CHF 200", "100   CHF   200", "100  CHF200")) == "none CHF"
+  expect currencies_in(each("100 CHF   200", "100CHF 200", "100.–CHF 200")) == "CHF none"
+  expect currencies_in("EUR   100 CHF   200") == "EUR CHF"
+}
+
+test "an amount has one currency at most" {
+  expect currencies_in(each("CHF  100 EUR", "EUR  CHF  100", "100  CHF  EUR")) == "CHF"
+  expect currencies_in("100   CHF   200 EUR") == "none CHF"
+}
+
+test "a currency doesn't reach over a border, other text or the end of a row" {
+  between = each("│", "|", "netto", ":", "--", "\n")
+  expect currencies_in(each("CHF  {between}  200", "200  {between}  CHF")) == "none"
+  expect currencies_in("100   CHF  {between}  200") == "CHF none"
+}
+
+test "a date or a code doesn't take an amount's currency" {
+  other = each("08.01.2027", "756.1234.5678.97")
+  expect currencies_in("200   CHF   {other}") == "CHF none"
+  expect currencies_in("{other} CHF   200") == "none CHF"
+}
+
+test "digits that no format reads have a currency too" {
+  expect currencies_in("4711   CHF   1,234.50") == "none CHF"
+  expect currencies_in(each("CHF   1,234,567", "1,234,567   CHF")) == "CHF"
+}
+
 test "dates are read in any of their spellings, and times are left out" {
   expect values(each("08.01.2027", "8/1/2027", "2027-01-08")) == "2027/1/8"
   expect values("9:05 14:30:59 14h30") == ""

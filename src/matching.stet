@@ -197,8 +197,7 @@ pub fn match_at(
   if not touches_value and not is_word_edge(screen, row, column) { return none }
   if wording.tokens.get(progress.token) != :char(screen.char_at(row, column)) { return none }
   if leading is some(name) {
-    var end = column
-    while end > 0 and screen.is_blank(row, end - 1) { end -= 1 }
+    end = screen.skip_blanks_back(row, column)
     span = Span { row, start: screen.phrase_start(row, end), end }
     progress.found.fillings.push(Filling { name, span, is_open: true })
   }

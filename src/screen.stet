@@ -19,6 +19,11 @@ pub fn Span.overlaps(self, other: Span) -> Bool {
   @row == other.row and @start < other.end and other.start < @end
 }
 
+// The shortest span that covers two on one row.
+pub fn Span.joined(self, other: Span) -> Span {
+  Span { row: @row, start: min(@start, other.start), end: max(@end, other.end) }
+}
+
 pub type Screen { pub readonly columns: Int, pub readonly rows: List<List<Cell>> }
 
 // One cell for each column that the text takes. Accents are composed, since a catalog and a
@@ -76,6 +81,13 @@ pub fn Screen.is_break(self, row: Int, column: Int) -> Bool {
 pub fn Screen.skip_blanks(self, row: Int, column: Int) -> Int {
   var at = column
   while at < @columns and @is_blank(row, at) { at += 1 }
+  at
+}
+
+// Where the blanks that reach up to this column start.
+pub fn Screen.skip_blanks_back(self, row: Int, column: Int) -> Int {
+  var at = column
+  while at > 0 and @is_blank(row, at - 1) { at -= 1 }
   at
 }
 
