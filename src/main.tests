@@ -214,3 +214,54 @@ test "each of a row's amounts has its own currency" {
   finding = "this has CHF 200.00 where de has EUR 200.00; fr has EUR 200,00; it has EUR 200,00"
   check_forms(forms, :rm, "at \"Payout\", {finding}")
 }
+
+test "a lost minus is reported when the others have it before a padded currency" {
+  forms = [
+    "Selbstbehalt    -CHF    200.00",
+    "Franchise       -CHF    200,00",
+    "Franchigia       CHF    200,00",
+    "Resalva         -CHF    200.00",
+  ]
+  finding = "this has 200,00 where de has -CHF 200.00; fr has -CHF 200,00; rm has -CHF 200.00"
+  check_forms(forms, :it, "at \"Excess\", {finding}")
+}
+
+test "a lost minus is reported when the others have it after their currency" {
+  forms = [
+    "Selbstbehalt    CHF -   200.00",
+    "Franchise       CHF-    200,00",
+    "Franchigia      CHF     200,00",
+    "Resalva         CHF    -200.00",
+  ]
+  finding = "this has 200,00 where de has - 200.00; fr has - 200,00; rm has -200.00"
+  check_forms(forms, :it, "at \"Excess\", {finding}")
+}
+
+test "a lost minus is reported when the others have a lone dash" {
+  forms = [
+    "Selbstbehalt    - 200.00",
+    "Franchise       - 200,00",
+    "Franchigia        200,00",
+    "Resalva         - 200.00",
+  ]
+  finding = "this has 200,00 where de has - 200.00; fr has - 200,00; rm has - 200.00"
+  check_forms(forms, :it, "at \"Excess\", {finding}")
+}
+
+test "one debit passes, wherever each version puts its minus" {
+  check_forms([
+    "Selbstbehalt    -CHF    200.00",
+    "Franchise          -200,00 CHF",
+    "Franchigia      CHF-    200,00",
+    "Resalva         CHF -   200.00",
+  ])
+}
+
+test "the dash after a label, in a range or in a list isn't a minus" {
+  check_forms([
+    "Auszahlung - 200.00\n\n10 – 20\n\n  - 3",
+    "Versement : 200,00\n\n10–20\n\n  * 3",
+    "Versamento: 200,00\n\n10-20\n\n  * 3",
+    "Pajament    200.00\n\n10 - 20\n\n  * 3",
+  ])
+}
