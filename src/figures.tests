@@ -12,7 +12,7 @@ table Sample | text: Str  | group: Str | point: Str {
 fn format_of(sample: Str) -> Format { Format.from_sample(sample) else panic("a bad sample") }
 
 fn figures_in(line: Str, sample: Str = "1'234.50", others: [Str] = []) -> List<Figure> {
-  find(screen_of(line, 120), [format_of(sample)], others.map(other => format_of(other)))
+  find(screen_of(line, 140), [format_of(sample)], others.map(other => format_of(other)))
 }
 
 fn spelled(value: Value) -> Text {
@@ -168,8 +168,12 @@ test "a row of amounts reads as it was meant, however it's lined up" (
     line.add(if divider == :spaces and drawing.layout.needs_divider { "│" } else { divider.text })
   }
 
-  expect figures_in(line, sample.text).map(figure => (spelled(figure.value), figure.currency))
-    == cells[..].map(((size, drawing, _, _)) => {
-      (values(written(Int(size) * 11, :plain)), drawing.currency_code())
-    })
+  figures = figures_in(line, "({sample.text})")
+  expect figures.size == cells.size
+  for index, (size, drawing, _, _) in cells {
+    cents = Int(size) * if drawing.layout.is_negative { -11 } else { 11 }
+    expect spelled(figures[index].value) == values(written(cents, :plain))
+    expect figures[index].currency == drawing.currency_code()
+    expect not figures[index].text.contains("  ")
+  }
 }
