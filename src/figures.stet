@@ -183,7 +183,8 @@ fn Row.is_word(self, column: Int) -> Bool {
 fn Row.padding_start(self, end: Int) -> Int { @screen.skip_blanks_back(@index, end) }
 fn Row.padding_end(self, start: Int) -> Int { @screen.skip_blanks(@index, start) }
 
-data Currency { code: Text, start: Int, end: Int }
+// `minus` is one that stands between the currency and its digits.
+data Currency { code: Text, start: Int, end: Int, minus: Span? = none }
 
 // Returns the currency that touches this column on the given side.
 fn Row.currency_beside(self, column: Int, side: Side) -> Currency? {
@@ -206,8 +207,13 @@ fn Row.has_minus_before(self, column: Int) -> Bool {
   is_minus(@at(column - 1)) and not @is_word(column - 2) and not is_minus(@at(column - 2))
 }
 
-// A figure's digits, and what has been found around them so far. `span` takes in its sign, and
-// `extent` its currency too.
+// Whether a dash stands one space before this column, and too far from any text to be joining it.
+fn Row.has_lone_dash_before(self, column: Int) -> Bool {
+  @at(column - 1).is_space() and is_minus(@at(column - 2)) and @screen.is_break(@index, column - 3)
+}
+
+// A figure's digits, and what has been found around them so far. `span` takes in its minus, and
+// `extent` its currency and parentheses too.
 data Number {
   digits: Span,
   format: Format?,
@@ -226,12 +232,23 @@ fn Number.add_minus(edit self, cell: Span) {
   @extent = @extent.joined(cell)
 }
 
-fn Number.add_currency(edit self, currency: Currency) {
-  @currency = currency.code
-  @extent = @extent.joined(Span { row: @extent.row, start: currency.start, end: currency.end })
+fn Row.add_currency(self, edit number: Number, currency: Currency) {
+  number.currency = currency.code
+  number.extent = number.extent.joined(@span(currency.start, currency.end))
+  if currency.minus is some(cell) { number.add_minus(cell) }
 }
 
-// Reads the digits that start here, with any sign that touches them.
+fn Row.add_parentheses(self, edit number: Number, own: [Format]) {
+  if not number.is_amount() or not own.any(format => format.has_parentheses) { return }
+  open = @padding_start(number.extent.start) - 1
+  close = @padding_end(number.extent.end)
+  if @at(open) == '(' and @at(close) == ')' {
+    number.has_minus = true
+    number.extent = @span(open, close + 1)
+  }
+}
+
+// Reads the digits that start here, with a minus that touches them or parentheses around them.
 fn Row.number_at(self, start: Int, own: [Format], others: [Format]) -> Number {
   end = @number_end(start, own + others)
   format = format_for(@chars[start..end], own, others)
@@ -249,6 +266,7 @@ fn Row.number_at(self, start: Int, own: [Format], others: [Format]) -> Number {
     number.add_minus(@span(end, end + 1))
   }
 
+  @add_parentheses(edit number, own)
   number
 }
 
@@ -257,17 +275,28 @@ fn Row.may_end_number(self, column: Int) -> Bool {
 }
 
 fn Row.currency_before(self, number: Number) -> Currency? {
-  @currency_beside(@padding_start(number.extent.start), :before)
+  edge = @padding_start(number.extent.start)
+  if not is_minus(@at(edge - 1)) { return @currency_beside(edge, :before) }
+  currency = try @currency_beside(@padding_start(edge - 1), :before)
+  Currency { ..currency, minus: @span(edge - 1, edge) }
 }
 
 fn Row.currency_after(self, number: Number) -> Currency? {
-  @currency_beside(@padding_end(number.extent.end), :after)
+  edge = @padding_end(number.extent.end)
+  if not is_minus(@at(edge)) { return @currency_beside(edge, :after) }
+  currency = try @currency_beside(@padding_end(edge + 1), :after)
+
+  // In "50-CHF-Gutschein" or "4711 - Fr. Meier", the dash joins a number to some words.
+  joint = @at(currency.end)
+  is_in_words = (joint.is_space() or is_minus(joint)) and @is_word(currency.end + 1)
+  if is_in_words and not number.has_decimals { return none }
+  Currency { ..currency, minus: @span(edge, edge + 1) }
 }
 
 // Whether the currency after a number that has none before it belongs to the next number instead.
 fn Row.goes_to_next(self, currency: Currency, number: Number, next: Number?) -> Bool {
   rival = next else return false
-  if @currency_before(rival) != currency { return false }
+  if @currency_before(rival)?.start != currency.start { return false }
   if number.is_amount() != rival.is_amount() { return rival.is_amount() }
   currency.start - number.extent.end > 1
 }
@@ -275,27 +304,46 @@ fn Row.goes_to_next(self, currency: Currency, number: Number, next: Number?) -> 
 // Looks further out for a number's currency and sign. All before `free` belongs to another figure.
 fn Row.dress(self, take number: Number, next: Number?, free: Int, own: [Format]) -> Number {
   if @currency_before(number) is some(currency) and currency.start >= free {
-    number.add_currency(currency)
+    @add_currency(edit number, currency)
     if currency.start > free and @has_minus_before(currency.start) {
       number.add_minus(@span(currency.start - 1, currency.start))
     }
   } else if @currency_after(number) is some(currency)
       and not @goes_to_next(currency, number, next) {
-    number.add_currency(currency)
+    @add_currency(edit number, currency)
   }
 
-  spans = [number.span, number.extent]
-  is_enclosed =
-    spans.any(span => @at(span.start - 1) == '(') and spans.any(span => @at(span.end) == ')')
-  if is_enclosed and own.any(format => format.has_parentheses) { number.has_minus = true }
+  // Before a plain number, a lone dash is more likely to be a list's bullet.
+  is_money = number.has_decimals or number.currency is not none
+  start = number.extent.start
+  if is_money and not number.has_minus and @has_lone_dash_before(start) {
+    number.add_minus(@span(start - 2, start - 1))
+  }
+
+  @add_parentheses(edit number, own)
   number
 }
 
+// The text of a span, with each run of spaces shortened to one.
+fn Row.quote(self, span: Span) -> Text {
+  var text = ""
+  for column in span.start..span.end {
+    if @at(column).is_space() and @at(column - 1).is_space() { continue }
+    text.add(@screen.text_in(@span(column, column + 1)))
+  }
+
+  text
+}
+
 fn Row.figure(self, number: Number) -> Figure {
-  text = @screen.text_in(number.span)
   amount = number.format?.read(number.has_minus, @chars[number.digits.start..number.digits.end])
-  value: Value = if amount is some(exact) { :amount(exact) } else { :code(text) }
-  Figure { span: number.span, text, value, currency: number.currency }
+  value: Value = if amount is some(exact) {
+    :amount(exact)
+  } else {
+    :code("{if number.has_minus { "-" } else { "" }}{@quote(number.digits)}")
+  }
+
+  Figure { span: number.span, text: @quote(number.span), value, currency: number.currency }
 }
 
 fn Row.figures(self, own: [Format], others: [Format]) -> List<Figure> {

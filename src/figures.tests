@@ -55,6 +55,44 @@ test "a hyphen isn't a minus" {
   expect figures_in("1,-1").map(figure => figure.text) == ["1", "-1"]
 }
 
+test "a minus between an amount and its currency is its sign" {
+  expect values(each("CHF - 12", "Total CHF   -   12", "12 - CHF", "12  -CHF", "12-CHF")) == "-12."
+  expect values("12.50 - CHF pro Monat") == "-12.5"
+  expect values("100.00   -CHF   200.00") == "100. -200."
+}
+
+test "a dash beside a currency may be a range, a hyphen or a rule" {
+  expect values(each("CHF 10 - CHF 20", "10 CHF - 20 CHF", "CHF 10-CHF 20", "10.00 - CHF 20"))
+    == "10. 20."
+  expect values(each("50-CHF-Gutschein", "50 - Fr. Meier", "CHF ---- 50", "--CHF  50")) == "50."
+  expect values("CHF 10.–CHF 20.–") == "10. 20."
+}
+
+test "a lone dash is a minus before money, after two spaces or first in its row or box" {
+  front = each("", " ", "│", "│ ", "x| ", "Total  ")
+  money = each("12.00", "12.–", "CHF   12", "12   CHF")
+  expect values("{front}{each("-", "–")} {money}") == "-12."
+}
+
+test "any other lone dash isn't" {
+  expect values(each("Total - 12.00", "Total - CHF 12", "  -  12.00", "  -- 12.00", "- 12"))
+    == "12."
+  expect values("- 1.234", "1.234,50") == "1234."
+  expect values("- 3   CHF   12.00") == "3. 12."
+  expect values("- 756.1234.5678.97") == "code 756.1234.5678.97"
+}
+
+test "digits that no format reads keep their sign, but not their padding" {
+  expect values(each("-CHF   1,234.50", "CHF -  1,234.50", "- 1,234.50", "-1,234.50 CHF"))
+    == "code -1,234.50"
+}
+
+test "an amount is quoted with its minus, and each run of spaces is shortened" {
+  line = "-CHF   1'200.00 │ CHF  -  5 │ CHF   7.– │ - EUR  8 │ 9-   CHF"
+  expect figures_in(line).map(figure => figure.text)
+    == ["-CHF 1'200.00", "- 5", "7.–", "- EUR 8", "9-"]
+}
+
 test "a space only joins groups of three" {
   expect values("2026 450,00 120,00 12 34", "1 234,50") == "2026. 450. 120. 12. 34."
   expect values("12 450,00", "1\u{a0}234,50") == "12. 450."
@@ -142,10 +180,13 @@ table Piece | text: Str {
   dash      | "-"
   francs    | "CHF"
   colon     | ":"
+  open      | "("
+  close     | ")"
 }
 
 test "figures never overlap" (pieces: List<Piece>, sample: Sample) {
-  figures = figures_in(pieces.map(piece => piece.text).join(""), sample.text)
+  line = pieces.map(piece => piece.text).join("")
+  figures = figures_in(line, each(sample.text, "({sample.text})"))
   for index in 1..figures.size {
     expect not figures[index - 1].span.overlaps(figures[index].span)
   }

@@ -46,27 +46,27 @@ pub fn views_of(screens: [Str]) -> List<View> {
 // The ways that a form may draw an amount. N is its digits, C is its currency, _ is any number of
 // spaces, and ~ is one or none. If a layout `needs_divider`, the next amount on its row would take
 // its currency.
-pub table Layout | pattern: Str | is_negative: Bool | needs_divider: Bool {
-  bare | "N" | false | false
-  before | "C_N" | false | false
-  close_after | "N~C" | false | false
-  far_after | "N_C" | false | true
-  minus | "-N" | true | false
-  minus_first | "-C_N" | true | false
-  minus_between | "C_-_N" | true | false
-  minus_close_after | "-N~C" | true | false
-  minus_far_after | "-N_C" | true | true
-  trailing | "C_N-" | true | false
-  trailing_close | "N-~C" | true | false
-  trailing_between | "N_-_C" | true | true
-  dash | "  - N" | true | false
-  dash_first | "  - C_N" | true | false
-  dash_after | "  - N_C" | true | true
-  enclosed | "(_N_)" | true | false
-  enclosed_before | "(_C_N)" | true | false
-  enclosed_after | "(_N_C)" | true | false
-  before_enclosed | "C_(_N)" | true | false
-  after_enclosed | "(_N)_C" | true | true
+pub table Layout    | pattern: Str | is_negative: Bool | needs_divider: Bool {
+  bare              | "N"          | false             | false
+  before            | "C_N"        | false             | false
+  close_after       | "N~C"        | false             | false
+  far_after         | "N_C"        | false             | true
+  minus             | "-N"         | true              | false
+  minus_first       | "-C_N"       | true              | false
+  minus_between     | "C_-_N"      | true              | false
+  minus_close_after | "-N~C"       | true              | false
+  minus_far_after   | "-N_C"       | true              | true
+  trailing          | "C_N-"       | true              | false
+  trailing_close    | "N-~C"       | true              | false
+  trailing_between  | "N_-_C"      | true              | true
+  dash              | "  - N"      | true              | false
+  dash_first        | "  - C_N"    | true              | false
+  dash_after        | "  - N_C"    | true              | true
+  enclosed          | "(_N_)"      | true              | false
+  enclosed_before   | "(_C_N)"     | true              | false
+  enclosed_after    | "(_N_C)"     | true              | false
+  before_enclosed   | "C_(_N)"     | true              | false
+  after_enclosed    | "(_N)_C"     | true              | true
 }
 
 pub table Currency | spelling: Str | code: Str {
