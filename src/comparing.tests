@@ -182,3 +182,27 @@ test "the figures of a message that varies aren't compared, and the rest are" {
   expect found([screens[0], screens[1]], Exemptions { varying: [7] }).size
     == if is_same { 0 } else { 2 }
 }
+
+const sentences = """
+  Pay %s now = Bitte %s jetzt zahlen = Payez %s maintenant = Pagare %s subito
+  %s is due = %s ist fällig = %s est dû = %s è dovuto
+  Total %s = Summe %s = Somme %s = Somma %s
+  """
+
+test "a message is still whole if its amount is padded" {
+  german = "Bitte {each("CHF    200.00", "200.00    CHF")} jetzt zahlen"
+  expect found([german, "Payez 200,00 CHF maintenant", "Pagare CHF 200,00 subito"], book: sentences)
+    == []
+}
+
+test "a padded amount is still its message's value" {
+  screens = [
+    "Summe CHF   5.00\n7.00   CHF ist fällig",
+    "Somme CHF 5,00\n7,00 CHF est dû",
+    "Somma CHF 7,00\n5,00 CHF è dovuto",
+  ]
+  expect found(screens, book: sentences) == [
+    `it figure: at "Total %s", this has 7,00 where de has 5.00; fr has 5,00`,
+    `it figure: at "%s is due", this has 5,00 where de has 7.00; fr has 7,00`,
+  ]
+}
