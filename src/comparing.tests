@@ -1,4 +1,4 @@
-import ./helpers { book_of, views_of }
+import ./helpers { Drawing, Layout, book_of, views_of }
 
 const catalogs = """
   Refund = Zahlung = Remboursement = Rimborso
@@ -187,6 +187,7 @@ const sentences = """
   Pay %s now = Bitte %s jetzt zahlen = Payez %s maintenant = Pagare %s subito
   %s is due = %s ist fällig = %s est dû = %s è dovuto
   Total %s = Summe %s = Somme %s = Somma %s
+  Refund = Zahlung = Remboursement = Rimborso
   """
 
 test "a message is still whole if its amount is padded" {
@@ -205,4 +206,46 @@ test "a padded amount is still its message's value" {
     `it figure: at "Total %s", this has 7,00 where de has 5.00; fr has 5,00`,
     `it figure: at "%s is due", this has 5,00 where de has 7.00; fr has 7,00`,
   ]
+}
+
+table Place | lines: [Str; 3] {
+  label     | ["Zahlung  %s", "Remboursement  %s", "Rimborso  %s"]
+  start     | ["%s ist fällig", "%s est dû", "%s è dovuto"]
+  middle    | ["Bitte %s jetzt zahlen", "Payez %s maintenant", "Pagare %s subito"]
+  end       | ["Summe %s", "Somme %s", "Somma %s"]
+}
+
+type Slip = nothing | sign | currency
+
+// This drawing's padding, in a layout that has the given sign.
+fn redrawn(drawing: Drawing, is_negative: Bool, is_in_euros: Bool) -> Drawing {
+  layouts = Layout.all.filter(layout => layout.is_negative == is_negative)
+  layout = layouts[Int(drawing.layout) % layouts.size]
+  Drawing { ..drawing, layout, currency: if is_in_euros { :euros } else { :francs } }
+}
+
+test "versions are reported just when their money differs, however each lines it up" (
+  drawings: [Drawing; 3],
+  is_negative: Bool,
+  italian_slip: Slip,
+  place: Place,
+) {
+  shown = List.filled_by(3, language => {
+    slip = if language == 2 { italian_slip } else { :nothing }
+    redrawn(drawings[language], is_negative != (slip == :sign), slip == :currency)
+  })
+
+  screens = List.filled_by(3, language => {
+    place.lines[language].replace("%s", shown[language].text(amount_text(120050, language)))
+  })
+
+  views = views_of([screens[0], screens[1], screens[2]], has_parentheses: true)
+  all = compare(book_of(sentences), views, Exemptions {})
+  currencies = Set.of(shown.filter_map(drawing => drawing.currency_code()))
+  if italian_slip == :sign or currencies.size > 1 {
+    expect all.any(finding => finding.language == 2)
+    expect all.all(finding => finding.kind == :figure)
+  } else {
+    expect all == []
+  }
 }

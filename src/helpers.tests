@@ -33,9 +33,9 @@ pub fn book_of(lines: Str, source: Str = "") -> Phrasebook {
 }
 
 // One screen for each language, in order. German writes 1'234.50, and the others 1 234,50.
-pub fn views_of(screens: [Str]) -> List<View> {
-  swiss = Format { group_mark: '\'', decimal_mark: '.' }
-  french = Format { group_mark: ' ', decimal_mark: ',' }
+pub fn views_of(screens: [Str], has_parentheses: Bool = false) -> List<View> {
+  swiss = Format { group_mark: '\'', decimal_mark: '.', has_parentheses }
+  french = Format { group_mark: ' ', decimal_mark: ',', has_parentheses }
   List.filled_by(screens.size, language => {
     screen = screen_of(screens[language])
     own = if language == 0 { swiss } else { french }
