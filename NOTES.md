@@ -14,6 +14,7 @@
 5. A menu is chosen by the key that this language shows for it, and never by a key that two of its items share.
 6. A run in which a version lost its way never passes.
 7. Lining amounts up never hides a difference in currency or sign.
+8. Versions that show the same money are never reported because they pad it differently.
 
 ## Other rules
 - A plan may have any number of languages from two up. They run at the same time, and the tasks run one after another.
@@ -27,6 +28,7 @@
 - Text that's in no catalog is taken for data. So is another language's word among other words, unless some version shows that message translated.
 - A message that just stops short is clipped only if another version shows it, or it ends in an ellipsis, or a good part of it runs up to a border.
 - A menu is the items in one box, or those outside all boxes. Shortcuts ignore case.
+- A message's value ends at two spaces, unless they're an amount's padding.
 - A figure is paired by its message's placeholder, or else by the nearest message on its row, or else in reading order.
 - The versions outside the majority are blamed for a figure. Without a majority, all are.
 - 12.5 equals 12.50, and the Swiss 12.– equals 12. CHF, Fr. and SFr. are one currency, and EUR, USD and GBP are known too. A version may leave the currency out.

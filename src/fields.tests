@@ -66,7 +66,7 @@ test "every figure outside a wording is in just one field" (screens: [List<(Plac
   versions = screens.map(shown => List.filled_by(shown.size, row => {
     (place, value) = shown[row]
     span = Span { row, start: 0, end: 1 }
-    figure = Figure { span, text: "", value: :code("{value}"), currency: none }
+    figure = Figure { span, extent: span, text: "", value: :code("{value}"), currency: none }
     Anchored { anchor: place.anchor, figure }
   }))
 

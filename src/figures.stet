@@ -9,7 +9,8 @@ pub data Format { group_mark: Char?, decimal_mark: Char, has_parentheses: Bool =
 // A code is a figure that's neither an amount nor a date, such as 756.1234.5678.97.
 pub type Value = amount(Amount) | date(year: Int, month: Int, day: Int) | code(Text)
 
-pub data Figure { span: Span, text: Text, value: Value, currency: Text? }
+// `span` has a figure's digits and its minus, and `extent` its currency and parentheses too.
+pub data Figure { span: Span, extent: Span, text: Text, value: Value, currency: Text? }
 
 const currencies: List<(Text, Text)> = [
   ("CHF", "CHF"),
@@ -212,8 +213,7 @@ fn Row.has_lone_dash_before(self, column: Int) -> Bool {
   @at(column - 1).is_space() and is_minus(@at(column - 2)) and @screen.is_break(@index, column - 3)
 }
 
-// A figure's digits, and what has been found around them so far. `span` takes in its minus, and
-// `extent` its currency and parentheses too.
+// A figure's digits, and what has been found around them so far.
 data Number {
   digits: Span,
   format: Format?,
@@ -343,7 +343,8 @@ fn Row.figure(self, number: Number) -> Figure {
     :code("{if number.has_minus { "-" } else { "" }}{@quote(number.digits)}")
   }
 
-  Figure { span: number.span, text: @quote(number.span), value, currency: number.currency }
+  text = @quote(number.span)
+  Figure { span: number.span, extent: number.extent, text, value, currency: number.currency }
 }
 
 fn Row.figures(self, own: [Format], others: [Format]) -> List<Figure> {
@@ -355,7 +356,14 @@ fn Row.figures(self, own: [Format], others: [Format]) -> List<Figure> {
       at = end
     } else if @date_at(at) is some((value, end)) {
       span = @span(at, end)
-      figures.push(Figure { span, text: @screen.text_in(span), value, currency: none })
+      figures.push(Figure {
+        span,
+        extent: span,
+        text: @screen.text_in(span),
+        value,
+        currency: none,
+      })
+
       at = end
     } else {
       number = @number_at(at, own, others)

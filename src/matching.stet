@@ -1,5 +1,6 @@
 // Matches one wording against the text at one place on a screen.
 import unicode
+import ./figures { Figure }
 import ./screen { Screen, Span }
 import ./wording { Token, Wording }
 
@@ -112,10 +113,26 @@ fn skip_holes(tokens: [Token], edit at: Int) -> Text? {
   if names.is_empty() { none } else { names.sorted().join("+") }
 }
 
-// The phrase after a column, past any padding.
-fn phrase_after(screen: Screen, row: Int, column: Int) -> Span {
+// The phrase after a column, past any padding. The padding inside an amount doesn't end it.
+fn phrase_after(screen: Screen, figures: [Figure], row: Int, column: Int) -> Span {
   start = screen.skip_blanks(row, column)
-  Span { row, start, end: screen.phrase_end(row, start) }
+  var end = screen.phrase_end(row, start)
+  while figures.first_where(figure => figure.extent.is_split_at(row, end)) is some(split) {
+    end = screen.phrase_end(row, split.extent.end)
+  }
+
+  Span { row, start, end }
+}
+
+// The same for the phrase before a column.
+fn phrase_before(screen: Screen, figures: [Figure], row: Int, column: Int) -> Span {
+  end = screen.skip_blanks_back(row, column)
+  var start = screen.phrase_start(row, end)
+  while figures.first_where(figure => figure.extent.is_split_at(row, start)) is some(split) {
+    start = screen.phrase_start(row, split.extent.start)
+  }
+
+  Span { row, start, end }
 }
 
 // Finds the end of a value, which is where the text after it first appears. That may be on the next
@@ -123,15 +140,15 @@ fn phrase_after(screen: Screen, row: Int, column: Int) -> Span {
 fn Progress.read_value(
   edit self,
   screen: Screen,
-  figures: [Span],
+  figures: [Figure],
   wording: Wording,
   name: Str,
 ) -> Bool {
-  first = phrase_after(screen, @row, @column)
+  first = phrase_after(screen, figures, @row, @column)
   var areas: List<Span> = [first]
   end = if first.start < first.end { first.end } else { @column }
   if continuations(screen, @row, end).first() is some(start) {
-    areas.push(phrase_after(screen, @row + 1, start))
+    areas.push(phrase_after(screen, figures, @row + 1, start))
   }
 
   var best = self
@@ -140,7 +157,7 @@ fn Progress.read_value(
   for index, area in areas {
     for column in area.start..=screen.skip_blanks(area.row, area.end) {
       if wording.tokens[@token] != :char(screen.char_at(area.row, column)) { continue }
-      if figures.any(span => span.row == area.row and span.start < column < span.end) { continue }
+      if figures.any(figure => figure.span.is_split_at(area.row, column)) { continue }
       if wording.tokens[@token - 1] is not :hole(_) and not is_word_edge(screen, area.row, column) {
         continue
       }
@@ -186,7 +203,7 @@ fn Progress.cut(self, screen: Screen, wording: Wording) -> Cut? {
 // Matches a wording, or the beginning of it, whose first fixed character is at this cell.
 pub fn match_at(
   screen: Screen,
-  figures: [Span],
+  figures: [Figure],
   wording: Wording,
   row: Int,
   column: Int,
@@ -197,15 +214,14 @@ pub fn match_at(
   if not touches_value and not is_word_edge(screen, row, column) { return none }
   if wording.tokens.get(progress.token) != :char(screen.char_at(row, column)) { return none }
   if leading is some(name) {
-    end = screen.skip_blanks_back(row, column)
-    span = Span { row, start: screen.phrase_start(row, end), end }
+    span = phrase_before(screen, figures, row, column)
     progress.found.fillings.push(Filling { name, span, is_open: true })
   }
 
   var is_whole = progress.read_text(screen, wording)
   while is_whole and skip_holes(wording.tokens, edit progress.token) is some(name) {
     if progress.token == wording.tokens.size {
-      span = phrase_after(screen, progress.row, progress.column)
+      span = phrase_after(screen, figures, progress.row, progress.column)
       progress.found.fillings.push(Filling { name, span, is_open: true })
     } else {
       is_whole = progress.read_value(screen, figures, wording, name)

@@ -6,11 +6,11 @@ fn best(message: Str, lines: Str, columns: Int = 60) -> Text {
   screen = screen_of(lines, columns)
   wording = Wording.parse(message, '&')
   format = figures.Format { group_mark: '\'', decimal_mark: '.' }
-  spans = figures.find(screen, [format], []).map(figure => figure.span)
+  shown = figures.find(screen, [format], [])
   var matches = List<Match>()
   for row in 0..screen.rows.size {
     for column in 0..columns {
-      if match_at(screen, spans, wording, row, column) is some(found) { matches.push(found) }
+      if match_at(screen, shown, wording, row, column) is some(found) { matches.push(found) }
     }
   }
 
@@ -40,6 +40,12 @@ test "values are found wherever their placeholders are" {
 
 test "a value doesn't end inside a figure" {
   expect best("Total %s.", "Total 1'234.50.") == "Total/. 1=1'234.50"
+}
+
+test "a value goes on over the padding in an amount, and no further" {
+  expect best("Total %s", "Total CHF   12 EUR   13   14") == "Total 1=CHF   12 EUR   13"
+  expect best("%s offen", "11   12 CHF   13   EUR offen") == "offen 1=13   EUR"
+  expect best("Total %s CHF", "Total 12   CHF") == "Total/CHF 1=12"
 }
 
 test "a message may wrap inside its box, even in a value" {

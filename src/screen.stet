@@ -19,6 +19,11 @@ pub fn Span.overlaps(self, other: Span) -> Bool {
   @row == other.row and @start < other.end and other.start < @end
 }
 
+// Whether a text that started or ended at this column would have only a part of the span.
+pub fn Span.is_split_at(self, row: Int, column: Int) -> Bool {
+  @row == row and @start < column < @end
+}
+
 // The shortest span that covers two on one row.
 pub fn Span.joined(self, other: Span) -> Span {
   Span { row: @row, start: min(@start, other.start), end: max(@end, other.end) }

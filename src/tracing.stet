@@ -42,14 +42,13 @@ fn Reading.is_convincing(self) -> Bool {
 }
 
 fn find_readings(book: Phrasebook, view: View) -> List<Reading> {
-  figure_spans = view.figures.map(figure => figure.span)
   var readings = List<Reading>()
   for row, cells in view.screen.rows {
     for column, cell in cells {
       for id in book.starting_with(cell.char) {
         phrase = book.phrases[id]
         found =
-          matching.match_at(view.screen, figure_spans, phrase.wording, row, column) else continue
+          matching.match_at(view.screen, view.figures, phrase.wording, row, column) else continue
         if found.cut is none or found.letters >= min_clipped_letters {
           readings.push(Reading { phrase: id, entry: phrase.entry, found })
         }
