@@ -1,10 +1,8 @@
 # Notes
 
 ## Open questions
-- The spec names no catalog format. This reads gettext's .po files, in UTF-8.
-- The spec doesn't say how anyone knows that a version is still on its way. Here each step of a task names the messages that its screen has to show.
-- If the key that a task needs is shared by two menu items, should it be pressed anyway? It might pay or delete something, so that version stops instead.
-- A blank translation whose msgid happens to be right, such as "Total", is reported as untranslated, since the catalog doesn't have it. Filling it in ends that.
+- Should a dash that's two or more spaces before an amount, with no currency before it, be a minus? `-   200.00` could be a debit or an empty cell. It's read as positive, as README.md's limits say, so a sign that's drawn only that way is missed.
+- A finding about a currency puts its code before the quoted amount, so `-EUR 200,00` is worded as `EUR -EUR 200,00`. Should it name the currency once?
 
 ## Rules that must always hold
 1. Screens are only compared with those from the same step of the same task.
@@ -20,10 +18,11 @@
 - A plan may have any number of languages from two up. They run at the same time, and the tasks run one after another.
 - After a step's last key, the screen has to change. One that never stops changing, as with a spinner, loses its way. A ticking clock counts as a change, so only the step's messages then tell its screen from the last one.
 - A message still counts for `see` and `choose` if it's untranslated, or is clipped but recognizable. An untranslated item is chosen by the key of the text that's shown.
+- If the key that a task needs is shared by two menu items, that version stops without pressing it.
 - A task may end with the program exiting with 0. Any other exit loses its way.
 - At the end of a task, a version gets SIGHUP. A second later, it and all that it started are killed.
 - A version gets TERM=xterm-256color unless the plan sets it, and doesn't inherit COLUMNS or LINES.
-- A fuzzy or blank translation counts as none, as it does in gettext.
+- A fuzzy or blank translation counts as none, as it does in gettext. So its message is reported as untranslated even if the msgid happens to be right, such as "Total".
 - Text is matched with its case. A message may wrap over rows. One with no letters isn't traced.
 - Text that's in no catalog is taken for data. So is another language's word among other words, unless some version shows that message translated.
 - A message that just stops short is clipped only if another version shows it, or it ends in an ellipsis, or a good part of it runs up to a border.
