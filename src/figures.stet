@@ -284,6 +284,7 @@ fn Row.currency_before(self, number: Number) -> Currency? {
 fn Row.currency_after(self, number: Number) -> Currency? {
   edge = @padding_end(number.extent.end)
   if not is_minus(@at(edge)) { return @currency_beside(edge, :after) }
+  if is_minus(@at(edge - 1)) { return none }  // Whole francs may have two dashes, as in 120.--.
   currency = try @currency_beside(@padding_end(edge + 1), :after)
 
   // In "50-CHF-Gutschein" or "4711 - Fr. Meier", the dash joins a number to some words.

@@ -68,6 +68,10 @@ test "a dash beside a currency may be a range, a hyphen or a rule" {
   expect values("CHF 10.–CHF 20.–") == "10. 20."
 }
 
+test "the second dash of whole francs isn't a minus" {
+  expect values(each("120.-- CHF", "120.--   CHF", "120.--CHF", "CHF   120.--")) == "120."
+}
+
 test "a lone dash is a minus before money, after two spaces or first in its row or box" {
   front = each("", " ", "│", "│ ", "x| ", "Total  ")
   money = each("12.00", "12.–", "CHF   12", "12   CHF")
