@@ -193,6 +193,8 @@ test "figures never overlap" (pieces: List<Piece>, sample: Sample) {
   figures = figures_in(line, each(sample.text, "({sample.text})"))
   for index in 1..figures.size {
     expect not figures[index - 1].span.overlaps(figures[index].span)
+    (before, after) = (figures[index - 1].extent, figures[index].extent)
+    expect (before.row, before.end) <= (after.row, after.start)
   }
 }
 

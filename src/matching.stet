@@ -113,11 +113,19 @@ fn skip_holes(tokens: [Token], edit at: Int) -> Text? {
   if names.is_empty() { none } else { names.sorted().join("+") }
 }
 
+// The figure whose extent lies on both sides of this column. `figures` are in reading order.
+fn figure_split_at(figures: [Figure], row: Int, column: Int) -> read Figure? {
+  passed =
+    figures.partition_point(figure => (figure.extent.row, figure.extent.end) <= (row, column))
+  figure = try figures.get(passed)
+  if figure.extent.is_split_at(row, column) { figure } else { none }
+}
+
 // The phrase after a column, past any padding. The padding inside an amount doesn't end it.
 fn phrase_after(screen: Screen, figures: [Figure], row: Int, column: Int) -> Span {
   start = screen.skip_blanks(row, column)
   var end = screen.phrase_end(row, start)
-  while figures.first_where(figure => figure.extent.is_split_at(row, end)) is some(split) {
+  while figure_split_at(figures, row, end) is some(split) {
     end = screen.phrase_end(row, split.extent.end)
   }
 
@@ -128,7 +136,7 @@ fn phrase_after(screen: Screen, figures: [Figure], row: Int, column: Int) -> Spa
 fn phrase_before(screen: Screen, figures: [Figure], row: Int, column: Int) -> Span {
   end = screen.skip_blanks_back(row, column)
   var start = screen.phrase_start(row, end)
-  while figures.first_where(figure => figure.extent.is_split_at(row, start)) is some(split) {
+  while figure_split_at(figures, row, start) is some(split) {
     start = screen.phrase_start(row, split.extent.start)
   }
 
@@ -157,7 +165,10 @@ fn Progress.read_value(
   for index, area in areas {
     for column in area.start..=screen.skip_blanks(area.row, area.end) {
       if wording.tokens[@token] != :char(screen.char_at(area.row, column)) { continue }
-      if figures.any(figure => figure.span.is_split_at(area.row, column)) { continue }
+      if figure_split_at(figures, area.row, column)?.span.is_split_at(area.row, column) == true {
+        continue
+      }
+
       if wording.tokens[@token - 1] is not :hole(_) and not is_word_edge(screen, area.row, column) {
         continue
       }
