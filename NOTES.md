@@ -14,6 +14,8 @@
 7. Lining amounts up never hides a difference in currency or sign.
 8. Versions that show the same money are never reported because they pad it differently.
 
+Rules 7 and 8 hold as far as a screen can settle what a dash or a currency belongs to. README.md's limits give the rules for the rest.
+
 ## Other rules
 - A plan may have any number of languages from two up. They run at the same time, and the tasks run one after another.
 - After a step's last key, the screen has to change. One that never stops changing, as with a spinner, loses its way. A ticking clock counts as a change, so only the step's messages then tell its screen from the last one.
