@@ -112,6 +112,14 @@ pub fn pair(versions: [List<Anchored>]) -> List<Field> {
   if versions.is_empty() { fields } else { fields + pair_by_value(unpaired) }
 }
 
+spec fn is_lone_dissent<T: Exact>(values: [T], odd: Int) -> Bool {
+  values.size >= 3 and every a in 0..values.size {
+    every b in 0..values.size {
+      if a != b { (values[a] == values[b]) == (a != odd and b != odd) }
+    }
+  }
+}
+
 // Says of each version whether it's out of line. That's every version that isn't in a majority.
 pub fn odd_ones_out<T: Equal>(values: [T]) -> List<Bool> {
   claim result.size == values.size
@@ -127,6 +135,18 @@ pub fn odd_ones_out<T: Equal>(values: [T]) -> List<Bool> {
   claim every a in 0..values.size {
     if result[a] {
       any other in values { other != values[a] }
+    }
+  }
+
+  // It's spared just when more than half of the versions show what it does.
+  claim every a in 0..values.size {
+    result[a] != (2 * values.count(other => other == values[a]) > values.size)
+  }
+
+  // If one version differs from two or more that all agree, it alone is marked.
+  claim every odd in 0..values.size {
+    if is_lone_dissent(values, odd) {
+      every a in 0..values.size { result[a] == (a == odd) }
     }
   }
 
