@@ -27,6 +27,8 @@ pub data Setup {
   versions: List<Version> = [],
 }
 
+pub fn Setup.all_formats(self) -> List<Format> { @versions.flat_map(version => version.formats) }
+
 pub type Action =
   | choose(EntryId, tui.Mods)
   | press(tui.Keystroke)
@@ -36,7 +38,7 @@ pub type Action =
 // Some actions, and the messages on the screen that they should lead to.
 pub data Step { actions: List<Action> = [], landmarks: List<EntryId> = [] }
 
-pub data Task { title: Text, steps: List<Step> }
+pub data Task { title: Text, steps: List<Step> } where steps.size > 0
 
 // `data` is texts that are never translated, though a catalog happens to have them. `varying` is
 // messages whose figures differ from run to run, such as a new claim's number.

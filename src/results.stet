@@ -3,7 +3,7 @@ import printf
 import ./comparing
 import ./findings { Finding }
 import ./phrasebook { LanguageId, Phrasebook }
-import ./plan { Exemptions, Setup, Task }
+import ./plan { Exemptions, Setup, Step, Task }
 import ./screen { Screen }
 import ./walking { Loss, Walk }
 
@@ -19,6 +19,22 @@ fn standing_at(walk: Walk, step: Size) -> Standing {
   if step == walk.screens.size and walk.loss is some(loss) { :lost(loss) } else { :stopped }
 }
 
+// Whether a result shows each version with the screen that it had at this step, or as lost at the
+// first step that it didn't reach.
+spec fn stands_for(reported: StepResult, walks: [Walk], step: Int) -> Bool {
+  reported.standings.size == walks.size and every language, walk in walks {
+    match reported.standings[language] {
+      :arrived(screen) => walk.screens.get(step) == screen
+      :lost(loss) => step == walk.screens.size and walk.loss == loss
+      :stopped => step > walk.screens.size or (step == walk.screens.size and walk.loss is none)
+    }
+  }
+}
+
+fn title_of(book: Phrasebook, step: Step) -> Text {
+  step.landmarks.map(entry => book.entries[entry].name).join(", ")
+}
+
 pub fn judge(
   setup: Setup,
   book: Phrasebook,
@@ -26,8 +42,20 @@ pub fn judge(
   task: Task,
   walks: [Walk],
 ) -> TaskResult {
+  // Every step is reported, in order, with a standing for every version.
+  claim result.title == task.title and result.steps.size == task.steps.size
+  claim every step, reported in result.steps { stands_for(reported, walks, step) }
+
+  // A step's findings come from comparing the screens of that step, and no others.
+  claim every step, reported in result.steps {
+    reported.findings == comparing.compare(book, walking.views_at(setup, walks, step), exemptions)
+  }
+
+  // It's headed by the messages that were waited for at that step.
+  claim every step, reported in result.steps { reported.title == title_of(book, task.steps[step]) }
+
   steps = List.filled_by(task.steps.size, step => StepResult {
-    title: task.steps[step].landmarks.map(entry => book.entries[entry].name).join(", "),
+    title: title_of(book, task.steps[step]),
     standings: walks.map(walk => standing_at(walk, step)),
     findings: comparing.compare(book, walking.views_at(setup, walks, step), exemptions),
   })

@@ -106,6 +106,10 @@ fn Session.read(edit self, until: MonotonicTime, deadline: MonotonicTime) -> Out
 // Waits until the screen is still and is the wanted one. With `needs_response`, a screen that
 // hasn't changed since the last key won't do, since it belongs to the step before.
 pub fn Session.watch(edit self, needs_response: Bool, is_wanted: fn(Screen) -> Bool) -> Outcome {
+  claim if result is :arrived {
+    is_wanted(@screen()) and (@has_responded or not needs_response)
+  }
+
   deadline = Clock.monotonic() + @timeout
   var is_rejected = false
   loop {

@@ -20,8 +20,11 @@ data Lost { reason: Text }
 pub fn view_of(setup: Setup, language: LanguageId, screen: Screen) -> View {
   claim result.language == language and result.screen == screen
 
-  all_formats = setup.versions.flat_map(version => version.formats)
-  found = figures.find(screen, setup.versions[language].formats, all_formats)
+  // Its figures are read from that screen, by that language's formats first.
+  claim result.figures
+    == figures.find(screen, setup.versions[language].formats, setup.all_formats())
+
+  found = figures.find(screen, setup.versions[language].formats, setup.all_formats())
   View { language, screen, figures: found }
 }
 
@@ -31,6 +34,10 @@ type Guide { setup: read Setup, book: read Phrasebook, language: LanguageId }
 fn Guide.name(self, entry: EntryId) -> Text { "\"{@book.entries[entry].name}\"" }
 
 fn Guide.absent(self, screen: Screen, entries: [EntryId]) -> List<EntryId> {
+  claim result.is_empty() == every entry in entries {
+    tracing.shows(@book, view_of(@setup, @language, screen), entry)
+  }
+
   view = view_of(@setup, @language, screen)
   entries.filter(entry => not tracing.shows(@book, view, entry))
 }
@@ -38,6 +45,7 @@ fn Guide.absent(self, screen: Screen, entries: [EntryId]) -> List<EntryId> {
 // Waits for a still screen that has all of these entries, and fails if none comes.
 fn Guide.reach(self, edit session: Session, entries: [EntryId], needs_response: Bool) {
   claim if succeeds { last Session.watch returned :arrived }
+  claim if succeeds { @absent(session.screen(), entries).is_empty() }
 
   outcome = session.watch(needs_response, screen => @absent(screen, entries).is_empty())
   reason = match outcome {
@@ -59,6 +67,14 @@ fn typed(text: Str) -> List<tui.Keystroke> {
 }
 
 fn Guide.keys_for(self, action: Action, screen: Screen) -> List<tui.Keystroke> {
+  // A menu item gets just the key that was found for it on this screen, or else nothing.
+  claim if action is :choose(entry, mods) {
+    match menus.choose(@book, view_of(@setup, @language, screen), entry) {
+      :key(key) => succeeds and result == [tui.Keystroke { key: :char(key), mods }]
+      :no_shortcut | :shared(_, _) => fails
+    }
+  }
+
   match action {
     :press(stroke) => [stroke]
     :type_text(text) => typed(text)
@@ -76,6 +92,13 @@ fn Guide.keys_for(self, action: Action, screen: Screen) -> List<tui.Keystroke> {
 
 // Returns the screen that the step leads to.
 fn Guide.take_step(self, edit session: Session, step: Step) -> Screen {
+  claim if succeeds { @absent(result, step.landmarks).is_empty() }
+
+  // The screen has changed since the step's last key, so it isn't left over from the step before.
+  claim if succeeds {
+    last Session.watch(_, needs_response, _) returned :arrived and needs_response
+  }
+
   for index, action in step.actions {
     // The first action follows a screen that has only just settled.
     if action is :choose(entry, _) {
@@ -96,10 +119,17 @@ fn Guide.take_step(self, edit session: Session, step: Step) -> Screen {
 fn Guide.walk(self, task: Task, folder: Path) -> Walk {
   // A version has either reached every step, or is said to have lost its way at one of them.
   claim result.screens.size <= task.steps.size
-  claim if result.screens.size < task.steps.size { result.loss is not none }
+  claim (result.screens.size < task.steps.size) == (result.loss is not none)
 
-  // Once a version has missed a screen, it isn't sent another key.
+  // The screen that's recorded for a step has all of that step's messages.
+  claim every step, screen in result.screens {
+    @absent(screen, task.steps[step].landmarks).is_empty()
+  }
+
+  // Once a version has missed a screen, or lost its way otherwise, it isn't sent another key.
   claim before Session.send(_, _) { Guide.reach never failed }
+  claim before Session.send(_, _) { Guide.take_step never failed and Guide.keys_for never failed }
+  claim before Session.send(_, _) { Session.send never returned false }
 
   var session = Session.start(@setup, @setup.versions[@language], folder) catch NotStarted(e) {
     return Walk { screens: [], loss: Loss { reason: e.reason, screen: none } }
@@ -131,6 +161,12 @@ pub fn views_at(setup: Setup, walks: [Walk], step: Size) -> List<View> {
     view.language < walks.size
       and step < walks[view.language].screens.size
       and view.screen == walks[view.language].screens[step]
+      and view == view_of(setup, view.language, view.screen)
+  }
+
+  // No version is there twice, so none can outvote the others.
+  claim every a in 0..result.size {
+    every b in 0..a { result[b].language < result[a].language }
   }
 
   // No version that got this far is left out, whatever became of the others.
