@@ -10,7 +10,6 @@ import ./phrasebook { Language, Phrasebook }
 import ./plan { Version }
 import ./report
 import ./results { Results }
-import ./walking
 
 // Walks each language version of a terminal program through the tasks in PLAN, and compares their
 // screens. Exits with 1 if there are problems, and with 2 if it couldn't check.
@@ -52,7 +51,29 @@ fn protect_input(input: Path, options: Options) {
   }
 }
 
+// Whether the plan has been read, and each of its tasks has been cleared by all of its versions.
+spec fn has_cleared_the_plan() -> Bool {
+  any plan.parse_setup(text) returned setup {
+    any plan.parse_tasks(tasks_text, book) returned tasks {
+      any plan.parse_exemptions(exemptions_text, _) returned exemptions {
+        tasks_text == text
+          and exemptions_text == text
+          and every task in tasks { results.has_cleared(setup, book, exemptions, task) }
+      }
+    }
+  }
+}
+
+spec fn has_met_a_problem() -> Bool {
+  any plan.parse_exemptions(_, _) returned exemptions { results.has_met_a_problem(exemptions) }
+}
+
 fn check(options: Options) -> Results {
+  claim if succeeds and result.has_passed() { results.has_no_loss() }
+  claim if succeeds {
+    if result.has_passed() { has_cleared_the_plan() } else { has_met_a_problem() }
+  }
+
   file = options.plan.path()
   folder = options.plan.setting().parent_folder()
   text = read_text(file)
@@ -64,12 +85,7 @@ fn check(options: Options) -> Results {
     protect_input(input, options)
   }
 
-  Results {
-    languages: book.languages,
-    tasks: tasks.map(task => {
-      results.judge(setup, book, exemptions, task, walking.walk_all(setup, book, task, "{folder}"))
-    }),
-  }
+  results.check_tasks(setup, book, exemptions, tasks, "{folder}")
 }
 
 fn run(options: Options) -> Bool {
@@ -88,6 +104,13 @@ fn run(options: Options) -> Bool {
 }
 
 fn main() -> u8 {
+  // Apart from --help and the like, it exits with 0 only if the whole plan was checked and passed.
+  claim if result == 0 { results.has_no_loss() }
+  claim if result == 0 { cli.read<Options> failed _ or has_cleared_the_plan() }
+
+  // It exits with 1 only for a problem in some task.
+  claim if result == 1 { cli.read<Options> failed _ or has_met_a_problem() }
+
   options = cli.read<Options>("sameform") catch e { return cli.report(e) }
   has_passed = run(options) catch e {
     return io.report(2, "sameform: {system.unquoted_line(e.message)}")

@@ -82,6 +82,26 @@ test "a version that loses its way fails the run, and its screen isn't compared"
   })
 }
 
+test "any one task fails the run, and a version that got lost starts the next afresh" {
+  with_french("Erreur 99", () => {
+    (languages, some(failing)) = plan_text.cut_text("task Pay a claim") else panic("no task")
+    var tasks = ["Look", "Look again"][..].map(title => "task {title}\nsee &Zahlen\n")
+    tasks.insert(each(0..=2), "task Pay{failing}\n")
+    write_file("qa/plan", "{languages}{tasks.join("")}")
+    stdout = """
+      Pay, step 2 (Betrag)
+        fr lost its way: "Betrag" didn't appear within 10s
+
+      de: 0 problems
+      fr: 1 problem
+
+      """
+
+    expect run_command("qa/plan") == CommandResult { exit_code: 1, stdout }
+    expect Exec.calls.size == 6
+  })
+}
+
 test "nothing is started if a file is missing or wrong" {
   with_french("", () => {
     expect run_command("x") == refusal("x: no such file or folder")

@@ -143,6 +143,8 @@ fn Version.lack(self) -> Str? {
 }
 
 pub fn parse_setup(text: Str) -> Setup {
+  claim if succeeds { result.versions.size >= 2 }
+
   (top, sections) = read_sections(text)
   var setup = Setup {}, common = Version { name: "" }
   for line in top { setup.apply(edit common, line) }
@@ -216,6 +218,9 @@ fn Section.task(self, book: Phrasebook) -> Task {
 }
 
 pub fn parse_tasks(text: Str, book: Phrasebook) -> List<Task> {
+  // A plan with nothing to check would always pass.
+  claim if succeeds { result.size > 0 }
+
   sections = read_sections(text).1.filter(section => section.head.keyword == "task")
   if sections.is_empty() { fail BadLine { line: 1, reason: "a plan needs a task" } }
   sections.map(section => section.task(book))

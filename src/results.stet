@@ -31,6 +31,22 @@ spec fn stands_for(reported: StepResult, walks: [Walk], step: Int) -> Bool {
   }
 }
 
+// Whether every version reached every step of a task, and nothing was found on their screens.
+spec fn went_well(
+  setup: Setup,
+  book: Phrasebook,
+  exemptions: Exemptions,
+  task: Task,
+  walks: [Walk],
+) -> Bool {
+  opaque
+
+  every step in 0..task.steps.size {
+    comparing.compare(book, walking.views_at(setup, walks, step), exemptions).size == 0
+      and every walk in walks { step < walk.screens.size }
+  }
+}
+
 fn title_of(book: Phrasebook, step: Step) -> Text {
   step.landmarks.map(entry => book.entries[entry].name).join(", ")
 }
@@ -54,6 +70,9 @@ pub fn judge(
   // It's headed by the messages that were waited for at that step.
   claim every step, reported in result.steps { reported.title == title_of(book, task.steps[step]) }
 
+  // It's clean just when the walks were.
+  claim result.is_clean() == went_well(setup, book, exemptions, task, walks)
+
   steps = List.filled_by(task.steps.size, step => StepResult {
     title: title_of(book, task.steps[step]),
     standings: walks.map(walk => standing_at(walk, step)),
@@ -63,9 +82,69 @@ pub fn judge(
   TaskResult { title: task.title, steps }
 }
 
+// Whether every version has got to the end of each task that it was walked through.
+pub spec fn has_no_loss() -> Bool {
+  every walking.walk_all(_, _, _, _) returned walks {
+    every walk in walks { walk.loss is none }
+  }
+}
+
+// Whether this task has been walked by all the versions, and went well.
+pub spec fn has_cleared(
+  setup: Setup,
+  book: Phrasebook,
+  exemptions: Exemptions,
+  task: Task,
+) -> Bool {
+  any walking.walk_all(_, _, walked, _) returned walks {
+    walked == task
+      and walks.size == setup.versions.size
+      and went_well(setup, book, exemptions, task, walks)
+  }
+}
+
+pub spec fn has_met_a_problem(exemptions: Exemptions) -> Bool {
+  any walking.walk_all(setup, book, task, _) returned walks {
+    not went_well(setup, book, exemptions, task, walks)
+  }
+}
+
+// Walks and judges the tasks, one after another.
+pub fn check_tasks(
+  setup: Setup,
+  book: Phrasebook,
+  exemptions: Exemptions,
+  tasks: [Task],
+  folder: Path,
+) -> Results {
+  // Each task's result is the judgment of that task's own walks.
+  claim result.tasks.size == tasks.size
+  claim every index, task in tasks {
+    any walking.walk_all(_, _, walked, _) returned walks {
+      walked == task and result.tasks[index] == judge(setup, book, exemptions, task, walks)
+    }
+  }
+
+  claim if result.has_passed() { has_no_loss() }
+  claim if result.has_passed() {
+    every task in tasks { has_cleared(setup, book, exemptions, task) }
+  } else {
+    has_met_a_problem(exemptions)
+  }
+
+  Results {
+    languages: book.languages,
+    tasks: tasks.map(task => {
+      judge(setup, book, exemptions, task, walking.walk_all(setup, book, task, folder))
+    }),
+  }
+}
+
 pub fn StepResult.is_clean(self) -> Bool {
   @findings.is_empty() and @standings.all(standing => standing is :arrived(_))
 }
+
+pub fn TaskResult.is_clean(self) -> Bool { @steps.all(step => step.is_clean()) }
 
 pub fn Results.has_passed(self) -> Bool {
   // A run passes just when every version reached every step, and nothing was found there.
@@ -75,7 +154,7 @@ pub fn Results.has_passed(self) -> Bool {
     }
   }
 
-  @tasks.all(task => task.steps.all(step => step.is_clean()))
+  @tasks.all(task => task.is_clean())
 }
 
 // The findings for one language at this step, and one more if it lost its way here.

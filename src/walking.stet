@@ -149,6 +149,18 @@ fn Guide.walk(self, task: Task, folder: Path) -> Walk {
 
 // Starts every version afresh, in this folder, and returns a walk for each.
 pub fn walk_all(setup: Setup, book: Phrasebook, task: Task, folder: Path) -> List<Walk> {
+  // Every version is walked through this task, and its walk is in its own place.
+  claim result.size == setup.versions.size
+  claim every language, walk in result {
+    any Guide.walk(guide, walked, _) returned made {
+      guide.language == language and walked == task and made == walk
+    }
+  }
+
+  claim every walk in result {
+    (walk.screens.size < task.steps.size) == (walk.loss is not none)
+  }
+
   tasks.map_index(setup.versions.size, language => {
     Guide { setup, book, language }.walk(task, folder)
   })
