@@ -20,14 +20,7 @@ fn Comparison.others(self, traced: Traced) -> List<Traced> {
   @screens.filter(other => other.view.language != traced.view.language)
 }
 
-// A message as it stands on the screen, with the values inside it.
-fn Traced.quote(self, reading: Reading) -> Text {
-  rows = reading.found.spans.chunks_by(span => span.row).map(spans => {
-    @view.screen.text_in(Span { ..spans[0], end: spans[spans.size - 1].end })
-  })
-
-  rows.join(" ")
-}
+fn Traced.quote(self, reading: Reading) -> Text { @view.screen.passage(reading.found.spans) }
 
 fn Comparison.clipped(self, traced: Traced) -> List<Finding> {
   traced.sightings.filter_map(sighting => {
@@ -38,14 +31,20 @@ fn Comparison.clipped(self, traced: Traced) -> List<Finding> {
   })
 }
 
+// The likeliest reading doesn't settle this. "Total…" reads best as a longer message that was cut
+// off, which may be another language's, though this one has "Total".
+fn Comparison.is_foreign(self, traced: Traced, sighting: Sighting) -> Bool {
+  language = traced.view.language
+  sighting.readings.all(reading => @book.is_untranslated(@book.phrases[reading.phrase], language))
+    and not @book.has_text(language, phrasebook.one_line(traced.quote(sighting.best())))
+}
+
 fn Comparison.untranslated(self, traced: Traced) -> List<Finding> {
   language = traced.view.language
   traced.sightings.filter_map(sighting => {
     best = sighting.best()
     phrase = @book.phrases[best.phrase]
-    if not @book.is_untranslated(phrase, language) or @exemptions.data.has(traced.quote(best)) {
-      return none
-    }
+    if not @is_foreign(traced, sighting) or @exemptions.data.has(traced.quote(best)) { return none }
 
     origin = if phrase.language is some(other) { @book.languages[other] } else { "source" }
     cause = if @book.has_translation(best.entry, language) {

@@ -47,6 +47,29 @@ test "a language's own words aren't untranslated for spelling another's message 
   expect found([shown, shown], book: book).all(finding => not finding.contains("untranslated"))
 }
 
+test "a language's own text isn't untranslated for ending in dots" {
+  book = """
+    Open = Öffnen = Ouvrir
+    Total = Summe = Total
+    Bonus = Total Bonus = Bonus total
+    Page %d = Seite %d = Page %d
+    Page %d of %d = Page %d von %d = %d sur %d
+    """
+
+  dots = each("…", "...")
+  (german, french) = each(("Summe", "Total"), ("Seite 3", "Page 3"))
+  all = found([german + dots, french + dots], book: book)
+  expect all.filter(finding => finding.contains("untranslated")) == []
+  expect found(["Öffnen", "Öffn{dots}"], book: book)
+    .has(`fr untranslated: "Öffnen" is the de text of "Open", whose translation isn't being used`)
+}
+
+test "nor for standing where only another language's message could" {
+  book = "Total = Summe = Total\nSum = %sTotal = %s en tout"
+  expect found(["Summe", "HTTotal"], book: book).filter(finding => finding.contains("untranslated"))
+    == []
+}
+
 table Word | text: Str {
   total    | "Total"
   colon    | "Total:"
@@ -57,15 +80,24 @@ table Word | text: Str {
   other    | "Prime"
 }
 
+// What a program may put after a message.
+table Ending | text: Str {
+  nothing    | ""
+  ellipsis   | "…"
+  dots       | "..."
+  wall       | "│"
+}
+
 test "a screen of a language's own messages has nothing untranslated" (
   entries: List<(Word, Word)>,
   is_on_one_row: Bool,
+  ending: Ending,
 ) {
   rows = [(Word.total, Word.total)] + entries.first_items(8)
   book =
     List.filled_by(rows.size, id => "id{id} = {rows[id].0.text} = {rows[id].1.text}").join("\n")
   screens = [rows.map(row => row.0), rows.map(row => row.1)].map(words => {
-    texts = words.map(word => word.text.replace("&", "").replace("%s", "7"))
+    texts = words.map(word => word.text.replace("&", "").replace("%s", "7") + ending.text)
     texts.first_items(if is_on_one_row { 4 } else { 9 })
       .join(if is_on_one_row { " " } else { "\n" })
   })

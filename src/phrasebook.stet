@@ -58,7 +58,8 @@ pub fn Phrasebook.new(languages: [Language], marker: Char) -> Phrasebook {
 
 fn key_of(message: Message) -> (Text?, Text) { (message.context, message.id) }
 
-fn one_line(text: Str) -> Text { unicode.words(unicode.nfc(text)).join(" ") }
+// Composes accents, and puts one plain space between words, as a Phrase's text has them.
+pub fn one_line(text: Str) -> Text { unicode.words(unicode.nfc(text)).join(" ") }
 
 fn Phrasebook.add(edit self, entry: EntryId, language: LanguageId?, text: Str, marker: Char) {
   for rendering in wording.renderings(text, marker) {
@@ -94,6 +95,10 @@ pub fn Phrasebook.is_traceable(self, entry: EntryId, language: LanguageId) -> Bo
   not @letterless.has((entry, language))
 }
 
+pub fn Phrasebook.has_text(self, language: LanguageId, text: Str) -> Bool {
+  @phrases.any(own => own.language == language and own.text == text)
+}
+
 // Whether it's a missed translation to show this phrase in the given language.
 pub fn Phrasebook.is_untranslated(self, shown: Phrase, language: LanguageId) -> Bool {
   // Text that the language has, for this entry or any other, is never called untranslated.
@@ -104,5 +109,5 @@ pub fn Phrasebook.is_untranslated(self, shown: Phrase, language: LanguageId) -> 
   // Any other text is.
   claim result or any own in @phrases { own.language == language and own.text == shown.text }
 
-  not @phrases.any(own => own.language == language and own.text == shown.text)
+  not @has_text(language, shown.text)
 }

@@ -114,6 +114,15 @@ pub fn Screen.text_in(self, span: Span) -> Text {
   @rows[span.row][span.start..span.end].map(cell => cell.text).join("")
 }
 
+// A message as it stands on the screen, with the values between its spans.
+pub fn Screen.passage(self, spans: [Span]) -> Text {
+  rows = spans.chunks_by(span => span.row).map(parts => {
+    @text_in(Span { ..parts[0], end: parts[parts.size - 1].end })
+  })
+
+  rows.join(" ")
+}
+
 pub fn Screen.text(self) -> Text {
   @rows.map(cells => cells.map(cell => cell.text).join("")).join("\n")
 }
