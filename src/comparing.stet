@@ -2,7 +2,7 @@
 import ./boxes { Frame }
 import ./fields { Anchor, Anchored }
 import ./figures { Figure }
-import ./findings { Finding }
+import ./findings { Finding, Kind }
 import ./menus
 import ./phrasebook { EntryId, LanguageId, Phrasebook }
 import ./plan { Exemptions }
@@ -22,13 +22,32 @@ fn Comparison.others(self, traced: Traced) -> List<Traced> {
 
 fn Traced.quote(self, reading: Reading) -> Text { @view.screen.passage(reading.found.spans) }
 
+spec fn are_all(found: [Finding], kind: Kind) -> Bool {
+  every finding in found { finding.kind == kind }
+}
+
 fn Comparison.clipped(self, traced: Traced) -> List<Finding> {
+  claim are_all(result, :clipped)
+
   traced.sightings.filter_map(sighting => {
     best = sighting.best()
     if best.found.cut is none { return none }
     text = "\"{@book.phrases[best.phrase].text}\" is cut off after \"{traced.quote(best)}\""
     Finding { language: traced.view.language, kind: :clipped, text, spans: best.found.spans }
   })
+}
+
+// Whether a finding's language has neither the words that it marks on the screen, nor those that it
+// quotes, for any entry.
+spec fn marks_foreign_text(book: Phrasebook, view: View, finding: Finding) -> Bool {
+  finding.language == view.language and any quoted in book.phrases {
+    finding.text.starts_with("\"{quoted.text}\" is the ") and every own in book.phrases {
+      if own.language == view.language {
+        own.text != quoted.text
+          and own.text != phrasebook.one_line(view.screen.passage(finding.spans))
+      }
+    }
+  }
 }
 
 // The likeliest reading doesn't settle this. "Total…" reads best as a longer message that was cut
@@ -40,6 +59,9 @@ fn Comparison.is_foreign(self, traced: Traced, sighting: Sighting) -> Bool {
 }
 
 fn Comparison.untranslated(self, traced: Traced) -> List<Finding> {
+  claim are_all(result, :untranslated)
+  claim every finding in result { marks_foreign_text(@book, traced.view, finding) }
+
   language = traced.view.language
   traced.sightings.filter_map(sighting => {
     best = sighting.best()
@@ -60,6 +82,8 @@ fn Comparison.untranslated(self, traced: Traced) -> List<Finding> {
 
 // Messages that every other version shows. They may be cut beyond recognition here, or garbled.
 fn Comparison.missing(self, traced: Traced) -> List<Finding> {
+  claim are_all(result, :missing)
+
   language = traced.view.language
   others = @others(traced)
   first = others.first() else return []
@@ -79,6 +103,8 @@ fn Comparison.missing(self, traced: Traced) -> List<Finding> {
 }
 
 fn Comparison.clashes(self, traced: Traced) -> List<Finding> {
+  claim are_all(result, :shortcut)
+
   items = menus.items_on(@book, traced.view.screen, traced.sightings)
   clashing = items.filter(item => items.any(other => item.clashes_with(other)))
   clashing.group_by(item => (item.box, item.key)).values().map(group => Finding {
@@ -91,6 +117,8 @@ fn Comparison.clashes(self, traced: Traced) -> List<Finding> {
 
 // A box whose left corners are overwritten isn't recognized as one, so it's missed by its absence.
 fn Comparison.lost_boxes(self, traced: Traced) -> List<Finding> {
+  claim are_all(result, :border)
+
   expected = @others(traced).map(other => other.frames.size).min() else return []
   if traced.frames.size >= expected { return [] }
   text = "a box that every other screen has is absent here, or has lost a left corner"
@@ -98,6 +126,8 @@ fn Comparison.lost_boxes(self, traced: Traced) -> List<Finding> {
 }
 
 fn Comparison.borders(self, traced: Traced) -> List<Finding> {
+  claim are_all(result, :border)
+
   var found = @lost_boxes(traced)
   screen = traced.view.screen
   for index, frame in traced.frames {
@@ -155,6 +185,8 @@ fn currency_shown(language: LanguageId, figure: Figure) -> Reported? {
 }
 
 fn Comparison.disagreements(self, anchor: Anchor, field: [Reported]) -> List<Finding> {
+  claim are_all(result, :figure)
+
   place = if anchor.entry() is some(entry) { "at {@name(entry)}, " } else { "" }
   var found = List<Finding>()
   for index, is_odd in fields.odd_ones_out(field.map(shown => shown.key)) {
@@ -179,6 +211,8 @@ fn Comparison.anchored_figures(self, traced: Traced) -> List<Anchored> {
 }
 
 fn Comparison.figures(self) -> List<Finding> {
+  claim are_all(result, :figure)
+
   fields.pair(@screens.map(traced => @anchored_figures(traced))).flat_map(field => {
     var values = List<Reported>(), currencies = List<Reported>()
     for index, figure in field.figures {
@@ -197,7 +231,11 @@ fn Comparison.figures(self) -> List<Finding> {
   })
 }
 
-pub fn compare(book: Phrasebook, views: [View], exemptions: Exemptions) -> List<Finding> {
+fn Comparison.new(book: Phrasebook, views: [View], exemptions: Exemptions) -> Comparison {
+  claim identical(result.book, book) and result.exemptions == exemptions
+  claim result.screens.size == views.size
+  claim every index, traced in result.screens { traced.view == views[index] }
+
   sightings = tracing.trace(book, views)
   screens = List.filled_by(views.size, index => {
     Traced {
@@ -207,14 +245,39 @@ pub fn compare(book: Phrasebook, views: [View], exemptions: Exemptions) -> List<
     }
   })
 
-  comparison = Comparison { book, exemptions, screens }
-  findings.merged(
-    comparison.figures() + comparison.screens.flat_map(traced => {
-      comparison.clipped(traced)
-        + comparison.borders(traced)
-        + comparison.clashes(traced)
-        + comparison.untranslated(traced)
-        + comparison.missing(traced)
-    })
-  )
+  Comparison { book, exemptions, screens }
+}
+
+// All that's wrong with one screen, apart from its figures.
+fn Comparison.wording_and_layout(self, traced: Traced) -> List<Finding> {
+  claim every finding in result {
+    finding.kind != :figure
+      and if finding.kind == :untranslated { marks_foreign_text(@book, traced.view, finding) }
+  }
+
+  @clipped(traced) + @borders(traced) + @clashes(traced) + @untranslated(traced) + @missing(traced)
+}
+
+// A finding for each place where something is wrong.
+fn Comparison.findings(self) -> List<Finding> {
+  claim every finding in result {
+    if finding.kind == :untranslated {
+      any traced in @screens { marks_foreign_text(@book, traced.view, finding) }
+    }
+  }
+
+  @figures() + @screens.flat_map(traced => @wording_and_layout(traced))
+}
+
+pub fn compare(book: Phrasebook, views: [View], exemptions: Exemptions) -> List<Finding> {
+  // Text that a language has is never called untranslated.
+  claim every finding in result {
+    if finding.kind == :untranslated {
+      any place in Comparison(book, views, exemptions).findings() {
+        finding.is_like(place) and any view in views { marks_foreign_text(book, view, place) }
+      }
+    }
+  }
+
+  findings.merged(Comparison(book, views, exemptions).findings())
 }
