@@ -27,10 +27,12 @@ Rules 7 and 8 hold as far as a screen can settle what a dash or a currency belon
 - A fuzzy or blank translation counts as none, as it does in gettext. So its message is reported as untranslated even if the msgid happens to be right, such as "Total".
 - Text is matched with its case. A message may wrap over rows. One with no letters isn't traced.
 - Text that's in no catalog is taken for data. So is another language's word among other words, unless some version shows that message translated.
+- A language's own text with dots after it, such as `Total…`, isn't untranslated. It's still reported as clipped if any catalog has a longer message that begins with it.
 - A message that just stops short is clipped only if another version shows it, or it ends in an ellipsis, or a good part of it runs up to a border.
 - A menu is the items in one box, or those outside all boxes. Shortcuts ignore case.
 - A message's value ends at two spaces, unless they're an amount's padding.
 - A figure is paired by its message's placeholder, or else by the nearest message on its row, or else in reading order.
+- A figure in a message's own text may be reordered or spelled out, and so may a plural form's number. The versions that do write it in digits have to agree.
 - The versions outside the majority are blamed for a figure. Without a majority, all are.
 - 12.5 equals 12.50, and the Swiss 12.– equals 12. CHF, Fr. and SFr. are one currency, and EUR, USD and GBP are known too. A version may leave the currency out.
 - A currency may be any number of spaces from its amount, on the same row, with no border or other text between them. It belongs to the amount after it, unless it stands at most one space after an amount that has no currency before it. With no amount after it, it belongs to the one before. An amount has one currency at most.

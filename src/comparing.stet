@@ -157,9 +157,9 @@ fn Comparison.borders(self, traced: Traced) -> List<Finding> {
   found
 }
 
-// A plural form may spell out its number, as "un sinistre" does.
+// A message may spell out a figure of its own, and a plural form its number, as "un sinistre" does.
 fn Comparison.spells_out(self, traced: Traced, anchor: Anchor) -> Bool {
-  :placeholder(entry, name) = anchor else return false
+  :placeholder(entry, name) = anchor else return anchor is :wording(_)
   @book.entries[entry].is_plural and traced.sightings.any(sighting => {
     best = sighting.best()
     best.entry == entry and best.found.fillings.all(filling => filling.name != name)

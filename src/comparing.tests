@@ -158,6 +158,31 @@ test "only a plural form may spell out its number" {
   expect found(["1 Schaden", "un sinistre"], book: "%d claims = %d Schaden = un sinistre").size == 2
 }
 
+test "a message may spell out a figure of its own" {
+  expect found(["2. Säule", "deuxième pilier"], book: "Pillar = 2. Säule = deuxième pilier") == []
+}
+
+test "a version that spells out a message's own figure doesn't hide a difference between others" {
+  book = """
+    Term = innert 30 Tagen = sous trente jours = entro 20 giorni
+    Start = 30 Tage ab dem 1. = dès le premier, 30 jours = dal 1, trenta giorni
+    End = 30 Tage vor dem 1. = 20 jours avant le premier = 30 giorni prima del 1
+    """
+
+  expect found(["innert 30 Tagen", "sous trente jours", "entro 20 giorni"], book: book) == [
+    `de figure: at "Term", this has 30 where it has 20`,
+    `it figure: at "Term", this has 20 where de has 30`,
+  ]
+  expect found(
+    ["30 Tage ab dem 1.", "dès le premier, 30 jours", "dal 1, trenta giorni"],
+    book: book,
+  ) == []
+  expect found(
+    ["30 Tage vor dem 1.", "20 jours avant le premier", "30 giorni prima del 1"],
+    book: book,
+  ) == [`fr figure: at "End", this has 20 where de has 30; it has 30`]
+}
+
 test "data that's the same on every screen agrees, whatever it looks like" {
   data = each("+41 44 123 45 67", "044 123 45 67", "756.1234.5678.97", "CH93 0076 2011 6", "v2.1")
   expect found([data, data, data]) == []

@@ -83,6 +83,30 @@ fn pair_by_value(versions: [List<Anchored>]) -> List<Field> {
   fields + pair_in_order(rest)
 }
 
+// Gives each figure the place of one in `model`: one with its value, or else the first that's free.
+fn lined_up(figures: [Anchored], model: [Anchored]) -> List<Figure?> {
+  var rest = copy figures, places = List<Figure?>()
+  for wanted in model {
+    same = rest.find_where(each_one => each_one.figure.value == wanted.figure.value)
+    places.push(if same is some(index) { rest.remove(index).figure } else { none })
+  }
+
+  for index in 0..places.size {
+    if places[index] is none and not rest.is_empty() { places[index] = rest.remove(0).figure }
+  }
+
+  places
+}
+
+// For a message's own figures, which a translator may reorder or spell out.
+fn pair_with_fullest(versions: [List<Anchored>]) -> List<Field> {
+  fullest = versions.max_by(figures => figures.size) else return []
+  columns = versions.map(figures => lined_up(figures, fullest))
+  List.filled_by(fullest.size, index => {
+    Field { anchor: fullest[index].anchor, figures: columns.map(places => places[index]) }
+  })
+}
+
 // Takes each version's figures in reading order.
 pub fn pair(versions: [List<Anchored>]) -> List<Field> {
   var groups = Map<Anchor, List<List<Anchored>>>()
@@ -94,11 +118,9 @@ pub fn pair(versions: [List<Anchored>]) -> List<Field> {
 
   var fields = List<Field>(), unpaired = List.filled(versions.size, List<Anchored>())
   for anchor, group in groups {
-    is_even = group.all(figures => figures.size == group[0].size)
     if anchor is :wording(_) {
-      // A translator may reorder a message's own figures, or spell them out.
-      if is_even { fields.append(pair_by_value(group)) }
-    } else if is_even {
+      fields.append(pair_with_fullest(group))
+    } else if group.all(figures => figures.size == group[0].size) {
       fields.append(pair_in_order(group))
     } else {
       for version, figures in group { unpaired[version].extend(figures) }

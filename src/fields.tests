@@ -52,17 +52,18 @@ test "a missing row doesn't shift the rest" {
 }
 
 test "a message's own figures may be reordered or spelled out" {
-  expect paired(["2. Säule", "deuxième pilier"]) == []
-  expect paired(["30 Tage ab dem 1.", "dès le 1er, 20 jours"]) == ["1 / 1", "30 / 20"]
+  expect paired(["2. Säule", "deuxième pilier"]) == ["2 / ?"]
+  expect paired(["30 Tage ab dem 1.", "dès le 1er, 20 jours"]) == ["30 / 20", "1 / 1"]
 }
 
 table Place | anchor: Anchor {
   first     | :label(0)
   second    | :placeholder(0, "1")
+  own       | :wording(0)
   loose     | :unlabeled
 }
 
-test "every figure outside a wording is in just one field" (screens: [List<(Place, Bool)>; 3]) {
+test "every figure is in just one field" (screens: [List<(Place, Bool)>; 3]) {
   versions = screens.map(shown => List.filled_by(shown.size, row => {
     (place, value) = shown[row]
     span = Span { row, start: 0, end: 1 }
