@@ -40,5 +40,5 @@ Rules 7 and 8 hold as far as a screen can settle what a dash or a currency belon
 - An amount is quoted from its minus to its last digit, with each run of spaces shortened to one. A minus or `.–` after the digits is quoted too.
 - A figure that doesn't fit its language's format is read by the others' formats if they agree, and is otherwise compared as text, with its sign. It then counts as an amount if it seems to have decimals, as 1,234.50 does. One like 756.1234.5678.97 only gets a currency that no amount takes.
 - If a language's `amounts` line has a plain space, "12 450" is one figure on every screen. Write a no-break space there if the program uses one.
-- Dates are day, month and year, or ISO. Times of day aren't compared.
+- Dates are day, month and year, or ISO. Times of day aren't compared. Digits that no clock could show, such as the ratio `80:20`, are.
 - The report shows bold, underlined and reversed text, but not the program's colors.

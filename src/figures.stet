@@ -142,18 +142,18 @@ fn Row.date_at(self, start: Int) -> (Value, Int)? {
   }
 }
 
-// Returns where a time of day ends, such as 9:05, 14:30:59 or 14h30.
+// Returns where a time of day ends, such as 9:05, 14:30:59 or 14h30. The ratio 80:20 isn't one.
 fn Row.time_end(self, start: Int) -> Int? {
   hour_end = start + @count_digits(start)
+  if hour_end - start > 2 or @number(start, hour_end - start) > 24 { return none }
+
   var end = hour_end
-  while @at(end) is ':' | 'h' and @count_digits(end + 1) == 2 { end += 3 }
-  if hour_end - start <= 2
-      and end > hour_end
-      and not (is_mark(@at(end)) and @at(end + 1).is_digit()) {
-    end
-  } else {
-    none
+  while @at(end) is ':' | 'h' and @count_digits(end + 1) == 2 {
+    if @at(end + 1) > '5' { return none }
+    end += 3
   }
+
+  if end > hour_end and not (is_mark(@at(end)) and @at(end + 1).is_digit()) { end } else { none }
 }
 
 // Returns where the digits that start here end, along with the marks between them. If any language
@@ -348,12 +348,17 @@ fn Row.figure(self, number: Number) -> Figure {
   Figure { span: number.span, extent: number.extent, text, value, currency: number.currency }
 }
 
+// The end of 50:20:10 only looks like a time of day.
+fn Row.continues_ratio(self, previous: Number?, column: Int) -> Bool {
+  previous?.digits.end == column - 1 and @at(column - 1) == ':'
+}
+
 fn Row.figures(self, own: [Format], others: [Format]) -> List<Figure> {
   var figures = List<Figure>(), numbers = List<Number>(), at = 0
   while at < @chars.size {
     if not @at(at).is_digit() {
       at += 1
-    } else if @time_end(at) is some(end) {
+    } else if @time_end(at) is some(end) and not @continues_ratio(numbers.last(), at) {
       at = end
     } else if @date_at(at) is some((value, end)) {
       span = @span(at, end)

@@ -146,6 +146,13 @@ test "dates are read in any of their spellings, and times are left out" {
   expect values("1:25.50") == "1. 25.5"
 }
 
+test "digits with a colon that no clock could show are figures" {
+  expect values("80:20 12:75 36h30") == "80. 20. 12. 75. 36. 30."
+  expect values("50:20:10 10:20:70") == "50. 20. 10. 10. 20. 70."
+  expect values("0:00 24:00 23:59:59 Zeit:14:30") == ""
+  expect values("2027-01-08:14:30") == "2027/1/8"
+}
+
 test "another language's format is used only if it leaves no doubt" {
   expect values("v2.1", "1 234,50", ["1'234.50"]) == "2.1"
   expect values("1.234", "1 234,50", ["1'234.50", "1.234,50"]) == "code 1.234"
