@@ -3,6 +3,7 @@
 ## Open questions
 - Should a dash that's two or more spaces before an amount, with no currency before it, be a minus? `-   200.00` could be a debit or an empty cell. It's read as positive, as README.md's limits say, so a sign that's drawn only that way is missed.
 - A finding about a currency puts its code before the quoted amount, so `-EUR 200,00` is worded as `EUR -EUR 200,00`. Should it name the currency once?
+- Is `–.50` fifty centimes, as on a Swiss price tag, or minus fifty? It's read as negative, like any minus that touches an amount, so a version that writes it for `0,50` is reported.
 
 ## Rules that must always hold
 1. Screens are only compared with those from the same step of the same task.
@@ -34,7 +35,7 @@ Rules 7 and 8 hold as far as a screen can settle what a dash or a currency belon
 - A figure is paired by its message's placeholder, or else by the nearest message on its row, or else in reading order.
 - A figure in a message's own text may be reordered or spelled out, and so may a plural form's number. The versions that do write it in digits have to agree.
 - The versions outside the majority are blamed for a figure. Without a majority, all are.
-- 12.5 equals 12.50, and the Swiss 12.– equals 12. CHF, Fr. and SFr. are one currency, and EUR, USD and GBP are known too. A version may leave the currency out.
+- 12.5 equals 12.50, .50 equals 0.50 if no text touches its point, and the Swiss 12.– equals 12. CHF, Fr. and SFr. are one currency, and EUR, USD and GBP are known too. A version may leave the currency out.
 - A currency may be any number of spaces from its amount, on the same row, with no border or other text between them. It belongs to the amount after it, unless it stands at most one space after an amount that has no currency before it. With no amount after it, it belongs to the one before. An amount has one currency at most.
 - A minus that touches the front of an amount's currency, or stands between that currency and the digits, is the amount's sign, whatever the padding. So are parentheses, in a language that uses them. A dash that joins words is no minus, as in `Total-CHF 5`, `50-CHF-Gutschein` or `4711 - Fr. Meier`.
 - An amount is quoted from its minus to its last digit, with each run of spaces shortened to one. A minus or `.–` after the digits is quoted too.

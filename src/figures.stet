@@ -77,7 +77,7 @@ fn Format.read(self, has_minus: Bool, chars: [Char]) -> Amount? {
       if not (if place % 4 == 3 { @groups_with(char) } else { char.is_digit() }) { return none }
     }
 
-    if whole.last() == '0' { return none }
+    if whole.last() is not some('1'..='9') { return none }
   }
 
   Amount(has_minus, digits_of(whole), digits_of(fraction))
@@ -145,7 +145,7 @@ fn Row.date_at(self, start: Int) -> (Value, Int)? {
 // Returns where a time of day ends, such as 9:05, 14:30:59 or 14h30. The ratio 80:20 isn't one.
 fn Row.time_end(self, start: Int) -> Int? {
   hour_end = start + @count_digits(start)
-  if hour_end - start > 2 or @number(start, hour_end - start) > 24 { return none }
+  if not (1 <= hour_end - start <= 2) or @number(start, hour_end - start) > 24 { return none }
 
   var end = hour_end
   while @at(end) is ':' | 'h' and @count_digits(end + 1) == 2 {
@@ -348,6 +348,15 @@ fn Row.figure(self, number: Number) -> Figure {
   Figure { span: number.span, extent: number.extent, text, value, currency: number.currency }
 }
 
+// Whether an amount begins at a decimal mark here, as .50 does and Fr.50 doesn't.
+fn Row.starts_fraction(self, column: Int) -> Bool {
+  if @at(column) is not '.' | ',' or not @at(column + 1).is_digit() { return false }
+  has_minus = is_minus(@at(column - 1))
+  if has_minus and @currency_beside(column - 1, :before) is not none { return true }
+  before = if has_minus { column - 2 } else { column - 1 }
+  @at(before).is_space() or @at(before) == '(' or @screen.is_wall(@index, before)
+}
+
 // The end of 50:20:10 only looks like a time of day.
 fn Row.continues_ratio(self, previous: Number?, column: Int) -> Bool {
   previous?.digits.end == column - 1 and @at(column - 1) == ':'
@@ -356,7 +365,7 @@ fn Row.continues_ratio(self, previous: Number?, column: Int) -> Bool {
 fn Row.figures(self, own: [Format], others: [Format]) -> List<Figure> {
   var figures = List<Figure>(), numbers = List<Number>(), at = 0
   while at < @chars.size {
-    if not @at(at).is_digit() {
+    if not @at(at).is_digit() and not @starts_fraction(at) {
       at += 1
     } else if @time_end(at) is some(end) and not @continues_ratio(numbers.last(), at) {
       at = end

@@ -38,6 +38,18 @@ test "local formatting is removed" {
   expect values("1.234") == "1.234"
 }
 
+test "an amount may begin at its decimal mark" {
+  expect values(each(".50", "Total   .50", "│.50", "CHF .50", ".50 CHF")) == ".5"
+  expect values(each("-.50", "CHF-.50", ".50-", "(.50)", "-CHF  .50"), "(1'234.50)") == "-.5"
+  expect values(",500", "1.234,50") == ".5"
+  expect values(".500", "1.234,50") == "code .500"
+}
+
+test "a point after a word, a figure or another point isn't a decimal mark" {
+  expect values(each("Fr.50", "Nr.50", "Total....50", "(a).50")) == "50."
+  expect values("7.-.50") == "7. 50."
+}
+
 test "no digit is lost, however many there are" {
   expect values("9'007'199'254'740'993'000'000.000000000000000000001")
     == "9007199254740993000000.000000000000000000001"
