@@ -19,11 +19,11 @@ spec fn digit_at(digits: [Digit], place: Int) -> Int {
   if 0 <= place < digits.size { Int(digits[place]) } else { 0 }
 }
 
-spec fn has_same_digits(a: [Digit], b: [Digit]) -> Bool {
+pub spec fn has_same_digits(a: [Digit], b: [Digit]) -> Bool {
   every place: Int { digit_at(a, place) == digit_at(b, place) }
 }
 
-spec fn is_zero(digits: [Digit]) -> Bool {
+pub spec fn is_zero(digits: [Digit]) -> Bool {
   every digit in digits { digit == 0 }
 }
 

@@ -67,7 +67,15 @@ test "every figure is in just one field" (screens: [List<(Place, Bool)>; 3]) {
   versions = screens.map(shown => List.filled_by(shown.size, row => {
     (place, value) = shown[row]
     span = Span { row, start: 0, end: 1 }
-    figure = Figure { span, extent: span, text: "", value: :code("{value}"), currency: none }
+    figure = Figure {
+      digits: span,
+      span,
+      extent: span,
+      text: "",
+      value: :code("{value}"),
+      currency: none,
+    }
+
     Anchored { anchor: place.anchor, figure }
   }))
 

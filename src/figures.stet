@@ -9,8 +9,16 @@ pub data Format { group_mark: Char?, decimal_mark: Char, has_parentheses: Bool =
 // A code is a figure that's neither an amount nor a date, such as 756.1234.5678.97.
 pub type Value = amount(Amount) | date(year: Int, month: Int, day: Int) | code(Text)
 
-// `span` has a figure's digits and its minus, and `extent` its currency and parentheses too.
-pub data Figure { span: Span, extent: Span, text: Text, value: Value, currency: Text? }
+// `digits` has a figure's digits and the marks between them. `span` has its minus too, and `extent`
+// its currency and parentheses as well.
+pub data Figure {
+  digits: Span,
+  span: Span,
+  extent: Span,
+  text: Text,
+  value: Value,
+  currency: Text?,
+}
 
 const currencies: List<(Text, Text)> = [
   ("CHF", "CHF"),
@@ -61,12 +69,54 @@ fn Format.groups_with(self, char: Char) -> Bool {
   }
 }
 
+spec fn is_numeral(char: Char) -> Bool { char is '0'..='9' }
+
+// The digits that a reader sees in some text, in order.
+spec fn numerals(chars: [Char]) -> [Int] {
+  chars.filter(char => is_numeral(char)).map(char => Int(char) - 48)
+}
+
+// Whether an amount has just the digits that stand on each side of the text's decimal mark.
+spec fn is_spelled(amount: Amount, chars: [Char], decimal_mark: Char) -> Bool {
+  point = chars.find(decimal_mark) else chars.size
+  has_digits(amount.whole, numerals(chars[..point].reversed()))
+    and has_digits(amount.fraction, numerals(chars[min(point + 1, chars.size)..]))
+}
+
+// Whether these are the digits that were written, apart from zeros at the far end.
+spec fn has_digits(kept: [Digit], written: [Int]) -> Bool {
+  kept.size <= written.size and every place, digit in written {
+    digit == if place < kept.size { Int(kept[place]) } else { 0 }
+  }
+}
+
 fn digits_of(chars: [Char]) -> List<Digit> {
+  claim result.map(digit => Int(digit)) == numerals(chars)
+
   chars.filter(char => char.is_digit()).map(char => u8(Int(char) - Int('0')))
+}
+
+// Whether text is a number in this format: it has no groups, or else has them all, of three digits.
+spec fn Format.fits(self, chars: [Char]) -> Bool {
+  point = chars.find(@decimal_mark) else chars.size
+  is_plain = every at in 0..point { is_numeral(chars[at]) }
+  is_grouped = point > 0 and chars[0] is '1'..='9' and every at in 0..point {
+    if (point - at) % 4 == 0 { @groups_with(chars[at]) } else { is_numeral(chars[at]) }
+  }
+
+  (is_plain or is_grouped) and every at in point + 1..chars.size { is_numeral(chars[at]) }
 }
 
 // Returns none unless the groups are where this format puts them.
 fn Format.read(self, has_minus: Bool, chars: [Char]) -> Amount? {
+  claim if result is some(read) { is_spelled(read, chars, @decimal_mark) }
+  claim if result is some(read) {
+    read.is_negative == (has_minus and read.whole.size + read.fraction.size > 0)
+  }
+
+  // The sign has no bearing on whether it's read.
+  claim (result is not none) == @fits(chars)
+
   point = chars.find(@decimal_mark) else chars.size
   whole = chars[..point].reversed()
   fraction = chars[min(point + 1, chars.size)..]
@@ -345,7 +395,14 @@ fn Row.figure(self, number: Number) -> Figure {
   }
 
   text = @quote(number.span)
-  Figure { span: number.span, extent: number.extent, text, value, currency: number.currency }
+  Figure {
+    digits: number.digits,
+    span: number.span,
+    extent: number.extent,
+    text,
+    value,
+    currency: number.currency,
+  }
 }
 
 // Whether an amount begins at a decimal mark here, as .50 does and Fr.50 doesn't.
@@ -372,6 +429,7 @@ fn Row.figures(self, own: [Format], others: [Format]) -> List<Figure> {
     } else if @date_at(at) is some((value, end)) {
       span = @span(at, end)
       figures.push(Figure {
+        digits: span,
         span,
         extent: span,
         text: @screen.text_in(span),
