@@ -1,4 +1,6 @@
 // Finds the figures on a screen, and removes their local formatting.
+part figure_rules
+
 import unicode
 import ./amount { Amount, Digit }
 import ./screen { Screen, Span }
@@ -69,42 +71,10 @@ fn Format.groups_with(self, char: Char) -> Bool {
   }
 }
 
-spec fn is_numeral(char: Char) -> Bool { char is '0'..='9' }
-
-// The digits that a reader sees in some text, in order.
-spec fn numerals(chars: [Char]) -> [Int] {
-  chars.filter(char => is_numeral(char)).map(char => Int(char) - 48)
-}
-
-// Whether an amount has just the digits that stand on each side of the text's decimal mark.
-spec fn is_spelled(amount: Amount, chars: [Char], decimal_mark: Char) -> Bool {
-  point = chars.find(decimal_mark) else chars.size
-  has_digits(amount.whole, numerals(chars[..point].reversed()))
-    and has_digits(amount.fraction, numerals(chars[min(point + 1, chars.size)..]))
-}
-
-// Whether these are the digits that were written, apart from zeros at the far end.
-spec fn has_digits(kept: [Digit], written: [Int]) -> Bool {
-  kept.size <= written.size and every place, digit in written {
-    digit == if place < kept.size { Int(kept[place]) } else { 0 }
-  }
-}
-
 fn digits_of(chars: [Char]) -> List<Digit> {
   claim result.map(digit => Int(digit)) == numerals(chars)
 
   chars.filter(char => char.is_digit()).map(char => u8(Int(char) - Int('0')))
-}
-
-// Whether text is a number in this format: it has no groups, or else has them all, of three digits.
-spec fn Format.fits(self, chars: [Char]) -> Bool {
-  point = chars.find(@decimal_mark) else chars.size
-  is_plain = every at in 0..point { is_numeral(chars[at]) }
-  is_grouped = point > 0 and chars[0] is '1'..='9' and every at in 0..point {
-    if (point - at) % 4 == 0 { @groups_with(chars[at]) } else { is_numeral(chars[at]) }
-  }
-
-  (is_plain or is_grouped) and every at in point + 1..chars.size { is_numeral(chars[at]) }
 }
 
 // Returns none unless the groups are where this format puts them.
@@ -136,6 +106,12 @@ fn Format.read(self, has_minus: Bool, chars: [Char]) -> Amount? {
 // A language's own formats come first. The others serve for a figure that was never localized, such
 // as a version number, but only if they agree about it.
 fn format_for(chars: [Char], own: [Format], others: [Format]) -> Format? {
+  claim if result is some(format) {
+    may_read(format, chars, own, others)
+  } else {
+    not is_settled(chars, own)
+  }
+
   for formats in [own, others] {
     fitting = formats.filter(format => format.read(false, chars) is not none)
     first = fitting.first() else continue
@@ -155,12 +131,16 @@ fn shows_decimals(chars: [Char], format: Format?) -> Bool {
 
 // One row of a screen, which reads as blank beyond its ends.
 type Row { screen: read Screen, index: Int, chars: List<Char> }
+  claim 0 <= @index < @screen.rows.size and @chars == chars_on(@screen, @index)
 
 fn Row.at(self, column: Int) -> Char { @chars.get(column) else ' ' }
 
 fn Row.span(self, start: Int, end: Int) -> Span { Span { row: @index, start, end } }
 
 fn Row.count_digits(self, column: Int) -> Int {
+  claim result >= 0 and not is_numeral(char_in(@chars, column + result))
+  claim every at in column..column + result { is_numeral(char_in(@chars, at)) }
+
   var count = 0
   while @at(column + count).is_digit() { count += 1 }
   count
@@ -174,6 +154,10 @@ fn Row.number(self, start: Int, size: Int) -> Int {
 
 // Reads 8.1.2027, 08/01/2027 or 2027-01-08, and returns where it ends too.
 fn Row.date_at(self, start: Int) -> (Value, Int)? {
+  claim if result is some((value, end)) {
+    value is :date(_, _, _) and start < end and not is_numeral(char_in(@chars, end))
+  }
+
   first = @count_digits(start)
   mark = @at(start + first)
   second_start = start + first + 1
@@ -194,6 +178,12 @@ fn Row.date_at(self, start: Int) -> (Value, Int)? {
 
 // Returns where a time of day ends, such as 9:05, 14:30:59 or 14h30. The ratio 80:20 isn't one.
 fn Row.time_end(self, start: Int) -> Int? {
+  claim if result is some(end) {
+    start < end
+      and not is_numeral(char_in(@chars, end))
+      and every column in start..end { is_in_time(@chars, column) }
+  }
+
   hour_end = start + @count_digits(start)
   if not (1 <= hour_end - start <= 2) or @number(start, hour_end - start) > 24 { return none }
 
@@ -210,6 +200,9 @@ fn Row.time_end(self, start: Int) -> Int? {
 // groups digits with spaces they all do here, so that a phone number is split alike on every
 // screen.
 fn Row.number_end(self, start: Int, formats: [Format]) -> Int {
+  proved require @starts_number(start)
+  claim is_whole_number(@chars, Span { row: @index, start, end: result })
+
   var end = start + @count_digits(start)
   var may_have_spaces = end - start <= 3
   loop {
@@ -232,7 +225,12 @@ fn Row.is_word(self, column: Int) -> Bool {
 }
 
 fn Row.padding_start(self, end: Int) -> Int { @screen.skip_blanks_back(@index, end) }
-fn Row.padding_end(self, start: Int) -> Int { @screen.skip_blanks(@index, start) }
+
+fn Row.padding_end(self, start: Int) -> Int {
+  claim result >= start and has_no_numeral(@chars, start, result)
+
+  @screen.skip_blanks(@index, start)
+}
 
 // `minus` is one that stands between the currency and its digits.
 data Currency { code: Text, start: Int, end: Int, minus: Span? = none }
@@ -289,6 +287,10 @@ fn Row.add_currency(self, edit number: Number, currency: Currency) {
 }
 
 fn Row.add_parentheses(self, edit number: Number, own: [Format]) {
+  claim number.digits == (old number).digits and number.format == (old number).format
+  claim number.extent.end >= (old number).extent.end
+  claim has_no_numeral(@chars, (old number).extent.end, number.extent.end)
+
   if not number.is_amount() or not own.any(format => format.has_parentheses) { return }
   open = @padding_start(number.extent.start) - 1
   close = @padding_end(number.extent.end)
@@ -300,6 +302,11 @@ fn Row.add_parentheses(self, edit number: Number, own: [Format]) {
 
 // Reads the digits that start here, with a minus that touches them or parentheses around them.
 fn Row.number_at(self, start: Int, own: [Format], others: [Format]) -> Number {
+  proved require @starts_number(start)
+  claim @holds(result, own, others) and result.digits.start == start
+  claim result.digits.end <= result.extent.end
+  claim has_no_numeral(@chars, result.digits.end, result.extent.end)
+
   end = @number_end(start, own + others)
   format = format_for(@chars[start..end], own, others)
 
@@ -354,6 +361,8 @@ fn Row.goes_to_next(self, currency: Currency, number: Number, next: Number?) -> 
 
 // Looks further out for a number's currency and sign. All before `free` belongs to another figure.
 fn Row.dress(self, take number: Number, next: Number?, free: Int, own: [Format]) -> Number {
+  claim result.digits == (old number).digits and result.format == (old number).format
+
   if @currency_before(number) is some(currency) and currency.start >= free {
     @add_currency(edit number, currency)
     if currency.start > free and @has_minus_before(currency.start) {
@@ -387,6 +396,14 @@ fn Row.quote(self, span: Span) -> Text {
 }
 
 fn Row.figure(self, number: Number) -> Figure {
+  proved require is_whole_number(@chars, number.digits)
+  claim result.digits == number.digits
+  claim if number.format is some(format) and format.fits(@text_of(number)) {
+    result.value is :amount(exact) and is_spelled(exact, @text_of(number), format.decimal_mark)
+  } else {
+    result.value is :code(_)
+  }
+
   amount = number.format?.read(number.has_minus, @chars[number.digits.start..number.digits.end])
   value: Value = if amount is some(exact) {
     :amount(exact)
@@ -408,6 +425,7 @@ fn Row.figure(self, number: Number) -> Figure {
 // Whether an amount begins at a decimal mark here, as .50 does and Fr.50 doesn't.
 fn Row.starts_fraction(self, column: Int) -> Bool {
   if @at(column) is not '.' | ',' or not @at(column + 1).is_digit() { return false }
+  if @at(column - 1).is_digit() { return false }
   has_minus = is_minus(@at(column - 1))
   if has_minus and @currency_beside(column - 1, :before) is not none { return true }
   before = if has_minus { column - 2 } else { column - 1 }
@@ -420,8 +438,28 @@ fn Row.continues_ratio(self, previous: Number?, column: Int) -> Bool {
 }
 
 fn Row.figures(self, own: [Format], others: [Format]) -> List<Figure> {
+  claim every figure in result {
+    figure.digits.row == @index and is_faithful(figure, @chars, own, others)
+  }
+
+  claim has_every_digit(result, @chars, @index)
+
   var figures = List<Figure>(), numbers = List<Number>(), at = 0
   while at < @chars.size {
+    invariant at >= 0
+      and not (is_numeral(char_in(@chars, at - 1)) and is_numeral(char_in(@chars, at)))
+    invariant every figure in figures {
+      figure.digits.row == @index and figure.value is :date(_, _, _)
+    }
+
+    invariant every number in numbers { @holds(number, own, others) }
+    invariant every column in 0..at {
+      not is_numeral(char_in(@chars, column))
+        or is_in_time(@chars, column)
+        or (any figure in figures { covers(figure.digits, column) })
+        or (any number in numbers { covers(number.digits, column) })
+    }
+
     if not @at(at).is_digit() and not @starts_fraction(at) {
       at += 1
     } else if @time_end(at) is some(end) and not @continues_ratio(numbers.last(), at) {
@@ -447,6 +485,17 @@ fn Row.figures(self, own: [Format], others: [Format]) -> List<Figure> {
 
   var free = 0
   for index, number in numbers {
+    invariant every figure in figures {
+      figure.digits.row == @index and is_faithful(figure, @chars, own, others)
+    }
+
+    invariant every column in 0..@chars.size {
+      not is_numeral(char_in(@chars, column))
+        or is_in_time(@chars, column)
+        or (any figure in figures { covers(figure.digits, column) })
+        or (any later in index..numbers.size { covers(numbers[later].digits, column) })
+    }
+
     dressed = @dress(number, numbers.get(index + 1), free, own)
     figures.push(@figure(dressed))
     free = dressed.extent.end
@@ -458,6 +507,8 @@ fn Row.figures(self, own: [Format], others: [Format]) -> List<Figure> {
 // Returns a screen's figures in reading order. Times of day are left out, since no two runs agree
 // about a clock.
 pub fn find(screen: Screen, own: [Format], others: [Format]) -> List<Figure> {
+  claim are_read_from(result, screen, own, others)
+
   var figures = List<Figure>()
   for index, cells in screen.rows {
     row = Row { screen, index, chars: cells.map(cell => cell.char) }

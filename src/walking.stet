@@ -23,6 +23,12 @@ pub fn view_of(setup: Setup, language: LanguageId, screen: Screen) -> View {
   // Its figures are read from that screen, by that language's formats first.
   claim result.figures
     == figures.find(screen, setup.versions[language].formats, setup.all_formats())
+  claim figures.are_read_from(
+    result.figures,
+    screen,
+    setup.versions[language].formats,
+    setup.all_formats(),
+  )
 
   found = figures.find(screen, setup.versions[language].formats, setup.all_formats())
   View { language, screen, figures: found }

@@ -1,0 +1,131 @@
+// What it means to read a screen's figures rightly. The claims in figures.stet are in these terms.
+part of figures
+
+// Whether each amount has the screen's digits, and each digit is in a figure or a time of day.
+pub spec fn are_read_from(
+  found: [Figure],
+  screen: Screen,
+  own: [Format],
+  others: [Format],
+) -> Bool {
+  (every figure in found {
+    0 <= figure.digits.row < screen.rows.size
+      and is_faithful(figure, chars_on(screen, figure.digits.row), own, others)
+  }) and (every row in 0..screen.rows.size { has_every_digit(found, chars_on(screen, row), row) })
+}
+
+// Whether a figure that's not a date is what its row has at its place.
+spec fn is_faithful(figure: Figure, chars: [Char], own: [Format], others: [Format]) -> Bool {
+  if figure.value is :date(_, _, _) { return true }
+  if not is_whole_number(chars, figure.digits) { return false }
+  text = chars[figure.digits.start..figure.digits.end]
+  :amount(amount) = figure.value else return not is_settled(text, own)
+  any format in own + others {
+    may_read(format, text, own, others) and is_spelled(amount, text, format.decimal_mark)
+  }
+}
+
+spec fn has_every_digit(found: [Figure], chars: [Char], row: Int) -> Bool {
+  every column, char in chars {
+    if is_numeral(char) and not is_in_time(chars, column) {
+      any figure in found { figure.digits.row == row and covers(figure.digits, column) }
+    }
+  }
+}
+
+// Whether a number's digits are all of these columns, and it doesn't go on after them.
+spec fn is_whole_number(chars: [Char], digits: Span) -> Bool {
+  0 <= digits.start < digits.end <= chars.size
+    and not is_numeral(char_in(chars, digits.start - 1))
+    and not is_numeral(char_in(chars, digits.end))
+    and not (char_in(chars, digits.end) is '.' | ',' | '\'' | '’'
+      and is_numeral(char_in(chars, digits.end + 1)))
+}
+
+// Whether an amount has just the digits that stand on each side of the text's decimal mark.
+spec fn is_spelled(amount: Amount, chars: [Char], decimal_mark: Char) -> Bool {
+  point = chars.find(decimal_mark) else chars.size
+  has_digits(amount.whole, numerals(chars[..point].reversed()))
+    and has_digits(amount.fraction, numerals(chars[min(point + 1, chars.size)..]))
+}
+
+// Whether these are the digits that were written, apart from zeros at the far end.
+spec fn has_digits(kept: [Digit], written: [Int]) -> Bool {
+  kept.size <= written.size and every place, digit in written {
+    digit == if place < kept.size { Int(kept[place]) } else { 0 }
+  }
+}
+
+// Whether text is a number in this format: it has no groups, or else has them all, of three digits.
+spec fn Format.fits(self, chars: [Char]) -> Bool {
+  point = chars.find(@decimal_mark) else chars.size
+  is_plain = every at in 0..point { is_numeral(chars[at]) }
+  is_grouped = point > 0 and chars[0] is '1'..='9' and every at in 0..point {
+    if (point - at) % 4 == 0 { @groups_with(chars[at]) } else { is_numeral(chars[at]) }
+  }
+
+  (is_plain or is_grouped) and every at in point + 1..chars.size { is_numeral(chars[at]) }
+}
+
+// Whether a format may be used for some text. Another language's may only if none of its own fits.
+spec fn may_read(format: Format, chars: [Char], own: [Format], others: [Format]) -> Bool {
+  format.fits(chars)
+    and (own.has(format) or (others.has(format) and every mine in own { not mine.fits(chars) }))
+}
+
+// Whether a language's formats settle what some text means: one fits, and no other one does.
+spec fn is_settled(chars: [Char], own: [Format]) -> Bool {
+  any format in own {
+    format.fits(chars) and every rival in own { rival == format or not rival.fits(chars) }
+  }
+}
+
+// Whether a column is in something like 9:05 or 14h30.
+spec fn is_in_time(chars: [Char], column: Int) -> Bool {
+  any colon in column - 2..=column + 2 { is_colon_of_time(chars, colon) }
+}
+
+spec fn is_colon_of_time(chars: [Char], colon: Int) -> Bool {
+  char_in(chars, colon) is ':' | 'h'
+    and is_numeral(char_in(chars, colon - 1))
+    and char_in(chars, colon + 1) is '0'..='5'
+    and is_numeral(char_in(chars, colon + 2))
+    and not is_numeral(char_in(chars, colon + 3))
+}
+
+// The digits that a reader sees in some text, in order.
+spec fn numerals(chars: [Char]) -> [Int] {
+  chars.filter(char => is_numeral(char)).map(char => Int(char) - 48)
+}
+
+spec fn is_numeral(char: Char) -> Bool { char is '0'..='9' }
+
+spec fn has_no_numeral(chars: [Char], start: Int, end: Int) -> Bool {
+  every column in start..end { not is_numeral(char_in(chars, column)) }
+}
+
+spec fn char_in(chars: [Char], column: Int) -> Char { chars.get(column) else ' ' }
+
+spec fn chars_on(screen: Screen, row: Int) -> [Char] { screen.rows[row].map(cell => cell.char) }
+
+spec fn covers(span: Span, column: Int) -> Bool { span.start <= column < span.end }
+
+spec fn Row.starts_number(self, column: Int) -> Bool {
+  first = if char_in(@chars, column) is '.' | ',' { column + 1 } else { column }
+  column >= 0 and is_numeral(char_in(@chars, first)) and not is_numeral(char_in(@chars, column - 1))
+}
+
+// Whether a number's digits are all there on this row, with a format that may read them.
+spec fn Row.holds(self, number: Number, own: [Format], others: [Format]) -> Bool {
+  if number.digits.row != @index or not is_whole_number(@chars, number.digits) { return false }
+  text = @text_of(number)
+  if number.format is some(format) {
+    may_read(format, text, own, others)
+  } else {
+    not is_settled(text, own)
+  }
+}
+
+spec fn Row.text_of(self, number: Number) -> [Char] {
+  @chars[number.digits.start..number.digits.end]
+}
