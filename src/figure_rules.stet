@@ -14,12 +14,18 @@ pub spec fn are_read_from(
   }) and (every row in 0..screen.rows.size { has_every_digit(found, chars_on(screen, row), row) })
 }
 
-// Whether a figure that's not a date is what its row has at its place.
+// Whether a figure is what its row has at its place. Of a date, this only checks the shape.
 spec fn is_faithful(figure: Figure, chars: [Char], own: [Format], others: [Format]) -> Bool {
-  if figure.value is :date(_, _, _) { return true }
+  if figure.value is :date(_, _, _) { return is_shaped_like_date(chars, figure.digits) }
   if not is_whole_number(chars, figure.digits) { return false }
   text = chars[figure.digits.start..figure.digits.end]
   :amount(amount) = figure.value else return not is_settled(text, own)
+  is_zero = amount.whole.size + amount.fraction.size == 0
+  if amount.is_negative and not has_sign_in(chars, figure.extent) { return false }
+  if is_plainly_negative(chars, figure.digits) and not (amount.is_negative or is_zero) {
+    return false
+  }
+
   any format in own + others {
     may_read(format, text, own, others) and is_spelled(amount, text, format.decimal_mark)
   }
@@ -40,6 +46,24 @@ spec fn is_whole_number(chars: [Char], digits: Span) -> Bool {
     and not is_numeral(char_in(chars, digits.end))
     and not (char_in(chars, digits.end) is '.' | ',' | '\'' | '’'
       and is_numeral(char_in(chars, digits.end + 1)))
+}
+
+spec fn has_sign_in(chars: [Char], span: Span) -> Bool {
+  any column in span.start..span.end { char_in(chars, column) is '-' | '−' | '–' | '(' }
+}
+
+// Whether digits have a minus that touches them, with a space or the row's start before it.
+spec fn is_plainly_negative(chars: [Char], digits: Span) -> Bool {
+  char_in(chars, digits.start - 1) is '-' | '−' | '–' and char_in(chars, digits.start - 2) == ' '
+}
+
+// Whether a span has one mark twice, with room for just a month between them.
+spec fn is_shaped_like_date(chars: [Char], span: Span) -> Bool {
+  any column in span.start..span.end {
+    mark = char_in(chars, column)
+    mark is '.' | '/' | '-'
+      and (char_in(chars, column + 2) == mark or char_in(chars, column + 3) == mark)
+  }
 }
 
 // Whether an amount has just the digits that stand on each side of the text's decimal mark.
@@ -118,11 +142,21 @@ spec fn Row.starts_number(self, column: Int) -> Bool {
 // Whether a number's digits are all there on this row, with a format that may read them.
 spec fn Row.holds(self, number: Number, own: [Format], others: [Format]) -> Bool {
   if number.digits.row != @index or not is_whole_number(@chars, number.digits) { return false }
+  if not @has_right_sign(number) { return false }
   text = @text_of(number)
   if number.format is some(format) {
     may_read(format, text, own, others)
   } else {
     not is_settled(text, own)
+  }
+}
+
+spec fn Row.has_right_sign(self, number: Number) -> Bool {
+  if number.extent.start > number.extent.end { return false }
+  if number.has_minus {
+    has_sign_in(@chars, number.extent)
+  } else {
+    not is_plainly_negative(@chars, number.digits)
   }
 }
 

@@ -155,7 +155,10 @@ fn Row.number(self, start: Int, size: Int) -> Int {
 // Reads 8.1.2027, 08/01/2027 or 2027-01-08, and returns where it ends too.
 fn Row.date_at(self, start: Int) -> (Value, Int)? {
   claim if result is some((value, end)) {
-    value is :date(_, _, _) and start < end and not is_numeral(char_in(@chars, end))
+    value is :date(_, _, _)
+      and start < end
+      and not is_numeral(char_in(@chars, end))
+      and is_shaped_like_date(@chars, Span { row: @index, start, end })
   }
 
   first = @count_digits(start)
@@ -288,6 +291,7 @@ fn Row.add_currency(self, edit number: Number, currency: Currency) {
 
 fn Row.add_parentheses(self, edit number: Number, own: [Format]) {
   claim number.digits == (old number).digits and number.format == (old number).format
+  claim if @has_right_sign(old number) { @has_right_sign(number) }
   claim number.extent.end >= (old number).extent.end
   claim has_no_numeral(@chars, (old number).extent.end, number.extent.end)
 
@@ -362,6 +366,7 @@ fn Row.goes_to_next(self, currency: Currency, number: Number, next: Number?) -> 
 // Looks further out for a number's currency and sign. All before `free` belongs to another figure.
 fn Row.dress(self, take number: Number, next: Number?, free: Int, own: [Format]) -> Number {
   claim result.digits == (old number).digits and result.format == (old number).format
+  claim if @has_right_sign(old number) { @has_right_sign(result) }
 
   if @currency_before(number) is some(currency) and currency.start >= free {
     @add_currency(edit number, currency)
@@ -397,7 +402,11 @@ fn Row.quote(self, span: Span) -> Text {
 
 fn Row.figure(self, number: Number) -> Figure {
   proved require is_whole_number(@chars, number.digits)
-  claim result.digits == number.digits
+  claim result.digits == number.digits and result.extent == number.extent
+  claim if result.value is :amount(exact) {
+    exact.is_negative == (number.has_minus and exact.whole.size + exact.fraction.size > 0)
+  }
+
   claim if number.format is some(format) and format.fits(@text_of(number)) {
     result.value is :amount(exact) and is_spelled(exact, @text_of(number), format.decimal_mark)
   } else {
@@ -449,7 +458,9 @@ fn Row.figures(self, own: [Format], others: [Format]) -> List<Figure> {
     invariant at >= 0
       and not (is_numeral(char_in(@chars, at - 1)) and is_numeral(char_in(@chars, at)))
     invariant every figure in figures {
-      figure.digits.row == @index and figure.value is :date(_, _, _)
+      figure.digits.row == @index
+        and figure.value is :date(_, _, _)
+        and is_shaped_like_date(@chars, figure.digits)
     }
 
     invariant every number in numbers { @holds(number, own, others) }
