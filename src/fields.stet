@@ -55,21 +55,83 @@ pub fn anchor_of(figure: Span, sightings: [Sighting], frames: [Frame]) -> Anchor
   anchor
 }
 
+pub spec fn Field.shows(self, version: Int, figure: Figure) -> Bool {
+  0 <= version < @figures.size and @figures[version] == figure
+}
+
+spec fn times_paired(fields: [Field], version: Int, figure: Figure) -> Int {
+  fields.count(field => field.shows(version, figure))
+}
+
+spec fn times_shown(figures: [Anchored], figure: Figure) -> Int {
+  figures.count(each_one => each_one.figure == figure)
+}
+
+spec fn have_width(fields: [Field], width: Int) -> Bool {
+  every field in fields { field.figures.size == width }
+}
+
+// Whether the fields have each version's figures in that version's place, with none left out, used
+// twice or made up.
+spec fn are_made_of(fields: [Field], versions: [List<Anchored>]) -> Bool {
+  have_width(fields, versions.size) and every version, figures in versions {
+    every figure: Figure {
+      times_paired(fields, version, figure) == times_shown(figures, figure)
+    }
+  }
+}
+
 // The first figure of each version makes a field, then the second of each, and so on.
 fn pair_in_order(versions: [List<Anchored>]) -> List<Field> {
+  claim are_made_of(result, versions)
+
   count = versions.map(figures => figures.size).max() else 0
-  List.filled_by(count, index => {
+  fields = List.filled_by(count, index => {
     shown = versions.filter_map(figures => try figures.get(index))
     anchor = shown.first_where(each_one => each_one.anchor != :unlabeled)?.anchor else :unlabeled
     Field { anchor, figures: versions.map(figures => figures.get(index)?.figure) }
   })
+
+  prove every version, figures in versions {
+    every figure: Figure {
+      times_paired(fields, version, figure) == times_shown(figures, figure)
+    }
+  } by {
+    count_in_order(fields, version, figures, figure)
+  }
+
+  fields
+}
+
+proof fn count_in_order(fields: [Field], version: Int, figures: [Anchored], figure: Figure) {
+  require figures.size <= fields.size
+  require every index, field in fields {
+    field.shows(version, figure) == (index < figures.size and figures[index].figure == figure)
+  }
+
+  claim times_paired(fields, version, figure) == times_shown(figures, figure)
+
+  if fields.size > 0 {
+    size = fields.size - 1
+    count_in_order(fields[..size], version, figures[..min(size, figures.size)], figure)
+  }
 }
 
 // For figures whose places don't correspond. Those that every version shows are paired first, so
 // that one missing figure doesn't throw off all that follow it.
 fn pair_by_value(versions: [List<Anchored>]) -> List<Field> {
+  claim are_made_of(result, versions)
+
   var fields = List<Field>(), rest = copy versions
   for wanted in versions[0] {
+    invariant rest.size == versions.size and have_width(fields, versions.size)
+    invariant every version in 0..versions.size {
+      every figure: Figure {
+        times_paired(fields, version, figure) + times_shown(rest[version], figure)
+          == times_shown(versions[version], figure)
+      }
+    }
+
     places = rest.filter_map(figures => {
       figures.find_where(each_one => each_one.figure.value == wanted.figure.value)
     })
@@ -85,13 +147,34 @@ fn pair_by_value(versions: [List<Anchored>]) -> List<Field> {
 
 // Gives each figure the place of one in `model`: one with its value, or else the first that's free.
 fn lined_up(figures: [Anchored], model: [Anchored]) -> List<Figure?> {
+  proved require figures.size <= model.size
+  claim result.size == model.size
+  claim every figure: Figure {
+    result.count(place => place == figure) == times_shown(figures, figure)
+  }
+
   var rest = copy figures, places = List<Figure?>()
-  for wanted in model {
+  for done, wanted in model {
+    invariant places.size == done
+      and places.count(place => place is not none) + rest.size == figures.size
+    invariant every figure: Figure {
+      places.count(place => place == figure) + times_shown(rest, figure)
+        == times_shown(figures, figure)
+    }
+
     same = rest.find_where(each_one => each_one.figure.value == wanted.figure.value)
     places.push(if same is some(index) { rest.remove(index).figure } else { none })
   }
 
   for index in 0..places.size {
+    invariant places.size == model.size
+      and places.count(place => place is not none) + rest.size == figures.size
+    invariant rest.is_empty() or every at in 0..index { places[at] is not none }
+    invariant every figure: Figure {
+      places.count(place => place == figure) + times_shown(rest, figure)
+        == times_shown(figures, figure)
+    }
+
     if places[index] is none and not rest.is_empty() { places[index] = rest.remove(0).figure }
   }
 
@@ -100,6 +183,8 @@ fn lined_up(figures: [Anchored], model: [Anchored]) -> List<Figure?> {
 
 // For a message's own figures, which a translator may reorder or spell out.
 fn pair_with_fullest(versions: [List<Anchored>]) -> List<Field> {
+  claim are_made_of(result, versions)
+
   fullest = versions.max_by(figures => figures.size) else return []
   columns = versions.map(figures => lined_up(figures, fullest))
   List.filled_by(fullest.size, index => {
@@ -107,18 +192,70 @@ fn pair_with_fullest(versions: [List<Anchored>]) -> List<Field> {
   })
 }
 
-// Takes each version's figures in reading order.
-pub fn pair(versions: [List<Anchored>]) -> List<Field> {
-  var groups = Map<Anchor, List<List<Anchored>>>()
-  for version, figures in versions {
-    for figure in figures {
-      groups.get_or_insert(figure.anchor, List.filled(versions.size, []))[version].push(figure)
+// The figures that have one anchor, for each version.
+type Group = List<List<Anchored>>
+
+spec fn times_grouped(groups: [Group], version: Int, figure: Figure) -> Int {
+  groups.sum(group => times_shown(group.get(version) else [], figure))
+}
+
+fn group_by_anchor(versions: [List<Anchored>]) -> Map<Anchor, Group> {
+  claim every _, group in result { group.size == versions.size }
+  claim every version, figures in versions {
+    every figure: Figure {
+      times_grouped(result.values(), version, figure) == times_shown(figures, figure)
     }
   }
 
+  var groups = Map<Anchor, Group>()
+  for version, figures in versions {
+    invariant every _, group in groups { group.size == versions.size }
+    invariant every other in 0..versions.size {
+      every figure: Figure {
+        times_grouped(groups.values(), other, figure)
+          == if other < version { times_shown(versions[other], figure) } else { 0 }
+      }
+    }
+
+    for done, anchored in figures {
+      invariant every _, group in groups { group.size == versions.size }
+      invariant every other in 0..versions.size {
+        every figure: Figure {
+          times_grouped(groups.values(), other, figure)
+            == if other < version {
+              times_shown(versions[other], figure)
+            } else if other == version {
+              times_shown(figures[..done], figure)
+            } else {
+              0
+            }
+        }
+      }
+
+      groups.get_or_insert(anchored.anchor, List.filled(versions.size, []))[version].push(anchored)
+    }
+  }
+
+  groups
+}
+
+// Takes each version's figures in reading order.
+pub fn pair(versions: [List<Anchored>]) -> List<Field> {
+  claim are_made_of(result, versions)
+
+  by_anchor = group_by_anchor(versions)
+  (anchors, groups) = (by_anchor.keys(), by_anchor.values())
   var fields = List<Field>(), unpaired = List.filled(versions.size, List<Anchored>())
-  for anchor, group in groups {
-    if anchor is :wording(_) {
+  for index, group in groups {
+    invariant unpaired.size == versions.size and have_width(fields, versions.size)
+    invariant every version in 0..versions.size {
+      every figure: Figure {
+        times_paired(fields, version, figure) + times_shown(unpaired[version], figure)
+          == times_grouped(groups[..index], version, figure)
+      }
+    }
+
+    if anchors[index] is :wording(_) {
       fields.append(pair_with_fullest(group))
     } else if group.all(figures => figures.size == group[0].size) {
       fields.append(pair_in_order(group))
@@ -127,11 +264,14 @@ pub fn pair(versions: [List<Anchored>]) -> List<Field> {
     }
   }
 
-  for edit figures in unpaired {
-    figures.sort_by(each_one => (each_one.figure.span.row, each_one.figure.span.start))
-  }
+  in_order = unpaired.map(figures => in_reading_order(figures))
+  if versions.is_empty() { fields } else { fields + pair_by_value(in_order) }
+}
 
-  if versions.is_empty() { fields } else { fields + pair_by_value(unpaired) }
+fn in_reading_order(figures: [Anchored]) -> List<Anchored> {
+  claim every figure: Figure { times_shown(result, figure) == times_shown(figures, figure) }
+
+  figures.sorted_by(each_one => (each_one.figure.span.row, each_one.figure.span.start))
 }
 
 spec fn is_lone_dissent<T: Exact>(values: [T], odd: Int) -> Bool {
