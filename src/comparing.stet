@@ -192,6 +192,14 @@ spec fn blames(found: [Finding], language: LanguageId) -> Bool {
   any finding in found { finding.kind == :figure and finding.language == language }
 }
 
+spec fn votes(field: [Reported], key: figures.Value?) -> Int {
+  field.count(shown => shown.key == key)
+}
+
+spec fn is_outvoted(odd: Reported, field: [Reported]) -> Bool {
+  (any other in field { other.key != odd.key }) and 2 * votes(field, odd.key) <= field.size
+}
+
 fn Comparison.disagreements(self, anchor: Anchor, field: [Reported]) -> List<Finding> {
   claim are_all(result, :figure)
 
@@ -205,10 +213,7 @@ fn Comparison.disagreements(self, anchor: Anchor, field: [Reported]) -> List<Fin
   // A version is only reported if it differs from another, and isn't in a majority.
   claim every finding in result {
     any odd in field {
-      finding.language == odd.language
-        and finding.spans == odd.spans
-        and (any other in field { other.key != odd.key })
-        and 2 * field.map(shown => shown.key).count(key => key == odd.key) <= field.size
+      finding.language == odd.language and finding.spans == odd.spans and is_outvoted(odd, field)
     }
   }
 
@@ -296,10 +301,22 @@ spec fn Comparison.reports_differences(self, found: [Finding], field: Field) -> 
   }
 }
 
-// Whether a language differs from some other version in a field.
+// How many versions have this value and currency.
+spec fn backers(shown: [Figure?], ours: Figure) -> Int {
+  shown.count(
+    figure => figure is some(theirs)
+      and theirs.value == ours.value
+      and theirs.currency == ours.currency
+  )
+}
+
+// Whether a language differs from some other version in a field, and isn't backed by a majority.
 spec fn Comparison.stands_out(self, language: LanguageId, field: Field) -> Bool {
   any a, ours in @screens {
-    ours.view.language == language and any b in 0..@screens.size { @differ(field, a, b) }
+    ours.view.language == language
+      and (any b in 0..@screens.size { @differ(field, a, b) })
+      and not (field.figures[a] is some(figure)
+        and 2 * backers(field.figures, figure) > @screens.size)
   }
 }
 
@@ -334,6 +351,14 @@ fn Comparison.check_field(self, field: Field) -> List<Finding> {
         })
     }
 
+    invariant values.size <= index and currencies.size <= index
+    invariant every ours: Figure {
+      backers(field.figures[..index], ours) <= votes(values, ours.value)
+        and if ours.currency is some(code) {
+          backers(field.figures[..index], ours) <= votes(currencies, :code(code))
+        }
+    }
+
     invariant every shown in values {
       any done in 0..index {
         @takes_part(field, done) and @is_value_of(shown, field, done)
@@ -353,6 +378,21 @@ fn Comparison.check_field(self, field: Field) -> List<Finding> {
     if figure is some(shown) and currency_shown(language, shown) is some(currency) {
       currencies.push(currency)
     }
+  }
+
+  prove every ours: Figure { backers(field.figures, ours) <= votes(values, ours.value) }
+  prove every ours: Figure {
+    if ours.currency is some(code) {
+      backers(field.figures, ours) <= votes(currencies, :code(code))
+    }
+  }
+
+  prove every odd in values {
+    if is_outvoted(odd, values) { @stands_out(odd.language, field) }
+  }
+
+  prove every odd in currencies {
+    if is_outvoted(odd, currencies) { @stands_out(odd.language, field) }
   }
 
   @disagreements(field.anchor, values) + @disagreements(field.anchor, currencies)
