@@ -1,4 +1,6 @@
 // Compares the screens that the versions showed at one step.
+part comparing_figures
+
 import ./boxes { Frame }
 import ./fields { Anchor, Anchored, Field }
 import ./figures { Figure }
@@ -155,263 +157,6 @@ fn Comparison.borders(self, traced: Traced) -> List<Finding> {
   }
 
   found
-}
-
-// A message may spell out a figure of its own, and a plural form its number, as "un sinistre" does.
-fn Comparison.spells_out(self, traced: Traced, anchor: Anchor) -> Bool {
-  claim if result {
-    anchor is :wording(_) or (anchor is :placeholder(entry, _) and @book.entries[entry].is_plural)
-  }
-
-  :placeholder(entry, name) = anchor else return anchor is :wording(_)
-  @book.entries[entry].is_plural and traced.sightings.any(sighting => {
-    best = sighting.best()
-    best.entry == entry and best.found.fillings.all(filling => filling.name != name)
-  })
-}
-
-// What one version shows in a field. `text` is for the report, and `key` is what's compared.
-data Reported { language: LanguageId, key: figures.Value?, text: Text, spans: List<Span> }
-
-fn value_shown(language: LanguageId, figure: Figure?) -> Reported {
-  some(shown) = figure else return Reported { language, key: none, text: "nothing", spans: [] }
-  Reported { language, key: shown.value, text: shown.text, spans: [shown.span] }
-}
-
-fn currency_shown(language: LanguageId, figure: Figure) -> Reported? {
-  currency = try figure.currency
-  Reported {
-    language,
-    key: :code(currency),
-    text: "{currency} {figure.text}",
-    spans: [figure.span],
-  }
-}
-
-spec fn blames(found: [Finding], language: LanguageId) -> Bool {
-  any finding in found { finding.kind == :figure and finding.language == language }
-}
-
-spec fn votes(field: [Reported], key: figures.Value?) -> Int {
-  field.count(shown => shown.key == key)
-}
-
-spec fn is_outvoted(odd: Reported, field: [Reported]) -> Bool {
-  (any other in field { other.key != odd.key }) and 2 * votes(field, odd.key) <= field.size
-}
-
-fn Comparison.disagreements(self, anchor: Anchor, field: [Reported]) -> List<Finding> {
-  claim are_all(result, :figure)
-
-  // Of two versions that differ, at least one is reported.
-  claim every a in field {
-    every b in field {
-      if a.key != b.key { blames(result, a.language) or blames(result, b.language) }
-    }
-  }
-
-  // A version is only reported if it differs from another, and isn't in a majority.
-  claim every finding in result {
-    any odd in field {
-      finding.language == odd.language and finding.spans == odd.spans and is_outvoted(odd, field)
-    }
-  }
-
-  place = if anchor.entry() is some(entry) { "at {@name(entry)}, " } else { "" }
-  var found = List<Finding>()
-  verdicts = fields.odd_ones_out(field.map(shown => shown.key))
-  for index, is_odd in verdicts {
-    invariant every done in 0..index {
-      if verdicts[done] { blames(found, field[done].language) }
-    }
-
-    if not is_odd { continue }
-    odd = field[index]
-    others = field
-      .filter(other => other.key != odd.key)
-      .map(other => "{@book.languages[other.language]} has {other.text}")
-    text = "{place}this has {odd.text} where {others.join("; ")}"
-    found.push(Finding { language: odd.language, kind: :figure, text, spans: odd.spans })
-  }
-
-  found
-}
-
-fn Comparison.anchored_figures(self, traced: Traced) -> List<Anchored> {
-  claim every anchored in result { traced.view.figures.has(anchored.figure) }
-  claim every figure in traced.view.figures {
-    @may_vary(traced, figure) or any anchored in result { anchored.figure == figure }
-  }
-
-  traced.view.figures.filter_map(figure => {
-    anchor = fields.anchor_of(figure.span, traced.sightings, traced.frames)
-    if anchor.entry() is some(entry) and @exemptions.varying.has(entry) { return none }
-    Anchored { anchor, figure }
-  })
-}
-
-// Whether a figure belongs to a message that the plan lists under `varies`.
-spec fn Comparison.may_vary(self, traced: Traced, figure: Figure) -> Bool {
-  fields.anchor_of(figure.span, traced.sightings, traced.frames).entry() is some(entry)
-    and @exemptions.varying.has(entry)
-}
-
-// Whether these fields have all the figures on the screens, apart from those that may vary, and no
-// others.
-spec fn Comparison.is_covered_by(self, form: [Field]) -> Bool {
-  (every field in form { field.figures.size == @screens.size })
-    and every version, traced in @screens {
-      (every figure in traced.view.figures {
-        @may_vary(traced, figure) or any field in form { field.shows(version, figure) }
-      })
-        and every field in form {
-          if field.figures[version] is some(figure) { traced.view.figures.has(figure) }
-        }
-    }
-}
-
-fn Comparison.form(self) -> List<Field> {
-  claim @is_covered_by(result)
-
-  fields.pair(@screens.map(traced => @anchored_figures(traced)))
-}
-
-// Whether two versions have different values or currencies in a field, or just one has a figure
-// there and the other hasn't spelled it out.
-spec fn Comparison.differ(self, field: Field, a: Int, b: Int) -> Bool {
-  match (field.figures[a], field.figures[b]) {
-    (some(ours), some(theirs)) => ours.value != theirs.value
-      or (ours.currency is not none
-        and theirs.currency is not none
-        and ours.currency != theirs.currency)
-    (some(_), none) => not @spells_out(@screens[b], field.anchor)
-    (none, some(_)) => not @spells_out(@screens[a], field.anchor)
-    (none, none) => false
-  }
-}
-
-// Whether, of any two versions that differ in a field, at least one is reported.
-spec fn Comparison.reports_differences(self, found: [Finding], field: Field) -> Bool {
-  every a, ours in @screens {
-    every b, theirs in @screens {
-      if @differ(field, a, b) {
-        blames(found, ours.view.language) or blames(found, theirs.view.language)
-      }
-    }
-  }
-}
-
-// How many versions have this value and currency.
-spec fn backers(shown: [Figure?], ours: Figure) -> Int {
-  shown.count(
-    figure => figure is some(theirs)
-      and theirs.value == ours.value
-      and theirs.currency == ours.currency
-  )
-}
-
-// Whether a language differs from some other version in a field, and isn't backed by a majority.
-spec fn Comparison.stands_out(self, language: LanguageId, field: Field) -> Bool {
-  any a, ours in @screens {
-    ours.view.language == language
-      and (any b in 0..@screens.size { @differ(field, a, b) })
-      and not (field.figures[a] is some(figure)
-        and 2 * backers(field.figures, figure) > @screens.size)
-  }
-}
-
-spec fn Comparison.takes_part(self, field: Field, version: Int) -> Bool {
-  field.figures[version] is not none or not @spells_out(@screens[version], field.anchor)
-}
-
-spec fn Comparison.is_value_of(self, shown: Reported, field: Field, version: Int) -> Bool {
-  shown.language == @screens[version].view.language and shown.key == field.figures[version]?.value
-}
-
-spec fn Comparison.is_currency_of(self, shown: Reported, field: Field, version: Int) -> Bool {
-  shown.language == @screens[version].view.language
-    and shown.key is some(:code(code))
-    and field.figures[version]?.currency == code
-}
-
-fn Comparison.check_field(self, field: Field) -> List<Finding> {
-  proved require field.figures.size == @screens.size
-  claim are_all(result, :figure)
-  claim @reports_differences(result, field)
-  claim every finding in result { @stands_out(finding.language, field) }
-
-  var values = List<Reported>(), currencies = List<Reported>()
-  for index, figure in field.figures {
-    invariant every done in 0..index {
-      (if @takes_part(field, done) {
-        any shown in values { @is_value_of(shown, field, done) }
-      })
-        and (if field.figures[done]?.currency is not none {
-          any shown in currencies { @is_currency_of(shown, field, done) }
-        })
-    }
-
-    invariant values.size <= index and currencies.size <= index
-    invariant every ours: Figure {
-      backers(field.figures[..index], ours) <= votes(values, ours.value)
-        and if ours.currency is some(code) {
-          backers(field.figures[..index], ours) <= votes(currencies, :code(code))
-        }
-    }
-
-    invariant every shown in values {
-      any done in 0..index {
-        @takes_part(field, done) and @is_value_of(shown, field, done)
-      }
-    }
-
-    invariant every shown in currencies {
-      any done in 0..index { @is_currency_of(shown, field, done) }
-    }
-
-    traced = @screens[index]
-    language = traced.view.language
-    if figure is none and @spells_out(traced, field.anchor) { continue }
-    values.push(value_shown(language, figure))
-
-    // A version needn't name the currency, but those that do have to agree.
-    if figure is some(shown) and currency_shown(language, shown) is some(currency) {
-      currencies.push(currency)
-    }
-  }
-
-  prove every ours: Figure { backers(field.figures, ours) <= votes(values, ours.value) }
-  prove every ours: Figure {
-    if ours.currency is some(code) {
-      backers(field.figures, ours) <= votes(currencies, :code(code))
-    }
-  }
-
-  prove every odd in values {
-    if is_outvoted(odd, values) { @stands_out(odd.language, field) }
-  }
-
-  prove every odd in currencies {
-    if is_outvoted(odd, currencies) { @stands_out(odd.language, field) }
-  }
-
-  @disagreements(field.anchor, values) + @disagreements(field.anchor, currencies)
-}
-
-// Whether the findings about figures are for the differences in these fields, and for nothing else.
-spec fn Comparison.reports_just(self, found: [Finding], form: [Field]) -> Bool {
-  (every field in form { @reports_differences(found, field) }) and every finding in found {
-    if finding.kind == :figure {
-      any field in form { @stands_out(finding.language, field) }
-    }
-  }
-}
-
-fn Comparison.figures(self) -> List<Finding> {
-  claim are_all(result, :figure)
-  claim @reports_just(result, @form())
-
-  @form().flat_map(field => @check_field(field))
 }
 
 fn Comparison.new(book: Phrasebook, views: [View], exemptions: Exemptions) -> Comparison {
