@@ -89,6 +89,13 @@ fn check(options: Options) -> Results {
 }
 
 fn run(options: Options) -> Bool {
+  // What's printed is the summary of the very results that decide whether the run passes.
+  claim if succeeds {
+    any check(_) returned found {
+      io.printed() == found.summary().bytes and result == found.has_passed()
+    }
+  }
+
   found = check(options)
   if options.report is some(file) {
     io.save(file.path(), report.page(found).text()) catch e {

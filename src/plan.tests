@@ -47,6 +47,43 @@ test "a mistake in the setup is reported with its line" {
   expect setup_mistake("run x\n{languages}\nsee x") == "8: a language has no setting called see"
 }
 
+test "a setting that can't be understood is refused, and not ignored" {
+  (line, reason) = each(
+    ("run 'a", "a quote isn't closed"),
+    ("env A", "expected NAME=VALUE"),
+    ("catalog b.po", "a language has only one catalog"),
+    ("amounts 12.50", "expected 1234.50 as this language writes it, such as 1'234.50"),
+    ("source yes", "source takes no value"),
+  )
+
+  expect setup_mistake("run x\n{languages}\n{line}") == "8: {reason}"
+  expect setup_mistake("marker ab") == "1: expected one character"
+  expect setup_mistake("colors 8") == "1: a plan has no setting called colors"
+  expect setup_mistake("run x\nlanguage it\nsource") == "2: it needs an amounts line"
+  expect parse_setup("run x\nquiet 1s\n{languages}").quiet == 1s
+}
+
+table Move | line: Str         | action: Action? {
+  look     | "see &Pay"        | none
+  choose   | "choose &Pay"     | :choose(1, :plain)
+  alt      | "choose-alt &Pay" | :choose(1, :alt)
+  write    | "type a  b"       | :type_text("a  b")
+}
+
+test "no task, action or screen to wait for is left out of a plan" (meant: List<List<Move>>) {
+  moves = ([[]] + meant).map(middle => [Move.look] + middle + [Move.look])
+  texts = moves.map(task => task.map(move => move.line).join("\n"))
+  tasks = tasks_of(texts.join("\ntask Pay\n"))
+  expect tasks.size == moves.size
+  for index, task in tasks {
+    read = task.steps.flat_map(step => {
+      step.actions.map(action => some(action)) + step.landmarks.map(_ => Move.look.action)
+    })
+
+    expect read == moves[index].map(move => move.action)
+  }
+}
+
 test "a step is some actions and the messages that follow them" {
   [task] = tasks_of(
     "see Main menu\nchoose &Pay\npress down f2\ntype-amount -1.50\nsee &Pay\nsee Main menu"
