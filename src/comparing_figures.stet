@@ -195,7 +195,6 @@ fn Comparison.check_field(self, field: Field) -> List<Finding> {
         })
     }
 
-    invariant values.size <= index and currencies.size <= index
     invariant every ours: Figure {
       backers(field.figures[..index], ours) <= votes(values, ours.value)
         and if ours.currency is some(code) {
@@ -231,10 +230,12 @@ fn Comparison.check_field(self, field: Field) -> List<Finding> {
     }
   }
 
+  // Each backer votes for its value, so a version that a majority backs isn't outvoted.
   prove every odd in values {
     if is_outvoted(odd, values) { @stands_out(odd.language, field) }
   }
 
+  // The same goes for currencies, though fewer versions may vote.
   prove every odd in currencies {
     if is_outvoted(odd, currencies) { @stands_out(odd.language, field) }
   }

@@ -464,6 +464,8 @@ fn Row.figures(self, own: [Format], others: [Format]) -> List<Figure> {
     }
 
     invariant every number in numbers { @holds(number, own, others) }
+
+    // Each digit so far is in a time, a date or a number.
     invariant every column in 0..at {
       not is_numeral(char_in(@chars, column))
         or is_in_time(@chars, column)
