@@ -16,7 +16,7 @@ pub type Session {
   quiet: Duration,
   shown: List<List<tui.Run>>,
   still_since: MonotonicTime,
-  has_responded: Bool = false,  // whether the screen has changed since the last key
+  pub readonly has_responded: Bool = false,  // whether the screen has changed since the last key
 }
 
 pub data NotStarted { reason: Text }
@@ -68,6 +68,8 @@ pub fn Session.screen(self) -> Screen { Screen.of_frame(@pane.frame(0)) }
 
 // Returns false if the program didn't take the keys.
 pub fn Session.send(edit self, keys: [tui.Keystroke]) -> Bool {
+  claim not @has_responded
+
   bytes = keys.flat_map(stroke => @pane.encode_event(:key(stroke.key, stroke.mods), 0, 0))
   is_sent = tasks.limit_waits(@timeout, () => Net.write(@terminal, bytes)) is :sent
   @has_responded = false

@@ -52,6 +52,7 @@ fn Guide.absent(self, screen: Screen, entries: [EntryId]) -> List<EntryId> {
 fn Guide.reach(self, edit session: Session, entries: [EntryId], needs_response: Bool) {
   claim if succeeds { last Session.watch returned :arrived }
   claim if succeeds { @absent(session.screen(), entries).is_empty() }
+  claim if succeeds and needs_response { session.has_responded }
 
   outcome = session.watch(needs_response, screen => @absent(screen, entries).is_empty())
   reason = match outcome {
@@ -101,6 +102,7 @@ fn Guide.take_step(self, edit session: Session, step: Step) -> Screen {
   claim if succeeds { @absent(result, step.landmarks).is_empty() }
 
   // The screen has changed since the step's last key, so it isn't left over from the step before.
+  claim if succeeds { session.has_responded and result == session.screen() }
   claim if succeeds {
     last Session.watch(_, needs_response, _) returned :arrived and needs_response
   }
@@ -127,7 +129,13 @@ fn Guide.walk(self, task: Task, folder: Path) -> Walk {
   claim result.screens.size <= task.steps.size
   claim (result.screens.size < task.steps.size) == (result.loss is not none)
 
-  // The screen that's recorded for a step has all of that step's messages.
+  // The screen that's recorded for a step is the one that it led to, and has all of its messages.
+  claim every step, screen in result.screens {
+    any Guide.take_step(_, _, taken) returned reached {
+      taken == task.steps[step] and reached == screen
+    }
+  }
+
   claim every step, screen in result.screens {
     @absent(screen, task.steps[step].landmarks).is_empty()
   }
