@@ -265,6 +265,11 @@ test "a padded amount is still its message's value" {
   ]
 }
 
+test "a translation may reorder two values that have only a space between them" {
+  book = "Paid %s %s = Bezahlt %s %s = Payé %2$s %1$s"
+  expect found(["Bezahlt 08.01.2027 CHF 200.00", "Payé 200,00 CHF 08.01.2027"], book: book) == []
+}
+
 table Place | lines: [Str; 3] {
   label     | ["Zahlung  %s", "Remboursement  %s", "Rimborso  %s"]
   start     | ["%s ist fällig", "%s est dû", "%s è dovuto"]
