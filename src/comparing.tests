@@ -16,6 +16,12 @@ fn found(screens: [Str], exempt: Exemptions = Exemptions {}, book: Str = catalog
   all.map(finding => "{["de", "fr", "it"][finding.language]} {finding.kind.title}: {finding.text}")
 }
 
+// The languages that have any finding.
+fn blamed(screens: [Text], book: Str, exempt: Exemptions = Exemptions {}) -> List<LanguageId> {
+  all = compare(book_of(book), views_of(screens.map(screen => screen[..])), exempt)
+  Set.of(all.map(finding => finding.language)).keys()
+}
+
 test "sound screens have no findings" {
   expect found(["Zahlung  Total  Nummer", "Remboursement  Total  #", "Rimborso  Totale  Numero"])
     == []
@@ -270,6 +276,32 @@ test "a translation may reorder two values that have only a space between them" 
   expect found(["Bezahlt 08.01.2027 CHF 200.00", "Payé 200,00 CHF 08.01.2027"], book: book) == []
 }
 
+// The ways that a translator may word a message with two values.
+table Phrasing     | text: Str {
+  apart            | "Summe %1$s von %2$s"
+  apart_reversed   | "Summe %2$s dazu %1$s"
+  together         | "Summe %1$s %2$s"
+  reversed         | "Summe %2$s %1$s"
+  leading_reversed | "%2$s %1$s offen"
+  inner_reversed   | "Bitte %2$s %1$s zahlen"
+}
+
+test "a message's values are compared by placeholder, however each version words it" (
+  phrasings: [Phrasing; 3],
+  cents: (u16, u16),
+  is_swapped: Bool,
+) {
+  book = "Message = {phrasings[..].map(phrasing => phrasing.text).join(" = ")}"
+  screens = List.filled_by(3, language => {
+    (first, second) = if is_swapped and language == 2 { (cents.1, cents.0) } else { cents }
+    phrasings[language].text
+      .replace("%1$s", amount_text(first, language))
+      .replace("%2$s", amount_text(second, language))
+  })
+
+  expect blamed(screens, book) == if is_swapped and cents.0 != cents.1 { [2] } else { [] }
+}
+
 table Place | lines: [Str; 3] {
   label     | ["Zahlung  %s", "Remboursement  %s", "Rimborso  %s"]
   start     | ["%s ist fällig", "%s est dû", "%s è dovuto"]
@@ -370,6 +402,6 @@ test "one changed digit is reported in just its version, whatever is around it" 
 ) {
   (sound, other) = ("1", if is_changed { "2" } else { "1" })
   screens = [sound, sound, other].map(digit => "{drawn(before)}{digit}{drawn(after)}")
-  blamed = compare_scraps(screens).filter(finding => finding.kind == :figure)
-  expect Set.of(blamed.map(finding => finding.language)).keys() == if is_changed { [2] } else { [] }
+  wrong = compare_scraps(screens).filter(finding => finding.kind == :figure)
+  expect Set.of(wrong.map(finding => finding.language)).keys() == if is_changed { [2] } else { [] }
 }
