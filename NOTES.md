@@ -32,6 +32,7 @@ Rules 7 and 8 hold as far as a screen can settle what a dash or a currency belon
 - A message that just stops short is clipped only if another version shows it, or it ends in an ellipsis, or a good part of it runs up to a border.
 - A menu is the items in one box, or those outside all boxes. Shortcuts ignore case.
 - A message's value ends at two spaces, unless they're an amount's padding.
+- Placeholders with only spaces between them count as one, unless their place has just a figure for each.
 - A figure is paired by its message's placeholder, or else by the nearest message on its row, or else in reading order.
 - A figure in a message's own text may be reordered or spelled out, and so may a plural form's number. The versions that do write it in digits have to agree.
 - The versions outside the majority are blamed for a figure. Without a majority, all are.

@@ -101,16 +101,41 @@ fn Progress.improves_on(self, other: Progress, screen: Screen, wording: Wording)
   @found.chars - other.found.chars >= needed and @cut(screen, wording) is not none
 }
 
-// Skips holes and the blanks around them, and returns their name. Holes with no text between them
-// can't be told apart, so they count as one.
-fn skip_holes(tokens: [Token], edit at: Int) -> Text? {
+// Skips holes and the blanks around them, and returns their names in order.
+fn skip_holes(tokens: [Token], edit at: Int) -> List<Text>? {
   var names = List<Text>()
   while tokens.get(at) is some(token) and token is not :char(_) {
     if token is :hole(name) { names.push(name) }
     at += 1
   }
 
-  if names.is_empty() { none } else { names.sorted().join("+") }
+  if names.is_empty() { none } else { names }
+}
+
+// Divides a span among holes that have no text between them. They can only be told apart if it has
+// a figure for each and nothing else, so otherwise they count as one, with a name such as "1+2".
+fn fill(
+  screen: Screen,
+  figures: [Figure],
+  names: [Text],
+  span: Span,
+  is_open: Bool,
+) -> List<Filling> {
+  if names.size > 1 {
+    values = figures.filter(figure => figure.span.overlaps(span))
+    is_divisible = values.size == names.size and every column in span.start..span.end {
+      screen.is_blank(span.row, column)
+        or values.any(value => value.extent.start <= column < value.extent.end)
+    }
+
+    if is_divisible {
+      return List.filled_by(names.size, index => {
+        Filling { name: names[index], span: values[index].extent, is_open }
+      })
+    }
+  }
+
+  [Filling { name: names.sorted().join("+"), span, is_open }]
 }
 
 // The figure whose extent lies on both sides of this column. `figures` are in reading order.
@@ -150,7 +175,7 @@ fn Progress.read_value(
   screen: Screen,
   figures: [Figure],
   wording: Wording,
-  name: Str,
+  names: [Text],
 ) -> Bool {
   first = phrase_after(screen, figures, @row, @column)
   var areas: List<Span> = [first]
@@ -160,7 +185,7 @@ fn Progress.read_value(
   }
 
   var best = self
-  best.found.fillings.push(Filling { name, span: first, is_open: true })
+  best.found.fillings.append(fill(screen, figures, names, first, is_open: true))
   best.column = end
   for index, area in areas {
     for column in area.start..=screen.skip_blanks(area.row, area.end) {
@@ -175,7 +200,7 @@ fn Progress.read_value(
 
       var trial = Progress { ..self, row: area.row, column }
       for span in areas[..index] + [Span { ..area, end: column }] {
-        trial.found.fillings.push(Filling { name, span, is_open: false })
+        trial.found.fillings.append(fill(screen, figures, names, span, is_open: false))
       }
 
       if trial.read_text(screen, wording) {
@@ -224,18 +249,18 @@ pub fn match_at(
   touches_value = progress.token > 0 and wording.tokens[progress.token - 1] is :hole(_)
   if not touches_value and not is_word_edge(screen, row, column) { return none }
   if wording.tokens.get(progress.token) != :char(screen.char_at(row, column)) { return none }
-  if leading is some(name) {
+  if leading is some(names) {
     span = phrase_before(screen, figures, row, column)
-    progress.found.fillings.push(Filling { name, span, is_open: true })
+    progress.found.fillings.append(fill(screen, figures, names, span, is_open: true))
   }
 
   var is_whole = progress.read_text(screen, wording)
-  while is_whole and skip_holes(wording.tokens, edit progress.token) is some(name) {
+  while is_whole and skip_holes(wording.tokens, edit progress.token) is some(names) {
     if progress.token == wording.tokens.size {
       span = phrase_after(screen, figures, progress.row, progress.column)
-      progress.found.fillings.push(Filling { name, span, is_open: true })
+      progress.found.fillings.append(fill(screen, figures, names, span, is_open: true))
     } else {
-      is_whole = progress.read_value(screen, figures, wording, name)
+      is_whole = progress.read_value(screen, figures, wording, names)
     }
   }
 

@@ -36,6 +36,8 @@ test "values are found wherever their placeholders are" {
     == "dossiers de 2=3 1=Anna Meier"
   expect best("Von %-8s an %s", "Von Anna      an Reto") == "Von/an 1=Anna 2=Reto"
   expect best("Total %s %s", "Total CHF 12") == "Total 1+2=CHF 12"
+  expect best("Total %2$s %1$s", "Total CHF 12.00 3") == "Total 2=CHF 12.00 1=3"
+  expect best("Total %2$s %1$s", "Total 12 CHF (3)") == "Total 1+2=12 CHF (3)"
 }
 
 test "a value doesn't end inside a figure" {
