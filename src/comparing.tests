@@ -164,6 +164,18 @@ test "only a plural form may spell out its number" {
   expect found(["1 Schaden", "un sinistre"], book: "%d claims = %d Schaden = un sinistre").size == 2
 }
 
+test "a singular doesn't stand for another number" {
+  book = "%d claim(s) = %d Schaden;%d Schäden = un sinistre;%d sinistres = %d danno;%d danni"
+  expect found(["5 Schäden", "un sinistre", "5 danni"], book: book)
+    == [`fr figure: at "%d claim(s)", this has nothing where de has 5; it has 5`]
+}
+
+test "nor may it leave out an amount" {
+  book = "%d claim(s) for %s = %d Schaden über %s = un sinistre = %d danno di %s"
+  expect found(["1 Schaden über 200.00", "un sinistre", "1 danno di 200,00"], book: book)
+    == [`fr figure: at "%d claim(s) for %s", this has nothing where de has 200.00; it has 200,00`]
+}
+
 test "a message may spell out a figure of its own" {
   expect found(["2. Säule", "deuxième pilier"], book: "Pillar = 2. Säule = deuxième pilier") == []
 }
