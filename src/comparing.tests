@@ -176,6 +176,32 @@ test "nor may it leave out an amount" {
     == [`fr figure: at "%d claim(s) for %s", this has nothing where de has 200.00; it has 200,00`]
 }
 
+// What a plural form may be, and whether it's right for a count of one or for any count.
+table Form     | text: Str                | fits_one: Bool | fits_any: Bool {
+  full         | "%1$d sinistres de %2$s" | true           | true
+  adjacent     | "sinistres %2$s %1$d"    | true           | true
+  spelled      | "un sinistre de %2$s"    | true           | false
+  written      | "1 sinistre de %2$s"     | true           | false
+  lacks_amount | "%1$d sinistres"         | false          | false
+  lacks_both   | "un sinistre"            | false          | false
+}
+
+type Count = Int where 0 <= it <= 3
+
+test "a plural form passes just when it tells the count and the amount" (
+  form: Form,
+  count: Count,
+  cents: u8,
+) {
+  forms = ["%1$d Schäden über %2$s", form.text, "%1$d danni di %2$s"]
+  screens = List.filled_by(3, language => {
+    forms[language].replace("%1$d", "{count}").replace("%2$s", amount_text(cents, language))
+  })
+
+  is_right = form.fits_any or (form.fits_one and count == 1)
+  expect blamed(screens, "claim(s) = {forms.join(" = ")}") == if is_right { [] } else { [1] }
+}
+
 test "a message may spell out a figure of its own" {
   expect found(["2. Säule", "deuxième pilier"], book: "Pillar = 2. Säule = deuxième pilier") == []
 }
