@@ -34,7 +34,7 @@ Rules 7 and 8 hold as far as a screen can settle what a dash or a currency belon
 - A message's value ends at two spaces, unless they're an amount's padding.
 - Placeholders with only spaces between them count as one, unless their place has just a figure for each.
 - A figure is paired by its message's placeholder, or else by the nearest message on its row, or else in reading order.
-- A figure in a message's own text may be reordered or spelled out, and so may a plural form's number. The versions that do write it in digits have to agree.
+- A figure in a message's own text may be reordered or spelled out, and a plural form may spell out the number 1, but no other. The versions that do write it in digits have to agree.
 - The versions outside the majority are blamed for a figure. Without a majority, all are.
 - 12.5 equals 12.50, .50 equals 0.50 if no text touches its point, and the Swiss 12.– equals 12. CHF, Fr. and SFr. are one currency, and EUR, USD and GBP are known too. A version may leave the currency out.
 - A currency may be any number of spaces from its amount, on the same row, with no border or other text between them. It belongs to the amount after it, unless it stands at most one space after an amount that has no currency before it. With no amount after it, it belongs to the one before. An amount has one currency at most.

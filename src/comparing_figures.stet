@@ -1,17 +1,31 @@
 // Compares the figures on the versions' screens, field by field.
 part of comparing
 
-// A message may spell out a figure of its own, and a plural form its number, as "un sinistre" does.
-fn Comparison.spells_out(self, traced: Traced, anchor: Anchor) -> Bool {
-  claim if result {
-    anchor is :wording(_) or (anchor is :placeholder(entry, _) and @book.entries[entry].is_plural)
-  }
-
-  :placeholder(entry, name) = anchor else return anchor is :wording(_)
-  @book.entries[entry].is_plural and traced.sightings.any(sighting => {
+// Whether a version shows a message in words that lack this placeholder.
+fn Traced.leaves_out(self, entry: EntryId, placeholder: Str) -> Bool {
+  @sightings.any(sighting => {
     best = sighting.best()
-    best.entry == entry and best.found.fillings.all(filling => filling.name != name)
+    best.entry == entry and not best.found.has_placeholder(placeholder)
   })
+}
+
+// A message may spell out a figure of its own, and a plural form a 1, as "un sinistre" does.
+fn Traced.spells_out(self, anchor: Anchor) -> Bool {
+  claim if result { anchor is :wording(_) | :singular(_, _) }
+
+  :singular(entry, name) = anchor else return anchor is :wording(_)
+  @leaves_out(entry, name)
+}
+
+// Sets a plural form's 1 apart from its other values, if some version spells it out.
+fn Comparison.with_singular(self, anchor: Anchor, figure: Figure) -> Anchor {
+  claim result == anchor or figure.text == "1"
+
+  :placeholder(entry, name) = anchor else return anchor
+  is_singular = @book.entries[entry].is_plural
+    and figure.text == "1"
+    and @screens.any(traced => traced.leaves_out(entry, name))
+  if is_singular { :singular(entry, name) } else { anchor }
 }
 
 // What one version shows in a field. `text` is for the report, and `key` is what's compared.
@@ -90,7 +104,7 @@ fn Comparison.anchored_figures(self, traced: Traced) -> List<Anchored> {
   traced.view.figures.filter_map(figure => {
     anchor = fields.anchor_of(figure.span, traced.sightings, traced.frames)
     if anchor.entry() is some(entry) and @exemptions.varying.has(entry) { return none }
-    Anchored { anchor, figure }
+    Anchored { anchor: @with_singular(anchor, figure), figure }
   })
 }
 
@@ -128,8 +142,8 @@ spec fn Comparison.differ(self, field: Field, a: Int, b: Int) -> Bool {
       or (ours.currency is not none
         and theirs.currency is not none
         and ours.currency != theirs.currency)
-    (some(_), none) => not @spells_out(@screens[b], field.anchor)
-    (none, some(_)) => not @spells_out(@screens[a], field.anchor)
+    (some(_), none) => not @screens[b].spells_out(field.anchor)
+    (none, some(_)) => not @screens[a].spells_out(field.anchor)
     (none, none) => false
   }
 }
@@ -165,7 +179,7 @@ spec fn Comparison.stands_out(self, language: LanguageId, field: Field) -> Bool 
 }
 
 spec fn Comparison.takes_part(self, field: Field, version: Int) -> Bool {
-  field.figures[version] is not none or not @spells_out(@screens[version], field.anchor)
+  field.figures[version] is not none or not @screens[version].spells_out(field.anchor)
 }
 
 spec fn Comparison.is_value_of(self, shown: Reported, field: Field, version: Int) -> Bool {
@@ -214,7 +228,7 @@ fn Comparison.check_field(self, field: Field) -> List<Finding> {
 
     traced = @screens[index]
     language = traced.view.language
-    if figure is none and @spells_out(traced, field.anchor) { continue }
+    if figure is none and traced.spells_out(field.anchor) { continue }
     values.push(value_shown(language, figure))
 
     // A version needn't name the currency, but those that do have to agree.

@@ -9,12 +9,13 @@ import ./tracing { Sighting }
 pub type Anchor =
   | wording(EntryId)            // it's part of a message's own text
   | placeholder(EntryId, Text)  // it's a value in a message
+  | singular(EntryId, Text)     // it's a value of 1 in a plural form, which may be spelled out
   | label(EntryId)              // it's on a message's row
   | unlabeled
 
 pub fn Anchor.entry(self) -> EntryId? {
   match self {
-    :wording(entry) | :placeholder(entry, _) | :label(entry) => entry
+    :wording(entry) | :placeholder(entry, _) | :singular(entry, _) | :label(entry) => entry
     :unlabeled => none
   }
 }
@@ -181,7 +182,7 @@ fn lined_up(figures: [Anchored], model: [Anchored]) -> List<Figure?> {
   places
 }
 
-// For a message's own figures, which a translator may reorder or spell out.
+// For a message's own figures and a singular's 1, which a translator may reorder or spell out.
 fn pair_with_fullest(versions: [List<Anchored>]) -> List<Field> {
   claim are_made_of(result, versions)
 
@@ -255,7 +256,7 @@ pub fn pair(versions: [List<Anchored>]) -> List<Field> {
       }
     }
 
-    if anchors[index] is :wording(_) {
+    if anchors[index] is :wording(_) | :singular(_, _) {
       fields.append(pair_with_fullest(group))
     } else if group.all(figures => figures.size == group[0].size) {
       fields.append(pair_in_order(group))

@@ -20,6 +20,11 @@ pub data Match {
   cut: Cut? = none,
 }
 
+// Whether the message has this placeholder, or each of those that a name such as "1+2" joins.
+pub fn Match.has_placeholder(self, name: Str) -> Bool {
+  name.split('+').all(part => @fillings.any(filling => filling.name.split('+').has(part)))
+}
+
 // A match so far. `token` is the next one to match, and `column` is just past what has matched.
 data Progress { found: Match = Match {}, token: Int, row: Int, column: Int }
 
