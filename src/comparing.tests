@@ -258,6 +258,15 @@ test "a changed amount is reported in its own version and nowhere else" (
     == if change == 0 { [] } else { [(wrong_language, wrong_row)] }
 }
 
+test "a name that's one language's word doesn't hide two amounts that are swapped" {
+  screens = [
+    "4711  Anna Hagel  900.00\n4712  Urs Meier   300.00",
+    "4711  Anna Hagel  900,00\n4712  Urs Meier   300,00",
+    "4711  Anna Hagel  300,00\n4712  Urs Meier   900,00",
+  ]
+  expect blamed(screens.map(screen => Text(screen)), "Hail = Hagel = Grêle = Grandine") == [2]
+}
+
 test "a name isn't untranslated for having another language's short message in it" {
   book = "%s of %s = %s von %s = %s de %s = %s di %s"
   names = "Urs von Arx\nJean de Weck\n"
