@@ -267,6 +267,34 @@ test "a name that's one language's word doesn't hide two amounts that are swappe
   expect blamed(screens.map(screen => Text(screen)), "Hail = Hagel = Grêle = Grandine") == [2]
 }
 
+// What may head a row in each version. The last few are taken for a message in only some of them.
+table Heading  | texts: [Str; 3] {
+  message      | ["Zahlung", "Remboursement", "Rimborso"]
+  name         | ["Urs Meier", "Urs Meier", "Urs Meier"]
+  german_name  | ["Anna Notiz", "Anna Notiz", "Anna Notiz"]
+  italian_name | ["Ugo Nota", "Ugo Nota", "Ugo Nota"]
+  letterless   | ["Nummer", "#", "Numero"]
+}
+
+test "amounts that have changed places are reported in just their version, whatever the rows say" (
+  headings: [Heading; 3],
+  swap_at: (u8, u8),
+  version: u8,
+) {
+  (first, second, wrong) = (Int(swap_at.0) % 6, Int(swap_at.1) % 6, Int(version) % 3)
+  screens = List.filled_by(3, language => {
+    var amounts = List.filled_by(6, place => amount_text(1050 * place, language))
+    if language == wrong { amounts.swap(first, second) }
+    rows = List.filled_by(3, row => {
+      "{amounts[2 * row]}  {headings[row].texts[language]}  {amounts[2 * row + 1]}"
+    })
+
+    rows.join("\n")
+  })
+
+  expect blamed(screens, catalogs) == if first == second { [] } else { [wrong] }
+}
+
 test "a name isn't untranslated for having another language's short message in it" {
   book = "%s of %s = %s von %s = %s de %s = %s di %s"
   names = "Urs von Arx\nJean de Weck\n"
