@@ -377,6 +377,14 @@ test "a message's values are compared by placeholder, however each version words
   expect blamed(screens, book) == if is_swapped and cents.0 != cents.1 { [2] } else { [] }
 }
 
+test "a value may wrap past a figure in the box beside it" {
+  screens = [
+    "┌──────────┐┌─┐\n│Summe 5.00││7│\n│          ││8│\n└──────────┘└─┘",
+    "┌──────────┐┌─┐\n│Somme     ││7│\n│5,00      ││8│\n└──────────┘└─┘",
+  ]
+  expect found(screens, book: sentences) == []
+}
+
 table Place | lines: [Str; 3] {
   label     | ["Zahlung  %s", "Remboursement  %s", "Rimborso  %s"]
   start     | ["%s ist fällig", "%s est dû", "%s è dovuto"]

@@ -104,7 +104,8 @@ fn Comparison.anchored_figures(self, traced: Traced) -> List<Anchored> {
   traced.view.figures.filter_map(figure => {
     anchor = fields.anchor_of(figure.span, traced.sightings, traced.frames)
     if anchor.entry() is some(entry) and @exemptions.varying.has(entry) { return none }
-    Anchored { anchor: @with_singular(anchor, figure), figure }
+    box = boxes.innermost(traced.frames, figure.span.row, figure.span.start)
+    Anchored { anchor: @with_singular(anchor, figure), figure, box }
   })
 }
 

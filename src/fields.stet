@@ -20,7 +20,8 @@ pub fn Anchor.entry(self) -> EntryId? {
   }
 }
 
-pub data Anchored { anchor: Anchor, figure: Figure }
+// `box` is the position of the innermost one around the figure.
+pub data Anchored { anchor: Anchor, figure: Figure, box: Int? = none }
 
 // One place in the form, with what each version shows there.
 pub data Field { anchor: Anchor, figures: List<Figure?> }
@@ -118,8 +119,8 @@ proof fn count_in_order(fields: [Field], version: Int, figures: [Anchored], figu
   }
 }
 
-// For figures whose places don't correspond. Those that every version shows are paired first, so
-// that one missing figure doesn't throw off all that follow it.
+// For when some version lacks a figure. Those that every version shows are paired first, so that
+// the missing one doesn't throw off all that follow it.
 fn pair_by_value(versions: [List<Anchored>]) -> List<Field> {
   claim are_made_of(result, versions)
 
@@ -240,6 +241,8 @@ fn group_by_anchor(versions: [List<Anchored>]) -> Map<Anchor, Group> {
   groups
 }
 
+fn are_equally_many(group: Group) -> Bool { group.all(figures => figures.size == group[0].size) }
+
 // Takes each version's figures in reading order.
 pub fn pair(versions: [List<Anchored>]) -> List<Field> {
   claim are_made_of(result, versions)
@@ -258,7 +261,7 @@ pub fn pair(versions: [List<Anchored>]) -> List<Field> {
 
     if anchors[index] is :wording(_) | :singular(_, _) {
       fields.append(pair_with_fullest(group))
-    } else if group.all(figures => figures.size == group[0].size) {
+    } else if are_equally_many(group) {
       fields.append(pair_in_order(group))
     } else {
       for version, figures in group { unpaired[version].extend(figures) }
@@ -266,13 +269,19 @@ pub fn pair(versions: [List<Anchored>]) -> List<Field> {
   }
 
   in_order = unpaired.map(figures => in_reading_order(figures))
-  if versions.is_empty() { fields } else { fields + pair_by_value(in_order) }
+
+  // Pairing by value can't see a swap, so it's kept for screens that already differ.
+  fields
+    + if are_equally_many(in_order) { pair_in_order(in_order) } else { pair_by_value(in_order) }
 }
 
+// Goes box by box, since text may wrap in one and not in the one beside it.
 fn in_reading_order(figures: [Anchored]) -> List<Anchored> {
   claim every figure: Figure { times_shown(result, figure) == times_shown(figures, figure) }
 
-  figures.sorted_by(each_one => (each_one.figure.span.row, each_one.figure.span.start))
+  figures.sorted_by(
+    each_one => (each_one.box else -1, each_one.figure.span.row, each_one.figure.span.start)
+  )
 }
 
 spec fn is_lone_dissent<T: Exact>(values: [T], odd: Int) -> Bool {
