@@ -321,6 +321,16 @@ test "the figures of a message that varies aren't compared, and the rest are" {
     == if is_same { 0 } else { 2 }
 }
 
+test "an amount isn't exempt for sharing its row with a value that varies" {
+  screens = ["47 ist zu  CHF 200.00", "Le dossier 48 est clos  CHF 200,00", "49 chiuso  CHF 900,00"]
+  expect found(screens, Exemptions { varying: [7] })
+    == [`it figure: at "Claim %s is closed", this has 900,00 where de has 200.00; fr has 200,00`]
+}
+
+test "a label that varies covers the figures on its row" {
+  expect found(["Zahlung  47  5", "Remboursement  48  6"], Exemptions { varying: [0] }) == []
+}
+
 const sentences = """
   Pay %s now = Bitte %s jetzt zahlen = Payez %s maintenant = Pagare %s subito
   %s is due = %s ist fällig = %s est dû = %s è dovuto
