@@ -109,10 +109,19 @@ fn Comparison.anchored_figures(self, traced: Traced) -> List<Anchored> {
   })
 }
 
-// Whether a figure belongs to a message that the plan lists under `varies`.
+// Whether a figure is in a message that the plan lists under `varies`, or is labeled by one that
+// has no place for a value.
 spec fn Comparison.may_vary(self, traced: Traced, figure: Figure) -> Bool {
-  fields.anchor_of(figure.span, traced.sightings, traced.frames).entry() is some(entry)
-    and @exemptions.varying.has(entry)
+  anchor = fields.anchor_of(figure.span, traced.sightings, traced.frames)
+  entry = anchor.entry() else return false
+  @exemptions.varying.has(entry)
+    and if anchor is :label(_) {
+      every phrase in @book.phrases {
+        if phrase.entry == entry {
+          every token in phrase.wording.tokens { token is not :hole(_) }
+        }
+      }
+    }
 }
 
 // Whether these fields have all the figures on the screens, apart from those that may vary, and no
