@@ -95,6 +95,12 @@ fn Comparison.disagreements(self, anchor: Anchor, field: [Reported]) -> List<Fin
   found
 }
 
+// A message that has values says which figures are its own. A plain label has those on its row.
+fn Comparison.is_exempt(self, anchor: Anchor) -> Bool {
+  entry = anchor.entry() else return false
+  @exemptions.varying.has(entry) and not (anchor is :label(_) and @book.has_values(entry))
+}
+
 fn Comparison.anchored_figures(self, traced: Traced) -> List<Anchored> {
   claim every anchored in result { traced.view.figures.has(anchored.figure) }
   claim every figure in traced.view.figures {
@@ -103,7 +109,7 @@ fn Comparison.anchored_figures(self, traced: Traced) -> List<Anchored> {
 
   traced.view.figures.filter_map(figure => {
     anchor = fields.anchor_of(figure.span, traced.sightings, traced.frames)
-    if anchor.entry() is some(entry) and @exemptions.varying.has(entry) { return none }
+    if @is_exempt(anchor) { return none }
     box = boxes.innermost(traced.frames, figure.span.row, figure.span.start)
     Anchored { anchor: @with_singular(anchor, figure), figure, box }
   })

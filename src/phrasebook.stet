@@ -90,6 +90,12 @@ pub fn Phrasebook.has_translation(self, entry: EntryId, language: LanguageId) ->
   @phrases.any(phrase => phrase.entry == entry and phrase.language == language)
 }
 
+pub fn Phrasebook.has_values(self, entry: EntryId) -> Bool {
+  @phrases.any(phrase => {
+    phrase.entry == entry and phrase.wording.tokens.any(token => token is :hole(_))
+  })
+}
+
 // Whether the entry would be recognized if this language showed it.
 pub fn Phrasebook.is_traceable(self, entry: EntryId, language: LanguageId) -> Bool {
   not @letterless.has((entry, language))
