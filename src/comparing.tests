@@ -118,6 +118,12 @@ test "a message is missing if every other version shows it" {
   expect found(["Zahlung", "", ""]) == []
 }
 
+test "a language's own text doesn't stand in for a message that it translates otherwise" {
+  book = "Location = Ort = Lieu = Luogo\nRental = Miete = Location = Noleggio"
+  expect found(["Ort", "Location", "Luogo"], book: book)
+    == [`fr missing: "Location" is on every other screen, but not on this one`]
+}
+
 test "two items with one key clash" {
   expect found(["Speichern  Löschen", "Sauver  Supprimer"])
     == [`fr clashing shortcut: "Sauver" and "Supprimer" have the same key, s`]

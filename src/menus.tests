@@ -46,3 +46,9 @@ test "the marked letter tells two items with one text apart" {
   expect chosen("&Close", 0, lines) == "z"
   expect chosen("&Shut", 0, lines) == "u"
 }
+
+test "an item isn't chosen for being spelled like another's msgid" {
+  (translation, shown, key) = each(("L&ieu", "Lieu", 'i'), ("", "Ort", 'o'))
+  book = book_of("&Location = &Ort = {translation}\n&Rental = &Miete = &Location")
+  expect choose(book, views_of(["", "Location\n{shown}"])[1], 0) == :key(key)
+}
