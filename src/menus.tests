@@ -1,3 +1,4 @@
+import random
 import ./helpers { book_of, views_of }
 
 const catalogs = """
@@ -51,4 +52,30 @@ test "an item isn't chosen for being spelled like another's msgid" {
   (translation, shown, key) = each(("L&ieu", "Lieu", 'i'), ("", "Ort", 'o'))
   book = book_of("&Location = &Ort = {translation}\n&Rental = &Miete = &Location")
   expect choose(book, views_of(["", "Location\n{shown}"])[1], 0) == :key(key)
+}
+
+// Few enough words that a language often uses one for another's entry. Each has a key of its own.
+const words: List<Text> = ["&Location", "&Data", "&Note", "&Art", "&Prime"]
+
+test "each item has its own key, and no other is seen, whatever its word means elsewhere" (
+  seed: u64,
+  is_shown: [Bool; 3],
+) {
+  var rng = random.new(seed)
+  columns = List.filled_by(3, _ => {
+    var column = copy words
+    rng.shuffle(edit column)
+    column
+  })
+
+  french = columns[2]
+  rows = List.filled_by(3, entry => columns.map(column => column[entry]).join(" = "))
+  book = book_of(rows.join("\n"))
+  menu = List.filled_by(3, entry => if is_shown[entry] { french[entry][1..] } else { "" })
+  view = views_of(["", menu.join("\n")])[1]
+  for entry in 0..3 {
+    key = french[entry].char_list()[1].lower_ascii()
+    expect tracing.shows(book, view, entry) == is_shown[entry]
+    expect choose(book, view, entry) == if is_shown[entry] { :key(key) } else { :no_shortcut }
+  }
 }
