@@ -20,7 +20,7 @@ Rules 7 and 8 hold as far as a screen can settle what a dash or a currency belon
 ## Other rules
 - A plan may have any number of languages from two up. They run at the same time, and the tasks run one after another.
 - After a step's last key, the screen has to change. One that never stops changing, as with a spinner, loses its way. A ticking clock counts as a change, so only the step's messages then tell its screen from the last one.
-- A message still counts for `see` and `choose` if it's untranslated, or is clipped but recognizable. An untranslated item is chosen by the key of the text that's shown.
+- A message still counts for `see` and `choose` if it's untranslated, or is clipped but recognizable. An untranslated item is chosen by the key of the text that's shown. But a language's own text for one message never counts as another that it translates, as the French `Location` might for the English.
 - If the key that a task needs is shared by two menu items, that version stops without pressing it.
 - A task may end with the program exiting with 0. Any other exit loses its way.
 - At the end of a task, a version gets SIGHUP. A second later, it and all that it started are killed.

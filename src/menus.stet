@@ -5,7 +5,7 @@ import ./screen { Screen, Span }
 import ./tracing { Reading, Sighting, View }
 
 // A menu is the items in one box, or those outside all boxes. `entries` has more than one if
-// several have the same text and key.
+// several have the same text and key, and the likeliest is first.
 pub data Item { entries: List<EntryId>, key: Char, box: Int?, spans: List<Span>, text: Text }
 
 fn item_of(book: Phrasebook, frames: [Frame], sighting: Sighting, reading: Reading) -> Item? {
@@ -61,7 +61,8 @@ pub fn choose_among(items: [Item], entry: EntryId) -> Choice {
       and item.spans != rival.spans
   }
 
-  item = items.first_where(each_one => each_one.entries.has(entry)) else return :no_shortcut
+  candidates = items.filter(each_one => each_one.entries.has(entry))
+  item = candidates.min_by(each_one => each_one.entries[0] != entry) else return :no_shortcut
   rival = items.first_where(other => item.clashes_with(other)) else return :key(item.key)
   :shared(item, rival)
 }

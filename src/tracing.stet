@@ -207,6 +207,14 @@ fn choose(book: Phrasebook, view: View, readings: [Reading], evidence: Evidence)
     .flat_map(sighting => sighting.best().found.spans)
   for edit sighting in sightings {
     sighting.stands_alone = stands_alone(view.screen, own_text, sighting.best().found)
+
+    // A language's own text is only a fallback for an entry that the language doesn't translate.
+    if book.phrases[sighting.best().phrase].language == view.language {
+      sighting.readings = sighting.readings.filter(reading => {
+        book.phrases[reading.phrase].language == view.language
+          or not book.has_translation(reading.entry, view.language)
+      })
+    }
   }
 
   // Among other words, another language's word or the start of a message is most likely a name.
