@@ -37,6 +37,18 @@ test "a key that two items share is refused" {
   expect chosen("&Close", 1, "Fermer  Fermer") == "Fermer or Fermer"
 }
 
+test "and so it is if each item has its key before it, or a word after it" {
+  lines = each("s Sauver\ns Supprimer", "^S Sauver  ^S Supprimer")
+  expect chosen("&Delete", 1, lines) == "Supprimer or Sauver"
+  book = book_of("&Save = &Sichern = &Sauver\n&Delete = &Löschen = &Supprimer")
+  expect choose(book, views_of(["", "Sauver Meier\nSupprimer Meier"])[1], 1) is :shared(_, _)
+}
+
+test "or if the item is also shown outside its menu" {
+  lines = "Supprimer\n┌───────────┐\n│[S]auver   │\n│[S]upprimer│\n└───────────┘"
+  expect chosen("&Delete", 1, lines) == "[S]upprimer or [S]auver"
+}
+
 test "a title, a repeat or an item of another menu is no rival" {
   expect chosen("&Delete", 1, "Sauver\n[S]upprimer  [S]upprimer") == "s"
   expect chosen("&Delete", 1, "[S]auver\n┌───────────┐\n│[S]upprimer│\n└───────────┘") == "s"
