@@ -40,12 +40,19 @@ pub fn Item.clashes_with(self, other: Item) -> Bool {
 pub type Choice = key(Char) | shared(Item, Item) | no_shortcut
 
 pub fn choose_among(items: [Item], entry: EntryId) -> Choice {
-  // The key is the entry's own, and nothing else in its menu has that key.
+  // The key is the entry's own.
   claim if result is :key(key) {
-    any item in items {
-      item.entries.has(entry) and item.key == key and every other in items {
-        if other.key == key and other.box == item.box and other.spans != item.spans {
-          other.entries == [entry]
+    any item in items { item.entries.has(entry) and item.key == key }
+  }
+
+  // Wherever the entry is shown with that key, nothing else in its menu has it.
+  claim if result is :key(key) {
+    every item in items {
+      if item.entries.has(entry) and item.key == key {
+        every other in items {
+          if other.key == key and other.box == item.box and other.spans != item.spans {
+            other.entries == [entry]
+          }
         }
       }
     }

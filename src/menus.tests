@@ -91,3 +91,36 @@ test "each item has its own key, and no other is seen, whatever its word means e
     expect choose(book, view, entry) == if is_shown[entry] { :key(key) } else { :no_shortcut }
   }
 }
+
+// The ways that a program may draw an item, where K is its first letter and key, and T is the rest.
+// If a look `shows_key`, it can be told from a title with the same words.
+table Look   | pattern: Str          | shows_key: Bool {
+  plain      | "KT"                  | false
+  with_value | "KT Meier"            | false
+  brackets   | "[K]T Meier"          | true
+  underlined | "\u{1b}[4mK\u{1b}[mT" | true
+  key_first  | "K KT"                | true
+  numbered   | "K) KT"               | true
+  enclosed   | "[K] KT Meier"        | true
+  with_alt   | "Alt+K KT"            | true
+}
+
+test "a key is pressed just when no other item has it, however the menu is drawn" (
+  look: Look,
+  is_shared: Bool,
+  has_heading: Bool,
+  has_titles: Bool,
+) {
+  rival = if is_shared { "Sauver" } else { "Garder" }
+  var entries = "&Delete = &Löschen = &Supprimer\n&Save = &Ablegen = &{rival}"
+  if has_titles and look.shows_key { entries.add("\nSave = Ablegen = {rival}") }
+
+  rows = [rival, "Supprimer"][..].map(text => {
+    "│{look.pattern.replace("T", text[1..]).replace("K", text[..1])}\u{1b}[24G│\n"
+  })
+
+  edge = "─".repeat(22)
+  lines = "{if has_heading { "Supprimer" } else { "" }}\n┌{edge}┐\n{rows.join("")}└{edge}┘"
+  choice = choose(book_of(entries), views_of(["", lines])[1], 0)
+  expect if is_shared { choice is :shared(_, _) } else { choice == :key('s') }
+}
