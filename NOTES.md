@@ -31,6 +31,7 @@ Rules 7 and 8 hold as far as a screen can settle what a dash or a currency belon
 - A language's own text with dots after it, such as `Total…`, isn't untranslated. It's still reported as clipped if any catalog has a longer message that begins with it.
 - A message that just stops short is clipped only if another version shows it, or it ends in an ellipsis, or a good part of it runs up to a border.
 - A menu is the items in one box, or those outside all boxes. Shortcuts ignore case.
+- An item's key is marked if it's in brackets, has a style of its own, or stands alone before the item, as in `s Save`. Without a mark, text that's also a message with no shortcut is taken for that message, and text among other words is only an item if it comes first and no key on the screen is marked.
 - A message's value ends at two spaces, unless they're an amount's padding.
 - Placeholders with only spaces between them count as one, unless their place has just a figure for each.
 - A figure is paired by its message's placeholder, or else by the nearest message on its row, or else in reading order.

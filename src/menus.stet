@@ -22,10 +22,20 @@ fn item_of(book: Phrasebook, frames: [Frame], sighting: Sighting, reading: Readi
   Item { entries, key, box, spans: reading.found.spans, text: phrase.text }
 }
 
+// Among other words, an item is known by the mark on its key. If a screen has no marks, it's known
+// by coming first, as in "Delete report.txt".
+fn may_be_item(screen: Screen, sighting: Sighting, has_marks: Bool) -> Bool {
+  start = sighting.best().start()
+  sighting.stands_alone
+    or sighting.best().is_key_marked(screen)
+    or not (has_marks or screen.is_letter(start.row, start.start - 2))
+}
+
 pub fn items_on(book: Phrasebook, screen: Screen, sightings: [Sighting]) -> List<Item> {
   frames = boxes.find(screen)
+  has_marks = sightings.any(sighting => sighting.best().is_key_marked(screen))
   sightings
-    .filter(sighting => sighting.stands_alone or sighting.best().is_key_marked(screen))
+    .filter(sighting => may_be_item(screen, sighting, has_marks))
     .filter_map(sighting => item_of(book, frames, sighting, sighting.best()))
 }
 
@@ -68,10 +78,16 @@ pub fn choose_among(items: [Item], entry: EntryId) -> Choice {
       and item.spans != rival.spans
   }
 
-  candidates = items.filter(each_one => each_one.entries.has(entry))
-  item = candidates.min_by(each_one => each_one.entries[0] != entry) else return :no_shortcut
-  rival = items.first_where(other => item.clashes_with(other)) else return :key(item.key)
-  :shared(item, rival)
+  candidates = items.filter(item => item.entries.has(entry))
+  likeliest = candidates.min_by(item => item.entries[0] != entry) else return :no_shortcut
+  for item in candidates {
+    if item.key == likeliest.key
+        and items.first_where(other => item.clashes_with(other)) is some(rival) {
+      return :shared(item, rival)
+    }
+  }
+
+  :key(likeliest.key)
 }
 
 // Finds the key for an entry that's on the screen. It goes by the words that are shown, so a

@@ -2,6 +2,7 @@
 //
 // One screen often leaves that open. Two entries may have the same text, and a clipped label may
 // look like data. So each screen is traced alone first, and then again in the light of the others.
+import unicode
 import ./figures { Figure }
 import ./matching { Match }
 import ./phrasebook { EntryId, LanguageId, Phrase, PhraseId, Phrasebook }
@@ -125,12 +126,30 @@ fn Evidence.repeats(self, screen: Screen, span: Span) -> Bool {
   not @texts.is_empty() and @texts.all(text => text.contains(words))
 }
 
-// Whether a shortcut's letter is in brackets, or is drawn unlike the rest of its message.
+// The most that may stand between a key and its item, as in "s - Save".
+const max_key_gap = 3
+
+// Whether a letter stands alone just before a text, as in "s Save", "[S] Save" or "Alt+S Save".
+fn follows_letter(screen: Screen, text: Span, letter: Char) -> Bool {
+  for column in reverse text.start - max_key_gap - 1..text.start {
+    if screen.is_wall(text.row, column) { break }
+    if screen.is_letter(text.row, column) {
+      return unicode.lower_char(screen.char_at(text.row, column)) == unicode.lower_char(letter)
+        and not screen.is_letter(text.row, column - 1)
+    }
+  }
+
+  false
+}
+
+// Whether a shortcut's letter is in brackets, is repeated before its message, or is drawn unlike
+// the rest of it.
 pub fn Reading.is_key_marked(self, screen: Screen) -> Bool {
   key = @found.key_cell else return false
   style = screen.rows[key.row][key.start].style
   cells = @found.spans.flat_map(span => copy screen.rows[span.row][span.start..span.end])
   screen.char_at(key.row, key.start - 1) is '[' | '('
+    or follows_letter(screen, @start(), screen.char_at(key.row, key.start))
     or (cells.size > 1 and cells.count(cell => cell.style == style) == 1)
 }
 
