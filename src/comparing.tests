@@ -34,6 +34,19 @@ test "a clipped message is reported once, however often it's shown" {
     == [`fr clipped: "Le dossier {} est clos" is cut off after "Le dossier 47 es"`]
 }
 
+const longer_messages = """
+  Payout = Auszahlung = Versement = Versamento
+  Payout date = Auszahlung am = Date du versement = Versamento del
+  Page %d = Seite %d = Page %d = Pagina %d
+  Page %d of %d = Seite %d von %d = Feuille %d sur %d = Pagina %d di %d
+  """
+
+test "a whole message isn't clipped for having dots after it" {
+  dots = each(" ....... 5", "…", "...")
+  screens = ["Auszahlung", "Versement", "Versamento"][..].map(label => Text(label) + dots)
+  expect blamed(screens, longer_messages) == []
+}
+
 test "fallback text says where it's from, and whether there's a translation" {
   expect found(["Notiz  Zahlung", "Notiz  Refund"]) == [
     `fr untranslated: "Notiz" is the de text of "Note", which has no translation`,

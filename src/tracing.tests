@@ -75,3 +75,8 @@ test "a message that's clipped or untranslated is still shown" {
 test "a shorter message or a few letters aren't taken for it" {
   expect not french_shows_first_entry(each("", "Sinistres", "Sinistres oubliés", "Sini  1"))
 }
+
+test "nor is a shorter message with a row of dots after it" {
+  expect not french_shows_first_entry("Sinistres ....... 5")
+  expect french_shows_first_entry(each("Sinistres…", "Sinistres ouv....... 5"))
+}
