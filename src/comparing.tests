@@ -38,13 +38,50 @@ const longer_messages = """
   Payout = Auszahlung = Versement = Versamento
   Payout date = Auszahlung am = Date du versement = Versamento del
   Page %d = Seite %d = Page %d = Pagina %d
-  Page %d of %d = Seite %d von %d = Feuille %d sur %d = Pagina %d di %d
+  Page %d is empty = Seite %d ist leer = Feuille %d vide = Pagina %d vuota
   """
 
 test "a whole message isn't clipped for having dots after it" {
   dots = each(" ....... 5", "…", "...")
   screens = ["Auszahlung", "Versement", "Versamento"][..].map(label => Text(label) + dots)
   expect blamed(screens, longer_messages) == []
+}
+
+// What may follow a label, whether or not it's whole.
+table Dots  | text: Str {
+  ellipsis  | "…"
+  three     | "..."
+  spaced    | " ..."
+  leader    | "........"
+  separated | " ........ "
+}
+
+test "dots after a label are reported just if they cut it off" (
+  dots: Dots,
+  is_page: Bool,
+  is_longer: Bool,
+  is_cut: (Bool, Bool),
+) {
+  (short, long) = if is_page {
+    (["Seite 3", "Page 3", "Pagina 3"], ["Seite 3 ist leer", "Feuille 3 vide", "Pagina 3 vuota"])
+  } else {
+    (
+      ["Auszahlung", "Versement", "Versamento"],
+      ["Auszahlung am", "Date du versement", "Versamento del"],
+    )
+  }
+
+  // The German and Italian may be cut to just the words of the shorter message.
+  cuts = [is_longer and is_cut.0, false, is_longer and is_cut.1]
+  screens = List.filled_by(3, language => {
+    "{if is_longer and not cuts[language] { long[language] } else { short[language] }}{dots.text}"
+  })
+
+  all = compare(book_of(longer_messages), views_of(screens.map(text => text[..])), Exemptions {})
+  expect all.all(finding => finding.kind == :clipped)
+  for language, cut in cuts {
+    expect all.any(finding => finding.language == language) == cut
+  }
 }
 
 test "fallback text says where it's from, and whether there's a translation" {
