@@ -28,8 +28,8 @@ Rules 7 and 8 hold as far as a screen can settle what a dash or a currency belon
 - A fuzzy or blank translation counts as none, as it does in gettext. So its message is reported as untranslated even if the msgid happens to be right, such as "Total".
 - Text is matched with its case. A message may wrap over rows. One with no letters isn't traced.
 - Text that's in no catalog is taken for data. So is another language's word among other words, unless some version shows that message translated.
-- A language's own text with dots after it, such as `Total…`, isn't untranslated. It's still reported as clipped if any catalog has a longer message that begins with it.
-- A message that just stops short is clipped only if another version shows it, or it ends in an ellipsis, or a good part of it runs up to a border.
+- A language's own text with dots after it, such as `Total…`, isn't untranslated. It's only clipped if the other screens point to a longer message that begins with it.
+- A message that just stops short is clipped only if another version shows it, or dots follow it, or a good part of it runs up to a border.
 - A menu is the items in one box, or those outside all boxes. Shortcuts ignore case.
 - An item's key is marked if it's in brackets, has a style of its own, or stands alone before the item, as in `s Save`. Without a mark, text that's also a message with no shortcut is taken for that message, and text among other words is only an item if it comes first and no key on the screen is marked.
 - A message's value ends at two spaces, unless they're an amount's padding.

@@ -8,8 +8,8 @@ import ./wording { Token, Wording }
 // far it goes, and it's taken to fill the rest of its phrase.
 pub data Filling { name: Text, span: Span, is_open: Bool }
 
-// What follows the last of a message that's only partly there.
-pub type Cut = ellipsis | wall_in_word | wall | other
+// What follows the last of a message that's only partly there. A leader is a longer row of dots.
+pub type Cut = ellipsis | leader | wall_in_word | wall | other
 
 pub data Match {
   spans: List<Span> = [],  // the wording's own text, without its values
@@ -18,6 +18,7 @@ pub data Match {
   letters: Int = 0,
   key_cell: Span? = none,
   cut: Cut? = none,
+  has_dots: Bool = false,  // whether dots follow it, cut off or not
 }
 
 // Whether the message has this placeholder, or each of those that a name such as "1+2" joins.
@@ -221,13 +222,26 @@ fn Progress.read_value(
   false
 }
 
+// The dots that follow what has matched. A value takes them in, but the wording's own don't count.
+fn Progress.dots(self, screen: Screen) -> Cut? {
+  own = @found.spans[@found.spans.size - 1]
+  own_end = if own.row == @row { own.end } else { 0 }
+  var start = @column
+  while start > own_end and screen.char_at(@row, start - 1) is '.' | '…' { start -= 1 }
+  if screen.is_blank(@row, start) { start += 1 }
+
+  var count = 0
+  while screen.char_at(@row, start + count) == '.' { count += 1 }
+  if count > 3 { return :leader }
+  if count > 1 or screen.char_at(@row, start) == '…' { :ellipsis } else { none }
+}
+
 // Returns none if the text goes on as some other word, since then it wasn't cut off.
 fn Progress.cut(self, screen: Screen, wording: Wording) -> Cut? {
   after = if screen.is_blank(@row, @column) { @column + 1 } else { @column }
   last = screen.char_at(@row, @column - 1)
-  next = screen.char_at(@row, after)
-  if last == '…' or next == '…' or (next == '.' and screen.char_at(@row, after + 1) == '.') {
-    :ellipsis
+  if @dots(screen) is some(dots) {
+    dots
   } else if screen.is_wall(@row, after) {
     is_in_word = unicode.is_letter(last)
       and wording.tokens[@token - 1] == :char(last)
@@ -259,16 +273,18 @@ pub fn match_at(
     progress.found.fillings.append(fill(screen, figures, names, span, is_open: true))
   }
 
-  var is_whole = progress.read_text(screen, wording)
+  var is_whole = progress.read_text(screen, wording), ends_in_dots = false
   while is_whole and skip_holes(wording.tokens, edit progress.token) is some(names) {
     if progress.token == wording.tokens.size {
       span = phrase_after(screen, figures, progress.row, progress.column)
       progress.found.fillings.append(fill(screen, figures, names, span, is_open: true))
+      ends_in_dots = Progress { ..progress, column: span.end }.dots(screen) is not none
     } else {
       is_whole = progress.read_value(screen, figures, wording, names)
     }
   }
 
+  progress.found.has_dots = ends_in_dots or progress.dots(screen) is not none
   if not is_whole {
     return Match { ..progress.found, cut: try progress.cut(screen, wording) }
   }

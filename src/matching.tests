@@ -66,6 +66,8 @@ test "the terminal may wrap a message in the middle of a word" {
 
 test "a match that stops early says how" {
   expect best("Remboursement", each("Rembours…", "Rembours...")) == "Rembours (ellipsis)"
+  expect best("Remboursement", "Rembours...... 12") == "Rembours (leader)"
+  expect best("Calcul… fini", "Calcul…") == "Calcul… (other)"
   expect best("Remboursement", each("│Rembours│", "│Rembours │")) == "Rembours (wall_in_word)"
   expect best("Remboursement", each("Rembours   12", "Rembours12", "RemboursAnna"))
     == "Rembours (other)"

@@ -27,7 +27,7 @@ pub fn Reading.start(self) -> Span { @found.spans[0] }
 
 // The more of the screen that a reading explains, the better it is.
 fn Reading.weight(self) -> Int {
-  @found.chars + if @found.cut == :ellipsis { 1 } else { 0 }
+  @found.chars + if @found.has_dots { 1 } else { 0 }
 }
 
 const min_clipped_letters = 3
@@ -35,7 +35,7 @@ const min_clipped_letters = 3
 // Whether the screen alone shows that a message was cut, and isn't data that begins like one.
 fn Reading.is_convincing(self) -> Bool {
   match @found.cut else return true {
-    :ellipsis => true
+    :ellipsis | :leader => true
     :wall_in_word => @found.letters >= 8
     :wall => @found.letters >= 16
     :other => false
@@ -154,7 +154,7 @@ pub fn Reading.is_key_marked(self, screen: Screen) -> Bool {
 }
 
 // Lower is likelier. The version's own words come before anything that the other screens suggest.
-fn rank(book: Phrasebook, view: View, evidence: Evidence, reading: Reading) -> [Int; 5] {
+fn rank(book: Phrasebook, view: View, evidence: Evidence, reading: Reading) -> [Int; 6] {
   phrase = book.phrases[reading.phrase]
   key_rank = if reading.found.key_cell is none {
     1
@@ -169,6 +169,7 @@ fn rank(book: Phrasebook, view: View, evidence: Evidence, reading: Reading) -> [
     if phrase.language == view.language { 0 } else { 1 },
     evidence.doubt(reading, view.screen),
     if reading.found.cut is none { 0 } else { 1 },
+    -reading.found.chars,
     key_rank,
   ]
 }
@@ -252,7 +253,7 @@ fn choose(book: Phrasebook, view: View, readings: [Reading], evidence: Evidence)
 fn Sighting.ties(self, book: Phrasebook) -> List<Reading> {
   best = @best()
   @readings.filter(reading => {
-    reading.found.cut == best.found.cut
+    (reading.found.cut == best.found.cut or best.found.has_dots)
       and book.phrases[reading.phrase].language == book.phrases[best.phrase].language
   })
 }
@@ -303,11 +304,11 @@ pub fn look_for(book: Phrasebook, view: View, entry: EntryId) -> List<Sighting> 
   choose(book, view, readings, Evidence { missing: Map.of_pairs([(entry, 1)]), sought: entry })
 }
 
-// A whole message isn't taken for the beginning of a longer one.
+// A whole message isn't taken for the beginning of a longer one, unless an ellipsis follows it.
 pub fn Sighting.reading_as(self, entry: EntryId) -> Reading? {
   is_clipped = @best().found.cut is not none
   try @readings.first_where(reading => {
-    reading.entry == entry and (is_clipped or reading.found.cut is none)
+    reading.entry == entry and (is_clipped or reading.found.cut is none | some(:ellipsis))
   })
 }
 

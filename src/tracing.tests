@@ -44,6 +44,19 @@ test "an ellipsis or a wall is enough, even if every version is clipped" {
     == ["Refund~", "Refund~"]
 }
 
+test "dots may be a message's own, or lead to its value" {
+  catalogs = """
+    Load = Laden = Charger
+    Load… = Laden… = Charger…
+    Load all = Laden… alle = Charger tout
+    Sum %s = Summe %s = Somme %s
+    Sum due = Summe offen = Somme due
+    """
+
+  expect traced(catalogs, ["Laden…\nSumme ..... 5", "Charger…\nSomme ..... 5"])
+    == ["Load…, Sum %s", "Load…, Sum %s"]
+}
+
 test "a label may be clipped to another entry's text" {
   catalogs = "Amount = Betrag = Montant\nInsured = Deckung = Montant assuré"
   expect traced(catalogs, ["Deckung", "Montant"]) == ["Insured", "Insured~"]
