@@ -207,6 +207,11 @@ test "a lost sign, a lost digit or another currency is a difference" {
   expect finding.starts_with("fr figure")
 }
 
+test "a plus doesn't hide another currency" {
+  expect found(["Total CHF +200.00", "Total CHF +200,00", "Totale EUR +200,00"])
+    == [`it figure: at "Total", this has EUR 200,00 where de has CHF 200.00; fr has CHF 200,00`]
+}
+
 test "a figure may be absent" {
   expect found(["Total 5", "Total ####", "Totale 5"])
     == [`fr figure: at "Total", this has nothing where de has 5; it has 5`]
