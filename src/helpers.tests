@@ -51,6 +51,10 @@ pub table Layout    | pattern: Str | is_negative: Bool | needs_divider: Bool {
   before            | "C_N"        | false             | false
   close_after       | "N~C"        | false             | false
   far_after         | "N_C"        | false             | true
+  plus_first        | "+C_N"       | false             | false
+  plus_between      | "C_+_N"      | false             | false
+  plus_after        | "+N~C"       | false             | false
+  plus_trailing     | "N+~C"       | false             | true
   minus             | "-N"         | true              | false
   minus_first       | "-C_N"       | true              | false
   minus_between     | "C_-_N"      | true              | false
