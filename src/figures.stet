@@ -337,6 +337,7 @@ fn Row.may_end_number(self, column: Int) -> Bool {
 
 fn Row.currency_before(self, number: Number) -> Currency? {
   edge = @padding_start(number.extent.start)
+  if @at(edge - 1) == '+' { return @currency_beside(@padding_start(edge - 1), :before) }
   if not is_minus(@at(edge - 1)) { return @currency_beside(edge, :before) }
   currency = try @currency_beside(@padding_start(edge - 1), :before)
   Currency { ..currency, minus: @span(edge - 1, edge) }
@@ -344,6 +345,7 @@ fn Row.currency_before(self, number: Number) -> Currency? {
 
 fn Row.currency_after(self, number: Number) -> Currency? {
   edge = @padding_end(number.extent.end)
+  if @at(edge) == '+' { return @currency_beside(@padding_end(edge + 1), :after) }
   if not is_minus(@at(edge)) { return @currency_beside(edge, :after) }
   if is_minus(@at(edge - 1)) { return none }  // Whole francs may have two dashes, as in 120.--.
   currency = try @currency_beside(@padding_end(edge + 1), :after)
