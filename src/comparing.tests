@@ -212,6 +212,12 @@ test "a plus doesn't hide another currency" {
     == [`it figure: at "Total", this has EUR 200,00 where de has CHF 200.00; fr has CHF 200,00`]
 }
 
+test "a finding about lost parentheses shows them" {
+  views = views_of(["Total (5)", "Total ( 5 CHF)", "Totale 5"], has_parentheses: true)
+  expect compare(book_of(catalogs), views, Exemptions {}).map(finding => finding.text)
+    == [`at "Total", this has 5 where de has (5); fr has (5)`]
+}
+
 test "a figure may be absent" {
   expect found(["Total 5", "Total ####", "Totale 5"])
     == [`fr figure: at "Total", this has nothing where de has 5; it has 5`]
