@@ -241,5 +241,6 @@ test "a row of amounts reads as it was meant, however it's lined up" (
     expect spelled(figures[index].value) == values(written(cents, :plain))
     expect figures[index].currency == drawing.currency_code()
     expect not figures[index].text.contains("  ")
+    expect figures[index].text.bytes.any(byte => byte is '-' | '(') == drawing.layout.is_negative
   }
 }
