@@ -272,6 +272,7 @@ data Number {
   span: Span,
   extent: Span,
   has_minus: Bool = false,
+  has_parentheses: Bool = false,
   currency: Text? = none,
 }
 
@@ -300,6 +301,7 @@ fn Row.add_parentheses(self, edit number: Number, own: [Format]) {
   close = @padding_end(number.extent.end)
   if @at(open) == '(' and @at(close) == ')' {
     number.has_minus = true
+    number.has_parentheses = true
     number.extent = @span(open, close + 1)
   }
 }
@@ -422,7 +424,7 @@ fn Row.figure(self, number: Number) -> Figure {
     :code("{if number.has_minus { "-" } else { "" }}{@quote(number.digits)}")
   }
 
-  text = @quote(number.span)
+  text = if number.has_parentheses { "({@quote(number.span)})" } else { @quote(number.span) }
   Figure {
     digits: number.digits,
     span: number.span,
