@@ -192,6 +192,13 @@ test "text in the bottom edge is an overflow, unless every version has it" {
   expect found([german + "└─ Hilfe ────┘", french]) == []
 }
 
+test "so is an amount in the bottom edge, or text in a divider" {
+  expect found(["┌────┐\n│5.50│\n│    │\n└────┘", "┌────┐\n│    │\n│    │\n└5,50┘"])
+    == ["fr broken border: the box at row 1, column 1 is broken on row 4"]
+  expect found(["┌────┐\n├────┤\n└────┘", "┌────┐\n├fin─┤\n└────┘"])
+    == ["fr broken border: the box at row 1, column 1 is broken on row 2"]
+}
+
 test "amounts that differ only in their formatting agree" {
   expect found(["Zahlung CHF-1'200.50", "Remboursement -1 200,5 CHF", "Rimborso -1200,50"]) == []
 }
