@@ -199,6 +199,23 @@ test "so is an amount in the bottom edge, or text in a divider" {
     == ["fr broken border: the box at row 1, column 1 is broken on row 2"]
 }
 
+table Lines | rows: [Str; 5] {
+  single    | ["┌─────┐", "│     │", "├─────┤", "│     │", "└─────┘"]
+  columns   | ["╔══╤══╗", "║  │  ║", "╟──┼──╢", "║  │  ║", "╚══╧══╝"]
+}
+
+test "a letter or a digit on any cell of a box's lines breaks its border" {
+  lines = each(Lines.all)
+  (row, column) = (each(0..5), each(0..7))
+  var rows = lines.rows[..].map(text => text.char_list())
+  is_on_a_line = rows[row][column] != ' '
+  rows[row][column] = each('x', '7')
+  broken = rows.map(chars => chars.map(char => "{char}").join("")).join("\n")
+  sound = lines.rows[..].join("\n")
+  all = found([sound, sound, broken]).filter(finding => finding.contains("broken border"))
+  expect all.all(finding => finding.starts_with("it ")) and all.is_empty() != is_on_a_line
+}
+
 test "amounts that differ only in their formatting agree" {
   expect found(["Zahlung CHF-1'200.50", "Remboursement -1 200,5 CHF", "Rimborso -1200,50"]) == []
 }
