@@ -30,6 +30,7 @@ Rules 7 and 8 hold as far as a screen can settle what a dash or a currency belon
 - Text that's in no catalog is taken for data. So is another language's word among other words, unless some version shows that message translated.
 - A language's own text with dots after it, such as `Total…`, isn't untranslated. It's only clipped if the other screens point to a longer message that begins with it.
 - A message that just stops short is clipped only if another version shows it, or dots follow it, or a good part of it runs up to a border.
+- Letters or digits in a box's bottom edge or divider break its border, unless every version has some there. In its top edge they're a title, unless no other version has one.
 - A menu is the items in one box, or those outside all boxes. Shortcuts ignore case.
 - An item's key is marked if it's in brackets, has a style of its own, or stands alone before the item, as in `s Save`. Without a mark, text that's also a message with no shortcut is taken for that message, and text among other words is only an item if it comes first and no key on the screen is marked.
 - A message's value ends at two spaces, unless they're an amount's padding.

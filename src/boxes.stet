@@ -124,6 +124,10 @@ fn Frame.is_in_front_of(self, other: Frame, screen: Screen) -> Bool {
   false
 }
 
+fn boxes_in_front(screen: Screen, frames: [Frame], frame: Frame) -> List<Frame> {
+  frames.filter(other => other != frame and other.is_in_front_of(frame, screen))
+}
+
 // A dialog's shadow takes up to two columns on its right, and a row below it.
 fn Frame.hides(self, screen: Screen, row: Int, column: Int) -> Bool {
   shadow = Frame { ..self, bottom: @bottom + 1, right: @right + 2 }
@@ -157,7 +161,7 @@ pub fn damage(screen: Screen, frames: [Frame], index: Int) -> List<Span> {
     }
   }
 
-  in_front = frames.filter(other => other != frame and other.is_in_front_of(frame, screen))
+  in_front = boxes_in_front(screen, frames, frame)
   var cells = List<Span>()
   for (column, top, bottom) in walls {
     for row in top..=bottom {
@@ -171,16 +175,31 @@ pub fn damage(screen: Screen, frames: [Frame], index: Int) -> List<Span> {
   cells
 }
 
-// The text in a box's bottom edge, which is either a caption or a line that didn't fit inside.
-pub fn text_in_bottom(screen: Screen, frames: [Frame], index: Int) -> Span? {
+// One of a box's horizontal lines. Dividers are counted from the top.
+pub type Edge = top | divider(Int) | bottom
+
+// The text in each of a box's horizontal lines, which is either a caption or has overwritten it.
+pub fn text_in_edges(screen: Screen, frames: [Frame], index: Int) -> Map<Edge, Span?> {
   frame = frames[index]
-  row = frame.bottom
-  var text: Span? = none
-  for column in frame.left + 1..frame.right {
-    if screen.is_letter(row, column) and innermost(frames, row, column) == index {
-      text = Span { row, start: text?.start else column, end: column + 1 }
+  var edges: List<(Edge, Int, Int)> = [(:top, frame.top, frame.right)]
+  for row in frame.top + 1..frame.bottom {
+    if piece_at(screen, row, frame.left) == :left_tee or screen.char_at(row, frame.left) == '+' {
+      end = edge_ends(screen, row, frame.left).first() else continue
+      edges.push((:divider(edges.size - 1), row, min(end, frame.right)))
     }
   }
 
-  text
+  edges.push((:bottom, frame.bottom, frame.right))
+  in_front = boxes_in_front(screen, frames, frame)
+  Map.of(edges, ((edge, row, end)) => {
+    var text: Span? = none
+    for column in frame.left + 1..end {
+      is_text = screen.is_letter(row, column) or screen.char_at(row, column).is_digit()
+      if not is_text or innermost(frames, row, column) != index { continue }
+      if in_front.any(other => other.contains(row, column)) { continue }
+      text = Span { row, start: text?.start else column, end: column + 1 }
+    }
+
+    (edge, text)
+  })
 }

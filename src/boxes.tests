@@ -64,7 +64,23 @@ test "a cell belongs to the smallest box around it" {
 
 test "text in the bottom edge is found" {
   screen = screen_of("┌──────┐\n│trop  │\n└long──┘")
-  expect text_in_bottom(screen, find(screen), 0) == Span { row: 2, start: 1, end: 5 }
+  expect text_in_edges(screen, find(screen), 0).get(:bottom)
+    == some(Span { row: 2, start: 1, end: 5 })
+}
+
+// For each line of the first box, its text or a dash.
+fn edge_texts(lines: [Str]) -> List<Text> {
+  screen = screen_of(lines.join("\n"))
+  text_in_edges(screen, find(screen), 0)
+    .values()
+    .map(text => if text is some(span) { screen.text_in(span) } else { "-" })
+}
+
+test "so is a divider's, but not the text beside it or in a dialog over it" {
+  expect edge_texts(["+----+", "|    |", "+ab--+", "|    |", "+----+"]) == ["-", "ab", "-"]
+  expect edge_texts(["┌──┬──┐", "├──┤ab│", "└──┴──┘"]) == ["-", "-", "-"]
+  expect edge_texts(["┌────┐", "│ ┌────────┐", "├─│ab      │", "└─│cd      │", "  └────────┘"])
+    == ["-", "-"]
 }
 
 test "damage is always on the screen" (rows: [[Piece?; 4]; 4]) {

@@ -1,7 +1,7 @@
 // Compares the screens that the versions showed at one step.
 part comparing_figures
 
-import ./boxes { Frame }
+import ./boxes { Edge, Frame }
 import ./fields { Anchor, Anchored, Field }
 import ./figures { Figure }
 import ./findings { Finding, Kind }
@@ -127,24 +127,29 @@ fn Comparison.lost_boxes(self, traced: Traced) -> List<Finding> {
   [Finding { language: traced.view.language, kind: :border, text }]
 }
 
+// Text in a box's edge is a caption if every version has some there. At the top, where it's the
+// title, one other version is enough.
+fn Comparison.overflows(self, traced: Traced, box: Int) -> List<Span> {
+  var others = List<Map<Edge, Span?>>()
+  for other in @screens {
+    if other.view.language != traced.view.language and other.frames.size == traced.frames.size {
+      others.push(boxes.text_in_edges(other.view.screen, other.frames, box))
+    }
+  }
+
+  boxes.text_in_edges(traced.view.screen, traced.frames, box).filter_map((edge, text) => {
+    plain = others.count(edges => edges.get(edge) is some(none))
+    if plain > 0 and (edge != :top or plain == others.size) { text } else { none }
+  })
+}
+
 fn Comparison.borders(self, traced: Traced) -> List<Finding> {
   claim are_all(result, :border)
 
   var found = @lost_boxes(traced)
   screen = traced.view.screen
   for index, frame in traced.frames {
-    var spans = boxes.damage(screen, traced.frames, index)
-
-    // Text in the bottom edge is a caption if every version has it there.
-    if boxes.text_in_bottom(screen, traced.frames, index) is some(text) {
-      is_overflow = @others(traced).any(other => {
-        other.frames.size == traced.frames.size
-          and boxes.text_in_bottom(other.view.screen, other.frames, index) is none
-      })
-
-      if is_overflow { spans.push(text) }
-    }
-
+    spans = boxes.damage(screen, traced.frames, index) + @overflows(traced, index)
     first = spans.map(span => span.row).min() else continue
     problem = if frame.right == screen.columns or frame.bottom == screen.rows.size {
       "runs off the screen"
