@@ -39,10 +39,13 @@ for language in LANGUAGES:
     with open(f"{language}.txt", "w", encoding="utf-8") as file:
         file.write(screen(language, texts))
     plan += f"language {language}\ncatalog {language}.po\namounts 1'234.50\n"
-    plan += f"run sh -c 'cat {language}.txt; read key'\n"
+
+    # All but the first are still starting up while its screen is being traced.
+    delay = 0 if language == LANGUAGES[0] else 1
+    plan += f"run sh -c 'sleep {delay}; cat {language}.txt; read key'\n"
 
 with open("plan", "w", encoding="utf-8") as file:
-    file.write(plan + f"task Look\nsee {ids[0]}\nsee {ids[200]}\n")
+    file.write(plan + "task Look\n" + "".join(f"see {id}\n" for id in ids[:201]))
 
 command = [os.environ["PROGRAM"], "plan", "--report", "report.html"]
 result = subprocess.run(command, capture_output=True, encoding="utf-8", timeout=120)
