@@ -293,15 +293,22 @@ pub fn trace(book: Phrasebook, views: [View]) -> List<List<Sighting>> {
   })
 }
 
-// Traces one screen that should show an entry. Since nothing else backs that up, a text that just
-// stops short has to have half of the entry's letters.
-pub fn look_for(book: Phrasebook, view: View, entry: EntryId) -> List<Sighting> {
-  readings = find_readings(book, view).filter(reading => {
+// The readings of one screen by itself. Since nothing else backs them up, a text that just stops
+// short has to have half of its message's letters.
+fn lone_readings(book: Phrasebook, view: View) -> List<Reading> {
+  find_readings(book, view).filter(reading => {
     reading.is_convincing()
       or 2 * reading.found.letters >= book.phrases[reading.phrase].wording.letter_count()
   })
+}
 
-  choose(book, view, readings, Evidence { missing: Map.of_pairs([(entry, 1)]), sought: entry })
+fn Evidence.seeking(entry: EntryId) -> Evidence {
+  Evidence { missing: Map.of_pairs([(entry, 1)]), sought: entry }
+}
+
+// Traces one screen that should show an entry.
+pub fn look_for(book: Phrasebook, view: View, entry: EntryId) -> List<Sighting> {
+  choose(book, view, lone_readings(book, view), Evidence.seeking(entry))
 }
 
 // A whole message isn't taken for the beginning of a longer one, unless an ellipsis follows it.
@@ -314,4 +321,17 @@ pub fn Sighting.reading_as(self, entry: EntryId) -> Reading? {
 
 pub fn shows(book: Phrasebook, view: View, entry: EntryId) -> Bool {
   look_for(book, view, entry).any(sighting => sighting.reading_as(entry) is not none)
+}
+
+// The entries that a screen doesn't show. Matching is slow, and the other versions aren't read
+// meanwhile, so it's done once for them all.
+pub fn absent(book: Phrasebook, view: View, entries: [EntryId]) -> List<EntryId> {
+  claim result.is_empty() == every entry in entries { shows(book, view, entry) }
+
+  if entries.is_empty() { return [] }
+  readings = lone_readings(book, view)
+  entries.filter(entry => {
+    sightings = choose(book, view, readings, Evidence.seeking(entry))
+    not sightings.any(sighting => sighting.reading_as(entry) is not none)
+  })
 }

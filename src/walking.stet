@@ -44,8 +44,7 @@ fn Guide.absent(self, screen: Screen, entries: [EntryId]) -> List<EntryId> {
     tracing.shows(@book, view_of(@setup, @language, screen), entry)
   }
 
-  view = view_of(@setup, @language, screen)
-  entries.filter(entry => not tracing.shows(@book, view, entry))
+  tracing.absent(@book, view_of(@setup, @language, screen), entries)
 }
 
 // Waits for a still screen that has all of these entries, and fails if none comes.
