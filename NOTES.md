@@ -4,6 +4,13 @@
 - Should a dash that's two or more spaces before an amount, with no currency before it, be a minus? `-   200.00` could be a debit or an empty cell. It's read as positive, as README.md's limits say, so a sign that's drawn only that way is missed.
 - A finding about a currency puts its code before the quoted amount, so `-EUR 200,00` is worded as `EUR -EUR 200,00`. Should it name the currency once?
 - Is `–.50` fifty centimes, as on a Swiss price tag, or minus fifty? It's read as negative, like any minus that touches an amount, so a version that writes it for `0,50` is reported.
+- Should a message be reported if two versions show it and two don't? It's only missing if every other version has it, so a run passes with `Auszahlung` in de and rm, and another message or nothing in fr and it.
+- Should `varies` on a plain label cover just the figure next to it? It covers all that the label has on its row, so the amount in `Nummer  4711   CHF 200.00` isn't compared. Nor is one that's a single space after a value that varies.
+- Should times of day be compared? An accident at `14:30` passes against `02:30`, and so does the ratio `20:30` against `20:40`. But `14.30 Uhr` and `14 h 30` are read as figures, and are reported against `14:30`.
+- Should more spellings of a date be read? `08.01.27` is reported against `08.01.2027`. And a month's name is data unless a catalog has it, so `8. Januar 2027` passes against `8 février 2027`.
+- Should a plan be able to name more currencies and units? `JPY 200`, `200 euros` and `EUR: 200` count as having no currency, so each passes against `CHF 200`. So does `5‰` against `5%`.
+- Which of these have a sign? `Selbstbehalt-200.00`, `200.00 -`, `200.00 CHF-` and `—200.00` are read as positive, so they pass against `200.00`. The 20 in `10%-20%`, the 2 in `2- bis 3-mal` and, in a language that uses parentheses, the count in `Schäden (3)` are read as negative, so they're reported against a positive one.
+- Should the terminal's echo of a step's last key count as the screen changing? It does, so a program that's slow or hung passes that step if the screen before it had the step's messages too.
 
 ## Rules that must always hold
 1. Screens are only compared with those from the same step of the same task.
