@@ -1,4 +1,4 @@
-import ./helpers { Drawing, Layout, book_of, views_of }
+import ./helpers { Drawing, Layout, book_of, language_names, views_of }
 
 const catalogs = """
   Refund = Zahlung = Remboursement = Rimborso
@@ -13,7 +13,7 @@ const catalogs = """
 
 fn found(screens: [Str], exempt: Exemptions = Exemptions {}, book: Str = catalogs) -> List<Text> {
   all = compare(book_of(book), views_of(screens), exempt)
-  all.map(finding => "{["de", "fr", "it"][finding.language]} {finding.kind.title}: {finding.text}")
+  all.map(finding => "{language_names[finding.language]} {finding.kind.title}: {finding.text}")
 }
 
 // The languages that have any finding.

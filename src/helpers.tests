@@ -13,12 +13,14 @@ pub fn screen_of(lines: Str, columns: tui.Dimension = 60) -> Screen {
   Screen.of_frame(pane.frame(0))
 }
 
-// A phrasebook of German and French, and of Italian if there's a fourth column. Each line is
+pub const language_names: List<Text> = ["de", "fr", "it", "rm", "en"]
+
+// A phrasebook of German and French, and of one more language for each further column. Each line is
 // "msgid = German = French", and a blank column is a missing translation.
 pub fn book_of(lines: Str, source: Str = "") -> Phrasebook {
   rows = lines.lines().map(line => line.split('=').map(column => Text(column.trim())))
   var languages = List<Language>()
-  for index, name in ["de", "fr", "it"][..rows[0].size - 1] {
+  for index, name in language_names[..rows[0].size - 1] {
     messages = rows.map(row => Message {
       context: none,
       id: row[0],

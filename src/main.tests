@@ -161,45 +161,51 @@ test "a plan may exempt a text and a figure" {
   })
 }
 
-table Locale | sample: Str | claim_word: Str | payout: Str  | excess: Str {
-  de         | "1’234.50"  | "Schadenfall"   | "Auszahlung" | "Selbstbehalt"
-  fr         | "1 234,50"  | "Sinistre"      | "Versement"  | "Franchise"
-  it         | "1.234,50"  | "Sinistro"      | "Versamento" | "Franchigia"
-  rm         | "1'234.50"  | "Cas da donn"   | "Pajament"   | "Resalva"
+table Locale | sample: Str {
+  de         | "1’234.50"
+  fr         | "1\u{202f}234,50"
+  it         | "1.234,50"
+  rm         | "1'234.50"
 }
 
-// Checks four versions that show these forms, and expects a figure to be wrong in just one, or
-// none.
-fn check_forms(forms: [Str; 4], wrong: Locale? = none, finding: Str = "") {
+// Each msgid, and its text in each Locale.
+const messages: List<(Text, [Text; 4])> = [
+  ("Claim", ["Schadenfall", "Sinistre", "Sinistro", "Cas da donn"]),
+  ("Payout", ["Auszahlung", "Versement", "Versamento", "Pajament"]),
+  ("Excess", ["Selbstbehalt", "Franchise", "Franchigia", "Resalva"]),
+]
+
+// Checks four versions that show these forms under a heading, and expects just these findings.
+// `settings` goes at the top of the plan.
+fn expect_findings(forms: [Str; 4], findings: [Str], settings: Str = "") {
   scenarios.run(main, autostart: false, () => {
-    var plan = "", totals = ""
-    for language in Locale.all {
+    var plan = "{settings}\n", totals = ""
+    for index, language in Locale.all {
       name = language.name
       plan.add("language {name}\nrun {name}\ncatalog {name}.po\namounts {language.sample}\n")
-      totals.add("{name}: {if language == wrong { "1 problem" } else { "0 problems" }}\n")
-      catalog = """
-        msgid "Claim"
-        msgstr "{language.claim_word}"
-        msgid "Payout"
-        msgstr "{language.payout}"
-        msgid "Excess"
-        msgstr "{language.excess}"
-        """
-
-      write_file("{name}.po", catalog)
-      screen = "{language.claim_word}\n\n{forms[Int(language)]}\n".replace("\n", "\r\n")
+      count = findings.count(finding => finding.starts_with(name))
+      totals.add("{name}: {count.with_noun("problem", "problems")}\n")
+      catalog = messages.map(((id, texts)) => "msgid \"{id}\"\nmsgstr \"{texts[index]}\"\n")
+      write_file("{name}.po", catalog.join(""))
+      screen = "{messages[0].1[index]}\n\n{forms[index]}\n".replace("\n", "\r\n")
       Exec.register(name, Script { steps: [:stdout(screen)] })
     }
 
     write_file("plan", plan + "task Pay\nsee Claim\n")
     var expected = CommandResult { stdout: totals }
-    if wrong is some(language) {
-      stdout = "Pay, step 1 (Claim)\n  {language.name} figure: {finding}\n\n{totals}"
+    if not findings.is_empty() {
+      stdout = "Pay, step 1 (Claim)\n  {findings.join("\n  ")}\n\n{totals}"
       expected = CommandResult { exit_code: 1, stdout }
     }
 
     expect run_command("plan") == expected
   })
+}
+
+// Expects a figure to be wrong in just one version, or none.
+fn check_forms(forms: [Str; 4], wrong: Locale? = none, finding: Str = "") {
+  language = wrong else return expect_findings(forms, [])
+  expect_findings(forms, ["{language.name} figure: {finding}"])
 }
 
 test "another currency is reported when it stands far before its amount" {
