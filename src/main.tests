@@ -173,6 +173,8 @@ const messages: List<(Text, [Text; 4])> = [
   ("Claim", ["Schadenfall", "Sinistre", "Sinistro", "Cas da donn"]),
   ("Payout", ["Auszahlung", "Versement", "Versamento", "Pajament"]),
   ("Excess", ["Selbstbehalt", "Franchise", "Franchigia", "Resalva"]),
+  ("Approved", ["Genehmigt", "Approuvé", "Approvato", "Approvà"]),
+  ("Rejected", ["Abgelehnt", "Refusé", "Respinto", "Refusà"]),
 ]
 
 // Checks four versions that show these forms under a heading, and expects just these findings.
@@ -290,4 +292,18 @@ test "the dash after a label, in a range or in a list isn't a minus" {
     "Versamento: 200,00\n\n10-20\n\n  * 3",
     "Pajament    200.00\n\n10 - 20\n\n  * 3",
   ])
+}
+
+test "a message that two versions show is missing from the other two" {
+  approved = `missing: "Approved" is on the screens of de and rm, but not on this one`
+  rejected = `missing: "Rejected" is on the screens of fr and it, but not on this one`
+  expect_findings(
+    ["Genehmigt", "Refusé", "Respinto", "Approvà"],
+    ["de {rejected}", "fr {approved}", "it {approved}", "rm {rejected}"],
+  )
+}
+
+test "a message that just one of four versions shows is missing from none" {
+  approved = `missing: "Approved" is on the screens of de and rm, but not on this one`
+  expect_findings(["Genehmigt", "Refusé", "", "Approvà"], ["fr {approved}", "it {approved}"])
 }
