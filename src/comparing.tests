@@ -168,6 +168,38 @@ test "a message is missing if every other version shows it" {
   expect found(["Zahlung", "", ""]) == []
 }
 
+table Status | texts: [Str; 5] {
+  approved   | ["Genehmigt", "Approuvé", "Approvato", "Approvà", "Granted"]
+  rejected   | ["Abgelehnt", "Refusé", "Respinto", "Refusà", "Denied"]
+}
+
+type VersionCount = Int where 2 <= it <= 5
+
+test "a message is missing just where it's absent, and two others or all the others show it" (
+  statuses: [Status?; 5],
+  count: VersionCount,
+) {
+  book = Status.all.map(status => "{status.name} = {status.texts[..].join(" = ")}").join("\n")
+  screens = List.filled_by(count, language => statuses[language]?.texts[language] else "")
+  shown = List.filled_by(count, language => (language_names[language], statuses[language]))
+  var expected = List<Text>()
+  for (name, own) in shown {
+    for status in Status.all.filter(status => status != own) {
+      names = shown.filter(version => version.1 == status).map(version => version.0)
+      place = match names {
+        _ if names.size == count - 1 => "every other screen"
+        [a, b] => "the screens of {a} and {b}"
+        [a, b, c] => "the screens of {a}, {b} and {c}"
+        else => continue
+      }
+
+      expected.push("{name} missing: \"{status.name}\" is on {place}, but not on this one")
+    }
+  }
+
+  expect found(screens, book: book).sorted() == expected.sorted()
+}
+
 test "a language's own text doesn't stand in for a message that it translates otherwise" {
   book = "Location = Ort = Lieu = Luogo\nRental = Miete = Location = Noleggio"
   expect found(["Ort", "Location", "Luogo"], book: book)
