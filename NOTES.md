@@ -4,7 +4,6 @@
 - Should a dash that's two or more spaces before an amount, with no currency before it, be a minus? `-   200.00` could be a debit or an empty cell. It's read as positive, as README.md's limits say, so a sign that's drawn only that way is missed.
 - A finding about a currency puts its code before the quoted amount, so `-EUR 200,00` is worded as `EUR -EUR 200,00`. Should it name the currency once?
 - Is `–.50` fifty centimes, as on a Swiss price tag, or minus fifty? It's read as negative, like any minus that touches an amount, so a version that writes it for `0,50` is reported.
-- Should a message be reported if two versions show it and two don't? It's only missing if every other version has it, so a run passes with `Auszahlung` in de and rm, and another message or nothing in fr and it.
 - Should `varies` on a plain label cover just the figure next to it? It covers all that the label has on its row, so the amount in `Nummer  4711   CHF 200.00` isn't compared. Nor is one that's a single space after a value that varies.
 - Should times of day be compared? An accident at `14:30` passes against `02:30`, and so does the ratio `20:30` against `20:40`. But `14.30 Uhr` and `14 h 30` are read as figures, and are reported against `14:30`.
 - Should more spellings of a date be read? `08.01.27` is reported against `08.01.2027`. And a month's name is data unless a catalog has it, so `8. Januar 2027` passes against `8 février 2027`.
@@ -21,6 +20,7 @@
 6. A run in which a version lost its way never passes.
 7. Lining amounts up never hides a difference in currency or sign.
 8. Versions that show the same money are never reported because they pad it differently.
+9. A message that two versions show is never absent from a third without a finding.
 
 Rules 7 and 8 hold as far as a screen can settle what a dash or a currency belongs to. README.md's limits give the rules for the rest.
 
@@ -35,6 +35,7 @@ Rules 7 and 8 hold as far as a screen can settle what a dash or a currency belon
 - A fuzzy or blank translation counts as none, as it does in gettext. So its message is reported as untranslated even if the msgid happens to be right, such as "Total".
 - Text is matched with its case. A message may wrap over rows. One with no letters isn't traced.
 - Text that's in no catalog is taken for data. So is another language's word among other words, unless some version shows that message translated.
+- For a finding that a message is missing, a version doesn't count as showing it among words that no catalog has, since there it may be part of a name. Unless every other version shows it, the finding lists those that do, in the plan's order.
 - A language's own text with dots after it, such as `Total…`, isn't untranslated. It's only clipped if the other screens point to a longer message that begins with it.
 - A message that just stops short is clipped only if another version shows it, or dots follow it, or a good part of it runs up to a border.
 - Letters or digits in a box's bottom edge or divider break its border, unless every version has some there. In its top edge they're a title, unless no other version has one.

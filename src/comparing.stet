@@ -82,25 +82,37 @@ fn Comparison.untranslated(self, traced: Traced) -> List<Finding> {
   })
 }
 
-// Messages that every other version shows. They may be cut beyond recognition here, or garbled.
+// The versions that show a message by itself, and not among other words, where it may be data.
+fn Comparison.showing(self, entry: EntryId) -> List<Text> {
+  @screens.filter_map(traced => {
+    is_shown =
+      traced.sightings.any(sighting => sighting.stands_alone and sighting.best().entry == entry)
+    if is_shown { @book.languages[traced.view.language] } else { none }
+  })
+}
+
+// Messages that two other versions show, or the only other one. They may be cut beyond recognition
+// here, or garbled.
 fn Comparison.missing(self, traced: Traced) -> List<Finding> {
   claim are_all(result, :missing)
 
   language = traced.view.language
-  others = @others(traced)
-  first = others.first() else return []
-  first.sightings.filter_map(candidate => {
-    entry = candidate.best().entry
-    is_expected = @book.is_traceable(entry, language) and others.all(other => {
-      other.sightings.any(sighting => sighting.stands_alone and sighting.best().entry == entry)
-    })
+  seen = @screens.flat_map(other => other.sightings.map(sighting => sighting.best().entry))
+  Set.of(seen).keys().filter_map(entry => {
+    if traced.sightings.any(sighting => sighting.may_be(entry)) { return none }
+    if not @book.is_traceable(entry, language) { return none }
 
-    if not is_expected or traced.sightings.any(sighting => sighting.may_be(entry)) { return none }
-    Finding {
-      language,
-      kind: :missing,
-      text: "{@name(entry)} is on every other screen, but not on this one",
+    names = @showing(entry)
+    last = try names.last()
+    place = if names.size == @screens.size - 1 {
+      "every other screen"
+    } else if names.size >= 2 {
+      "the screens of {names[..names.size - 1].join(", ")} and {last}"
+    } else {
+      return none
     }
+
+    Finding { language, kind: :missing, text: "{@name(entry)} is on {place}, but not on this one" }
   })
 }
 
