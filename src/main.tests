@@ -307,3 +307,16 @@ test "a message that just one of four versions shows is missing from none" {
   approved = `missing: "Approved" is on the screens of de and rm, but not on this one`
   expect_findings(["Genehmigt", "Refusé", "", "Approvà"], ["fr {approved}", "it {approved}"])
 }
+
+test "an amount at the wrong label is reported on both rows" {
+  forms = [
+    "Auszahlung      200.00\nSelbstbehalt    ",
+    "Versement       200,00\nFranchise       ",
+    "Versamento      \nFranchigia      200,00",
+    "Pajament        200.00\nResalva         ",
+  ]
+  expect_findings(forms, [
+    `it figure: at "Payout", this has nothing where de has 200.00; fr has 200,00; rm has 200.00`,
+    `it figure: at "Excess", this has 200,00 where de has nothing; fr has nothing; rm has nothing`,
+  ])
+}
