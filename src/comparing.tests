@@ -418,6 +418,79 @@ test "amounts that have changed places are reported in just their version, whate
   expect blamed(screens, catalogs) == if first == second { [] } else { [wrong] }
 }
 
+table Label | texts: [Str; 4] {
+  payout    | ["Auszahlung", "Versement", "Versamento", "Pajament"]
+  excess    | ["Selbstbehalt", "Franchise", "Franchigia", "Resalva"]
+  premium   | ["Prämie", "Prime", "Premio", "Premia"]
+  costs     | ["Kosten", "Frais", "Costi", "Custs"]
+}
+
+// A form's row may lack a value, or have one that other rows have too.
+type Value = Int where 1 <= it <= 3
+
+// A value that wraps goes on a row of its own. The name is a message too, but only in German.
+fn form_of(language: Int, values: [Value?], wraps: [Bool], has_name: Bool) -> Text {
+  name = if has_name { "  Anna Hagel" } else { "" }
+  rows = Label.all.map(label => {
+    value = values[Int(label)].map(francs => amount_text(100 * francs, language)) else ""
+    "{label.texts[language]}{name}{if wraps[Int(label)] { "\n" } else { "" }}  {value}"
+  })
+
+  rows.join("\n")
+}
+
+// The language and the label of each finding.
+fn faulted_rows(forms: [Text]) -> List<Text> {
+  lines = Label.all.map(label => "{label.name} = {label.texts[..].join(" = ")}")
+  book = "{lines.join("\n")}\nHail = Hagel = Grêle = Grandine = Granella"
+  all = found(forms.map(form => form[..]), book: book)
+  all.map(finding => Text(finding.cut(',').0)).sorted()
+}
+
+test "an amount that has moved is reported at just its two labels, whatever else wraps" (
+  values: [Value?; 4],
+  wraps: [[Bool; 4]; 4],
+  from: Label,
+  to: Label,
+  version: u8,
+  has_name: Bool,
+) {
+  wrong = Int(version) % 4
+  var right = values
+  (right[Int(from)], right[Int(to)]) = (3, none)
+  var moved = copy right
+  moved.swap(Int(from), Int(to))
+  forms = List.filled_by(4, language => {
+    // A figure on a row of its own is at no label. So the one that moved doesn't wrap, and one
+    // sound version has all of them at their labels.
+    own_wraps = Label.all.map(label => {
+      is_pinned = language == (wrong + 1) % 4 or (language == wrong and label == to)
+      wraps[language][Int(label)] and not is_pinned
+    })
+
+    form_of(language, if language == wrong { moved } else { right }, own_wraps, has_name)
+  })
+
+  labels = if from == to { [] } else { [from.name, to.name][..].sorted() }
+  expect faulted_rows(forms)
+    == labels.map(label => "{language_names[wrong]} figure: at \"{label}\"")
+}
+
+test "two versions that each lack a value are reported at just those labels" {
+  first = each(Label.all)
+  second = each(Label.all.filter(label => label != first))
+  has_name = each(false, true)
+  forms = List.filled_by(4, language => {
+    var values: [Value?; 4] = [1, 2, 3, 1]
+    if language == 2 { values[Int(first)] = none }
+    if language == 3 { values[Int(second)] = none }
+    form_of(language, values, [false; 4], has_name)
+  })
+
+  expect faulted_rows(forms)
+    == ["it figure: at \"{first.name}\"", "rm figure: at \"{second.name}\""]
+}
+
 test "a name isn't untranslated for having another language's short message in it" {
   book = "%s of %s = %s von %s = %s de %s = %s di %s"
   names = "Urs von Arx\nJean de Weck\n"
