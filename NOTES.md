@@ -21,8 +21,9 @@
 7. Lining amounts up never hides a difference in currency or sign.
 8. Versions that show the same money are never reported because they pad it differently.
 9. A message that two versions show is never absent from a third without a finding.
+10. An amount that one version puts at the wrong label is reported.
 
-Rules 7 and 8 hold as far as a screen can settle what a dash or a currency belongs to. README.md's limits give the rules for the rest.
+Rules 7 and 8 hold as far as a screen can settle what a dash or a currency belongs to. README.md's limits give the rules for the rest. Rule 10 holds where every version shows both labels, and for a figure on a label's own row.
 
 ## Other rules
 - A plan may have any number of languages from two up. They run at the same time, and the tasks run one after another.
@@ -43,7 +44,7 @@ Rules 7 and 8 hold as far as a screen can settle what a dash or a currency belon
 - An item's key is marked if it's in brackets, has a style of its own, or stands alone before the item, as in `s Save`. Without a mark, text that's also a message with no shortcut is taken for that message, and text among other words is only an item if it comes first and no key on the screen is marked.
 - A message's value ends at two spaces, unless they're an amount's padding.
 - Placeholders with only spaces between them count as one, unless their place has just a figure for each.
-- A figure is paired by its message's placeholder, or else by the nearest message on its row, or else in reading order.
+- A figure is paired by its message's placeholder, or else by the nearest message on its row, or else in reading order. Where every version shows two labels, a figure at one never matches a figure at the other, so both rows are reported. A figure on a row with no such label may match one at any, since it may have wrapped.
 - A figure in a message's own text may be reordered or spelled out, and a plural form may spell out the number 1, but no other. The versions that do write it in digits have to agree.
 - The versions outside the majority are blamed for a figure. Without a majority, all are.
 - 12.5 equals 12.50, .50 equals 0.50 if no text touches its point, and the Swiss 12.– equals 12. CHF, Fr. and SFr. are one currency, and EUR, USD and GBP are known too. A version may leave the currency out.

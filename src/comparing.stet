@@ -2,7 +2,7 @@
 part comparing_figures
 
 import ./boxes { Edge, Frame }
-import ./fields { Anchor, Anchored, Field }
+import ./fields { Anchor, Anchored, Field, Labels }
 import ./figures { Figure }
 import ./findings { Finding, Kind }
 import ./menus

@@ -144,10 +144,19 @@ spec fn Comparison.is_covered_by(self, form: [Field]) -> Bool {
     }
 }
 
+fn Comparison.labels(self) -> List<Labels> {
+  shown = @screens.map(traced => Set.of(traced.sightings.map(sighting => sighting.best().entry)))
+  @screens.map(traced => {
+    sightings =
+      traced.sightings.filter(sighting => shown.all(entries => entries.has(sighting.best().entry)))
+    Labels { sightings, frames: traced.frames }
+  })
+}
+
 fn Comparison.form(self) -> List<Field> {
   claim @is_covered_by(result)
 
-  fields.pair(@screens.map(traced => @anchored_figures(traced)))
+  fields.pair(@screens.map(traced => @anchored_figures(traced)), @labels())
 }
 
 // Whether two versions have different values or currencies in a field, or just one has a figure

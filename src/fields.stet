@@ -57,6 +57,33 @@ pub fn anchor_of(figure: Span, sightings: [Sighting], frames: [Frame]) -> Anchor
   anchor
 }
 
+// The messages on one screen that every version shows. Any other may be a name, or may be on the
+// other screens untraced, so only these can tell that a figure is in the wrong place.
+pub data Labels { sightings: List<Sighting> = [], frames: List<Frame> = [] }
+
+fn Labels.at(self, figure: Span) -> EntryId? { anchor_of(figure, @sightings, @frames).entry() }
+
+// The label that a figure is at, or else the one that it may have wrapped from.
+fn Labels.at_or_above(self, figure: Span) -> Anchor {
+  for row in reverse 0..=figure.row {
+    if @at(Span { ..figure, row }) is some(entry) { return :label(entry) }
+  }
+
+  :unlabeled
+}
+
+// Whether two versions have this field's figures at different labels.
+fn Field.mixes(self, labels: [Labels]) -> Bool {
+  var entries = Set<EntryId>()
+  for version, figure in @figures {
+    if figure is some(shown) and labels[version].at(shown.span) is some(entry) {
+      entries.add(entry)
+    }
+  }
+
+  entries.size > 1
+}
+
 pub spec fn Field.shows(self, version: Int, figure: Figure) -> Bool {
   0 <= version < @figures.size and @figures[version] == figure
 }
@@ -243,8 +270,51 @@ fn group_by_anchor(versions: [List<Anchored>]) -> Map<Anchor, Group> {
 
 fn are_equally_many(group: Group) -> Bool { group.all(figures => figures.size == group[0].size) }
 
-// Takes each version's figures in reading order.
-pub fn pair(versions: [List<Anchored>]) -> List<Field> {
+fn pair_loosely(versions: [List<Anchored>]) -> List<Field> {
+  claim are_made_of(result, versions)
+
+  // Pairing by value can't see a swap, so it's kept for screens that already differ.
+  if are_equally_many(versions) { pair_in_order(versions) } else { pair_by_value(versions) }
+}
+
+fn pair_within_anchors(versions: [List<Anchored>]) -> List<Field> {
+  claim are_made_of(result, versions)
+
+  groups = group_by_anchor(versions).values()
+  var fields = List<Field>()
+  for index, group in groups {
+    invariant have_width(fields, versions.size)
+    invariant every version in 0..versions.size {
+      every figure: Figure {
+        times_paired(fields, version, figure) == times_grouped(groups[..index], version, figure)
+      }
+    }
+
+    fields.append(pair_loosely(group))
+  }
+
+  fields
+}
+
+fn relabeled(figures: [Anchored], labels: Labels) -> List<Anchored> {
+  claim every figure: Figure { times_shown(result, figure) == times_shown(figures, figure) }
+
+  figures.map(each_one => Anchored { ..each_one, anchor: labels.at_or_above(each_one.figure.span) })
+}
+
+// For the figures whose anchor has more of them in one version than in another, as when a value
+// wraps. They're paired as one list, unless that would match figures at two labels.
+fn pair_leftovers(versions: [List<Anchored>], labels: [Labels]) -> List<Field> {
+  claim are_made_of(result, versions)
+
+  pooled = pair_loosely(versions)
+  if not pooled.any(field => field.mixes(labels)) { return pooled }
+
+  pair_within_anchors(List.filled_by(versions.size, at => relabeled(versions[at], labels[at])))
+}
+
+// Takes each version's figures in reading order, and its labels.
+pub fn pair(versions: [List<Anchored>], labels: [Labels]) -> List<Field> {
   claim are_made_of(result, versions)
 
   by_anchor = group_by_anchor(versions)
@@ -268,11 +338,7 @@ pub fn pair(versions: [List<Anchored>]) -> List<Field> {
     }
   }
 
-  in_order = unpaired.map(figures => in_reading_order(figures))
-
-  // Pairing by value can't see a swap, so it's kept for screens that already differ.
-  fields
-    + if are_equally_many(in_order) { pair_in_order(in_order) } else { pair_by_value(in_order) }
+  fields + pair_leftovers(unpaired.map(figures => in_reading_order(figures)), labels)
 }
 
 // Goes box by box, since text may wrap in one and not in the one beside it.

@@ -18,7 +18,8 @@ fn paired(screens: [Str]) -> List<Text> {
     figure,
   }))
 
-  pair(versions).map(field => field.figures.map(figure => figure?.text else "?").join(" / "))
+  pair(versions, views.map(_ => Labels {}))
+    .map(field => field.figures.map(figure => figure?.text else "?").join(" / "))
 }
 
 test "figures go with their labels, in whatever order those are" {
@@ -79,7 +80,7 @@ test "every figure is in just one field" (screens: [List<(Place, Bool)>; 3]) {
     Anchored { anchor: place.anchor, figure }
   }))
 
-  fields = pair(versions)
+  fields = pair(versions, [Labels {}; 3])
   for version, figures in versions {
     in_fields = fields.filter_map(field => field.figures[version])
     expect in_fields.sorted_by(figure => figure.span.row)
