@@ -173,6 +173,8 @@ const messages: List<(Text, [Text; 4])> = [
   ("Claim", ["Schadenfall", "Sinistre", "Sinistro", "Cas da donn"]),
   ("Payout", ["Auszahlung", "Versement", "Versamento", "Pajament"]),
   ("Excess", ["Selbstbehalt", "Franchise", "Franchigia", "Resalva"]),
+  ("Premium", ["Prämie", "Prime", "Premio", "Premia"]),
+  ("Costs", ["Kosten", "Frais", "Costi", "Custs"]),
   ("Approved", ["Genehmigt", "Approuvé", "Approvato", "Approvà"]),
   ("Rejected", ["Abgelehnt", "Refusé", "Respinto", "Refusà"]),
 ]
@@ -319,4 +321,43 @@ test "an amount at the wrong label is reported on both rows" {
     `it figure: at "Payout", this has nothing where de has 200.00; fr has 200,00; rm has 200.00`,
     `it figure: at "Excess", this has 200,00 where de has nothing; fr has nothing; rm has nothing`,
   ])
+}
+
+test "a colon, brackets or a fill doesn't hide another currency" {
+  german = """
+    Selbstbehalt    -CHF [   200.00]
+    Auszahlung      CHF: 300.00
+    Prämie          CHF *****400.00
+    Kosten          120.-- EUR
+    """
+
+  french = """
+    Franchise       [  -200,00] CHF
+    Versement       CHF : 300,00
+    Prime           [   400,00] CHF
+    Frais           120,00 CHF
+    """
+
+  italian = """
+    Franchigia      -CHF   200,00
+    Versamento      EUR: 300,00
+    Premio          EUR _____400,00
+    Costi           CHF 120,00
+    """
+
+  romansh = """
+    Resalva         CHF [-  200.00]
+    Pajament        CHF: 300.00
+    Premia          CHF ..... 400.00
+    Custs           CHF 120.00
+    """
+
+  expect_findings(
+    [german, french, italian, romansh],
+    [
+      `de figure: at "Costs", this has EUR 120.-- where fr has CHF 120,00; it has CHF 120,00; rm has CHF 120.00`,
+      `it figure: at "Payout", this has EUR 300,00 where de has CHF 300.00; fr has CHF 300,00; rm has CHF 300.00`,
+      `it figure: at "Premium", this has EUR 400,00 where de has CHF 400.00; fr has CHF 400,00; rm has CHF 400.00`,
+    ],
+  )
 }
