@@ -84,6 +84,12 @@ test "the second dash of whole francs isn't a minus" {
   expect values(each("120.-- CHF", "120.--   CHF", "120.--CHF", "CHF   120.--")) == "120."
 }
 
+test "whole francs are quoted whole and keep their currency, with one dash or two" {
+  francs = "120{each(".", ",")}{each("-", "–", "—", "--", "––")}"
+  [figure] = figures_in("{francs}{each("", " ", "   ")}EUR") else panic("not one figure")
+  expect (spelled(figure.value), figure.text, figure.currency) == ("120.", francs, "EUR")
+}
+
 test "a lone dash is a minus before money, after two spaces or first in its row or box" {
   front = each("", " ", "│", "│ ", "x| ", "Total  ")
   money = each("12.00", "12.–", "CHF   12", "12   CHF")

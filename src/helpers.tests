@@ -45,9 +45,9 @@ pub fn views_of(screens: [Str], has_parentheses: Bool = false) -> List<View> {
   })
 }
 
-// The ways that a form may draw an amount. N is its digits, C is its currency, _ is any number of
-// spaces, and ~ is one or none. If a layout `needs_divider`, the next amount on its row would take
-// its currency.
+// The ways that a form may draw an amount. N is its digits, C is its currency, _ is any amount of
+// padding, and ~ is one space or none. If a layout `needs_divider`, the next amount on its row
+// would take its currency.
 pub table Layout    | pattern: Str | is_negative: Bool | needs_divider: Bool {
   bare              | "N"          | false             | false
   before            | "C_N"        | false             | false
@@ -84,16 +84,36 @@ pub table Currency | spelling: Str | code: Str {
 
 pub type Padding = Int where 0 <= it <= 6
 
-pub data Drawing { layout: Layout, currency: Currency, paddings: [Padding; 2] }
+// Padding is `unit` some number of times, after `lead`. One dot alone would be punctuation.
+pub table Fill | lead: Str | unit: Str {
+  spaces       | ""        | " "
+  colon        | ":"       | " "
+  stars        | ""        | "*"
+  underscores  | ""        | "_"
+  dots         | ".."      | "."
+  leader       | " ."      | ". "
+}
+
+// `field` is the padding before the digits, if they're in an input field's brackets.
+pub data Drawing {
+  layout: Layout,
+  currency: Currency,
+  paddings: [Padding; 2],
+  fill: Fill,
+  field: Padding?,
+}
+
+fn Drawing.padding(self, size: Padding) -> Text { Text(@fill.lead) + @fill.unit.repeat(size) }
 
 pub fn Drawing.text(self, digits: Str) -> Text {
   var text = "", gaps = 0
   for char in @layout.pattern.chars {
     match char {
-      'N' => text.add(digits)
+      'N' => text.add(if @field is some(size) { "[{@padding(size)}{digits}]" } else { digits })
       'C' => text.add(@currency.spelling)
       '_' | '~' => {
-        text.add(" ".repeat(if char == '~' { @paddings[gaps] % 2 } else { @paddings[gaps] }))
+        size = @paddings[gaps]
+        text.add(if char == '~' { " ".repeat(size % 2) } else { @padding(size) })
         gaps += 1
       }
       else => text.push_char(char)
