@@ -540,7 +540,8 @@ const sentences = """
   """
 
 test "a message is still whole if its amount is padded" {
-  german = "Bitte {each("CHF    200.00", "200.00    CHF")} jetzt zahlen"
+  amount = each("CHF    200.00", "200.00    CHF", "[   200.00] CHF", "CHF [200.00   ]")
+  german = "Bitte {amount} jetzt zahlen"
   expect found([german, "Payez 200,00 CHF maintenant", "Pagare CHF 200,00 subito"], book: sentences)
     == []
 }
@@ -627,7 +628,7 @@ test "versions are reported just when their money differs, however each lines it
     place.lines[language].replace("%s", shown[language].text(amount_text(120050, language)))
   })
 
-  views = views_of([screens[0], screens[1], screens[2]], has_parentheses: true)
+  views = views_of([screens[0], screens[1], screens[2]], has_parentheses: true, columns: 90)
   all = compare(book_of(sentences), views, Exemptions {})
   currencies = Set.of(shown.filter_map(drawing => drawing.currency_code()))
   if italian_slip == :sign or currencies.size > 1 {

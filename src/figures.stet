@@ -12,7 +12,7 @@ pub data Format { group_mark: Char?, decimal_mark: Char, has_parentheses: Bool =
 pub type Value = amount(Amount) | date(year: Int, month: Int, day: Int) | code(Text)
 
 // `digits` has a figure's digits and the marks between them. `span` has its minus too, and `extent`
-// its currency and parentheses as well.
+// its currency, parentheses and brackets as well.
 pub data Figure {
   digits: Span,
   span: Span,
@@ -59,6 +59,11 @@ pub fn Format.from_sample(sample: Str) -> Format? {
 
 fn is_mark(char: Char) -> Bool { char is '.' | ',' | '\'' | '’' }
 fn is_minus(char: Char) -> Bool { char is '-' | '−' | '–' }
+fn is_dash(char: Char) -> Bool { is_minus(char) or char == '—' }
+fn is_bracket(char: Char) -> Bool { char is '[' | ']' }
+
+// Apart from spaces, these may pad an amount.
+fn is_fill(char: Char) -> Bool { is_bracket(char) or char is ':' | '*' | '_' | '.' | '…' }
 
 // Programs disagree about which apostrophe or space to use. But a format with a space that doesn't
 // break keeps a plain one free to separate two figures.
@@ -227,12 +232,31 @@ fn Row.is_word(self, column: Int) -> Bool {
   @at(column).is_digit() or unicode.is_letter(@at(column))
 }
 
-fn Row.padding_start(self, end: Int) -> Int { @screen.skip_blanks_back(@index, end) }
+// Whether a point ends a sentence, an ordinal or a currency such as Fr., and so isn't a fill.
+fn Row.is_full_stop(self, column: Int) -> Bool {
+  before = @at(column - 1)
+  if @at(column) != '.' or before.is_space() or is_fill(before) { return false }
+  is_alone = (@at(column + 1).is_space() or @at(column + 1) == ')') and @at(column + 2) != '.'
+  is_alone or @currency_beside(column + 1, :before) is not none
+}
+
+// Padding doesn't part an amount from its currency or its sign.
+fn Row.is_padding(self, column: Int) -> Bool {
+  @at(column).is_space() or (is_fill(@at(column)) and not @is_full_stop(column))
+}
+
+fn Row.padding_start(self, end: Int) -> Int {
+  var start = end
+  while start > 0 and @is_padding(start - 1) { start -= 1 }
+  start
+}
 
 fn Row.padding_end(self, start: Int) -> Int {
   claim result >= start and has_no_numeral(@chars, start, result)
 
-  @screen.skip_blanks(@index, start)
+  var end = start
+  while end < @chars.size and @is_padding(end) { end += 1 }
+  end
 }
 
 // `minus` is one that stands between the currency and its digits.
@@ -261,7 +285,17 @@ fn Row.has_minus_before(self, column: Int) -> Bool {
 
 // Whether a dash stands one space before this column, and too far from any text to be joining it.
 fn Row.has_lone_dash_before(self, column: Int) -> Bool {
-  @at(column - 1).is_space() and is_minus(@at(column - 2)) and @screen.is_break(@index, column - 3)
+  if not @at(column - 1).is_space() or not is_minus(@at(column - 2)) { return false }
+  is_first_in_field = @at(@screen.skip_blanks_back(@index, column - 2) - 1) == '['
+  is_first_in_field or @screen.is_break(@index, column - 3)
+}
+
+// Whether this column, on the far side of a dash, has nothing that the dash could be joining.
+fn Row.is_clear(self, column: Int, side: Side) -> Bool {
+  (enclosing, other_field) = if side == :before { ('(', ']') } else { (')', '[') }
+  @screen.is_wall(@index, column)
+    or @at(column) == enclosing
+    or (@is_padding(column) and @at(column) != other_field)
 }
 
 // A figure's digits, and what has been found around them so far.
@@ -306,6 +340,34 @@ fn Row.add_parentheses(self, edit number: Number, own: [Format]) {
   }
 }
 
+// The Swiss write whole francs as 120.– or 120.--. Returns where that ends, if digits that end here
+// go on so.
+fn Row.whole_francs_end(self, end: Int) -> Int? {
+  claim if result is some(after) { after > end and has_no_numeral(@chars, end, after) }
+
+  if @at(end) is not '.' | ',' or not is_dash(@at(end + 1)) { return none }
+  if is_dash(@at(end + 2)) and @may_end_number(end + 3) { return end + 3 }
+  if @may_end_number(end + 2) { end + 2 } else { none }
+}
+
+// Finds a minus that touches a number which ends here, or touches its fill, as in [200.00]-.
+fn Row.trailing_minus(self, end: Int) -> Int? {
+  proved require end >= 0
+  claim if result is some(dash) {
+    dash >= end and is_minus(@at(dash)) and has_no_numeral(@chars, end, dash)
+  }
+
+  dash = @padding_end(end)
+  if not is_minus(@at(dash)) { return none }
+  is_sign = if @at(dash - 1).is_digit() {
+    not @is_word(dash + 1) and not is_minus(@at(dash + 1))
+  } else {
+    is_fill(@at(dash - 1)) and not @chars[end..dash].has('[') and @is_clear(dash + 1, :after)
+  }
+
+  if is_sign { dash } else { none }
+}
+
 // Reads the digits that start here, with a minus that touches them or parentheses around them.
 fn Row.number_at(self, start: Int, own: [Format], others: [Format]) -> Number {
   proved require @starts_number(start)
@@ -316,17 +378,16 @@ fn Row.number_at(self, start: Int, own: [Format], others: [Format]) -> Number {
   end = @number_end(start, own + others)
   format = format_for(@chars[start..end], own, others)
 
-  // The Swiss write whole francs as 120.–, and a negative amount as CHF-120.00.
-  has_dash = is_minus(@at(end + 1)) or @at(end + 1) == '—'
-  is_whole = @at(end) is '.' | ',' and has_dash and @may_end_number(end + 2)
-  span = @span(start, if is_whole { end + 2 } else { end })
-  has_decimals = is_whole or shows_decimals(@chars[start..end], format)
+  span = @span(start, @whole_francs_end(end) else end)
+  has_decimals = span.end > end or shows_decimals(@chars[start..end], format)
   var number = Number { digits: @span(start, end), format, has_decimals, span, extent: span }
+
+  // The Swiss write a negative amount as CHF-120.00.
   follows_currency = is_minus(@at(start - 1)) and @currency_beside(start - 1, :before) is not none
   if follows_currency or @has_minus_before(start) {
     number.add_minus(@span(start - 1, start))
-  } else if is_minus(@at(end)) and not @is_word(end + 1) and not is_minus(@at(end + 1)) {
-    number.add_minus(@span(end, end + 1))
+  } else if @trailing_minus(span.end) is some(dash) {
+    number.add_minus(@span(dash, dash + 1))
   }
 
   @add_parentheses(edit number, own)
@@ -349,7 +410,7 @@ fn Row.currency_after(self, number: Number) -> Currency? {
   edge = @padding_end(number.extent.end)
   if @at(edge) == '+' { return @currency_beside(@padding_end(edge + 1), :after) }
   if not is_minus(@at(edge)) { return @currency_beside(edge, :after) }
-  if is_minus(@at(edge - 1)) { return none }  // Whole francs may have two dashes, as in 120.--.
+  if is_minus(@at(edge - 1)) { return none }  // A dash after another is a rule.
   currency = try @currency_beside(@padding_end(edge + 1), :after)
 
   // In "50-CHF-Gutschein" or "4711 - Fr. Meier", the dash joins a number to some words.
@@ -364,7 +425,53 @@ fn Row.goes_to_next(self, currency: Currency, number: Number, next: Number?) -> 
   rival = next else return false
   if @currency_before(rival)?.start != currency.start { return false }
   if number.is_amount() != rival.is_amount() { return rival.is_amount() }
-  currency.start - number.extent.end > 1
+
+  before = @chars[number.extent.end..currency.start]
+  after = @chars[currency.end..rival.extent.start]
+  if after.has(']') and not before.any(char => is_bracket(char)) { return false }
+
+  // An input field reaches to its bracket or the end of its fill. But "[1] CHF 200" is a menu item.
+  is_in_field = number.has_decimals or after.any(char => is_fill(char))
+  fill_end = before.find_where(char => char is not '*' | '_') else before.size
+  field_end = before.find(']').map(bracket => bracket + 1) else fill_end
+  gap = if is_in_field { before[field_end..] } else { before }
+  gap.size > 1 or gap.any(char => is_fill(char))
+}
+
+// A minus before a number and its currency, which touches their fill or is a lone dash.
+fn Row.distant_minus_before(self, number: Number, free: Int) -> Span? {
+  claim if result is some(cell) { has_sign_in(@chars, cell) }
+
+  start = number.extent.start
+  fill = @screen.skip_blanks(@index, @padding_start(start))
+
+  // In "[-] 200.00", the dash has a field of its own.
+  if fill < start and @chars[fill..start].has(']') { return none }
+  if free < fill < start and is_minus(@at(fill - 1)) and @is_clear(fill - 2, :before) {
+    return @span(fill - 1, fill)
+  }
+
+  // Before a plain number, a lone dash is more likely to be a list's bullet.
+  is_money = number.has_decimals or number.currency is not none
+  if is_money and @has_lone_dash_before(fill) { @span(fill - 2, fill - 1) } else { none }
+}
+
+// Takes in the brackets of an input field, so that its padding doesn't end a message's value.
+fn Row.with_brackets(self, extent: Span, free: Int) -> Span {
+  claim result.start <= extent.start and result.end >= extent.end
+
+  var wider = extent
+  for column in reverse max(@padding_start(extent.start), free)..extent.start {
+    if @at(column) == '[' { wider.start = column }
+    if is_bracket(@at(column)) { break }
+  }
+
+  for column in extent.end..@padding_end(extent.end) {
+    if @at(column) == ']' { wider.end = column + 1 }
+    if is_bracket(@at(column)) { break }
+  }
+
+  wider
 }
 
 // Looks further out for a number's currency and sign. All before `free` belongs to another figure.
@@ -382,14 +489,12 @@ fn Row.dress(self, take number: Number, next: Number?, free: Int, own: [Format])
     @add_currency(edit number, currency)
   }
 
-  // Before a plain number, a lone dash is more likely to be a list's bullet.
-  is_money = number.has_decimals or number.currency is not none
-  start = number.extent.start
-  if is_money and not number.has_minus and @has_lone_dash_before(start) {
-    number.add_minus(@span(start - 2, start - 1))
+  if not number.has_minus and @distant_minus_before(number, free) is some(cell) {
+    number.add_minus(cell)
   }
 
   @add_parentheses(edit number, own)
+  number.extent = @with_brackets(number.extent, free)
   number
 }
 
@@ -436,13 +541,18 @@ fn Row.figure(self, number: Number) -> Figure {
 }
 
 // Whether an amount begins at a decimal mark here, as .50 does and Fr.50 doesn't.
-fn Row.starts_fraction(self, column: Int) -> Bool {
+fn Row.starts_fraction(self, column: Int, formats: [Format]) -> Bool {
   if @at(column) is not '.' | ',' or not @at(column + 1).is_digit() { return false }
   if @at(column - 1).is_digit() { return false }
+
+  // In .200.00, the first point is all that's left of a fill.
+  rest = @chars[column + 1..@number_end(column + 1, formats)]
+  if @at(column) == '.' and rest.any(char => char is '.' | ',') { return false }
+
   has_minus = is_minus(@at(column - 1))
   if has_minus and @currency_beside(column - 1, :before) is not none { return true }
   before = if has_minus { column - 2 } else { column - 1 }
-  @at(before).is_space() or @at(before) == '(' or @screen.is_wall(@index, before)
+  @at(before).is_space() or @at(before) is '(' | '[' | '*' | '_' or @screen.is_wall(@index, before)
 }
 
 // The end of 50:20:10 only looks like a time of day.
@@ -457,6 +567,7 @@ fn Row.figures(self, own: [Format], others: [Format]) -> List<Figure> {
 
   claim has_every_digit(result, @chars, @index)
 
+  formats = own + others
   var figures = List<Figure>(), numbers = List<Number>(), at = 0
   while at < @chars.size {
     invariant at >= 0
@@ -477,7 +588,7 @@ fn Row.figures(self, own: [Format], others: [Format]) -> List<Figure> {
         or (any number in numbers { covers(number.digits, column) })
     }
 
-    if not @at(at).is_digit() and not @starts_fraction(at) {
+    if not @at(at).is_digit() and not @starts_fraction(at, formats) {
       at += 1
     } else if @time_end(at) is some(end) and not @continues_ratio(numbers.last(), at) {
       at = end

@@ -141,9 +141,49 @@ test "an amount has one currency at most" {
 }
 
 test "a currency doesn't reach over a border, other text or the end of a row" {
-  between = each("│", "|", "netto", ":", "--", "\n")
+  between = each("│", "|", "netto", ";", "--", "\n")
   expect currencies_in(each("CHF  {between}  200", "200  {between}  CHF")) == "none"
   expect currencies_in("100   CHF  {between}  200") == "CHF none"
+}
+
+test "a fill may be one character, and may stand before a decimal mark" {
+  expect values("CHF {each(".", "*", "_", "…")}1'200.00") == "1200."
+  expect values("CHF .1 200,00", "1 234,50") == "1200."
+  expect values(each("CHF [.50]", "CHF ***.50", "CHF __.50")) == ".5"
+}
+
+test "a full stop parts an amount from a currency, unless it's the currency's own" {
+  expect currencies_in(each("in EUR. 200.00 CHF", "Fr.....200", "Fr.: 200", "CHF. . . 200"))
+    == "CHF"
+  expect currencies_in("200.00. EUR bleibt") == "none"
+  expect values("(5.)", "(1'234.50)") == "5."
+}
+
+test "a currency stays with its input field" {
+  fields = each(
+    "[  100.00] CHF   200.00 EUR",
+    "[100   ] CHF [200   ] EUR",
+    "[100   CHF] [200   EUR]",
+    "[100.00]- CHF  200.00 EUR",
+    "100.00*** CHF  200.00*** EUR",
+  )
+  expect currencies_in(fields) == "CHF EUR"
+}
+
+test "a key, a heading or another field doesn't take an amount's currency" {
+  front = each("[1] ", "4711: ", "4711:", "4711.....", "4711 ..... ", "[100.00][")
+  expect currencies_in("{front}CHF 200") == "none CHF"
+}
+
+test "a dash in an input field is a minus as it would be in a box" {
+  expect values(each("[-12.00]", "[- 12.00]", "[ - 12.00]", "[-___12.00]", "[12.00___-]")) == "-12."
+}
+
+test "a dash that joins input fields, or has one of its own, isn't a minus" {
+  expect values(each("[10.00]-[20.00]", "[10.00] - [20.00]", "10.–....20.–", "[10] [-] [20.00]"))
+    == "10. 20."
+  expect values(each("[-] 12.00", "[-   12.00]", "Total-[12.00]", "+/-: 12.00", "12.00 ... -"))
+    == "12."
 }
 
 test "a date or a code doesn't take an amount's currency" {
@@ -240,7 +280,7 @@ test "a row of amounts reads as it was meant, however it's lined up" (
     line.add(if divider == :spaces and drawing.layout.needs_divider { "│" } else { divider.text })
   }
 
-  figures = figures_in(line, "({sample.text})")
+  figures = find(screen_of(line, 250), [format_of("({sample.text})")], [])
   expect figures.size == cells.size
   for index, (size, drawing, _, _) in cells {
     cents = Int(size) * if drawing.layout.is_negative { -11 } else { 11 }

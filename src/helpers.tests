@@ -35,11 +35,15 @@ pub fn book_of(lines: Str, source: Str = "") -> Phrasebook {
 }
 
 // One screen for each language, in order. German writes 1'234.50, and the others 1 234,50.
-pub fn views_of(screens: [Str], has_parentheses: Bool = false) -> List<View> {
+pub fn views_of(
+  screens: [Str],
+  has_parentheses: Bool = false,
+  columns: tui.Dimension = 60,
+) -> List<View> {
   swiss = Format { group_mark: '\'', decimal_mark: '.', has_parentheses }
   french = Format { group_mark: ' ', decimal_mark: ',', has_parentheses }
   List.filled_by(screens.size, language => {
-    screen = screen_of(screens[language])
+    screen = screen_of(screens[language], columns)
     own = if language == 0 { swiss } else { french }
     View { language, screen, figures: figures.find(screen, [own], [swiss, french]) }
   })
