@@ -175,6 +175,7 @@ const messages: List<(Text, [Text; 4])> = [
   ("Excess", ["Selbstbehalt", "Franchise", "Franchigia", "Resalva"]),
   ("Premium", ["Prämie", "Prime", "Premio", "Premia"]),
   ("Costs", ["Kosten", "Frais", "Costi", "Custs"]),
+  ("Number", ["Nummer", "Numéro", "Numero", "Numer"]),
   ("Approved", ["Genehmigt", "Approuvé", "Approvato", "Approvà"]),
   ("Rejected", ["Abgelehnt", "Refusé", "Respinto", "Refusà"]),
 ]
@@ -360,4 +361,16 @@ test "a colon, brackets or a fill doesn't hide another currency" {
       `it figure: at "Premium", this has EUR 400,00 where de has CHF 400.00; fr has CHF 400,00; rm has CHF 400.00`,
     ],
   )
+}
+
+test "an amount is compared on the row of a label that varies" {
+  forms = [
+    "Nummer          2027/4711   CHF 200.00",
+    "Numéro          2027/4712   200,00 CHF",
+    "Numero          2027/4713   CHF 900,00",
+    "Numer           2027/4714   CHF 200.00",
+  ]
+  finding =
+    `it figure: at "Number", this has 900,00 where de has 200.00; fr has 200,00; rm has 200.00`
+  expect_findings(forms, [finding], settings: "varies Number")
 }
