@@ -532,6 +532,42 @@ test "a label that varies covers the figures on its row" {
   expect found(["Zahlung  47  5", "Remboursement  48  6"], Exemptions { varying: [0] }) == []
 }
 
+// What may stand between two figures on a row.
+table Joint | text: Str | is_gap: Bool {
+  slash     | "/"       | false
+  space     | " "       | false
+  word      | " vom "   | false
+  two       | "  "      | true
+  many      | " und   " | true
+  wall      | " │ "     | true
+}
+
+test "a label that varies covers just its nearest figure, and those joined to it" (
+  joints: [Joint; 3],
+  is_label_last: Bool,
+  is_twice: Bool,
+  changed_at: u8,
+) {
+  // The figures are counted outward from the label.
+  changed = Int(changed_at) % 4
+  screens = List.filled_by(3, language => {
+    var parts = List<Text>()
+    for place in 0..4 {
+      parts.push("{if language == 2 and place == changed { 4712 } else { 4711 }}")
+      if place < 3 { parts.push(joints[place].text) }
+    }
+
+    label = ["Zahlung", "Remboursement", "Rimborso"][language]
+    if is_label_last { return "{parts.reversed().join("")}   {label}" }
+    "{if is_twice { "{label}   {language}  " } else { "" }}{label}   {parts.join("")}"
+  })
+
+  views = views_of([screens[0], screens[1], screens[2]], columns: 80)
+  all = compare(book_of(catalogs), views, Exemptions { varying: [0] })
+  is_compared = joints[..changed].any(joint => joint.is_gap)
+  expect all.map(finding => finding.language) == if is_compared { [2] } else { [] }
+}
+
 const sentences = """
   Pay %s now = Bitte %s jetzt zahlen = Payez %s maintenant = Pagare %s subito
   %s is due = %s ist fällig = %s est dû = %s è dovuto
