@@ -4,7 +4,6 @@
 - Should a dash that's two or more spaces before an amount, with no currency before it, be a minus? `-   200.00` could be a debit or an empty cell. It's read as positive, as README.md's limits say, so a sign that's drawn only that way is missed.
 - A finding about a currency puts its code before the quoted amount, so `-EUR 200,00` is worded as `EUR -EUR 200,00`. Should it name the currency once?
 - Is `–.50` fifty centimes, as on a Swiss price tag, or minus fifty? It's read as negative, like any minus that touches an amount, so a version that writes it for `0,50` is reported.
-- Should `varies` on a plain label cover just the figure next to it? It covers all that the label has on its row, so the amount in `Nummer  4711   CHF 200.00` isn't compared. Nor is one that's a single space after a value that varies.
 - Should times of day be compared? An accident at `14:30` passes against `02:30`, and so does the ratio `20:30` against `20:40`. But `14.30 Uhr` and `14 h 30` are read as figures, and are reported against `14:30`.
 - Should more spellings of a date be read? `08.01.27` is reported against `08.01.2027`. And a month's name is data unless a catalog has it, so `8. Januar 2027` passes against `8 février 2027`.
 - Should a plan be able to name more currencies and units? `JPY 200`, `200 euros` and `EUR: 200` count as having no currency, so each passes against `CHF 200`. So does `5‰` against `5%`.
@@ -45,6 +44,7 @@ Rules 7 and 8 hold as far as a screen can settle what a dash or a currency belon
 - A message's value ends at two spaces, unless they're an amount's padding.
 - Placeholders with only spaces between them count as one, unless their place has just a figure for each.
 - A figure is paired by its message's placeholder, or else by the nearest message on its row, or else in reading order. Where every version shows two labels, a figure at one never matches a figure at the other, so both rows are reported. A figure on a row with no such label may match one at any, since it may have wrapped.
+- For `varies` on a plain label, a wall parts two figures as two spaces do, and the padding beside a currency doesn't. Of two figures that are equally near, the one after the label varies.
 - A figure in a message's own text may be reordered or spelled out, and a plural form may spell out the number 1, but no other. The versions that do write it in digits have to agree.
 - The versions outside the majority are blamed for a figure. Without a majority, all are.
 - 12.5 equals 12.50, .50 equals 0.50 if no text touches its point, and the Swiss 12.– or 12.-- equals 12. CHF, Fr. and SFr. are one currency, and EUR, USD and GBP are known too. A version may leave the currency out.

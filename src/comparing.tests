@@ -528,8 +528,23 @@ test "an amount isn't exempt for sharing its row with a value that varies" {
     == [`it figure: at "Claim %s is closed", this has 900,00 where de has 200.00; fr has 200,00`]
 }
 
-test "a label that varies covers the figures on its row" {
-  expect found(["Zahlung  47  5", "Remboursement  48  6"], Exemptions { varying: [0] }) == []
+test "a label that varies covers the figures that are joined, however their currency is padded" {
+  german = "Zahlung  {each("47 5", "47, CHF   5", "47   CHF / 5")}"
+  expect found([german, "Remboursement  48 6"], Exemptions { varying: [0] }) == []
+}
+
+test "a label that varies doesn't cover a figure on its other side, or in the next input field" {
+  form = each("N  L  V", "N    L  V", "V  L    N", "L  [V   ] [   N]")
+  screens = [("Zahlung", "47", "5"), ("Remboursement", "48", "6")][..].map(
+    ((label, varying, amount)) => {
+      form.replace("N", amount).replace("V", varying).replace("L", label)
+    }
+  )
+
+  expect found([screens[0], screens[1]], Exemptions { varying: [0] }) == [
+    `de figure: at "Refund", this has 5 where fr has 6`,
+    `fr figure: at "Refund", this has 6 where de has 5`,
+  ]
 }
 
 // What may stand between two figures on a row.

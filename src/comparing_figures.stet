@@ -95,10 +95,24 @@ fn Comparison.disagreements(self, anchor: Anchor, field: [Reported]) -> List<Fin
   found
 }
 
-// A message that has values says which figures are its own. A plain label has those on its row.
-fn Comparison.is_exempt(self, anchor: Anchor) -> Bool {
+// The places of the figures that are some label's value.
+fn Traced.label_values(self) -> Set<Span> {
+  var places = Set<Span>()
+  by_label =
+    @view.figures.group_by(figure => fields.owner_of(figure.span, @sightings, @frames).label)
+  for label, labeled in by_label {
+    some(span) = label else continue
+    places.extend(fields.value_of_label(@view.screen, span, labeled).map(figure => figure.span))
+  }
+
+  places
+}
+
+// A message that has values says which figures are its own. A plain label has just one value.
+fn Comparison.is_exempt(self, anchor: Anchor, is_label_value: Bool) -> Bool {
   entry = anchor.entry() else return false
-  @exemptions.varying.has(entry) and not (anchor is :label(_) and @book.has_values(entry))
+  if not @exemptions.varying.has(entry) { return false }
+  anchor is not :label(_) or (is_label_value and not @book.has_values(entry))
 }
 
 fn Comparison.anchored_figures(self, traced: Traced) -> List<Anchored> {
@@ -107,9 +121,10 @@ fn Comparison.anchored_figures(self, traced: Traced) -> List<Anchored> {
     @may_vary(traced, figure) or any anchored in result { anchored.figure == figure }
   }
 
+  label_values = traced.label_values()
   traced.view.figures.filter_map(figure => {
     anchor = fields.anchor_of(figure.span, traced.sightings, traced.frames)
-    if @is_exempt(anchor) { return none }
+    if @is_exempt(anchor, label_values.has(figure.span)) { return none }
     box = boxes.innermost(traced.frames, figure.span.row, figure.span.start)
     Anchored { anchor: @with_singular(anchor, figure), figure, box }
   })

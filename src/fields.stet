@@ -2,7 +2,7 @@
 import ./boxes { Frame }
 import ./figures { Figure, Value }
 import ./phrasebook { EntryId }
-import ./screen { Span }
+import ./screen { Screen, Span }
 import ./tracing { Sighting }
 
 // What a figure belongs to. That's the same in every language, wherever the figure is drawn.
@@ -29,32 +29,57 @@ pub data Field { anchor: Anchor, figures: List<Figure?> }
 // The number of columns between two spans on one row.
 fn distance(a: Span, b: Span) -> Int { max(a.start - b.end, b.start - a.end) }
 
-pub fn anchor_of(figure: Span, sightings: [Sighting], frames: [Frame]) -> Anchor {
+// A figure's anchor, and where that stands if it's a label.
+pub data Owner { anchor: Anchor, label: Span? = none }
+
+pub fn owner_of(figure: Span, sightings: [Sighting], frames: [Frame]) -> Owner {
   box = boxes.innermost(frames, figure.row, figure.start)
 
   // Each candidate has a class and a distance, and the lowest wins.
-  var candidates = List<(Int, Int, Anchor)>()
+  var candidates = List<(Int, Int, Owner)>()
   for sighting in sightings {
     best = sighting.best()
     spans = best.found.spans.filter(span => span.row == figure.row)
-    if spans.any(span => span.contains(figure)) { return :wording(best.entry) }
+    if spans.any(span => span.contains(figure)) { return Owner { anchor: :wording(best.entry) } }
     nearest = spans.min_by(span => distance(span, figure))
     apart = if nearest is some(span) { distance(span, figure) } else { 0 }
     for filling in best.found.fillings {
       if filling.span.overlaps(figure) {
         class = if filling.is_open { 1 } else { 0 }
-        candidates.push((class, apart, :placeholder(best.entry, filling.name)))
+        candidates.push((class, apart, Owner { anchor: :placeholder(best.entry, filling.name) }))
       }
     }
 
     if nearest is some(span) and boxes.innermost(frames, span.row, span.start) == box {
       class = if span.start < figure.start { 2 } else { 3 }
-      candidates.push((class, apart, :label(best.entry)))
+      candidates.push((class, apart, Owner { anchor: :label(best.entry), label: span }))
     }
   }
 
-  (_, _, anchor) = candidates.min_by(candidate => (candidate.0, candidate.1)) else return :unlabeled
-  anchor
+  candidates.min_by(candidate => (candidate.0, candidate.1))?.2 else Owner { anchor: :unlabeled }
+}
+
+pub fn anchor_of(figure: Span, sightings: [Sighting], frames: [Frame]) -> Anchor {
+  owner_of(figure, sightings, frames).anchor
+}
+
+// Whether no wall, and no gap of two spaces or more, parts a figure from the next on its row. The
+// padding beside a currency isn't a gap.
+fn are_joined(screen: Screen, first: Figure, second: Figure) -> Bool {
+  end = if first.currency is none { first.span.end } else { first.extent.end }
+  start = if second.currency is none { second.span.start } else { second.extent.start }
+  screen.phrase_end(first.span.row, end) >= start
+}
+
+// Of the figures that a label has, in reading order, returns the nearest and those joined to it.
+// Of two that are equally near, the one after the label is its value.
+pub fn value_of_label(screen: Screen, label: Span, figures: [Figure]) -> [Figure] {
+  nearest = figures.find_min_by(figure => (distance(label, figure.extent), -figure.extent.start))
+  var start = nearest else return []
+  var end = start + 1
+  while start > 0 and are_joined(screen, figures[start - 1], figures[start]) { start -= 1 }
+  while end < figures.size and are_joined(screen, figures[end - 1], figures[end]) { end += 1 }
+  figures[start..end]
 }
 
 // The messages on one screen that every version shows. Any other may be a name, or may be on the
