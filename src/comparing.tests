@@ -279,6 +279,10 @@ test "a finding about lost parentheses shows them" {
     == [`at "Total", this has 5 where de has (5); fr has (5)`]
 }
 
+test "a date passes in the Swiss French form" {
+  expect found(["Total 08.01.2027", "Total 08. 01. 27", "Totale 08.01.2027"]) == []
+}
+
 test "a figure may be absent" {
   expect found(["Total 5", "Total ####", "Totale 5"])
     == [`fr figure: at "Total", this has nothing where de has 5; it has 5`]

@@ -176,6 +176,9 @@ const messages: List<(Text, [Text; 4])> = [
   ("Premium", ["Prämie", "Prime", "Premio", "Premia"]),
   ("Costs", ["Kosten", "Frais", "Costi", "Custs"]),
   ("Number", ["Nummer", "Numéro", "Numero", "Numer"]),
+  ("Accident", ["Unfall", "Accident", "Infortunio", "Accident"]),
+  ("Born", ["Geboren", "Naissance", "Nascita", "Naschientscha"]),
+  ("Labor", ["Arbeit", "Travail", "Lavoro", "Lavur"]),
   ("Approved", ["Genehmigt", "Approuvé", "Approvato", "Approvà"]),
   ("Rejected", ["Abgelehnt", "Refusé", "Respinto", "Refusà"]),
 ]
@@ -373,4 +376,19 @@ test "an amount is compared on the row of a label that varies" {
   finding =
     `it figure: at "Number", this has 900,00 where de has 200.00; fr has 200,00; rm has 200.00`
   expect_findings(forms, [finding], settings: "varies Number")
+}
+
+test "a date may have spaces and a short year, and those that write the century have to agree" {
+  forms = [
+    "Unfall          08.01.2027\nGeboren         03.05.2065\nArbeit          2.50 h",
+    "Accident        01. 08. 27\nNaissance       03. 05. 65\nTravail         2,50 h",
+    "Infortunio      08.01.2027\nNascita         03.05.1965\nLavoro          2,50 h",
+    "Accident        08.01.27\nNaschientscha   03.05.1965\nLavur           2.30 h",
+  ]
+  findings = [
+    `de figure: at "Born", this has 03.05.2065 where it has 03.05.1965; rm has 03.05.1965`,
+    `fr figure: at "Accident", this has 01. 08. 27 where de has 08.01.2027; it has 08.01.2027; rm has 08.01.27`,
+    `rm figure: at "Labor", this has 2.30 where de has 2.50; fr has 2,50; it has 2,50`,
+  ]
+  expect_findings(forms, findings)
 }
