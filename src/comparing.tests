@@ -283,6 +283,69 @@ test "a date passes in the Swiss French form" {
   expect found(["Total 08.01.2027", "Total 08. 01. 27", "Totale 08.01.2027"]) == []
 }
 
+// D and M are a day and a month in two digits, and d and m as few as it takes. C is the century.
+table DateForm | pattern: Str {
+  swiss        | "D.M.CY"
+  short        | "D.M.Y"
+  brief        | "d.m.CY"
+  spaced       | "D. M. CY"
+  french       | "D. M. Y"
+  brief_french | "d.\u{202f}m.\u{202f}Y"
+  year_apart   | "d.m. CY"
+  slashes      | "D/M/Y"
+  iso          | "CY-M-D"
+}
+
+type Day = Int where 1 <= it <= 27
+type Month = Int where 1 <= it <= 11
+type Year = Int where 1900 <= it <= 2099
+
+fn DateForm.text(self, day: Int, month: Int, year: Int) -> Text {
+  @pattern
+    .replace("D", day.zero_pad(2))
+    .replace("d", "{day}")
+    .replace("M", month.zero_pad(2))
+    .replace("m", "{month}")
+    .replace("C", "{year / 100}")
+    .replace("Y", (year % 100).zero_pad(2))
+}
+
+// How far one version's date is out.
+table DateSlip | days: Int | months: Int | years: Int {
+  nothing      | 0         | 0           | 0
+  day          | 1         | 0           | 0
+  month        | 0         | 1           | 0
+  year         | 0         | 0           | 1
+  century      | 0         | 0           | 100
+  everything   | 1         | 1           | 101
+}
+
+test "versions are reported just when their dates differ, however each writes it" (
+  forms: [DateForm; 4],
+  date: (Day, Month, Year),
+  slip: DateSlip,
+  version: u8,
+  is_numbered: Bool,
+) {
+  wrong = Int(version) % 4
+  screens = List.filled_by(4, language => {
+    error: DateSlip = if language == wrong { slip } else { :nothing }
+    text = forms[language].text(date.0 + error.days, date.1 + error.months, date.2 + error.years)
+    "{Label.payout.texts[language]}  {if is_numbered { "1. " } else { "" }}{text} 14:30"
+  })
+
+  // A wrong century only shows beside another, and one against one is no majority.
+  writers = List.filled_by(4, at => at).filter(at => forms[at].pattern.contains("C"))
+  expected: List<Int> = match slip {
+    :nothing => []
+    :century if not writers.has(wrong) or writers.size == 1 => []
+    :century if writers.size == 2 => writers
+    else => [wrong]
+  }
+
+  expect faulted_rows(screens) == expected.map(at => "{language_names[at]} figure: at \"payout\"")
+}
+
 test "a figure may be absent" {
   expect found(["Total 5", "Total ####", "Totale 5"])
     == [`fr figure: at "Total", this has nothing where de has 5; it has 5`]
