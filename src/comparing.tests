@@ -283,6 +283,11 @@ test "a date passes in the Swiss French form" {
   expect found(["Total 08.01.2027", "Total 08. 01. 27", "Totale 08.01.2027"]) == []
 }
 
+test "a date with a short year isn't thrown off by a missing row" {
+  expect found(["Total 5\n08.01.2027", "Total\n08. 01. 27", "Totale\n5\n08.01.2027"])
+    == [`fr figure: at "Total", this has nothing where de has 5; it has 5`]
+}
+
 // D and M are a day and a month in two digits, and d and m as few as it takes. C is the century.
 table DateForm | pattern: Str {
   swiss        | "D.M.CY"

@@ -31,9 +31,13 @@ fn Comparison.with_singular(self, anchor: Anchor, figure: Figure) -> Anchor {
 // What one version shows in a field. `text` is for the report, and `key` is what's compared.
 data Reported { language: LanguageId, key: figures.Value?, text: Text, spans: List<Span> }
 
-fn value_shown(language: LanguageId, figure: Figure?) -> Reported {
+fn key_of(figure: Figure, drops_century: Bool) -> figures.Value {
+  if drops_century { figure.value.without_century() } else { figure.value }
+}
+
+fn value_shown(language: LanguageId, figure: Figure?, drops_century: Bool) -> Reported {
   some(shown) = figure else return Reported { language, key: none, text: "nothing", spans: [] }
-  Reported { language, key: shown.value, text: shown.text, spans: [shown.span] }
+  Reported { language, key: key_of(shown, drops_century), text: shown.text, spans: [shown.span] }
 }
 
 fn currency_shown(language: LanguageId, figure: Figure) -> Reported? {
@@ -174,11 +178,18 @@ fn Comparison.form(self) -> List<Field> {
   fields.pair(@screens.map(traced => @anchored_figures(traced)), @labels())
 }
 
+// Two dates only differ in their centuries if both write one.
+spec fn are_different(ours: figures.Value, theirs: figures.Value) -> Bool {
+  (:date(a), :date(b)) = (ours, theirs) else return ours != theirs
+  (a.day, a.month, a.year) != (b.day, b.month, b.year)
+    or (a.century is not none and b.century is not none and a.century != b.century)
+}
+
 // Whether two versions have different values or currencies in a field, or just one has a figure
 // there and the other hasn't spelled it out.
 spec fn Comparison.differ(self, field: Field, a: Int, b: Int) -> Bool {
   match (field.figures[a], field.figures[b]) {
-    (some(ours), some(theirs)) => ours.value != theirs.value
+    (some(ours), some(theirs)) => are_different(ours.value, theirs.value)
       or (ours.currency is not none
         and theirs.currency is not none
         and ours.currency != theirs.currency)
@@ -223,7 +234,8 @@ spec fn Comparison.takes_part(self, field: Field, version: Int) -> Bool {
 }
 
 spec fn Comparison.is_value_of(self, shown: Reported, field: Field, version: Int) -> Bool {
-  shown.language == @screens[version].view.language and shown.key == field.figures[version]?.value
+  shown.language == @screens[version].view.language
+    and shown.key == field.figures[version].map(figure => key_of(figure, field.has_short_year()))
 }
 
 spec fn Comparison.is_currency_of(self, shown: Reported, field: Field, version: Int) -> Bool {
@@ -232,12 +244,129 @@ spec fn Comparison.is_currency_of(self, shown: Reported, field: Field, version: 
     and field.figures[version]?.currency == code
 }
 
-fn Comparison.check_field(self, field: Field) -> List<Finding> {
+// Whether a figure is this date, with a century added.
+fn adds_century(figure: Figure, date: figures.Value) -> Bool {
+  figure.value != date and figure.value.without_century() == date
+}
+
+spec fn Comparison.is_century_of(
+  self,
+  shown: Reported,
+  field: Field,
+  version: Int,
+  date: figures.Value,
+) -> Bool {
+  field.figures[version] is some(figure)
+    and adds_century(figure, date)
+    and shown.language == @screens[version].view.language
+    and shown.key == figure.value
+}
+
+// Whether two versions have this date in a field, in different centuries.
+spec fn differ_in_century(field: Field, a: Int, b: Int, date: figures.Value) -> Bool {
+  field.figures[a] is some(ours)
+    and field.figures[b] is some(theirs)
+    and adds_century(ours, date)
+    and adds_century(theirs, date)
+    and ours.value != theirs.value
+}
+
+spec fn Comparison.reports_centuries(
+  self,
+  found: [Finding],
+  field: Field,
+  date: figures.Value,
+) -> Bool {
+  every a, ours in @screens {
+    every b, theirs in @screens {
+      if differ_in_century(field, a, b, date) {
+        blames(found, ours.view.language) or blames(found, theirs.view.language)
+      }
+    }
+  }
+}
+
+// A version needn't write a date's century, but those that do have to agree.
+fn Comparison.check_century(self, field: Field, date: figures.Value) -> List<Finding> {
   proved require field.figures.size == @screens.size
   claim are_all(result, :figure)
-  claim @reports_differences(result, field)
+  claim @reports_centuries(result, field, date)
   claim every finding in result { @stands_out(finding.language, field) }
 
+  var centuries = List<Reported>()
+  for index, figure in field.figures {
+    invariant every done in 0..index {
+      if field.figures[done] is some(ours) and adds_century(ours, date) {
+        any shown in centuries { @is_century_of(shown, field, done, date) }
+      }
+    }
+
+    invariant centuries.size <= index and every ours: Figure {
+      if adds_century(ours, date) {
+        backers(field.figures[..index], ours) <= votes(centuries, ours.value)
+      }
+    }
+
+    invariant every shown in centuries {
+      any done in 0..index { @is_century_of(shown, field, done, date) }
+    }
+
+    if figure is some(shown) and adds_century(shown, date) {
+      centuries.push(value_shown(@screens[index].view.language, shown, drops_century: false))
+    }
+  }
+
+  prove every ours: Figure {
+    if adds_century(ours, date) { backers(field.figures, ours) <= votes(centuries, ours.value) }
+  }
+
+  prove every odd in centuries {
+    if is_outvoted(odd, centuries) { @stands_out(odd.language, field) }
+  }
+
+  @disagreements(field.anchor, centuries)
+}
+
+// Takes each date by itself, since versions that differ in the rest of it are reported for that.
+fn Comparison.check_centuries(self, field: Field) -> List<Finding> {
+  proved require field.figures.size == @screens.size
+  claim are_all(result, :figure)
+  claim every figure in field.figures {
+    if figure is some(shown) {
+      @reports_centuries(result, field, shown.value.without_century())
+    }
+  }
+
+  claim every finding in result { @stands_out(finding.language, field) }
+
+  dates = Set.of(field.figures.filter_map(figure => figure?.value.without_century())).keys()
+  prove every figure in field.figures {
+    if figure is some(shown) { dates.has(shown.value.without_century()) }
+  }
+
+  found = dates.flat_map(date => @check_century(field, date))
+  prove every date in dates { @reports_centuries(found, field, date) }
+  found
+}
+
+// Compares values and currencies. It leaves out the centuries of dates if some version does.
+fn Comparison.check_values(self, field: Field) -> List<Finding> {
+  proved require field.figures.size == @screens.size
+  claim are_all(result, :figure)
+  claim every a, ours in @screens {
+    every b, theirs in @screens {
+      if @differ(field, a, b)
+          and not (field.has_short_year()
+            and field.figures[a] is some(figure)
+            and differ_in_century(field, a, b, figure.value.without_century())) {
+        blames(result, ours.view.language) or blames(result, theirs.view.language)
+      }
+    }
+  }
+
+  claim every finding in result { @stands_out(finding.language, field) }
+
+  drops_century = field.has_short_year()
   var values = List<Reported>(), currencies = List<Reported>()
   for index, figure in field.figures {
     invariant every done in 0..index {
@@ -250,7 +379,7 @@ fn Comparison.check_field(self, field: Field) -> List<Finding> {
     }
 
     invariant every ours: Figure {
-      backers(field.figures[..index], ours) <= votes(values, ours.value)
+      backers(field.figures[..index], ours) <= votes(values, key_of(ours, drops_century))
         and if ours.currency is some(code) {
           backers(field.figures[..index], ours) <= votes(currencies, :code(code))
         }
@@ -269,7 +398,7 @@ fn Comparison.check_field(self, field: Field) -> List<Finding> {
     traced = @screens[index]
     language = traced.view.language
     if figure is none and traced.spells_out(field.anchor) { continue }
-    values.push(value_shown(language, figure))
+    values.push(value_shown(language, figure, drops_century))
 
     // A version needn't name the currency, but those that do have to agree.
     if figure is some(shown) and currency_shown(language, shown) is some(currency) {
@@ -277,7 +406,10 @@ fn Comparison.check_field(self, field: Field) -> List<Finding> {
     }
   }
 
-  prove every ours: Figure { backers(field.figures, ours) <= votes(values, ours.value) }
+  prove every ours: Figure {
+    backers(field.figures, ours) <= votes(values, key_of(ours, drops_century))
+  }
+
   prove every ours: Figure {
     if ours.currency is some(code) {
       backers(field.figures, ours) <= votes(currencies, :code(code))
@@ -295,6 +427,16 @@ fn Comparison.check_field(self, field: Field) -> List<Finding> {
   }
 
   @disagreements(field.anchor, values) + @disagreements(field.anchor, currencies)
+}
+
+fn Comparison.check_field(self, field: Field) -> List<Finding> {
+  proved require field.figures.size == @screens.size
+  claim are_all(result, :figure)
+  claim @reports_differences(result, field)
+  claim every finding in result { @stands_out(finding.language, field) }
+
+  found = @check_values(field)
+  if field.has_short_year() { found + @check_centuries(field) } else { found }
 }
 
 // Whether the findings about figures are for the differences in these fields, and for nothing else.

@@ -26,6 +26,10 @@ pub data Anchored { anchor: Anchor, figure: Figure, box: Int? = none }
 // One place in the form, with what each version shows there.
 pub data Field { anchor: Anchor, figures: List<Figure?> }
 
+pub fn Field.has_short_year(self) -> Bool {
+  @figures.any(figure => figure?.value is some(:date(date)) and date.century is none)
+}
+
 // The number of columns between two spans on one row.
 fn distance(a: Span, b: Span) -> Int { max(a.start - b.end, b.start - a.end) }
 
@@ -187,7 +191,7 @@ fn pair_by_value(versions: [List<Anchored>]) -> List<Field> {
     }
 
     places = rest.filter_map(figures => {
-      figures.find_where(each_one => each_one.figure.value == wanted.figure.value)
+      figures.find_where(each_one => each_one.figure.value.matches(wanted.figure.value))
     })
 
     if places.size < rest.size { continue }
@@ -216,7 +220,7 @@ fn lined_up(figures: [Anchored], model: [Anchored]) -> List<Figure?> {
         == times_shown(figures, figure)
     }
 
-    same = rest.find_where(each_one => each_one.figure.value == wanted.figure.value)
+    same = rest.find_where(each_one => each_one.figure.value.matches(wanted.figure.value))
     places.push(if same is some(index) { rest.remove(index).figure } else { none })
   }
 

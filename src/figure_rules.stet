@@ -16,7 +16,7 @@ pub spec fn are_read_from(
 
 // Whether a figure is what its row has at its place. Of a date, this only checks the shape.
 spec fn is_faithful(figure: Figure, chars: [Char], own: [Format], others: [Format]) -> Bool {
-  if figure.value is :date(_, _, _) { return is_shaped_like_date(chars, figure.digits) }
+  if figure.value is :date(_) { return is_shaped_like_date(chars, figure.digits) }
   if not is_whole_number(chars, figure.digits) { return false }
   text = chars[figure.digits.start..figure.digits.end]
   :amount(amount) = figure.value else return not is_settled(text, own)
@@ -57,12 +57,14 @@ spec fn is_plainly_negative(chars: [Char], digits: Span) -> Bool {
   char_in(chars, digits.start - 1) is '-' | '−' | '–' and char_in(chars, digits.start - 2) == ' '
 }
 
-// Whether a span has one mark twice, with room for just a month between them.
+// Whether a span has one mark twice, with room for just a space and a month between them.
 spec fn is_shaped_like_date(chars: [Char], span: Span) -> Bool {
   any column in span.start..span.end {
     mark = char_in(chars, column)
     mark is '.' | '/' | '-'
-      and (char_in(chars, column + 2) == mark or char_in(chars, column + 3) == mark)
+      and (char_in(chars, column + 2) == mark
+        or char_in(chars, column + 3) == mark
+        or (char_in(chars, column + 1).is_space() and char_in(chars, column + 4) == mark))
   }
 }
 

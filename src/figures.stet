@@ -8,8 +8,20 @@ import ./screen { Screen, Span }
 // How a language writes amounts. With `has_parentheses`, (12.00) is negative.
 pub data Format { group_mark: Char?, decimal_mark: Char, has_parentheses: Bool = false }
 
+// `year` has the last two digits, and `century` those before them, if they're written.
+pub data Date { century: Int?, year: Int, month: Int, day: Int }
+
 // A code is a figure that's neither an amount nor a date, such as 756.1234.5678.97.
-pub type Value = amount(Amount) | date(year: Int, month: Int, day: Int) | code(Text)
+pub type Value = amount(Amount) | date(Date) | code(Text)
+
+pub fn Value.without_century(self) -> Value {
+  if self is :date(date) { :date(Date { ..date, century: none }) } else { self }
+}
+
+// Whether two values are equal, or would be if one of them left its century out.
+pub fn Value.matches(self, other: Value) -> Bool {
+  self == other or @without_century() == other or self == other.without_century()
+}
 
 // `digits` has a figure's digits and the marks between them. `span` has its minus too, and `extent`
 // its currency, parentheses and brackets as well.
@@ -157,31 +169,60 @@ fn Row.number(self, start: Int, size: Int) -> Int {
   number
 }
 
-// Reads 8.1.2027, 08/01/2027 or 2027-01-08, and returns where it ends too.
-fn Row.date_at(self, start: Int) -> (Value, Int)? {
-  claim if result is some((value, end)) {
-    value is :date(_, _, _)
-      and start < end
-      and not is_numeral(char_in(@chars, end))
-      and is_shaped_like_date(@chars, Span { row: @index, start, end })
+// Whether digits that end here go on after a mark.
+fn Row.has_more_digits(self, end: Int) -> Bool { is_mark(@at(end)) and @at(end + 1).is_digit() }
+
+// Where the next part of a date starts. One space may follow a point.
+fn Row.after_date_mark(self, column: Int) -> Int {
+  if @at(column) == '.' and @at(column + 1).is_space() { column + 2 } else { column + 1 }
+}
+
+// Three numbers in the shape of a date, with where the last two start and where it ends.
+data DateShape { date: Date, second_start: Int, third_start: Int, end: Int }
+
+// Reads 8.1.2027, 08. 01. 27, 08/01/2027 or 2027-01-08.
+fn Row.date_shape_at(self, start: Int) -> DateShape? {
+  claim if result is some(shape) {
+    start < shape.end
+      and not is_numeral(char_in(@chars, shape.end))
+      and is_shaped_like_date(@chars, Span { row: @index, start, end: shape.end })
   }
 
   first = @count_digits(start)
   mark = @at(start + first)
-  second_start = start + first + 1
+  second_start = @after_date_mark(start + first)
   second = @count_digits(second_start)
-  third_start = second_start + second + 1
+  third_start = @after_date_mark(second_start + second)
   third = @count_digits(third_start)
   end = third_start + third
-  if mark is not '.' | '/' | '-' or @at(third_start - 1) != mark { return none }
+  if mark is not '.' | '/' | '-' or @at(second_start + second) != mark { return none }
   if not (1 <= second <= 2) or (@at(end) == mark and @at(end + 1).is_digit()) { return none }
 
-  month = @number(second_start, second)
-  match (first, third) {
-    (4, 2) => (:date(@number(start, 4), month, @number(third_start, 2)), end)
-    (1..=2, 2 | 4) => (:date(@number(third_start, third), month, @number(start, first)), end)
-    else => none
+  (day, year, has_century) = match (first, third) {
+    (4, 2) => (@number(third_start, 2), @number(start, 4), true)
+    (1..=2, 2 | 4) => (@number(start, first), @number(third_start, third), third == 4)
+    else => return none
   }
+
+  century = if has_century { year / 100 } else { none }
+  date = Date { century, year: year % 100, month: @number(second_start, second), day }
+  DateShape { date, second_start, third_start, end }
+}
+
+// Whether the spaces in what looks like a date more likely stand between two figures.
+fn Row.is_several_figures(self, shape: DateShape) -> Bool {
+  is_second_apart = @at(shape.second_start - 1).is_space()
+  is_third_apart = @at(shape.third_start - 1).is_space()
+  if not is_second_apart and not is_third_apart { return false }
+
+  // A date with no year may have an amount or a time after it, as in "08.01. 14:30".
+  if @has_more_digits(shape.end) or @time_end(shape.third_start) is not none { return true }
+
+  // A list's number may have a date or an amount after it, as in "1. 08. 01. 27" or "1. 12.50".
+  if @date_shape_at(shape.second_start) is some(later) and later.date.month <= 12 { return true }
+  if is_second_apart and is_third_apart { return false }
+  may_be_amount = is_second_apart and shape.date.century is none and @at(shape.second_start) != '0'
+  may_be_amount or not (1 <= shape.date.month <= 12 and shape.date.day <= 31)
 }
 
 // Returns where a time of day ends, such as 9:05, 14:30:59 or 14h30. The ratio 80:20 isn't one.
@@ -201,7 +242,7 @@ fn Row.time_end(self, start: Int) -> Int? {
     end += 3
   }
 
-  if end > hour_end and not (is_mark(@at(end)) and @at(end + 1).is_digit()) { end } else { none }
+  if end > hour_end and not @has_more_digits(end) { end } else { none }
 }
 
 // Returns where the digits that start here end, along with the marks between them. If any language
@@ -574,7 +615,7 @@ fn Row.figures(self, own: [Format], others: [Format]) -> List<Figure> {
       and not (is_numeral(char_in(@chars, at - 1)) and is_numeral(char_in(@chars, at)))
     invariant every figure in figures {
       figure.digits.row == @index
-        and figure.value is :date(_, _, _)
+        and figure.value is :date(_)
         and is_shaped_like_date(@chars, figure.digits)
     }
 
@@ -592,18 +633,18 @@ fn Row.figures(self, own: [Format], others: [Format]) -> List<Figure> {
       at += 1
     } else if @time_end(at) is some(end) and not @continues_ratio(numbers.last(), at) {
       at = end
-    } else if @date_at(at) is some((value, end)) {
-      span = @span(at, end)
+    } else if @date_shape_at(at) is some(shape) and not @is_several_figures(shape) {
+      span = @span(at, shape.end)
       figures.push(Figure {
         digits: span,
         span,
         extent: span,
         text: @screen.text_in(span),
-        value,
+        value: :date(shape.date),
         currency: none,
       })
 
-      at = end
+      at = shape.end
     } else {
       number = @number_at(at, own, others)
       at = number.extent.end

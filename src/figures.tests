@@ -22,7 +22,10 @@ fn spelled(value: Value) -> Text {
       fraction = amount.fraction.map(digit => "{digit}").join("")
       "{if amount.is_negative { "-" } else { "" }}{whole}.{fraction}"
     }
-    :date(year, month, day) => "{year}/{month}/{day}"
+    :date(date) => {
+      century = date.century.map(digits => "{digits}") else "'"
+      "{century}{date.year.zero_pad(2)}/{date.month}/{date.day}"
+    }
     :code(text) => "code {text}"
   }
 }
@@ -202,6 +205,22 @@ test "dates are read in any of their spellings, and times are left out" {
   expect values("9:05 14:30:59 14h30") == ""
   expect values("4711:25.50") == "4711. 25.5"
   expect values("1:25.50") == "1. 25.5"
+}
+
+test "one space may follow each point of a date, and its year may have two digits" {
+  expect values(each("08. 01. 27", "8.\u{a0}1.\u{a0}27", "08.01. 27", "08. 01.27", "8/1/27"))
+    == "'27/1/8"
+  expect values(each("08. 01. 2027", "8. 1.2027", "2027. 01. 08")) == "2027/1/8"
+  expect values(each("08.  01.  27", "08/ 01/ 27")) == "8. 1. 27."
+}
+
+test "a figure that's one space from a point isn't taken for part of a date" {
+  expect values("1. 12.50") == "1. 12.5"
+  expect values("12.50. 30 Tage") == "12.5 30."
+  expect values("08. 01. 14:30") == "8. 1."
+  expect values("08. 01. 12,50", "1 234,50") == "8. 1. 12.5"
+  expect values("1. 08. 01. 27") == "1. '27/1/8"
+  expect values("08. 01. 27. 15 Tage") == "'27/1/8 15."
 }
 
 test "digits with a colon that no clock could show are figures" {
