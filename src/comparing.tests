@@ -279,6 +279,10 @@ test "a finding about lost parentheses shows them" {
     == [`at "Total", this has 5 where de has (5); fr has (5)`]
 }
 
+test "a time of day passes in its German and French forms" {
+  expect found(["Total 14.30 Uhr", "Total 14 h 30", "Totale 14:30"]) == []
+}
+
 test "a date passes in the Swiss French form" {
   expect found(["Total 08.01.2027", "Total 08. 01. 27", "Totale 08.01.2027"]) == []
 }
