@@ -207,6 +207,31 @@ test "dates are read in any of their spellings, and times are left out" {
   expect values("1:25.50") == "1. 25.5"
 }
 
+// H is the hours and M the minutes.
+table TimeForm | pattern: Str       | is_time: Bool {
+  german       | "H.M Uhr"          | true
+  close        | "H.MUhr"           | true
+  french       | "H h M"            | true
+  unbroken     | "H\u{a0}h\u{a0}M"  | true
+  bare         | "H.M"              | false
+  work         | "H.M h"            | false
+  watches      | "H.M Uhren"        | false
+  two_columns  | "H.M  Uhr"         | false
+  work_and_pay | "H h M.50"         | false
+  work_and_sum | "H h M\u{202f}500" | false
+}
+
+test "hours and minutes are left out just when they're a time that a clock could show" {
+  form = each(TimeForm.all)
+  (hours, minutes) = (each("0", "09", "23", "24", "25", "114"), each("00", "59", "60", "5", "300"))
+  is_on_a_clock =
+    (hours is "0" | "09" | "23" and minutes is "00" | "59") or (hours, minutes) == ("24", "00")
+  time = form.pattern.replace("H", hours).replace("M", minutes)
+  quoted = figures_in("7  {time}  8").map(figure => figure.text).join("")
+  shown = if form.is_time and is_on_a_clock { "78" } else { "7{time}8" }
+  expect quoted.bytes.filter(byte => byte.is_digit()) == shown.bytes.filter(byte => byte.is_digit())
+}
+
 test "one space may follow each point of a date, and its year may have two digits" {
   expect values(each("08. 01. 27", "8.\u{a0}1.\u{a0}27", "08.01. 27", "08. 01.27", "8/1/27"))
     == "'27/1/8"
