@@ -4,7 +4,6 @@
 - Should a dash that's two or more spaces before an amount, with no currency before it, be a minus? `-   200.00` could be a debit or an empty cell. It's read as positive, as README.md's limits say, so a sign that's drawn only that way is missed.
 - A finding about a currency puts its code before the quoted amount, so `-EUR 200,00` is worded as `EUR -EUR 200,00`. Should it name the currency once?
 - Is `–.50` fifty centimes, as on a Swiss price tag, or minus fifty? It's read as negative, like any minus that touches an amount, so a version that writes it for `0,50` is reported.
-- Should times of day be compared? An accident at `14:30` passes against `02:30`, and so does the ratio `20:30` against `20:40`. But `14.30 Uhr` and `14 h 30` are read as figures, and are reported against `14:30`.
 - Should a plan be able to name more currencies and units? `JPY 200`, `200 euros` and `EUR: 200` count as having no currency, so each passes against `CHF 200`. So does `5‰` against `5%`.
 - Which of these have a sign? `Selbstbehalt-200.00`, `200.00 -`, `200.00 CHF-` and `—200.00` are read as positive, so they pass against `200.00`. The 20 in `10%-20%`, the 2 in `2- bis 3-mal` and, in a language that uses parentheses, the count in `Schäden (3)` are read as negative, so they're reported against a positive one.
 - Should the terminal's echo of a step's last key count as the screen changing? It does, so a program that's slow or hung passes that step if the screen before it had the step's messages too.
@@ -56,5 +55,5 @@ Rules 7 and 8 hold as far as a screen can settle what a dash or a currency belon
 - If a language's `amounts` line has a plain space, "12 450" is one figure on every screen. Write a no-break space there if the program uses one.
 - Dates are day, month and year, or ISO, on one row. One space may follow each point. A day-month-year date may have a two-digit year, which matches any year that ends in those digits. Of the versions that agree on the rest of a date, those that write the century have to agree, and only they are blamed or listed when they don't.
 - A space after a point parts two figures if what follows is a date, an amount or a time by itself, as in `1. 08. 01. 27`, `1. 12.50` or `08.01. 14:30`.
-- Times of day aren't compared. Digits that no clock could show, such as the ratio `80:20`, are.
+- `14:30`, `14h30`, `14 h 30` and `14.30 Uhr` are times of day, which aren't compared. Digits that no clock could show, such as the ratio `80:20`, are figures. So are a bare `14.30`, and hours of work such as `2.50 h`.
 - The report shows bold, underlined and reversed text, but not the program's colors.

@@ -106,17 +106,41 @@ spec fn is_settled(chars: [Char], own: [Format]) -> Bool {
   }
 }
 
-// Whether a column is in something like 9:05 or 14h30.
+// Whether a column is in something like 9:05, 14h30, 14.30 Uhr or 14 h 30.
 spec fn is_in_time(chars: [Char], column: Int) -> Bool {
-  any colon in column - 2..=column + 2 { is_colon_of_time(chars, colon) }
+  (any mark in column - 2..=column + 2 {
+    is_colon_of_time(chars, mark) or is_point_of_time(chars, mark)
+  }) or any mark in column - 3..=column + 3 { is_h_of_time(chars, mark) }
+}
+
+spec fn are_minutes(chars: [Char], start: Int) -> Bool {
+  char_in(chars, start) is '0'..='5'
+    and is_numeral(char_in(chars, start + 1))
+    and not is_numeral(char_in(chars, start + 2))
 }
 
 spec fn is_colon_of_time(chars: [Char], colon: Int) -> Bool {
   char_in(chars, colon) is ':' | 'h'
     and is_numeral(char_in(chars, colon - 1))
-    and char_in(chars, colon + 1) is '0'..='5'
-    and is_numeral(char_in(chars, colon + 2))
-    and not is_numeral(char_in(chars, colon + 3))
+    and are_minutes(chars, colon + 1)
+}
+
+spec fn is_point_of_time(chars: [Char], point: Int) -> Bool {
+  word = if char_in(chars, point + 3).is_space() { point + 4 } else { point + 3 }
+  char_in(chars, point) == '.'
+    and is_numeral(char_in(chars, point - 1))
+    and are_minutes(chars, point + 1)
+    and char_in(chars, word) == 'U'
+    and char_in(chars, word + 1) == 'h'
+    and char_in(chars, word + 2) == 'r'
+}
+
+spec fn is_h_of_time(chars: [Char], h: Int) -> Bool {
+  char_in(chars, h) == 'h'
+    and is_numeral(char_in(chars, h - 2))
+    and char_in(chars, h - 1).is_space()
+    and char_in(chars, h + 1).is_space()
+    and are_minutes(chars, h + 2)
 }
 
 // The digits that a reader sees in some text, in order.
