@@ -273,6 +273,11 @@ test "an input field doesn't hide a lost minus" {
     == [`fr figure: at "Total", this has 200,00 where de has -CHF [ 200.00; it has -200,00`]
 }
 
+test "a long dash before an amount is its minus" {
+  expect found(["Total 200.00", "Total —200,00", "Totale 200,00"])
+    == [`fr figure: at "Total", this has —200,00 where de has 200.00; it has 200,00`]
+}
+
 test "a finding about lost parentheses shows them" {
   views = views_of(["Total (5)", "Total ( 5 CHF)", "Totale 5"], has_parentheses: true)
   expect compare(book_of(catalogs), views, Exemptions {}).map(finding => finding.text)
