@@ -49,12 +49,13 @@ spec fn is_whole_number(chars: [Char], digits: Span) -> Bool {
 }
 
 spec fn has_sign_in(chars: [Char], span: Span) -> Bool {
-  any column in span.start..span.end { char_in(chars, column) is '-' | '−' | '–' | '(' }
+  any column in span.start..span.end { char_in(chars, column) is '-' | '−' | '–' | '—' | '(' }
 }
 
 // Whether digits have a minus that touches them, with a space or the row's start before it.
 spec fn is_plainly_negative(chars: [Char], digits: Span) -> Bool {
-  char_in(chars, digits.start - 1) is '-' | '−' | '–' and char_in(chars, digits.start - 2) == ' '
+  char_in(chars, digits.start - 1) is '-' | '−' | '–' | '—'
+    and char_in(chars, digits.start - 2) == ' '
 }
 
 // Whether a span has one mark twice, with room for just a space and a month between them.

@@ -65,6 +65,16 @@ test "a minus may stand in several places" {
     == "-12.5"
 }
 
+test "any dash is a minus where it touches an amount's front" {
+  front = each("", "Total ", "│", "(", "[", "Total:")
+  amount = each("-0.50", "-.50", "-CHF  0.50", "-€0.50", "CHF-0.50", "CHF-.50", "-[ 0.50]")
+  expect values("{front}{amount.replace("-", each("-", "−", "–", "—"))}") == "-.5"
+}
+
+test "a long dash isn't a minus anywhere else" {
+  expect values(each("— 0.50", "CHF — 0.50", "0.50—", "0.50 — CHF", "Total—0.50", "——0.50")) == ".5"
+}
+
 test "a hyphen isn't a minus" {
   expect values("S-2026-0042, 5-jährig, --7--, a - 3, (4)") == "2026. 42. 5. 7. 3. 4."
   expect figures_in("1,-1").map(figure => figure.text) == ["1", "-1"]
