@@ -71,6 +71,8 @@ pub fn Format.from_sample(sample: Str) -> Format? {
 
 fn is_mark(char: Char) -> Bool { char is '.' | ',' | '\'' | '’' }
 fn is_minus(char: Char) -> Bool { char is '-' | '−' | '–' }
+
+// The long dash is only a minus where it touches an amount's front.
 fn is_dash(char: Char) -> Bool { is_minus(char) or char == '—' }
 fn is_bracket(char: Char) -> Bool { char is '[' | ']' }
 
@@ -346,7 +348,7 @@ type Side = before | after
 
 // A dash after a word, a digit or another dash is a hyphen or a rule, as in S-2026-0042.
 fn Row.has_minus_before(self, column: Int) -> Bool {
-  is_minus(@at(column - 1)) and not @is_word(column - 2) and not is_minus(@at(column - 2))
+  is_dash(@at(column - 1)) and not @is_word(column - 2) and not is_dash(@at(column - 2))
 }
 
 // Whether a dash stands one space before this column, and too far from any text to be joining it.
@@ -354,14 +356,6 @@ fn Row.has_lone_dash_before(self, column: Int) -> Bool {
   if not @at(column - 1).is_space() or not is_minus(@at(column - 2)) { return false }
   is_first_in_field = @at(@screen.skip_blanks_back(@index, column - 2) - 1) == '['
   is_first_in_field or @screen.is_break(@index, column - 3)
-}
-
-// Whether this column, on the far side of a dash, has nothing that the dash could be joining.
-fn Row.is_clear(self, column: Int, side: Side) -> Bool {
-  (enclosing, other_field) = if side == :before { ('(', ']') } else { (')', '[') }
-  @screen.is_wall(@index, column)
-    or @at(column) == enclosing
-    or (@is_padding(column) and @at(column) != other_field)
 }
 
 // A figure's digits, and what has been found around them so far.
@@ -428,7 +422,9 @@ fn Row.trailing_minus(self, end: Int) -> Int? {
   is_sign = if @at(dash - 1).is_digit() {
     not @is_word(dash + 1) and not is_minus(@at(dash + 1))
   } else {
-    is_fill(@at(dash - 1)) and not @chars[end..dash].has('[') and @is_clear(dash + 1, :after)
+    is_last =
+      @at(dash + 1).is_space() or @at(dash + 1) is ')' | ']' or @screen.is_wall(@index, dash + 1)
+    is_last and is_fill(@at(dash - 1)) and not @chars[end..dash].has('[')
   }
 
   if is_sign { dash } else { none }
@@ -449,7 +445,7 @@ fn Row.number_at(self, start: Int, own: [Format], others: [Format]) -> Number {
   var number = Number { digits: @span(start, end), format, has_decimals, span, extent: span }
 
   // The Swiss write a negative amount as CHF-120.00.
-  follows_currency = is_minus(@at(start - 1)) and @currency_beside(start - 1, :before) is not none
+  follows_currency = is_dash(@at(start - 1)) and @currency_beside(start - 1, :before) is not none
   if follows_currency or @has_minus_before(start) {
     number.add_minus(@span(start - 1, start))
   } else if @trailing_minus(span.end) is some(dash) {
@@ -513,8 +509,11 @@ fn Row.distant_minus_before(self, number: Number, free: Int) -> Span? {
 
   // In "[-] 200.00", the dash has a field of its own.
   if fill < start and @chars[fill..start].has(']') { return none }
-  if free < fill < start and is_minus(@at(fill - 1)) and @is_clear(fill - 2, :before) {
-    return @span(fill - 1, fill)
+  if free < fill < start and is_dash(@at(fill - 1)) {
+    // In [10]-[20] or Total-[20], it joins something to the field.
+    before = @at(fill - 2)
+    is_first = before == '(' or @is_padding(fill - 2) or @screen.is_wall(@index, fill - 2)
+    if is_first and before != ']' { return @span(fill - 1, fill) }
   }
 
   // Before a plain number, a lone dash is more likely to be a list's bullet.
@@ -615,10 +614,12 @@ fn Row.starts_fraction(self, column: Int, formats: [Format]) -> Bool {
   rest = @chars[column + 1..@number_end(column + 1, formats)]
   if @at(column) == '.' and rest.any(char => char is '.' | ',') { return false }
 
-  has_minus = is_minus(@at(column - 1))
+  has_minus = is_dash(@at(column - 1))
   if has_minus and @currency_beside(column - 1, :before) is not none { return true }
   before = if has_minus { column - 2 } else { column - 1 }
-  @at(before).is_space() or @at(before) is '(' | '[' | '*' | '_' or @screen.is_wall(@index, before)
+  @at(before).is_space()
+    or @at(before) is '(' | '[' | ':' | '*' | '_'
+    or @screen.is_wall(@index, before)
 }
 
 // The end of 50:20:10 only looks like a time of day.

@@ -53,6 +53,10 @@ test "a point after a word, a figure or another point isn't a decimal mark" {
   expect values("7.-.50") == "7. 50."
 }
 
+test "a dash between a fill and a decimal mark belongs to just the second figure" {
+  expect values("7{each(":", "*")}-.50") == "7. -.5"
+}
+
 test "no digit is lost, however many there are" {
   expect values("9'007'199'254'740'993'000'000.000000000000000000001")
     == "9007199254740993000000.000000000000000000001"
