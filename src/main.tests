@@ -179,6 +179,7 @@ const messages: List<(Text, [Text; 4])> = [
   ("Accident", ["Unfall", "Accident", "Infortunio", "Accident"]),
   ("Born", ["Geboren", "Naissance", "Nascita", "Naschientscha"]),
   ("Labor", ["Arbeit", "Travail", "Lavoro", "Lavur"]),
+  ("Share", ["Anteil", "Part", "Quota", "Cumpart"]),
   ("Approved", ["Genehmigt", "Approuvé", "Approvato", "Approvà"]),
   ("Rejected", ["Abgelehnt", "Refusé", "Respinto", "Refusà"]),
 ]
@@ -391,4 +392,36 @@ test "a date may have spaces and a short year, and those that write the century 
     `rm figure: at "Labor", this has 2.30 where de has 2.50; fr has 2,50; it has 2,50`,
   ]
   expect_findings(forms, findings)
+}
+
+test "dates, times and ranges pass in each language's own form" {
+  german = """
+    Unfall          08.01.2027  14.30 Uhr
+    Geboren         3.5.1965
+    Anteil          10%-20%
+    Kosten          €10-€20
+    """
+
+  french = """
+    Accident        08. 01. 27  14 h 30
+    Naissance       03. 05. 65
+    Part            10 % à 20 %
+    Frais           10 € - 20 €
+    """
+
+  italian = """
+    Infortunio      08/01/27  14:30
+    Nascita         03. 05. 1965
+    Quota           10%-20%
+    Costi           €10-€20
+    """
+
+  romansh = """
+    Accident        2027-01-08  14:30
+    Naschientscha   03.05.65
+    Cumpart         10% fin 20%
+    Custs           €10-€20
+    """
+
+  check_forms([german, french, italian, romansh])
 }
