@@ -97,6 +97,21 @@ test "a dash beside a currency may be a range, a hyphen or a rule" {
   expect values("CHF 10.–CHF 20.–") == "10. 20."
 }
 
+test "a dash that joins two figures is neither one's sign, and each keeps its currency" {
+  (low, high) = each(("10", "20"), ("10.50", "20.50"), ("10.–", "20.–"), ("10.--", "20.--"))
+  unit = each("%", "€", "$", "CHF", "Fr.")
+  (first, second) = each(("UN", "UN"), ("NU", "NU"), ("N", "UN"), ("NU", "N"), ("NU", "UN"))
+  ends = [first.replace("N", low), second.replace("N", high)][..].map(end => end.replace("U", unit))
+  range = ends.join(each("-", "–", "—"))
+  expect values(range) == "{values(low)} {values(high)}"
+  expect currencies_in(range) == "{currencies_in(ends[0])} {currencies_in(ends[1])}"
+}
+
+test "a dash is still a sign if a space parts it from the other figure" {
+  expect values(each("10 CHF-20", "10% -20%", "€10 -€20", "10  -€20")) == "10. -20."
+  expect values(each("-10%-20%", "-€10-€20", "10-€ 20")) == "-10. 20."
+}
+
 test "the second dash of whole francs isn't a minus" {
   expect values(each("120.-- CHF", "120.--   CHF", "120.--CHF", "CHF   120.--")) == "120."
 }
