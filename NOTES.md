@@ -5,7 +5,6 @@
 - A finding about a currency puts its code before the quoted amount, so `-EUR 200,00` is worded as `EUR -EUR 200,00`. Should it name the currency once?
 - Is `–.50` fifty centimes, as on a Swiss price tag, or minus fifty? It's read as negative, like any minus that touches an amount, so a version that writes it for `0,50` is reported.
 - Should a plan be able to name more currencies and units? `JPY 200`, `200 euros` and `EUR: 200` count as having no currency, so each passes against `CHF 200`. So does `5‰` against `5%`.
-- Which of these have a sign? `Selbstbehalt-200.00`, `200.00 -`, `200.00 CHF-` and `—200.00` are read as positive, so they pass against `200.00`. The 20 in `10%-20%`, the 2 in `2- bis 3-mal` and, in a language that uses parentheses, the count in `Schäden (3)` are read as negative, so they're reported against a positive one.
 - Should the terminal's echo of a step's last key count as the screen changing? It does, so a program that's slow or hung passes that step if the screen before it had the step's messages too.
 
 ## Rules that must always hold
@@ -50,6 +49,7 @@ Rules 7 and 8 hold as far as a screen can settle what a dash or a currency belon
 - Padding is spaces, colons, square brackets, stars, underscores and dots. A full stop isn't padding, and a single dot before digits with no decimal mark of their own is theirs.
 - A currency may be any amount of padding from its amount, on the same row, with nothing else but a sign between them. It belongs to the amount after it, unless it stands at most one space after an amount that has no currency before it. With no amount after it, it belongs to the one before. An amount has one currency at most.
 - A minus that touches the front of an amount's currency, or stands between that currency and the digits, is the amount's sign, whatever the padding. So are parentheses, in a language that uses them, and a minus that touches the amount's brackets or fill, as in `-[  200.00]`, `-***200.00` or `[200.00]-`. A dash that joins words is no minus, as in `Total-CHF 5`, `50-CHF-Gutschein` or `4711 - Fr. Meier`. Nor is the one in `[10]-[20]` or `[-] 200.00`.
+- A dash that joins two figures, with only a currency or `%` and no space between them, is neither one's sign, as in `10%-20%` or `€10-€20`. The one in `10 CHF-20` is still the 20's.
 - The long dash `—` is a minus only where it touches the front of an amount or of its currency.
 - An amount is quoted from its minus to its last digit, with each run of spaces shortened to one. A minus, `.–` or `.--` after the digits is quoted too, and so are parentheses that make it negative.
 - A figure that doesn't fit its language's format is read by the others' formats if they agree, and is otherwise compared as text, with its sign. It then counts as an amount if it seems to have decimals, as 1,234.50 does. One like 756.1234.5678.97 only gets a currency that no amount takes.

@@ -346,9 +346,30 @@ fn Row.currency_beside(self, column: Int, side: Side) -> Currency? {
 
 type Side = before | after
 
+// The size of the currency or percent sign that touches this column on the given side, or else 0.
+fn Row.unit_size(self, column: Int, side: Side) -> Int {
+  if @currency_beside(column, side) is some(currency) { return currency.end - currency.start }
+  if @at(if side == :before { column - 1 } else { column }) == '%' { 1 } else { 0 }
+}
+
+// Whether a dash joins two figures, as in 10%-20% or €10-€20, and so is neither one's sign.
+fn Row.is_range_dash(self, column: Int) -> Bool {
+  if @at(column - 1).is_space() { return false }
+  end = column - @unit_size(column, :before)
+  start = column + 1 + @unit_size(column + 1, :after)
+  follows_figure = @at(end - 1).is_digit()
+    or [end - 2, end - 3].any(
+      point => @at(point - 1).is_digit() and @whole_francs_end(point) == end
+    )
+  follows_figure and (@at(start).is_digit() or @has_more_digits(start))
+}
+
 // A dash after a word, a digit or another dash is a hyphen or a rule, as in S-2026-0042.
 fn Row.has_minus_before(self, column: Int) -> Bool {
-  is_dash(@at(column - 1)) and not @is_word(column - 2) and not is_dash(@at(column - 2))
+  is_dash(@at(column - 1))
+    and not @is_word(column - 2)
+    and not is_dash(@at(column - 2))
+    and not @is_range_dash(column - 1)
 }
 
 // Whether a dash stands one space before this column, and too far from any text to be joining it.
@@ -406,7 +427,10 @@ fn Row.whole_francs_end(self, end: Int) -> Int? {
   claim if result is some(after) { after > end and has_no_numeral(@chars, end, after) }
 
   if @at(end) is not '.' | ',' or not is_dash(@at(end + 1)) { return none }
-  if is_dash(@at(end + 2)) and @may_end_number(end + 3) { return end + 3 }
+
+  // In 10.--€20.-, the second dash is a range's.
+  is_range = @at(end + 3 + @unit_size(end + 3, :after)).is_digit()
+  if is_dash(@at(end + 2)) and @may_end_number(end + 3) and not is_range { return end + 3 }
   if @may_end_number(end + 2) { end + 2 } else { none }
 }
 
@@ -418,7 +442,7 @@ fn Row.trailing_minus(self, end: Int) -> Int? {
   }
 
   dash = @padding_end(end)
-  if not is_minus(@at(dash)) { return none }
+  if not is_minus(@at(dash)) or @is_range_dash(dash) { return none }
   is_sign = if @at(dash - 1).is_digit() {
     not @is_word(dash + 1) and not is_minus(@at(dash + 1))
   } else {
@@ -446,7 +470,7 @@ fn Row.number_at(self, start: Int, own: [Format], others: [Format]) -> Number {
 
   // The Swiss write a negative amount as CHF-120.00.
   follows_currency = is_dash(@at(start - 1)) and @currency_beside(start - 1, :before) is not none
-  if follows_currency or @has_minus_before(start) {
+  if (follows_currency and not @is_range_dash(start - 1)) or @has_minus_before(start) {
     number.add_minus(@span(start - 1, start))
   } else if @trailing_minus(span.end) is some(dash) {
     number.add_minus(@span(dash, dash + 1))
@@ -464,6 +488,7 @@ fn Row.currency_before(self, number: Number) -> Currency? {
   edge = @padding_start(number.extent.start)
   if @at(edge - 1) == '+' { return @currency_beside(@padding_start(edge - 1), :before) }
   if not is_minus(@at(edge - 1)) { return @currency_beside(edge, :before) }
+  if @is_range_dash(edge - 1) { return none }
   currency = try @currency_beside(@padding_start(edge - 1), :before)
   Currency { ..currency, minus: @span(edge - 1, edge) }
 }
@@ -473,6 +498,7 @@ fn Row.currency_after(self, number: Number) -> Currency? {
   if @at(edge) == '+' { return @currency_beside(@padding_end(edge + 1), :after) }
   if not is_minus(@at(edge)) { return @currency_beside(edge, :after) }
   if is_minus(@at(edge - 1)) { return none }  // A dash after another is a rule.
+  if @is_range_dash(edge) { return none }
   currency = try @currency_beside(@padding_end(edge + 1), :after)
 
   // In "50-CHF-Gutschein" or "4711 - Fr. Meier", the dash joins a number to some words.
