@@ -425,3 +425,17 @@ test "dates, times and ranges pass in each language's own form" {
 
   check_forms([german, french, italian, romansh])
 }
+
+test "a finding leaves out the code of a currency that its quote shows" {
+  forms = [
+    "Auszahlung      200.00\nSelbstbehalt    -Fr. 300.00",
+    "Versement       —200,00\nFranchise       -300,00 CHF",
+    "Versamento      200,00\nFranchigia      -EUR 300,00",
+    "Pajament        200.00\nResalva         -CHF 300.00",
+  ]
+  findings = [
+    `fr figure: at "Payout", this has —200,00 where de has 200.00; it has 200,00; rm has 200.00`,
+    `it figure: at "Excess", this has -EUR 300,00 where de has -Fr. 300.00; fr has CHF -300,00; rm has -CHF 300.00`,
+  ]
+  expect_findings(forms, findings)
+}
