@@ -2,7 +2,6 @@
 
 ## Open questions
 - Should a dash that's two or more spaces before an amount, with no currency before it, be a minus? `-   200.00` could be a debit or an empty cell. It's read as positive, as README.md's limits say, so a sign that's drawn only that way is missed.
-- A finding about a currency puts its code before the quoted amount, so `-EUR 200,00` is worded as `EUR -EUR 200,00`. Should it name the currency once?
 - Is `–.50` fifty centimes, as on a Swiss price tag, or minus fifty? It's read as negative, like any minus that touches an amount, so a version that writes it for `0,50` is reported.
 - Should a plan be able to name more currencies and units? `JPY 200`, `200 euros` and `EUR: 200` count as having no currency, so each passes against `CHF 200`. So does `5‰` against `5%`.
 - Should the terminal's echo of a step's last key count as the screen changing? It does, so a program that's slow or hung passes that step if the screen before it had the step's messages too.
@@ -51,7 +50,7 @@ Rules 7 and 8 hold as far as a screen can settle what a dash or a currency belon
 - A minus that touches the front of an amount's currency, or stands between that currency and the digits, is the amount's sign, whatever the padding. So are parentheses, in a language that uses them, and a minus that touches the amount's brackets or fill, as in `-[  200.00]`, `-***200.00` or `[200.00]-`. A dash that joins words is no minus, as in `Total-CHF 5`, `50-CHF-Gutschein` or `4711 - Fr. Meier`. Nor is the one in `[10]-[20]` or `[-] 200.00`.
 - A dash that joins two figures, with only a currency or `%` and no space between them, is neither one's sign, as in `10%-20%` or `€10-€20`. The one in `10 CHF-20` is still the 20's.
 - The long dash `—` is a minus only where it touches the front of an amount or of its currency.
-- An amount is quoted from its minus to its last digit, with each run of spaces shortened to one. A minus, `.–` or `.--` after the digits is quoted too, and so are parentheses that make it negative.
+- An amount is quoted from its minus to its last digit, with each run of spaces shortened to one. A minus, `.–` or `.--` after the digits is quoted too, and so are parentheses that make it negative. A finding about a currency puts its code first, unless the quote shows the currency, as `-Fr. 200.00` does.
 - A figure that doesn't fit its language's format is read by the others' formats if they agree, and is otherwise compared as text, with its sign. It then counts as an amount if it seems to have decimals, as 1,234.50 does. One like 756.1234.5678.97 only gets a currency that no amount takes.
 - If a language's `amounts` line has a plain space, "12 450" is one figure on every screen. Write a no-break space there if the program uses one.
 - Dates are day, month and year, or ISO, on one row. One space may follow each point. A day-month-year date may have a two-digit year, which matches any year that ends in those digits. Of the versions that agree on the rest of a date, those that write the century have to agree, and only they are blamed or listed when they don't.

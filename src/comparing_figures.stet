@@ -45,7 +45,7 @@ fn currency_shown(language: LanguageId, figure: Figure) -> Reported? {
   Reported {
     language,
     key: :code(currency),
-    text: "{currency} {figure.text}",
+    text: if figure.quotes_currency() { figure.text } else { "{currency} {figure.text}" },
     spans: [figure.span],
   }
 }

@@ -47,6 +47,11 @@ const currencies: List<(Text, Text)> = [
   ("£", "GBP"),
 ]
 
+// Whether the figure's quote has its currency, as it does if the minus comes before that.
+pub fn Figure.quotes_currency(self) -> Bool {
+  currencies.any(((spelling, _)) => @text.contains(spelling))
+}
+
 // Reads a format from the way that it writes 1234.50, as in "1'234.50" or "(1 234,50)".
 pub fn Format.from_sample(sample: Str) -> Format? {
   has_parentheses = sample.starts_with("(") and sample.ends_with(")")
