@@ -642,8 +642,10 @@ fn Row.starts_fraction(self, column: Int, formats: [Format]) -> Bool {
   if @at(column - 1).is_digit() { return false }
 
   // In .200.00, the first point is all that's left of a fill.
-  rest = @chars[column + 1..@number_end(column + 1, formats)]
-  if @at(column) == '.' and rest.any(char => char is '.' | ',') { return false }
+  end = @number_end(column + 1, formats)
+  has_later_mark =
+    @chars[column + 1..end].any(char => char is '.' | ',') or @whole_francs_end(end) is not none
+  if @at(column) == '.' and has_later_mark { return false }
 
   has_minus = is_dash(@at(column - 1))
   if has_minus and @currency_beside(column - 1, :before) is not none { return true }

@@ -180,7 +180,7 @@ test "a currency doesn't reach over a border, other text or the end of a row" {
 
 test "a fill may be one character, and may stand before a decimal mark" {
   expect values("CHF {each(".", "*", "_", "…")}1'200.00") == "1200."
-  expect values("CHF .1 200,00", "1 234,50") == "1200."
+  expect values("CHF {each(".1 200,00", ".1 200.–")}", "1 234,50") == "1200."
   expect values(each("CHF [.50]", "CHF ***.50", "CHF __.50")) == ".5"
 }
 
