@@ -1,10 +1,7 @@
 # Notes
 
 ## Open questions
-- Should a dash that's two or more spaces before an amount, with no currency before it, be a minus? `-   200.00` could be a debit or an empty cell. It's read as positive, as README.md's limits say, so a sign that's drawn only that way is missed.
-- Is `–.50` fifty centimes, as on a Swiss price tag, or minus fifty? It's read as negative, like any minus that touches an amount, so a version that writes it for `0,50` is reported.
-- Should a plan be able to name more currencies and units? `JPY 200`, `200 euros` and `EUR: 200` count as having no currency, so each passes against `CHF 200`. So does `5‰` against `5%`.
-- Should the terminal's echo of a step's last key count as the screen changing? It does, so a program that's slow or hung passes that step if the screen before it had the step's messages too.
+- Should a figure on a row of its own count as being at the label above it? It's at no label, so that any value may wrap. So 200.00 on the row below `Payout` passes against 200.00 at `Excess`, and so does an amount under the wrong column heading.
 
 ## Rules that must always hold
 1. Screens are only compared with those from the same step of the same task.
@@ -54,6 +51,6 @@ Rules 7 and 8 hold as far as a screen can settle what a dash or a currency belon
 - A figure that doesn't fit its language's format is read by the others' formats if they agree, and is otherwise compared as text, with its sign. It then counts as an amount if it seems to have decimals, as 1,234.50 does. One like 756.1234.5678.97 only gets a currency that no amount takes.
 - If a language's `amounts` line has a plain space, "12 450" is one figure on every screen. Write a no-break space there if the program uses one.
 - Dates are day, month and year, or ISO, on one row. One space may follow each point. A day-month-year date may have a two-digit year, which matches any year that ends in those digits. Of the versions that agree on the rest of a date, those that write the century have to agree, and only they are blamed or listed when they don't.
-- A space after a point parts two figures if what follows is a date, an amount or a time by itself, as in `1. 08. 01. 27`, `1. 12.50` or `08.01. 14:30`.
+- A space after a point parts two figures if what follows is a date, an amount or a time by itself, as in `1. 08. 01. 27`, `1. 12.50` or `08.01. 14:30`. With a space after just one of its points, a date needs a day and a month that could be real.
 - `14:30`, `14h30`, `14 h 30` and `14.30 Uhr` are times of day, which aren't compared. Digits that no clock could show, such as the ratio `80:20`, are figures. So are a bare `14.30`, and hours of work such as `2.50 h`.
 - The report shows bold, underlined and reversed text, but not the program's colors.
