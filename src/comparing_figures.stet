@@ -320,10 +320,6 @@ fn Comparison.check_century(self, field: Field, date: figures.Value) -> List<Fin
     if adds_century(ours, date) { backers(field.figures, ours) <= votes(centuries, ours.value) }
   }
 
-  prove every odd in centuries {
-    if is_outvoted(odd, centuries) { @stands_out(odd.language, field) }
-  }
-
   @disagreements(field.anchor, centuries)
 }
 

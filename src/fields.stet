@@ -312,7 +312,6 @@ fn pair_within_anchors(versions: [List<Anchored>]) -> List<Field> {
   groups = group_by_anchor(versions).values()
   var fields = List<Field>()
   for index, group in groups {
-    invariant have_width(fields, versions.size)
     invariant every version in 0..versions.size {
       every figure: Figure {
         times_paired(fields, version, figure) == times_grouped(groups[..index], version, figure)

@@ -672,6 +672,8 @@ fn Row.figures(self, own: [Format], others: [Format]) -> List<Figure> {
   while at < @chars.size {
     invariant at >= 0
       and not (is_numeral(char_in(@chars, at - 1)) and is_numeral(char_in(@chars, at)))
+
+    // Only dates are finished here. A number has to wait for the one after it.
     invariant every figure in figures {
       figure.digits.row == @index
         and figure.value is :date(_)
@@ -717,6 +719,7 @@ fn Row.figures(self, own: [Format], others: [Format]) -> List<Figure> {
       figure.digits.row == @index and is_faithful(figure, @chars, own, others)
     }
 
+    // Each digit is in a time, a figure or a number that's still to come.
     invariant every column in 0..@chars.size {
       not is_numeral(char_in(@chars, column))
         or is_in_time(@chars, column)
