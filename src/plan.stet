@@ -35,8 +35,13 @@ pub type Action =
   | type_text(Text)
   | type_amount(Text)  // with a point for its decimal mark
 
-// Some actions, and the messages on the screen that they should lead to.
-pub data Step { actions: List<Action> = [], landmarks: List<EntryId> = [] }
+// Some actions, and the messages on the screen that they should lead to. If that has a table,
+// `key_heading` is the one over its key column.
+pub data Step {
+  actions: List<Action> = [],
+  landmarks: List<EntryId> = [],
+  key_heading: EntryId? = none,
+}
 
 pub data Task { title: Text, steps: List<Step> } where steps.size > 0
 
@@ -198,15 +203,22 @@ fn Line.actions(self, book: Phrasebook) -> List<Action> {
   }
 }
 
+fn Line.is_landmark(self) -> Bool { @keyword is "see" | "table" }
+
 fn Section.task(self, book: Phrasebook) -> Task {
   // Keys are only safe to send to a screen that's known, and a step only ends at one.
-  if @body.first()?.keyword != "see" or @body.last()?.keyword != "see" {
+  if @body.first()?.is_landmark() != true or @body.last()?.is_landmark() != true {
     fail @head.mistake("a task has to begin and end with a see line")
   }
 
   var steps = List<Step>(), step = Step {}
   for line in @body {
-    if line.keyword == "see" {
+    if line.keyword == "table" {
+      if step.key_heading is not none { fail line.mistake("a step has only one table line") }
+      step.key_heading = line.entry(book)
+    }
+
+    if line.is_landmark() {
       step.landmarks.push(line.entry(book))
     } else {
       if not step.landmarks.is_empty() { steps.push(replace(edit step, Step {})) }

@@ -107,3 +107,19 @@ test "a mistake in a task is reported with its line" {
   expect task_mistake("see &Pay\ntype-amount {each("1,50", "1.", "1.2.3", "-")}\nsee &Pay")
     == "3: expected an amount such as 1234.50"
 }
+
+test "a table line acts as a see line, and names its own step's key heading" {
+  [task] = tasks_of("table &Pay\ntype a\nsee &Pay\ntype b\nsee &Pay\ntable Main menu")
+    else panic("not one task")
+  expect task.steps == [
+    Step { landmarks: [1], key_heading: 1 },
+    Step { actions: [:type_text("a")], landmarks: [1] },
+    Step { actions: [:type_text("b")], landmarks: [1, 0], key_heading: 0 },
+  ]
+}
+
+test "a second table in one step is a mistake" {
+  expect task_mistake("table &Pay\nsee &Pay\ntable {each("&Pay", "Main menu")}")
+    == "4: a step has only one table line"
+  expect task_mistake("table Pay") == `2: no catalog has the msgid "Pay"`
+}
