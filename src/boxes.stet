@@ -19,6 +19,8 @@ table Piece    | up: Bool | down: Bool | left: Bool | right: Bool | glyphs: Str 
 const pieces: Map<Char, Piece> =
   Map.of_pairs(Piece.all.flat_map(piece => piece.glyphs.char_list().map(glyph => (glyph, piece))))
 
+pub fn is_horizontal(char: Char) -> Bool { pieces.get(char) == :horizontal }
+
 fn piece_at(screen: Screen, row: Int, column: Int) -> Piece? {
   char = screen.char_at(row, column)
   if char != '+' { return try pieces.get(char) }

@@ -68,7 +68,7 @@ pub data Area { view: read View, sightings: [Sighting], frames: [Frame], box: In
 pub fn Area.has(self, span: Span) -> Bool { boxes.innermost(@frames, span.row, span.start) == @box }
 
 // The places on a row that aren't blank, between the box's own walls.
-pub fn Area.marks(self, row: Int) -> List<Span> {
+fn Area.marks(self, row: Int) -> List<Span> {
   (start, end) = if @box is some(box) {
     (@frames[box].left + 1, @frames[box].right)
   } else {
@@ -82,6 +82,22 @@ pub fn Area.marks(self, row: Int) -> List<Span> {
   }
 
   marks
+}
+
+pub fn Area.walls(self, row: Int) -> List<Int> {
+  @marks(row).map(mark => mark.start).filter(column => @view.screen.is_wall(row, column))
+}
+
+// A ruled line has no letters or digits. It's drawn as a border is, or with any repeated sign.
+pub fn Area.is_ruled(self, row: Int) -> Bool {
+  screen = @view.screen
+  marks = @marks(row).map(mark => mark.start)
+  not marks.any(column => screen.is_letter(row, column) or screen.char_at(row, column).is_digit())
+    and marks.any(column => {
+      char = screen.char_at(row, column)
+      boxes.is_horizontal(char)
+        or (not screen.is_wall(row, column) and screen.char_at(row, column + 1) == char)
+    })
 }
 
 fn Area.pieces(self, row: Int, figures: [Figure]) -> List<Piece> {

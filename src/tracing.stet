@@ -208,10 +208,7 @@ fn choose(book: Phrasebook, view: View, readings: [Reading], evidence: Evidence)
   var sightings = List<Sighting>(), missing = copy evidence.missing
   for reading in plausible.sorted_by(each_one => rank(book, view, evidence, each_one)) {
     spans = reading.found.spans
-    taken = sightings.find_where(sighting => {
-      sighting.best().found.spans.any(span => spans.any(other => span.overlaps(other)))
-    })
-
+    taken = sightings.find_where(sighting => sighting.overlaps(spans))
     if taken is some(index) {
       if sightings[index].best().found.spans == spans { sightings[index].readings.push(reading) }
     } else if reading.is_convincing() {
@@ -309,6 +306,17 @@ fn Evidence.seeking(entry: EntryId) -> Evidence {
 // Traces one screen that should show an entry.
 pub fn look_for(book: Phrasebook, view: View, entry: EntryId) -> List<Sighting> {
   choose(book, view, lone_readings(book, view), Evidence.seeking(entry))
+}
+
+// The same, but it takes any other message to be expected too, as a table's headings are.
+pub fn look_for_any(book: Phrasebook, view: View, entry: EntryId) -> List<Sighting> {
+  readings = lone_readings(book, view)
+  missing = Map.of(readings, reading => (reading.entry, readings.size))
+  choose(book, view, readings, Evidence { missing, sought: entry })
+}
+
+pub fn Sighting.overlaps(self, spans: [Span]) -> Bool {
+  @best().found.spans.any(span => spans.any(other => span.overlaps(other)))
 }
 
 // A whole message isn't taken for the beginning of a longer one, unless an ellipsis follows it.

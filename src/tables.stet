@@ -1,0 +1,165 @@
+// Reads a table off one screen.
+import ./boxes { Frame }
+import ./cells { Area, Cell, Piece }
+import ./menus
+import ./phrasebook { EntryId, Phrasebook }
+import ./screen { Span }
+import ./tracing { Sighting, View }
+
+// It has a cell for each heading. `top` is the screen's row that it starts on.
+pub data Row { top: Int, cells: List<Cell> }
+
+// `key` is the position of the key's heading. The first row is the headings, with any lines that
+// continue them.
+pub data Table { headings: List<Cell> = [], key: Int = 0, rows: List<Row> = [] }
+
+// The places of the headings, and of the walls on their row.
+data Layout { headings: List<Span>, walls: List<Int>, key: Int }
+
+// The heading between the same walls as a cell, if there's just one. A row with as many walls as
+// the headings have is taken to have theirs, though a long text may have shifted them.
+fn Layout.walled_in_with(self, cell: Span, walls: [Int]) -> Int? {
+  heading_walls = if walls.size == @walls.size { @walls[..] } else { walls }
+  passed = walls.count(wall => wall < cell.start)
+  is_between = @headings.map(heading => heading_walls.count(wall => wall < heading.start) == passed)
+  if is_between.count(is_one => is_one) == 1 { is_between.find(true) } else { none }
+}
+
+fn overlap(a: Span, b: Span) -> Int { min(a.end, b.end) - max(a.start, b.start) }
+
+// The heading that a span overlaps most, or else the nearest on its left, or else the first.
+fn Layout.heading_over(self, span: Span) -> Int {
+  closest = @headings.find_max_by(heading => (overlap(heading, span), -heading.start))
+  if closest is some(index) and overlap(@headings[index], span) > 0 { return index }
+  @headings.find_last_where(heading => heading.start < span.start) else 0
+}
+
+// Places each piece of a cell that overlaps two headings.
+fn Layout.share_out(self, cell: Cell, edit columns: List<Cell>) {
+  for piece in cell.pieces {
+    column = @heading_over(piece.span)
+    if piece.content is not :trimming(digits) or @heading_over(digits) == column {
+      columns[column].pieces.push(piece)
+    } else if column == @key
+        and columns[column].pieces.last().map(last => piece.span.start - last.span.end > 1)
+          != true {
+      // A key such as "EUR" or "Fr. Meier" looks like the currency of the amount beside it.
+      columns[column].pieces.push(Piece { ..piece, content: :word })
+    }
+  }
+}
+
+// What one row of the screen has under each heading.
+fn Layout.columns_on(self, area: Area, row: Int) -> List<Cell> {
+  walls = area.walls(row)
+  var columns = List.filled(@headings.size, Cell {})
+  for cell in area.cells(row) {
+    span = cell.spans()[0]
+    if @walled_in_with(span, walls) is some(column) {
+      columns[column].pieces.extend(cell.pieces)
+    } else if @headings.count(heading => overlap(heading, span) > 0) > 1 {
+      @share_out(cell, edit columns)
+    } else {
+      columns[@heading_over(span)].pieces.extend(cell.pieces)
+    }
+  }
+
+  columns
+}
+
+// A cell may happen to have the words of an item, but it has no mark on its key.
+fn is_menu(area: Area, items: [menus.Item], row: Int, key: Cell) -> Bool {
+  is_data = not key.pieces.is_empty() and key.sightings().is_empty()
+  area.sightings.any(sighting => {
+    best = sighting.best()
+    best.start().row == row
+      and area.has(best.start())
+      and items.any(item => item.spans == best.found.spans)
+      and (not is_data or best.is_key_marked(area.view.screen))
+  })
+}
+
+// Adds the rows below the headings.
+fn Table.read_rows(edit self, book: Phrasebook, area: Area, layout: Layout) {
+  screen = area.view.screen
+  items = menus.items_on(book, screen, area.sightings)
+  bottom = if area.box is some(box) { area.frames[box].bottom } else { screen.rows.size }
+  var follows_rule = false
+  for row in @rows[0].top + 1..bottom {
+    if area.is_ruled(row) {
+      follows_rule = true
+      continue
+    }
+
+    cells = layout.columns_on(area, row)
+    if cells.all(cell => cell.pieces.is_empty()) or is_menu(area, items, row, cells[@key]) {
+      return
+    }
+
+    if cells[@key].pieces.any(piece => piece.content is not :more) {
+      @rows.push(Row { top: row, cells })
+    } else if follows_rule {
+      return
+    } else {
+      for column, cell in cells {
+        @rows[@rows.size - 1].cells[column].pieces.extend(cell.pieces)
+      }
+    }
+
+    follows_rule = false
+  }
+}
+
+// Where the key's heading is. Its row has the most other messages in its box.
+fn find_key_heading(sightings: [Sighting], frames: [Frame], entry: EntryId) -> Span? {
+  (candidates, others) = (
+    sightings.filter(sighting => sighting.reading_as(entry) is not none),
+    sightings.filter(sighting => sighting.reading_as(entry) is none),
+  )
+
+  likeliest = try candidates.min_by(candidate => {
+    here = candidate.best().start()
+    box = boxes.innermost(frames, here.row, here.start)
+    beside = others.count(other => {
+      there = other.best().start()
+      there.row == here.row and boxes.innermost(frames, there.row, there.start) == box
+    })
+
+    (-beside, here.row, not candidate.stands_alone)
+  })
+
+  likeliest.best().start()
+}
+
+// Adds the messages that would count for `see`, though no other screen backs them up.
+fn with_clipped(book: Phrasebook, view: View, known: [Sighting], entry: EntryId) -> List<Sighting> {
+  known + tracing.look_for_any(book, view, entry).filter(sighting => {
+    not known.any(other => other.overlaps(sighting.best().found.spans))
+  })
+}
+
+// Returns a table with no headings if the key's can't be found.
+pub fn find(
+  book: Phrasebook,
+  view: View,
+  sightings: [Sighting],
+  frames: [Frame],
+  key_heading: EntryId,
+) -> Table {
+  candidates = with_clipped(book, view, sightings, key_heading)
+  place = find_key_heading(candidates, frames, key_heading) else return Table {}
+  box = boxes.innermost(frames, place.row, place.start)
+  head = Area { view, sightings: candidates, frames, box }
+  headings = head.cells(place.row)
+  spans = headings.map(heading => heading.spans()[0])
+  key = spans.find_where(span => span.contains(place)) else panic("a message is in a cell")
+
+  // The rows may have a box of their own, right under the headings.
+  inner = boxes.innermost(frames, place.row + 1, place.start)
+  has_inner_box = inner is some(index) and frames[index].top == place.row + 1
+  body = Area { view, sightings, frames, box: if has_inner_box { inner } else { box } }
+
+  var found = Table { headings, key, rows: [Row { top: place.row, cells: headings }] }
+  found.read_rows(book, body, Layout { headings: spans, walls: head.walls(place.row), key })
+  found
+}

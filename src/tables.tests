@@ -1,0 +1,125 @@
+import ./helpers { book_of, views_of }
+
+const catalogs = """
+  Number = Nummer = Numéro
+  Status = Status = Statut
+  Payout = Auszahlung = Versement
+  In review = in der Prüfung = en examen
+  &Back = &Zurück = &Retour
+  """
+
+fn table_on(view: View) -> Table {
+  book = book_of(catalogs)
+  find(book, view, tracing.trace(book, [view])[0], boxes.find(view.screen), 0)
+}
+
+// Each row, headings first, with a slash between its cells.
+fn rows_on(screen: Str) -> List<Text> {
+  view = views_of([screen])[0]
+  table_on(view).rows.map(row => row.cells.map(cell => cell.quote(view.screen)).join("/"))
+}
+
+test "the headings are the row with the most other messages, or the topmost of those" {
+  expect rows_on("Nummer\nNummer  Status\n1       a") == ["Nummer/Status", "1/a"]
+  expect rows_on("Nummer  Status\n1       a\n\nNummer  Auszahlung") == ["Nummer/Status", "1/a"]
+  expect rows_on("Status  Auszahlung\n1       2") == []
+}
+
+test "untranslated and clipped headings count, though no other screen has them" {
+  headings = each("Numéro  Versement", "Number  Payout", "Numm    Auszahl", "Num…    Ausz…")
+  found = table_on(views_of(["Nummer\n{headings}"])[0])
+  expect found.headings.map(cell => cell.only_message()?.best().entry) == [0, 2]
+}
+
+test "a table stays inside its box" {
+  screen = """
+    Nummer ┌──────────────┐
+         7 │Nummer  Status│
+         8 │1       a     │ 9
+           └──────────────┘
+            2       b
+    """
+
+  expect rows_on(screen) == ["Nummer/Status", "1/a"]
+}
+
+test "messages in another box don't make a row the headings" {
+  screen =
+    "        ┌──────────────────┐\nNummer  │Status  Auszahlung│\n        └──────────────────┘"
+  expect rows_on("{screen}\nNummer  Status\n1       a") == ["Nummer/Status", "1/a"]
+}
+
+test "a box beside a table isn't part of it, but one under its headings is" {
+  beside = "Nummer  Status  ┌───┐\n1       a       │ 5 │\n2       b       └───┘"
+  under = " Nummer  Status\n┌──────────────┐\n│1       a     │\n│2       b     │\n└──────────────┘"
+  expect rows_on(each(beside, under)) == ["Nummer/Status", "1/a", "2/b"]
+}
+
+test "ruled lines are passed over" {
+  rule =
+    each("--------------", "======  ======", "──────┼───────", "|:----+------|", "______", "- - -")
+  expect rows_on("Nummer  Status\n{rule}\n1       a\n{rule}\n2       b")
+    == ["Nummer/Status", "1/a", "2/b"]
+}
+
+test "a blank row or a menu ends a table" {
+  end = each(
+    "",
+    "       │",
+    "Zurück",
+    "        Zurück",
+    "F3 Zurück",
+    "1/2     [Z]urück",
+    "z  Zurück",
+  )
+  expect rows_on("Nummer  Status\n1       a\n{end}\n2       b") == ["Nummer/Status", "1/a"]
+}
+
+test "a cell with a menu item's words doesn't end a table" {
+  expect rows_on("Nummer  Status\n1       Zurück") == ["Nummer/Status", "1/Zurück"]
+}
+
+test "a row with no key continues the one above, unless a ruled line is between them" {
+  expect rows_on("Nummer  Status\n        neu\n1       a\n        b\n---\n        c\n2       d")
+    == ["Nummer/Status neu", "1/a b"]
+}
+
+test "the rest of a wrapped message isn't a key" {
+  expect rows_on("Nummer   Status\nin der   a\nPrüfung  b")
+    == ["Nummer/Status", "in der Prüfung/a b"]
+}
+
+test "a cell belongs to the only heading between its walls, even if they've shifted" {
+  headings = "  Nummer│        Status │    Auszahlung"
+  expect rows_on("{headings}\n1       │a   b          │2")[1] == "1/a b/2"
+  expect rows_on("{headings}\n1 ist zu lang │a              │2")[1] == "1 ist zu lang/a/2"
+
+  // This row has lost its first wall.
+  expect rows_on("{headings}\n1                a      │2")[1] == "1/a/2"
+}
+
+test "without walls it's the heading that it overlaps, the nearest on its left, or the first" {
+  screen = """
+         Nummer     Status     Auszahlung
+    1          a  bcd      e             2
+    """
+
+  expect rows_on(screen)[1] == "1 a/bcd e/2"
+}
+
+test "in a cell that overlaps two headings, each message, figure and word has its own place" {
+  screen = """
+    Nummer Nr  Status  Auszahlung
+    4711 ab in der Prüfung 200.00
+    4712       CHF          80.00
+    4713  CHF               80.00
+    """
+
+  expect rows_on(screen)[1..] == ["4711 ab/in der Prüfung/200.00", "4712//80.00", "4713//80.00"]
+}
+
+test "a key may look like the currency of the amount beside it" {
+  expect rows_on("Nummer     Auszahlung\nEUR              0.95\nKonto USD        0.88")[1..]
+    == ["EUR/0.95", "Konto USD/0.88"]
+  expect rows_on("Auszahlung  Nummer\n    200.00  Fr. Meier")[1..] == ["200.00/Fr. Meier"]
+}
