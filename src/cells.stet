@@ -58,6 +58,11 @@ pub fn Cell.as_message(self, screen: Screen) -> Sighting? {
   if has_other_words { none } else { @only_message() }
 }
 
+// Whether the cell is a message, and not one of the texts that a plan says are data.
+pub fn Cell.is_surely_message(self, screen: Screen, data: [Text]) -> Bool {
+  @as_message(screen) is not none and not data.has(@quote(screen))
+}
+
 fn has_letter(screen: Screen, span: Span) -> Bool {
   any column in span.start..span.end { screen.is_letter(span.row, column) }
 }

@@ -327,6 +327,13 @@ pub fn Sighting.reading_as(self, entry: EntryId) -> Reading? {
   })
 }
 
+// The entries that it may be, the likeliest first.
+pub fn Sighting.entries(self) -> List<EntryId> {
+  Set.of(@readings.map(reading => reading.entry))
+    .keys()
+    .filter(entry => @reading_as(entry) is not none)
+}
+
 pub fn shows(book: Phrasebook, view: View, entry: EntryId) -> Bool {
   look_for(book, view, entry).any(sighting => sighting.reading_as(entry) is not none)
 }
