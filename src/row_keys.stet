@@ -65,6 +65,9 @@ pub fn RowKey.new(book: Phrasebook, exemptions: Exemptions, screen: Screen, cell
   RowKey { text: cell.quote(screen), parts, may_be_data }
 }
 
+// For keys that vary, which all match each other.
+pub fn RowKey.matching_any(self) -> RowKey { RowKey { ..self, parts: [] } }
+
 // A name is the same on every screen, though one language may have a word of it as a message.
 pub fn RowKey.matches(self, other: RowKey) -> Bool {
   if (@may_be_data or other.may_be_data) and @text == other.text { return true }

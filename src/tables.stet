@@ -13,6 +13,8 @@ pub data Row { top: Int, cells: List<Cell> }
 // continue them.
 pub data Table { headings: List<Cell> = [], key: Int = 0, rows: List<Row> = [] }
 
+pub fn Table.body(self) -> [Row] { @rows[min(1, @rows.size)..] }
+
 // The places of the headings, and of the walls on their row.
 data Layout { headings: List<Span>, walls: List<Int>, key: Int }
 

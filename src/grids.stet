@@ -1,0 +1,96 @@
+// Lays the versions' tables over each other, so that their rows and columns correspond.
+import ./cells { Cell }
+import ./phrasebook { EntryId, Phrasebook }
+import ./plan { Exemptions }
+import ./row_keys { RowKey }
+import ./tables { Table }
+import ./tracing { View }
+
+// `places` has its position in each version's table. A column is paired if it has a `heading`,
+// which is then on every screen. The others only stand together by their order.
+pub data Column { heading: EntryId?, places: List<Int?> }
+
+// `key` is as the first version with the row shows it, and is none for the row of headings.
+// `places` has its position in each version's table.
+pub data Row { key: Text?, places: List<Int?> }
+
+// Rows and columns are in the order that the versions first show them. A step without a table has
+// none.
+pub data Grid { tables: List<Table> = [], columns: List<Column> = [], rows: List<Row> = [] }
+
+// The entries that a heading may be, the likeliest first.
+fn entries_of(heading: Cell) -> List<EntryId> { heading.only_message()?.entries() else [] }
+
+// The likeliest of a table's free headings to be the same as `model`, which is taken for `entry`.
+fn counterpart(headings: [Cell], free: [Int], model: Cell, entry: EntryId) -> Int? {
+  values = model.figures().map(figure => figure.value)
+  candidates = free.filter(place => entries_of(headings[place]).has(entry))
+  try candidates.min_by(place => {
+    heading = headings[place]
+    (heading.figures().map(figure => figure.value) != values, entries_of(heading)[0] != entry)
+  })
+}
+
+// The column of one of the first version's headings, if every version has a free one like it.
+fn paired_column(shown: [Table], free: [List<Int>], place: Int, key_heading: EntryId) -> Column? {
+  if place == shown[0].key {
+    if shown.any(found => found.headings.is_empty()) { return none }
+    return Column { heading: key_heading, places: shown.map(found => some(found.key)) }
+  }
+
+  model = shown[0].headings[place]
+  for entry in entries_of(model) {
+    places = List.filled_by(shown.size, version => {
+      found = shown[version]
+      others = free[version].filter(other => other != found.key)
+      if version == 0 { some(place) } else { counterpart(found.headings, others, model, entry) }
+    })
+
+    if not places.has(none) { return Column { heading: entry, places } }
+  }
+
+  none
+}
+
+fn pair_columns(shown: [Table], key_heading: EntryId) -> List<Column> {
+  first = shown.first() else return []
+  var columns = List<Column>()
+  var free = shown.map(found => List.filled_by(found.headings.size, place => Int(place)))
+  for place in 0..first.headings.size {
+    column = paired_column(shown, free, place, key_heading) else continue
+    for version, taken in column.places { free[version].retain(other => other != taken) }
+    columns.push(column)
+  }
+
+  unpaired_count = free.map(places => places.size).max() else 0
+  for index in 0..unpaired_count {
+    columns.push(Column { heading: none, places: free.map(places => try places.get(index)) })
+  }
+
+  columns.sorted_by(column => column.places[0] else first.headings.size)
+}
+
+// Takes a table for each view.
+pub fn Grid.new(
+  book: Phrasebook,
+  exemptions: Exemptions,
+  views: [View],
+  take shown: List<Table>,
+  key_heading: EntryId,
+) -> Grid {
+  keys = List.filled_by(views.size, version => {
+    found = shown[version]
+    found.body().map(row => {
+      key = RowKey(book, exemptions, views[version].screen, row.cells[found.key])
+      if exemptions.varying.has(key_heading) { key.matching_any() } else { key }
+    })
+  })
+
+  head = Row { key: none, places: shown.map(found => found.rows.first().map(_ => 0)) }
+  body = row_keys.pair(keys).map(pairing => Row {
+    key: some(pairing.keys[0].text),
+    places: pairing.places.map(place => place.map(index => index + 1)),
+  })
+
+  Grid { columns: pair_columns(shown, key_heading), tables: shown, rows: [head] + body }
+}
