@@ -2,19 +2,26 @@
 part comparing_figures
 
 import ./boxes { Edge, Frame }
-import ./fields { Anchor, Anchored, Field, Labels }
+import ./fields { Anchor, Anchored, Field, Labels, Slot }
 import ./figures { Figure }
 import ./findings { Finding, Kind }
+import ./grids { Grid, Seat }
 import ./menus
 import ./phrasebook { EntryId, LanguageId, Phrasebook }
 import ./plan { Exemptions }
 import ./screen { Span }
+import ./tables
 import ./tracing { Reading, Sighting, View }
 
 // A version's screen, with all that has been recognized on it.
-data Traced { view: View, sightings: List<Sighting>, frames: List<Frame> }
+data Traced { view: View, sightings: List<Sighting>, frames: List<Frame>, seats: Map<Span, Seat> }
 
-type Comparison { book: read Phrasebook, exemptions: read Exemptions, screens: List<Traced> }
+type Comparison {
+  book: read Phrasebook,
+  exemptions: read Exemptions,
+  screens: List<Traced>,
+  grid: Grid,
+}
 
 fn Comparison.name(self, entry: EntryId) -> Text { "\"{@book.entries[entry].name}\"" }
 
@@ -176,21 +183,37 @@ fn Comparison.borders(self, traced: Traced) -> List<Finding> {
   found
 }
 
-fn Comparison.new(book: Phrasebook, views: [View], exemptions: Exemptions) -> Comparison {
+fn Comparison.new(
+  book: Phrasebook,
+  views: [View],
+  exemptions: Exemptions,
+  key_heading: EntryId?,
+) -> Comparison {
   claim identical(result.book, book) and result.exemptions == exemptions
   claim result.screens.size == views.size
   claim every index, traced in result.screens { traced.view == views[index] }
 
   sightings = tracing.trace(book, views)
+  frames = views.map(view => boxes.find(view.screen))
+  var grid = Grid {}
+  if key_heading is some(entry) {
+    shown = List.filled_by(views.size, index => {
+      tables.find(book, views[index], sightings[index], frames[index], entry)
+    })
+
+    grid = Grid(book, exemptions, views, shown, entry)
+  }
+
   screens = List.filled_by(views.size, index => {
     Traced {
       view: views[index],
       sightings: sightings[index],
-      frames: boxes.find(views[index].screen),
+      frames: frames[index],
+      seats: grid.seats(index),
     }
   })
 
-  Comparison { book, exemptions, screens }
+  Comparison { book, exemptions, screens, grid }
 }
 
 // All that's wrong with one screen, apart from its figures.
@@ -215,8 +238,14 @@ fn Comparison.findings(self) -> List<Finding> {
   @figures() + @screens.flat_map(traced => @wording_and_layout(traced))
 }
 
-pub fn compare(book: Phrasebook, views: [View], exemptions: Exemptions) -> List<Finding> {
-  spec comparison = Comparison(book, views, exemptions)
+// If the screens show a table, `key_heading` is the one over its key column.
+pub fn compare(
+  book: Phrasebook,
+  views: [View],
+  exemptions: Exemptions,
+  key_heading: EntryId? = none,
+) -> List<Finding> {
+  spec comparison = Comparison(book, views, exemptions, key_heading)
 
   // Every figure is in a field, and a version is reported just where the fields differ.
   claim comparison.is_covered_by(comparison.form())
@@ -231,5 +260,5 @@ pub fn compare(book: Phrasebook, views: [View], exemptions: Exemptions) -> List<
     }
   }
 
-  findings.merged(Comparison(book, views, exemptions).findings())
+  findings.merged(Comparison(book, views, exemptions, key_heading).findings())
 }

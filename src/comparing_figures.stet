@@ -17,6 +17,11 @@ fn Traced.spells_out(self, anchor: Anchor) -> Bool {
   @leaves_out(entry, name)
 }
 
+// Whether a version needn't have a figure in a field, since it spells it out or lacks the row.
+fn Comparison.is_excused(self, field: Field, version: Int) -> Bool {
+  @screens[version].spells_out(field.anchor) or @grid.lacks(field.slot, version)
+}
+
 // Sets a plural form's 1 apart from its other values, if some version spells it out.
 fn Comparison.with_singular(self, anchor: Anchor, figure: Figure) -> Anchor {
   claim result == anchor or figure.text == "1"
@@ -62,7 +67,20 @@ spec fn is_outvoted(odd: Reported, field: [Reported]) -> Bool {
   (any other in field { other.key != odd.key }) and 2 * votes(field, odd.key) <= field.size
 }
 
-fn Comparison.disagreements(self, anchor: Anchor, field: [Reported]) -> List<Finding> {
+// How a finding about a field begins.
+fn Comparison.place_of(self, field: Field) -> Text {
+  if field.slot is some(slot) and @grid.rows[slot.row].key is some(key) {
+    if slot.column is some(column) and @grid.columns[column].heading is some(heading) {
+      return "for \"{key}\" at {@name(heading)}, "
+    }
+
+    return "for \"{key}\", "
+  }
+
+  if field.anchor.entry() is some(entry) { "at {@name(entry)}, " } else { "" }
+}
+
+fn Comparison.disagreements(self, place: Str, field: [Reported]) -> List<Finding> {
   claim are_all(result, :figure)
 
   // Of two versions that differ, at least one is reported.
@@ -79,7 +97,6 @@ fn Comparison.disagreements(self, anchor: Anchor, field: [Reported]) -> List<Fin
     }
   }
 
-  place = if anchor.entry() is some(entry) { "at {@name(entry)}, " } else { "" }
   var found = List<Finding>()
   verdicts = fields.odd_ones_out(field.map(shown => shown.key))
   for index, is_odd in verdicts {
@@ -99,11 +116,22 @@ fn Comparison.disagreements(self, anchor: Anchor, field: [Reported]) -> List<Fin
   found
 }
 
+fn Traced.slot_of(self, figure: Figure) -> Slot? { @seats.get(figure.digits)?.slot }
+
+// In a table, a figure can only belong to a message in its own cell.
+fn Traced.owner_of(self, figure: Figure) -> fields.Owner {
+  seat = @seats.get(figure.digits) else return fields.owner_of(figure.span, @sightings, @frames)
+  fields.owner_of(figure.span, seat.sightings, @frames)
+}
+
+fn Comparison.is_in_varying_column(self, traced: Traced, figure: Figure) -> Bool {
+  traced.seats.get(figure.digits)?.heading is some(heading) and @exemptions.varying.has(heading)
+}
+
 // The places of the figures that are some label's value.
 fn Traced.label_values(self) -> Set<Span> {
   var places = Set<Span>()
-  by_label =
-    @view.figures.group_by(figure => fields.owner_of(figure.span, @sightings, @frames).label)
+  by_label = @view.figures.group_by(figure => @owner_of(figure).label)
   for label, labeled in by_label {
     some(span) = label else continue
     places.extend(fields.value_of_label(@view.screen, span, labeled).map(figure => figure.span))
@@ -120,24 +148,34 @@ fn Comparison.is_exempt(self, anchor: Anchor, is_label_value: Bool) -> Bool {
 }
 
 fn Comparison.anchored_figures(self, traced: Traced) -> List<Anchored> {
-  claim every anchored in result { traced.view.figures.has(anchored.figure) }
+  claim every anchored in result {
+    traced.view.figures.has(anchored.figure) and anchored.slot == traced.slot_of(anchored.figure)
+  }
+
   claim every figure in traced.view.figures {
     @may_vary(traced, figure) or any anchored in result { anchored.figure == figure }
   }
 
   label_values = traced.label_values()
   traced.view.figures.filter_map(figure => {
-    anchor = fields.anchor_of(figure.span, traced.sightings, traced.frames)
+    if @is_in_varying_column(traced, figure) { return none }
+    anchor = traced.owner_of(figure).anchor
     if @is_exempt(anchor, label_values.has(figure.span)) { return none }
     box = boxes.innermost(traced.frames, figure.span.row, figure.span.start)
-    Anchored { anchor: @with_singular(anchor, figure), figure, box }
+    Anchored { anchor: @with_singular(anchor, figure), figure, box, slot: traced.slot_of(figure) }
   })
 }
 
-// Whether a figure is in a message that the plan lists under `varies`, or is labeled by one that
-// has no place for a value.
+// Whether a figure is in a message that the plan lists under `varies`, is in a column that has one
+// for its heading, or is labeled by one that has no place for a value.
 spec fn Comparison.may_vary(self, traced: Traced, figure: Figure) -> Bool {
-  anchor = fields.anchor_of(figure.span, traced.sightings, traced.frames)
+  if traced.seats.get(figure.digits) is some(seat)
+      and seat.heading is some(heading)
+      and @exemptions.varying.has(heading) {
+    return true
+  }
+
+  anchor = traced.owner_of(figure).anchor
   entry = anchor.entry() else return false
   @exemptions.varying.has(entry)
     and if anchor is :label(_) {
@@ -150,7 +188,7 @@ spec fn Comparison.may_vary(self, traced: Traced, figure: Figure) -> Bool {
 }
 
 // Whether these fields have all the figures on the screens, apart from those that may vary, and no
-// others.
+// others. A field never mixes figures from different rows or paired columns of a table.
 spec fn Comparison.is_covered_by(self, form: [Field]) -> Bool {
   (every field in form { field.figures.size == @screens.size })
     and every version, traced in @screens {
@@ -158,24 +196,67 @@ spec fn Comparison.is_covered_by(self, form: [Field]) -> Bool {
         @may_vary(traced, figure) or any field in form { field.shows(version, figure) }
       })
         and every field in form {
-          if field.figures[version] is some(figure) { traced.view.figures.has(figure) }
+          if field.figures[version] is some(figure) {
+            traced.view.figures.has(figure) and traced.slot_of(figure) == field.slot
+          }
         }
     }
 }
 
-fn Comparison.labels(self) -> List<Labels> {
-  shown = @screens.map(traced => Set.of(traced.sightings.map(sighting => sighting.best().entry)))
-  @screens.map(traced => {
-    sightings =
-      traced.sightings.filter(sighting => shown.all(entries => entries.has(sighting.best().entry)))
-    Labels { sightings, frames: traced.frames }
+// For each of these versions, the messages in a slot that they all show there.
+fn Comparison.labels(self, slot: Slot?, versions: [Int]) -> List<Labels> {
+  all = versions.map(version => {
+    Labels {
+      sightings: if slot is some(place) {
+        @grid.cells_at(place, version).flat_map(cell => cell.sightings())
+      } else {
+        @screens[version].sightings
+      },
+      frames: @screens[version].frames,
+    }
   })
+
+  shown = all.map(labels => Set.of(labels.sightings.map(sighting => sighting.best().entry)))
+  all.map(labels => {
+    sightings =
+      labels.sightings.filter(sighting => shown.all(entries => entries.has(sighting.best().entry)))
+    Labels { ..labels, sightings }
+  })
+}
+
+// Pairs each version's figures from one slot. Those that lack its row are left out meanwhile, so
+// that they don't throw off the others.
+fn Comparison.fields_at(self, slot: Slot?, versions: [List<Anchored>]) -> List<Field> {
+  present = List
+    .filled_by(versions.size, version => Int(version))
+    .filter(version => not (versions[version].is_empty() and @grid.lacks(slot, version)))
+  fields.pair(present.map(version => versions[version]), @labels(slot, present)).map(field => {
+    figures = List.filled_by(versions.size, version => field.figures[try present.find(version)])
+    Field { anchor: field.anchor, figures, slot }
+  })
+}
+
+// A table's fields come last, by row and then by column.
+fn Comparison.rank(self, field: Field) -> (Int, Int) {
+  for version, figure in field.figures {
+    if figure is some(shown) and @screens[version].seats.get(shown.digits) is some(seat) {
+      return (seat.slot.row, seat.column)
+    }
+  }
+
+  (-1, 0)
 }
 
 fn Comparison.form(self) -> List<Field> {
   claim @is_covered_by(result)
 
-  fields.pair(@screens.map(traced => @anchored_figures(traced)), @labels())
+  anchored = @screens.map(traced => @anchored_figures(traced))
+  slots = Set.of(anchored.flat_map(figures => figures.map(each_one => each_one.slot))).keys()
+  slots
+    .flat_map(slot => {
+      @fields_at(slot, anchored.map(figures => figures.filter(each_one => each_one.slot == slot)))
+    })
+    .sorted_by(field => @rank(field))
 }
 
 // Two dates only differ in their centuries if both write one.
@@ -186,15 +267,15 @@ spec fn are_different(ours: figures.Value, theirs: figures.Value) -> Bool {
 }
 
 // Whether two versions have different values or currencies in a field, or just one has a figure
-// there and the other hasn't spelled it out.
+// there and the other has no excuse.
 spec fn Comparison.differ(self, field: Field, a: Int, b: Int) -> Bool {
   match (field.figures[a], field.figures[b]) {
     (some(ours), some(theirs)) => are_different(ours.value, theirs.value)
       or (ours.currency is not none
         and theirs.currency is not none
         and ours.currency != theirs.currency)
-    (some(_), none) => not @screens[b].spells_out(field.anchor)
-    (none, some(_)) => not @screens[a].spells_out(field.anchor)
+    (some(_), none) => not @is_excused(field, b)
+    (none, some(_)) => not @is_excused(field, a)
     (none, none) => false
   }
 }
@@ -230,7 +311,7 @@ spec fn Comparison.stands_out(self, language: LanguageId, field: Field) -> Bool 
 }
 
 spec fn Comparison.takes_part(self, field: Field, version: Int) -> Bool {
-  field.figures[version] is not none or not @screens[version].spells_out(field.anchor)
+  field.figures[version] is not none or not @is_excused(field, version)
 }
 
 spec fn Comparison.is_value_of(self, shown: Reported, field: Field, version: Int) -> Bool {
@@ -320,7 +401,7 @@ fn Comparison.check_century(self, field: Field, date: figures.Value) -> List<Fin
     if adds_century(ours, date) { backers(field.figures, ours) <= votes(centuries, ours.value) }
   }
 
-  @disagreements(field.anchor, centuries)
+  @disagreements(@place_of(field), centuries)
 }
 
 // Takes each date by itself, since versions that differ in the rest of it are reported for that.
@@ -391,9 +472,8 @@ fn Comparison.check_values(self, field: Field) -> List<Finding> {
       any done in 0..index { @is_currency_of(shown, field, done) }
     }
 
-    traced = @screens[index]
-    language = traced.view.language
-    if figure is none and traced.spells_out(field.anchor) { continue }
+    language = @screens[index].view.language
+    if figure is none and @is_excused(field, index) { continue }
     values.push(value_shown(language, figure, drops_century))
 
     // A version needn't name the currency, but those that do have to agree.
@@ -422,7 +502,8 @@ fn Comparison.check_values(self, field: Field) -> List<Finding> {
     if is_outvoted(odd, currencies) { @stands_out(odd.language, field) }
   }
 
-  @disagreements(field.anchor, values) + @disagreements(field.anchor, currencies)
+  place = @place_of(field)
+  @disagreements(place, values) + @disagreements(place, currencies)
 }
 
 fn Comparison.check_field(self, field: Field) -> List<Finding> {

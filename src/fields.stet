@@ -20,11 +20,15 @@ pub fn Anchor.entry(self) -> EntryId? {
   }
 }
 
-// `box` is the position of the innermost one around the figure.
-pub data Anchored { anchor: Anchor, figure: Figure, box: Int? = none }
+// A part of a table whose figures are only paired with each other. That's a row's cell in a paired
+// column, or with no `column`, all of its other cells.
+pub data Slot { row: Int, column: Int? }
 
-// One place in the form, with what each version shows there.
-pub data Field { anchor: Anchor, figures: List<Figure?> }
+// `box` is the position of the innermost one around the figure.
+pub data Anchored { anchor: Anchor, figure: Figure, box: Int? = none, slot: Slot? = none }
+
+// One place in the form, with what each version shows there. Outside a table, it has no `slot`.
+pub data Field { anchor: Anchor, figures: List<Figure?>, slot: Slot? = none }
 
 pub fn Field.has_short_year(self) -> Bool {
   @figures.any(figure => figure?.value is some(:date(date)) and date.century is none)

@@ -1,10 +1,12 @@
 // Lays the versions' tables over each other, so that their rows and columns correspond.
 import ./cells { Cell }
+import ./fields { Slot }
 import ./phrasebook { EntryId, Phrasebook }
 import ./plan { Exemptions }
 import ./row_keys { RowKey }
+import ./screen { Span }
 import ./tables { Table }
-import ./tracing { View }
+import ./tracing { Sighting, View }
 
 // `places` has its position in each version's table. A column is paired if it has a `heading`,
 // which is then on every screen. The others only stand together by their order.
@@ -93,4 +95,44 @@ pub fn Grid.new(
   })
 
   Grid { columns: pair_columns(shown, key_heading), tables: shown, rows: [head] + body }
+}
+
+pub fn Grid.cell(self, row: Row, column: Column, version: Int) -> read Cell? {
+  @tables[version].rows[try row.places[version]].cells[try column.places[version]]
+}
+
+pub fn Grid.cells_at(self, slot: Slot, version: Int) -> List<Cell> {
+  columns = if slot.column is some(index) {
+    [@columns[index]]
+  } else {
+    @columns.filter(column => column.heading is none)
+  }
+
+  columns.filter_map(column => try @cell(@rows[slot.row], column, version))
+}
+
+// Whether a slot is in a row that this version's table doesn't have.
+pub fn Grid.lacks(self, slot: Slot?, version: Int) -> Bool {
+  some(place) = slot else return false
+  @rows.get(place.row)?.places.get(version) is some(none)
+}
+
+// Where a figure is in the grid, with its column's heading and the messages in its own cell.
+pub data Seat { slot: Slot, column: Int, heading: EntryId?, sightings: List<Sighting> }
+
+// The seat of each figure in a version's table, by the place of its digits.
+pub fn Grid.seats(self, version: Int) -> Map<Span, Seat> {
+  var seats = Map<Span, Seat>()
+  for column_index, column in @columns {
+    place = column.places[version] else continue
+    heading = column.heading else entries_of(@tables[version].headings[place]).first()
+    for row_index, row in @rows {
+      cell = @cell(row, column, version) else continue
+      slot = Slot { row: row_index, column: column.heading.map(_ => column_index) }
+      seat = Seat { slot, column: column_index, heading, sightings: cell.sightings() }
+      for figure in cell.figures() { seats[figure.digits] = seat }
+    }
+  }
+
+  seats
 }

@@ -107,6 +107,8 @@ test "nothing is started if a file is missing or wrong" {
     expect run_command("x") == refusal("x: no such file or folder")
     write_file("qa/plan", plan_text + "\nsee Summe")
     expect run_command("qa/plan") == refusal(`qa/plan:13: no catalog has the msgid "Summe"`)
+    write_file("qa/plan", plan_text + "\ntable Betrag\ntable &Zahlen")
+    expect run_command("qa/plan") == refusal("qa/plan:14: a step has only one table line")
     write_file("po/fr.po", "msgid \"a\"")
     expect run_command("qa/plan") == refusal("qa/../po/fr.po:1: the message has no msgstr")
     expect Exec.calls.is_empty()
@@ -185,8 +187,15 @@ const messages: List<(Text, [Text; 4])> = [
 ]
 
 // Checks four versions that show these forms under a heading, and expects just these findings.
-// `settings` goes at the top of the plan.
-fn expect_findings(forms: [Str; 4], findings: [Str], settings: Str = "") {
+// `settings` goes at the top of the plan. The heading is the first of `entries`, and with a `key`,
+// the forms are tables.
+fn expect_findings(
+  forms: [Str; 4],
+  findings: [Str],
+  settings: Str = "",
+  entries: [(Text, [Text; 4])] = messages,
+  key: Str? = none,
+) {
   scenarios.run(main, autostart: false, () => {
     var plan = "{settings}\n", totals = ""
     for index, language in Locale.all {
@@ -194,16 +203,23 @@ fn expect_findings(forms: [Str; 4], findings: [Str], settings: Str = "") {
       plan.add("language {name}\nrun {name}\ncatalog {name}.po\namounts {language.sample}\n")
       count = findings.count(finding => finding.starts_with(name))
       totals.add("{name}: {count.with_noun("problem", "problems")}\n")
-      catalog = messages.map(((id, texts)) => "msgid \"{id}\"\nmsgstr \"{texts[index]}\"\n")
+      catalog = entries.map(((id, texts)) => "msgid \"{id}\"\nmsgstr \"{texts[index]}\"\n")
       write_file("{name}.po", catalog.join(""))
-      screen = "{messages[0].1[index]}\n\n{forms[index]}\n".replace("\n", "\r\n")
+      screen = "{entries[0].1[index]}\n\n{forms[index]}\n".replace("\n", "\r\n")
       Exec.register(name, Script { steps: [:stdout(screen)] })
     }
 
-    write_file("plan", plan + "task Pay\nsee Claim\n")
+    var title = entries[0].0
+    plan.add("task Pay\nsee {title}\n")
+    if key is some(heading) {
+      plan.add("table {heading}\n")
+      title.add(", {heading}")
+    }
+
+    write_file("plan", plan)
     var expected = CommandResult { stdout: totals }
     if not findings.is_empty() {
-      stdout = "Pay, step 1 (Claim)\n  {findings.join("\n  ")}\n\n{totals}"
+      stdout = "Pay, step 1 ({title})\n  {findings.join("\n  ")}\n\n{totals}"
       expected = CommandResult { exit_code: 1, stdout }
     }
 
@@ -438,4 +454,244 @@ test "a finding leaves out the code of a currency that its quote shows" {
     `it figure: at "Excess", this has -EUR 300,00 where de has -Fr. 300.00; fr has CHF -300,00; rm has -CHF 300.00`,
   ]
   expect_findings(forms, findings)
+}
+
+const list_messages: List<(Text, [Text; 4])> = [
+  ("Claims", ["Schadenfälle", "Sinistres", "Sinistri", "Cas da donn"]),
+  ("Number", ["Nummer", "Numéro", "Numero", "Numer"]),
+  ("Name", ["Name", "Nom", "Nome", "Num"]),
+  ("Status", ["Status", "Statut", "Stato", "Stadi"]),
+  ("Date", ["Datum", "Date", "Data", "Data"]),
+  ("Receipt", ["Beleg", "Reçu", "Ricevuta", "Quittanza"]),
+  ("Excess", ["Selbstbehalt", "Franchise", "Franchigia", "Resalva"]),
+  ("Payout", ["Auszahlung", "Versement", "Versamento", "Pajament"]),
+  ("Reserve", ["Reserve", "Réserve", "Riserva", "Reserva"]),
+  ("Approved", ["Bewilligt", "Approuvé", "Approvato", "Approvà"]),
+  ("Rejected", ["Abgelehnt", "Refusé", "Respinto", "Refusà"]),
+]
+
+// `untranslated` is a text to leave out of its catalog.
+fn expect_table(
+  forms: [Str; 4],
+  findings: [Str],
+  key: Str = "Number",
+  settings: Str = "",
+  untranslated: Str = "",
+) {
+  var entries = list_messages
+  for edit entry in entries {
+    for edit text in entry.1 {
+      if text == untranslated { text = "" }
+    }
+  }
+
+  expect_findings(forms, findings, settings, entries, key)
+}
+
+test "a table passes, whatever the order of its rows and columns" {
+  german = """
+    Nummer           Status           Selbstbehalt     Auszahlung
+    ------------------------------------------------------------------
+    4711             Bewilligt                 200.00        12’280.35
+    4712             Abgelehnt                                    0.00
+    4713             Bewilligt                 300.00            80.00
+
+    Reserve  5’000.00
+    """
+
+  french = """
+    Statut           Numéro           Versement        Franchise
+    ------------------------------------------------------------------
+    Approuvé         4711                   12 280,35           200,00
+    Refusé           4712                        0,00
+    Approuvé         4713                       80,00           300,00
+
+    Réserve  5 000,00
+    """
+
+  italian = """
+    Numero           Stato            Franchigia       Versamento
+    ------------------------------------------------------------------
+    4711             Approvato                 200,00        12.280,35
+    4713             Approvato                 300,00            80,00
+    4712             Respinto                                     0,00
+
+    Riserva  5.000,00
+    """
+
+  romansh = """
+    Numer                   Pajament          Resalva  Stadi
+    ------------------------------------------------------------------
+    4713                       80.00           300.00  Approvà
+    4712                        0.00                   Refusà
+    4711                   12'280.35           200.00  Approvà
+
+    Reserva  5'000.00
+    """
+
+  expect_table([german, french, italian, romansh], [])
+}
+
+test "an amount under the wrong heading is reported in both columns" {
+  german = """
+    Nummer              Selbstbehalt       Auszahlung
+    4711                      200.00           950.00
+    4712                                        80.00
+    """
+
+  french = """
+    Numéro                 Franchise        Versement
+    4711                      200,00           950,00
+    4712                       80,00
+    """
+
+  italian = """
+    Numero                Franchigia       Versamento
+    4711                      200,00           950,00
+    4712                                        80,00
+    """
+
+  romansh = """
+    Numer                    Resalva         Pajament
+    4711                      200.00           950.00
+    4712                                        80.00
+    """
+
+  expect_table(
+    [german, french, italian, romansh],
+    [
+      `fr figure: for "4712" at "Excess", this has 80,00 where de has nothing; it has nothing; rm has nothing`,
+      `fr figure: for "4712" at "Payout", this has nothing where de has 80.00; it has 80,00; rm has 80.00`,
+    ],
+  )
+}
+
+test "a table may have walls, padded amounts, wrapped rows and an untranslated heading" {
+  german = """
+    ┌──────────────────┬──────────────────────┬──────────────────────┐
+    │      Nummer      │         Name         │      Auszahlung      │
+    ├──────────────────┼──────────────────────┼──────────────────────┤
+    │ 4711             │ Anna Caduff          │ CHF        12’280.35 │
+    │ 4712             │ Luc Favre            │ CHF            80.00 │
+    └──────────────────┴──────────────────────┴──────────────────────┘
+    """
+
+  french = """
+    ┌──────────────────┬──────────────────────┬──────────────────────┐
+    │      Numéro      │         Nom          │      Versement       │
+    ├──────────────────┼──────────────────────┼──────────────────────┤
+    │ 4712             │ Luc Favre            │            80,00 CHF │
+    │ 4711             │ Anna                 │                      │
+    │                  │ Caduff               │        12 280,35 CHF │
+    └──────────────────┴──────────────────────┴──────────────────────┘
+    """
+
+  italian = """
+    ┌──────────────────┬──────────────────────┬──────────────────────┐
+    │      Numero      │         Nome         │      Versamento      │
+    ├──────────────────┼──────────────────────┼──────────────────────┤
+    │ 4711             │ Anna Caduff          │ CHF        12.280,35 │
+    │ 4712             │ Luc Favre            │ EUR            80,00 │
+    └──────────────────┴──────────────────────┴──────────────────────┘
+    """
+
+  romansh = """
+    ┌──────────────────┬──────────────────────┬──────────────────────┐
+    │      Numer       │         Num          │      Auszahlung      │
+    ├──────────────────┼──────────────────────┼──────────────────────┤
+    │ 4711             │ Anna Caduff          │ CHF        12'280.35 │
+    │ 4712             │ Luc Favre            │ CHF            80.00 │
+    └──────────────────┴──────────────────────┴──────────────────────┘
+    """
+
+  expect_table(
+    [german, french, italian, romansh],
+    [
+      `it figure: for "4712" at "Payout", this has EUR 80,00 where de has CHF 80.00; fr has CHF 80,00; rm has CHF 80.00`,
+      `rm untranslated: "Auszahlung" is the de text of "Payout", which has no translation`,
+    ],
+    untranslated: "Pajament",
+  )
+}
+
+test "a column may vary or be unpaired, and dates may be equal keys" {
+  german = """
+    Datum            Beleg                 Auszahlung  %
+    08.01.2027       9001                       10.00  80
+    08.01.2027       9002                       20.00  80
+    29.12.2026       9003                       30.00  60
+
+    Reserve  500.00
+    """
+
+  french = """
+    Date             Reçu                   Versement  %
+    08/01/2027       9011                       10,00  80
+    08/01/2027       9012                       20,00  80
+    29/12/2026       9013                       30,00  70
+
+    Réserve  501,00
+    """
+
+  italian = """
+    Data             Ricevuta              Versamento  %
+    2026-12-29       9023                       30,00  60
+    2027-01-08       9021                       10,00  80
+    2027-01-08       9022                       20,00  80
+
+    Riserva  500,00
+    """
+
+  romansh = """
+    Data             Quittanza               Pajament  %
+    08.01.2027       9031                       10.00  80
+    08.01.2027       9032                       20.00  80
+    29.12.2026       9033                       30.00  60
+
+    Reserva  500.00
+    """
+
+  expect_table(
+    [german, french, italian, romansh],
+    [
+      `fr figure: at "Reserve", this has 501,00 where de has 500.00; it has 500,00; rm has 500.00`,
+      `fr figure: for "29.12.2026", this has 70 where de has 60; it has 60; rm has 60`,
+    ],
+    key: "Date",
+    settings: "varies Receipt",
+  )
+}
+
+test "rows are paired from top to bottom if their keys vary" {
+  german = """
+    Nummer                Auszahlung
+    5001                      950.00
+    5002                       80.00
+    """
+
+  french = """
+    Numéro                 Versement
+    6001                      950,00
+    6002                       80,00
+    """
+
+  italian = """
+    Numero                Versamento
+    7001                      950,00
+    7002                       81,00
+    """
+
+  romansh = """
+    Numer                   Pajament
+    8001                      950.00
+    8002                       80.00
+    """
+
+  expect_table(
+    [german, french, italian, romansh],
+    [
+      `it figure: for "5002" at "Payout", this has 81,00 where de has 80.00; fr has 80,00; rm has 80.00`,
+    ],
+    settings: "varies Number",
+  )
 }

@@ -42,8 +42,12 @@ spec fn went_well(
   opaque
 
   every step in 0..task.steps.size {
-    comparing.compare(book, walking.views_at(setup, walks, step), exemptions).size == 0
-      and every walk in walks { step < walk.screens.size }
+    comparing.compare(
+      book,
+      walking.views_at(setup, walks, step),
+      exemptions,
+      task.steps[step].key_heading,
+    ).size == 0 and every walk in walks { step < walk.screens.size }
   }
 }
 
@@ -64,7 +68,12 @@ pub fn judge(
 
   // A step's findings come from comparing the screens of that step, and no others.
   claim every step, reported in result.steps {
-    reported.findings == comparing.compare(book, walking.views_at(setup, walks, step), exemptions)
+    reported.findings == comparing.compare(
+      book,
+      walking.views_at(setup, walks, step),
+      exemptions,
+      task.steps[step].key_heading,
+    )
   }
 
   // It's headed by the messages that were waited for at that step.
@@ -76,7 +85,12 @@ pub fn judge(
   steps = List.filled_by(task.steps.size, step => StepResult {
     title: title_of(book, task.steps[step]),
     standings: walks.map(walk => standing_at(walk, step)),
-    findings: comparing.compare(book, walking.views_at(setup, walks, step), exemptions),
+    findings: comparing.compare(
+      book,
+      walking.views_at(setup, walks, step),
+      exemptions,
+      task.steps[step].key_heading,
+    ),
   })
 
   TaskResult { title: task.title, steps }
