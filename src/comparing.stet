@@ -1,5 +1,5 @@
 // Compares the screens that the versions showed at one step.
-part comparing_figures
+part comparing_figures, comparing_tables
 
 import ./boxes { Edge, Frame }
 import ./fields { Anchor, Anchored, Field, Labels, Slot }
@@ -98,6 +98,12 @@ fn Comparison.showing(self, entry: EntryId) -> List<Text> {
   })
 }
 
+// Joins names as in "de, it and rm".
+fn listed(names: [Text]) -> Text {
+  if names.size < 2 { return names.join("") }
+  "{names[..names.size - 1].join(", ")} and {names[names.size - 1]}"
+}
+
 // Messages that two other versions show, or the only other one. They may be cut beyond recognition
 // here, or garbled.
 fn Comparison.missing(self, traced: Traced) -> List<Finding> {
@@ -110,11 +116,11 @@ fn Comparison.missing(self, traced: Traced) -> List<Finding> {
     if not @book.is_traceable(entry, language) { return none }
 
     names = @showing(entry)
-    last = try names.last()
+    if names.is_empty() { return none }
     place = if names.size == @screens.size - 1 {
       "every other screen"
     } else if names.size >= 2 {
-      "the screens of {names[..names.size - 1].join(", ")} and {last}"
+      "the screens of {listed(names)}"
     } else {
       return none
     }
@@ -235,7 +241,7 @@ fn Comparison.findings(self) -> List<Finding> {
     }
   }
 
-  @figures() + @screens.flat_map(traced => @wording_and_layout(traced))
+  @figures() + @rows() + @screens.flat_map(traced => @wording_and_layout(traced))
 }
 
 // If the screens show a table, `key_heading` is the one over its key column.

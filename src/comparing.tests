@@ -844,3 +844,87 @@ test "one changed digit is reported in just its version, whatever is around it" 
   wrong = compare_scraps(screens).filter(finding => finding.kind == :figure)
   expect Set.of(wrong.map(finding => finding.language)).keys() == if is_changed { [2] } else { [] }
 }
+
+const list_catalogs = """
+  Number = Nummer = Numéro = Numero = Numer
+  Status = Status = Statut = Stato = Stadi
+  Excess = Selbstbehalt = Franchise = Franchigia = Resalva
+  Payout = Auszahlung = Versement = Versamento = Pajament
+  Approved = Bewilligt = Approuvé = Approvato = Approvà
+  Rejected = Abgelehnt = Refusé = Respinto = Refusà
+  Declined = Verweigert = Refusé = Negato = Snegà
+  %s of %s = %1$s von %2$s = sur %2$s, %1$s = %1$s di %2$s = %1$s da %2$s
+  Policy = Police = Contrat = Polizza = Polissa
+  Constabulary = Polizei = Police = Polizia = Polizia
+  """
+
+// Compares tables whose key is their Number.
+fn found_in_tables(screens: [Str], exempt: Exemptions = Exemptions {}) -> List<Text> {
+  all = compare(book_of(list_catalogs), views_of(screens), exempt, key_heading: 0)
+  all.map(finding => "{language_names[finding.language]} {finding.kind.title}: {finding.text}")
+}
+
+test "without a majority, every version is blamed for a row" {
+  expect found_in_tables(["Nummer\n1", "Numéro"]) == [
+    `de table: "1" is in this table, but not in that of fr`,
+    `fr table: "1" is in the table of de, but not in this one`,
+  ]
+}
+
+test "a version that lacks a row doesn't throw off the pairing of its figures" {
+  screens = ["Nummer  Status\n1       2 von 3", "Numéro  Statut\n1       sur 3, 2", "Numero  Stato"]
+  expect found_in_tables(screens).filter(finding => not finding.contains("missing"))
+    == [`it table: "1" is in the table of de and fr, but not in this one`]
+}
+
+test "a text that two messages share may be either, in any row" {
+  german = "Nummer  Status\n1       Abgelehnt\n2       Verweigert"
+  french = "Numéro  Statut\n2       Refusé\n1       Refusé"
+  expect found_in_tables([german, french]) == []
+}
+
+test "a cell isn't compared if it's a message in just one version, or is data" {
+  screens = [
+    "Nummer  Status\n1       Bewilligt",
+    "Numéro  Statut\n1       Anna",
+    "Numero  Stato\n1",
+  ]
+  expect found_in_tables(screens) == []
+
+  names = ["Nummer  Status\n1       Police", "Numéro  Statut\n1       Police"]
+  expect found_in_tables(names).count(finding => finding.contains(" table: ")) == 2
+  expect found_in_tables(names, Exemptions { data: ["Police"] })
+    .all(finding => not finding.contains(" table: "))
+}
+
+test "a table's findings come last, by row and then by column, as the versions first show them" {
+  screens = [
+    "Nummer  Auszahlung  %  Selbstbehalt\n2       1           1  1\n1       1           1  1\n\n1",
+    "Numéro  Franchise  Versement  %\n1       1          1          1\n2       1          1          1\n\n1",
+    "Numero  Franchigia  %  Versamento\n3\n1       7           8  9\n2       4           5  6\n\n2",
+  ]
+  expect found_in_tables(screens).map(finding => Text(finding.cut_text(" where").0)) == [
+    `it figure: this has 2`,
+    `it figure: for "2" at "Payout", this has 6`,
+    `it figure: for "2", this has 5`,
+    `it figure: for "2" at "Excess", this has 4`,
+    `it figure: for "1" at "Payout", this has 9`,
+    `it figure: for "1", this has 8`,
+    `it figure: for "1" at "Excess", this has 7`,
+    `it table: "3" is in this table, but not in that of de and fr`,
+  ]
+}
+
+test "the figures in headings and keys are compared too" {
+  screens = [
+    "Nummer      Auszahlung 2027  Status  2026\n03.05.65\nCHF 5",
+    "Statut  Numéro      Versement 2027  2026\n        03.05.1965\n        CHF 5",
+    "Numero      Stato  Versamento 2028  2026\n03.05.1965\nEUR 5",
+    "Numer       Stadi  Pajament 2027  2026\n03.05.2065\nCHF 5",
+  ]
+  expect found_in_tables(screens) == [
+    `it figure: at "Payout", this has 2028 where de has 2027; fr has 2027; rm has 2027`,
+    `it figure: for "CHF 5" at "Number", this has EUR 5 where de has CHF 5; fr has CHF 5; rm has CHF 5`,
+    `rm figure: for "03.05.65" at "Number", this has 03.05.2065 where fr has 03.05.1965; it has 03.05.1965`,
+  ]
+}

@@ -67,14 +67,18 @@ spec fn is_outvoted(odd: Reported, field: [Reported]) -> Bool {
   (any other in field { other.key != odd.key }) and 2 * votes(field, odd.key) <= field.size
 }
 
+// How a finding about a table's cell begins. It has no heading if its column isn't paired.
+fn Comparison.cell_name(self, key: Str, heading: EntryId?) -> Text {
+  if heading is some(entry) { "for \"{key}\" at {@name(entry)}, " } else { "for \"{key}\", " }
+}
+
 // How a finding about a field begins.
 fn Comparison.place_of(self, field: Field) -> Text {
   if field.slot is some(slot) and @grid.rows[slot.row].key is some(key) {
-    if slot.column is some(column) and @grid.columns[column].heading is some(heading) {
-      return "for \"{key}\" at {@name(heading)}, "
-    }
-
-    return "for \"{key}\", "
+    return @cell_name(
+      key,
+      if slot.column is some(index) { @grid.columns[index].heading } else { none },
+    )
   }
 
   if field.anchor.entry() is some(entry) { "at {@name(entry)}, " } else { "" }

@@ -9,6 +9,7 @@ pub table Kind | title: Str {
   untranslated | "untranslated"
   missing      | "missing"
   figure       | "figure"
+  table        | "table"
 }
 
 // `spans` is where it is on the screen, and is empty for something that isn't there.

@@ -695,3 +695,77 @@ test "rows are paired from top to bottom if their keys vary" {
     settings: "varies Number",
   )
 }
+
+test "a cell that's a message has to be the same one in every version" {
+  german = """
+    Nummer           Name             Status
+    4711             Anna Caduff      Bewilligt
+    4712             Luc Favre        Abgelehnt
+    4713             Gina Rossi       Bewilligt
+    """
+
+  french = """
+    Numéro           Nom              Statut
+    4711             Anna Caduff      Approuvé
+    4712             Luc Favre        Refusé
+    4713             G. Rossi         Approuvé
+    """
+
+  italian = """
+    Numero           Nome             Stato
+    4711             Anna Caduff      Approvato
+    4712             Luc Favre        Respinto
+    4713             Gina Rossi
+    """
+
+  romansh = """
+    Numer            Num              Stadi
+    4712             Luc Favre        Approvà
+    4711             Anna Caduff      Refusà
+    4713             Gina Rossi       Approvà
+    """
+
+  expect_table(
+    [german, french, italian, romansh],
+    [
+      `it table: for "4713" at "Status", this has no message where de has "Approved"; fr has "Approved"; rm has "Approved"`,
+      `rm table: for "4711" at "Status", this has "Rejected" where de has "Approved"; fr has "Approved"; it has "Approved"`,
+      `rm table: for "4712" at "Status", this has "Approved" where de has "Rejected"; fr has "Rejected"; it has "Rejected"`,
+    ],
+  )
+}
+
+test "a row that some versions lack is reported once, and compared among the rest" {
+  german = """
+    Nummer              Selbstbehalt       Auszahlung
+    4711                      200.00           950.00
+    4712                      100.00            80.00
+    """
+
+  french = """
+    Numéro                 Franchise        Versement
+    4712                      100,00            80,00
+    """
+
+  italian = """
+    Numero                Franchigia       Versamento
+    4799                       50,00            75,00
+    4711                      200,00           950,00
+    4712                      100,00            80,00
+    """
+
+  romansh = """
+    Numer                    Resalva         Pajament
+    4711                      200.00           950.05
+    4712                      100.00            80.00
+    """
+
+  expect_table(
+    [german, french, italian, romansh],
+    [
+      `fr table: "4711" is in the table of de, it and rm, but not in this one`,
+      `it table: "4799" is in this table, but not in that of de, fr and rm`,
+      `rm figure: for "4711" at "Payout", this has 950.05 where de has 950.00; it has 950,00`,
+    ],
+  )
+}

@@ -21,12 +21,13 @@ li { margin: .25rem 0; overflow-wrap: anywhere; }
 li b { padding: 0 .35em; border-radius: 3px; }
 .stopped { color: #5c6068; }
 
-.clipped, .border, .shortcut, .untranslated, .missing, .figure, .lost { color: #000; }
+.clipped, .border, .shortcut, .untranslated, .missing, .figure, .table, .lost { color: #000; }
 .clipped { background: #ffd54a; }
 .border { background: #ff9f5a; }
 .shortcut { background: #d3b0ff; }
 .untranslated { background: #7fd4ff; }
 .missing { background: #cfd3d8; }
 .figure { background: #ff8fa3; }
+.table { background: #9be3a8; }
 .lost { color: #fff; background: #a4161a; }
 </style>
