@@ -928,3 +928,16 @@ test "the figures in headings and keys are compared too" {
     `rm figure: for "03.05.65" at "Number", this has 03.05.2065 where fr has 03.05.1965; it has 03.05.1965`,
   ]
 }
+
+test "a finding marks its cell, the blank of an empty one, or the key of an extra row" {
+  views = views_of([
+    "Nummer  Status     Auszahlung  Selbstbehalt  %\n1       Bewilligt  CHF 5       7             8 %\n2",
+    "Numéro  Statut     Versement   Franchise     %\n1       Approuvé   CHF 5       7             8 %\n2",
+    "Numero  Stato      Versamento  Franchigia    %\n3 A\n1       Respinto   CHF   6                   9 %",
+  ])
+  all = compare(book_of(list_catalogs), views, Exemptions {}, key_heading: 0)
+    .filter(finding => finding.kind != :missing)
+  expect all.map(finding => views[2].screen.passage(finding.spans))
+    == ["CHF   6", "          ", "9 %", "Respinto", "", "3 A"]
+  expect all[1].spans == [Span { row: 2, start: 31, end: 41 }]
+}

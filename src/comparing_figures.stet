@@ -529,9 +529,19 @@ spec fn Comparison.reports_just(self, found: [Finding], form: [Field]) -> Bool {
   }
 }
 
+// In a table, a finding marks the whole cell.
+fn Comparison.with_cell_marked(self, finding: Finding, field: Field) -> Finding {
+  claim result.is_like(finding)
+
+  slot = field.slot else return finding
+  version = @screens.find_where(traced => traced.view.language == finding.language)
+    else panic("a finding is about one of the screens")
+  Finding { ..finding, spans: @grid.place_of_figure(slot, version, field.figures[version]) }
+}
+
 fn Comparison.figures(self) -> List<Finding> {
   claim are_all(result, :figure)
   claim @reports_just(result, @form())
 
-  @form().flat_map(field => @check_field(field))
+  @form().flat_map(field => @check_field(field).map(finding => @with_cell_marked(finding, field)))
 }

@@ -24,7 +24,8 @@ fn Comparison.check_presence(self, row: grids.Row, key: Str) -> List<Finding> {
       "\"{key}\" is in the table of {listed(others)}, but not in this one"
     }
 
-    found.push(Finding { language: @screens[version].view.language, kind: :table, text })
+    spans = @grid.place_of_key(row, version)
+    found.push(Finding { language: @screens[version].view.language, kind: :table, text, spans })
   }
 
   found
@@ -48,10 +49,10 @@ fn Comparison.check_messages(
 ) -> List<Finding> {
   claim are_all(result, :table)
 
-  var languages = List<LanguageId>(), candidates = List<List<EntryId>>(), sure_count = 0
+  var versions = List<Int>(), candidates = List<List<EntryId>>(), sure_count = 0
   for version, traced in @screens {
     cell = @grid.cell(row, column, version) else continue
-    languages.push(traced.view.language)
+    versions.push(version)
     candidates.push(cell.as_message(traced.view.screen)?.entries() else [])
     if cell.is_surely_message(traced.view.screen, @exemptions.data) { sure_count += 1 }
   }
@@ -59,10 +60,10 @@ fn Comparison.check_messages(
   if sure_count < 2 { return [] }
   entries = settled(candidates)
   shown = List.filled_by(entries.size, index => Reported {
-    language: languages[index],
+    language: @screens[versions[index]].view.language,
     key: entries[index].map(entry => figures.Value.code("{entry}")),
     text: entries[index].map(entry => @name(entry)) else "no message",
-    spans: [],
+    spans: @grid.place_of_cell(row, column, versions[index]),
   })
 
   @disagreements(place, shown).map(finding => Finding { ..finding, kind: :table })

@@ -1,6 +1,7 @@
 // Lays the versions' tables over each other, so that their rows and columns correspond.
 import ./cells { Cell }
 import ./fields { Slot }
+import ./figures { Figure }
 import ./phrasebook { EntryId, Phrasebook }
 import ./plan { Exemptions }
 import ./row_keys { RowKey }
@@ -109,6 +110,32 @@ pub fn Grid.cells_at(self, slot: Slot, version: Int) -> List<Cell> {
   }
 
   columns.filter_map(column => try @cell(@rows[slot.row], column, version))
+}
+
+// Where a version's cell is. If it's empty, that's the blank under its heading.
+pub fn Grid.place_of_cell(self, row: Row, column: Column, version: Int) -> List<Span> {
+  (some(row_place), some(column_place)) =
+    (row.places[version], column.places[version]) else return []
+  found = @tables[version]
+  spans = found.rows[row_place].cells[column_place].spans()
+  if not spans.is_empty() { return spans }
+  [Span { ..found.headings[column_place].spans()[0], row: found.rows[row_place].top }]
+}
+
+// Where a version shows a row's key, if it has the row.
+pub fn Grid.place_of_key(self, row: Row, version: Int) -> List<Span> {
+  found = @tables[version]
+  found.rows[row.places[version] else return []].cells[found.key].spans()
+}
+
+// Where the cell is that has a version's figure from a slot, or should have had it.
+pub fn Grid.place_of_figure(self, slot: Slot, version: Int, figure: Figure?) -> List<Span> {
+  if slot.column is some(index) {
+    return @place_of_cell(@rows[slot.row], @columns[index], version)
+  }
+
+  shown = figure else return []
+  @cells_at(slot, version).first_where(cell => cell.figures().has(shown))?.spans() else []
 }
 
 // Whether a slot is in a row that this version's table doesn't have.

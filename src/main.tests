@@ -134,6 +134,14 @@ test "the report marks each finding on its own screen, and escapes what the prog
   })
 }
 
+test "the report marks the key of a row that another version lacks" {
+  with_french("Montant\r\n1 200,50\r\nab 7", () => {
+    write_file("qa/plan", plan_text.replace("see Betrag", "table Betrag"))
+    page = report_of("qa/plan")
+    expect page.contains(`<span class="table">ab 7</span>`) and page.contains(`<b class="table">`)
+  })
+}
+
 test "the report shows where a version got lost, and that it went no further" {
   with_french("Erreur 99", () => {
     write_file("qa/plan", plan_text + "\npress enter\nsee Betrag")
