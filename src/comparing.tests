@@ -1,3 +1,4 @@
+import random
 import ./helpers { Drawing, Layout, book_of, language_names, views_of }
 
 const catalogs = """
@@ -817,12 +818,12 @@ const scrap_catalogs = """
   """
 
 // Compares screens whose languages have the same messages, and write amounts alike.
-fn compare_scraps(screens: [Text]) -> List<Finding> {
+fn compare_scraps(screens: [Text], key_heading: EntryId? = none) -> List<Finding> {
   views = List.filled_by(screens.size, language => {
     View { ..views_of([screens[language]])[0], language }
   })
 
-  compare(book_of(scrap_catalogs), views, Exemptions {})
+  compare(book_of(scrap_catalogs), views, Exemptions {}, key_heading)
 }
 
 fn drawn(scraps: Scraps) -> Text { scraps.map(scrap => scrap.text).join("") }
@@ -940,4 +941,101 @@ test "a finding marks its cell, the blank of an empty one, or the key of an extr
   expect all.map(finding => views[2].screen.passage(finding.spans))
     == ["CHF   6", "          ", "9 %", "Respinto", "", "3 A"]
   expect all[1].spans == [Span { row: 2, start: 31, end: 41 }]
+}
+
+// The columns of a list of claims, with their headings in German, French and Italian.
+table Column | title: Str | texts: [Str; 3] {
+  number     | "Number"   | ["Nummer", "Numéro", "Numero"]
+  status     | "Status"   | ["Status", "Statut", "Stato"]
+  excess     | "Excess"   | ["Selbstbehalt", "Franchise", "Franchigia"]
+  payout     | "Payout"   | ["Auszahlung", "Versement", "Versamento"]
+}
+
+// Its number is 4711 or later, by its place in the list. Its amounts are its excess and its payout.
+data Claim { is_approved: Bool, cents: [u16?; 2] }
+
+type Claims = List<Claim> where 1 <= it.size <= 5
+
+// How one version lays out its table. `seed` shuffles its rows and columns.
+data Style {
+  seed: u8,
+  has_walls: Bool,
+  is_ruled: Bool,
+  is_right_aligned: Bool,
+  is_currency_first: Bool,
+}
+
+fn Claim.text(self, place: Int, heading: Column, style: Style, language: Int) -> Text {
+  statuses = [["Abgelehnt", "Refusé", "Respinto"], ["Bewilligt", "Approuvé", "Approvato"]]
+  if heading == :number { return "{4711 + place}" }
+  if heading == :status {
+    return statuses[if @is_approved { 1 } else { 0 }][language]
+  }
+
+  digits = amount_text(@cents[Int(heading) - 2] else return "", language)
+  if style.is_currency_first { "CHF {digits.pad_start(9)}" } else { "{digits} CHF" }
+}
+
+fn Style.line(self, cells: [Text]) -> Text {
+  padded = cells.map(cell => if @is_right_aligned { cell.pad_start(13) } else { cell.pad_end(13) })
+  padded.join(if @has_walls { "│" } else { "  " })
+}
+
+fn Style.draw(self, claims: [Claim], language: Int) -> Text {
+  var rng = random.new(@seed), headings = copy Column.all
+  var places = List.filled_by(claims.size, place => Int(place))
+  rng.shuffle(edit headings)
+  rng.shuffle(edit places)
+  rows = places.map(place => {
+    @line(headings.map(heading => claims[place].text(place, heading, self, language)))
+  })
+
+  lines = [@line(headings.map(heading => Text(heading.texts[language])))] + rows
+  lines.join(if @is_ruled { "\n{"-".repeat(58)}\n" } else { "\n" })
+}
+
+// The findings if the Italian version has `italian`, and the others `claims`.
+fn found_in_lists(claims: [Claim], italian: [Claim], styles: [Style; 3]) -> List<Text> {
+  found_in_tables([
+    styles[0].draw(claims, 0),
+    styles[1].draw(claims, 1),
+    styles[2].draw(italian, 2),
+  ])
+}
+
+test "tables with the same rows pass, however each orders its rows and columns" (
+  claims: Claims,
+  styles: [Style; 3],
+) {
+  expect found_in_lists(claims, claims, styles) == []
+}
+
+test "an amount in the wrong row or column is reported in just the two cells" (
+  claims: Claims,
+  styles: [Style; 3],
+  cells: [u8; 2],
+) {
+  places = cells[..].map(cell => Int(cell) % (2 * claims.size)).sorted()
+  amounts = places.map(place => claims[place / 2].cents[place % 2])
+  var italian: List<Claim> = claims
+  for index, place in places { italian[place / 2].cents[place % 2] = amounts[1 - index] }
+
+  expected = places.filter(_ => amounts[0] != amounts[1]).map(place => {
+    "it figure: for \"{4711 + place / 2}\" at \"{Column.all[2 + place % 2].title}\""
+  })
+
+  found = found_in_lists(claims, italian, styles).map(finding => Text(finding.cut_text(", this").0))
+  expect found.sorted() == expected
+}
+
+test "one changed digit is reported in just its version, wherever it is in a table" (
+  before: Scraps,
+  after: Scraps,
+  is_changed: Bool,
+) {
+  (sound, other) = ("1", if is_changed { "2" } else { "1" })
+  screens = [sound, sound, other].map(digit => "Total  %\n{drawn(before)}{digit}{drawn(after)}")
+  wrong =
+    compare_scraps(screens, key_heading: 0).filter(finding => finding.kind is :figure | :table)
+  expect Set.of(wrong.map(finding => finding.language)).keys() == if is_changed { [2] } else { [] }
 }
