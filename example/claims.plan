@@ -30,6 +30,7 @@ task List the open claims
   see Main menu
   choose &List claims
   see Open claims
+  table Number
 
 task Settle a claim
   see Main menu

@@ -68,12 +68,14 @@ def choose(screen, row, column, items, across=False):
 
 
 def list_claims(screen):
-    open_window(screen, _("Open claims"), 10, 66)
-    for row, (number, name, date, status, amount) in enumerate(CLAIMS, 2):
-        screen.addstr(row, 2, f"{number}  {name:13}{date}  {_(status):12.12} {money(amount):>17}")
+    open_window(screen, _("Open claims"), 11, 68)
+    headings = f"{_('Number'):8}{_('Name'):13}{_('Date'):12}{_('Status'):13}{_('Amount'):>17}"
+    screen.addstr(2, 2, headings, curses.A_BOLD)
+    for row, (number, name, date, status, amount) in enumerate(CLAIMS, 3):
+        screen.addstr(row, 2, f"{number:8}{name:13}{date}  {_(status):12.12} {money(amount):>17}")
     total = money(sum(claim[4] for claim in CLAIMS))
-    screen.addstr(6, 2, _("{count} claims for {total}").format(count=len(CLAIMS), total=total))
-    choose(screen, 8, 2, ["&Back"])
+    screen.addstr(7, 2, _("{count} claims for {total}").format(count=len(CLAIMS), total=total))
+    choose(screen, 9, 2, ["&Back"])
 
 
 def settle_claim(screen):

@@ -1,4 +1,4 @@
-List the open claims, step 2 (Open claims)
+List the open claims, step 2 (Open claims, Number)
   fr clipped: "en cours d’examen" is cut off after "en cours d’e"
 
 Settle a claim, step 3 (Claim %s, Payout)

@@ -1,5 +1,8 @@
 #!/usr/bin/env python3
-"""Checks full 200x60 screens against four catalogs of 10,000 messages, with one wrong amount."""
+"""Checks full 200x60 screens against four catalogs of 10,000 messages, with one wrong amount.
+
+Then it does the same with a table that fills the screen, in another order in each version.
+"""
 import os
 import random
 import subprocess
@@ -30,7 +33,33 @@ def screen(language, texts):
     return "\n".join(rows + ["└" + "─" * 198 + "┘"])
 
 
+def table(language, texts):
+    """Column 0 is the key, column 1 has a message, and the others have amounts."""
+    columns = random.sample(range(7), 7)
+    lines = [[texts[column] for column in columns]]
+    for row in random.sample(range(57), 57):
+        cells = [str(4700 + row), texts[7 + row]] + [f"{row}.{cents:02}" for cents in range(5)]
+        if (language, row) == ("it", 30):
+            cells[6] = "30.99"
+        lines.append([cells[column] for column in columns])
+    rows = ["│" + "│".join(f"{cell:27}" for cell in line).ljust(198) + "│" for line in lines]
+    return "\n".join(["┌" + "─" * 198 + "┐"] + rows + ["└" + "─" * 198 + "┘"])
+
+
+def check(plan, finding):
+    with open("plan", "w", encoding="utf-8") as file:
+        file.write(plan)
+
+    command = [os.environ["PROGRAM"], "plan", "--report", "report.html"]
+    result = subprocess.run(command, capture_output=True, encoding="utf-8", timeout=120)
+    totals = result.stdout.splitlines()[-4:]
+    assert totals == ["de: 0 problems", "fr: 0 problems", "it: 1 problem", "rm: 0 problems"], result
+    assert finding in result.stdout, result
+    assert result.returncode == 1, result
+
+
 ids = invent_messages()
+catalogs = {}
 plan = "screen 200x60\n"
 for language in LANGUAGES:
     texts = invent_messages()
@@ -38,18 +67,20 @@ for language in LANGUAGES:
         file.writelines(f'msgid "{id}"\nmsgstr "{text}"\n' for id, text in zip(ids, texts))
     with open(f"{language}.txt", "w", encoding="utf-8") as file:
         file.write(screen(language, texts))
+    catalogs[language] = texts
     plan += f"language {language}\ncatalog {language}.po\namounts 1'234.50\n"
 
     # All but the first are still starting up while its screen is being traced.
     delay = 0 if language == LANGUAGES[0] else 1
     plan += f"run sh -c 'sleep {delay}; cat {language}.txt; read key'\n"
 
-with open("plan", "w", encoding="utf-8") as file:
-    file.write(plan + "task Look\n" + "".join(f"see {id}\n" for id in ids[:201]))
+check(
+    plan + "task Look\n" + "".join(f"see {id}\n" for id in ids[:201]),
+    f'it figure: at "{ids[100]}", this has 1\'234\'567.01',
+)
 
-command = [os.environ["PROGRAM"], "plan", "--report", "report.html"]
-result = subprocess.run(command, capture_output=True, encoding="utf-8", timeout=120)
-totals = result.stdout.splitlines()[-4:]
-assert totals == ["de: 0 problems", "fr: 0 problems", "it: 1 problem", "rm: 0 problems"], result
-assert f'it figure: at "{ids[100]}", this has 1\'234\'567.01' in result.stdout, result
-assert result.returncode == 1, result
+for language, texts in catalogs.items():
+    with open(f"{language}.txt", "w", encoding="utf-8") as file:
+        file.write(table(language, texts))
+
+check(plan + f"task List\ntable {ids[0]}\n", f'it figure: for "4730" at "{ids[6]}", this has 30.99')

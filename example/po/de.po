@@ -21,6 +21,21 @@ msgstr "&Zurück"
 msgid "Open claims"
 msgstr "Offene Schäden"
 
+msgid "Number"
+msgstr "Nummer"
+
+msgid "Name"
+msgstr "Name"
+
+msgid "Date"
+msgstr "Datum"
+
+msgid "Status"
+msgstr "Status"
+
+msgid "Amount"
+msgstr "Betrag"
+
 msgid "open"
 msgstr "offen"
 

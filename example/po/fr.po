@@ -21,6 +21,21 @@ msgstr "&Retour"
 msgid "Open claims"
 msgstr "Sinistres ouverts"
 
+msgid "Number"
+msgstr "Numéro"
+
+msgid "Name"
+msgstr "Nom"
+
+msgid "Date"
+msgstr "Date"
+
+msgid "Status"
+msgstr "Statut"
+
+msgid "Amount"
+msgstr "Montant"
+
 msgid "open"
 msgstr "ouvert"
 

@@ -21,6 +21,21 @@ msgstr "&Indietro"
 msgid "Open claims"
 msgstr "Sinistri aperti"
 
+msgid "Number"
+msgstr "Numero"
+
+msgid "Name"
+msgstr "Nome"
+
+msgid "Date"
+msgstr "Data"
+
+msgid "Status"
+msgstr "Stato"
+
+msgid "Amount"
+msgstr "Importo"
+
 msgid "open"
 msgstr "aperto"
 

@@ -21,6 +21,21 @@ msgstr "&Enavos"
 msgid "Open claims"
 msgstr "Donns averts"
 
+msgid "Number"
+msgstr "Numer"
+
+msgid "Name"
+msgstr "Num"
+
+msgid "Date"
+msgstr "Data"
+
+msgid "Status"
+msgstr "Stadi"
+
+msgid "Amount"
+msgstr "Import"
+
 msgid "open"
 msgstr "avert"
 
