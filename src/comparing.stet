@@ -189,6 +189,22 @@ fn Comparison.borders(self, traced: Traced) -> List<Finding> {
   found
 }
 
+fn grid_of(
+  book: Phrasebook,
+  views: [View],
+  exemptions: Exemptions,
+  sightings: [List<Sighting>],
+  frames: [List<Frame>],
+  key_heading: EntryId?,
+) -> Grid {
+  entry = key_heading else return Grid {}
+  shown = List.filled_by(views.size, index => {
+    tables.find(book, views[index], sightings[index], frames[index], entry)
+  })
+
+  Grid(book, exemptions, views, shown, entry)
+}
+
 fn Comparison.new(
   book: Phrasebook,
   views: [View],
@@ -201,15 +217,7 @@ fn Comparison.new(
 
   sightings = tracing.trace(book, views)
   frames = views.map(view => boxes.find(view.screen))
-  var grid = Grid {}
-  if key_heading is some(entry) {
-    shown = List.filled_by(views.size, index => {
-      tables.find(book, views[index], sightings[index], frames[index], entry)
-    })
-
-    grid = Grid(book, exemptions, views, shown, entry)
-  }
-
+  grid = grid_of(book, views, exemptions, sightings, frames, key_heading)
   screens = List.filled_by(views.size, index => {
     Traced {
       view: views[index],
@@ -235,6 +243,7 @@ fn Comparison.wording_and_layout(self, traced: Traced) -> List<Finding> {
 // A finding for each place where something is wrong.
 fn Comparison.findings(self) -> List<Finding> {
   claim @reports_just(result, @form())
+  claim @reports_absences(result)
   claim every finding in result {
     if finding.kind == :untranslated {
       any traced in @screens { marks_foreign_text(@book, traced.view, finding) }
@@ -242,6 +251,21 @@ fn Comparison.findings(self) -> List<Finding> {
   }
 
   @figures() + @rows() + @screens.flat_map(traced => @wording_and_layout(traced))
+}
+
+// Whether a version is reported doesn't depend on the order of the findings, or on their places.
+proof fn Comparison.is_reported_alike(self, found: [Finding], merged: [Finding], form: [Field]) {
+  require every field in form { field.figures.size == @screens.size }
+  require every given in found {
+    any kept in merged { kept.is_like(given) }
+  }
+
+  require every kept in merged {
+    any given in found { kept.is_like(given) }
+  }
+
+  claim if @reports_just(found, form) { @reports_just(merged, form) }
+  claim if @reports_absences(found) { @reports_absences(merged) }
 }
 
 // If the screens show a table, `key_heading` is the one over its key column.
@@ -257,6 +281,9 @@ pub fn compare(
   claim comparison.is_covered_by(comparison.form())
   claim comparison.reports_just(result, comparison.form())
 
+  // A table's row is never in one version and absent from another without a finding.
+  claim comparison.reports_absences(result)
+
   // Text that a language has is never called untranslated.
   claim every finding in result {
     if finding.kind == :untranslated {
@@ -266,5 +293,8 @@ pub fn compare(
     }
   }
 
-  findings.merged(Comparison(book, views, exemptions, key_heading).findings())
+  found = Comparison(book, views, exemptions, key_heading).findings()
+  merged = findings.merged(found)
+  proof comparison.is_reported_alike(found, merged, comparison.form())
+  merged
 }

@@ -231,13 +231,17 @@ fn Comparison.labels(self, slot: Slot?, versions: [Int]) -> List<Labels> {
 // Pairs each version's figures from one slot. Those that lack its row are left out meanwhile, so
 // that they don't throw off the others.
 fn Comparison.fields_at(self, slot: Slot?, versions: [List<Anchored>]) -> List<Field> {
+  claim fields.have_all(result, versions, slot) and fields.have_only(result, versions)
+
+  here = versions.map(figures => figures.filter(each_one => each_one.slot == slot))
   present = List
-    .filled_by(versions.size, version => Int(version))
-    .filter(version => not (versions[version].is_empty() and @grid.lacks(slot, version)))
-  fields.pair(present.map(version => versions[version]), @labels(slot, present)).map(field => {
-    figures = List.filled_by(versions.size, version => field.figures[try present.find(version)])
-    Field { anchor: field.anchor, figures, slot }
-  })
+    .filled_by(here.size, version => Int(version))
+    .filter(version => not (here[version].is_empty() and @grid.lacks(slot, version)))
+  prove every version, figures in here {
+    if figures.size > 0 { present.has(version) }
+  }
+
+  fields.pair_among(present, here, @labels(slot, present), slot)
 }
 
 // A table's fields come last, by row and then by column.
@@ -251,16 +255,34 @@ fn Comparison.rank(self, field: Field) -> (Int, Int) {
   (-1, 0)
 }
 
+fn Comparison.fields_of(self, versions: [List<Anchored>]) -> List<Field> {
+  claim fields.have_only(result, versions)
+  claim every version, figures in versions {
+    every anchored in figures {
+      any field in result { field.shows(version, anchored.figure) }
+    }
+  }
+
+  slots = Set.of(versions.flat_map(figures => figures.map(each_one => each_one.slot))).keys()
+  prove every figures in versions {
+    every anchored in figures { slots.has(anchored.slot) }
+  }
+
+  unsorted = slots.flat_map(slot => @fields_at(slot, versions))
+  prove fields.have_only(unsorted, versions)
+  prove every slot in slots { fields.have_all(unsorted, versions, slot) }
+  spec before = unsorted
+  sorted = unsorted.sorted_by(field => @rank(field))
+  prove every field in before { sorted.has(field) }
+  prove every field in sorted { before.has(field) }
+  sorted
+}
+
 fn Comparison.form(self) -> List<Field> {
   claim @is_covered_by(result)
 
   anchored = @screens.map(traced => @anchored_figures(traced))
-  slots = Set.of(anchored.flat_map(figures => figures.map(each_one => each_one.slot))).keys()
-  slots
-    .flat_map(slot => {
-      @fields_at(slot, anchored.map(figures => figures.filter(each_one => each_one.slot == slot)))
-    })
-    .sorted_by(field => @rank(field))
+  @fields_of(anchored)
 }
 
 // Two dates only differ in their centuries if both write one.

@@ -5,13 +5,42 @@ fn Comparison.language_name(self, version: Int) -> read Text {
   @book.languages[@screens[version].view.language]
 }
 
+spec fn blames_table(found: [Finding], language: LanguageId) -> Bool {
+  any finding in found { finding.kind == :table and finding.language == language }
+}
+
+// Whether, if one version has a row and another lacks it, at least one of them is reported.
+spec fn Comparison.reports_absence(self, found: [Finding], row: grids.Row) -> Bool {
+  every a, ours in @screens {
+    every b, theirs in @screens {
+      if row.places.get(a) is some(some(_)) and row.places.get(b) is some(none) {
+        blames_table(found, ours.view.language) or blames_table(found, theirs.view.language)
+      }
+    }
+  }
+}
+
+spec fn Comparison.reports_absences(self, found: [Finding]) -> Bool {
+  every row in @grid.rows {
+    if row.key is not none { @reports_absence(found, row) }
+  }
+}
+
 // Reports the versions that are out of line in having a row, or in lacking it.
 fn Comparison.check_presence(self, row: grids.Row, key: Str) -> List<Finding> {
   claim are_all(result, :table)
+  claim @reports_absence(result, row)
 
   has_row = row.places.map(place => place is not none)
   var found = List<Finding>()
-  for version, is_odd in fields.odd_ones_out(has_row) {
+  verdicts = fields.odd_ones_out(has_row)
+  for version, is_odd in verdicts {
+    invariant every done in 0..version {
+      if verdicts[done] {
+        done < @screens.size and blames_table(found, @screens[done].view.language)
+      }
+    }
+
     if not is_odd { continue }
     var others = List<Text>()
     for other, has_it in has_row {
@@ -71,6 +100,7 @@ fn Comparison.check_messages(
 
 fn Comparison.check_row(self, row: grids.Row) -> List<Finding> {
   claim are_all(result, :table)
+  claim if row.key is not none { @reports_absence(result, row) }
 
   key = row.key else return []
   @check_presence(row, key) + @grid.columns.flat_map(column => {
@@ -81,6 +111,7 @@ fn Comparison.check_row(self, row: grids.Row) -> List<Finding> {
 
 fn Comparison.rows(self) -> List<Finding> {
   claim are_all(result, :table)
+  claim @reports_absences(result)
 
   @grid.rows.flat_map(row => @check_row(row))
 }

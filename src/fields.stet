@@ -373,6 +373,106 @@ pub fn pair(versions: [List<Anchored>], labels: [Labels]) -> List<Field> {
   fields + pair_leftovers(unpaired.map(figures => in_reading_order(figures)), labels)
 }
 
+// Whether the fields have every figure that's in this slot, in its version's place.
+pub spec fn have_all(fields: [Field], versions: [List<Anchored>], slot: Slot?) -> Bool {
+  every version, figures in versions {
+    every anchored in figures {
+      if anchored.slot == slot {
+        any field in fields { field.shows(version, anchored.figure) }
+      }
+    }
+  }
+}
+
+// Whether each field has only the versions' own figures, from its own slot.
+pub spec fn have_only(fields: [Field], versions: [List<Anchored>]) -> Bool {
+  every field in fields {
+    field.figures.size == versions.size and every version, figures in versions {
+      if field.figures[version] is some(figure) {
+        any anchored in figures { anchored.figure == figure and anchored.slot == field.slot }
+      }
+    }
+  }
+}
+
+// Pairs one slot's figures among just the `present` versions, and takes the labels of those.
+pub fn pair_among(
+  present: [Int],
+  versions: [List<Anchored>],
+  labels: [Labels],
+  slot: Slot?,
+) -> List<Field> {
+  proved require every version, figures in versions {
+    if figures.size > 0 { present.has(version) }
+  }
+
+  proved require every figures in versions {
+    every anchored in figures { anchored.slot == slot }
+  }
+
+  claim have_all(result, versions, slot) and have_only(result, versions)
+
+  chosen = present.map(version => versions[version])
+  narrow = pair(chosen, labels)
+  prove every index, figures in chosen {
+    every anchored in figures {
+      any field in narrow { field.shows(index, anchored.figure) }
+    }
+  } by {
+    is_shown_if_paired(narrow, index, figures, anchored.figure)
+  }
+
+  prove every field in narrow {
+    every index, figures in chosen {
+      if field.figures[index] is some(figure) {
+        any anchored in figures { anchored.figure == figure }
+      }
+    }
+  } by {
+    if field.figures[index] is some(figure) { is_shown_if_paired(narrow, index, figures, figure) }
+  }
+
+  wide = narrow.map(field => field.widened(present, versions.size, slot))
+  prove every version, figures in versions {
+    if present.find(version) is some(index) {
+      chosen[index] == figures
+        and every at, field in narrow { wide[at].figures[version] == field.figures[index] }
+    } else {
+      figures.size == 0
+    }
+  }
+
+  prove every version, figures in versions {
+    if present.find(version) is some(index) {
+      every anchored in figures {
+        any field in narrow { field.shows(index, anchored.figure) }
+      }
+    }
+  }
+
+  wide
+}
+
+fn Field.widened(self, present: [Int], width: Size, slot: Slot?) -> Field {
+  claim result.slot == slot and result.figures.size == width
+  claim every version in 0..width {
+    if present.find(version) is some(index) {
+      index < @figures.size and result.figures[version] == @figures[index]
+    } else {
+      result.figures[version] is none
+    }
+  }
+
+  figures = List.filled_by(width, version => @figures[try present.find(version)])
+  Field { anchor: @anchor, figures, slot }
+}
+
+proof fn is_shown_if_paired(fields: [Field], version: Int, figures: [Anchored], figure: Figure) {
+  require times_paired(fields, version, figure) == times_shown(figures, figure)
+  claim (any field in fields { field.shows(version, figure) })
+    == any anchored in figures { anchored.figure == figure }
+}
+
 // Goes box by box, since text may wrap in one and not in the one beside it.
 fn in_reading_order(figures: [Anchored]) -> List<Anchored> {
   claim every figure: Figure { times_shown(result, figure) == times_shown(figures, figure) }

@@ -78,12 +78,37 @@ pub fn RowKey.matches(self, other: RowKey) -> Bool {
 // One row, with its position in each version's table. `keys` is from those that have it.
 pub data Pairing { places: List<Int?>, keys: List<RowKey> }
 
+spec fn times_paired(rows: [Pairing], version: Int, place: Int) -> Int {
+  rows.count(row => row.places.get(version) is some(some(at)) and at == place)
+}
+
 // Takes each version's keys from top to bottom. Returns the rows in the order that they're first
 // shown.
 pub fn pair(versions: [List<RowKey>]) -> List<Pairing> {
+  // Each version's row is paired just once.
+  claim every row in result { row.places.size == versions.size }
+  claim every version, keys in versions {
+    every place in 0..keys.size { times_paired(result, version, place) == 1 }
+  }
+
   var rows = List<Pairing>()
   for version, keys in versions {
+    invariant every row in rows { row.places.size == versions.size }
+    invariant every other, shown in versions {
+      every at in 0..shown.size {
+        times_paired(rows, other, at) == if other < version { 1 } else { 0 }
+      }
+    }
+
     for place, key in keys {
+      invariant every row in rows { row.places.size == versions.size }
+      invariant every other, shown in versions {
+        every at in 0..shown.size {
+          times_paired(rows, other, at)
+            == if other < version or (other == version and at < place) { 1 } else { 0 }
+        }
+      }
+
       same = rows.find_where(row => {
         row.places[version] is none and row.keys.any(other => other.matches(key))
       })
