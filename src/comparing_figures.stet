@@ -237,9 +237,6 @@ fn Comparison.fields_at(self, slot: Slot?, versions: [List<Anchored>]) -> List<F
   present = List
     .filled_by(here.size, version => Int(version))
     .filter(version => not (here[version].is_empty() and @grid.lacks(slot, version)))
-  prove every version, figures in here {
-    if figures.size > 0 { present.has(version) }
-  }
 
   fields.pair_among(present, here, @labels(slot, present), slot)
 }

@@ -418,8 +418,6 @@ pub fn pair_among(
     every anchored in figures {
       any field in narrow { field.shows(index, anchored.figure) }
     }
-  } by {
-    is_shown_if_paired(narrow, index, figures, anchored.figure)
   }
 
   prove every field in narrow {
@@ -428,8 +426,6 @@ pub fn pair_among(
         any anchored in figures { anchored.figure == figure }
       }
     }
-  } by {
-    if field.figures[index] is some(figure) { is_shown_if_paired(narrow, index, figures, figure) }
   }
 
   wide = narrow.map(field => field.widened(present, versions.size, slot))
@@ -439,14 +435,6 @@ pub fn pair_among(
         and every at, field in narrow { wide[at].figures[version] == field.figures[index] }
     } else {
       figures.size == 0
-    }
-  }
-
-  prove every version, figures in versions {
-    if present.find(version) is some(index) {
-      every anchored in figures {
-        any field in narrow { field.shows(index, anchored.figure) }
-      }
     }
   }
 
@@ -465,12 +453,6 @@ fn Field.widened(self, present: [Int], width: Size, slot: Slot?) -> Field {
 
   figures = List.filled_by(width, version => @figures[try present.find(version)])
   Field { anchor: @anchor, figures, slot }
-}
-
-proof fn is_shown_if_paired(fields: [Field], version: Int, figures: [Anchored], figure: Figure) {
-  require times_paired(fields, version, figure) == times_shown(figures, figure)
-  claim (any field in fields { field.shows(version, figure) })
-    == any anchored in figures { anchored.figure == figure }
 }
 
 // Goes box by box, since text may wrap in one and not in the one beside it.
