@@ -252,6 +252,7 @@ fn Comparison.rank(self, field: Field) -> (Int, Int) {
   (-1, 0)
 }
 
+// Pairs the figures slot by slot. Those outside a table count as one more slot.
 fn Comparison.fields_of(self, versions: [List<Anchored>]) -> List<Field> {
   claim fields.have_only(result, versions)
   claim every version, figures in versions {
@@ -278,8 +279,7 @@ fn Comparison.fields_of(self, versions: [List<Anchored>]) -> List<Field> {
 fn Comparison.form(self) -> List<Field> {
   claim @is_covered_by(result)
 
-  anchored = @screens.map(traced => @anchored_figures(traced))
-  @fields_of(anchored)
+  @fields_of(@screens.map(traced => @anchored_figures(traced)))
 }
 
 // Two dates only differ in their centuries if both write one.
@@ -558,9 +558,18 @@ fn Comparison.with_cell_marked(self, finding: Finding, field: Field) -> Finding 
   Finding { ..finding, spans: @grid.place_of_figure(slot, version, field.figures[version]) }
 }
 
+fn Comparison.findings_in(self, field: Field) -> List<Finding> {
+  proved require field.figures.size == @screens.size
+  claim are_all(result, :figure)
+  claim @reports_differences(result, field)
+  claim every finding in result { @stands_out(finding.language, field) }
+
+  @check_field(field).map(finding => @with_cell_marked(finding, field))
+}
+
 fn Comparison.figures(self) -> List<Finding> {
   claim are_all(result, :figure)
   claim @reports_just(result, @form())
 
-  @form().flat_map(field => @check_field(field).map(finding => @with_cell_marked(finding, field)))
+  @form().flat_map(field => @findings_in(field))
 }
