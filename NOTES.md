@@ -19,7 +19,7 @@
 12. Tables with the same rows and distinct keys are never reported for the order of rows or paired columns.
 13. A figure in the wrong row of a table, or the wrong paired column, is reported.
 
-Rules 7 and 8 hold as far as a screen can settle what a dash or a currency belongs to. README.md's limits give the rules for the rest. Rule 10 holds where every version shows both labels, and for a figure on a label's own row.
+Rules 7 and 8 hold as far as a screen can settle what a dash or a currency belongs to. README.md's limits give the rules for the rest. Rule 10 holds where every version shows both labels, and for a figure on a label's own row. Rules 12 and 13 hold for a step with a `table` line, as README.md's limits read its table.
 
 ## Other rules
 - A plan may have any number of languages from two up. They run at the same time, and the tasks run one after another.
@@ -56,12 +56,12 @@ Rules 7 and 8 hold as far as a screen can settle what a dash or a currency belon
 - Dates are day, month and year, or ISO, on one row. One space may follow each point. A day-month-year date may have a two-digit year, which matches any year that ends in those digits. Of the versions that agree on the rest of a date, those that write the century have to agree, and only they are blamed or listed when they don't.
 - A space after a point parts two figures if what follows is a date, an amount or a time by itself, as in `1. 08. 01. 27`, `1. 12.50` or `08.01. 14:30`. With a space after just one of its points, a date needs a day and a month that could be real.
 - `14:30`, `14h30`, `14 h 30` and `14.30 Uhr` are times of day, which aren't compared. Digits that no clock could show, such as the ratio `80:20`, are figures. So are a bare `14.30`, and hours of work such as `2.50 h`.
-- A table's row is paired by its key, and a column by its heading's message. A cell's figures are paired as a screen's are, but only by the messages in that cell. So are a heading's own figures, whose findings name no row.
+- In a table, a cell's figures are paired as a screen's are, but only by the messages in that cell. So are a heading's own figures, whose findings name no row.
 - A heading is a message if it has just one, whatever else it has, as in `Payout (CHF)`. Of headings with the same message, those with the same figures are paired first, and the rest from left to right.
 - Any other cell is a message if it has just one, and no letters outside that and its values. A `data` text doesn't count toward the two versions that make a cell's message be compared. A text that several messages share may be any of them.
 - A row with a menu item is a menu, unless no item's key is marked there and the row has a key with no message in it.
 - A ruled line has no letters or digits. A row with only upright walls is blank. A box beside a table or over it isn't part of it, but one that starts right under the key's heading holds its rows.
 - The rest of a wrapped message isn't a key. A row with no key right under the headings continues them.
 - A key leaves out a message's own figures and those that vary, an amount's currency, and dots that stand alone. Its dates match as other dates do, and its times of day in any of their forms. A currency that stands under the key's heading, with its amount in another column, is part of the key, unless a gap parts it from a key on its left.
-- A table's findings come after the others of their kind, and one about a whole row comes before those about its cells. An empty cell is marked under its heading.
+- A finding about a whole row comes before those about its cells. Rows with equal keys share a finding if its words are the same. An empty cell is marked under its heading.
 - The report shows bold, underlined and reversed text, but not the program's colors.
