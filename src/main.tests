@@ -777,3 +777,234 @@ test "a row that some versions lack is reported once, and compared among the res
     ],
   )
 }
+
+const tight_messages: List<(Text, [Text; 4])> = [
+  ("Claims", ["Schadenfälle", "Sinistres", "Sinistri", "Cas da donn"]),
+  ("Number", ["Nummer", "Numéro", "Numero", "Numer"]),
+  ("Customer", ["Kunde", "Client", "Cliente", "Client"]),
+  ("Status", ["Status", "Statut", "Stato", "Stadi"]),
+  ("Excess", ["Selbstbehalt", "Franchise", "Franchigia", "Resalva persunala"]),
+  ("Payout", ["Auszahlung", "Versement", "Versamento", "Pajament"]),
+  ("Approved", ["Bewilligt", "Approuvé", "Approvato", "Approvà"]),
+  ("Rejected", ["Abgelehnt", "Refusé", "Respinto", "Refusà"]),
+]
+
+// For tables whose translations fill their columns.
+fn expect_tight_table(forms: [Str; 4], findings: [Str]) {
+  expect_findings(forms, findings, entries: tight_messages, key: "Number")
+}
+
+test "a table passes if only some versions have a heading one space from the key's" {
+  german = """
+    Nummer Kunde            Selbstbehalt   Auszahlung
+    4711   Meier                  200.00        80.00
+    4712   Caduff                 500.00     1’234.50
+    4713   Rossi                    0.00       999.00
+    """
+
+  french = """
+    Numéro Client              Franchise    Versement
+    4711   Meier                  200,00        80,00
+    4712   Caduff                 500,00     1 234,50
+    4713   Rossi                    0,00       999,00
+    """
+
+  italian = """
+    Numero Cliente            Franchigia   Versamento
+    4711   Meier                  200,00        80,00
+    4712   Caduff                 500,00     1.234,50
+    4713   Rossi                    0,00       999,00
+    """
+
+  romansh = """
+    Numer  Client      Resalva persunala     Pajament
+    4711   Meier                  200.00        80.00
+    4712   Caduff                 500.00     1'234.50
+    4713   Rossi                    0.00       999.00
+    """
+
+  expect_tight_table([german, french, italian, romansh], [])
+}
+
+test "a wrong amount is found in its cell when all headings are one space apart" {
+  german = """
+    Nummer Kunde  Selbstbehalt Auszahlung
+    4711   Meier        200.00      80.00
+    4712   Caduff       500.00   1’234.50
+    4713   Rossi          0.00     999.00
+    """
+
+  french = """
+    Numéro Client Franchise Versement
+    4713   Rossi       0,00    999,00
+    4712   Caduff    500,00  1 234,50
+    4711   Meier     200,00     80,00
+    """
+
+  italian = """
+    Numero Cliente Franchigia Versamento
+    4711   Meier       200,00      80,00
+    4712   Caduff      500,00   1.234,55
+    4713   Rossi         0,00     999,00
+    """
+
+  romansh = """
+    Numer Client Resalva persunala Pajament
+    4711  Meier             200.00    80.00
+    4712  Caduff            500.00 1'234.50
+    4713  Rossi               0.00   999.00
+    """
+
+  expect_tight_table(
+    [german, french, italian, romansh],
+    [
+      `it figure: for "4712" at "Payout", this has 1.234,55 where de has 1’234.50; fr has 1 234,50; rm has 1'234.50`,
+    ],
+  )
+}
+
+test "an amount under the wrong one of two close headings is reported in both columns" {
+  german = """
+    Nummer   Kunde           Selbstbehalt Auszahlung
+    4711     Meier                  80.00
+    4712     Caduff                500.00   1’234.50
+    4713     Rossi                   0.00     999.00
+    """
+
+  french = """
+    Numéro   Client             Franchise  Versement
+    4711     Meier                             80,00
+    4712     Caduff                500,00   1 234,50
+    4713     Rossi                   0,00     999,00
+    """
+
+  italian = """
+    Numero   Cliente           Franchigia Versamento
+    4711     Meier                  80,00
+    4712     Caduff                500,00   1.234,50
+    4713     Rossi                   0,00     999,00
+    """
+
+  romansh = """
+    Numer    Client     Resalva persunala   Pajament
+    4711     Meier                  80.00
+    4712     Caduff                500.00   1'234.50
+    4713     Rossi                   0.00     999.00
+    """
+
+  expect_tight_table(
+    [german, french, italian, romansh],
+    [
+      `fr figure: for "4711" at "Excess", this has nothing where de has 80.00; it has 80,00; rm has 80.00`,
+      `fr figure: for "4711" at "Payout", this has 80,00 where de has nothing; it has nothing; rm has nothing`,
+    ],
+  )
+}
+
+test "words in parentheses go with the heading on their left" {
+  german = """
+    Nummer Selbstbehalt (CHF) Auszahlung (CHF)
+    4711               200.00            80.00
+    4712               500.00         1’234.50
+    4713                 0.00           999.00
+    """
+
+  french = """
+    Numéro Franchise (CHF) Versement (CHF)
+    4711            200,00           80,00
+    4712            500,00        1 234,50
+    4713              0,00          999,00
+    """
+
+  italian = """
+    Numero Franchigia (CHF) Versamento (CHF)
+    4711             200,00            80,00
+    4712             500,00         1.234,50
+    4713               0,00           999,00
+    """
+
+  romansh = """
+    Numer Pajament (CHF) Resalva persunala (CHF)
+    4711           80.00                  200.00
+    4712        1'234.50                  500.00
+    4713          999.00                    0.00
+    """
+
+  expect_tight_table([german, french, italian, romansh], [])
+}
+
+test "a cell's message is compared when its heading is one space from the key's" {
+  german = """
+    Nummer Status    Auszahlung
+    4711   Bewilligt      80.00
+    4712   Abgelehnt       0.00
+    4713   Bewilligt     999.00
+    """
+
+  french = """
+    Numéro Statut   Versement
+    4711   Approuvé     80,00
+    4712   Refusé        0,00
+    4713   Approuvé    999,00
+    """
+
+  italian = """
+    Numero Stato     Versamento
+    4711   Approvato      80,00
+    4712   Respinto        0,00
+    4713   Approvato     999,00
+    """
+
+  romansh = """
+    Numer Stadi   Pajament
+    4711  Refusà     80.00
+    4712  Approvà     0.00
+    4713  Approvà   999.00
+    """
+
+  expect_tight_table(
+    [german, french, italian, romansh],
+    [
+      `rm table: for "4711" at "Status", this has "Rejected" where de has "Approved"; fr has "Approved"; it has "Approved"`,
+      `rm table: for "4712" at "Status", this has "Approved" where de has "Rejected"; fr has "Rejected"; it has "Rejected"`,
+    ],
+  )
+}
+
+test "a clipped heading is one of its own, though one space from the next" {
+  german = """
+    Nummer   Selbstbehalt Auszahlung
+    4711           200.00      80.00
+    4712           500.00   1’234.50
+    4713             0.00     999.00
+    """
+
+  french = """
+    Numéro      Franchise  Versement
+    4711           200,00      80,00
+    4712           500,00   1 234,50
+    4713             0,00     999,00
+    """
+
+  italian = """
+    Numero     Franchigia Versamento
+    4711           200,00      80,00
+    4712           500,00   1.234,50
+    4713             0,00     999,00
+    """
+
+  romansh = """
+    Numer    Resalva pers Pajament
+    4711           200.05    80.00
+    4712           500.00 1'234.50
+    4713             0.00   999.00
+    """
+
+  expect_tight_table(
+    [german, french, italian, romansh],
+    [
+      `rm clipped: "Resalva persunala" is cut off after "Resalva pers"`,
+      `rm figure: for "4711" at "Excess", this has 200.05 where de has 200.00; fr has 200,00; it has 200,00`,
+    ],
+  )
+}
