@@ -123,3 +123,63 @@ test "a key may look like the currency of the amount beside it" {
     == ["EUR/0.95", "Konto USD/0.88"]
   expect rows_on("Auszahlung  Nummer\n    200.00  Fr. Meier")[1..] == ["200.00/Fr. Meier"]
 }
+
+const heading_catalogs = """
+  Number = Nummer = Numéro
+  Status = Status = Statut
+  Payout = Auszahlung = Versement
+  Own share = Eigener Anteil = Part propre
+  Premium for %s = Prämie %s = Prime %s
+  %s in arrears = %s offen = %s en retard
+  From %s on = Ab %s gültig = Dès %s
+  Claim %s = Schaden %s = Sinistre %s
+  Claim = Schaden = Sinistre
+  &Date = &Datum = &Date
+  """
+
+// The ways that a German table may show a heading, with the msgid of its message.
+table Caption    | text: Str            | id: Str {
+  word           | "Auszahlung"         | "Payout"
+  words          | "Eigener Anteil"     | "Own share"
+  value_last     | "Prämie 2027"        | "Premium for %s"
+  value_first    | "Januar 2026 offen"  | "%s in arrears"
+  value_inside   | "Ab Ende Mai gültig" | "From %s on"
+  message_last   | "Prämie Status"      | "Premium for %s"
+  message_first  | "Status offen"       | "%s in arrears"
+  message_inside | "Ab Status gültig"   | "From %s on"
+  might_go_on    | "Schaden"            | "Claim"
+  shortcut       | "(D)atum"            | "&Date"
+  french         | "Part propre"        | "Own share"
+  english        | "Payout"             | "Payout"
+  clipped        | "Eigener Ant"        | "Own share"
+  dotted         | "Ausz…"              | "Payout"
+  clipped_french | "Versem"             | "Payout"
+}
+
+table Remark | text: Str {
+  nothing    | ""
+  currency   | " (CHF)"
+  message    | " (Status)"
+  nested     | " (in (Status) Auszahlung)"
+}
+
+// It's `is_close` if it stands one space after the heading before it.
+data Title { caption: Caption, remark: Remark, is_close: Bool }
+
+type Titles = List<Title> where it.size <= 4
+
+test "each message is a heading, with its values and remarks, however close the next one is" (
+  titles: Titles,
+) {
+  var line = "Nummer", expected: List<Text> = ["Nummer"]
+  for title in titles {
+    text = "{title.caption.text}{title.remark.text}"
+    line.add("{if title.is_close { " " } else { "   " }}{text}")
+    expected.push(text)
+  }
+
+  book = book_of(heading_catalogs)
+  view = views_of([line], columns: 200)[0]
+  found = find(book, view, tracing.trace(book, [view])[0], [], 0)
+  expect found.rows[0].cells.map(cell => cell.quote(view.screen)) == expected
+}
