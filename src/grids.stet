@@ -2,6 +2,7 @@
 import ./cells { Cell }
 import ./fields { Slot }
 import ./figures { Figure }
+import ./headings { Heading }
 import ./phrasebook { EntryId, Phrasebook }
 import ./plan { Exemptions }
 import ./row_keys { RowKey }
@@ -22,15 +23,20 @@ pub data Row { key: Text?, places: List<Int?> }
 pub data Grid { tables: List<Table> = [], columns: List<Column> = [], rows: List<Row> = [] }
 
 // The entries that a heading may be, the likeliest first.
-fn entries_of(heading: Cell) -> List<EntryId> { heading.only_message()?.entries() else [] }
+fn entries_of(heading: Heading) -> List<EntryId> { heading.message?.entries() else [] }
 
 // The likeliest of a table's free headings to be the same as `model`, which is taken for `entry`.
-fn counterpart(headings: [Cell], free: [Int], model: Cell, entry: EntryId) -> Int? {
-  values = model.figures().map(figure => figure.value)
+fn counterpart(headings: [Heading], free: [Int], model: Heading, entry: EntryId) -> Int? {
+  values = model.cell.figures().map(figure => figure.value)
   candidates = free.filter(place => entries_of(headings[place]).has(entry))
   try candidates.min_by(place => {
     heading = headings[place]
-    (heading.figures().map(figure => figure.value) != values, entries_of(heading)[0] != entry)
+    shown = heading.cell.sightings().flat_map(sighting => sighting.entries())
+    (
+      heading.cell.figures().map(figure => figure.value) != values,
+      model.cell.sightings().count(sighting => not shown.any(other => sighting.may_be(other))),
+      entries_of(heading)[0] != entry,
+    )
   })
 }
 
@@ -119,7 +125,7 @@ pub fn Grid.place_of_cell(self, row: Row, column: Column, version: Int) -> List<
   found = @tables[version]
   spans = found.rows[row_place].cells[column_place].spans()
   if not spans.is_empty() { return spans }
-  [Span { ..found.headings[column_place].spans()[0], row: found.rows[row_place].top }]
+  [Span { ..found.headings[column_place].span(), row: found.rows[row_place].top }]
 }
 
 // Where a version shows a row's key, if it has the row.

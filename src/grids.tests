@@ -40,6 +40,12 @@ test "headings that share a text or a message are each paired once" {
     ("Nummer  Auszahlung  Betrag", "Numéro  Montant  Montant", [0, 1, 2]),
     ("Nummer  Betrag  Betrag", "Montant  Montant  Numéro", [2, 0, 1]),
     ("Nummer  Betrag 2026  Betrag 2027", "Numéro  Montant 2027  Montant 2026", [0, 2, 1]),
+    ("Nummer Betrag 2026 Betrag 2027", "Numéro Montant 2027 Montant 2026", [0, 2, 1]),
+    (
+      "Nummer Betrag (Nummer) Betrag (Selbstbehalt)",
+      "Numéro Montant (Franchise) Montant (Numéro)",
+      [0, 2, 1],
+    ),
   )
 
   columns = grid_of([german, french]).columns

@@ -1,6 +1,7 @@
 // Reads a table off one screen.
 import ./boxes { Frame }
 import ./cells { Area, Cell, Piece }
+import ./headings { Heading }
 import ./menus
 import ./phrasebook { EntryId, Phrasebook }
 import ./screen { Span }
@@ -11,7 +12,7 @@ pub data Row { top: Int, cells: List<Cell> }
 
 // `key` is the position of the key's heading. The first row is the headings, with any lines that
 // continue them.
-pub data Table { headings: List<Cell> = [], key: Int = 0, rows: List<Row> = [] }
+pub data Table { headings: List<Heading> = [], key: Int = 0, rows: List<Row> = [] }
 
 pub fn Table.body(self) -> [Row] { @rows[min(1, @rows.size)..] }
 
@@ -152,8 +153,8 @@ pub fn find(
   place = find_key_heading(candidates, frames, key_heading) else return Table {}
   box = boxes.innermost(frames, place.row, place.start)
   head = Area { view, sightings: candidates, frames, box }
-  headings = head.cells(place.row)
-  spans = headings.map(heading => heading.spans()[0])
+  titles = head.cells(place.row).flat_map(cell => headings.split(view.screen, cell))
+  spans = titles.map(heading => heading.span())
   key = spans.find_where(span => span.contains(place)) else panic("a message is in a cell")
 
   // The rows may have a box of their own, right under the headings.
@@ -161,7 +162,8 @@ pub fn find(
   has_inner_box = inner is some(index) and frames[index].top == place.row + 1
   body = Area { view, sightings, frames, box: if has_inner_box { inner } else { box } }
 
-  var found = Table { headings, key, rows: [Row { top: place.row, cells: headings }] }
+  top_row = Row { top: place.row, cells: titles.map(heading => heading.cell) }
+  var found = Table { headings: titles, key, rows: [top_row] }
   found.read_rows(book, body, Layout { headings: spans, walls: head.walls(place.row), key })
   found
 }

@@ -28,7 +28,7 @@ test "the headings are the row with the most other messages, or the topmost of t
 test "untranslated and clipped headings count, though no other screen has them" {
   headings = each("Numéro  Versement", "Number  Payout", "Numm    Auszahl", "Num…    Ausz…")
   found = table_on(views_of(["Nummer\n{headings}"])[0])
-  expect found.headings.map(cell => cell.only_message()?.best().entry) == [0, 2]
+  expect found.headings.map(heading => heading.message?.best().entry) == [0, 2]
 }
 
 test "a table stays inside its box" {
@@ -182,4 +182,24 @@ test "each message is a heading, with its values and remarks, however close the 
   view = views_of([line], columns: 200)[0]
   found = find(book, view, tracing.trace(book, [view])[0], [], 0)
   expect found.rows[0].cells.map(cell => cell.quote(view.screen)) == expected
+  for index, title in titles {
+    entry = book.find(title.caption.id) else panic("the catalog has every caption")
+    expect found.headings[index + 1].message?.may_be(entry) == true
+  }
+}
+
+test "other words go with the message on their left, or the first, or one that they touch" {
+  expected = each(
+    "Nr. Nummer alt/Status %/Auszahlung CHF",
+    "(Status) Nummer/Auszahlung",
+    "Nummer/▲Status/[Auszahlung]",
+    "Nummer (alt/Status (neu)",
+  )
+
+  expect rows_on(expected.replace("/", " ")) == [expected]
+}
+
+test "a cell with no message is one heading, and one that's made of two is two" {
+  expect rows_on("Nummer  Ort und Zeit  Status-Auszahlung")
+    == ["Nummer/Ort und Zeit/Status-/Auszahlung"]
 }

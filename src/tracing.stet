@@ -4,7 +4,7 @@
 // look like data. So each screen is traced alone first, and then again in the light of the others.
 import unicode
 import ./figures { Figure }
-import ./matching { Match }
+import ./matching { Filling, Match }
 import ./phrasebook { EntryId, LanguageId, Phrase, PhraseId, Phrasebook }
 import ./screen { Screen, Span }
 
@@ -87,11 +87,13 @@ data Hint { span: Span, text: Text }
 
 // `hints` and `texts` are from the other versions' screens. `missing` says how many more times an
 // entry should be on this one than it has been found. `sought` is the entry that a task waits for.
+// `expects_any` is for a table's headings, which may all be untranslated and side by side.
 data Evidence {
   hints: List<Map<EntryId, List<Hint>>> = [],
   texts: List<Text> = [],
   missing: Map<EntryId, Int> = Map(),
   sought: EntryId? = none,
+  expects_any: Bool = false,
 }
 
 // How far a reading is from the nearest place where each other version shows its entry, in all.
@@ -189,8 +191,8 @@ fn has_stray_word(screen: Screen, known: [Span], row: Int, last: Int, step: Int)
 // values.
 const min_telling_letters = 6
 
-fn stands_alone(screen: Screen, own_text: [Span], found: Match) -> Bool {
-  var known = copy own_text
+fn stands_alone(screen: Screen, expected: [Span], found: Match) -> Bool {
+  var known = copy expected
   if found.letters >= min_telling_letters {
     known.append(found.fillings.map(filling => filling.span))
   }
@@ -219,11 +221,17 @@ fn choose(book: Phrasebook, view: View, readings: [Reading], evidence: Evidence)
     }
   }
 
-  own_text = sightings
-    .filter(sighting => book.phrases[sighting.best().phrase].language == view.language)
-    .flat_map(sighting => sighting.best().found.spans)
+  expected = sightings.flat_map(sighting => {
+    best = sighting.best()
+    if evidence.expects_any {
+      return best.found.spans + best.found.fillings.map(filling => filling.span)
+    }
+
+    if book.phrases[best.phrase].language == view.language { best.found.spans } else { [] }
+  })
+
   for edit sighting in sightings {
-    sighting.stands_alone = stands_alone(view.screen, own_text, sighting.best().found)
+    sighting.stands_alone = stands_alone(view.screen, expected, sighting.best().found)
 
     // A language's own text is only a fallback for an entry that the language doesn't translate.
     if book.phrases[sighting.best().phrase].language == view.language {
@@ -312,7 +320,7 @@ pub fn look_for(book: Phrasebook, view: View, entry: EntryId) -> List<Sighting> 
 pub fn look_for_any(book: Phrasebook, view: View, entry: EntryId) -> List<Sighting> {
   readings = lone_readings(book, view)
   missing = Map.of(readings, reading => (reading.entry, readings.size))
-  choose(book, view, readings, Evidence { missing, sought: entry })
+  choose(book, view, readings, Evidence { missing, sought: entry, expects_any: true })
 }
 
 pub fn Sighting.overlaps(self, spans: [Span]) -> Bool {
@@ -332,6 +340,33 @@ pub fn Sighting.entries(self) -> List<EntryId> {
   Set.of(@readings.map(reading => reading.entry))
     .keys()
     .filter(entry => @reading_as(entry) is not none)
+}
+
+// The part of a value that can't be the text beside it. An open one has at least its nearest word.
+fn Reading.least_of(self, screen: Screen, filling: Filling) -> Span {
+  span = filling.span
+  if not filling.is_open { return span }
+  is_first = span.row == @start().row and span.start < @start().start
+  var word = span
+  for column in span.start..span.end {
+    if not screen.is_blank(span.row, column) { continue }
+    if not is_first { return Span { ..span, end: column } }
+    word.start = column + 1
+  }
+
+  word
+}
+
+// Where the message surely has values. If a text may be "Claim" as well as "Claim %s", the word
+// after it is only taken for one if it has a digit.
+pub fn Sighting.sure_values(self, screen: Screen) -> List<Span> {
+  readings = @readings.filter(reading => @reading_as(reading.entry) is not none)
+  readings
+    .flat_map(reading => reading.found.fillings.map(filling => reading.least_of(screen, filling)))
+    .filter(value => {
+      screen.text_in(value).bytes.any(byte => byte.is_digit())
+        or readings.all(reading => reading.found.fillings.any(other => other.span.overlaps(value)))
+    })
 }
 
 pub fn shows(book: Phrasebook, view: View, entry: EntryId) -> Bool {
