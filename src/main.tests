@@ -1008,3 +1008,31 @@ test "a clipped heading is one of its own, though one space from the next" {
     ],
   )
 }
+
+test "an amount's minus isn't part of the key that's one space from it" {
+  german = """
+    Nummer    Auszahlung
+    2026/4711 -12’280.35
+    2026/4712      80.00
+    """
+
+  french = """
+    Numéro     Versement
+    2026/4711 -12 280,35
+    2026/4712      80,00
+    """
+
+  italian = """
+    Numero    Versamento
+    2026/4711 -12.280,35
+    2026/4712      80,00
+    """
+
+  romansh = """
+    Numer       Pajament
+    2026/4711 -12'280.35
+    2026/4712      80.00
+    """
+
+  expect_tight_table([german, french, italian, romansh], [])
+}
