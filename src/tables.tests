@@ -1,4 +1,4 @@
-import ./helpers { book_of, views_of }
+import ./helpers { Drawing, book_of, views_of }
 
 const catalogs = """
   Number = Nummer = Numéro
@@ -202,4 +202,29 @@ test "other words go with the message on their left, or the first, or one that t
 test "a cell with no message is one heading, and one that's made of two is two" {
   expect rows_on("Nummer  Ort und Zeit  Status-Auszahlung")
     == ["Nummer/Ort und Zeit/Status-/Auszahlung"]
+}
+
+test "an amount's sign is in its cell and not in the key beside it, however it's drawn" (
+  drawing: Drawing,
+  is_key_first: Bool,
+) {
+  amount = drawing.text("200.00")
+  line = if is_key_first { "Caduff {amount}" } else { "     {amount} Caduff" }
+
+  // The amount's heading leaves out all that's between its digits and the key.
+  lead = line.cut_text("200.00").0.char_count()
+  top = if is_key_first {
+    "{"Nummer".pad_end(lead)}Auszahlung"
+  } else {
+    "{"Auszahlung".pad_start(lead + 6)} Nummer"
+  }
+
+  view = views_of(["{top}\n{line}"], has_parentheses: true, columns: 90)[0]
+  found = table_on(view)
+  signs = found.rows[1].cells.map(cell => {
+    cell.quote(view.screen).char_list().filter(char => char is '-' | '(' | ')')
+  })
+
+  expect signs[found.key] == []
+  expect signs[1 - found.key] == amount.char_list().filter(char => char is '-' | '(' | ')')
 }
