@@ -1,6 +1,6 @@
 // Cuts the rows of a screen into a table's cells.
 import ./boxes { Frame }
-import ./figures { Figure }
+import ./figures { Figure, is_sign }
 import ./phrasebook
 import ./screen { Screen, Span }
 import ./tracing { Sighting, View }
@@ -9,7 +9,8 @@ pub type Content =
   | message(Sighting)  // a message's own text, as far as its first value or the end of the row
   | more               // a later part of a message's own text
   | figure(Figure)     // a figure's digits
-  | trimming(Span)     // a currency, sign or fill of the amount that has these digits
+  | sign(Span)         // a sign of the amount that has these digits
+  | trimming(Span)     // a currency or fill of the amount that has these digits
   | word
 
 pub data Piece { content: Content, span: Span }
@@ -121,7 +122,12 @@ fn Area.pieces(self, row: Int, figures: [Figure]) -> List<Piece> {
     if @view.screen.is_wall(row, mark.start) { continue }
     if known.any(piece => piece.span.contains(mark)) { continue }
     amount = figures.first_where(figure => figure.extent.contains(mark))
-    content: Content = if amount is some(figure) { :trimming(figure.digits) } else { :word }
+    content: Content = match amount {
+      some(figure) if is_sign(@view.screen.char_at(row, mark.start)) => :sign(figure.digits)
+      some(figure) => :trimming(figure.digits)
+      none => :word
+    }
+
     if others.last() is some(last) and last.span.end == mark.start and last.content == content {
       others[others.size - 1].span.end = mark.end
     } else {

@@ -47,10 +47,12 @@ const currencies: List<(Text, Text)> = [
   ("£", "GBP"),
 ]
 
-// Whether the figure's quote has its currency, as it does if the minus comes before that.
-pub fn Figure.quotes_currency(self) -> Bool {
-  currencies.any(((spelling, _)) => @text.contains(spelling))
+pub fn has_currency(text: Str) -> Bool {
+  currencies.any(((spelling, _)) => text.contains(spelling))
 }
+
+// Whether the figure's quote has its currency, as it does if the minus comes before that.
+pub fn Figure.quotes_currency(self) -> Bool { has_currency(@text) }
 
 // Reads a format from the way that it writes 1234.50, as in "1'234.50" or "(1 234,50)".
 pub fn Format.from_sample(sample: Str) -> Format? {
@@ -79,6 +81,10 @@ fn is_minus(char: Char) -> Bool { char is '-' | '−' | '–' }
 
 // The long dash is only a minus where it touches an amount's front.
 fn is_dash(char: Char) -> Bool { is_minus(char) or char == '—' }
+
+// Whether a character that's inside a figure's extent is there as its sign.
+pub fn is_sign(char: Char) -> Bool { is_dash(char) or char is '+' | '(' | ')' }
+
 fn is_bracket(char: Char) -> Bool { char is '[' | ']' }
 
 // Apart from spaces, these may pad an amount.

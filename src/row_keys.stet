@@ -54,7 +54,7 @@ pub fn RowKey.new(book: Phrasebook, exemptions: Exemptions, screen: Screen, cell
         parts.push(:figure(figure.value))
       }
       :word => parts.append(parts_of_word(text, follows_time))
-      :more | :trimming(_) => {}
+      :more | :sign(_) | :trimming(_) => {}
     }
 
     follows_time = piece.content is :word and text.bytes.any(byte => byte.is_digit())

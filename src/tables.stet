@@ -1,10 +1,11 @@
 // Reads a table off one screen.
 import ./boxes { Frame }
 import ./cells { Area, Cell, Piece }
+import ./figures
 import ./headings { Heading }
 import ./menus
 import ./phrasebook { EntryId, Phrasebook }
-import ./screen { Span }
+import ./screen { Screen, Span }
 import ./tracing { Sighting, View }
 
 // It has a cell for each heading. `top` is the screen's row that it starts on.
@@ -37,16 +38,22 @@ fn Layout.heading_over(self, span: Span) -> Int {
   @headings.find_last_where(heading => heading.start < span.start) else 0
 }
 
-// Places each piece of a cell that overlaps two headings.
-fn Layout.share_out(self, cell: Cell, edit columns: List<Cell>) {
+// Whether a piece of an amount in another column is really a key, such as "EUR", or a part of one,
+// as in "Fr. Meier". `key` has what's before it. It never is if that would take in the amount's
+// sign.
+fn is_in_key(screen: Screen, piece: Piece, key: Cell) -> Bool {
+  figures.has_currency(screen.text_in(piece.span))
+    and screen.char_at(piece.span.row, screen.skip_blanks(piece.span.row, piece.span.end)) != ')'
+    and key.pieces.last().map(last => piece.span.start - last.span.end > 1) != true
+}
+
+// Places each piece of a cell that overlaps two headings. A sign goes with its digits.
+fn Layout.share_out(self, screen: Screen, cell: Cell, edit columns: List<Cell>) {
   for piece in cell.pieces {
-    column = @heading_over(piece.span)
+    column = @heading_over(if piece.content is :sign(digits) { digits } else { piece.span })
     if piece.content is not :trimming(digits) or @heading_over(digits) == column {
       columns[column].pieces.push(piece)
-    } else if column == @key
-        and columns[column].pieces.last().map(last => piece.span.start - last.span.end > 1)
-          != true {
-      // A key such as "EUR" or "Fr. Meier" looks like the currency of the amount beside it.
+    } else if column == @key and is_in_key(screen, piece, columns[column]) {
       columns[column].pieces.push(Piece { ..piece, content: :word })
     }
   }
@@ -61,7 +68,7 @@ fn Layout.columns_on(self, area: Area, row: Int) -> List<Cell> {
     if @walled_in_with(span, walls) is some(column) {
       columns[column].pieces.extend(cell.pieces)
     } else if @headings.count(heading => overlap(heading, span) > 0) > 1 {
-      @share_out(cell, edit columns)
+      @share_out(area.view.screen, cell, edit columns)
     } else {
       columns[@heading_over(span)].pieces.extend(cell.pieces)
     }

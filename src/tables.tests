@@ -228,3 +228,13 @@ test "an amount's sign is in its cell and not in the key beside it, however it's
   expect signs[found.key] == []
   expect signs[1 - found.key] == amount.char_list().filter(char => char is '-' | '(' | ')')
 }
+
+test "a minus is no part of a key, even beside a currency" {
+  screen = """
+    Nummer      Auszahlung
+    EUR        -0.95
+    Caduff -CHF 200.00
+    """
+
+  expect rows_on(screen)[1..] == ["EUR/-0.95", "Caduff/-CHF 200.00"]
+}
