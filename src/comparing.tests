@@ -857,6 +857,11 @@ const list_catalogs = """
   %s of %s = %1$s von %2$s = sur %2$s, %1$s = %1$s di %2$s = %1$s da %2$s
   Policy = Police = Contrat = Polizza = Polissa
   Constabulary = Polizei = Police = Polizia = Polizia
+  Customer = Kunde = Client = Cliente = Client
+  Term = Frist = Délai = Termine = Termin
+  %d days = %d Tage = %d jours = %d giorni = %d dis
+  In review = wird noch geprüft = en cours d'examen = in corso di esame = en examinaziun
+  Paid so far = Bisher bezahlt = Déjà versé = Pagato finora = Gia pajà
   """
 
 // Compares tables whose key is their Number.
@@ -1038,4 +1043,48 @@ test "one changed digit is reported in just its version, wherever it is in a tab
   wrong =
     compare_scraps(screens, key_heading: 0).filter(finding => finding.kind is :figure | :table)
   expect Set.of(wrong.map(finding => finding.language)).keys() == if is_changed { [2] } else { [] }
+}
+
+test "a cell isn't taken into the column that's one space from it" {
+  (german, french) = each(
+    // The amount doesn't reach its heading.
+    (
+      "Nummer Auszahlung      Status\n4711             80.00 Bewilligt",
+      "Numéro  Versement  Statut\n4711    80,00      Approuvé",
+    ),
+    // Just the end of the cell does.
+    ("Nummer     Frist\n2026/47 120 Tage", "Numéro   Délai\n2026/47  120 jours"),
+    ("Nummer     Auszahlung\nCaduff +80'000'000.00", "Numéro  Versement\nCaduff  +80 000 000,00"),
+    ("Kunde        Nummer\nCaduff S-2026/47112", "Client  Numéro\nCaduff  S-2026/47112"),
+  )
+
+  expect found_in_tables([german, french]) == []
+}
+
+test "a message isn't taken for a name because other words are in the next column" {
+  untranslated = ["Nummer Selbstbehalt Auszahlung", "Numéro Selbstbehalt Auszahlung"]
+  expect found_in_tables(untranslated).map(finding => Text(finding.cut(',').0)) == [
+    `fr untranslated: "Selbstbehalt" is the de text of "Excess"`,
+    `fr untranslated: "Auszahlung" is the de text of "Payout"`,
+  ]
+
+  absent = ["Nummer Status\nCaduff Bewilligt", "Numéro Statut\nCaduff"]
+  expect found_in_tables(absent)
+    == [`fr missing: "Approved" is on every other screen, but not on this one`]
+}
+
+test "a heading or a cell may wrap one space from the next column" {
+  german = """
+    Nummer Bisher  Status    Auszahlung
+           bezahlt
+    4711      5.00 wird noch 12'280.35
+                   geprüft
+    """
+
+  french = """
+    Numéro  Déjà versé  Statut             Versement
+    4711          5,00  en cours d'examen  12 280,35
+    """
+
+  expect found_in_tables([german, french]) == []
 }
