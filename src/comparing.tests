@@ -1,5 +1,5 @@
 import random
-import ./helpers { Drawing, Layout, book_of, language_names, views_of }
+import ./helpers { Drawing, Layout, Padding, book_of, language_names, views_of }
 
 const catalogs = """
   Refund = Zahlung = Remboursement = Rimborso
@@ -1087,4 +1087,87 @@ test "a heading or a cell may wrap one space from the next column" {
     """
 
   expect found_in_tables([german, french]) == []
+}
+
+// The columns of a list that may be crowded, with their headings in German, French and Italian.
+table Strip | is_text: Bool | texts: [Str; 3] {
+  number    | false         | ["Nummer", "Numéro", "Numero"]
+  customer  | true          | ["Kunde", "Client", "Cliente"]
+  status    | true          | ["Status", "Statut", "Stato"]
+  term      | false         | ["Frist", "Délai", "Termine"]
+  paid      | false         | ["Bisher bezahlt", "Déjà versé", "Pagato finora"]
+  payout    | false         | ["Auszahlung", "Versement", "Versamento"]
+}
+
+table Name   | text: Str {
+  short      | "Rossi"
+  long       | "Anna Maria Caduff"
+  like_label | "Luc Police"
+}
+
+table Verdict | texts: [Str; 3] {
+  absent      | ["", "", ""]
+  approved    | ["Bewilligt", "Approuvé", "Approvato"]
+  in_review   | ["wird noch geprüft", "en cours d'examen", "in corso di esame"]
+  differing   | ["Bewilligt", "Approuvé", "Respinto"]
+  lacking     | ["Abgelehnt", "Refusé", ""]
+  in_german   | ["Abgelehnt", "Abgelehnt", "Abgelehnt"]
+  clipped     | ["wird noch geprüft", "en cours d'ex", "in corso…"]
+}
+
+// If it `is_moved`, Italian has each of its two amounts under the other's heading.
+data Entry { name: Name, verdict: Verdict, days: u8, cents: [i32?; 2], is_moved: Bool }
+
+type Entries = List<Entry> where 1 <= it.size <= 3
+
+fn Entry.text(self, place: Int, strip: Strip, language: Int) -> Text {
+  match strip {
+    :number => ["4711", "2026/4712", "S-2026/4713"][place]
+    :customer => @name.text
+    :status => @verdict.texts[language]
+    :term => "{@days} {["Tage", "jours", "giorni"][language]}"
+    :paid | :payout => {
+      is_second = (strip == :payout) != (@is_moved and language == 2)
+      cents = Int(@cents[if is_second { 1 } else { 0 }] else return "")
+      "{if cents < 0 { "-" } else { "" }}{amount_text(cents.abs(), language)}"
+    }
+  }
+}
+
+// How one version lays that list out. Text is flush left, and figures are flush right. Each column
+// is `slack` wider than it has to be, and `seed` shuffles the rows and columns.
+data Look { seed: u8, slack: [Padding; 6], are_headings_left: Bool, is_untranslated: [Bool; 6] }
+
+fn Look.draw(self, entries: [Entry], language: Int, gap: Str) -> Text {
+  var rng = random.new(@seed), strips = copy Strip.all
+  var places = List.filled_by(entries.size, place => Int(place))
+  rng.shuffle(edit strips)
+  rng.shuffle(edit places)
+  columns = strips.map(strip => {
+    heading = Text(strip.texts[if @is_untranslated[Int(strip)] { 0 } else { language }])
+    cells = places.map(place => entries[place].text(place, strip, language))
+    width = ((cells + [heading]).map(text => text.char_count()).max() else 0) + @slack[Int(strip)]
+    is_left = strip.is_text or @are_headings_left
+    [if is_left { heading.pad_end(width) } else { heading.pad_start(width) }]
+      + cells.map(cell => if strip.is_text { cell.pad_end(width) } else { cell.pad_start(width) })
+  })
+
+  List.filled_by(entries.size + 1, row => columns.map(cells => cells[row]).join(gap)).join("\n")
+}
+
+fn found_in_crowded(screens: [Text]) -> List<Text> {
+  views = views_of(screens.map(screen => screen[..]), columns: 160)
+  all = compare(book_of(list_catalogs), views, Exemptions {}, key_heading: 0)
+  all.map(finding => "{language_names[finding.language]} {finding.kind.title}: {finding.text}")
+}
+
+test "a table gets the same findings whether one space or several part its columns" (
+  entries: Entries,
+  looks: [Look; 3],
+) {
+  [tight, wide] = [" ", "   "].map(gap => {
+    List.filled_by(3, language => looks[language].draw(entries, language, gap))
+  }) else panic("there are two gaps")
+
+  expect found_in_crowded(tight) == found_in_crowded(wide)
 }
