@@ -189,20 +189,17 @@ fn Comparison.borders(self, traced: Traced) -> List<Finding> {
   found
 }
 
-fn grid_of(
+// The messages on each screen, and the grid of their tables.
+fn sightings_and_grid(
   book: Phrasebook,
   views: [View],
   exemptions: Exemptions,
-  sightings: [List<Sighting>],
   frames: [List<Frame>],
   key_heading: EntryId?,
-) -> Grid {
-  entry = key_heading else return Grid {}
-  shown = List.filled_by(views.size, index => {
-    tables.find(book, views[index], sightings[index], frames[index], entry)
-  })
-
-  Grid(book, exemptions, views, shown, entry)
+) -> (List<List<Sighting>>, Grid) {
+  entry = key_heading else return (tracing.trace(book, views), Grid {})
+  (sightings, shown) = tables.trace_all(book, views, frames, entry)
+  (sightings, Grid(book, exemptions, views, shown, entry))
 }
 
 fn Comparison.new(
@@ -215,9 +212,8 @@ fn Comparison.new(
   claim result.screens.size == views.size
   claim every index, traced in result.screens { traced.view == views[index] }
 
-  sightings = tracing.trace(book, views)
   frames = views.map(view => boxes.find(view.screen))
-  grid = grid_of(book, views, exemptions, sightings, frames, key_heading)
+  (sightings, grid) = sightings_and_grid(book, views, exemptions, frames, key_heading)
   screens = List.filled_by(views.size, index => {
     Traced {
       view: views[index],

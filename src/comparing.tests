@@ -1053,12 +1053,23 @@ test "a cell isn't taken into the column that's one space from it" {
       "Numéro  Versement  Statut\n4711    80,00      Approuvé",
     ),
     // Just the end of the cell does.
-    ("Nummer     Frist\n2026/47 120 Tage", "Numéro   Délai\n2026/47  120 jours"),
+    ("Nummer       Frist\n2026/4711 120 Tage", "Numéro     Délai\n2026/4711  120 jours"),
     ("Nummer     Auszahlung\nCaduff +80'000'000.00", "Numéro  Versement\nCaduff  +80 000 000,00"),
     ("Kunde        Nummer\nCaduff S-2026/47112", "Client  Numéro\nCaduff  S-2026/47112"),
   )
 
   expect found_in_tables([german, french]) == []
+}
+
+test "a name stays whole if the columns are further apart than its words" {
+  screen = each(
+    "Nummer  Kunde           Status\n4711    Lucia Police    Bewilligt",
+    "Nummer  Frist         Kunde\n4711           Lucia Police",
+    "Nummer│Frist│      Kunde\n4711  │     │Lucia Police",
+  )
+
+  italian = screen.replace("Nummer", "Numero")
+  expect found_in_tables([screen, screen, italian]).all(finding => not finding.contains("Police"))
 }
 
 test "a message isn't taken for a name because other words are in the next column" {

@@ -6,7 +6,13 @@ import extra/tui
 pub const wide_filler = '\u{ffff}'
 
 // `char` is what text is matched against, and `text` is the whole grapheme, for showing it again.
-pub data Cell { char: Char = ' ', text: Text = " ", style: tui.Style = tui.Style {} }
+// A blank that `is_gap` ends a phrase, even with text on both sides of it.
+pub data Cell {
+  char: Char = ' ',
+  text: Text = " ",
+  style: tui.Style = tui.Style {},
+  is_gap: Bool = false,
+}
 
 // The columns from `start` up to, but not including, `end`.
 pub data Span { row: Int, start: Int, end: Int }
@@ -56,6 +62,13 @@ pub fn Screen.of_frame(frame: tui.Frame) -> Screen {
   Screen { columns: frame.columns, rows }
 }
 
+// Blanks these places, so that each parts the text around it as a gap of two spaces would.
+pub fn Screen.add_gaps(edit self, gaps: [Span]) {
+  for gap in gaps {
+    @rows[gap.row][gap.start..gap.end].fill(Cell { is_gap: true })
+  }
+}
+
 // Everything beyond the screen's edges reads as blank.
 pub fn Screen.char_at(self, row: Int, column: Int) -> Char {
   cells = @rows.get(row) else return ' '
@@ -77,9 +90,10 @@ pub fn Screen.is_wall(self, row: Int, column: Int) -> Bool {
 // A phrase is a run of text whose words are one space apart. This says whether a cell is outside
 // all phrases.
 pub fn Screen.is_break(self, row: Int, column: Int) -> Bool {
-  @is_wall(row, column)
-    or (@is_blank(row, column)
-      and [column - 1, column + 1].any(beside => @is_blank(row, beside) or @is_wall(row, beside)))
+  if @is_wall(row, column) { return true }
+  if not @is_blank(row, column) { return false }
+  [column - 1, column + 1].any(beside => @is_blank(row, beside) or @is_wall(row, beside))
+    or @rows[row][column].is_gap
 }
 
 // The first column at or after this one that isn't blank, or else the screen's width.

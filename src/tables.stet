@@ -2,6 +2,7 @@
 import ./boxes { Frame }
 import ./cells { Area, Cell, Piece }
 import ./figures
+import ./gutters
 import ./headings { Heading }
 import ./menus
 import ./phrasebook { EntryId, Phrasebook }
@@ -12,8 +13,13 @@ import ./tracing { Sighting, View }
 pub data Row { top: Int, cells: List<Cell> }
 
 // `key` is the position of the key's heading. The first row is the headings, with any lines that
-// continue them.
-pub data Table { headings: List<Heading> = [], key: Int = 0, rows: List<Row> = [] }
+// continue them. `gaps` has the places that were read as text, but turned out to part its cells.
+pub data Table {
+  headings: List<Heading> = [],
+  key: Int = 0,
+  rows: List<Row> = [],
+  gaps: List<Span> = [],
+}
 
 pub fn Table.body(self) -> [Row] { @rows[min(1, @rows.size)..] }
 
@@ -60,10 +66,10 @@ fn Layout.share_out(self, screen: Screen, cell: Cell, edit columns: List<Cell>) 
 }
 
 // What one row of the screen has under each heading.
-fn Layout.columns_on(self, area: Area, row: Int) -> List<Cell> {
+fn Layout.columns_on(self, area: Area, row: Int, cells: [Cell]) -> List<Cell> {
   walls = area.walls(row)
   var columns = List.filled(@headings.size, Cell {})
-  for cell in area.cells(row) {
+  for cell in cells {
     span = cell.spans()[0]
     if @walled_in_with(span, walls) is some(column) {
       columns[column].pieces.extend(cell.pieces)
@@ -89,34 +95,45 @@ fn is_menu(area: Area, items: [menus.Item], row: Int, key: Cell) -> Bool {
   })
 }
 
-// Adds the rows below the headings.
-fn Table.read_rows(edit self, book: Phrasebook, area: Area, layout: Layout) {
+// A row of the screen. It has its text both as walls and gaps part it, and under each heading.
+data Line { row: Int, follows_rule: Bool, cells: List<Cell>, columns: List<Cell> }
+
+// The lines below the headings that aren't ruled, down to a blank one or a menu.
+fn Layout.lines(self, book: Phrasebook, area: Area) -> List<Line> {
   screen = area.view.screen
   items = menus.items_on(book, screen, area.sightings)
   bottom = if area.box is some(box) { area.frames[box].bottom } else { screen.rows.size }
-  var follows_rule = false
-  for row in @rows[0].top + 1..bottom {
+  var lines = List<Line>(), follows_rule = false
+  for row in @headings[0].row + 1..bottom {
     if area.is_ruled(row) {
       follows_rule = true
       continue
     }
 
-    cells = layout.columns_on(area, row)
-    if cells.all(cell => cell.pieces.is_empty()) or is_menu(area, items, row, cells[@key]) {
-      return
+    cells = area.cells(row)
+    columns = @columns_on(area, row, cells)
+    if columns.all(cell => cell.pieces.is_empty()) or is_menu(area, items, row, columns[@key]) {
+      break
     }
 
-    if cells[@key].pieces.any(piece => piece.content is not :more) {
-      @rows.push(Row { top: row, cells })
-    } else if follows_rule {
+    lines.push(Line { row, follows_rule, cells, columns })
+    follows_rule = false
+  }
+
+  lines
+}
+
+fn Table.add_rows(edit self, lines: [Line]) {
+  for line in lines {
+    if line.columns[@key].pieces.any(piece => piece.content is not :more) {
+      @rows.push(Row { top: line.row, cells: line.columns })
+    } else if line.follows_rule {
       return
     } else {
-      for column, cell in cells {
+      for column, cell in line.columns {
         @rows[@rows.size - 1].cells[column].pieces.extend(cell.pieces)
       }
     }
-
-    follows_rule = false
   }
 }
 
@@ -169,8 +186,29 @@ pub fn find(
   has_inner_box = inner is some(index) and frames[index].top == place.row + 1
   body = Area { view, sightings, frames, box: if has_inner_box { inner } else { box } }
 
+  lines = Layout { headings: spans, walls: head.walls(place.row), key }.lines(book, body)
+  gaps = gutters.find(view.screen, spans, lines.flat_map(line => line.cells))
   top_row = Row { top: place.row, cells: titles.map(heading => heading.cell) }
-  var found = Table { headings: titles, key, rows: [top_row] }
-  found.read_rows(book, body, Layout { headings: spans, walls: head.walls(place.row), key })
+  var found = Table { headings: titles, key, rows: [top_row], gaps }
+  found.add_rows(lines)
   found
+}
+
+// Traces a step's screens, and reads a table off each. Where a message ends, and whether it stands
+// alone, depends on the gaps around it. So when a table shows up more of those, it starts again.
+pub fn trace_all(
+  book: Phrasebook,
+  take views: List<View>,
+  frames: [List<Frame>],
+  key_heading: EntryId,
+) -> (List<List<Sighting>>, List<Table>) {
+  loop {
+    sightings = tracing.trace(book, views)
+    shown = List.filled_by(views.size, index => {
+      find(book, views[index], sightings[index], frames[index], key_heading)
+    })
+
+    if shown.all(found => found.gaps.is_empty()) { return (sightings, shown) }
+    for index, found in shown { views[index].screen.add_gaps(found.gaps) }
+  }
 }

@@ -184,6 +184,7 @@ fn has_stray_word(screen: Screen, known: [Span], row: Int, last: Int, step: Int)
   screen.is_letter(row, last)
     and screen.is_letter(row, word)
     and (joint.is_space() or joint is '-' | '\'' | '’' | '.' | '@' | '/' | '_')
+    and not screen.is_break(row, last + step)
     and not known.any(span => span.contains(cell))
 }
 
