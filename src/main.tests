@@ -1036,3 +1036,40 @@ test "an amount's minus isn't part of the key that's one space from it" {
 
   expect_tight_table([german, french, italian, romansh], [])
 }
+
+test "a cursor is no part of a key, and a finding doesn't quote it" {
+  german = """
+      Nummer  Kunde   Selbstbehalt  Auszahlung
+    > 4711    Meier         200.00       80.00
+      4712    Caduff        500.00    1’234.50
+      4713    Rossi           0.00      999.00
+    """
+
+  french = """
+      Numéro  Client  Franchise  Versement
+    > 4713    Rossi        0,00     999,00
+      4712    Caduff     500,00   1 234,50
+      4711    Meier      200,00      80,00
+    """
+
+  italian = """
+      Numero  Cliente  Franchigia  Versamento
+    > 4711    Meier        200,00       80,05
+      4712    Caduff       500,00    1.234,50
+      4713    Rossi          0,00      999,00
+    """
+
+  romansh = """
+      Numer  Client  Resalva persunala  Pajament
+    > 4711   Meier              200.00     80.00
+      4712   Caduff             500.00  1'234.50
+      4713   Rossi                0.00    999.00
+    """
+
+  expect_tight_table(
+    [german, french, italian, romansh],
+    [
+      `it figure: for "4711" at "Payout", this has 80,05 where de has 80.00; fr has 80,00; rm has 80.00`,
+    ],
+  )
+}
