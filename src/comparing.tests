@@ -1149,7 +1149,16 @@ fn Entry.text(self, place: Int, strip: Strip, language: Int) -> Text {
 // is `slack` wider than it has to be, and `seed` shuffles the rows and columns.
 data Look { seed: u8, slack: [Padding; 6], are_headings_left: Bool, is_untranslated: [Bool; 6] }
 
-fn Look.draw(self, entries: [Entry], language: Int, gap: Str) -> Text {
+table Pointer | text: Str {
+  angle       | ">"
+  triangle    | "▶"
+  arrowhead   | "►"
+}
+
+// It stands in a margin of its own, before the key or else before the whole row.
+data Cursor { pointer: Pointer, row: u8, spaces: Padding, is_before_key: Bool }
+
+fn Look.draw(self, entries: [Entry], language: Int, gap: Str, cursor: Cursor? = none) -> Text {
   var rng = random.new(@seed), strips = copy Strip.all
   var places = List.filled_by(entries.size, place => Int(place))
   rng.shuffle(edit strips)
@@ -1159,8 +1168,17 @@ fn Look.draw(self, entries: [Entry], language: Int, gap: Str) -> Text {
     cells = places.map(place => entries[place].text(place, strip, language))
     width = ((cells + [heading]).map(text => text.char_count()).max() else 0) + @slack[Int(strip)]
     is_left = strip.is_text or @are_headings_left
-    [if is_left { heading.pad_end(width) } else { heading.pad_start(width) }]
-      + cells.map(cell => if strip.is_text { cell.pad_end(width) } else { cell.pad_start(width) })
+    var lines =
+      cells.map(cell => if strip.is_text { cell.pad_end(width) } else { cell.pad_start(width) })
+    lines.insert(0, if is_left { heading.pad_end(width) } else { heading.pad_start(width) })
+    if cursor is some(shown) and strip == if shown.is_before_key { :number } else { strips[0] } {
+      for row in 0..lines.size {
+        mark = if row == 1 + Int(shown.row) % entries.size { shown.pointer.text } else { " " }
+        lines[row] = "{mark}{" ".repeat(shown.spaces)}{lines[row]}"
+      }
+    }
+
+    lines
   })
 
   List.filled_by(entries.size + 1, row => columns.map(cells => cells[row]).join(gap)).join("\n")
@@ -1181,4 +1199,19 @@ test "a table gets the same findings whether one space or several part its colum
   }) else panic("there are two gaps")
 
   expect found_in_crowded(tight) == found_in_crowded(wide)
+}
+
+test "where a cursor stands never changes a table's findings" (
+  entries: Entries,
+  looks: [Look; 3],
+  cursors: [Cursor; 3],
+  is_tight: Bool,
+) {
+  screens = List.filled_by(3, language => {
+    looks[language].draw(entries, language, if is_tight { " " } else { "   " }, cursors[language])
+  })
+
+  plain =
+    List.filled_by(3, language => screens[language].replace(cursors[language].pointer.text, " "))
+  expect found_in_crowded(screens) == found_in_crowded(plain)
 }
