@@ -2,7 +2,7 @@
 
 ## Open questions
 - Is it enough that rule 14 holds only where the screen shows which space parts two columns? A row such as `4711 Anna Maria Rossi`, under a heading that only `Rossi` reaches, looks the same whichever column `Anna` is in. If no other row settles it, such words go to the left.
-- Should a cursor that's drawn as text, as in `> 4711`, be left out of a table's key? It's part of the key's "other text". So versions that sort differently, and have the cursor on different claims, are reported for those rows.
+- Should a cursor count as a space in reading an amount? The rules for signs and currencies were to stay as they are, and they take it for text. So the lone dash in `> - 5.00` isn't a minus, `>.50` is 50, and in `80.00 > Fr. Meier` the currency isn't the amount's. In such a row, rule 15 gives way.
 
 ## Rules that must always hold
 1. Screens are only compared with those from the same step of the same task.
@@ -19,8 +19,9 @@
 12. Tables with the same rows and distinct keys are never reported for the order of rows or paired columns.
 13. A figure in the wrong row of a table, or the wrong paired column, is reported.
 14. A table whose headings are all messages gets the same findings whether one space or several part its columns.
+15. Where a cursor stands never changes a table's findings.
 
-Rules 7 and 8 hold as far as a screen can settle what a dash or a currency belongs to. README.md's limits give the rules for the rest. Rule 10 holds where every version shows both labels, and for a figure on a label's own row. Rules 12 to 14 hold for a step with a `table` line, as README.md's limits read its table. Rule 14 holds as far as those limits can settle whose a dash, a currency or a group of digits is.
+Rules 7 and 8 hold as far as a screen can settle what a dash or a currency belongs to. README.md's limits give the rules for the rest. Rule 10 holds where every version shows both labels, and for a figure on a label's own row. Rules 12 to 15 hold for a step with a `table` line, as README.md's limits read its table. Rule 14 holds as far as those limits can settle whose a dash, a currency or a group of digits is.
 
 ## Other rules
 - A plan may have any number of languages from two up. They run at the same time, and the tasks run one after another.
@@ -64,6 +65,7 @@ Rules 7 and 8 hold as far as a screen can settle what a dash or a currency belon
 - A row with a menu item is a menu, unless no item's key is marked there and the row has a key with no message in it.
 - A ruled line has no letters or digits. A row with only upright walls is blank. A box beside a table or over it isn't part of it, but one that starts right under the key's heading holds its rows.
 - A space that parts two columns counts as a gap for all else. So a message may wrap there, and isn't among the next column's words. It's never one between a message and its value. Text that ends one space before a column, and reaches no heading, is the left column's if that would otherwise be empty, unless the text goes on to end flush with the right one's heading.
+- A cursor counts as blank at the front of any cell, so one alone on a row ends the table. Several in a row are all cursors. A `>` that's in a message's own text isn't one.
 - The rest of a wrapped message isn't a key. A row with no key right under the headings continues them.
 - A key leaves out a message's own figures and those that vary, an amount's currency, and dots that stand alone. Its dates match as other dates do, and its times of day in any of their forms. A currency that stands under the key's heading, with its amount in another column, is part of the key, unless a gap parts it from a key on its left.
 - A finding about a whole row comes before those about its cells. Rows with equal keys share a finding if its words are the same. An empty cell is marked under its heading.

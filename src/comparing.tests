@@ -1215,3 +1215,36 @@ test "where a cursor stands never changes a table's findings" (
     List.filled_by(3, language => screens[language].replace(cursors[language].pointer.text, " "))
   expect found_in_crowded(screens) == found_in_crowded(plain)
 }
+
+test "a key is the same with a cursor and without" {
+  (german, french) = each(
+    ("4711", "4711"),
+    ("S-4711", "S-4711"),
+    ("Bewilligt", "Approuvé"),
+    ("-5.00", "-5,00"),
+    ("EUR", "EUR"),
+    ("> 1000", "1000"),
+  )
+
+  cursor = each(">", "> ", ">   ", "▶", "▶\u{fe0f} ", "► ")
+  screens = [
+    "    Nummer      Auszahlung\n{cursor}{german.pad_end(12)}      0.95",
+    "    Numéro      Versement\n    {french.pad_end(12)}      0,95",
+  ]
+  expect found_in_crowded(screens) == []
+}
+
+test "a cursor's sign further on in a key is a part of it" {
+  expect found_in_tables(["  Nummer\n> A > B", "  Numéro\n  A B"])[0]
+    == `de table: "A > B" is in this table, but not in that of fr`
+}
+
+test "a cursor on a wrapped or blank row doesn't make it a row of its own" {
+  french = "Statut             Numéro\nen cours d'examen  4711\n\n5"
+  german = each(
+    "  Status     Nummer\n> wird noch  4711\n> geprüft\n>\n  5",
+    "Status      Nummer\nwird noch > 4711\ngeprüft   >\n          >\n5",
+  )
+
+  expect found_in_tables([german, french]) == []
+}

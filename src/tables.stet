@@ -6,14 +6,15 @@ import ./gutters
 import ./headings { Heading }
 import ./menus
 import ./phrasebook { EntryId, Phrasebook }
-import ./screen { Screen, Span }
+import ./screen { Screen, Span, wide_filler }
 import ./tracing { Sighting, View }
 
 // It has a cell for each heading. `top` is the screen's row that it starts on.
 pub data Row { top: Int, cells: List<Cell> }
 
 // `key` is the position of the key's heading. The first row is the headings, with any lines that
-// continue them. `gaps` has the places that were read as text, but turned out to part its cells.
+// continue them. `gaps` has what was read as text but is in no cell, which is the single spaces
+// between columns, and any cursor.
 pub data Table {
   headings: List<Heading> = [],
   key: Int = 0,
@@ -97,6 +98,28 @@ fn is_menu(area: Area, items: [menus.Item], row: Int, key: Cell) -> Bool {
 
 // A row of the screen. It has its text both as walls and gaps part it, and under each heading.
 data Line { row: Int, follows_rule: Bool, cells: List<Cell>, columns: List<Cell> }
+
+// The cursors that come before any other text in these pieces.
+fn leading_cursors(screen: Screen, pieces: [Piece]) -> List<Span> {
+  var cursors = List<Span>()
+  for piece in pieces {
+    if piece.content is not :word { break }
+    for column in piece.span.start..piece.span.end {
+      char = screen.char_at(piece.span.row, column)
+      if char is not '>' | '▶' | '►' and char != wide_filler { return cursors }
+      cursors.push(Span { ..piece.span, start: column, end: column + 1 })
+    }
+  }
+
+  cursors
+}
+
+// A cursor is at the front of a cell. One before the key's column may seem to end the cell before.
+fn Line.cursors(self, screen: Screen, key: Int) -> List<Span> {
+  before_key = if key > 0 { @columns[key - 1].pieces.reversed() } else { [] }
+  leading_cursors(screen, before_key)
+    + @columns.flat_map(cell => leading_cursors(screen, cell.pieces))
+}
 
 // The lines below the headings that aren't ruled, down to a blank one or a menu.
 fn Layout.lines(self, book: Phrasebook, area: Area) -> List<Line> {
@@ -188,6 +211,7 @@ pub fn find(
 
   lines = Layout { headings: spans, walls: head.walls(place.row), key }.lines(book, body)
   gaps = gutters.find(view.screen, spans, lines.flat_map(line => line.cells))
+    + lines.flat_map(line => line.cursors(view.screen, key))
   top_row = Row { top: place.row, cells: titles.map(heading => heading.cell) }
   var found = Table { headings: titles, key, rows: [top_row], gaps }
   found.add_rows(lines)
