@@ -1,7 +1,8 @@
 #!/usr/bin/env python3
 """Checks full 200x60 screens against four catalogs of 10,000 messages, with one wrong amount.
 
-Then it does the same with a table that fills the screen, in another order in each version.
+Then it does the same with a table that fills the screen, in another order in each version, and
+with one whose columns are one space apart, and which has a cursor.
 """
 import os
 import random
@@ -33,7 +34,7 @@ def screen(language, texts):
     return "\n".join(rows + ["└" + "─" * 198 + "┘"])
 
 
-def table(language, texts):
+def table(language, texts, is_tight):
     """Column 0 is the key, column 1 has a message, and the others have amounts."""
     columns = random.sample(range(7), 7)
     lines = [[texts[column] for column in columns]]
@@ -42,7 +43,13 @@ def table(language, texts):
         if (language, row) == ("it", 30):
             cells[6] = "30.99"
         lines.append([cells[column] for column in columns])
-    rows = ["│" + "│".join(f"{cell:27}" for cell in line).ljust(198) + "│" for line in lines]
+    if is_tight:
+        widths = [max(map(len, cells)) for cells in zip(*lines)]
+        rows = [" ".join(map(str.ljust, line, widths)) for line in lines]
+        rows = [("> " if index == 1 else "  ") + row for index, row in enumerate(rows)]
+    else:
+        rows = ["│".join(f"{cell:27}" for cell in line) for line in lines]
+    rows = ["│" + row.ljust(198) + "│" for row in rows]
     return "\n".join(["┌" + "─" * 198 + "┐"] + rows + ["└" + "─" * 198 + "┘"])
 
 
@@ -79,8 +86,12 @@ check(
     f'it figure: at "{ids[100]}", this has 1\'234\'567.01',
 )
 
-for language, texts in catalogs.items():
-    with open(f"{language}.txt", "w", encoding="utf-8") as file:
-        file.write(table(language, texts))
+for is_tight in [False, True]:
+    for language, texts in catalogs.items():
+        with open(f"{language}.txt", "w", encoding="utf-8") as file:
+            file.write(table(language, texts, is_tight))
 
-check(plan + f"task List\ntable {ids[0]}\n", f'it figure: for "4730" at "{ids[6]}", this has 30.99')
+    check(
+        plan + f"task List\ntable {ids[0]}\n",
+        f'it figure: for "4730" at "{ids[6]}", this has 30.99',
+    )
