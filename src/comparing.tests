@@ -1061,6 +1061,15 @@ test "a cell isn't taken into the column that's one space from it" {
   expect found_in_tables([german, french]) == []
 }
 
+test "a name stays whole under a centered heading, one space after a figure or a message" {
+  screens = [
+    "Nummer      Kunde        Status\n  4711 Gina Maria Rossi  Bewilligt",
+    "Numéro   Statut      Client\n  4711  Approuvé Gina Maria Rossi",
+    "Numero  Stato      Cliente\n4711    Approvato  Gina Maria Rossi",
+  ]
+  expect found_in_tables(screens) == []
+}
+
 test "a name stays whole if the columns are further apart than its words" {
   screen = each(
     "Nummer  Kunde           Status\n4711    Lucia Police    Bewilligt",
