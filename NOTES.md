@@ -1,7 +1,7 @@
 # Notes
 
 ## Open questions
-- Is it enough that rule 14 holds only where the screen shows which space parts two columns? A row such as `4711 Anna Maria Rossi`, under a heading that only `Rossi` reaches, looks the same whichever column `Anna` is in. If no other row settles it, such words go to the left.
+- Is it enough that rule 14 holds only where the screen shows which space parts two columns? A row such as `Meier Anna Rossi`, where `Anna` is under neither heading, looks the same whichever column `Anna` is in. If no other row settles it, it goes to the left. README.md's limits have the rule.
 - Should a cursor count as a space in reading an amount? The rules for signs and currencies were to stay as they are, and they take it for text. So the lone dash in `> - 5.00` isn't a minus, `>.50` is 50, and in `80.00 > Fr. Meier` the currency isn't the amount's. In such a row, rule 15 gives way.
 
 ## Rules that must always hold

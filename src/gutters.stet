@@ -22,23 +22,30 @@ fn used_columns(screen: Screen, cells: [Cell]) -> Set<Int> {
   used
 }
 
-// The places where an unused column would cut a phrase in two.
-fn cuts(screen: Screen, phrases: [Span], column: Int) -> List<Span> {
-  phrases
-    .filter(
-      phrase => phrase.is_split_at(phrase.row, column) and not screen.is_break(phrase.row, column)
-    )
-    .map(phrase => Span { row: phrase.row, start: column, end: column + 1 })
+// Whether the space in this column has text that no catalog has on both sides, as in a name.
+fn is_between_words(cell: Cell, column: Int) -> Bool {
+  words = cell.pieces.filter(piece => piece.content is :word)
+  words.any(word => word.span.end == column) and words.any(word => word.span.start == column + 1)
+}
+
+// The single space that an unused column has in a span, if it has one.
+fn space_in(screen: Screen, span: Span, column: Int) -> Span? {
+  if not span.is_split_at(span.row, column) or screen.is_break(span.row, column) { return none }
+  Span { row: span.row, start: column, end: column + 1 }
+}
+
+fn cuts(screen: Screen, cells: [Cell], column: Int) -> List<Span> {
+  cells.filter_map(cell => try space_in(screen, cell.spans()[0], column))
 }
 
 // The single spaces that part the text under two headings. Those in a name may line up too, so it
-// takes the unused column that cuts the fewest phrases, and of those, the last.
+// takes the unused column that cuts the fewest cells, then the fewest names, and then the last.
 fn spaces_below(
   screen: Screen,
   left: Span,
   right: Span,
   used: Set<Int>,
-  phrases: [Span],
+  cells: [Cell],
 ) -> List<Span> {
   var free = List<Int>()
   for column in left.end..right.start {
@@ -51,22 +58,25 @@ fn spaces_below(
   is_flush_right = used.has(right.start - 1) and used.has(right.end - 1) and not used.has(right.end)
   gutter = free.min_by(column => {
     empties_left = not is_flush_right and every at in left.start..column { not used.has(at) }
-    (empties_left, cuts(screen, phrases, column).size, -column)
+    names = cells.count(cell => is_between_words(cell, column))
+    (empties_left, cuts(screen, cells, column).size, names, -column)
   })
 
-  cuts(screen, phrases, gutter else return [])
+  cuts(screen, cells, gutter else return [])
 }
 
 // Takes the cells below the headings, as walls and wider gaps part them. Returns each space that's
 // all there is between two headings, or between two columns on one row.
 pub fn find(screen: Screen, headings: [Span], cells: [Cell]) -> List<Span> {
   used = used_columns(screen, cells)
-  phrases = cells.flat_map(cell => cell.spans())
   var spaces = List<Span>()
   for index in 1..headings.size {
     (left, right) = (headings[index - 1], headings[index])
-    if left.end < right.start { spaces.append(cuts(screen, [left.joined(right)], left.end)) }
-    spaces.append(spaces_below(screen, left, right, used, phrases))
+    if left.end < right.start and space_in(screen, left.joined(right), left.end) is some(space) {
+      spaces.push(space)
+    }
+
+    spaces.append(spaces_below(screen, left, right, used, cells))
   }
 
   spaces
