@@ -60,7 +60,7 @@ Rules 7 and 8 hold as far as a screen can settle what a dash or a currency belon
 - `14:30`, `14h30`, `14 h 30` and `14.30 Uhr` are times of day, which aren't compared. Digits that no clock could show, such as the ratio `80:20`, are figures. So are a bare `14.30`, and hours of work such as `2.50 h`.
 - In a table, a cell's figures are paired as a screen's are, but only by the messages in that cell. So are a heading's own figures, whose findings name no row.
 - A heading is its message, whatever else it has, as in `Payout (CHF)`. Of headings with the same message, those with the same figures are paired first, then those with the same messages in their values or parentheses, and the rest from left to right.
-- Among close headings, a value at either end of a message reaches to the next message, and has at least its nearest word, even if that's a message. But a text that may be `Claim` as well as `Claim %s` is only sure of a word with a digit. A sign that touches a message, as in `▲Status`, goes with it. A parenthesis that's never closed encloses nothing.
+- Among close headings, a value at either end of a message reaches to the next message, and has at least its nearest word, even if that's a message. But a text that may be `Claim` as well as `Claim %s` is only sure of a word with a digit. A symbol that touches a message, as in `▲Status`, goes with it. A parenthesis that's never closed encloses nothing.
 - Any other cell is a message if it has just one, and no letters outside that and its values. A `data` text doesn't count toward the two versions that make a cell's message be compared. A text that several messages share may be any of them.
 - A row with a menu item is a menu, unless no item's key is marked there and the row has a key with no message in it.
 - A ruled line has no letters or digits. A row with only upright walls is blank. A box beside a table or over it isn't part of it, but one that starts right under the key's heading holds its rows.
