@@ -1,8 +1,7 @@
 # Notes
 
 ## Open questions
-- Is it enough that rule 14 holds only where the screen shows which space parts two columns? A row such as `Meier Anna Rossi`, where `Anna` is under neither heading, looks the same whichever column `Anna` is in. If no other row settles it, it goes to the left. README.md's limits have the rule.
-- Should a cursor count as a space in reading an amount? The rules for signs and currencies were to stay as they are, and they take it for text. So the lone dash in `> - 5.00` isn't a minus, `>.50` is 50, and in `80.00 > Fr. Meier` the currency isn't the amount's. In such a row, rule 15 gives way.
+- Should a known `lost its way` let a run pass? The ticket for `known` lines says that known problems don't fail a run, but rule 6 says that such a run never passes, and the steps after the loss went unchecked. Rule 6 is kept. The loss is marked and counted as known, like any other problem, but the run exits with 1 and says why on standard error.
 
 ## Rules that must always hold
 1. Screens are only compared with those from the same step of the same task.
@@ -20,8 +19,10 @@
 13. A figure in the wrong row of a table, or the wrong paired column, is reported.
 14. A table whose headings are all messages gets the same findings whether one space or several part its columns.
 15. Where a cursor stands never changes a table's findings.
+16. A problem that no `known` line matches exactly fails the run.
+17. A `known` line never removes a problem from the output or the report.
 
-Rules 7 and 8 hold as far as a screen can settle what a dash or a currency belongs to. README.md's limits give the rules for the rest. Rule 10 holds where every version shows both labels, and for a figure on a label's own row. Rules 12 to 15 hold for a step with a `table` line, as README.md's limits read its table. Rule 14 holds as far as those limits can settle whose a dash, a currency or a group of digits is.
+Rules 7 and 8 hold as far as a screen can settle what a dash or a currency belongs to. README.md's limits give the rules for the rest. Rule 10 holds where every version shows both labels, and for a figure on a label's own row. Rules 12 to 15 hold for a step with a `table` line, as README.md's limits read its table. Rule 14 holds as far as those limits can settle whose a dash, a currency or a group of digits is, and which space parts two columns. Rule 15 gives way where a cursor changes how an amount is read, as those limits say.
 
 ## Other rules
 - A plan may have any number of languages from two up. They run at the same time, and the tasks run one after another.
@@ -69,4 +70,6 @@ Rules 7 and 8 hold as far as a screen can settle what a dash or a currency belon
 - The rest of a wrapped message isn't a key. A row with no key right under the headings continues them.
 - A key leaves out a message's own figures and those that vary, an amount's currency, and dots that stand alone. Its dates match as other dates do, and its times of day in any of their forms. A currency that stands under the key's heading, with its amount in another column, is part of the key, unless a gap parts it from a key on its left.
 - A finding about a whole row comes before those about its cells. Rows with equal keys share a finding if its words are the same. An empty cell is marked under its heading.
+- A `known` text is matched against the line as it's printed, where a control character or a direction mark is U+FFFD, and before ` (known)` is added. Spaces around the text are dropped, as for any value in a plan, and those inside it count.
+- A `known` text is listed as not found even if its problem is on a screen that a version didn't reach.
 - The report shows bold, underlined and reversed text, but not the program's colors.
