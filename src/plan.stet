@@ -84,6 +84,8 @@ fn read_sections(text: Str) -> (List<Line>, List<Section>) {
       sections.push(Section { head: line, body: [] })
     } else if sections.is_empty() {
       top.push(line)
+    } else if line.keyword == "known" {
+      fail line.mistake("a known line has to come before the first language or task")
     } else {
       sections[sections.size - 1].body.push(line)
     }
@@ -135,6 +137,7 @@ fn Setup.apply(edit self, edit common: Version, line: Line) {
       @marker = marker
     }
     "data" | "varies" => {}  // These are for parse_exemptions.
+    "known" => {}            // This is for parse_known.
     "run" | "env" => common.apply(line)
     else => fail line.mistake("a plan has no setting called {line.keyword}")
   }
@@ -244,4 +247,9 @@ pub fn parse_exemptions(text: Str, book: Phrasebook) -> Exemptions {
     data: top.filter(line => line.keyword == "data").map(line => line.value),
     varying: top.filter(line => line.keyword == "varies").map(line => line.entry(book)),
   }
+}
+
+// The printed lines of the problems that the plan accepts, in its order.
+pub fn parse_known(text: Str) -> Set<Text> {
+  Set.of(read_sections(text).0.filter(line => line.keyword == "known").map(line => line.value))
 }

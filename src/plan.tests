@@ -123,3 +123,18 @@ test "a second table in one step is a mistake" {
     == "4: a step has only one table line"
   expect task_mistake("table Pay") == `2: no catalog has the msgid "Pay"`
 }
+
+test "known texts are kept as they're written, once each and in the plan's order" {
+  text = "known b  #1\r\nrun x\n  known\ta \n# known c\nknown b  #1\nknown B #1\n{languages}"
+  expect setup_mistake(text) == "none"
+  expect parse_known(text).keys() == ["b  #1", "a", "B #1"]
+}
+
+test "a known line is a mistake if it has no text, or is under a language or a task" {
+  expect setup_mistake("run x\n{each("known", "known  ")}\n{languages}") == "2: known needs a value"
+
+  misplaced = "a known line has to come before the first language or task"
+  expect setup_mistake("run x\n{languages}\nknown a") == "8: {misplaced}"
+  expect task_mistake("known a\nsee &Pay") == "2: {misplaced}"
+  expect task_mistake("see &Pay\nknown a{each("", "\nsee &Pay")}") == "3: {misplaced}"
+}
