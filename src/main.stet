@@ -56,16 +56,21 @@ spec fn has_cleared_the_plan() -> Bool {
   any plan.parse_setup(text) returned setup {
     any plan.parse_tasks(tasks_text, book) returned tasks {
       any plan.parse_exemptions(exemptions_text, _) returned exemptions {
-        tasks_text == text
-          and exemptions_text == text
-          and every task in tasks { results.has_cleared(setup, book, exemptions, task) }
+        any plan.parse_known(known_text) returned known {
+          tasks_text == text
+            and exemptions_text == text
+            and known_text == text
+            and every task in tasks { results.has_cleared(setup, book, exemptions, known, task) }
+        }
       }
     }
   }
 }
 
 spec fn has_met_a_problem() -> Bool {
-  any plan.parse_exemptions(_, _) returned exemptions { results.has_met_a_problem(exemptions) }
+  any plan.parse_exemptions(_, _) returned exemptions {
+    any plan.parse_known(_) returned known { results.has_met_a_problem(exemptions, known) }
+  }
 }
 
 fn check(options: Options) -> Results {
@@ -81,11 +86,12 @@ fn check(options: Options) -> Results {
   book = Phrasebook(setup.versions.map(version => load_language(version, folder)), setup.marker)
   tasks = plan.parse_tasks(text, book) catch e { fail failure_in(file, e) }
   exemptions = plan.parse_exemptions(text, book) catch e { fail failure_in(file, e) }
+  known = plan.parse_known(text) catch e { fail failure_in(file, e) }
   for input in [file] + setup.versions.filter_map(version => catalog_path(version, folder)) {
     protect_input(input, options)
   }
 
-  results.check_tasks(setup, book, exemptions, tasks, "{folder}")
+  results.check_tasks(setup, book, exemptions, known, tasks, "{folder}")
 }
 
 fn run(options: Options) -> Bool {
@@ -115,7 +121,7 @@ fn main() -> u8 {
   claim if result == 0 { results.has_no_loss() }
   claim if result == 0 { cli.read<Options> failed _ or has_cleared_the_plan() }
 
-  // It exits with 1 only for a problem in some task.
+  // It exits with 1 only for a loss, or a finding that isn't known, in some task.
   claim if result == 1 { cli.read<Options> failed _ or has_met_a_problem() }
 
   options = cli.read<Options>("sameform") catch e { return cli.report(e) }

@@ -1073,3 +1073,140 @@ test "a cursor is no part of a key, and a finding doesn't quote it" {
     ],
   )
 }
+
+const excess_line =
+  `rm untranslated: "Selbstbehalt" is the de text of "Excess", which has no translation`
+
+fn payout_line(italian: Str) -> Text {
+  others = "de has 12’280.35; fr has 12 280,35; rm has 12'280.35"
+  "it figure: at \"Payout\", this has {italian} where {others}"
+}
+
+// What may be wrong with a claim's form: the Romansh for "Excess", and two of the payouts.
+data Form { excess: Text = "", italian: Text = "12.280,35", romansh: Text = "12'280.35" }
+
+// Runs a test's commands on a machine whose plan has these `known` texts, and ends with `more`.
+fn with_known(known: [Str], form: Form, more: Str, scene: fn()) {
+  versions: [(Str, [Str; 3], [Str; 2])] = [
+    ("1’234.50", ["Schadenfall", "Selbstbehalt", "Auszahlung"], ["200.00", "12’280.35"]),
+    ("1 234,50", ["Sinistre", "Franchise", "Versement"], ["200,00", "12 280,35"]),
+    ("1.234,50", ["Sinistro", "Franchigia", "Pagamento"], ["200,00", form.italian]),
+    ("1'234.50", ["Cas da donn", form.excess, "Pajament"], ["200.00", form.romansh]),
+  ]
+
+  scenarios.run(main, autostart: false, () => {
+    var plan = "timeout 3s\n{known.map(text => "known {text}\n").join("")}"
+    for index, (sample, texts, amounts) in versions {
+      name = Locale.all[index].name
+      plan.add("language {name}\nrun {name}\ncatalog {name}.po\namounts {sample}\n")
+      var catalog = ""
+      for at, id in ["Claim", "Excess", "Payout"] {
+        catalog.add("msgid \"{id}\"\nmsgstr \"{texts[at]}\"\n")
+      }
+
+      write_file("{name}.po", catalog)
+      excess = if texts[1].is_empty() { "Selbstbehalt" } else { texts[1] }
+      rows = "{excess.pad_end(20)}{amounts[0]}\r\n{texts[2].pad_end(17)}{amounts[1]}\r\n"
+      Exec.register(name, Script { steps: [:stdout("{texts[0]}\r\n\r\n{rows}")] })
+    }
+
+    write_file("plan", "{plan}task Settle\nsee Claim\n{more}")
+    scene()
+  })
+}
+
+test "a known problem is still printed, and doesn't fail the run" {
+  stdout = """
+    Settle, step 1 (Claim)
+      {excess_line} (known)
+
+    de: 0 problems
+    fr: 0 problems
+    it: 0 problems
+    rm: 0 problems, 1 known
+
+    """
+
+  with_known([excess_line], Form {}, "", () => {
+    expect run_command("plan") == CommandResult { stdout }
+  })
+}
+
+test "a new problem beside a known one fails the run" {
+  stdout = """
+    Settle, step 1 (Claim)
+      {excess_line} (known)
+      rm figure: at "Payout", this has 12'280.30 where de has 12’280.35; fr has 12 280,35; it has 12.280,35
+
+    de: 0 problems
+    fr: 0 problems
+    it: 0 problems
+    rm: 1 problem, 1 known
+
+    """
+
+  with_known([excess_line], Form { romansh: "12'280.30" }, "", () => {
+    expect run_command("plan") == CommandResult { exit_code: 1, stdout }
+  })
+}
+
+test "a plan may know several problems" {
+  stdout = """
+    Settle, step 1 (Claim)
+      {payout_line("12.280,40")} (known)
+      {excess_line} (known)
+
+    de: 0 problems
+    fr: 0 problems
+    it: 0 problems, 1 known
+    rm: 0 problems, 1 known
+
+    """
+
+  with_known([payout_line("12.280,40"), excess_line], Form { italian: "12.280,40" }, "", () => {
+    expect run_command("plan") == CommandResult { stdout }
+  })
+}
+
+test "a problem is known in any task, and counts each time that it occurs" {
+  stdout = """
+    Settle, step 1 (Claim)
+      {excess_line} (known)
+
+    Check the payout, step 1 (Payout)
+      {excess_line} (known)
+
+    de: 0 problems
+    fr: 0 problems
+    it: 0 problems
+    rm: 0 problems, 2 known
+
+    """
+
+  with_known([excess_line], Form {}, "task Check the payout\nsee Payout", () => {
+    expect run_command("plan") == CommandResult { stdout }
+  })
+}
+
+test "nothing is started if a known line is under a task" {
+  with_known([], Form {}, "known {excess_line}\nsee Payout", () => {
+    expect run_command("plan")
+      == refusal("plan:20: a known line has to come before the first language or task")
+    expect Exec.calls.is_empty()
+  })
+}
+
+test "the report counts known problems apart, and folds a step that has no others" {
+  (form, exit_code, start, total, cell) = each(
+    (Form {}, u8(0), " >", "0 problems, 1 known", "<td>"),
+    (Form { romansh: "12'280.30" }, u8(1), " open", "1 problem, 1 known", `<td class="bad">`),
+  )
+
+  with_known([excess_line], form, "", () => {
+    expect run_command("plan --report out.html").exit_code == exit_code
+    page = read_file("out.html") else panic("there's no report")
+    [overview, step] = page.split_text("<details").list() else panic("not one step")
+    expect overview.contains("{"<td>fine</td>".repeat(3)}{cell}{total}</td>")
+    expect step.starts_with(start) and step.contains("<small>{total}</small>")
+  })
+}

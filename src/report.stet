@@ -2,7 +2,7 @@
 import markup
 import ./findings { Finding }
 import ./phrasebook { LanguageId }
-import ./results { Results, StepResult }
+import ./results { Results, StepResult, Tally }
 import ./screen { Cell, Screen, Span }
 
 const style: Html = embed "style.html"
@@ -65,22 +65,25 @@ fn version_html(step: StepResult, language: LanguageId, name: Str) -> Html {
   "<figure><figcaption>{name}</figcaption>{shown}<ul>{notes}</ul></figure>\n"
 }
 
-fn problems(count: Int) -> Text { count.with_noun("problem", "problems") }
-
 // A step with nothing to fix starts out folded.
-fn step_html(step: StepResult, number: Int, languages: [Text]) -> Html {
-  versions = List.filled_by(languages.size, language => {
-    version_html(step, language, languages[language])
+fn step_html(results: Results, step: StepResult, number: Int) -> Html {
+  versions = List.filled_by(results.languages.size, language => {
+    version_html(step, language, results.languages[language])
   })
 
-  count = List.filled_by(languages.size, language => step.problem_count(language)).sum()
+  tally = results.tally(results.problems_at(step))
   """
-    <details open={count > 0}>
-    <summary>Step {number}: {step.title} <small>{problems(count)}</small></summary>
+    <details open={tally.others > 0}>
+    <summary>Step {number}: {step.title} <small>{tally.text()}</small></summary>
     <div class="screens">{versions}</div>
     </details>
 
     """
+}
+
+fn tally_html(tally: Tally) -> Html {
+  if tally.others > 0 { return "<td class=\"bad\">{tally.text()}</td>" }
+  if tally.known > 0 { "<td>{tally.text()}</td>" } else { "<td>fine</td>" }
 }
 
 fn overview_html(results: Results) -> Html {
@@ -89,10 +92,7 @@ fn overview_html(results: Results) -> Html {
   for index, task in results.tasks {
     var cells = List<Html>()
     for language in 0..results.languages.size {
-      count = task.steps.sum(step => step.problem_count(language))
-      cells.push(
-        if count == 0 { "<td>fine</td>" } else { "<td class=\"bad\">{problems(count)}</td>" }
-      )
+      cells.push(tally_html(results.tally(results.problems_in(task, language))))
     }
 
     rows.push("<tr><th><a href=\"#task-{index + 1}\">{task.title}</a></th>{cells}</tr>\n")
@@ -105,9 +105,7 @@ pub fn page(results: Results) -> Html {
   var sections = List<Html>()
   for index, task in results.tasks {
     sections.push("<h2 id=\"task-{index + 1}\">{task.title}</h2>\n")
-    for number, step in task.steps {
-      sections.push(step_html(step, number + 1, results.languages))
-    }
+    for number, step in task.steps { sections.push(step_html(results, step, number + 1)) }
   }
 
   title = "The same screens in {results.languages.join(", ")}"

@@ -12,7 +12,26 @@ pub type Standing = arrived(Screen) | lost(Loss) | stopped
 
 pub data StepResult { title: Text, standings: List<Standing>, findings: List<Finding> }
 pub data TaskResult { title: Text, steps: List<StepResult> }
-pub data Results { languages: List<Text>, tasks: List<TaskResult> }
+
+// `known` is the lines of the problems that the plan accepts.
+pub data Results { languages: List<Text>, tasks: List<TaskResult>, known: Set<Text> }
+
+// A problem's line as it's printed, without its indent. It's known if the plan has just this text.
+fn problem_line(name: Str, title: Str, text: Str) -> Text {
+  printf.replace_control_chars("{name} {title}: {text}")
+}
+
+pub fn loss_line(name: Str, loss: Loss) -> Text { problem_line(name, "lost its way", loss.reason) }
+
+pub fn finding_line(name: Str, finding: Finding) -> Text {
+  problem_line(name, finding.kind.title, finding.text)
+}
+
+spec fn are_known(found: [Finding], languages: [Text], known: Set<Text>) -> Bool {
+  every finding in found {
+    languages.get(finding.language) is some(name) and known.has(finding_line(name, finding))
+  }
+}
 
 fn standing_at(walk: Walk, step: Size) -> Standing {
   if walk.screens.get(step) is some(screen) { return :arrived(screen) }
@@ -31,23 +50,26 @@ spec fn stands_for(reported: StepResult, walks: [Walk], step: Int) -> Bool {
   }
 }
 
-// Whether every version reached every step of a task, and nothing was found on their screens.
+// Whether every version reached every step of a task, and all that was found there is known.
 spec fn went_well(
   setup: Setup,
   book: Phrasebook,
   exemptions: Exemptions,
+  known: Set<Text>,
   task: Task,
   walks: [Walk],
 ) -> Bool {
   opaque
 
   every step in 0..task.steps.size {
-    comparing.compare(
+    found = comparing.compare(
       book,
       walking.views_at(setup, walks, step),
       exemptions,
       task.steps[step].key_heading,
-    ).size == 0 and every walk in walks { step < walk.screens.size }
+    )
+
+    are_known(found, book.languages, known) and every walk in walks { step < walk.screens.size }
   }
 }
 
@@ -79,8 +101,10 @@ pub fn judge(
   // It's headed by the messages that were waited for at that step.
   claim every step, reported in result.steps { reported.title == title_of(book, task.steps[step]) }
 
-  // It's clean just when the walks were.
-  claim result.is_clean() == went_well(setup, book, exemptions, task, walks)
+  // It passes just when the walks went well, whichever problems are known.
+  claim every known: Set<Text> {
+    result.passes(book.languages, known) == went_well(setup, book, exemptions, known, task, walks)
+  }
 
   steps = List.filled_by(task.steps.size, step => StepResult {
     title: title_of(book, task.steps[step]),
@@ -108,18 +132,19 @@ pub spec fn has_cleared(
   setup: Setup,
   book: Phrasebook,
   exemptions: Exemptions,
+  known: Set<Text>,
   task: Task,
 ) -> Bool {
   any walking.walk_all(_, _, walked, _) returned walks {
     walked == task
       and walks.size == setup.versions.size
-      and went_well(setup, book, exemptions, task, walks)
+      and went_well(setup, book, exemptions, known, task, walks)
   }
 }
 
-pub spec fn has_met_a_problem(exemptions: Exemptions) -> Bool {
+pub spec fn has_met_a_problem(exemptions: Exemptions, known: Set<Text>) -> Bool {
   any walking.walk_all(setup, book, task, _) returned walks {
-    not went_well(setup, book, exemptions, task, walks)
+    not went_well(setup, book, exemptions, known, task, walks)
   }
 }
 
@@ -128,6 +153,7 @@ pub fn check_tasks(
   setup: Setup,
   book: Phrasebook,
   exemptions: Exemptions,
+  known: Set<Text>,
   tasks: [Task],
   folder: Path,
 ) -> Results {
@@ -141,9 +167,9 @@ pub fn check_tasks(
 
   claim if result.has_passed() { has_no_loss() }
   claim if result.has_passed() {
-    every task in tasks { has_cleared(setup, book, exemptions, task) }
+    every task in tasks { has_cleared(setup, book, exemptions, known, task) }
   } else {
-    has_met_a_problem(exemptions)
+    has_met_a_problem(exemptions, known)
   }
 
   Results {
@@ -151,34 +177,79 @@ pub fn check_tasks(
     tasks: tasks.map(task => {
       judge(setup, book, exemptions, task, walking.walk_all(setup, book, task, folder))
     }),
+    known,
   }
 }
 
-pub fn StepResult.is_clean(self) -> Bool {
-  @findings.is_empty() and @standings.all(standing => standing is :arrived(_))
+fn StepResult.is_reached_by_all(self) -> Bool {
+  @standings.all(standing => standing is :arrived(_))
 }
 
-pub fn TaskResult.is_clean(self) -> Bool { @steps.all(step => step.is_clean()) }
+// Even a known loss doesn't pass, since the steps from there on weren't checked.
+fn TaskResult.passes(self, languages: [Text], known: Set<Text>) -> Bool {
+  @steps.all(step => {
+    step.is_reached_by_all()
+      and step.findings.all(
+        finding => known.has(finding_line(languages[finding.language], finding))
+      )
+  })
+}
 
 pub fn Results.has_passed(self) -> Bool {
-  // A run passes just when every version reached every step, and nothing was found there.
+  // A run passes just when every version reached every step, and all that was found there is known.
   claim result == every task in @tasks {
     every step in task.steps {
-      step.findings.size == 0 and every standing in step.standings { standing is :arrived(_) }
+      are_known(step.findings, @languages, @known)
+        and every standing in step.standings { standing is :arrived(_) }
     }
   }
 
-  @tasks.all(task => task.is_clean())
+  // If the plan accepts nothing, any finding fails the run.
+  claim if result and @known.is_empty() {
+    every task in @tasks {
+      every step in task.steps { step.findings.size == 0 }
+    }
+  }
+
+  @tasks.all(task => task.passes(@languages, @known))
 }
 
-// The findings for one language at this step, and one more if it lost its way here.
-pub fn StepResult.problem_count(self, language: LanguageId) -> Int {
-  lost = if @standings[language] is :lost(_) { 1 } else { 0 }
-  lost + @findings.count(finding => finding.language == language)
+// The lines of one language's problems at a step: that it lost its way there, and its findings.
+pub fn Results.problems(self, step: StepResult, language: LanguageId) -> List<Text> {
+  name = @languages[language]
+  var lines = List<Text>()
+  if step.standings[language] is :lost(loss) { lines.push(loss_line(name, loss)) }
+  for finding in step.findings {
+    if finding.language == language { lines.push(finding_line(name, finding)) }
+  }
+
+  lines
 }
 
-pub fn Results.problem_count(self, language: LanguageId) -> Int {
-  @tasks.sum(task => task.steps.sum(step => step.problem_count(language)))
+pub fn Results.problems_at(self, step: StepResult) -> List<Text> {
+  List.filled_by(@languages.size, language => @problems(step, language)).join([])
+}
+
+pub fn Results.problems_in(self, task: TaskResult, language: LanguageId) -> List<Text> {
+  task.steps.flat_map(step => @problems(step, language))
+}
+
+// What's added to the end of a problem's line.
+pub fn Results.suffix(self, problem: Str) -> Str {
+  if @known.has(problem) { " (known)" } else { "" }
+}
+
+// How many of some problems are known, and how many aren't.
+pub data Tally { known: Int, others: Int }
+
+pub fn Results.tally(self, problems: [Text]) -> Tally {
+  known = problems.count(problem => @known.has(problem))
+  Tally { known, others: problems.size - known }
+}
+
+pub fn Tally.text(self) -> Text {
+  others = @others.with_noun("problem", "problems")
+  if @known == 0 { others } else { "{others}, {@known} known" }
 }
 
 // A line for each problem under a heading for its step, and then each language's total.
@@ -186,25 +257,16 @@ pub fn Results.summary(self) -> Text {
   var lines = List<Text>()
   for task in @tasks {
     for index, step in task.steps {
-      var problems = List<Text>()
-      for language, name in @languages {
-        if step.standings[language] is :lost(loss) {
-          problems.push("  {name} lost its way: {loss.reason}")
-        }
-
-        for finding in step.findings.filter(each_one => each_one.language == language) {
-          problems.push("  {name} {finding.kind.title}: {finding.text}")
-        }
-      }
-
+      problems = @problems_at(step)
       if problems.is_empty() { continue }
       lines.push("{task.title}, step {index + 1} ({step.title})")
-      lines.append(problems + [""])
+      lines.append(problems.map(problem => "  {problem}{@suffix(problem)}") + [""])
     }
   }
 
   for language, name in @languages {
-    lines.push("{name}: {@problem_count(language).with_noun("problem", "problems")}")
+    total = @tally(@tasks.flat_map(task => @problems_in(task, language)))
+    lines.push("{name}: {total.text()}")
   }
 
   lines.map(line => "{printf.replace_control_chars(line)}\n").join("")

@@ -4,7 +4,7 @@ import ./helpers { book_of, screen_of }
 const names: List<Text> = ["de", "fr", "it"]
 
 // Each step has a label and an amount of its own, so a screen from another step would stand out.
-fn judged(reached: [Int], wrong_step: Int) -> Results {
+fn judged(reached: [Int], wrong_step: Int, known: [Text] = []) -> Results {
   book = book_of("A = Eins = Un = Uno\nB = Zwei = Deux = Due\nC = Drei = Trois = Tre")
   labels = [["Eins", "Zwei", "Drei"], ["Un", "Deux", "Trois"], ["Uno", "Due", "Tre"]]
   formats = [figures.Format { group_mark: none, decimal_mark: '.' }]
@@ -18,7 +18,11 @@ fn judged(reached: [Int], wrong_step: Int) -> Results {
     loss: if reached[language] < 3 { Loss { reason: "it hung", screen: none } } else { none },
   })
 
-  Results { languages: names, tasks: [judge(setup, book, Exemptions {}, task, walks)] }
+  Results {
+    languages: names,
+    tasks: [judge(setup, book, Exemptions {}, task, walks)],
+    known: Set.of(known),
+  }
 }
 
 test "each problem is printed under its own step and language, wherever the others stop" {
@@ -53,4 +57,60 @@ test "each problem is printed under its own step and language, wherever the othe
   found = judged(reached, wrong_step)
   expect found.summary() == expected
   expect found.has_passed() == (reached == [3, 3, 3] and wrong_step == 3)
+}
+
+// The problems that a summary prints, without their indents.
+fn printed_problems(summary: Str) -> List<Text> {
+  summary.lines().filter_map(line => Text(try line.strip_prefix("  ")))
+}
+
+// How a plan may quote a problem's line.
+type Quote = absent | exact | shortened | lengthened | other_case | with_suffix
+
+fn Quote.of(self, line: Str) -> Text? {
+  match self {
+    :absent => none
+    :exact => line
+    :shortened => line[..line.size - 1]
+    :lengthened => "{line}0"
+    :other_case => line.upper_ascii()
+    :with_suffix => "{line} (known)"
+  }
+}
+
+test "only a whole, exact line is known, and it stays in its place and is counted apart" {
+  (reached, wrong_step) = each(([3, 3, 3], 1), ([3, 3, 1], 0), ([3, 1, 3], 2), ([3, 2, 2], 3))
+  plain = judged(reached, wrong_step).summary()
+  problems = printed_problems(plain)
+  quotes = problems.map(_ => each(Quote.all))
+  known = List.filled_by(problems.size, at => quotes[at].of(problems[at])).filter_map(text => text)
+
+  var expected = plain, totals = ""
+  for at, problem in problems {
+    if quotes[at] == :exact {
+      expected = expected.replace("{problem}\n", "{problem} (known)\n")
+    }
+  }
+
+  for name in names {
+    own = printed_problems(expected).filter(line => line.starts_with(name))
+    marked = own.count(line => line.ends_with(" (known)"))
+    totals.add("{name}: {(own.size - marked).with_noun("problem", "problems")}")
+    totals.add(if marked > 0 { ", {marked} known\n" } else { "\n" })
+  }
+
+  found = judged(reached, wrong_step, known)
+  expect found.summary() == "{expected.cut_text("de: ").0}{totals}"
+  expect found.has_passed() == (reached == [3, 3, 3] and quotes.all(quote => quote == :exact))
+}
+
+test "a problem is known by its line as it's printed, and not by a character that's replaced" {
+  finding = Finding { language: 0, kind: :missing, text: "a\u{200e}b" }
+  step = StepResult { title: "A", standings: [:arrived(screen_of(""))], findings: [finding] }
+  (text, is_known) = each(("de missing: a\u{fffd}b", true), ("de missing: a\u{200e}b", false))
+  tasks: List<TaskResult> = [TaskResult { title: "Pay", steps: [step] }]
+  found = Results { languages: ["de"], tasks, known: Set.of([Text(text)]) }
+  expect found.has_passed() == is_known
+  expect printed_problems(found.summary())
+    == ["de missing: a\u{fffd}b{if is_known { " (known)" } else { "" }}"]
 }
