@@ -1188,6 +1188,66 @@ test "a problem is known in any task, and counts each time that it occurs" {
   })
 }
 
+test "a known figure that has changed is a new problem, and the old text isn't found" {
+  stdout = """
+    Settle, step 1 (Claim)
+      {payout_line("12.280,45")}
+
+    known, but not found: {payout_line("12.280,40")}
+
+    de: 0 problems
+    fr: 0 problems
+    it: 1 problem
+    rm: 0 problems
+
+    """
+
+  form = Form { excess: "Franschisa", italian: "12.280,45" }
+  with_known([payout_line("12.280,40")], form, "", () => {
+    expect run_command("plan") == CommandResult { exit_code: 1, stdout }
+  })
+}
+
+test "texts that aren't found are listed once each, in the plan's order, and the run passes" {
+  stdout = """
+    known, but not found: {excess_line}
+    known, but not found: {payout_line("12.280,40")}
+
+    de: 0 problems
+    fr: 0 problems
+    it: 0 problems
+    rm: 0 problems
+
+    """
+
+  known: [Str] = [excess_line, payout_line("12.280,40"), excess_line]
+  with_known(known, Form { excess: "Franschisa" }, "", () => {
+    expect run_command("plan") == CommandResult { stdout }
+  })
+}
+
+test "a part of a problem's line, or that line for another language, doesn't match it" {
+  beginning = `rm untranslated: "Selbstbehalt"`
+  italian = excess_line.replace("rm ", "it ")
+  stdout = """
+    Settle, step 1 (Claim)
+      {excess_line}
+
+    known, but not found: {beginning}
+    known, but not found: {italian}
+
+    de: 0 problems
+    fr: 0 problems
+    it: 0 problems
+    rm: 1 problem
+
+    """
+
+  with_known([beginning, italian], Form {}, "", () => {
+    expect run_command("plan") == CommandResult { exit_code: 1, stdout }
+  })
+}
+
 test "nothing is started if a known line is under a task" {
   with_known([], Form {}, "known {excess_line}\nsee Payout", () => {
     expect run_command("plan")

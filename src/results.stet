@@ -252,7 +252,18 @@ pub fn Tally.text(self) -> Text {
   if @known == 0 { others } else { "{others}, {@known} known" }
 }
 
-// A line for each problem under a heading for its step, and then each language's total.
+fn Results.all_problems(self) -> List<Text> {
+  @tasks.flat_map(task => task.steps.flat_map(step => @problems_at(step)))
+}
+
+// The known texts that match no problem, in the plan's order.
+pub fn Results.not_found(self) -> List<Text> {
+  found = Set.of(@all_problems())
+  @known.keys().filter(text => not found.has(text))
+}
+
+// A line for each problem under a heading for its step, then the known texts that weren't found,
+// and then each language's total.
 pub fn Results.summary(self) -> Text {
   var lines = List<Text>()
   for task in @tasks {
@@ -263,6 +274,9 @@ pub fn Results.summary(self) -> Text {
       lines.append(problems.map(problem => "  {problem}{@suffix(problem)}") + [""])
     }
   }
+
+  stale = @not_found().map(text => "known, but not found: {text}")
+  if not stale.is_empty() { lines.append(stale + [""]) }
 
   for language, name in @languages {
     total = @tally(@tasks.flat_map(task => @problems_in(task, language)))

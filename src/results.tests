@@ -85,22 +85,26 @@ test "only a whole, exact line is known, and it stays in its place and is counte
   quotes = problems.map(_ => each(Quote.all))
   known = List.filled_by(problems.size, at => quotes[at].of(problems[at])).filter_map(text => text)
 
-  var expected = plain, totals = ""
+  var expected = plain, ending = ""
   for at, problem in problems {
     if quotes[at] == :exact {
       expected = expected.replace("{problem}\n", "{problem} (known)\n")
     }
   }
 
+  stale = known.filter(text => not problems.has(text))
+  for text in stale { ending.add("known, but not found: {text}\n") }
+  if not stale.is_empty() { ending.add("\n") }
+
   for name in names {
     own = printed_problems(expected).filter(line => line.starts_with(name))
     marked = own.count(line => line.ends_with(" (known)"))
-    totals.add("{name}: {(own.size - marked).with_noun("problem", "problems")}")
-    totals.add(if marked > 0 { ", {marked} known\n" } else { "\n" })
+    ending.add("{name}: {(own.size - marked).with_noun("problem", "problems")}")
+    ending.add(if marked > 0 { ", {marked} known\n" } else { "\n" })
   }
 
   found = judged(reached, wrong_step, known)
-  expect found.summary() == "{expected.cut_text("de: ").0}{totals}"
+  expect found.summary() == "{expected.cut_text("de: ").0}{ending}"
   expect found.has_passed() == (reached == [3, 3, 3] and quotes.all(quote => quote == :exact))
 }
 
