@@ -1270,3 +1270,19 @@ test "the report counts known problems apart, and folds a step that has no other
     expect step.starts_with(start) and step.contains("<small>{total}</small>")
   })
 }
+
+test "the report still marks a known problem, and says of just that one that it's known" {
+  with_known([excess_line], Form { romansh: "12'280.30" }, "", () => {
+    page = report_of("plan")
+    expect page.contains(`<span class="untranslated">Selbstbehalt</span>`)
+    expect page.contains("which has no translation (known)</li>") and page.count("(known)") == 1
+    expect not page.contains("not found")
+  })
+}
+
+test "the report lists the known texts that weren't found, and escapes them" {
+  with_known(["z <b>", excess_line, "a", "z <b>"], Form { romansh: "12'280.30" }, "", () => {
+    expect report_of("plan")
+      .contains("<h2>Known, but not found</h2>\n<ul><li>z &lt;b&gt;</li>\n<li>a</li>\n</ul>")
+  })
+}

@@ -2,7 +2,7 @@
 import markup
 import ./findings { Finding }
 import ./phrasebook { LanguageId }
-import ./results { Results, StepResult, Tally }
+import ./results { Results, StepResult, Tally, finding_line, loss_line }
 import ./screen { Cell, Screen, Span }
 
 const style: Html = embed "style.html"
@@ -45,11 +45,13 @@ fn screen_html(screen: Screen, found: [Finding]) -> Html {
   "<pre>\n{parts}</pre>"
 }
 
-fn version_html(step: StepResult, language: LanguageId, name: Str) -> Html {
+fn version_html(results: Results, step: StepResult, language: LanguageId) -> Html {
+  name = results.languages[language]
   found = step.findings.filter(finding => finding.language == language)
   var notes = List<Html>()
   for finding in found {
-    notes.push("<li><b class=\"{finding.kind.name}\">{finding.kind.title}</b> {finding.text}</li>")
+    text = "{finding.text}{results.suffix(finding_line(name, finding))}"
+    notes.push("<li><b class=\"{finding.kind.name}\">{finding.kind.title}</b> {text}</li>")
   }
 
   var shown: Html = ""
@@ -57,7 +59,8 @@ fn version_html(step: StepResult, language: LanguageId, name: Str) -> Html {
     :arrived(screen) => shown = screen_html(screen, found)
     :lost(loss) => {
       if loss.screen is some(screen) { shown = screen_html(screen, []) }
-      notes.push("<li><b class=\"lost\">lost its way</b> {loss.reason}. It wasn't compared.</li>")
+      reason = "{loss.reason}{results.suffix(loss_line(name, loss))}"
+      notes.push("<li><b class=\"lost\">lost its way</b> {reason}. It wasn't compared.</li>")
     }
     :stopped => notes.push("<li class=\"stopped\">It stopped at an earlier step.</li>")
   }
@@ -67,10 +70,8 @@ fn version_html(step: StepResult, language: LanguageId, name: Str) -> Html {
 
 // A step with nothing to fix starts out folded.
 fn step_html(results: Results, step: StepResult, number: Int) -> Html {
-  versions = List.filled_by(results.languages.size, language => {
-    version_html(step, language, results.languages[language])
-  })
-
+  versions =
+    List.filled_by(results.languages.size, language => version_html(results, step, language))
   tally = results.tally(results.problems_at(step))
   """
     <details open={tally.others > 0}>
@@ -101,6 +102,13 @@ fn overview_html(results: Results) -> Html {
   "<table><tr><th>Task</th>{headings}</tr>\n{rows}</table>"
 }
 
+fn not_found_html(texts: [Text]) -> Html {
+  if texts.is_empty() { return "" }
+  var items = List<Html>()
+  for text in texts { items.push("<li>{text}</li>\n") }
+  "\n<h2>Known, but not found</h2>\n<ul>{items}</ul>"
+}
+
 pub fn page(results: Results) -> Html {
   var sections = List<Html>()
   for index, task in results.tasks {
@@ -116,7 +124,7 @@ pub fn page(results: Results) -> Html {
     <title>{title}</title>
     {style}
     <h1>{title}</h1>
-    {overview_html(results)}
+    {overview_html(results)}{not_found_html(results.not_found())}
     {sections}
     </html>
 

@@ -1,5 +1,6 @@
 import ./figures
 import ./helpers { book_of, screen_of }
+import ./report
 
 const names: List<Text> = ["de", "fr", "it"]
 
@@ -117,4 +118,20 @@ test "a problem is known by its line as it's printed, and not by a character tha
   expect found.has_passed() == is_known
   expect printed_problems(found.summary())
     == ["de missing: a\u{fffd}b{if is_known { " (known)" } else { "" }}"]
+}
+
+// Each version's part of each step in the report.
+fn reported_versions(found: Results) -> List<Text> {
+  parts = report.page(found).text().split_text("<figure>").list()
+  parts[1..].map(part => Text(part.cut_text("</figure>").0))
+}
+
+test "knowing a problem changes nothing in the report's screens and notes, but to say so" {
+  reached = [3, each(0..=3), each(0..=3)]
+  wrong_step = each(0..=3)
+  plain = judged(reached, wrong_step)
+  known = printed_problems(plain.summary()).filter(_ => each(false, true))
+  versions = reported_versions(judged(reached, wrong_step, known))
+  expect versions.map(version => version.replace(" (known)", "")) == reported_versions(plain)
+  expect versions.sum(version => version.count(" (known)")) == known.size
 }
