@@ -113,6 +113,11 @@ fn run(options: Options) -> Bool {
     fail Failure { message: "the summary is incomplete: {e.text()}" }
   }
 
+  // The totals alone would look like a pass.
+  if not found.has_passed() and found.tally(found.all_problems()).others == 0 {
+    io.print_error("sameform: a version that lost its way fails the run, even if that's known")
+  }
+
   found.has_passed()
 }
 

@@ -1286,3 +1286,21 @@ test "the report lists the known texts that weren't found, and escapes them" {
       .contains("<h2>Known, but not found</h2>\n<ul><li>z &lt;b&gt;</li>\n<li>a</li>\n</ul>")
   })
 }
+
+test "a known loss is marked and counted as known, but the run still fails and says why" {
+  with_french("Erreur 99", () => {
+    loss = `fr lost its way: "Betrag" didn't appear within 10s`
+    write_file("qa/plan", "known {loss}\n{plan_text}")
+    stdout = """
+      Pay a claim, step 2 (Betrag)
+        {loss} (known)
+
+      de: 0 problems
+      fr: 0 problems, 1 known
+
+      """
+
+    stderr = "sameform: a version that lost its way fails the run, even if that's known\n"
+    expect run_command("qa/plan") == CommandResult { exit_code: 1, stdout, stderr }
+  })
+}

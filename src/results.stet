@@ -252,7 +252,7 @@ pub fn Tally.text(self) -> Text {
   if @known == 0 { others } else { "{others}, {@known} known" }
 }
 
-fn Results.all_problems(self) -> List<Text> {
+pub fn Results.all_problems(self) -> List<Text> {
   @tasks.flat_map(task => task.steps.flat_map(step => @problems_at(step)))
 }
 
