@@ -74,9 +74,9 @@ spec fn has_met_a_problem() -> Bool {
 }
 
 fn check(options: Options) -> Results {
-  claim if succeeds and result.has_passed() { results.has_no_loss() }
+  claim if succeeds and result.is_accepted() { results.has_no_loss() }
   claim if succeeds {
-    if result.has_passed() { has_cleared_the_plan() } else { has_met_a_problem() }
+    if result.is_accepted() { has_cleared_the_plan() } else { has_met_a_problem() }
   }
 
   file = options.plan.path()
@@ -98,7 +98,7 @@ fn run(options: Options) -> Bool {
   // What's printed is the summary of the very results that decide whether the run passes.
   claim if succeeds {
     any check(_) returned found {
-      io.printed() == found.summary().bytes and result == found.has_passed()
+      io.printed() == found.summary().bytes and result == found.is_accepted()
     }
   }
 

@@ -28,6 +28,8 @@ pub fn finding_line(name: Str, finding: Finding) -> Text {
 }
 
 spec fn are_known(found: [Finding], languages: [Text], known: Set<Text>) -> Bool {
+  opaque
+
   every finding in found {
     languages.get(finding.language) is some(name) and known.has(finding_line(name, finding))
   }
@@ -48,6 +50,18 @@ spec fn stands_for(reported: StepResult, walks: [Walk], step: Int) -> Bool {
       :stopped => step > walk.screens.size or (step == walk.screens.size and walk.loss is none)
     }
   }
+}
+
+// Whether a result shows every version at every step, with no finding that isn't known.
+spec fn TaskResult.is_accepted(self, languages: [Text], known: Set<Text>) -> Bool {
+  every step in @steps {
+    are_known(step.findings, languages, known)
+      and every standing in step.standings { standing is :arrived(_) }
+  }
+}
+
+pub spec fn Results.is_accepted(self) -> Bool {
+  every task in @tasks { task.is_accepted(@languages, @known) }
 }
 
 // Whether every version reached every step of a task, and all that was found there is known.
@@ -103,7 +117,8 @@ pub fn judge(
 
   // It passes just when the walks went well, whichever problems are known.
   claim every known: Set<Text> {
-    result.passes(book.languages, known) == went_well(setup, book, exemptions, known, task, walks)
+    result.is_accepted(book.languages, known)
+      == went_well(setup, book, exemptions, known, task, walks)
   }
 
   steps = List.filled_by(task.steps.size, step => StepResult {
@@ -116,6 +131,10 @@ pub fn judge(
       task.steps[step].key_heading,
     ),
   })
+
+  prove every step, reported in steps {
+    reported.is_reached_by_all() == every walk in walks { step < walk.screens.size }
+  }
 
   TaskResult { title: task.title, steps }
 }
@@ -165,8 +184,8 @@ pub fn check_tasks(
     }
   }
 
-  claim if result.has_passed() { has_no_loss() }
-  claim if result.has_passed() {
+  claim if result.is_accepted() { has_no_loss() }
+  claim if result.is_accepted() {
     every task in tasks { has_cleared(setup, book, exemptions, known, task) }
   } else {
     has_met_a_problem(exemptions, known)
@@ -181,28 +200,28 @@ pub fn check_tasks(
   }
 }
 
+fn all_known(found: [Finding], languages: [Text], known: Set<Text>) -> Bool {
+  claim result == are_known(found, languages, known)
+
+  found.all(finding => known.has(finding_line(languages[finding.language], finding)))
+}
+
 fn StepResult.is_reached_by_all(self) -> Bool {
   @standings.all(standing => standing is :arrived(_))
 }
 
 // Even a known loss doesn't pass, since the steps from there on weren't checked.
+fn StepResult.passes(self, languages: [Text], known: Set<Text>) -> Bool {
+  @is_reached_by_all() and all_known(@findings, languages, known)
+}
+
 fn TaskResult.passes(self, languages: [Text], known: Set<Text>) -> Bool {
-  @steps.all(step => {
-    step.is_reached_by_all()
-      and step.findings.all(
-        finding => known.has(finding_line(languages[finding.language], finding))
-      )
-  })
+  @steps.all(step => step.passes(languages, known))
 }
 
 pub fn Results.has_passed(self) -> Bool {
   // A run passes just when every version reached every step, and all that was found there is known.
-  claim result == every task in @tasks {
-    every step in task.steps {
-      are_known(step.findings, @languages, @known)
-        and every standing in step.standings { standing is :arrived(_) }
-    }
-  }
+  claim result == @is_accepted()
 
   // If the plan accepts nothing, any finding fails the run.
   claim if result and @known.is_empty() {
