@@ -235,6 +235,15 @@ pub fn Results.has_passed(self) -> Bool {
 
 // The lines of one language's problems at a step: that it lost its way there, and its findings.
 pub fn Results.problems(self, step: StepResult, language: LanguageId) -> List<Text> {
+  // None is left out, whether it's known or not.
+  claim every finding in step.findings {
+    if finding.language == language { result.has(finding_line(@languages[language], finding)) }
+  }
+
+  claim if step.standings[language] is :lost(loss) {
+    result.has(loss_line(@languages[language], loss))
+  }
+
   name = @languages[language]
   var lines = List<Text>()
   if step.standings[language] is :lost(loss) { lines.push(loss_line(name, loss)) }
@@ -277,6 +286,10 @@ pub fn Results.all_problems(self) -> List<Text> {
 
 // The known texts that match no problem, in the plan's order.
 pub fn Results.not_found(self) -> List<Text> {
+  // A text that's still needed is never offered for removal, and any other is.
+  claim every text in result { @known.has(text) and not @all_problems().has(text) }
+  claim every text in @known { result.has(text) or @all_problems().has(text) }
+
   found = Set.of(@all_problems())
   @known.keys().filter(text => not found.has(text))
 }
