@@ -2,7 +2,8 @@
 """Checks full 200x60 screens against four catalogs of 10,000 messages, with one wrong amount.
 
 Then it does the same with a table that fills the screen, in another order in each version, and
-with one whose columns are one space apart, and which has a cursor.
+with one whose columns are one space apart, and which has a cursor. Last, it accepts that table's
+problem among 100,000 known texts.
 """
 import os
 import random
@@ -53,16 +54,21 @@ def table(language, texts, is_tight):
     return "\n".join(["┌" + "─" * 198 + "┐"] + rows + ["└" + "─" * 198 + "┘"])
 
 
-def check(plan, finding):
+def run(plan):
     with open("plan", "w", encoding="utf-8") as file:
         file.write(plan)
 
     command = [os.environ["PROGRAM"], "plan", "--report", "report.html"]
-    result = subprocess.run(command, capture_output=True, encoding="utf-8", timeout=120)
+    return subprocess.run(command, capture_output=True, encoding="utf-8", timeout=120)
+
+
+def check(plan, finding):
+    result = run(plan)
     totals = result.stdout.splitlines()[-4:]
     assert totals == ["de: 0 problems", "fr: 0 problems", "it: 1 problem", "rm: 0 problems"], result
     assert finding in result.stdout, result
     assert result.returncode == 1, result
+    return result.stdout
 
 
 ids = invent_messages()
@@ -91,7 +97,18 @@ for is_tight in [False, True]:
         with open(f"{language}.txt", "w", encoding="utf-8") as file:
             file.write(table(language, texts, is_tight))
 
-    check(
+    output = check(
         plan + f"task List\ntable {ids[0]}\n",
         f'it figure: for "4730" at "{ids[6]}", this has 30.99',
     )
+
+heading, problem = output.splitlines()[:2]
+stale = [f"{problem.strip()} {number}" for number in range(99_999)]
+known = "".join(f"known {text}\n" for text in stale + [problem])
+result = run(known + plan + f"task List\ntable {ids[0]}\n")
+assert result.returncode == 0, result.stderr
+assert result.stdout.split("\n\n") == [
+    f"{heading}\n{problem} (known)",
+    "\n".join(f"known, but not found: {text}" for text in stale),
+    "de: 0 problems\nfr: 0 problems\nit: 0 problems, 1 known\nrm: 0 problems\n",
+], result.stdout[:1000]
