@@ -12,7 +12,8 @@ import ./report
 import ./results { Results }
 
 // Walks each language version of a terminal program through the tasks in PLAN, and compares their
-// screens. Exits with 1 if there are problems, and with 2 if it couldn't check.
+// screens. Exits with 1 if there are problems that PLAN doesn't list as known, or a version lost
+// its way, and with 2 if it couldn't check.
 data Options {
   plan: cli.File,
   report: cli.File?,  // write the screens side by side, as a web page
