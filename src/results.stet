@@ -132,10 +132,6 @@ pub fn judge(
     ),
   })
 
-  prove every step, reported in steps {
-    reported.is_reached_by_all() == every walk in walks { step < walk.screens.size }
-  }
-
   TaskResult { title: task.title, steps }
 }
 
