@@ -1074,6 +1074,20 @@ test "a cursor is no part of a key, and a finding doesn't quote it" {
   )
 }
 
+test "a blank row under the headings doesn't hide amounts that are in the wrong rows" {
+  forms = [
+    "Name        Auszahlung\n\nMeier       200.00\nFavre       300.00\n\nBern",
+    "Nom         Versement\n\nFavre       200,00\nMeier       300,00\n\nBerne",
+    "Nome        Versamento\n──────────────────────\n\nFavre       300,00\nMeier       200,00\n\nBerna",
+    "Num         Pajament\n\nMeier       200.00\nFavre       300.00\n\nBerna",
+  ]
+  findings = [
+    `fr figure: for "Meier" at "Payout", this has 300,00 where de has 200.00; it has 200,00; rm has 200.00`,
+    `fr figure: for "Favre" at "Payout", this has 200,00 where de has 300.00; it has 300,00; rm has 300.00`,
+  ]
+  expect_table(forms, findings, key: "Name")
+}
+
 const excess_line =
   `rm untranslated: "Selbstbehalt" is the de text of "Excess", which has no translation`
 
