@@ -1033,6 +1033,33 @@ test "an amount in the wrong row or column is reported in just the two cells" (
   expect found.sorted() == expected
 }
 
+// What may stand between a table's headings and its first row. R is a ruled line.
+table Spacer  | lines: Str {
+  nothing     | ""
+  blank       | "\n"
+  walls       | "│            │\n"
+  cursor      | ">\n"
+  after_rule  | "R\n\n"
+  before_rule | "\nR\n"
+  in_rules    | "R\n\nR\n"
+}
+
+test "a table gets the same findings with a blank row under its headings as without" (
+  claims: Claims,
+  italian: Claims,
+  styles: [Style; 3],
+  spacers: [Spacer; 3],
+) {
+  screens = List.filled_by(3, language => {
+    list = styles[language].draw(if language == 2 { italian } else { claims }, language)
+    (top, some(rows)) = list.cut('\n') else panic("a list has a row")
+    "{top}\n{spacers[language].lines.replace("R", "─".repeat(58))}{rows}"
+  })
+
+  expect found_in_tables([screens[0], screens[1], screens[2]])
+    == found_in_lists(claims, italian, styles)
+}
+
 test "one changed digit is reported in just its version, wherever it is in a table" (
   before: Scraps,
   after: Scraps,
