@@ -64,10 +64,10 @@ Rules 7 and 8 hold as far as a screen can settle what a dash or a currency belon
 - Among close headings, a value at either end of a message reaches to the next message, and has at least its nearest word, even if that's a message. But a text that may be `Claim` as well as `Claim %s` is only sure of a word with a digit. A symbol that touches a message, as in `▲Status`, goes with it. A parenthesis that's never closed encloses nothing.
 - Any other cell is a message if it has just one, and no letters outside that and its values. A `data` text doesn't count toward the two versions that make a cell's message be compared. A text that several messages share may be any of them.
 - A row with a menu item is a menu, unless no item's key is marked there and the row has a key with no message in it.
-- A ruled line has no letters or digits. A row with only upright walls is blank. A box beside a table or over it isn't part of it, but one that starts right under the key's heading holds its rows.
+- A ruled line has no letters or digits. A row with only upright walls is blank. A box beside a table or over it isn't part of it, but one that starts right under the key's heading, or after one blank row, holds its rows.
 - A space that parts two columns counts as a gap for all else. So a message may wrap there, and isn't among the next column's words. It's never one between a message and its value. Text that ends one space before a column, and reaches no heading, is the left column's if that would otherwise be empty, unless the text goes on to end flush with the right one's heading.
-- A cursor counts as blank at the front of any cell, so one alone on a row ends the table. Several in a row are all cursors. A `>` that's in a message's own text isn't one.
-- The rest of a wrapped message isn't a key. A row with no key right under the headings continues them.
+- A cursor counts as blank at the front of any cell, so one alone on a row makes a blank row. Several in a row are all cursors. A `>` that's in a message's own text isn't one.
+- The rest of a wrapped message isn't a key. A row with no key right under the headings continues them, even after the blank row that's skipped.
 - A key leaves out a message's own figures and those that vary, an amount's currency, and dots that stand alone. Its dates match as other dates do, and its times of day in any of their forms. A currency that stands under the key's heading, with its amount in another column, is part of the key, unless a gap parts it from a key on its left.
 - A finding about a whole row comes before those about its cells. Rows with equal keys share a finding if its words are the same. An empty cell is marked under its heading.
 - A `known` text is matched against the line as it's printed, where a control character or a direction mark is U+FFFD, and before ` (known)` is added. Spaces around the text are dropped, as for any value in a plan, and those inside it count.

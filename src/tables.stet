@@ -99,6 +99,10 @@ fn is_menu(area: Area, items: [menus.Item], row: Int, key: Cell) -> Bool {
 // A row of the screen. It has its text both as walls and gaps part it, and under each heading.
 data Line { row: Int, follows_rule: Bool, cells: List<Cell>, columns: List<Cell> }
 
+fn Line.has_key(self, key: Int) -> Bool {
+  @columns[key].pieces.any(piece => piece.content is not :more)
+}
+
 // The cursors that come before any other text in these pieces.
 fn leading_cursors(screen: Screen, pieces: [Piece]) -> List<Span> {
   var cursors = List<Span>()
@@ -121,12 +125,13 @@ fn Line.cursors(self, screen: Screen, key: Int) -> List<Span> {
     + @columns.flat_map(cell => leading_cursors(screen, cell.pieces))
 }
 
-// The lines below the headings that aren't ruled, down to a blank one or a menu.
+// The lines below the headings that aren't ruled, down to a blank one or a menu. One blank line
+// before the first row is skipped.
 fn Layout.lines(self, book: Phrasebook, area: Area) -> List<Line> {
   screen = area.view.screen
   items = menus.items_on(book, screen, area.sightings)
   bottom = if area.box is some(box) { area.frames[box].bottom } else { screen.rows.size }
-  var lines = List<Line>(), follows_rule = false
+  var lines = List<Line>(), follows_rule = false, has_skipped = false
   for row in @headings[0].row + 1..bottom {
     if area.is_ruled(row) {
       follows_rule = true
@@ -135,8 +140,11 @@ fn Layout.lines(self, book: Phrasebook, area: Area) -> List<Line> {
 
     cells = area.cells(row)
     columns = @columns_on(area, row, cells)
-    if columns.all(cell => cell.pieces.is_empty()) or is_menu(area, items, row, columns[@key]) {
-      break
+    if is_menu(area, items, row, columns[@key]) { break }
+    if columns.all(cell => cell.pieces.is_empty()) {
+      if has_skipped or lines.any(line => line.has_key(@key)) { break }
+      has_skipped = true
+      continue
     }
 
     lines.push(Line { row, follows_rule, cells, columns })
@@ -148,7 +156,7 @@ fn Layout.lines(self, book: Phrasebook, area: Area) -> List<Line> {
 
 fn Table.add_rows(edit self, lines: [Line]) {
   for line in lines {
-    if line.columns[@key].pieces.any(piece => piece.content is not :more) {
+    if line.has_key(@key) {
       @rows.push(Row { top: line.row, cells: line.columns })
     } else if line.follows_rule {
       return
@@ -188,6 +196,17 @@ fn with_clipped(book: Phrasebook, view: View, known: [Sighting], entry: EntryId)
   })
 }
 
+// The rows may have a box of their own, right under the key's heading or after one blank row.
+fn box_under(head: Area, heading: Span) -> Int? {
+  for row in heading.row + 1..=heading.row + 2 {
+    box = boxes.innermost(head.frames, row, heading.start)
+    if box is some(index) and head.frames[index].top == row { return index }
+    if head.is_ruled(row) or not head.cells(row).is_empty() { break }
+  }
+
+  none
+}
+
 // Returns a table with no headings if the key's can't be found.
 pub fn find(
   book: Phrasebook,
@@ -204,11 +223,7 @@ pub fn find(
   spans = titles.map(heading => heading.span())
   key = spans.find_where(span => span.contains(place)) else panic("a message is in a cell")
 
-  // The rows may have a box of their own, right under the headings.
-  inner = boxes.innermost(frames, place.row + 1, place.start)
-  has_inner_box = inner is some(index) and frames[index].top == place.row + 1
-  body = Area { view, sightings, frames, box: if has_inner_box { inner } else { box } }
-
+  body = Area { view, sightings, frames, box: box_under(head, place) else box }
   lines = Layout { headings: spans, walls: head.walls(place.row), key }.lines(book, body)
   gaps = gutters.find(view.screen, spans, lines.flat_map(line => line.cells))
     + lines.flat_map(line => line.cursors(view.screen, key))

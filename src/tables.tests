@@ -75,6 +75,19 @@ test "a blank row or a menu ends a table" {
   expect rows_on("Nummer  Status\n1       a\n{end}\n2       b") == ["Nummer/Status", "1/a"]
 }
 
+test "one blank row before the first row is skipped, even after the headings' second line" {
+  expect rows_on("Nummer  Status\n        neu\n\n1       a") == ["Nummer/Status neu", "1/a"]
+  expect rows_on(" Nummer  Status\n\n┌──────────────┐\n│1       a     │\n└──────────────┘")
+    == ["Nummer/Status", "1/a"]
+}
+
+test "a second blank row or a menu ends a table that has no rows yet" {
+  end = each("\n", "\n------\n", "\nZurück", "Zurück\n")
+  expect rows_on("Nummer  Status\n{end}\n1       a") == ["Nummer/Status"]
+  expect rows_on(" Nummer  Status\n\n┌─────────┐\n│         │\n│1       a│\n└─────────┘")
+    == ["Nummer/Status"]
+}
+
 test "a cell with a menu item's words doesn't end a table" {
   expect rows_on("Nummer  Status\n1       Zurück") == ["Nummer/Status", "1/Zurück"]
 }
