@@ -464,6 +464,20 @@ test "a finding leaves out the code of a currency that its quote shows" {
   expect_findings(forms, findings)
 }
 
+test "a lost minus is reported before Fr, sFr., US$ and any other currency's code" {
+  forms = [
+    "Auszahlung      -US$ 200.00\nSelbstbehalt    -sFr. 50.00\nKosten  Fr 20.00\nPrämie  -JPY 900",
+    "Versement       -200,00 $US\nFranchise       sFr. 50,00\nFrais   Fr 20,00\nPrime   -900 JPY",
+    "Versamento      -US$ 200,00\nFranchigia      -sFr. 50,00\nCosti  -Fr 20,00\nPremio  -JPY 900",
+    "Pajament        -US$ 200.00\nResalva         -sFr. 50.00\nCusts   Fr 20.00\nPremia  JPY 900",
+  ]
+  expect_findings(forms, [
+    `fr figure: at "Excess", this has 50,00 where de has -sFr. 50.00; it has -sFr. 50,00; rm has -sFr. 50.00`,
+    `it figure: at "Costs", this has -Fr 20,00 where de has 20.00; fr has 20,00; rm has 20.00`,
+    `rm figure: at "Premium", this has 900 where de has -JPY 900; fr has -900; it has -JPY 900`,
+  ])
+}
+
 const list_messages: List<(Text, [Text; 4])> = [
   ("Claims", ["Schadenfälle", "Sinistres", "Sinistri", "Cas da donn"]),
   ("Number", ["Nummer", "Numéro", "Numero", "Numer"]),
