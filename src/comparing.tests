@@ -776,8 +776,8 @@ test "a finding about a currency names it just once, however the amount is drawn
   drawing: Drawing,
 ) {
   code = drawing.currency_code() else return
-  dollars = "Total $ {if drawing.layout.is_negative { "-" } else { "" }}5"
-  screens = ["Total  {drawing.text("5.00")}", dollars, dollars.replace("Total", "Totale")]
+  pounds = "Total £ {if drawing.layout.is_negative { "-" } else { "" }}5"
+  screens = ["Total  {drawing.text("5.00")}", pounds, pounds.replace("Total", "Totale")]
   views = views_of([screens[0], screens[1], screens[2]], has_parentheses: true, columns: 90)
   [finding] = compare(book_of(catalogs), views, Exemptions {}) else panic("not one")
   names = Set.of([code, Text(drawing.currency.spelling)]).keys()

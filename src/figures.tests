@@ -75,6 +75,20 @@ test "any dash is a minus where it touches an amount's front" {
   expect values("{front}{amount.replace("-", each("-", "−", "–", "—"))}") == "-.5"
 }
 
+type Letter = u8 where 65 <= it <= 90
+
+test "a minus that touches any three capitals is read as it is before CHF" (
+  letters: [Letter; 3],
+  drawing: Drawing,
+) {
+  code = letters[..].map(letter => "{Char(letter)}").join("")
+  amount = Drawing { ..drawing, layout: :before, currency: :francs }.text("200.00")
+  line = "{each("", "7  ", "Total", "-", "│")}{each("-", "—", "")}{amount}"
+  expected = figures_in(line).map(figure => (figure.value, figure.text.replace("CHF", code)))
+  expect figures_in(line.replace("CHF", code)).map(figure => (figure.value, figure.text))
+    == expected
+}
+
 test "a long dash isn't a minus anywhere else" {
   expect values(each("— 0.50", "CHF — 0.50", "0.50—", "0.50 — CHF", "Total—0.50", "——0.50")) == ".5"
 }

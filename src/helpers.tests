@@ -82,6 +82,11 @@ pub table Layout    | pattern: Str | is_negative: Bool | needs_divider: Bool {
 pub table Currency | spelling: Str | code: Str {
   francs           | "CHF"         | "CHF"
   short_francs     | "Fr."         | "CHF"
+  bare_francs      | "Fr"          | "CHF"
+  swiss_francs     | "sFr."        | "CHF"
+  bare_swiss       | "sFr"         | "CHF"
+  dollars          | "US$"         | "USD"
+  french_dollars   | "$US"         | "USD"
   euros            | "EUR"         | "EUR"
   euro_sign        | "€"           | "EUR"
 }
