@@ -47,10 +47,11 @@ Rules 7 and 8 hold as far as a screen can settle what a dash or a currency belon
 - For `varies` on a plain label, a wall parts two figures as two spaces do, and the padding beside a currency doesn't. Of two figures that are equally near, the one after the label varies.
 - A figure in a message's own text may be reordered or spelled out, and a plural form may spell out the number 1, but no other. The versions that do write it in digits have to agree.
 - The versions outside the majority are blamed for a figure. Without a majority, all are.
-- 12.5 equals 12.50, .50 equals 0.50 if no text touches its point, and the Swiss 12.– or 12.-- equals 12. CHF, Fr. and SFr. are one currency, and EUR, USD and GBP are known too. A version may leave the currency out.
+- 12.5 equals 12.50, .50 equals 0.50 if no text touches its point, and the Swiss 12.– or 12.-- equals 12. CHF, Fr., fr., Fr, SFr., sFr. and sFr are one currency, and so are USD, $, US$ and $US. EUR and GBP are known too. A version may leave the currency out.
 - Padding is spaces, colons, square brackets, stars, underscores and dots. A full stop isn't padding. A single dot before digits is a decimal mark in `CHF .50`, and padding in `CHF .200.00`.
 - A currency may be any amount of padding from its amount, on the same row, with nothing else but a sign between them. It belongs to the amount after it, unless it stands at most one space after an amount that has no currency before it. With no amount after it, it belongs to the one before. An amount has one currency at most.
 - A minus that touches the front of an amount's currency, or stands between that currency and the digits, is the amount's sign, whatever the padding. So are parentheses, in a language that uses them, and a minus that touches the amount's brackets or fill, as in `-[  200.00]`, `-***200.00` or `[200.00]-`. A dash that joins words is no minus, as in `Total-CHF 5`, `50-CHF-Gutschein` or `4711 - Fr. Meier`. Nor is the one in `[10]-[20]` or `[-] 200.00`.
+- Three capitals are themselves a message if any catalog or msgid has them as a whole text, with or without punctuation, as in `TVA :`. In a table's key column, other capitals that follow a minus are part of the key, as a currency is.
 - A dash that joins two figures, with only a currency or `%` and no space between them, is neither one's sign, as in `10%-20%` or `€10-€20`. The one in `10 CHF-20` is still the 20's.
 - The long dash `—` is a minus only where it touches the front of an amount or of its currency.
 - An amount is quoted from its minus to its last digit, with each run of spaces shortened to one. A minus, `.–` or `.--` after the digits is quoted too, and so are parentheses that make it negative. A finding about a currency puts its code first, unless the quote shows the currency, as `-Fr. 200.00` does.

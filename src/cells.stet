@@ -64,7 +64,7 @@ pub fn Cell.is_surely_message(self, screen: Screen, data: [Text]) -> Bool {
   @as_message(screen) is not none and not data.has(@quote(screen))
 }
 
-fn has_letter(screen: Screen, span: Span) -> Bool {
+pub fn has_letter(screen: Screen, span: Span) -> Bool {
   any column in span.start..span.end { screen.is_letter(span.row, column) }
 }
 

@@ -34,14 +34,20 @@ pub data Figure {
   currency: Text?,
 }
 
+// A spelling comes before any shorter one that it begins with.
 const currencies: List<(Text, Text)> = [
   ("CHF", "CHF"),
   ("SFr.", "CHF"),
+  ("sFr.", "CHF"),
+  ("sFr", "CHF"),
   ("Fr.", "CHF"),
+  ("Fr", "CHF"),
   ("fr.", "CHF"),
   ("EUR", "EUR"),
   ("€", "EUR"),
   ("USD", "USD"),
+  ("US$", "USD"),
+  ("$US", "USD"),
   ("$", "USD"),
   ("GBP", "GBP"),
   ("£", "GBP"),
@@ -159,8 +165,8 @@ fn shows_decimals(chars: [Char], format: Format?) -> Bool {
   mark is '.' | ',' and chars.count(char => char == mark) == 1
 }
 
-// One row of a screen, which reads as blank beyond its ends.
-type Row { screen: read Screen, index: Int, chars: List<Char> }
+// One row of a screen, which reads as blank beyond its ends. `acronyms` are no currency's code.
+type Row { screen: read Screen, index: Int, chars: List<Char>, acronyms: [Text] }
   claim 0 <= @index < @screen.rows.size and @chars == chars_on(@screen, @index)
 
 fn Row.at(self, column: Int) -> Char { @chars.get(column) else ' ' }
@@ -537,6 +543,19 @@ fn Row.goes_to_next(self, currency: Currency, number: Number, next: Number?) -> 
   gap.size > 1 or gap.any(char => is_fill(char))
 }
 
+// A minus that touches the code of some other currency before a number, as in -JPY 900.
+fn Row.minus_before_code(self, number: Number, free: Int) -> Span? {
+  claim if result is some(cell) { has_sign_in(@chars, cell) }
+
+  var end = @padding_start(number.extent.start)
+  if @at(end - 1) == '+' or is_minus(@at(end - 1)) { end = @padding_start(end - 1) }
+  start = end - 3
+  if start <= free or not @has_minus_before(start) { return none }
+  is_code = @chars[start..end].all(char => unicode.is_upper(char))
+    and not @acronyms.has(@quote(@span(start, end)))
+  if is_code { @span(start - 1, start) } else { none }
+}
+
 // A minus before a number and its currency, which touches their fill or is a lone dash.
 fn Row.distant_minus_before(self, number: Number, free: Int) -> Span? {
   claim if result is some(cell) { has_sign_in(@chars, cell) }
@@ -591,6 +610,7 @@ fn Row.dress(self, take number: Number, next: Number?, free: Int, own: [Format])
     @add_currency(edit number, currency)
   }
 
+  if @minus_before_code(number, free) is some(cell) { number.add_minus(cell) }
   if not number.has_minus and @distant_minus_before(number, free) is some(cell) {
     number.add_minus(cell)
   }
@@ -742,13 +762,18 @@ fn Row.figures(self, own: [Format], others: [Format]) -> List<Figure> {
 }
 
 // Returns a screen's figures in reading order. Times of day are left out, since no two runs agree
-// about a clock.
-pub fn find(screen: Screen, own: [Format], others: [Format]) -> List<Figure> {
+// about a clock. Three capitals may be a currency's code, unless they're among the `acronyms`.
+pub fn find(
+  screen: Screen,
+  own: [Format],
+  others: [Format],
+  acronyms: [Text] = [],
+) -> List<Figure> {
   claim are_read_from(result, screen, own, others)
 
   var figures = List<Figure>()
   for index, cells in screen.rows {
-    row = Row { screen, index, chars: cells.map(cell => cell.char) }
+    row = Row { screen, index, chars: cells.map(cell => cell.char), acronyms }
     figures.append(row.figures(own, others))
   }
 

@@ -89,6 +89,13 @@ test "a minus that touches any three capitals is read as it is before CHF" (
     == expected
 }
 
+test "three capitals aren't a currency in any other way" {
+  expect values(
+    each("JPY-900", "JPY - 900", "  - JPY 900", "900 -JPY", "-JP 900", "-MWST 900", "-Jpy 900")
+  ) == "900."
+  expect currencies_in("-JPY 900  -AHV 20 CHF") == "none CHF"
+}
+
 test "a long dash isn't a minus anywhere else" {
   expect values(each("— 0.50", "CHF — 0.50", "0.50—", "0.50 — CHF", "Total—0.50", "——0.50")) == ".5"
 }

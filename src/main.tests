@@ -478,6 +478,17 @@ test "a lost minus is reported before Fr, sFr., US$ and any other currency's cod
   ])
 }
 
+test "a dash before three capitals that are a message is no minus" {
+  colon = each("", ":")
+  taxes = ["MWST", "TVA", "IVA", "TPV"].map(text => Text(text) + colon)
+  forms = taxes.map(text => "-{text} 20")
+  expect_findings(
+    [forms[0], forms[1], forms[2], forms[3]],
+    [],
+    entries: messages + [(Text("VAT"), [taxes[0], taxes[1], taxes[2], taxes[3]])],
+  )
+}
+
 const list_messages: List<(Text, [Text; 4])> = [
   ("Claims", ["Schadenfälle", "Sinistres", "Sinistri", "Cas da donn"]),
   ("Number", ["Nummer", "Numéro", "Numero", "Numer"]),

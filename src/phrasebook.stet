@@ -21,6 +21,7 @@ pub type Phrasebook {
   pub readonly languages: List<Text>,
   pub readonly entries: List<Entry> = [],
   pub readonly phrases: List<Phrase> = [],
+  pub readonly acronyms: List<Text> = [],  // three capitals that are a message, such as "VAT"
   by_first_char: Map<Char, List<PhraseId>> = Map(),
   letterless: Set<(EntryId, LanguageId?)> = Set(),
 }
@@ -69,6 +70,7 @@ fn Phrasebook.add(edit self, entry: EntryId, language: LanguageId?, text: Str, m
       continue
     }
 
+    if rendering.acronym() is some(letters) { @acronyms.push_unique(letters) }
     some(:char(first)) = rendering.tokens.first_where(token => token is :char(_)) else continue
     @by_first_char.get_or_insert(first, []).push(@phrases.size)
     @phrases.push(Phrase { entry, language, text: rendering.text(), wording: rendering })

@@ -78,7 +78,7 @@ spec fn went_well(
   every step in 0..task.steps.size {
     found = comparing.compare(
       book,
-      walking.views_at(setup, walks, step),
+      walking.views_at(setup, book, walks, step),
       exemptions,
       task.steps[step].key_heading,
     )
@@ -106,7 +106,7 @@ pub fn judge(
   claim every step, reported in result.steps {
     reported.findings == comparing.compare(
       book,
-      walking.views_at(setup, walks, step),
+      walking.views_at(setup, book, walks, step),
       exemptions,
       task.steps[step].key_heading,
     )
@@ -126,7 +126,7 @@ pub fn judge(
     standings: walks.map(walk => standing_at(walk, step)),
     findings: comparing.compare(
       book,
-      walking.views_at(setup, walks, step),
+      walking.views_at(setup, book, walks, step),
       exemptions,
       task.steps[step].key_heading,
     ),

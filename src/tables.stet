@@ -49,7 +49,7 @@ fn Layout.heading_over(self, span: Span) -> Int {
 // as in "Fr. Meier". `key` has what's before it. It never is if that would take in the amount's
 // sign.
 fn is_in_key(screen: Screen, piece: Piece, key: Cell) -> Bool {
-  figures.has_currency(screen.text_in(piece.span))
+  (figures.has_currency(screen.text_in(piece.span)) or cells.has_letter(screen, piece.span))
     and screen.char_at(piece.span.row, screen.skip_blanks(piece.span.row, piece.span.end)) != ')'
     and key.pieces.last().map(last => piece.span.start - last.span.end > 1) != true
 }

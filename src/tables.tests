@@ -134,6 +134,7 @@ test "in a cell that overlaps two headings, each message, figure and word has it
 test "a key may look like the currency of the amount beside it" {
   expect rows_on("Nummer     Auszahlung\nEUR              0.95\nKonto USD        0.88")[1..]
     == ["EUR/0.95", "Konto USD/0.88"]
+  expect rows_on("Nummer     Auszahlung\n-JPY             0.95")[1..] == ["JPY/-JPY 0.95"]
   expect rows_on("Auszahlung  Nummer\n    200.00  Fr. Meier")[1..] == ["200.00/Fr. Meier"]
 }
 

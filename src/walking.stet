@@ -17,12 +17,12 @@ pub data Walk { screens: List<Screen>, loss: Loss? }
 
 data Lost { reason: Text }
 
-pub fn view_of(setup: Setup, language: LanguageId, screen: Screen) -> View {
+pub fn view_of(setup: Setup, book: Phrasebook, language: LanguageId, screen: Screen) -> View {
   claim result.language == language and result.screen == screen
 
   // Its figures are read from that screen, by that language's formats first.
   claim result.figures
-    == figures.find(screen, setup.versions[language].formats, setup.all_formats())
+    == figures.find(screen, setup.versions[language].formats, setup.all_formats(), book.acronyms)
   claim figures.are_read_from(
     result.figures,
     screen,
@@ -30,7 +30,7 @@ pub fn view_of(setup: Setup, language: LanguageId, screen: Screen) -> View {
     setup.all_formats(),
   )
 
-  found = figures.find(screen, setup.versions[language].formats, setup.all_formats())
+  found = figures.find(screen, setup.versions[language].formats, setup.all_formats(), book.acronyms)
   View { language, screen, figures: found }
 }
 
@@ -41,10 +41,10 @@ fn Guide.name(self, entry: EntryId) -> Text { "\"{@book.entries[entry].name}\"" 
 
 fn Guide.absent(self, screen: Screen, entries: [EntryId]) -> List<EntryId> {
   claim result.is_empty() == every entry in entries {
-    tracing.shows(@book, view_of(@setup, @language, screen), entry)
+    tracing.shows(@book, view_of(@setup, @book, @language, screen), entry)
   }
 
-  tracing.absent(@book, view_of(@setup, @language, screen), entries)
+  tracing.absent(@book, view_of(@setup, @book, @language, screen), entries)
 }
 
 // Waits for a still screen that has all of these entries, and fails if none comes.
@@ -75,7 +75,7 @@ fn typed(text: Str) -> List<tui.Keystroke> {
 fn Guide.keys_for(self, action: Action, screen: Screen) -> List<tui.Keystroke> {
   // A menu item gets just the key that was found for it on this screen, or else nothing.
   claim if action is :choose(entry, mods) {
-    match menus.choose(@book, view_of(@setup, @language, screen), entry) {
+    match menus.choose(@book, view_of(@setup, @book, @language, screen), entry) {
       :key(key) => succeeds and result == [tui.Keystroke { key: :char(key), mods }]
       :no_shortcut | :shared(_, _) => fails
     }
@@ -86,7 +86,11 @@ fn Guide.keys_for(self, action: Action, screen: Screen) -> List<tui.Keystroke> {
     :type_text(text) => typed(text)
     :type_amount(amount) =>
       typed(amount.replace(".", "{@setup.versions[@language].formats[0].decimal_mark}"))
-    :choose(entry, mods) => match menus.choose(@book, view_of(@setup, @language, screen), entry) {
+    :choose(entry, mods) => match menus.choose(
+      @book,
+      view_of(@setup, @book, @language, screen),
+      entry,
+    ) {
       :key(key) => [tui.Keystroke { key: :char(key), mods }]
       :no_shortcut => fail Lost { reason: "{@name(entry)} has no shortcut in this language" }
       :shared(item, rival) => fail Lost {
@@ -180,13 +184,13 @@ pub fn walk_all(setup: Setup, book: Phrasebook, task: Task, folder: Path) -> Lis
 }
 
 // What's compared at a step.
-pub fn views_at(setup: Setup, walks: [Walk], step: Size) -> List<View> {
+pub fn views_at(setup: Setup, book: Phrasebook, walks: [Walk], step: Size) -> List<View> {
   // Each is the screen that its own version showed at this very step.
   claim every view in result {
     view.language < walks.size
       and step < walks[view.language].screens.size
       and view.screen == walks[view.language].screens[step]
-      and view == view_of(setup, view.language, view.screen)
+      and view == view_of(setup, book, view.language, view.screen)
   }
 
   // No version is there twice, so none can outvote the others.
@@ -203,7 +207,7 @@ pub fn views_at(setup: Setup, walks: [Walk], step: Size) -> List<View> {
 
   var views = List<View>()
   for language, walk in walks {
-    if walk.screens.get(step) is some(screen) { views.push(view_of(setup, language, screen)) }
+    if walk.screens.get(step) is some(screen) { views.push(view_of(setup, book, language, screen)) }
   }
 
   views

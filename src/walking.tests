@@ -72,7 +72,9 @@ test "a version on the wrong screen gets no more keys, and isn't compared again"
   expect keys_sent_to("fr") == "p"
 
   setup = plan.parse_setup(plan_text)
-  languages = [0, 1, 2].map(step => views_at(setup, walks, step).map(view => view.language))
+  languages = [0, 1, 2].map(
+    step => views_at(setup, book_of(catalogs), walks, step).map(view => view.language)
+  )
   expect languages == [[0, 1, 2], [0, 2], [0, 2]]
 }
 

@@ -115,6 +115,13 @@ pub fn Wording.letter_count(self) -> Int {
   @tokens.count(token => token is :char(char) and unicode.is_letter(char))
 }
 
+// Its letters, if it has three capitals and otherwise only punctuation, as "VAT:" does.
+pub fn Wording.acronym(self) -> Text? {
+  if @letter_count() != 3 or @tokens.any(token => token is :hole(_)) { return none }
+  letters = @text().char_list().filter(char => unicode.is_upper(char) or char.is_digit())
+  if letters.size == 3 and @text().contains(joined(letters)) { joined(letters) } else { none }
+}
+
 // What a reader sees of it. Two wordings have the same text if they differ only in their shortcuts,
 // their spacing or how their placeholders are written.
 pub fn Wording.text(self) -> Text {
