@@ -1343,3 +1343,62 @@ test "a known loss is marked and counted as known, but the run still fails and s
     expect run_command("qa/plan") == CommandResult { exit_code: 1, stdout, stderr }
   })
 }
+
+// Chooses an item from a German and a Romansh menu, each of which waits for one of the `keys`. An
+// underlined letter is between < and >.
+fn check_menu(
+  catalogs: [Str; 2],
+  menus: [Str; 2],
+  keys: [Str; 2],
+  item: Str,
+  expected: CommandResult,
+) {
+  scenarios.run(main, autostart: false, () => {
+    var plan = "timeout 3s\n"
+    for index, name in ["de", "rm"] {
+      plan.add("language {name}\nrun {name}\ncatalog {name}.po\namounts 1'234.50\n")
+      entries = "Claim=Fall;Receipt=Beleg;{catalogs[index]}"
+      write_file(
+        "{name}.po",
+        "msgid \"{entries.replace("=", "\"\nmsgstr \"").replace(";", "\"\nmsgid \"")}\"\n",
+      )
+      menu = "Fall\r\n\r\n{menus[index]}\r\n".replace("<", "\u{1b}[4m").replace(">", "\u{1b}[0m")
+      Exec.register(name, version(menu, keys[index], "Beleg"))
+    }
+
+    write_file("plan", "{plan}task Settle\nsee Claim\nchoose {item}\nsee Receipt\n")
+    expect run_command("plan") == expected
+  })
+}
+
+test "an untranslated item clashes, though its text is also a heading in its own catalog" {
+  stdout = """
+    Settle, step 1 (Claim)
+      rm clashing shortcut: "Status" and "Stampar" have the same key, s
+
+    Settle, step 2 (Receipt)
+      rm lost its way: can't choose "Stampar", since "Status" has the key s too
+
+    de: 0 problems
+    rm: 2 problems
+
+    """
+
+  check_menu(
+    ["Status=Status;&Status=&Status;&Print=&Drucken", "Status=Status;&Status=;&Print=&Stampar"],
+    ["<S>tatus\r\n<D>rucken", "<S>tatus\r\n<S>tampar"],
+    ["d", "s"],
+    "&Print",
+    CommandResult { exit_code: 1, stdout },
+  )
+}
+
+test "an item that shows its msgid's key is chosen by that, and isn't untranslated" {
+  check_menu(
+    ["&Options=&Einstellungen", "&Options=O&ptions"],
+    ["<E>instellungen", "<O>ptions"],
+    ["e", "o"],
+    "&Options",
+    CommandResult { stdout: "de: 0 problems\nrm: 0 problems\n" },
+  )
+}
