@@ -124,3 +124,38 @@ test "a key is pressed just when no other item has it, however the menu is drawn
   choice = choose(book_of(entries), views_of(["", lines])[1], 0)
   expect if is_shared { choice is :shared(_, _) } else { choice == :key('s') }
 }
+
+// A word with its key at this position, if it has one.
+fn with_key(word: Str, place: Int?, before: Str, after: Str) -> Text {
+  at = place else return word
+  "{word[..at]}{before}{word[at..at + 1]}{after}{word[at + 1..]}"
+}
+
+// The ways that a program may mark a key, on an item that's highlighted or not.
+table Mark    | lead: Str   | before: Str  | after: Str {
+  underlined  | ""          | "\u{1b}[4m"  | "\u{1b}[24m"
+  highlighted | "\u{1b}[7m" | "\u{1b}[4m"  | "\u{1b}[24m"
+  colored     | ""          | "\u{1b}[31m" | "\u{1b}[39m"
+  brackets    | ""          | "["          | "]"
+  key_first   | "K "        | ""           | ""
+}
+
+test "the marked key is the one that clashes and is pressed, whichever catalog gives it" {
+  word = each("Status", "Si")
+  (shown, other) = each((0, 1), (1, 0))
+  (marked, unmarked) = (with_key(word, shown, "&", ""), with_key(word, other, "&", ""))
+  own = each(marked, unmarked, "")
+  (id, german) = each((marked, unmarked), (Text("&State"), marked))
+  heading = each("", "\nHeading = {word} = {word}")
+  book = book_of("{id} = {german} = {own}\n&Print = &Drucken = &Stampar{heading}")
+
+  mark = each(Mark.all)
+  key = word.lower_ascii().char_list()[shown]
+  item = mark.lead.replace("K", "{key}") + with_key(word, shown, mark.before, mark.after)
+  view = views_of(["", "{item}\u{1b}[m\n[S]tampar"])[1]
+  if key == 's' {
+    expect choose(book, view, each(0, 1)) is :shared(_, _)
+  } else {
+    expect [choose(book, view, 0), choose(book, view, 1)] == [:key(key), :key('s')]
+  }
+}
