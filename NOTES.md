@@ -2,13 +2,14 @@
 
 ## Open questions
 - Should a known `lost its way` let a run pass? The ticket for `known` lines says that known problems don't fail a run, but rule 6 says that such a run never passes, and the steps after the loss went unchecked. Rule 6 is kept. The loss is marked and counted as known, like any other problem, but the run exits with 1 and says why on standard error.
+- What if a screen marks a letter that no catalog gives an item's text? That may be a key that the program chose for itself, or a search's highlight. The ticket only names the catalogs' keys, so such a mark is ignored, and the catalog's key is pressed. The version could be stopped there instead.
 
 ## Rules that must always hold
 1. Screens are only compared with those from the same step of the same task.
 2. A version that loses its way gets no more keys, and the others carry on.
 3. Text that a language's own catalog has is never called untranslated, even if another catalog has it too.
 4. Amounts are compared exactly. A difference in any digit is reported, and a difference in local formatting never is.
-5. A menu is chosen by the key that this language shows for it, and never by a key that two of its items share.
+5. A menu item is chosen by the key that the screen marks for it, or else by the one that its text has in the catalog, and never by a key that two of its items share.
 6. A run in which a version lost its way never passes.
 7. Lining amounts up never hides a difference in currency or sign.
 8. Versions that show the same money are never reported because they pad it differently.
@@ -22,7 +23,7 @@
 16. A problem that no `known` line matches exactly fails the run.
 17. A `known` line never removes a problem from the output or the report.
 
-Rules 7 and 8 hold as far as a screen can settle what a dash or a currency belongs to. README.md's limits give the rules for the rest. Rule 10 holds where every version shows both labels, and for a figure on a label's own row. Rules 12 to 15 hold for a step with a `table` line, as README.md's limits read its table. Rule 14 holds as far as those limits can settle whose a dash, a currency or a group of digits is, and which space parts two columns. Rule 15 gives way where a cursor changes how an amount is read, as those limits say.
+Rule 5 knows a mark only on a key that some catalog or the msgid gives that text. Rules 7 and 8 hold as far as a screen can settle what a dash or a currency belongs to. README.md's limits give the rules for the rest. Rule 10 holds where every version shows both labels, and for a figure on a label's own row. Rules 12 to 15 hold for a step with a `table` line, as README.md's limits read its table. Rule 14 holds as far as those limits can settle whose a dash, a currency or a group of digits is, and which space parts two columns. Rule 15 gives way where a cursor changes how an amount is read, as those limits say.
 
 ## Other rules
 - A plan may have any number of languages from two up. They run at the same time, and the tasks run one after another.
@@ -34,13 +35,14 @@ Rules 7 and 8 hold as far as a screen can settle what a dash or a currency belon
 - A version gets TERM=xterm-256color unless the plan sets it, and doesn't inherit COLUMNS or LINES.
 - A fuzzy or blank translation counts as none, as it does in gettext. So its message is reported as untranslated even if the msgid happens to be right, such as "Total".
 - Text is matched with its case. A message may wrap over rows. One with no letters isn't traced.
-- Text that's in no catalog is taken for data. So is another language's word among other words, unless some version shows that message translated.
+- Text that's in no catalog is taken for data. So is another language's word among other words, unless some version shows that message translated, or it has a marked key.
 - For a finding that a message is missing, a version doesn't count as showing it among words that no catalog has, since there it may be part of a name. Unless every other version shows it, the finding lists those that do, in the plan's order.
 - A language's own text with dots after it, such as `Total…`, isn't untranslated. It's only clipped if the other screens point to a longer message that begins with it.
 - A message that just stops short is clipped only if another version shows it, or dots follow it, or a good part of it runs up to a border.
 - Letters or digits in a box's bottom edge or divider break its border, unless every version has some there. In its top edge they're a title, unless no other version has one.
 - A menu is the items in one box, or those outside all boxes. Shortcuts ignore case.
 - An item's key is marked if it's in brackets, has a style of its own, or stands alone before the item, as in `s Save`. Without a mark, text that's also a message with no shortcut is taken for that message, and text among other words is only an item if it comes first and no key on the screen is marked.
+- If the screen marks the key that any catalog or the msgid gives an item's text, that's the item's key, for clashes and for choosing. A marked item is chosen before a title with the same text. Brackets around a whole item mark no key. Of two letters, the marked one is underlined, or else bold, or else unlike what follows the item.
 - A message's value ends at two spaces, unless they're an amount's padding.
 - Placeholders with only spaces between them count as one, unless their place has just a figure for each.
 - Outside a table, a figure is paired by its message's placeholder, or else by the nearest message on its row, or else in reading order. Where every version shows two labels, a figure at one never matches a figure at the other, so both rows are reported. A figure on a row with no such label may match one at any, since it may have wrapped.

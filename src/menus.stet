@@ -5,21 +5,44 @@ import ./screen { Screen, Span }
 import ./tracing { Reading, Sighting, View }
 
 // A menu is the items in one box, or those outside all boxes. `entries` has more than one if
-// several have the same text and key, and the likeliest is first.
-pub data Item { entries: List<EntryId>, key: Char, box: Int?, spans: List<Span>, text: Text }
+// several have the same text and key, and the likeliest is first. It `is_marked` if the screen
+// shows which key it has.
+pub data Item {
+  entries: List<EntryId>,
+  key: Char,
+  is_marked: Bool,
+  box: Int?,
+  spans: List<Span>,
+  text: Text,
+}
 
+fn key_of(book: Phrasebook, reading: Reading) -> Char? {
+  book.phrases[reading.phrase].wording.shortcut?.key
+}
+
+// The key that the screen marks comes before the one that this reading's catalog gives.
 fn item_of(book: Phrasebook, frames: [Frame], sighting: Sighting, reading: Reading) -> Item? {
-  phrase = book.phrases[reading.phrase]
-  key = (try phrase.wording.shortcut).key
-  var entries: List<EntryId> = [reading.entry]
-  for other in sighting.readings {
-    is_alike = book.phrases[other.phrase].wording.shortcut?.key == key
-      and other.found.cut == reading.found.cut
-    if is_alike { entries.push_unique(other.entry) }
+  key = try key_of(book, sighting.marked.first() else reading)
+  alike = [reading]
+    + sighting.readings.filter(other => other.found.cut == reading.found.cut)
+    + sighting.marked.filter(other => sighting.may_be(other.entry))
+  var entries = List<EntryId>()
+  for other in alike {
+    if key_of(book, other) == key { entries.push_unique(other.entry) }
   }
 
+  // A language's own text stays its own message, even with the key of another.
+  if entries.is_empty() { entries = sighting.entries() }
+  is_marked = not sighting.marked.is_empty()
   box = boxes.innermost(frames, reading.start().row, reading.start().start)
-  Item { entries, key, box, spans: reading.found.spans, text: phrase.text }
+  Item {
+    entries,
+    key,
+    is_marked,
+    box,
+    spans: reading.found.spans,
+    text: book.phrases[reading.phrase].text,
+  }
 }
 
 // Among other words, an item is known by the mark on its key. If a screen has no marks, it's known
@@ -27,13 +50,13 @@ fn item_of(book: Phrasebook, frames: [Frame], sighting: Sighting, reading: Readi
 fn may_be_item(screen: Screen, sighting: Sighting, has_marks: Bool) -> Bool {
   start = sighting.best().start()
   sighting.stands_alone
-    or sighting.best().is_key_marked(screen)
+    or sighting.looks_like_item(screen)
     or not (has_marks or screen.is_letter(start.row, start.start - 2))
 }
 
 pub fn items_on(book: Phrasebook, screen: Screen, sightings: [Sighting]) -> List<Item> {
   frames = boxes.find(screen)
-  has_marks = sightings.any(sighting => sighting.best().is_key_marked(screen))
+  has_marks = sightings.any(sighting => sighting.looks_like_item(screen))
   sightings
     .filter(sighting => may_be_item(screen, sighting, has_marks))
     .filter_map(sighting => item_of(book, frames, sighting, sighting.best()))
@@ -53,6 +76,14 @@ pub fn choose_among(items: [Item], entry: EntryId) -> Choice {
   // The key is the entry's own.
   claim if result is :key(key) {
     any item in items { item.entries.has(entry) and item.key == key }
+  }
+
+  // If the screen marks a key for the entry anywhere, it's such a key.
+  claim if result is :key(key)
+      and any item in items { item.entries.has(entry) and item.is_marked } {
+    any item in items {
+      item.entries.has(entry) and item.is_marked and item.key == key
+    }
   }
 
   // Wherever the entry is shown with that key, nothing else in its menu has it.
@@ -79,7 +110,8 @@ pub fn choose_among(items: [Item], entry: EntryId) -> Choice {
   }
 
   candidates = items.filter(item => item.entries.has(entry))
-  likeliest = candidates.min_by(item => item.entries[0] != entry) else return :no_shortcut
+  likeliest = candidates.min_by(item => (not item.is_marked, item.entries[0] != entry))
+    else return :no_shortcut
   for item in candidates {
     if item.key == likeliest.key
         and items.first_where(other => item.clashes_with(other)) is some(rival) {

@@ -60,6 +60,23 @@ test "the marked letter tells two items with one text apart" {
   expect chosen("&Shut", 0, lines) == "u"
 }
 
+test "an item isn't chosen by the key of another with its text, or of a title" {
+  expect chosen("&Shut", 0, "\u{1b}[4mZ\u{1b}[mu") == "no shortcut"
+  book = book_of("&Options = &Einstellungen = O&ptions")
+  expect choose(book, views_of(["", "Options\n\n\u{1b}[4mO\u{1b}[mptions"])[1], 0) == :key('o')
+}
+
+test "the brackets around a button don't mark its first letter" {
+  book = book_of("&Options = &Einstellungen = O&ptions")
+  expect choose(book, views_of(["", each("[Options]", "(Options)")])[1], 0) == :key('p')
+}
+
+test "an item with another message's key is still its own language's message" {
+  book = book_of("&Location = &Ort = L&ieu\nRen&tal = &Miete = Lo&cation")
+  view = views_of(["", "\u{1b}[4mL\u{1b}[mocation"])[1]
+  expect [choose(book, view, 0), choose(book, view, 1)] == [:no_shortcut, :key('l')]
+}
+
 test "an item isn't chosen for being spelled like another's msgid" {
   (translation, shown, key) = each(("L&ieu", "Lieu", 'i'), ("", "Ort", 'o'))
   book = book_of("&Location = &Ort = {translation}\n&Rental = &Miete = &Location")

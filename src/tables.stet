@@ -92,7 +92,7 @@ fn is_menu(area: Area, items: [menus.Item], row: Int, key: Cell) -> Bool {
     best.start().row == row
       and area.has(best.start())
       and items.any(item => item.spans == best.found.spans)
-      and (not is_data or best.is_key_marked(area.view.screen))
+      and (not is_data or sighting.looks_like_item(area.view.screen))
   })
 }
 

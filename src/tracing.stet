@@ -6,7 +6,7 @@ import unicode
 import ./figures { Figure }
 import ./matching { Filling, Match }
 import ./phrasebook { EntryId, LanguageId, Phrase, PhraseId, Phrasebook }
-import ./screen { Screen, Span }
+import ./screen { Cell, Screen, Span }
 
 // What one version showed.
 pub data View { language: LanguageId, screen: Screen, figures: List<Figure> }
@@ -15,7 +15,9 @@ pub data Reading { phrase: PhraseId, entry: EntryId, found: Match }
 
 // A piece of text on a screen. `readings` has every way to explain all of it, the likeliest first.
 // It stands alone unless it's among other words, where it may just be part of someone's data.
-pub data Sighting { readings: List<Reading>, stands_alone: Bool = true } where readings.size > 0
+// `marked` has the readings whose key the screen marks, from any catalog.
+pub data Sighting { readings: List<Reading>, stands_alone: Bool = true, marked: List<Reading> = [] }
+  where readings.size > 0
 
 pub fn Sighting.best(self) -> read Reading { @readings[0] }
 
@@ -144,15 +146,38 @@ fn follows_letter(screen: Screen, text: Span, letter: Char) -> Bool {
   false
 }
 
+fn emphasis(cell: Cell) -> (Bool, Bool) { (cell.style.underline, cell.style.bold) }
+
+// Whether a letter is drawn unlike the rest of its text. Of just two letters that's so of both, and
+// the one that stands out is underlined, or else bold, or else unlike what follows them.
+fn stands_out(screen: Screen, text: [Span], letter: Span) -> Bool {
+  cell = screen.rows[letter.row][letter.start]
+  cells = text.flat_map(span => copy screen.rows[span.row][span.start..span.end])
+  others = cells.filter(other => other.style != cell.style)
+  if others.is_empty() or others.size != cells.size - 1 { return false }
+  [other] = others else return true
+  if emphasis(cell) != emphasis(other) { return emphasis(cell) > emphasis(other) }
+  screen.rows[letter.row].get(text[0].end)?.style != cell.style
+}
+
 // Whether a shortcut's letter is in brackets, is repeated before its message, or is drawn unlike
 // the rest of it.
-pub fn Reading.is_key_marked(self, screen: Screen) -> Bool {
+fn Reading.is_key_marked(self, screen: Screen) -> Bool {
   key = @found.key_cell else return false
-  style = screen.rows[key.row][key.start].style
-  cells = @found.spans.flat_map(span => copy screen.rows[span.row][span.start..span.end])
-  screen.char_at(key.row, key.start - 1) is '[' | '('
+  (screen.char_at(key.row, key.start - 1), screen.char_at(key.row, key.end)) is ('[', ']')
+      | ('(', ')')
     or follows_letter(screen, @start(), screen.char_at(key.row, key.start))
-    or (cells.size > 1 and cells.count(cell => cell.style == style) == 1)
+    or stands_out(screen, @found.spans, key)
+}
+
+// A bracket before the key shows that a text is an item, even if it encloses more, as in "[Save]".
+fn Reading.looks_like_item(self, screen: Screen) -> Bool {
+  key = @found.key_cell else return false
+  screen.char_at(key.row, key.start - 1) is '[' | '(' or @is_key_marked(screen)
+}
+
+pub fn Sighting.looks_like_item(self, screen: Screen) -> Bool {
+  not @marked.is_empty() or @best().looks_like_item(screen)
 }
 
 // Lower is likelier. The version's own words come before anything that the other screens suggest.
@@ -160,7 +185,7 @@ fn rank(book: Phrasebook, view: View, evidence: Evidence, reading: Reading) -> [
   phrase = book.phrases[reading.phrase]
   key_rank = if reading.found.key_cell is none {
     1
-  } else if reading.is_key_marked(view.screen) {
+  } else if reading.looks_like_item(view.screen) {
     0
   } else {
     2
@@ -233,6 +258,10 @@ fn choose(book: Phrasebook, view: View, readings: [Reading], evidence: Evidence)
 
   for edit sighting in sightings {
     sighting.stands_alone = stands_alone(view.screen, expected, sighting.best().found)
+    sighting.marked = sighting.readings.filter(reading => {
+      (reading.found.cut is none or reading.found.cut == sighting.best().found.cut)
+        and reading.is_key_marked(view.screen)
+    })
 
     // A language's own text is only a fallback for an entry that the language doesn't translate.
     if book.phrases[sighting.best().phrase].language == view.language {
@@ -244,11 +273,13 @@ fn choose(book: Phrasebook, view: View, readings: [Reading], evidence: Evidence)
   }
 
   // Among other words, another language's word or the start of a message is most likely a name.
+  // But a name has no mark on a key.
   sightings.retain(sighting => {
     best = sighting.best()
     phrase = book.phrases[best.phrase]
     is_own = phrase.language == view.language
-    if sighting.stands_alone or (is_own and best.is_convincing()) { return true }
+    is_likely = best.is_convincing() and (is_own or not sighting.marked.is_empty())
+    if sighting.stands_alone or is_likely { return true }
     (is_own or evidence.vouches_for(phrase)) and not evidence.repeats(view.screen, best.start())
   })
 
