@@ -489,6 +489,42 @@ test "a dash before three capitals that are a message is no minus" {
   )
 }
 
+// Draws a box around some lines, one space in from its walls.
+fn boxed(lines: Str, width: Int) -> Text {
+  edge = "─".repeat(width + 2)
+  "┌{edge}┐\n{lines.lines().map(line => "│ {line.pad_end(width)} │\n").join("")}└{edge}┘"
+}
+
+test "a message with a blank line isn't clipped in a narrow box, and may be untranslated" {
+  texts: [Text; 4] = [
+    `Der Fall ist abgeschlossen.\n\nDie Gebühr ist fällig.`,
+    `Le sinistre est clos.\n\nLes frais sont dus.`,
+    `Il sinistro è chiuso.\n\nLa tassa è dovuta.`,
+    `Il cas da donn è serrà.\n\nLa taxa è debitada.`,
+  ]
+  forms = texts.map(text => boxed(text.replace(`\n`, "\n"), 27))
+  finding = `fr untranslated: "Der Fall ist abgeschlossen. Die Gebühr ist fällig." is the de text of "Closed. The fee is due.", whose translation isn't being used`
+  entries = [messages[0], (Text(`Closed.\n\nThe fee is due.`), texts)]
+  expect_findings([forms[0], forms[0], forms[2], forms[3]], [finding], entries: entries)
+}
+
+test "a message with a blank line may be missing, and its words aren't untranslated" {
+  texts: [Text; 4] = [
+    `Der Fall ist abgeschlossen.\n\nStatus: %s`,
+    `Le sinistre est clos.\n\nStatut : %s`,
+    `Il sinistro è chiuso.\n\nStato: %s`,
+    `Il cas è serrà.\n\nStatus: %s`,
+  ]
+  forms = texts.map(text => text.replace(`\n`, "\n").replace("%s", "A"))
+  entries: List<(Text, [Text; 4])> = [
+    messages[0],
+    (`Closed.\n\nState: %s`, texts),
+    ("State", ["Status", "Statut", "Stato", "Stadi"]),
+  ]
+  finding = `it missing: "Closed. State: %s" is on every other screen, but not on this one`
+  expect_findings([forms[0], forms[1], "", forms[3]], [finding], entries: entries)
+}
+
 const list_messages: List<(Text, [Text; 4])> = [
   ("Claims", ["Schadenfälle", "Sinistres", "Sinistri", "Cas da donn"]),
   ("Number", ["Nummer", "Numéro", "Numero", "Numer"]),
