@@ -1,5 +1,5 @@
 import random
-import ./helpers { Drawing, Layout, Padding, book_of, language_names, views_of }
+import ./helpers { Drawing, Layout, Padding, book_of, boxed, language_names, views_of }
 
 const catalogs = """
   Refund = Zahlung = Remboursement = Rimborso
@@ -728,6 +728,68 @@ test "a value may wrap past a figure in the box beside it" {
     "┌──────────┐┌─┐\n│Somme     ││7│\n│5,00      ││8│\n└──────────┘└─┘",
   ]
   expect found(screens, book: sentences) == []
+}
+
+// A line of a longer message, in German, French and Italian.
+table Verse   | texts: [Str; 3] {
+  words       | ["Der Fall ist erledigt.", "Le sinistre est clos.", "Il sinistro è chiuso."]
+  short       | ["Wahl:", "Choix:", "Scelta:"]
+  value_last  | ["Summe %s", "Somme %s", "Somma %s"]
+  value_first | ["%s ist offen", "%s est dû", "%s è dovuto"]
+  value_alone | ["%s", "%s", "%s"]
+}
+
+type BlankRows = Int where 0 <= it <= 2
+type Indent = Int where 0 <= it <= 24
+
+// What the Italian version shows of a message.
+type Showing = own | german | nothing | first_line | other_amounts
+
+// The findings for a message whose lines after the first have these blank rows and indents.
+fn found_in_verses(
+  verses: [(Verse, BlankRows, Indent)],
+  italian: Showing,
+  is_boxed: Bool,
+) -> List<Text> {
+  texts = List.filled_by(3, language => {
+    var text = Text(["Bitte lesen", "Veuillez lire", "Si prega di leggere"][language])
+    for (verse, blank_rows, indent) in verses {
+      text.add("{"\n".repeat(1 + blank_rows)}{" ".repeat(indent)}{verse.texts[language]}")
+    }
+
+    "{text}\n{["Vielen Dank", "Merci bien", "Molte grazie"][language]}"
+  })
+
+  last: Text = match italian {
+    :own => texts[2]
+    :german => texts[0]
+    :nothing => ""
+    :first_line => texts[2].cut('\n').0
+    :other_amounts => texts[2].replace("%s", "8")
+  }
+
+  screens = [texts[0], texts[1], last].map(text => {
+    if is_boxed { boxed(text.replace("%s", "7"), 50) } else { text.replace("%s", "7") }
+  })
+
+  found(
+    [screens[0], screens[1], screens[2]],
+    book: "Notice = {texts.join(" = ").replace("\n", `\n`)}",
+  )
+}
+
+test "a message gets the same findings with blank lines and indents as with plain line breaks" (
+  verses: [(Verse, BlankRows, Indent); 3],
+  italian: Showing,
+  is_boxed: Bool,
+) {
+  all = found_in_verses(verses, italian, is_boxed)
+  expect all
+    == found_in_verses(verses.map(verse => (verse.0, BlankRows(0), Indent(0))), italian, is_boxed)
+  has_values = verses.any(verse => verse.0.texts[0].contains("%s"))
+  expect all.is_empty() == (italian == :own or (italian == :other_amounts and not has_values))
+  expect all.all(finding => finding.starts_with("it "))
+  expect all.any(finding => finding.contains("untranslated")) == (italian == :german)
 }
 
 table Place | lines: [Str; 3] {

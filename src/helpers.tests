@@ -13,12 +13,18 @@ pub fn screen_of(lines: Str, columns: tui.Dimension = 60) -> Screen {
   Screen.of_frame(pane.frame(0))
 }
 
+// Draws a box around some lines, one space in from its walls.
+pub fn boxed(lines: Str, width: Int) -> Text {
+  edge = "─".repeat(width + 2)
+  "┌{edge}┐\n{lines.lines().map(line => "│ {line.pad_end(width)} │\n").join("")}└{edge}┘"
+}
+
 pub const language_names: List<Text> = ["de", "fr", "it", "rm", "en"]
 
 // A phrasebook of German and French, and of one more language for each further column. Each line is
-// "msgid = German = French", and a blank column is a missing translation.
+// "msgid = German = French", and a blank column is a missing translation. A \n is a line break.
 pub fn book_of(lines: Str, source: Str = "") -> Phrasebook {
-  rows = lines.lines().map(line => line.split('=').map(column => Text(column.trim())))
+  rows = lines.lines().map(line => line.split('=').map(column => column.trim().replace(`\n`, "\n")))
   var languages = List<Language>()
   for index, name in language_names[..rows[0].size - 1] {
     messages = rows.map(row => Message {

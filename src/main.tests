@@ -1,6 +1,7 @@
 // These tests run the real main on a simulated machine, where the versions are scripts.
 import exec { Script }
 import server/scenarios { CommandResult, read_file, run_command, write_file }
+import ./helpers { boxed }
 
 with scenarios
 
@@ -487,12 +488,6 @@ test "a dash before three capitals that are a message is no minus" {
     [],
     entries: messages + [(Text("VAT"), [taxes[0], taxes[1], taxes[2], taxes[3]])],
   )
-}
-
-// Draws a box around some lines, one space in from its walls.
-fn boxed(lines: Str, width: Int) -> Text {
-  edge = "─".repeat(width + 2)
-  "┌{edge}┐\n{lines.lines().map(line => "│ {line.pad_end(width)} │\n").join("")}└{edge}┘"
 }
 
 test "a message with a blank line isn't clipped in a narrow box, and may be untranslated" {
