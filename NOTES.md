@@ -22,6 +22,7 @@
 15. Where a cursor stands never changes a table's findings.
 16. A problem that no `known` line matches exactly fails the run.
 17. A `known` line never removes a problem from the output or the report.
+18. A message gets the same findings with its own blank lines and indents as with plain line breaks.
 
 Rule 5 knows a mark only on a key that some catalog or the msgid gives that text. Rules 7 and 8 hold as far as a screen can settle what a dash or a currency belongs to. README.md's limits give the rules for the rest. Rule 10 holds where every version shows both labels, and for a figure on a label's own row. Rules 12 to 15 hold for a step with a `table` line, as README.md's limits read its table. Rule 14 holds as far as those limits can settle whose a dash, a currency or a group of digits is, and which space parts two columns. Rule 15 gives way where a cursor changes how an amount is read, as those limits say.
 
@@ -34,7 +35,7 @@ Rule 5 knows a mark only on a key that some catalog or the msgid gives that text
 - At the end of a task, a version gets SIGHUP. A second later, it and all that it started are killed.
 - A version gets TERM=xterm-256color unless the plan sets it, and doesn't inherit COLUMNS or LINES.
 - A fuzzy or blank translation counts as none, as it does in gettext. So its message is reported as untranslated even if the msgid happens to be right, such as "Total".
-- Text is matched with its case. A message may wrap over rows. One with no letters isn't traced.
+- Text is matched with its case. A message may wrap over rows. It goes on over as many blank rows as it has itself, or fewer, and a line may start as far right as its own indent takes it. One with no letters isn't traced.
 - Text that's in no catalog is taken for data. So is another language's word among other words, unless some version shows that message translated, or it has a marked key.
 - For a finding that a message is missing, a version doesn't count as showing it among words that no catalog has, since there it may be part of a name. Unless every other version shows it, the finding lists those that do, in the plan's order.
 - A language's own text with dots after it, such as `Total…`, isn't untranslated. It's only clipped if the other screens point to a longer message that begins with it.

@@ -2,7 +2,7 @@
 import unicode
 import ./figures { Figure }
 import ./screen { Screen, Span }
-import ./wording { Token, Wording }
+import ./wording { Jump, Token, Wording }
 
 // Where a placeholder's value is. One at either end of a message is open, since nothing marks how
 // far it goes, and it's taken to fill the rest of its phrase.
@@ -38,20 +38,47 @@ fn is_word_edge(screen: Screen, row: Int, column: Int) -> Bool {
     or (unicode.is_lower(before) and unicode.is_upper(after))
 }
 
-// The columns of the next row where text that ends here may go on, nearest first. They're the
-// starts of phrases within the same walls, or the left edge if the terminal wrapped the line.
-fn continuations(screen: Screen, row: Int, end: Int) -> List<Int> {
-  var starts = List<Int>()
-  if not screen.is_break(row, end) { return starts }
+// The places on later rows where text that ends here may go on, nearest first. They're the starts
+// of phrases within the same walls, or the left edge if the terminal wrapped the line. The
+// message's own `jump` may take it over rows that are blank below it, and further right.
+fn continuations(screen: Screen, row: Int, end: Int, jump: Jump) -> List<Span> {
+  var places = List<Span>()
+  if not screen.is_break(row, end) { return places }
+  var columns = List<Int>()
   for column in reverse 0..end {
     if screen.is_wall(row, column) { break }
-    if screen.is_break(row + 1, column - 1) and not screen.is_break(row + 1, column) {
-      starts.push(column)
-    }
+    columns.push(column)
   }
 
-  if end == screen.columns { starts.push_unique(screen.skip_blanks(row + 1, 0)) }
-  starts
+  for column in end..end + jump.indent {
+    if screen.is_wall(row, column) { break }
+    columns.push(column)
+  }
+
+  for below in row + 1..=row + jump.rows {
+    var starts = columns.filter(
+      column => screen.is_break(below, column - 1) and not screen.is_break(below, column)
+    )
+    if end == screen.columns { starts.push_unique(screen.skip_blanks(below, 0)) }
+    places.append(starts.map(start => Span { row: below, start, end: start }))
+    if screen.skip_blanks(below, screen.phrase_start(row, end)) < end { break }
+  }
+
+  places
+}
+
+// The message's own line breaks between this token and the text before it.
+fn jumps_before(tokens: [Token], at: Int) -> List<Jump> {
+  start = tokens[..at].find_last_where(token => token is :char(_)) else 0
+  tokens[start..at].filter_map(token => if token is :line_break(jump) { jump } else { none })
+}
+
+// A jump that allows for any of these, or for a program's wrapping.
+fn longest(jumps: [Jump]) -> Jump {
+  Jump {
+    rows: jumps.map(jump => jump.rows).max() else 1,
+    indent: jumps.map(jump => jump.indent).max() else 0,
+  }
 }
 
 fn Progress.take_char(edit self, wording: Wording, char: Char, column: Int, joins: Bool) {
@@ -69,9 +96,9 @@ fn Progress.read_text(edit self, screen: Screen, wording: Wording) -> Bool {
   while wording.tokens.get(@token) is some(token) {
     match token {
       :hole(_) => return true
-      :space | :gap => {
+      :space | :gap | :line_break(_) => {
         lacks_blank = not screen.is_blank(@row, next)
-        next = if token is :gap { screen.skip_blanks(@row, next) } else { next + 1 }
+        next = if token is :space { next + 1 } else { screen.skip_blanks(@row, next) }
       }
       :char(char) => {
         if lacks_blank or screen.char_at(@row, next) != char {
@@ -90,9 +117,10 @@ fn Progress.read_text(edit self, screen: Screen, wording: Wording) -> Bool {
 }
 
 fn Progress.read_next_row(edit self, screen: Screen, wording: Wording, char: Char) -> Bool {
-  starts = continuations(screen, @row, @column)
-  column = starts.first_where(start => screen.char_at(@row + 1, start) == char) else return false
-  var trial = Progress { ..self, row: @row + 1, column }
+  jump = if wording.tokens[@token - 1] is :line_break(own) { own } else { Jump {} }
+  places = continuations(screen, @row, @column, jump)
+  place = places.first_where(at => screen.char_at(at.row, at.start) == char) else return false
+  var trial = Progress { ..self, row: place.row, column: place.start }
   is_whole = trial.read_text(screen, wording)
   if is_whole or trial.improves_on(self, screen, wording) { self = trial }
   is_whole
@@ -174,7 +202,25 @@ fn phrase_before(screen: Screen, figures: [Figure], row: Int, column: Int) -> Sp
   Span { row, start, end }
 }
 
-// Finds the end of a value, which is where the text after it first appears. That may be on the next
+// The phrases that a value may take up: one on this row, and one after each of the message's own
+// line breaks, or else on the next row.
+fn Progress.value_areas(self, screen: Screen, figures: [Figure], jumps: [Jump]) -> List<Span> {
+  first = phrase_after(screen, figures, @row, @column)
+  margin = @found.spans.map(span => span.start).min() else 0
+  var areas: List<Span> = [first], end = if first.start < first.end { first.end } else { @column }
+  for _ in 0..max(jumps.size, 1) {
+    // What's left of the message is more likely to be another column.
+    places = continuations(screen, areas[areas.size - 1].row, end, longest(jumps))
+    place = places.min_by(at => at.start < margin) else break
+    area = phrase_after(screen, figures, place.row, place.start)
+    areas.push(area)
+    end = area.end
+  }
+
+  areas
+}
+
+// Finds the end of a value, which is where the text after it first appears. That may be on a later
 // row, but never inside a figure. If none of that text is there in full, it takes the most of it.
 fn Progress.read_value(
   edit self,
@@ -183,16 +229,11 @@ fn Progress.read_value(
   wording: Wording,
   names: [Text],
 ) -> Bool {
-  first = phrase_after(screen, figures, @row, @column)
-  var areas: List<Span> = [first]
-  end = if first.start < first.end { first.end } else { @column }
-  if continuations(screen, @row, end).first() is some(start) {
-    areas.push(phrase_after(screen, figures, @row + 1, start))
-  }
-
+  areas = @value_areas(screen, figures, jumps_before(wording.tokens, @token))
+  first = areas[0]
   var best = self
   best.found.fillings.append(fill(screen, figures, names, first, is_open: true))
-  best.column = end
+  if first.start < first.end { best.column = first.end }
   for index, area in areas {
     for column in area.start..=screen.skip_blanks(area.row, area.end) {
       if wording.tokens[@token] != :char(screen.char_at(area.row, column)) { continue }

@@ -60,6 +60,26 @@ test "a message may wrap inside its box, even in a value" {
   expect best("Le dossier est clos", "x   │ Le dossier │\nest clos") == "Le dossier (wall)"
 }
 
+test "a message goes on over as many blank rows as it has, or fewer, within its walls" {
+  message = "Clos.\n\nFrais dus."
+  expect best(
+    message,
+    each("Clos.\n\nFrais dus.", "Clos.\nFrais dus.", "a  Clos.\nb\nc  Frais dus."),
+  ) == "Clos./Frais dus."
+  expect best(
+    message,
+    each("Clos.\n\n\nFrais dus.", "Clos.\nautre\nFrais dus.", "Clos.\n─────\nFrais dus."),
+  ) == "Clos. (other)"
+  expect best("Clos. Frais dus.", "Clos.\n\nFrais dus.") == "Clos. (other)"
+  expect best("Clos.\n\n%s dus.", "a  Clos.\nb\nc  12 dus.") == "Clos./dus. 1= 1=12"
+}
+
+test "a line may start as far right as its own indent takes it, within its walls" {
+  expect best("Choix:\n\tun ici\n\t\tdeux", "Choix:\n\tun ici\n\t\tdeux") == "Choix:/un ici/deux"
+  expect best("Choix:\nun ici", "Choix:\n\tun ici") == "Choix: (other)"
+  expect best("Choix:\n\tun ici", "Choix: │\n       │un ici") == "Choix: (wall)"
+}
+
 test "the terminal may wrap a message in the middle of a word" {
   expect best("Remboursement", "  │Remboursement", 10) == "Rembour/sement"
 }

@@ -2,14 +2,17 @@
 import unicode
 import ./screen
 
+// How far down a message's own line breaks lead, and how far in the text after them starts.
+pub data Jump { rows: Int = 1, indent: Int = 0 }
+
 // A `space` is one blank cell, and a `gap` is any number. A `hole` is where the program fills in a
 // value. It has the placeholder's name or position, which is the same in every language.
-pub type Token = char(Char) | space | gap | hole(Text)
+pub type Token = char(Char) | space | gap | line_break(Jump) | hole(Text)
 
 // A menu item's key, in lower case, and the position of its token.
 pub data Shortcut { key: Char, token: Int }
 
-// The tokens never begin or end with a space or a gap.
+// The tokens never begin or end with a space, a gap or a line break.
 pub data Wording { tokens: List<Token>, shortcut: Shortcut? }
 
 fn count_from(chars: [Char], at: Int, set: Str) -> Int {
@@ -58,16 +61,27 @@ fn brace_placeholder(chars: [Char], start: Int) -> Placeholder? {
   Placeholder { name: if name.is_empty() { none } else { name }, end: close + 1 }
 }
 
+const tab_width = 8
+
 fn push_blank(edit tokens: List<Token>, char: Char) {
-  match tokens.last() else return {
-    :space | :gap => tokens[tokens.size - 1] = :gap
-    :char(_) | :hole(_) => tokens.push(if char is '\t' | '\n' { :gap } else { :space })
+  last = tokens.size - 1
+  match (tokens.last() else return, char) {
+    (:line_break(jump), '\n') => tokens[last] = :line_break(Jump { rows: jump.rows + 1 })
+    (:line_break(jump), _) => {
+      indent = jump.indent + if char == '\t' { tab_width } else { 1 }
+      tokens[last] = :line_break(Jump { ..jump, indent })
+    }
+    (:space | :gap, '\n') => tokens[last] = :line_break(Jump {})
+    (:space | :gap, _) => tokens[last] = :gap
+    (_, '\n') => tokens.push(:line_break(Jump {}))
+    (_, '\t') => tokens.push(:gap)
+    else => tokens.push(:space)
   }
 }
 
 // The letter after `marker` is the shortcut. A doubled marker, % or brace stands for one.
 pub fn Wording.parse(text: Str, marker: Char?) -> Wording {
-  chars = text.split_in(controls).flat_map(part => chars_of(part) + ['\n'])
+  chars = text.split('\n').list().flat_map(line => chars_of(line) + ['\n'])
   var tokens = List<Token>(), shortcut: Shortcut? = none, unnamed = 0, at = 0
   while chars.get(at) is some(char) {
     next = chars.get(at + 1) else ' '
@@ -87,13 +101,15 @@ pub fn Wording.parse(text: Str, marker: Char?) -> Wording {
     }
   }
 
-  if tokens.last() is some(:space | :gap) { _ = tokens.pop() }
+  if tokens.last() is some(:space | :gap | :line_break(_)) { _ = tokens.pop() }
   Wording { tokens, shortcut }
 }
 
-const controls = ascii_set("\t\r\n")
+const controls = ascii_set("\t\r")
 
-fn chars_of(text: Str) -> List<Char> { screen.cells_of(text).map(cell => cell.char) }
+fn chars_of(line: Str) -> List<Char> {
+  line.split_in(controls).map(part => screen.cells_of(part).map(cell => cell.char)).join(['\t'])
+}
 
 // The ways that a program may draw a text. A shortcut's letter may be plain, or in brackets. Or the
 // marker may be ordinary text, as in "R&D".
@@ -128,7 +144,7 @@ pub fn Wording.text(self) -> Text {
   @tokens
     .map(token => match token {
       :char(char) => if char == screen.wide_filler { "" } else { "{char}" }
-      :space | :gap => " "
+      :space | :gap | :line_break(_) => " "
       :hole(_) => "\{}"
     })
     .join("")
