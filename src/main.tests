@@ -197,19 +197,21 @@ const messages: List<(Text, [Text; 4])> = [
 
 // Checks four versions that show these forms under a heading, and expects just these findings.
 // `settings` goes at the top of the plan. The heading is the first of `entries`, and with a `key`,
-// the forms are tables.
+// the forms are tables. `french` is how that version writes amounts.
 fn expect_findings(
   forms: [Str; 4],
   findings: [Str],
   settings: Str = "",
   entries: [(Text, [Text; 4])] = messages,
   key: Str? = none,
+  french: Str = Locale.fr.sample,
 ) {
   scenarios.run(main, autostart: false, () => {
     var plan = "{settings}\n", totals = ""
     for index, language in Locale.all {
       name = language.name
-      plan.add("language {name}\nrun {name}\ncatalog {name}.po\namounts {language.sample}\n")
+      sample = if language == :fr { french } else { language.sample }
+      plan.add("language {name}\nrun {name}\ncatalog {name}.po\namounts {sample}\n")
       count = findings.count(finding => finding.starts_with(name))
       totals.add("{name}: {count.with_noun("problem", "problems")}\n")
       catalog = entries.map(((id, texts)) => "msgid \"{id}\"\nmsgstr \"{texts[index]}\"\n")
@@ -487,6 +489,53 @@ test "a dash before three capitals that are a message is no minus" {
     [forms[0], forms[1], forms[2], forms[3]],
     [],
     entries: messages + [(Text("VAT"), [taxes[0], taxes[1], taxes[2], taxes[3]])],
+  )
+}
+
+const payment_messages: List<(Text, [Text; 4])> = [
+  ("Claim", ["Schadenfall", "Sinistre", "Sinistro", "Cas da donn"]),
+  (
+    "We pay %s today.",
+    [
+      "Wir zahlen heute %s an den Kunden.",
+      "Nous versons ce jour %s au client.",
+      "Oggi versiamo %s al cliente.",
+      "Oz pajain nus %s al client.",
+    ],
+  ),
+]
+
+test "an amount that wraps keeps its sign and its currency" {
+  (wrapped, finding) = each(
+    ("-CHF", "-CHF 200,00 where de has 200.00; it has 200,00; rm has 200.00"),
+    ("EUR", "EUR 200,00 where de has CHF 200.00; it has CHF 200,00; rm has CHF 200.00"),
+  )
+  forms = [
+    boxed("Wir zahlen heute CHF 200.00 an den Kunden.", 48),
+    boxed("Nous versons ce jour {wrapped}\n200,00 au client.", 26),
+    boxed("Oggi versiamo CHF 200,00 al cliente.", 48),
+    boxed("Oz pajain nus CHF 200.00 al client.", 48),
+  ]
+  expect_findings(
+    [forms[0], forms[1], forms[2], forms[3]],
+    ["fr figure: at \"We pay %s today.\", this has {finding}"],
+    entries: payment_messages,
+  )
+}
+
+test "a right amount passes, whether the program or the terminal splits it" {
+  forms = [
+    "{" ".repeat(53)}Wir zahlen heute -CHF 12’450.35 an den Kunden.",
+    boxed("Nous versons ce jour -CHF 12\n450,35 au client.", 28),
+    boxed("Oggi versiamo -CHF\n12.450,35 al cliente.", 22),
+    "Oz pajain nus -CHF 12'450.35 al client.",
+  ]
+
+  expect_findings(
+    [forms[0], forms[1], forms[2], forms[3]],
+    [],
+    entries: payment_messages,
+    french: "1 234,50",
   )
 }
 
