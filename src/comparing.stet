@@ -14,7 +14,13 @@ import ./tables
 import ./tracing { Reading, Sighting, View }
 
 // A version's screen, with all that has been recognized on it.
-data Traced { view: View, sightings: List<Sighting>, frames: List<Frame>, seats: Map<Span, Seat> }
+data Traced {
+  view: View,
+  sightings: List<Sighting>,
+  figures: List<Figure>,
+  frames: List<Frame>,
+  seats: Map<Span, Seat>,
+}
 
 type Comparison {
   book: read Phrasebook,
@@ -210,7 +216,9 @@ fn Comparison.new(
 ) -> Comparison {
   claim identical(result.book, book) and result.exemptions == exemptions
   claim result.screens.size == views.size
-  claim every index, traced in result.screens { traced.view == views[index] }
+  claim every index, traced in result.screens {
+    traced.view == views[index] and traced.figures == traced.view.figures_given(traced.sightings)
+  }
 
   frames = views.map(view => boxes.find(view.screen))
   (sightings, grid) = sightings_and_grid(book, views, exemptions, frames, key_heading)
@@ -218,6 +226,7 @@ fn Comparison.new(
     Traced {
       view: views[index],
       sightings: sightings[index],
+      figures: views[index].figures_given(sightings[index]),
       frames: frames[index],
       seats: grid.seats(index),
     }

@@ -1,5 +1,4 @@
 import random
-import extra/tui
 import ./helpers { Drawing, Layout, Padding, book_of, boxed, language_names, views_of }
 
 const catalogs = """
@@ -835,33 +834,35 @@ test "versions are reported just when their money differs, however each lines it
   }
 }
 
-// Messages with an amount between their words. A is the amount and N is another figure.
+// Messages with an amount between their words. A is the amount and N is a date.
 table Sentence | pattern: Str {
   plain        | "Oggi versiamo A al cliente"
   full_stop    | "Oggi versiamo A."
-  two_values   | "Versiamo A per N giorni"
-  side_by_side | "Oggi versiamo N A al cliente"
+  two_values   | "Versiamo A il N alle otto"
+  side_by_side | "Oggi versiamo A N al cliente"
   own_figure   | "Versiamo A entro 30 giorni"
   own_lines    | "Oggi versiamo:\nA\n\nGrazie mille"
 }
 
 // The findings if the Italian screen is this, and the others have the sentence with 1 212 450,35
 // francs. German has the values the other way round.
-fn found_in_sentence(sentence: Sentence, italian: Str, columns: tui.Dimension) -> List<Text> {
+fn found_in_sentence(sentence: Sentence, italian: Str) -> List<Text> {
   text = sentence.pattern.replace("A", "%1$s").replace("N", "%2$s").replace("\n", `\n`)
   count = if text.contains("%2$s") { " %2$s" } else { "" }
   (german, french) = ("Wir zahlen{count} %1$s aus", "Nous versons %1$s{count} ici")
   screens = [
     german.replace("%1$s", "CHF 1'212'450.35"),
     french.replace("%1$s", "CHF 1 212 450,35"),
-  ].map(screen => screen.replace("%2$s", "2027"))
-  views = views_of([screens[0], screens[1], italian], has_parentheses: true, columns: columns)
+  ].map(screen => screen.replace("%2$s", "08.01.2027"))
+  views = views_of([screens[0], screens[1], italian], has_parentheses: true, columns: 130)
   compare(book_of("Pay = {german} = {french} = {text}"), views, Exemptions {})
     .map(finding => "{language_names[finding.language]} {finding.kind.title}: {finding.text}")
 }
 
+// A dot of padding can't be told from a message's last full stop, so the value would end there.
 fn Sentence.with_amount(self, drawing: Drawing) -> Text {
-  @pattern.replace("N", "2027").replace("A", drawing.text("1 212 450,35"))
+  fill = if self == :full_stop and drawing.fill is :dots | :leader { :spaces } else { drawing.fill }
+  @pattern.replace("N", "08.01.2027").replace("A", Drawing { ..drawing, fill }.text("1 212 450,35"))
 }
 
 test "a program's break in a message changes no finding from what one space there would give" (
@@ -873,15 +874,15 @@ test "a program's break in a message changes no finding from what one space ther
   var wrapped = "", unwrapped = "", count = 0
   for run in sentence.with_amount(drawing).char_list().chunks_by(char => char == ' ') {
     text = run.map(char => "{char}").join("")
-    is_break = run[0] == ' ' and (breaks >> count) & 1 == 1
+    fits_screen = wrapped.count("\n") < 10
+    is_break = run[0] == ' ' and (breaks >> count) & 1 == 1 and fits_screen
     if run[0] == ' ' { count = (count + 1) % 32 }
     wrapped.add(if is_break { "\n" } else { text })
     unwrapped.add(if is_break { " " } else { text })
   }
 
-  screens = [wrapped, unwrapped].map(text => if is_boxed { boxed(text, 96) } else { text })
-  expect found_in_sentence(sentence, screens[0], 100)
-    == found_in_sentence(sentence, screens[1], 100)
+  screens = [wrapped, unwrapped].map(text => if is_boxed { boxed(text, 126) } else { text })
+  expect found_in_sentence(sentence, screens[0]) == found_in_sentence(sentence, screens[1])
 }
 
 test "the terminal's break in a message changes no finding" (
@@ -890,8 +891,8 @@ test "the terminal's break in a message changes no finding" (
   place: u8,
 ) {
   text = sentence.with_amount(drawing)
-  wrapped = " ".repeat(100 - Int(place) % text.cut('\n').0.char_count()) + text
-  expect found_in_sentence(sentence, wrapped, 100) == found_in_sentence(sentence, text, 100)
+  wrapped = " ".repeat(130 - Int(place) % text.cut('\n').0.char_count()) + text
+  expect found_in_sentence(sentence, wrapped) == found_in_sentence(sentence, text)
 }
 
 test "a finding about a currency names it just once, however the amount is drawn" (

@@ -42,7 +42,12 @@ fn key_of(figure: Figure, drops_century: Bool) -> figures.Value {
 
 fn value_shown(language: LanguageId, figure: Figure?, drops_century: Bool) -> Reported {
   some(shown) = figure else return Reported { language, key: none, text: "nothing", spans: [] }
-  Reported { language, key: key_of(shown, drops_century), text: shown.text, spans: [shown.span] }
+  Reported {
+    language,
+    key: key_of(shown, drops_century),
+    text: shown.text,
+    spans: [shown.span] + shown.wrapped,
+  }
 }
 
 fn currency_shown(language: LanguageId, figure: Figure) -> Reported? {
@@ -51,7 +56,7 @@ fn currency_shown(language: LanguageId, figure: Figure) -> Reported? {
     language,
     key: :code(currency),
     text: if figure.quotes_currency() { figure.text } else { "{currency} {figure.text}" },
-    spans: [figure.span],
+    spans: [figure.span] + figure.wrapped,
   }
 }
 
@@ -135,7 +140,7 @@ fn Comparison.is_in_varying_column(self, traced: Traced, figure: Figure) -> Bool
 // The places of the figures that are some label's value.
 fn Traced.label_values(self) -> Set<Span> {
   var places = Set<Span>()
-  by_label = @view.figures.group_by(figure => @owner_of(figure).label)
+  by_label = @figures.group_by(figure => @owner_of(figure).label)
   for label, labeled in by_label {
     some(span) = label else continue
     places.extend(fields.value_of_label(@view.screen, span, labeled).map(figure => figure.span))
@@ -153,15 +158,15 @@ fn Comparison.is_exempt(self, anchor: Anchor, is_label_value: Bool) -> Bool {
 
 fn Comparison.anchored_figures(self, traced: Traced) -> List<Anchored> {
   claim every anchored in result {
-    traced.view.figures.has(anchored.figure) and anchored.slot == traced.slot_of(anchored.figure)
+    traced.figures.has(anchored.figure) and anchored.slot == traced.slot_of(anchored.figure)
   }
 
-  claim every figure in traced.view.figures {
+  claim every figure in traced.figures {
     @may_vary(traced, figure) or any anchored in result { anchored.figure == figure }
   }
 
   label_values = traced.label_values()
-  traced.view.figures.filter_map(figure => {
+  traced.figures.filter_map(figure => {
     if @is_in_varying_column(traced, figure) { return none }
     anchor = traced.owner_of(figure).anchor
     if @is_exempt(anchor, label_values.has(figure.span)) { return none }
@@ -196,12 +201,12 @@ spec fn Comparison.may_vary(self, traced: Traced, figure: Figure) -> Bool {
 spec fn Comparison.is_covered_by(self, form: [Field]) -> Bool {
   (every field in form { field.figures.size == @screens.size })
     and every version, traced in @screens {
-      (every figure in traced.view.figures {
+      (every figure in traced.figures {
         @may_vary(traced, figure) or any field in form { field.shows(version, figure) }
       })
         and every field in form {
           if field.figures[version] is some(figure) {
-            traced.view.figures.has(figure) and traced.slot_of(figure) == field.slot
+            traced.figures.has(figure) and traced.slot_of(figure) == field.slot
           }
         }
     }

@@ -24,7 +24,8 @@ pub fn Value.matches(self, other: Value) -> Bool {
 }
 
 // `digits` has a figure's digits and the marks between them. `span` has its minus too, and `extent`
-// its currency, parentheses and brackets as well.
+// its currency, parentheses and brackets as well. Those are all on the row where its digits begin,
+// and `wrapped` has any parts of its extent that are on other rows.
 pub data Figure {
   digits: Span,
   span: Span,
@@ -32,7 +33,14 @@ pub data Figure {
   text: Text,
   value: Value,
   currency: Text?,
+  wrapped: List<Span> = [],
 }
+
+pub fn Figure.extents(self) -> List<Span> { [@extent] + @wrapped }
+
+// How one version's figures are read. Its `own` formats come before the `others`. Three capitals
+// may be a currency's code, unless they're among the `acronyms`.
+pub data Notation { own: List<Format>, others: List<Format>, acronyms: List<Text> = [] }
 
 // A spelling comes before any shorter one that it begins with.
 const currencies: List<(Text, Text)> = [
@@ -53,8 +61,22 @@ const currencies: List<(Text, Text)> = [
   ("£", "GBP"),
 ]
 
+pub fn is_currency(text: Str) -> Bool { currencies.any(((spelling, _)) => spelling == text) }
+
 pub fn has_currency(text: Str) -> Bool {
   currencies.any(((spelling, _)) => text.contains(spelling))
+}
+
+// Whether a text has only what an amount may: digits, marks, signs, padding and currencies.
+pub fn may_be_in_amount(text: Str) -> Bool {
+  var rest = Text(text)
+  for (spelling, _) in currencies { rest = rest.replace(spelling, " ") }
+  rest.char_list().chunks_by(char => unicode.is_upper(char)).all(run => {
+    if unicode.is_upper(run[0]) { return run.size == 3 }
+    run.all(
+      char => char.is_digit() or char.is_space() or is_mark(char) or is_sign(char) or is_fill(char)
+    )
+  })
 }
 
 // Whether the figure's quote has its currency, as it does if the minus comes before that.
@@ -778,4 +800,11 @@ pub fn find(
   }
 
   figures
+}
+
+pub fn Notation.figures_on(self, screen: Screen) -> List<Figure> {
+  claim result == find(screen, @own, @others, @acronyms)
+  claim are_read_from(result, screen, @own, @others)
+
+  find(screen, @own, @others, @acronyms)
 }

@@ -1,7 +1,7 @@
 // What the tests of several modules share.
 import extra/tui
 import ./catalog { Message }
-import ./figures { Format }
+import ./figures { Format, Notation }
 import ./phrasebook { Language, Phrasebook }
 import ./screen { Screen }
 import ./tracing { View }
@@ -51,7 +51,8 @@ pub fn views_of(
   List.filled_by(screens.size, language => {
     screen = screen_of(screens[language], columns)
     own = if language == 0 { swiss } else { french }
-    View { language, screen, figures: figures.find(screen, [own], [swiss, french]) }
+    notation = Notation { own: [own], others: [swiss, french] }
+    View { language, screen, notation, figures: notation.figures_on(screen) }
   })
 }
 

@@ -1,8 +1,9 @@
 // Matches one wording against the text at one place on a screen.
 import unicode
-import ./figures { Figure }
+import ./figures { Figure, Notation, is_currency, may_be_in_amount }
 import ./screen { Screen, Span }
 import ./wording { Jump, Token, Wording }
+import ./wrapping { Wrap }
 
 // Where a placeholder's value is. One at either end of a message is open, since nothing marks how
 // far it goes, and it's taken to fill the rest of its phrase.
@@ -14,7 +15,8 @@ pub type Cut = ellipsis | leader | wall_in_word | wall | other
 pub data Match {
   spans: List<Span> = [],  // the wording's own text, without its values
   fillings: List<Filling> = [],
-  chars: Int = 0,  // how many of its characters are shown, apart from blanks
+  wraps: List<Wrap> = [],  // where it goes on to the next row, other than at its own line breaks
+  chars: Int = 0,          // how many of its characters are shown, apart from blanks
   letters: Int = 0,
   key_cell: Span? = none,
   cut: Cut? = none,
@@ -59,7 +61,8 @@ fn continuations(screen: Screen, row: Int, end: Int, jump: Jump) -> List<Span> {
     var starts = columns.filter(
       column => screen.is_break(below, column - 1) and not screen.is_break(below, column)
     )
-    if end == screen.columns { starts.push_unique(screen.skip_blanks(below, 0)) }
+    left = screen.skip_blanks(below, 0)
+    if end == screen.columns and left < end { starts.push_unique(left) }
     places.append(starts.map(start => Span { row: below, start, end: start }))
     if screen.skip_blanks(below, screen.phrase_start(row, end)) < end { break }
   }
@@ -67,10 +70,13 @@ fn continuations(screen: Screen, row: Int, end: Int, jump: Jump) -> List<Span> {
   places
 }
 
-// The message's own line breaks between this token and the text before it.
-fn jumps_before(tokens: [Token], at: Int) -> List<Jump> {
-  start = tokens[..at].find_last_where(token => token is :char(_)) else 0
-  tokens[start..at].filter_map(token => if token is :line_break(jump) { jump } else { none })
+// The holes and blanks between this token and the text before it.
+fn tokens_before(tokens: [Token], at: Int) -> [Token] {
+  tokens[(tokens[..at].find_last_where(token => token is :char(_)) else -1) + 1..at]
+}
+
+fn jumps_in(tokens: [Token]) -> List<Jump> {
+  tokens.filter_map(token => if token is :line_break(jump) { jump } else { none })
 }
 
 // A jump that allows for any of these, or for a program's wrapping.
@@ -117,10 +123,14 @@ fn Progress.read_text(edit self, screen: Screen, wording: Wording) -> Bool {
 }
 
 fn Progress.read_next_row(edit self, screen: Screen, wording: Wording, char: Char) -> Bool {
-  jump = if wording.tokens[@token - 1] is :line_break(own) { own } else { Jump {} }
-  places = continuations(screen, @row, @column, jump)
+  jumps = jumps_in(wording.tokens[@token - 1..@token])
+  places = continuations(screen, @row, @column, longest(jumps))
   place = places.first_where(at => screen.char_at(at.row, at.start) == char) else return false
   var trial = Progress { ..self, row: place.row, column: place.start }
+  if jumps.is_empty() {
+    trial.found.wraps.push(Wrap { row: @row, end: @column, start: place.start })
+  }
+
   is_whole = trial.read_text(screen, wording)
   if is_whole or trial.improves_on(self, screen, wording) { self = trial }
   is_whole
@@ -146,30 +156,40 @@ fn skip_holes(tokens: [Token], edit at: Int) -> List<Text>? {
   if names.is_empty() { none } else { names }
 }
 
-// Divides a span among holes that have no text between them. They can only be told apart if it has
-// a figure for each and nothing else, so otherwise they count as one, with a name such as "1+2".
+fn figures_in(figures: [Figure], spans: [Span]) -> List<Figure> {
+  figures.filter(figure => spans.any(span => figure.span.overlaps(span)))
+}
+
+// Divides some spans among holes that have no text between them. They can only be told apart if
+// there's a figure for each and nothing else, so otherwise they count as one, with a name such as
+// "1+2".
 fn fill(
   screen: Screen,
   figures: [Figure],
   names: [Text],
-  span: Span,
+  spans: [Span],
   is_open: Bool,
 ) -> List<Filling> {
   if names.size > 1 {
-    values = figures.filter(figure => figure.span.overlaps(span))
-    is_divisible = values.size == names.size and every column in span.start..span.end {
-      screen.is_blank(span.row, column)
-        or values.any(value => value.extent.start <= column < value.extent.end)
-    }
+    values = figures_in(figures, spans).map(figure => figure.extents())
+    is_divisible = values.size == names.size and spans.all(span => {
+      every column in span.start..span.end {
+        cell = Span { row: span.row, start: column, end: column + 1 }
+        screen.is_blank(span.row, column)
+          or values.any(parts => parts.any(part => part.contains(cell)))
+      }
+    })
 
     if is_divisible {
-      return List.filled_by(names.size, index => {
-        Filling { name: names[index], span: values[index].extent, is_open }
-      })
+      return List
+        .filled_by(names.size, index => {
+          values[index].map(span => Filling { name: names[index], span, is_open })
+        })
+        .join([])
     }
   }
 
-  [Filling { name: names.sorted().join("+"), span, is_open }]
+  spans.map(span => Filling { name: names.sorted().join("+"), span, is_open })
 }
 
 // The figure whose extent lies on both sides of this column. `figures` are in reading order.
@@ -202,22 +222,107 @@ fn phrase_before(screen: Screen, figures: [Figure], row: Int, column: Int) -> Sp
   Span { row, start, end }
 }
 
+// Whether the gap between two phrases may be the padding of an amount that wraps, as in "CHF  -".
+// Its row then has too little of it for a figure's extent to say so.
+fn may_be_padding(screen: Screen, figures: [Figure], before: Span, after: Span) -> Bool {
+  word = screen.text_in(after).words().first() else return false
+  are_two_amounts = not figures_in(figures, [before]).is_empty()
+    and figures.any(figure => figure.extent.overlaps(Span {
+      ..after,
+      end: after.start + word.char_count(),
+    }))
+
+  not before.is_empty()
+    and may_be_in_amount(screen.text_in(before))
+    and may_be_in_amount(word)
+    and not are_two_amounts
+}
+
+fn widened_left(screen: Screen, figures: [Figure], area: Span) -> Span {
+  before = phrase_before(screen, figures, area.row, area.start)
+  if may_be_padding(screen, figures, before, area) {
+    widened_left(screen, figures, before.joined(area))
+  } else {
+    area
+  }
+}
+
+fn widened_right(screen: Screen, figures: [Figure], area: Span) -> Span {
+  after = phrase_after(screen, figures, area.row, area.end)
+  if may_be_padding(screen, figures, area, after) {
+    widened_right(screen, figures, area.joined(after))
+  } else {
+    area
+  }
+}
+
 // The phrases that a value may take up: one on this row, and one after each of the message's own
-// line breaks, or else on the next row.
+// line breaks, or else on the next row. It also goes on past a row that has just a part of an
+// amount.
 fn Progress.value_areas(self, screen: Screen, figures: [Figure], jumps: [Jump]) -> List<Span> {
-  first = phrase_after(screen, figures, @row, @column)
   margin = @found.spans.map(span => span.start).min() else 0
-  var areas: List<Span> = [first], end = if first.start < first.end { first.end } else { @column }
-  for _ in 0..max(jumps.size, 1) {
+  var area = phrase_after(screen, figures, @row, @column), spare = max(jumps.size, 1)
+  if area.start == area.end { area = Span { row: @row, start: @column, end: @column } }
+  wide = widened_right(screen, figures, area)
+  if may_be_in_amount(screen.text_in(wide)) { area = wide }
+  var areas: List<Span> = [area]
+  loop {
+    if areas.size == 1 or not may_be_in_amount(screen.text_in(area)) { spare -= 1 }
+    if spare < 0 { return areas }
+
     // What's left of the message is more likely to be another column.
-    places = continuations(screen, areas[areas.size - 1].row, end, longest(jumps))
-    place = places.min_by(at => at.start < margin) else break
-    area = phrase_after(screen, figures, place.row, place.start)
+    places = continuations(screen, area.row, area.end, longest(jumps))
+    place = places.min_by(at => at.start < margin) else return areas
+    end = phrase_after(screen, figures, place.row, place.start).end
+    area = widened_right(
+      screen,
+      figures,
+      widened_left(screen, figures, phrase_before(screen, figures, place.row, end)),
+    )
     areas.push(area)
-    end = area.end
+  }
+}
+
+// The breaks between a value's spans, apart from the message's own among `tokens`. One of those
+// that's between two holes can't be told from a wrap, so then there are none.
+fn wraps_between(tokens: [Token], spans: [Span]) -> List<Wrap> {
+  if not jumps_in(tokens[1..max(1, tokens.size - 1)]).is_empty() { return [] }
+  var parts = spans
+  if tokens.first() is some(:line_break(_)) and parts.first()?.is_empty() == true {
+    parts = parts[1..]
   }
 
-  areas
+  if tokens.last() is some(:line_break(_)) and parts.last()?.is_empty() == true {
+    parts = parts[..parts.size - 1]
+  }
+
+  List
+    .filled_by(max(parts.size - 1, 0), at => {
+      Wrap { row: parts[at].row, end: parts[at].end, start: parts[at + 1].start }
+    })
+    .filter(wrap => parts.any(part => part.row == wrap.row + 1))
+}
+
+// Whether this column of an area is inside an amount. So is the point of "Fr." before its digits,
+// which may be in the `next` areas.
+fn is_inside_amount(
+  screen: Screen,
+  figures: [Figure],
+  area: Span,
+  column: Int,
+  next: [Span],
+) -> Bool {
+  is_point = screen.char_at(area.row, column) == '.' and is_currency(screen.text_in(Span {
+    row: area.row,
+    start: max(0, column - 2),
+    end: column + 1,
+  }))
+
+  if figure_split_at(figures, area.row, column) is some(figure) {
+    return figure.span.is_split_at(area.row, column) or (is_point and column < figure.digits.start)
+  }
+
+  is_point and not figures_in(figures, next).is_empty()
 }
 
 // Finds the end of a value, which is where the text after it first appears. That may be on a later
@@ -225,37 +330,49 @@ fn Progress.value_areas(self, screen: Screen, figures: [Figure], jumps: [Jump]) 
 fn Progress.read_value(
   edit self,
   screen: Screen,
+  notation: Notation,
   figures: [Figure],
   wording: Wording,
   names: [Text],
 ) -> Bool {
-  areas = @value_areas(screen, figures, jumps_before(wording.tokens, @token))
-  first = areas[0]
+  tokens = tokens_before(wording.tokens, @token)
+  jumps = jumps_in(tokens)
+  areas = @value_areas(screen, figures, jumps)
   var best = self
-  best.found.fillings.append(fill(screen, figures, names, first, is_open: true))
-  if first.start < first.end { best.column = first.end }
+  best.found.fillings.append(fill(screen, figures, names, areas[..1], is_open: true))
+  best.column = areas[0].end
   for index, area in areas {
     for column in area.start..=screen.skip_blanks(area.row, area.end) {
       if wording.tokens[@token] != :char(screen.char_at(area.row, column)) { continue }
-      if figure_split_at(figures, area.row, column)?.span.is_split_at(area.row, column) == true {
-        continue
-      }
-
+      if is_inside_amount(screen, figures, area, column, areas[index + 1..]) { continue }
       if wording.tokens[@token - 1] is not :hole(_) and not is_word_edge(screen, area.row, column) {
         continue
       }
 
       var trial = Progress { ..self, row: area.row, column }
-      for span in areas[..index] + [Span { ..area, end: column }] {
-        trial.found.fillings.append(fill(screen, figures, names, span, is_open: false))
+      is_whole = trial.read_text(screen, wording)
+      if not is_whole and not trial.improves_on(best, screen, wording) { continue }
+
+      spans = areas[..index] + [Span { ..area, end: column }]
+      var wraps = wraps_between(tokens, spans)
+      values =
+        figures_in(wrapping.rejoined(screen, notation, figures_in(figures, spans), wraps), spans)
+      if values.size > names.size {
+        // These are the rows of a form, or the first is another column's.
+        if index > max(jumps.size, 1) { continue }
+        if any at in @column..areas[0].end { screen.is_break(@row, at) } {
+          wraps.retain(wrap => wrap.row != @row)
+        }
       }
 
-      if trial.read_text(screen, wording) {
+      trial.found.wraps.append(wraps)
+      trial.found.fillings.append(fill(screen, values, names, spans, is_open: false))
+      if is_whole {
         self = trial
         return true
       }
 
-      if trial.improves_on(best, screen, wording) { best = trial }
+      best = trial
     }
   }
 
@@ -299,6 +416,7 @@ fn Progress.cut(self, screen: Screen, wording: Wording) -> Cut? {
 // Matches a wording, or the beginning of it, whose first fixed character is at this cell.
 pub fn match_at(
   screen: Screen,
+  notation: Notation,
   figures: [Figure],
   wording: Wording,
   row: Int,
@@ -311,17 +429,17 @@ pub fn match_at(
   if wording.tokens.get(progress.token) != :char(screen.char_at(row, column)) { return none }
   if leading is some(names) {
     span = phrase_before(screen, figures, row, column)
-    progress.found.fillings.append(fill(screen, figures, names, span, is_open: true))
+    progress.found.fillings.append(fill(screen, figures, names, [span], is_open: true))
   }
 
   var is_whole = progress.read_text(screen, wording), ends_in_dots = false
   while is_whole and skip_holes(wording.tokens, edit progress.token) is some(names) {
     if progress.token == wording.tokens.size {
       span = phrase_after(screen, figures, progress.row, progress.column)
-      progress.found.fillings.append(fill(screen, figures, names, span, is_open: true))
+      progress.found.fillings.append(fill(screen, figures, names, [span], is_open: true))
       ends_in_dots = Progress { ..progress, column: span.end }.dots(screen) is not none
     } else {
-      is_whole = progress.read_value(screen, figures, wording, names)
+      is_whole = progress.read_value(screen, notation, figures, wording, names)
     }
   }
 

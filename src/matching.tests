@@ -6,11 +6,14 @@ fn best(message: Str, lines: Str, columns: Int = 60) -> Text {
   screen = screen_of(lines, columns)
   wording = Wording.parse(message, '&')
   format = figures.Format { group_mark: '\'', decimal_mark: '.' }
-  shown = figures.find(screen, [format], [])
+  notation = figures.Notation { own: [format], others: [] }
+  shown = notation.figures_on(screen)
   var matches = List<Match>()
   for row in 0..screen.rows.size {
     for column in 0..columns {
-      if match_at(screen, shown, wording, row, column) is some(found) { matches.push(found) }
+      if match_at(screen, notation, shown, wording, row, column) is some(found) {
+        matches.push(found)
+      }
     }
   }
 

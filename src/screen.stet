@@ -17,6 +17,8 @@ pub data Cell {
 // The columns from `start` up to, but not including, `end`.
 pub data Span { row: Int, start: Int, end: Int }
 
+pub fn Span.is_empty(self) -> Bool { @start == @end }
+
 pub fn Span.contains(self, other: Span) -> Bool {
   @row == other.row and @start <= other.start and other.end <= @end
 }
@@ -60,6 +62,10 @@ pub fn Screen.of_frame(frame: tui.Frame) -> Screen {
   })
 
   Screen { columns: frame.columns, rows }
+}
+
+pub fn Screen.of_row(take cells: List<Cell>) -> Screen {
+  Screen { columns: cells.size, rows: [cells] }
 }
 
 // Blanks these places, so that each parts the text around it as a gap of two spaces would.

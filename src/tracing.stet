@@ -3,13 +3,20 @@
 // One screen often leaves that open. Two entries may have the same text, and a clipped label may
 // look like data. So each screen is traced alone first, and then again in the light of the others.
 import unicode
-import ./figures { Figure }
+import ./figures { Figure, Notation }
 import ./matching { Filling, Match }
 import ./phrasebook { EntryId, LanguageId, Phrase, PhraseId, Phrasebook }
 import ./screen { Cell, Screen, Span }
+import ./wrapping
 
-// What one version showed.
-pub data View { language: LanguageId, screen: Screen, figures: List<Figure> }
+// What one version showed. Its `figures` are read row by row, since no message is known yet.
+pub data View { language: LanguageId, screen: Screen, notation: Notation, figures: List<Figure> }
+
+// Its figures, with those in these messages read as they would be if none had wrapped.
+pub fn View.figures_given(self, sightings: [Sighting]) -> List<Figure> {
+  wraps = sightings.flat_map(sighting => sighting.best().found.wraps)
+  wrapping.rejoined(@screen, @notation, @figures, wraps)
+}
 
 pub data Reading { phrase: PhraseId, entry: EntryId, found: Match }
 
@@ -50,8 +57,9 @@ fn find_readings(book: Phrasebook, view: View) -> List<Reading> {
     for column, cell in cells {
       for id in book.starting_with(cell.char) {
         phrase = book.phrases[id]
-        found =
-          matching.match_at(view.screen, view.figures, phrase.wording, row, column) else continue
+        found = matching.match_at(
+          view.screen, view.notation, view.figures, phrase.wording, row, column,
+        ) else continue
         if found.cut is none or found.letters >= min_clipped_letters {
           readings.push(Reading { phrase: id, entry: phrase.entry, found })
         }

@@ -21,6 +21,8 @@ pub fn view_of(setup: Setup, book: Phrasebook, language: LanguageId, screen: Scr
   claim result.language == language and result.screen == screen
 
   // Its figures are read from that screen, by that language's formats first.
+  claim result.notation.own == setup.versions[language].formats
+  claim result.notation.others == setup.all_formats()
   claim result.figures
     == figures.find(screen, setup.versions[language].formats, setup.all_formats(), book.acronyms)
   claim figures.are_read_from(
@@ -30,8 +32,13 @@ pub fn view_of(setup: Setup, book: Phrasebook, language: LanguageId, screen: Scr
     setup.all_formats(),
   )
 
-  found = figures.find(screen, setup.versions[language].formats, setup.all_formats(), book.acronyms)
-  View { language, screen, figures: found }
+  notation = figures.Notation {
+    own: setup.versions[language].formats,
+    others: setup.all_formats(),
+    acronyms: book.acronyms,
+  }
+
+  View { language, screen, notation, figures: notation.figures_on(screen) }
 }
 
 // Leads one version.

@@ -1,0 +1,102 @@
+// Reads the figures in a message that wraps, as they would be on one row.
+import ./figures { Figure, Notation }
+import ./screen { Cell, Screen, Span }
+
+// A place where a message's text ends at column `end` of a row, and goes on at `start` of the next.
+pub data Wrap { row: Int, end: Int, start: Int }
+
+// Parts of rows that wraps have joined. `places` says where each cell is on the screen, and is none
+// for the space that a break counts as.
+data Line { cells: List<Cell> = [], places: List<Span?> = [] }
+
+fn Line.add(edit self, screen: Screen, part: Span) {
+  for column in part.start..part.end {
+    @cells.push(screen.rows[part.row][column])
+    @places.push(Span { row: part.row, start: column, end: column + 1 })
+  }
+}
+
+// Whether a wrap leads from the end of the line to this part of a row.
+fn Line.leads_to(self, part: Span, wraps: [Wrap]) -> Bool {
+  some(some(last)) = @places.last() else return false
+  last.row == part.row - 1 and wraps.has(Wrap { row: last.row, end: last.end, start: part.start })
+}
+
+// The rows that these wraps lead from or to, from top to bottom.
+fn rows_of(wraps: [Wrap]) -> List<Int> {
+  Set.of(wraps.flat_map(wrap => [wrap.row, wrap.row + 1])).keys().sorted()
+}
+
+// Cuts a row wherever a wrap leaves it or enters it.
+fn parts_of(screen: Screen, wraps: [Wrap], row: Int) -> List<Span> {
+  var cuts = Set.of([0, screen.columns])
+  for wrap in wraps {
+    if wrap.row == row { cuts.add(wrap.end) }
+    if wrap.row == row - 1 { cuts.add(wrap.start) }
+  }
+
+  columns = cuts.keys().sorted()
+  List.filled_by(columns.size - 1, at => Span { row, start: columns[at], end: columns[at + 1] })
+}
+
+// Each cell on the wraps' rows is in just one line.
+fn lines_of(screen: Screen, wraps: [Wrap]) -> List<Line> {
+  var lines = List<Line>()
+  for part in rows_of(wraps).flat_map(row => parts_of(screen, wraps, row)) {
+    before = lines.find_where(line => line.leads_to(part, wraps))
+    if before is none { lines.push(Line {}) }
+    edit line = lines[before else (lines.size - 1)]
+    if before is not none {
+      line.cells.push(Cell {})
+      line.places.push(none)
+    }
+
+    line.add(screen, part)
+  }
+
+  lines
+}
+
+// Where a span of the line is on the screen, row by row.
+fn Line.spans_of(self, span: Span) -> List<Span> {
+  places = @places[span.start..span.end].filter_map(place => place)
+  places.chunks_by(place => place.row).map(cells => cells[0].joined(cells[cells.size - 1]))
+}
+
+// Puts a figure that was read from the line on the row where its digits begin.
+fn Line.place(self, figure: Figure) -> Figure {
+  claim result.value == figure.value and result.currency == figure.currency
+
+  digits = @spans_of(figure.digits)[0]
+  extents = @spans_of(figure.extent)
+  Figure {
+    ..figure,
+    digits,
+    span: part_on(digits.row, @spans_of(figure.span)),
+    extent: part_on(digits.row, extents),
+    wrapped: extents.filter(part => part.row != digits.row),
+  }
+}
+
+fn part_on(row: Int, parts: [Span]) -> Span {
+  parts.first_where(part => part.row == row)
+    else panic("a figure's span and extent have its digits")
+}
+
+// Takes a screen's figures as they were read row by row, and reads those on the wraps' rows again.
+// Returns them all in reading order.
+pub fn rejoined(
+  screen: Screen,
+  notation: Notation,
+  by_row: [Figure],
+  wraps: [Wrap],
+) -> List<Figure> {
+  if wraps.is_empty() { return copy by_row }
+  rows = rows_of(wraps)
+  var found = by_row.filter(figure => not rows.has(figure.digits.row))
+  for line in lines_of(screen, wraps) {
+    found.append(notation.figures_on(Screen.of_row(line.cells)).map(figure => line.place(figure)))
+  }
+
+  found.sorted_by(figure => (figure.span.row, figure.span.start))
+}
