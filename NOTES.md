@@ -53,7 +53,7 @@ Rule 19 holds where the message is recognized, within README.md's limits. Rule 5
 - The versions outside the majority are blamed for a figure. Without a majority, all are.
 - 12.5 equals 12.50, .50 equals 0.50 if no text touches its point, and the Swiss 12.– or 12.-- equals 12. CHF, Fr., fr., Fr, SFr., sFr. and sFr are one currency, and so are USD, $, US$ and $US. EUR and GBP are known too. A version may leave the currency out.
 - Padding is spaces, colons, square brackets, stars, underscores and dots. A full stop isn't padding. A single dot before digits is a decimal mark in `CHF .50`, and padding in `CHF .200.00`.
-- Between a message's words, a figure is read as if its rows were one, with one space for the program's break. That includes a date, a time, and a sign or currency in the message's own text. The message's own line breaks part figures. A figure is on the row where its digits begin, and the report marks it on all of its rows.
+- Between a message's words, a figure is read as if its rows were one, with one space for the program's break and nothing for the terminal's. A break is the terminal's only if text ran past the last column, with no wall in between. That includes a date, a time, and a sign or currency in the message's own text. The message's own line breaks part figures. A figure is on the row where its digits begin, and the report marks it on all of its rows.
 - Otherwise a currency may be any amount of padding from its amount, on the same row, with nothing else but a sign between them. It belongs to the amount after it, unless it stands at most one space after an amount that has no currency before it. With no amount after it, it belongs to the one before. An amount has one currency at most.
 - A minus that touches the front of an amount's currency, or stands between that currency and the digits, is the amount's sign, whatever the padding. So are parentheses, in a language that uses them, and a minus that touches the amount's brackets or fill, as in `-[  200.00]`, `-***200.00` or `[200.00]-`. A dash that joins words is no minus, as in `Total-CHF 5`, `50-CHF-Gutschein` or `4711 - Fr. Meier`. Nor is the one in `[10]-[20]` or `[-] 200.00`.
 - Three capitals are themselves a message if any catalog or msgid has them as a whole text, with or without punctuation, as in `TVA :`. In a table's key column, other capitals that follow a minus are part of the key, as a currency is.

@@ -841,6 +841,7 @@ table Sentence | pattern: Str {
   two_values   | "Versiamo A il N alle otto"
   side_by_side | "Oggi versiamo A N al cliente"
   own_figure   | "Versiamo A entro 30 giorni"
+  line_last    | "Oggi versiamo A\n\nGrazie mille"
   own_lines    | "Oggi versiamo:\nA\n\nGrazie mille"
 }
 
@@ -862,7 +863,10 @@ fn found_in_sentence(sentence: Sentence, italian: Str) -> List<Text> {
 // A dot of padding can't be told from a message's last full stop, so the value would end there.
 fn Sentence.with_amount(self, drawing: Drawing) -> Text {
   fill = if self == :full_stop and drawing.fill is :dots | :leader { :spaces } else { drawing.fill }
-  @pattern.replace("N", "08.01.2027").replace("A", Drawing { ..drawing, fill }.text("1 212 450,35"))
+  amount = Drawing { ..drawing, fill }.text("1 212 450,35")
+  @pattern
+    .replace("N", "08.01.2027")
+    .replace("A", if self == :own_lines { amount.trim() } else { amount })
 }
 
 test "a program's break in a message changes no finding from what one space there would give" (

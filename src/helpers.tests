@@ -10,7 +10,7 @@ import ./tracing { View }
 pub fn screen_of(lines: Str, columns: tui.Dimension = 60) -> Screen {
   var pane = tui.Pane.new(columns, 16, 0)
   _ = pane.push(lines.replace("\n", "\r\n").bytes)
-  Screen.of_frame(pane.frame(0))
+  Screen.of_pane(pane)
 }
 
 // Draws a box around some lines, one space in from its walls.

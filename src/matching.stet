@@ -124,7 +124,10 @@ fn Progress.read_text(edit self, screen: Screen, wording: Wording) -> Bool {
 
 fn Progress.read_next_row(edit self, screen: Screen, wording: Wording, char: Char) -> Bool {
   jumps = jumps_in(wording.tokens[@token - 1..@token])
-  places = continuations(screen, @row, @column, longest(jumps))
+  var places = continuations(screen, @row, @column, longest(jumps))
+
+  // What the terminal has wrapped goes on at the left edge.
+  if screen.runs_on(@row, @column, 0) { places.sort_by(at => (at.row, at.start)) }
   place = places.first_where(at => screen.char_at(at.row, at.start) == char) else return false
   var trial = Progress { ..self, row: place.row, column: place.start }
   if jumps.is_empty() {
@@ -200,15 +203,20 @@ fn figure_split_at(figures: [Figure], row: Int, column: Int) -> read Figure? {
   if figure.extent.is_split_at(row, column) { figure } else { none }
 }
 
-// The phrase after a column, past any padding. The padding inside an amount doesn't end it.
-fn phrase_after(screen: Screen, figures: [Figure], row: Int, column: Int) -> Span {
-  start = screen.skip_blanks(row, column)
-  var end = screen.phrase_end(row, start)
+// Where the phrase that goes on at a column ends. The padding inside an amount doesn't end it.
+fn end_of_phrase(screen: Screen, figures: [Figure], row: Int, column: Int) -> Int {
+  var end = screen.phrase_end(row, column)
   while figure_split_at(figures, row, end) is some(split) {
     end = screen.phrase_end(row, split.extent.end)
   }
 
-  Span { row, start, end }
+  end
+}
+
+// The phrase after a column, past any padding.
+fn phrase_after(screen: Screen, figures: [Figure], row: Int, column: Int) -> Span {
+  start = screen.skip_blanks(row, column)
+  Span { row, start, end: end_of_phrase(screen, figures, row, start) }
 }
 
 // The same for the phrase before a column.
@@ -256,51 +264,68 @@ fn widened_right(screen: Screen, figures: [Figure], area: Span) -> Span {
   }
 }
 
+// The phrase where a value starts. If there's none, it's empty and right at this column.
+fn first_area(screen: Screen, figures: [Figure], row: Int, column: Int) -> Span {
+  phrase = phrase_after(screen, figures, row, column)
+  if phrase.is_empty() { return Span { row, start: column, end: column } }
+  wide = widened_right(screen, figures, phrase)
+  if may_be_in_amount(screen.text_in(wide)) { wide } else { phrase }
+}
+
+// The phrase at the `place` where a value goes on from `above`. If the terminal has wrapped it,
+// that's with all before it on its row.
+fn next_area(screen: Screen, figures: [Figure], above: Span, place: Span) -> Span {
+  end = end_of_phrase(screen, figures, place.row, place.start)
+  var area = phrase_before(screen, figures, place.row, end)
+  if screen.runs_on(above.row, above.end, place.start) {
+    area.start = min(area.start, screen.skip_blanks(place.row, 0))
+  }
+
+  widened_right(screen, figures, widened_left(screen, figures, area))
+}
+
 // The phrases that a value may take up: one on this row, and one after each of the message's own
-// line breaks, or else on the next row. It also goes on past a row that has just a part of an
-// amount.
+// line breaks, or else on the next row. It also goes on past a row that the terminal has wrapped,
+// or that has just a part of an amount.
 fn Progress.value_areas(self, screen: Screen, figures: [Figure], jumps: [Jump]) -> List<Span> {
   margin = @found.spans.map(span => span.start).min() else 0
-  var area = phrase_after(screen, figures, @row, @column), spare = max(jumps.size, 1)
-  if area.start == area.end { area = Span { row: @row, start: @column, end: @column } }
-  wide = widened_right(screen, figures, area)
-  if may_be_in_amount(screen.text_in(wide)) { area = wide }
-  var areas: List<Span> = [area]
+  var areas: List<Span> = [first_area(screen, figures, @row, @column)], spare = max(jumps.size, 1)
   loop {
-    if areas.size == 1 or not may_be_in_amount(screen.text_in(area)) { spare -= 1 }
+    above = areas[areas.size - 1]
+    is_full = screen.skip_blanks_back(above.row, screen.columns) >= screen.columns - 1
+    is_free = (is_full and screen.runs_on(above.row, above.end, 0))
+      or (areas.size > 1 and may_be_in_amount(screen.text_in(above)))
+    if not is_free { spare -= 1 }
     if spare < 0 { return areas }
 
     // What's left of the message is more likely to be another column.
-    places = continuations(screen, area.row, area.end, longest(jumps))
+    places = continuations(screen, above.row, above.end, longest(jumps))
     place = places.min_by(at => at.start < margin) else return areas
-    end = phrase_after(screen, figures, place.row, place.start).end
-    area = widened_right(
-      screen,
-      figures,
-      widened_left(screen, figures, phrase_before(screen, figures, place.row, end)),
-    )
-    areas.push(area)
+    areas.push(next_area(screen, figures, above, place))
   }
 }
 
+// If the terminal has wrapped a value, all the rest of the row is in it.
+fn with_overrun(screen: Screen, area: Span) -> Span {
+  if screen.runs_on(area.row, area.end, 0) { Span { ..area, end: screen.columns } } else { area }
+}
+
 // The breaks between a value's spans, apart from the message's own among `tokens`. One of those
-// that's between two holes can't be told from a wrap, so then there are none.
-fn wraps_between(tokens: [Token], spans: [Span]) -> List<Wrap> {
-  if not jumps_in(tokens[1..max(1, tokens.size - 1)]).is_empty() { return [] }
-  var parts = spans
-  if tokens.first() is some(:line_break(_)) and parts.first()?.is_empty() == true {
-    parts = parts[1..]
+// that's between two holes can't be told from the program's, so then only the terminal's count.
+fn wraps_between(screen: Screen, tokens: [Token], spans: [Span]) -> List<Wrap> {
+  has_inner_break = not jumps_in(tokens[1..max(1, tokens.size - 1)]).is_empty()
+  var wraps = List<Wrap>()
+  for index in 1..spans.size {
+    (above, below) = (spans[index - 1], spans[index])
+    wrap = Wrap { row: above.row, end: above.end, start: below.start }
+    is_own = has_inner_break
+      or below.row > above.row + 1
+      or (above.is_empty() and tokens.first() is some(:line_break(_)))
+      or (below.is_empty() and tokens.last() is some(:line_break(_)))
+    if not is_own or wrap.is_terminals(screen) { wraps.push(wrap) }
   }
 
-  if tokens.last() is some(:line_break(_)) and parts.last()?.is_empty() == true {
-    parts = parts[..parts.size - 1]
-  }
-
-  List
-    .filled_by(max(parts.size - 1, 0), at => {
-      Wrap { row: parts[at].row, end: parts[at].end, start: parts[at + 1].start }
-    })
-    .filter(wrap => parts.any(part => part.row == wrap.row + 1))
+  wraps
 }
 
 // Whether this column of an area is inside an amount. So is the point of "Fr." before its digits,
@@ -353,15 +378,16 @@ fn Progress.read_value(
       is_whole = trial.read_text(screen, wording)
       if not is_whole and not trial.improves_on(best, screen, wording) { continue }
 
-      spans = areas[..index] + [Span { ..area, end: column }]
-      var wraps = wraps_between(tokens, spans)
+      spans =
+        areas[..index].map(above => with_overrun(screen, above)) + [Span { ..area, end: column }]
+      var wraps = wraps_between(screen, tokens, spans)
       values =
         figures_in(wrapping.rejoined(screen, notation, figures_in(figures, spans), wraps), spans)
       if values.size > names.size {
         // These are the rows of a form, or the first is another column's.
         if index > max(jumps.size, 1) { continue }
         if any at in @column..areas[0].end { screen.is_break(@row, at) } {
-          wraps.retain(wrap => wrap.row != @row)
+          wraps.retain(wrap => wrap.row != @row or wrap.is_terminals(screen))
         }
       }
 
@@ -378,6 +404,45 @@ fn Progress.read_value(
 
   self = best
   false
+}
+
+// The terminal's break in a row, if no wall or other figure parts it from column `end`, or from
+// `start` of the next.
+fn overrun_between(screen: Screen, row: Int, end: Int, start: Int) -> Wrap? {
+  if not screen.runs_on(row, end, start) { return none }
+  between = screen.text_in(Span { row, start: end, end: screen.columns })
+    + screen.text_in(Span { row: row + 1, start: 0, end: start })
+  if between.bytes.any(byte => byte.is_digit()) { none } else { Wrap { row, end, start } }
+}
+
+// Takes a value at either end of a message. It ends with its row, unless the terminal has wrapped
+// it.
+fn Match.add_open_value(
+  edit self,
+  screen: Screen,
+  notation: Notation,
+  figures: [Figure],
+  names: [Text],
+  span: Span,
+  wrap: Wrap?,
+) {
+  some(overrun) =
+    wrap else return @fillings.append(fill(screen, figures, names, [span], is_open: true))
+  @wraps.push(overrun)
+  above = phrase_before(screen, figures, overrun.row, overrun.end)
+  below = phrase_after(screen, figures, overrun.row + 1, overrun.start)
+  is_one_phrase = span.is_empty() or screen.columns - above.end + below.start <= 1
+  spans: List<Span> = if not is_one_phrase {
+    [span]
+  } else if span.row == above.row {
+    [span, below]
+  } else {
+    [above, span]
+  }
+
+  @fillings.append(
+    fill(screen, wrapping.rejoined(screen, notation, [], [overrun]), names, spans, is_open: true)
+  )
 }
 
 // The dots that follow what has matched. A value takes them in, but the wording's own don't count.
@@ -429,14 +494,16 @@ pub fn match_at(
   if wording.tokens.get(progress.token) != :char(screen.char_at(row, column)) { return none }
   if leading is some(names) {
     span = phrase_before(screen, figures, row, column)
-    progress.found.fillings.append(fill(screen, figures, names, [span], is_open: true))
+    wrap = overrun_between(screen, row - 1, screen.columns, span.start)
+    progress.found.add_open_value(screen, notation, figures, names, span, wrap)
   }
 
   var is_whole = progress.read_text(screen, wording), ends_in_dots = false
   while is_whole and skip_holes(wording.tokens, edit progress.token) is some(names) {
     if progress.token == wording.tokens.size {
       span = phrase_after(screen, figures, progress.row, progress.column)
-      progress.found.fillings.append(fill(screen, figures, names, [span], is_open: true))
+      wrap = overrun_between(screen, span.row, span.end, 0)
+      progress.found.add_open_value(screen, notation, figures, names, span, wrap)
       ends_in_dots = Progress { ..progress, column: span.end }.dots(screen) is not none
     } else {
       is_whole = progress.read_value(screen, notation, figures, wording, names)
@@ -446,6 +513,14 @@ pub fn match_at(
   progress.found.has_dots = ends_in_dots or progress.dots(screen) is not none
   if not is_whole {
     return Match { ..progress.found, cut: try progress.cut(screen, wording) }
+  }
+
+  // A mark that seems to end the message may be an amount's, which the terminal has split.
+  if wording.tokens is [.., :hole(_), :char(mark)] and not unicode.is_letter(mark) {
+    end = end_of_phrase(screen, figures, progress.row, progress.column)
+    if overrun_between(screen, progress.row, end, 0) is some(wrap) {
+      progress.found.wraps.push(wrap)
+    }
   }
 
   ends_in_value = wording.tokens is [.., :char(_), :hole(_)]

@@ -37,7 +37,12 @@ pub fn Span.joined(self, other: Span) -> Span {
   Span { row: @row, start: min(@start, other.start), end: max(@end, other.end) }
 }
 
-pub type Screen { pub readonly columns: Int, pub readonly rows: List<List<Cell>> }
+// `overrun` has the rows whose text ran past the last column, so that the terminal wrapped it.
+pub type Screen {
+  pub readonly columns: Int,
+  pub readonly rows: List<List<Cell>>,
+  overrun: Set<Int> = Set(),
+}
 
 // One cell for each column that the text takes. Accents are composed, since a catalog and a
 // program needn't agree on how to encode them.
@@ -54,14 +59,22 @@ pub fn cells_of(text: Str, style: tui.Style = tui.Style {}) -> List<Cell> {
   cells
 }
 
-pub fn Screen.of_frame(frame: tui.Frame) -> Screen {
+pub fn Screen.of_pane(pane: tui.Pane) -> Screen {
+  frame = pane.frame(0)
   rows = frame.runs().map(runs => {
     var cells = runs.flat_map(run => cells_of(run.text, run.style))
     cells.grow_to(frame.columns, Cell {})
     cells
   })
 
-  Screen { columns: frame.columns, rows }
+  var overrun = Set<Int>()
+  for row in 0..rows.size - 1 {
+    if pane.row(pane.lines_scrolled + row).last()?.text.ends_with("\n") == false {
+      overrun.add(row)
+    }
+  }
+
+  Screen { columns: frame.columns, rows, overrun }
 }
 
 pub fn Screen.of_row(take cells: List<Cell>) -> Screen {
@@ -91,6 +104,14 @@ pub fn Screen.is_letter(self, row: Int, column: Int) -> Bool {
 // A wall is a border's character, a scroll bar's, or the edge of the screen.
 pub fn Screen.is_wall(self, row: Int, column: Int) -> Bool {
   not (0 <= column < @columns) or @char_at(row, column) is '|' | '\u{2500}'..='\u{259f}'
+}
+
+// Whether the terminal wrapped a row, with no wall after column `end` of it, or before `start` of
+// the next.
+pub fn Screen.runs_on(self, row: Int, end: Int, start: Int) -> Bool {
+  @overrun.has(row)
+    and not (any column in end..@columns { @is_wall(row, column) })
+    and not (any column in 0..start { @is_wall(row + 1, column) })
 }
 
 // A phrase is a run of text whose words are one space apart. This says whether a cell is outside

@@ -64,7 +64,7 @@ pub fn Session.start(setup: Setup, version: Version, folder: Path) -> Session {
   Session { child, terminal, pane, timeout, quiet, shown, still_since: Clock.monotonic() }
 }
 
-pub fn Session.screen(self) -> Screen { Screen.of_frame(@pane.frame(0)) }
+pub fn Session.screen(self) -> Screen { Screen.of_pane(@pane) }
 
 // Returns false if the program didn't take the keys.
 pub fn Session.send(edit self, keys: [tui.Keystroke]) -> Bool {

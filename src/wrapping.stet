@@ -5,8 +5,15 @@ import ./screen { Cell, Screen, Span }
 // A place where a message's text ends at column `end` of a row, and goes on at `start` of the next.
 pub data Wrap { row: Int, end: Int, start: Int }
 
+pub fn Wrap.is_terminals(self, screen: Screen) -> Bool { screen.runs_on(@row, @end, @start) }
+
+// The terminal breaks a row at its edge, so any blanks before and after that are part of the text.
+fn Wrap.exact(self, screen: Screen) -> Wrap {
+  if @is_terminals(screen) { Wrap { row: @row, end: screen.columns, start: 0 } } else { self }
+}
+
 // Parts of rows that wraps have joined. `places` says where each cell is on the screen, and is none
-// for the space that a break counts as.
+// for the space that a program's break counts as.
 data Line { cells: List<Cell> = [], places: List<Span?> = [] }
 
 fn Line.add(edit self, screen: Screen, part: Span) {
@@ -16,10 +23,11 @@ fn Line.add(edit self, screen: Screen, part: Span) {
   }
 }
 
-// Whether a wrap leads from the end of the line to this part of a row.
-fn Line.leads_to(self, part: Span, wraps: [Wrap]) -> Bool {
-  some(some(last)) = @places.last() else return false
-  last.row == part.row - 1 and wraps.has(Wrap { row: last.row, end: last.end, start: part.start })
+// The wrap that leads from the end of the line to this part of a row.
+fn Line.wrap_to(self, part: Span, wraps: [Wrap]) -> Wrap? {
+  last = try try @places.last()
+  wrap = Wrap { row: last.row, end: last.end, start: part.start }
+  if last.row == part.row - 1 and wraps.has(wrap) { wrap } else { none }
 }
 
 // The rows that these wraps lead from or to, from top to bottom.
@@ -43,10 +51,10 @@ fn parts_of(screen: Screen, wraps: [Wrap], row: Int) -> List<Span> {
 fn lines_of(screen: Screen, wraps: [Wrap]) -> List<Line> {
   var lines = List<Line>()
   for part in rows_of(wraps).flat_map(row => parts_of(screen, wraps, row)) {
-    before = lines.find_where(line => line.leads_to(part, wraps))
+    before = lines.find_where(line => line.wrap_to(part, wraps) is not none)
     if before is none { lines.push(Line {}) }
     edit line = lines[before else (lines.size - 1)]
-    if before is not none {
+    if line.wrap_to(part, wraps) is some(wrap) and not wrap.is_terminals(screen) {
       line.cells.push(Cell {})
       line.places.push(none)
     }
@@ -94,7 +102,7 @@ pub fn rejoined(
   if wraps.is_empty() { return copy by_row }
   rows = rows_of(wraps)
   var found = by_row.filter(figure => not rows.has(figure.digits.row))
-  for line in lines_of(screen, wraps) {
+  for line in lines_of(screen, wraps.map(wrap => wrap.exact(screen))) {
     found.append(notation.figures_on(Screen.of_row(line.cells)).map(figure => line.place(figure)))
   }
 

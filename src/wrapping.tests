@@ -44,6 +44,27 @@ test "a value at either end of a message ends with its row" {
   expect quotes(each("Payez %s", "%s ici", "Payez"), "Payez 12\n450 ici") == "12/450"
 }
 
+test "the terminal's break counts as nothing, even at either end of a message" {
+  (message, line) = each(
+    ("Payez %s", "Payez -CHF  1 212,50"),
+    ("%s ici", "-CHF  1 212,50 ici"),
+    ("Payez %s.", "Payez -Fr. 1 212,50."),
+  )
+  [figure] = figures_in(message, " ".repeat(each(10..30)) + line, 30) else panic("not one figure")
+  expect figure.text == if message == "Payez %s." { "-Fr. 1 212,50" } else { "-CHF 1 212,50" }
+}
+
+test "a row that's just full isn't wrapped by the terminal" {
+  expect quotes("Payez %s ici", "Payez 12\n34 ici", 8) == "12/34"
+  expect quotes("Payez %s ici", "Payez 1234 ici", 8) == "1234"
+  expect quotes("Payez %s", "Payez 12\n34", 8) == "12/34"
+}
+
+test "full rows that the terminal wraps stay separate outside a value, and so do their walls" {
+  expect quotes("Payez", "Payez 1234", 8) == "12/34"
+  expect quotes("Payez %s ici", "│Payez 12││450 ici │", 10) == "12 450"
+}
+
 test "a message's own line break parts two amounts" {
   expect quotes(
     each(`Payez %s\n%s ici`, `Payez 12\n%s ici`, `Payez %s\n450 ici`),
