@@ -7,7 +7,7 @@ import ./tracing { Sighting, View }
 
 pub type Content =
   | message(Sighting)  // a message's own text, as far as its first value or the end of the row
-  | more               // a later part of a message's own text
+  | more               // a later part of a message's own text, or the rest of a figure that wraps
   | figure(Figure)     // a figure's digits
   | sign(Span)         // a sign of the amount that has these digits
   | trimming(Span)     // a currency or fill of the amount that has these digits
@@ -69,7 +69,13 @@ pub fn has_letter(screen: Screen, span: Span) -> Bool {
 }
 
 // What's in one box of a screen, or outside all boxes, apart from any boxes within.
-pub data Area { view: read View, sightings: [Sighting], frames: [Frame], box: Int? }
+pub data Area {
+  view: read View,
+  sightings: [Sighting],
+  figures: [Figure],
+  frames: [Frame],
+  box: Int?,
+}
 
 pub fn Area.has(self, span: Span) -> Bool { boxes.innermost(@frames, span.row, span.start) == @box }
 
@@ -117,6 +123,7 @@ fn Area.pieces(self, row: Int, figures: [Figure]) -> List<Piece> {
 
   known.append(figures.map(figure => Piece { content: :figure(figure), span: figure.digits }))
 
+  wrapped = @figures.flat_map(figure => figure.wrapped)
   var others = List<Piece>()
   for mark in @marks(row) {
     if @view.screen.is_wall(row, mark.start) { continue }
@@ -125,7 +132,7 @@ fn Area.pieces(self, row: Int, figures: [Figure]) -> List<Piece> {
     content: Content = match amount {
       some(figure) if is_sign(@view.screen.char_at(row, mark.start)) => :sign(figure.digits)
       some(figure) => :trimming(figure.digits)
-      none => :word
+      none => if wrapped.any(part => part.contains(mark)) { :more } else { :word }
     }
 
     if others.last() is some(last) and last.span.end == mark.start and last.content == content {
@@ -148,7 +155,7 @@ fn are_parted(screen: Screen, figures: [Figure], first: Span, second: Span) -> B
 
 // The cells of one row, from left to right.
 pub fn Area.cells(self, row: Int) -> List<Cell> {
-  figures = @view.figures.filter(figure => figure.digits.row == row and @has(figure.digits))
+  figures = @figures.filter(figure => figure.digits.row == row and @has(figure.digits))
   var cells = List<Cell>()
   for piece in @pieces(row, figures) {
     previous = cells.last()?.pieces.last()?.span

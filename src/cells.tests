@@ -12,7 +12,14 @@ fn cut(screen: Str, row: Int = 0) -> List<Text> {
   views = views_of([screen], has_parentheses: true, columns: 90)
   sightings = tracing.trace(book_of(catalogs), views)[0]
   frames = boxes.find(views[0].screen)
-  area = Area { view: views[0], sightings, frames, box: if frames.is_empty() { none } else { 0 } }
+  area = Area {
+    view: views[0],
+    sightings,
+    figures: views[0].figures,
+    frames,
+    box: if frames.is_empty() { none } else { 0 },
+  }
+
   area.cells(row).map(cell => {
     text = cell.quote(views[0].screen)
     if cell.as_message(views[0].screen) is none { text } else { "\"{text}\"" }

@@ -1199,6 +1199,30 @@ test "one changed digit is reported in just its version, wherever it is in a tab
   expect Set.of(wrong.map(finding => finding.language)).keys() == if is_changed { [2] } else { [] }
 }
 
+test "an amount that wraps in a cell's message is compared in its own row, even in a key" {
+  book = "Number = Nummer = Numéro = Numero\nNote = Notiz = Note = Nota\n{sentences}"
+  (cells, key_heading, key) = each(
+    (["Pagare -CHF", "1 200,00 subito"], 0, "1"),
+    (["Pagare -CHF 1", "200,00 subito"], 0, "1"),
+    (["Pagare -CHF", "1 200,00 subito"], 1, "Bitte -CHF 1'200.00 jetzt zahlen"),
+    (["Pagare -CHF 1", "200,00 subito"], 1, "Bitte -CHF 1'200.00 jetzt zahlen"),
+  )
+  currency = each("CHF", "EUR")
+  screens = [
+    "Nummer  Notiz\n1       Bitte -CHF 1'200.00 jetzt zahlen\n2       300.00",
+    "Numéro  Note\n1       Payez -CHF 1 200,00 maintenant\n2       300,00",
+    "Numero  Nota\n1       {cells[0].replace("CHF", currency)}\n        {cells[1]}\n2       300,00",
+  ]
+  all = compare(
+    book_of(book),
+    views_of([screens[0], screens[1], screens[2]]),
+    Exemptions {},
+    key_heading,
+  )
+  finding = "for \"{key}\" at \"Note\", this has -EUR 1 200,00 where de has -CHF 1'200.00; fr has -CHF 1 200,00"
+  expect all.map(each_one => each_one.text) == if currency == "EUR" { [finding] } else { [] }
+}
+
 test "a cell isn't taken into the column that's one space from it" {
   (german, french) = each(
     // The amount doesn't reach its heading.

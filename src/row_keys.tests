@@ -21,7 +21,14 @@ fn paired(german: Str, french: Str, exempt: Exemptions = Exemptions {}) -> List<
   views = views_of([german, french])
   sightings = tracing.trace(book, views)
   versions = views.map(view => {
-    area = Area { view, sightings: sightings[view.language], frames: [], box: none }
+    area = Area {
+      view,
+      sightings: sightings[view.language],
+      figures: view.figures,
+      frames: [],
+      box: none,
+    }
+
     List
       .filled_by(view.screen.rows.size, row => area.cells(row))
       .filter_map(cells => RowKey(book, exempt, view.screen, try cells.first()))

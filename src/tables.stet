@@ -1,7 +1,7 @@
 // Reads a table off one screen.
 import ./boxes { Frame }
 import ./cells { Area, Cell, Piece }
-import ./figures
+import ./figures { Figure, has_currency }
 import ./gutters
 import ./headings { Heading }
 import ./menus
@@ -49,7 +49,7 @@ fn Layout.heading_over(self, span: Span) -> Int {
 // as in "Fr. Meier". `key` has what's before it. It never is if that would take in the amount's
 // sign.
 fn is_in_key(screen: Screen, piece: Piece, key: Cell) -> Bool {
-  (figures.has_currency(screen.text_in(piece.span)) or cells.has_letter(screen, piece.span))
+  (has_currency(screen.text_in(piece.span)) or cells.has_letter(screen, piece.span))
     and screen.char_at(piece.span.row, screen.skip_blanks(piece.span.row, piece.span.end)) != ')'
     and key.pieces.last().map(last => piece.span.start - last.span.end > 1) != true
 }
@@ -97,10 +97,18 @@ fn is_menu(area: Area, items: [menus.Item], row: Int, key: Cell) -> Bool {
 }
 
 // A row of the screen. It has its text both as walls and gaps part it, and under each heading.
-data Line { row: Int, follows_rule: Bool, cells: List<Cell>, columns: List<Cell> }
+data Line { row: Int, follows_rule: Bool, has_key: Bool, cells: List<Cell>, columns: List<Cell> }
 
-fn Line.has_key(self, key: Int) -> Bool {
-  @columns[key].pieces.any(piece => piece.content is not :more)
+// The rest of a message from an earlier row isn't a key, and nor is an amount between its words.
+fn Layout.has_key(self, area: Area, row: Int, cell: Cell) -> Bool {
+  values = area.sightings
+    .filter(sighting => @headings[0].row < sighting.best().start().row < row)
+    .flat_map(sighting => sighting.best().found.fillings.filter(value => not value.is_open))
+  cell.pieces.any(piece => match piece.content {
+    :message(_) | :word => true
+    :more => false
+    :figure(_) | :sign(_) | :trimming(_) => not values.any(value => value.span.overlaps(piece.span))
+  })
 }
 
 // The cursors that come before any other text in these pieces.
@@ -142,12 +150,19 @@ fn Layout.lines(self, book: Phrasebook, area: Area) -> List<Line> {
     columns = @columns_on(area, row, cells)
     if is_menu(area, items, row, columns[@key]) { break }
     if columns.all(cell => cell.pieces.is_empty()) {
-      if has_skipped or lines.any(line => line.has_key(@key)) { break }
+      if has_skipped or lines.any(line => line.has_key) { break }
       has_skipped = true
       continue
     }
 
-    lines.push(Line { row, follows_rule, cells, columns })
+    lines.push(Line {
+      row,
+      follows_rule,
+      has_key: @has_key(area, row, columns[@key]),
+      cells,
+      columns,
+    })
+
     follows_rule = false
   }
 
@@ -156,7 +171,7 @@ fn Layout.lines(self, book: Phrasebook, area: Area) -> List<Line> {
 
 fn Table.add_rows(edit self, lines: [Line]) {
   for line in lines {
-    if line.has_key(@key) {
+    if line.has_key {
       @rows.push(Row { top: line.row, cells: line.columns })
     } else if line.follows_rule {
       return
@@ -212,18 +227,19 @@ pub fn find(
   book: Phrasebook,
   view: View,
   sightings: [Sighting],
+  figures: [Figure],
   frames: [Frame],
   key_heading: EntryId,
 ) -> Table {
   candidates = with_clipped(book, view, sightings, key_heading)
   place = find_key_heading(candidates, frames, key_heading) else return Table {}
   box = boxes.innermost(frames, place.row, place.start)
-  head = Area { view, sightings: candidates, frames, box }
+  head = Area { view, sightings: candidates, figures, frames, box }
   titles = head.cells(place.row).flat_map(cell => headings.split(view.screen, cell))
   spans = titles.map(heading => heading.span())
   key = spans.find_where(span => span.contains(place)) else panic("a message is in a cell")
 
-  body = Area { view, sightings, frames, box: box_under(head, place) else box }
+  body = Area { view, sightings, figures, frames, box: box_under(head, place) else box }
   lines = Layout { headings: spans, walls: head.walls(place.row), key }.lines(book, body)
   gaps = gutters.find(view.screen, spans, lines.flat_map(line => line.cells))
     + lines.flat_map(line => line.cursors(view.screen, key))
@@ -237,14 +253,16 @@ pub fn find(
 // alone, depends on the gaps around it. So when a table shows up more of those, it starts again.
 pub fn trace_all(
   book: Phrasebook,
-  take views: List<View>,
+  drawn: [View],
   frames: [List<Frame>],
   key_heading: EntryId,
 ) -> (List<List<Sighting>>, List<Table>) {
+  var views = copy drawn
   loop {
     sightings = tracing.trace(book, views)
     shown = List.filled_by(views.size, index => {
-      find(book, views[index], sightings[index], frames[index], key_heading)
+      figures = drawn[index].figures_given(sightings[index])
+      find(book, views[index], sightings[index], figures, frames[index], key_heading)
     })
 
     if shown.all(found => found.gaps.is_empty()) { return (sightings, shown) }
