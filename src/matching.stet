@@ -328,6 +328,21 @@ fn wraps_between(screen: Screen, tokens: [Token], spans: [Span]) -> List<Wrap> {
   wraps
 }
 
+// Where a value wraps, and its figures as they would be on one row.
+data Value { wraps: List<Wrap>, figures: List<Figure> }
+
+fn Value.new(
+  screen: Screen,
+  notation: Notation,
+  by_row: [Figure],
+  tokens: [Token],
+  spans: [Span],
+) -> Value {
+  wraps = wraps_between(screen, tokens, spans)
+  figures = wrapping.rejoined(screen, notation, figures_in(by_row, spans), wraps)
+  Value { wraps, figures: figures_in(figures, spans) }
+}
+
 // Whether this column of an area is inside an amount. So is the point of "Fr." before its digits,
 // which may be in the `next` areas.
 fn is_inside_amount(
@@ -378,21 +393,22 @@ fn Progress.read_value(
       is_whole = trial.read_text(screen, wording)
       if not is_whole and not trial.improves_on(best, screen, wording) { continue }
 
-      spans =
+      var spans =
         areas[..index].map(above => with_overrun(screen, above)) + [Span { ..area, end: column }]
-      var wraps = wraps_between(screen, tokens, spans)
-      values =
-        figures_in(wrapping.rejoined(screen, notation, figures_in(figures, spans), wraps), spans)
-      if values.size > names.size {
-        // These are the rows of a form, or the first is another column's.
+      var value = Value(screen, notation, figures, tokens, spans)
+
+      // With too many figures, it has taken in the rows of a form, or else the next column.
+      if index > 0 and value.figures.size > names.size {
         if index > max(jumps.size, 1) { continue }
-        if any at in @column..areas[0].end { screen.is_break(@row, at) } {
-          wraps.retain(wrap => wrap.row != @row or wrap.is_terminals(screen))
+        gap = screen.phrase_end(@row, @column)
+        if gap < spans[0].end {
+          spans[0] = with_overrun(screen, Span { row: @row, start: @column, end: gap })
+          value = Value(screen, notation, figures, tokens, spans)
         }
       }
 
-      trial.found.wraps.append(wraps)
-      trial.found.fillings.append(fill(screen, values, names, spans, is_open: false))
+      trial.found.wraps.append(value.wraps)
+      trial.found.fillings.append(fill(screen, value.figures, names, spans, is_open: false))
       if is_whole {
         self = trial
         return true

@@ -76,4 +76,5 @@ test "the amounts in a column stay separate, and so does one in the next column"
   expect quotes("Payez %s ici", "Payez\n5,00\n12\n450 ici") == "5,00/12/450"
   figures = figures_in("Payez %s ici", "Payez       3,00\nCHF 5,00 ici")
   expect figures.map(figure => figure.currency else "none") == ["none", "CHF"]
+  expect quotes("Payez %s ici", "Payez -CHF   3,00\n5,00 ici") == "3,00/-CHF 5,00"
 }
