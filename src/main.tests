@@ -1424,6 +1424,23 @@ test "a known loss is marked and counted as known, but the run still fails and s
   })
 }
 
+test "the report of a known loss says that the run failed and who was lost, and unfolds that step" {
+  with_french("Erreur 99", () => {
+    write_file(
+      "qa/plan",
+      `known fr lost its way: "Betrag" didn't appear within 10s` + "\n{plan_text}",
+    )
+    [overview, first, second] =
+      report_of("qa/plan").split_text("<details").list() else panic("not two steps")
+    expect overview.contains(
+      `<p class="bad">The run failed.<br>fr lost its way in Pay a claim, step 2.</p>`
+    )
+    expect overview.contains(`<td>fine</td><td class="bad">0 problems, 1 known</td>`)
+    expect first.starts_with(" >") and second.starts_with(" open")
+    expect second.contains("<small>0 problems, 1 known</small>")
+  })
+}
+
 // Chooses an item from a German and a Romansh menu, each of which waits for one of the `keys`. An
 // underlined letter is between < and >.
 fn check_menu(
