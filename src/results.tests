@@ -135,3 +135,19 @@ test "knowing a problem changes nothing in the report's screens and notes, but t
   expect versions.map(version => version.replace(" (known)", "")) == reported_versions(plain)
   expect versions.sum(version => version.count(" (known)")) == known.size
 }
+
+test "a report looks like a pass just when the run passes, and shows where each version was lost" {
+  reached = [3, each(0..=3), each(0..=3)]
+  wrong_step = each(0..=3)
+  known = printed_problems(judged(reached, wrong_step).summary()).filter(_ => each(false, true))
+  found = judged(reached, wrong_step, known)
+  parts = report.page(found).text().split_text("<details").list()
+  (overview, steps) = (parts[0], parts[1..])
+  expect overview.contains("The run failed") != found.has_passed()
+  expect overview.contains(`<td class="bad">`) != found.has_passed()
+  expect steps.any(step => step.starts_with(" open")) != found.has_passed()
+  for language, name in names {
+    expect overview.contains("{name} lost its way") == (reached[language] < 3)
+    if steps.get(reached[language]) is some(step) { expect step.starts_with(" open") }
+  }
+}
