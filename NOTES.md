@@ -1,7 +1,6 @@
 # Notes
 
 ## Open questions
-- Should a known `lost its way` let a run pass? The ticket for `known` lines says that known problems don't fail a run, but rule 6 says that such a run never passes, and the steps after the loss went unchecked. Rule 6 is kept. The loss is marked and counted as known, like any other problem, but the run exits with 1 and says why on standard error.
 - What if a screen marks a letter that no catalog gives an item's text? That may be a key that the program chose for itself, or a search's highlight. The ticket only names the catalogs' keys, so such a mark is ignored, and the catalog's key is pressed. The version could be stopped there instead.
 
 ## Rules that must always hold
@@ -10,7 +9,7 @@
 3. Text that a language's own catalog has is never called untranslated, even if another catalog has it too.
 4. Amounts are compared exactly. A difference in any digit is reported, and a difference in local formatting never is.
 5. A menu item is chosen by the key that the screen marks for it, or else by the one that its text has in the catalog, and never by a key that two of its items share.
-6. A run in which a version lost its way never passes.
+6. A run in which a version lost its way never passes, even if the loss is known.
 7. Lining amounts up never hides a difference in currency or sign.
 8. Versions that show the same money are never reported because they pad it differently.
 9. A message that two versions show is never absent from a third without a finding.
@@ -24,6 +23,7 @@
 17. A `known` line never removes a problem from the output or the report.
 18. A message gets the same findings with its own blank lines and indents as with plain line breaks.
 19. Wrapping a message never hides or invents a difference in an amount between its words.
+20. A failed run's report never looks like a pass.
 
 Rule 19 holds where the message is recognized, within README.md's limits. Rule 5 knows a mark only on a key that some catalog or the msgid gives that text. Rules 7 and 8 hold as far as a screen can settle what a dash or a currency belongs to. README.md's limits give the rules for the rest. Rule 10 holds where every version shows both labels, and for a figure on a label's own row. Rules 12 to 15 hold for a step with a `table` line, as README.md's limits read its table. Rule 14 holds as far as those limits can settle whose a dash, a currency or a group of digits is, and which space parts two columns. Rule 15 gives way where a cursor changes how an amount is read, as those limits say.
 
@@ -78,4 +78,5 @@ Rule 19 holds where the message is recognized, within README.md's limits. Rule 5
 - A finding about a whole row comes before those about its cells. Rows with equal keys share a finding if its words are the same. An empty cell is marked under its heading.
 - A `known` text is matched against the line as it's printed, where a control character or a direction mark is U+FFFD, and before ` (known)` is added. Spaces around the text are dropped, as for any value in a plan, and those inside it count.
 - A `known` text is listed as not found even if its problem is on a screen that a version didn't reach.
+- If all of a failed run's problems are known, standard error says that a loss failed it.
 - The report shows bold, underlined and reversed text, but not the program's colors.

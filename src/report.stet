@@ -68,13 +68,13 @@ fn version_html(results: Results, step: StepResult, language: LanguageId) -> Htm
   "<figure><figcaption>{name}</figcaption>{shown}<ul>{notes}</ul></figure>\n"
 }
 
-// A step with nothing to fix starts out folded.
+// A step starts out folded if it has nothing that fails the run.
 fn step_html(results: Results, step: StepResult, number: Int) -> Html {
   versions =
     List.filled_by(results.languages.size, language => version_html(results, step, language))
   tally = results.tally(results.problems_at(step))
   """
-    <details open={tally.others > 0}>
+    <details open={tally.others > 0 or step.has_loss()}>
     <summary>Step {number}: {step.title} <small>{tally.text()}</small></summary>
     <div class="screens">{versions}</div>
     </details>
@@ -82,9 +82,23 @@ fn step_html(results: Results, step: StepResult, number: Int) -> Html {
     """
 }
 
-fn tally_html(tally: Tally) -> Html {
-  if tally.others > 0 { return "<td class=\"bad\">{tally.text()}</td>" }
+fn tally_html(tally: Tally, is_lost: Bool) -> Html {
+  if tally.others > 0 or is_lost { return "<td class=\"bad\">{tally.text()}</td>" }
   if tally.known > 0 { "<td>{tally.text()}</td>" } else { "<td>fine</td>" }
+}
+
+// The counts alone would look like a pass if every loss is known.
+fn failure_html(results: Results) -> Html {
+  if results.has_passed() { return "" }
+  var losses = List<Html>()
+  for task in results.tasks {
+    for language, name in results.languages {
+      step = task.loss_of(language) else continue
+      losses.push("<br>{name} lost its way in {task.title}, step {step + 1}.")
+    }
+  }
+
+  "<p class=\"bad\">The run failed.{losses}</p>\n"
 }
 
 fn overview_html(results: Results) -> Html {
@@ -93,13 +107,14 @@ fn overview_html(results: Results) -> Html {
   for index, task in results.tasks {
     var cells = List<Html>()
     for language in 0..results.languages.size {
-      cells.push(tally_html(results.tally(results.problems_in(task, language))))
+      tally = results.tally(results.problems_in(task, language))
+      cells.push(tally_html(tally, is_lost: task.loss_of(language) is not none))
     }
 
     rows.push("<tr><th><a href=\"#task-{index + 1}\">{task.title}</a></th>{cells}</tr>\n")
   }
 
-  "<table><tr><th>Task</th>{headings}</tr>\n{rows}</table>"
+  "{failure_html(results)}<table><tr><th>Task</th>{headings}</tr>\n{rows}</table>"
 }
 
 fn not_found_html(texts: [Text]) -> Html {

@@ -202,6 +202,13 @@ fn all_known(found: [Finding], languages: [Text], known: Set<Text>) -> Bool {
   found.all(finding => known.has(finding_line(languages[finding.language], finding)))
 }
 
+pub fn StepResult.has_loss(self) -> Bool { @standings.any(standing => standing is :lost(_)) }
+
+// The position of the step where a version lost its way, if it did.
+pub fn TaskResult.loss_of(self, language: LanguageId) -> Int? {
+  @steps.find_where(step => step.standings[language] is :lost(_))
+}
+
 fn StepResult.is_reached_by_all(self) -> Bool {
   @standings.all(standing => standing is :arrived(_))
 }

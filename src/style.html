@@ -3,7 +3,7 @@ body { margin: 2rem; color: #1c1f24; background: #f7f7f5; font: 15px/1.45 system
 h2 { margin-top: 2.5rem; }
 table { border-collapse: collapse; background: #fff; }
 th, td { padding: .35rem .9rem; border: 1px solid #d5d5d0; text-align: left; }
-td.bad { color: #a4161a; font-weight: 600; }
+.bad { color: #a4161a; font-weight: 600; }
 details { margin: .6rem 0; }
 summary { cursor: pointer; font-weight: 600; }
 summary small { color: #5c6068; font-weight: 400; }
