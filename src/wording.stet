@@ -2,8 +2,9 @@
 import unicode
 import ./screen
 
-// How far down a message's own line breaks lead, and how far in the text after them starts.
-pub data Jump { rows: Int = 1, indent: Int = 0 }
+// How far down a message's own line breaks lead, and how far in the text after them starts. With
+// Ints, every Token would be larger, and tracing slower.
+pub data Jump { rows: u32 = 1, indent: u32 = 0 }
 
 // A `space` is one blank cell, and a `gap` is any number. A `hole` is where the program fills in a
 // value. It has the placeholder's name or position, which is the same in every language.
