@@ -2,7 +2,7 @@
 part matching_values
 
 import unicode
-import ./figures { Figure, Notation, is_currency, may_be_in_amount }
+import ./figures { Figure, Notation, has_currency, is_currency, may_be_in_amount }
 import ./screen { Screen, Span }
 import ./wording { Jump, Token, Wording }
 import ./wrapping { Wrap }

@@ -63,6 +63,11 @@ test "a message may wrap inside its box, even in a value" {
   expect best("Le dossier est clos", "x   │ Le dossier │\nest clos") == "Le dossier (wall)"
 }
 
+test "a value doesn't take in further rows that have no amount, or several" {
+  expect best("Dossier %s.", each("Dossier\n-------\nFin.", "Dossier\nFrais 5\nTotal 7."))
+    == "Dossier 1= (other)"
+}
+
 test "a message goes on over as many blank rows as it has, or fewer, within its walls" {
   message = "Clos.\n\nFrais dus."
   expect best(

@@ -126,9 +126,16 @@ fn next_area(screen: Screen, figures: [Figure], above: Span, place: Span) -> Spa
   widened_right(screen, figures, widened_left(screen, figures, area))
 }
 
+fn has_part_of_amount(screen: Screen, figures: [Figure], area: Span) -> Bool {
+  text = screen.text_in(area)
+  may_be_in_amount(text)
+    or not figures_in(figures, [area]).is_empty()
+    or text.words().any(word => has_currency(word) and may_be_in_amount(word))
+}
+
 // The phrases that a value may take up: one on this row, and one after each of the message's own
 // line breaks, or else on the next row. It also goes on past a row that the terminal has wrapped,
-// or that has just a part of an amount.
+// or that has a part of an amount.
 fn Progress.value_areas(self, screen: Screen, figures: [Figure], jumps: [Jump]) -> List<Span> {
   margin = @found.spans.map(span => span.start).min() else 0
   var areas: List<Span> = [first_area(screen, figures, @row, @column)], spare = max(jumps.size, 1)
@@ -136,7 +143,7 @@ fn Progress.value_areas(self, screen: Screen, figures: [Figure], jumps: [Jump]) 
     above = areas[areas.size - 1]
     is_full = screen.skip_blanks_back(above.row, screen.columns) >= screen.columns - 1
     is_free = (is_full and screen.runs_on(above.row, above.end, 0))
-      or (areas.size > 1 and may_be_in_amount(screen.text_in(above)))
+      or (areas.size > 1 and has_part_of_amount(screen, figures, above))
     if not is_free { spare -= 1 }
     if spare < 0 { return areas }
 
@@ -239,14 +246,14 @@ fn Progress.read_value(
         areas[..index].map(above => with_overrun(screen, above)) + [Span { ..area, end: column }]
       var value = Value(screen, notation, figures, tokens, spans)
 
-      // With too many figures, it has taken in the rows of a form, or else the next column.
-      if index > 0 and value.figures.size > names.size {
-        if index > max(jumps.size, 1) { continue }
-        gap = screen.phrase_end(@row, @column)
-        if gap < spans[0].end {
-          spans[0] = with_overrun(screen, Span { row: @row, start: @column, end: gap })
-          value = Value(screen, notation, figures, tokens, spans)
-        }
+      // Further rows are only for its amount. Those of a form would have more figures, or none.
+      if index > max(jumps.size, 1) and not (1 <= value.figures.size <= names.size) { continue }
+
+      // With too many figures, what follows a gap on its first row is another column's.
+      gap = screen.phrase_end(@row, @column)
+      if index > 0 and value.figures.size > names.size and gap < spans[0].end {
+        spans[0] = with_overrun(screen, Span { row: @row, start: @column, end: gap })
+        value = Value(screen, notation, figures, tokens, spans)
       }
 
       trial.found.wraps.append(value.wraps)

@@ -17,6 +17,11 @@ test "an amount is read and quoted across any rows between a message's words" {
   expect quotes("Payez %s ici", lines) == "-CHF 1 212,50"
 }
 
+test "so is one that has other words beside it in its value" {
+  lines = each("Payez -CHF\n1 212,50 net\nici", "Payez\nMeier -CHF\n1 212,50 ici")
+  expect quotes("Payez %s ici", lines) == "-CHF 1 212,50"
+}
+
 test "so is a date, a time, a dash that joins words, and what the message itself writes" {
   expect quotes("Payez le %s ici", "Payez le 08. 01.\n2027 ici") == "08. 01. 2027"
   expect quotes("Payez à %s ici", "Payez à 14 h\n30 ici") == ""
