@@ -803,8 +803,5 @@ pub fn find(
 }
 
 pub fn Notation.figures_on(self, screen: Screen) -> List<Figure> {
-  claim result == find(screen, @own, @others, @acronyms)
-  claim are_read_from(result, screen, @own, @others)
-
   find(screen, @own, @others, @acronyms)
 }

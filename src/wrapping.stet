@@ -99,6 +99,10 @@ pub fn rejoined(
   by_row: [Figure],
   wraps: [Wrap],
 ) -> List<Figure> {
+  // A figure is only read again if it's on a row that a wrap leads from or to.
+  claim every figure in by_row { rows_of(wraps).has(figure.digits.row) or result.has(figure) }
+  claim if wraps.is_empty() { result == by_row }
+
   if wraps.is_empty() { return copy by_row }
   rows = rows_of(wraps)
   var found = by_row.filter(figure => not rows.has(figure.digits.row))
