@@ -36,7 +36,7 @@ Rule 19 holds where the message is recognized, within README.md's limits. Rule 5
 - At the end of a task, a version gets SIGHUP. A second later, it and all that it started are killed.
 - A version gets TERM=xterm-256color unless the plan sets it, and doesn't inherit COLUMNS or LINES.
 - A fuzzy or blank translation counts as none, as it does in gettext. So its message is reported as untranslated even if the msgid happens to be right, such as "Total".
-- Text is matched with its case. A message may wrap over rows. It goes on over as many blank rows as it has itself, or fewer, and a line may start as far right as its own indent takes it. One with no letters isn't traced.
+- Text is matched with its case. A message may wrap over rows. It goes on over as many blank rows as it has itself, or fewer, and a line that it indents may start anywhere between the same walls. One with no letters isn't traced.
 - Text that's in no catalog is taken for data. So is another language's word among other words, unless some version shows that message translated, or it has a marked key.
 - For a finding that a message is missing, a version doesn't count as showing it among words that no catalog has, since there it may be part of a name. Unless every other version shows it, the finding lists those that do, in the plan's order.
 - A language's own text with dots after it, such as `Total…`, isn't untranslated. It's only clipped if the other screens point to a longer message that begins with it.

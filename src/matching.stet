@@ -54,8 +54,8 @@ fn continuations(screen: Screen, row: Int, end: Int, jump: Jump) -> List<Span> {
     columns.push(column)
   }
 
-  for column in end..end + jump.indent {
-    if screen.is_wall(row, column) { break }
+  for column in end..screen.columns {
+    if not jump.is_indented or screen.is_wall(row, column) { break }
     columns.push(column)
   }
 
@@ -85,7 +85,7 @@ fn jumps_in(tokens: [Token]) -> List<Jump> {
 fn longest(jumps: [Jump]) -> Jump {
   Jump {
     rows: jumps.map(jump => jump.rows).max() else 1,
-    indent: jumps.map(jump => jump.indent).max() else 0,
+    is_indented: jumps.any(jump => jump.is_indented),
   }
 }
 

@@ -82,8 +82,9 @@ test "a message goes on over as many blank rows as it has, or fewer, within its 
   expect best("Clos.\n\n%s dus.", "a  Clos.\nb\nc  12 dus.") == "Clos./dus. 1= 1=12"
 }
 
-test "a line may start as far right as its own indent takes it, within its walls" {
+test "an indented line may start beyond the end of the one before, within its walls" {
   expect best("Choix:\n\tun ici\n\t\tdeux", "Choix:\n\tun ici\n\t\tdeux") == "Choix:/un ici/deux"
+  expect best("Votre choix:\n un", "     Votre choix:\n      un", 14) == "Votre cho/ix:/un"
   expect best("Choix:\nun ici", "Choix:\n\tun ici") == "Choix: (other)"
   expect best("Choix:\n\tun ici", "Choix: │\n       │un ici") == "Choix: (wall)"
 }

@@ -2,9 +2,9 @@
 import unicode
 import ./screen
 
-// How far down a message's own line breaks lead, and how far in the text after them starts. With
-// Ints, every Token would be larger, and tracing slower.
-pub data Jump { rows: u32 = 1, indent: u32 = 0 }
+// How far down a message's own line breaks lead, and whether the text after them is indented. With
+// an Int, every Token would be larger, and tracing slower.
+pub data Jump { rows: u32 = 1, is_indented: Bool = false }
 
 // A `space` is one blank cell, and a `gap` is any number. A `hole` is where the program fills in a
 // value. It has the placeholder's name or position, which is the same in every language.
@@ -62,16 +62,11 @@ fn brace_placeholder(chars: [Char], start: Int) -> Placeholder? {
   Placeholder { name: if name.is_empty() { none } else { name }, end: close + 1 }
 }
 
-const tab_width = 8
-
 fn push_blank(edit tokens: List<Token>, char: Char) {
   last = tokens.size - 1
   match (tokens.last() else return, char) {
     (:line_break(jump), '\n') => tokens[last] = :line_break(Jump { rows: jump.rows + 1 })
-    (:line_break(jump), _) => {
-      indent = jump.indent + if char == '\t' { tab_width } else { 1 }
-      tokens[last] = :line_break(Jump { ..jump, indent })
-    }
+    (:line_break(jump), _) => tokens[last] = :line_break(Jump { ..jump, is_indented: true })
     (:space | :gap, '\n') => tokens[last] = :line_break(Jump {})
     (:space | :gap, _) => tokens[last] = :gap
     (_, '\n') => tokens.push(:line_break(Jump {}))
