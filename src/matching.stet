@@ -64,7 +64,8 @@ fn continuations(screen: Screen, row: Int, end: Int, jump: Jump) -> List<Span> {
       column => screen.is_break(below, column - 1) and not screen.is_break(below, column)
     )
     left = screen.skip_blanks(below, 0)
-    if end == screen.columns and left < end { starts.push_unique(left) }
+    is_overrun = end == screen.columns or screen.runs_on(row, end, 0)
+    if is_overrun and left < screen.columns { starts.push_unique(left) }
     places.append(starts.map(start => Span { row: below, start, end: start }))
     if screen.skip_blanks(below, screen.phrase_start(row, end)) < end { break }
   }

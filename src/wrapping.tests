@@ -59,6 +59,10 @@ test "the terminal's break counts as nothing, even at either end of a message" {
   expect figure.text == if message == "Payez %s." { "-Fr. 1 212,50" } else { "-CHF 1 212,50" }
 }
 
+test "the terminal may wrap a row after a space, and beyond a wall" {
+  expect quotes("Payez %s ici", "a │Payez -CHF 200 ici", 14) == "-CHF 200"
+}
+
 test "a row that's just full isn't wrapped by the terminal" {
   expect quotes("Payez %s ici", "Payez 12\n34 ici", 8) == "12/34"
   expect quotes("Payez %s ici", "Payez 1234 ici", 8) == "1234"
