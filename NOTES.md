@@ -25,7 +25,7 @@
 19. Wrapping a message never hides or invents a difference in an amount between its words.
 20. A failed run's report never looks like a pass.
 
-Rule 19 holds where the message is recognized, within README.md's limits. Rule 5 knows a mark only on a key that some catalog or the msgid gives that text. Rules 7 and 8 hold as far as a screen can settle what a dash or a currency belongs to. README.md's limits give the rules for the rest. Rule 10 holds where every version shows both labels, and for a figure on a label's own row. Rules 12 to 15 hold for a step with a `table` line, as README.md's limits read its table. Rule 14 holds as far as those limits can settle whose a dash, a currency or a group of digits is, and which space parts two columns. Rule 15 gives way where a cursor changes how an amount is read, as those limits say.
+Rule 5 knows a mark only on a key that some catalog or the msgid gives that text. Rules 7 and 8 hold as far as a screen can settle what a dash or a currency belongs to. README.md's limits give the rules for the rest. Rule 10 holds where every version shows both labels, and for a figure on a label's own row. Rules 12 to 15 hold for a step with a `table` line, as README.md's limits read its table. Rule 14 holds as far as those limits can settle whose a dash, a currency or a group of digits is, and which space parts two columns. Rule 15 gives way where a cursor changes how an amount is read, as those limits say. Rule 19 holds where the message is recognized whole, within those limits.
 
 ## Other rules
 - A plan may have any number of languages from two up. They run at the same time, and the tasks run one after another.
@@ -36,7 +36,7 @@ Rule 19 holds where the message is recognized, within README.md's limits. Rule 5
 - At the end of a task, a version gets SIGHUP. A second later, it and all that it started are killed.
 - A version gets TERM=xterm-256color unless the plan sets it, and doesn't inherit COLUMNS or LINES.
 - A fuzzy or blank translation counts as none, as it does in gettext. So its message is reported as untranslated even if the msgid happens to be right, such as "Total".
-- Text is matched with its case. A message may wrap over rows. It goes on over as many blank rows as it has itself, or fewer, and a line that it indents may start anywhere between the same walls. One with no letters isn't traced.
+- Text is matched with its case. A message with no letters isn't traced. Any other may wrap over rows. It goes on over as many blank rows as it has itself, or fewer, and a line that it indents may start anywhere between the same walls.
 - Text that's in no catalog is taken for data. So is another language's word among other words, unless some version shows that message translated, or it has a marked key.
 - For a finding that a message is missing, a version doesn't count as showing it among words that no catalog has, since there it may be part of a name. Unless every other version shows it, the finding lists those that do, in the plan's order.
 - A language's own text with dots after it, such as `Total…`, isn't untranslated. It's only clipped if the other screens point to a longer message that begins with it.
@@ -53,7 +53,7 @@ Rule 19 holds where the message is recognized, within README.md's limits. Rule 5
 - The versions outside the majority are blamed for a figure. Without a majority, all are.
 - 12.5 equals 12.50, .50 equals 0.50 if no text touches its point, and the Swiss 12.– or 12.-- equals 12. CHF, Fr., fr., Fr, SFr., sFr. and sFr are one currency, and so are USD, $, US$ and $US. EUR and GBP are known too. A version may leave the currency out.
 - Padding is spaces, colons, square brackets, stars, underscores and dots. A full stop isn't padding. A single dot before digits is a decimal mark in `CHF .50`, and padding in `CHF .200.00`.
-- Between a message's words, a figure is read as if its rows were one, with one space for the program's break and nothing for the terminal's. A break is the terminal's only if text ran past the last column, with no wall in between. That includes a date, a time, and a sign or currency in the message's own text. The message's own line breaks part figures. A figure is on the row where its digits begin, and the report marks it on all of its rows.
+- Between a message's words, a figure is read as if its rows were one, with one space for the program's break and nothing for the terminal's. That goes for a date or a time too, and for a sign or currency in the message's own text. A break is the terminal's only if text ran past the last column, with no wall in between. The message's own line breaks part figures. A figure is on the row where its digits begin, and the report marks it on all of its rows.
 - Otherwise a currency may be any amount of padding from its amount, on the same row, with nothing else but a sign between them. It belongs to the amount after it, unless it stands at most one space after an amount that has no currency before it. With no amount after it, it belongs to the one before. An amount has one currency at most.
 - A minus that touches the front of an amount's currency, or stands between that currency and the digits, is the amount's sign, whatever the padding. So are parentheses, in a language that uses them, and a minus that touches the amount's brackets or fill, as in `-[  200.00]`, `-***200.00` or `[200.00]-`. A dash that joins words is no minus, as in `Total-CHF 5`, `50-CHF-Gutschein` or `4711 - Fr. Meier`. Nor is the one in `[10]-[20]` or `[-] 200.00`.
 - Three capitals are themselves a message if any catalog or msgid has them as a whole text, with or without punctuation, as in `TVA :`. In a table's key column, other capitals that follow a minus are part of the key, as a currency is.

@@ -8,12 +8,12 @@ Unless a case says otherwise, the plan is like the first in examples.jsonl: de, 
 
 ### Bugs
 
-**1. A minus is lost before `US$`, `sFr.` or `Fr`, so a debit passes as a credit.**
+**1. A minus is lost before `US$`, `sFr.` or `Fr`, so a debit passes as a credit.** Since fixed.
 - Input: at `Payout`, de, it and rm show `-US$ 200.00`, and fr shows `US$ 200.00`. The same goes for `-sFr. 200.00`, `-Fr 200.00` and `-JPY 200.00`.
 - Right: a figure finding for fr, as there is with `-SFr. 200.00`. The amounts differ by 400, and SPEC.md says that they're compared exactly. README.md's limits say that other currencies aren't compared, but not that they hide the sign.
 - Seen: no problems, and exit 0. And if fr rightly shows `-200,00 $US`, it's blamed: `this has -200,00 where de has 200.00`.
 
-**2. A message with a blank line in it is never recognized whole.**
+**2. A message with a blank line in it is never recognized whole.** Since fixed.
 - Input: the msgid is `Closed.\n\nThe fee is due.`, with these texts, each printed as it's written.
 
       de  Der Fall ist abgeschlossen.\n\nDie Gebühr ist fällig.
@@ -45,7 +45,7 @@ These follow from README.md or NOTES.md, or may be meant. I saw each one, and ea
 
 A real fault passes, with exit 0:
 - **`varies` can cover another label's amount.** With `varies Claim %s`, `Fall 17 - Auszahlung: 200.00` passes against `Dossier 18 - Versement: 900,00`, since a value runs on to a gap of two spaces. README.md's limits only warn of a figure one space after the value.
-- **A blank row under the headings empties a table, with no warning.** Below it, `Meier 200`, `Favre 300` passes against `Favre 200`, `Meier 300`. The same rows in another order are reported.
+- **A blank row under the headings empties a table, with no warning.** Below it, `Meier 200`, `Favre 300` passes against `Favre 200`, `Meier 300`. The same rows in another order are reported. Since fixed.
 - **A `known` line can hide new damage.** A border's line names only its first broken row. With `… is broken on row 3` known, the box may break on row 4 too.
 - **A currency is only compared right beside its amount.** `Auszahlung (CHF)   200` passes against `Versement (EUR)   200`. So do the headings `Betrag in CHF` and `Montant en EUR`, and `2 Mio. CHF` against `2 mio. EUR`. `CHF 10` passes against `US$ 10`, `10 euros` or `10%`.
 - **A translation may drop an amount.** `Des frais sont dus` passes against `Die Gebühr beträgt CHF 250.00`, as if it had spelled the figure out. Two figures in a message's own text may also be swapped.
@@ -77,7 +77,7 @@ I couldn't see the report in a browser, since there was none. The plan is the fi
 
 ### Bugs
 
-**5. An amount that wraps loses its minus, or becomes two figures.**
+**5. An amount that wraps loses its minus, or becomes two figures.** Since fixed.
 - Input: de, it and rm show `We pay %s today.` in their own words, with `CHF 200.00` on one row. fr has a debit, which its program wraps at a space:
 
       │ Nous versons ce jour -CHF    │
@@ -87,7 +87,7 @@ I couldn't see the report in a browser, since there was none. The plan is the fi
 - Seen: no problems, and exit 0. And if all four rightly show `-CHF 200.00`, fr is blamed: `this has 200,00 where de has -CHF 200.00`.
 - A right amount also fails if the row ends among its digits. With `amounts 1 234,50` (a plain space), `1` above `200,00` gets `this has 1 where de has 1’200.00`. So does an amount that the terminal wraps at column 80, as in `this has 12’45 where fr has 12 450,35`.
 
-**6. A clash is missed, and the key of another item is pressed, if an item has a different key from the one in its own catalog.**
+**6. A clash is missed, and the key of another item is pressed, if an item has a different key from the one in its own catalog.** Since fixed.
 - Input: a curses menu underlines its keys. rm has `Status` for the heading `Status`, and `&Stampar` for `&Print`. It has no translation of the item `&Status`, so it shows the German `&Status`, above `Stampar`. Both have the S underlined. The task is `see Claim`, `choose &Print`, `see Receipt`, and either item leads to a receipt.
 - Right: `rm clashing shortcut`, and rm stops without pressing the key (rule 5). NOTES.md says that an untranslated item has the key of the text that's shown.
 - Seen: rm is sent `s` and runs Status. There are no problems, and it exits with 0.
@@ -151,7 +151,7 @@ A key may be pressed for the wrong item:
 - **A slow version gets a key that was found on its last screen.** After `press enter`, fr takes a second to draw. `choose &Pay` finds the item on the old screen, and its key goes to the new one, where the other versions stop.
 
 A real fault passes, with exit 0:
-- **A wrapped currency isn't compared.** In bug 5's box, `EUR` above `200,00` passes against `CHF 200.00`.
+- **A wrapped currency isn't compared.** In bug 5's box, `EUR` above `200,00` passes against `CHF 200.00`. Since fixed.
 - **A table is empty if its first key is also a menu item's text,** such as `Glas` where the catalog has `&Glas`. There's no warning, and amounts under the wrong headings then pass.
 - **A label that's cut in all but the German version can pass,** since only one screen then shows it. That's so if it loses its front, as in `onne assurée`, or a value in small letters overwrites its end, as in `Personne assuanna@example.ch`.
 - **Outside a table, messages may change places.** `Payout Yes` and `Excess No` pass against `Payout No` and `Excess Yes`.

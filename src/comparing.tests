@@ -899,6 +899,12 @@ test "the terminal's break in a message changes no finding" (
   expect found_in_sentence(sentence, wrapped) == found_in_sentence(sentence, text)
 }
 
+test "a finding marks an amount on each of its rows" {
+  screens = ["Bitte 5.00 jetzt zahlen", "Payez -CHF\n5,00 maintenant", "Pagare 5,00 subito"]
+  [finding] = compare(book_of(sentences), views_of(screens), Exemptions {}) else panic("not one")
+  expect finding.spans == [Span { row: 1, start: 0, end: 4 }, Span { row: 0, start: 6, end: 10 }]
+}
+
 test "a finding about a currency names it just once, however the amount is drawn" (
   drawing: Drawing,
 ) {

@@ -1,9 +1,9 @@
 #!/usr/bin/env python3
 """Checks full 200x60 screens against four catalogs of 10,000 messages, with one wrong amount.
 
-Then it does the same with a table that fills the screen, in another order in each version, and
-with one whose columns are one space apart, and which has a cursor. Last, it accepts that table's
-problem among 100,000 known texts.
+Then it does the same with amounts that wrap inside messages, with a table that fills the screen,
+in another order in each version, and with one whose columns are one space apart, and which has a
+cursor. Last, it accepts that table's problem among 100,000 known texts.
 """
 import os
 import random
@@ -11,6 +11,7 @@ import subprocess
 
 LANGUAGES = ["de", "fr", "it", "rm"]
 MESSAGES = 10_000
+PAY = {"de": ("Bitte", "zahlen"), "fr": ("Payez", "ici"), "it": ("Pagare", "qui"), "rm": ("Pajar", "qua")}
 random.seed(1)
 
 
@@ -33,6 +34,17 @@ def screen(language, texts):
             cells.append(f" {texts[index]:28}{amount:>18} ")
         rows.append("│" + "".join(cells).ljust(198) + "│")
     return "\n".join(rows + ["└" + "─" * 198 + "┘"])
+
+
+def wrapped(language, texts):
+    """Eight columns of messages, each of which wraps after its amount's currency."""
+    rows = []
+    for row in range(29):
+        places = range(row * 8, row * 8 + 8)
+        signs = ["" if (language, place) == ("it", 100) else "-" for place in places]
+        rows.append("│".join(f"{texts[0]} {sign}CHF".ljust(23) for sign in signs))
+        rows.append("│".join(f"{place}.50 {texts[1]}".ljust(23) for place in places))
+    return "\n".join(rows)
 
 
 def table(language, texts, is_tight):
@@ -78,6 +90,7 @@ for language in LANGUAGES:
     texts = invent_messages()
     with open(f"{language}.po", "w", encoding="utf-8") as file:
         file.writelines(f'msgid "{id}"\nmsgstr "{text}"\n' for id, text in zip(ids, texts))
+        file.write('msgid "Pay %s"\nmsgstr "{} %s {}"\n'.format(*PAY[language]))
     with open(f"{language}.txt", "w", encoding="utf-8") as file:
         file.write(screen(language, texts))
     catalogs[language] = texts
@@ -91,6 +104,12 @@ check(
     plan + "task Look\n" + "".join(f"see {id}\n" for id in ids[:201]),
     f'it figure: at "{ids[100]}", this has 1\'234\'567.01',
 )
+
+for language in LANGUAGES:
+    with open(f"{language}.txt", "w", encoding="utf-8") as file:
+        file.write(wrapped(language, PAY[language]))
+
+check(plan + "task Pay\nsee Pay %s\n", 'it figure: at "Pay %s", this has 100.50 where de has -CHF 100.50')
 
 for is_tight in [False, True]:
     for language, texts in catalogs.items():
