@@ -1,8 +1,18 @@
 // Finds where a message's values are, on one row or over several.
 part of matching
 
+// The figures that overlap these spans, each of which is on a row of its own. `figures` are in
+// reading order.
 fn figures_in(figures: [Figure], spans: [Span]) -> List<Figure> {
-  figures.filter(figure => spans.any(span => figure.span.overlaps(span)))
+  spans.flat_map(span => {
+    start = figures.partition_point(
+      figure => (figure.span.row, figure.span.end) <= (span.row, span.start)
+    )
+    end = figures.partition_point(
+      figure => (figure.span.row, figure.span.start) < (span.row, span.end)
+    )
+    copy figures[start..max(start, end)]
+  })
 }
 
 // Divides some spans among holes that have no text between them. They can only be told apart if
@@ -133,19 +143,39 @@ fn has_part_of_amount(screen: Screen, figures: [Figure], area: Span) -> Bool {
     or text.words().any(word => has_currency(word) and may_be_in_amount(word))
 }
 
+// How many of an area's figures can't be the first digits of an amount that goes on in the next
+// row.
+fn finished_figures(figures: [Figure], area: Span) -> Int {
+  figures_in(figures, [area]).count(figure => {
+    figure.digits.end < area.end or figure.text.contains(".") or figure.text.contains(",")
+  })
+}
+
 // The phrases that a value may take up: one on this row, and one after each of the message's own
 // line breaks, or else on the next row. It also goes on past a row that the terminal has wrapped,
 // or that has a part of an amount.
-fn Progress.value_areas(self, screen: Screen, figures: [Figure], jumps: [Jump]) -> List<Span> {
+fn Progress.value_areas(
+  self,
+  screen: Screen,
+  figures: [Figure],
+  jumps: [Jump],
+  holes: Int,
+) -> List<Span> {
   margin = @found.spans.map(span => span.start).min() else 0
   var areas: List<Span> = [first_area(screen, figures, @row, @column)], spare = max(jumps.size, 1)
+  var finished = 0
   loop {
     above = areas[areas.size - 1]
     is_full = screen.skip_blanks_back(above.row, screen.columns) >= screen.columns - 1
     is_free = (is_full and screen.runs_on(above.row, above.end, 0))
       or (areas.size > 1 and has_part_of_amount(screen, figures, above))
     if not is_free { spare -= 1 }
-    if spare < 0 { return areas }
+
+    // This only saves time in a column of amounts. It allows for a date, whose parts may count as
+    // two.
+    finished += finished_figures(figures, above)
+    has_too_many = areas.size > max(jumps.size, 1) and finished > 2 * holes
+    if spare < 0 or has_too_many { return areas }
 
     // What's left of the message is more likely to be another column.
     places = continuations(screen, above.row, above.end, longest(jumps))
@@ -188,8 +218,11 @@ fn Value.new(
   spans: [Span],
 ) -> Value {
   wraps = wraps_between(screen, tokens, spans)
-  figures = wrapping.rejoined(screen, notation, figures_in(by_row, spans), wraps)
-  Value { wraps, figures: figures_in(figures, spans) }
+  if wraps.is_empty() { return Value { wraps, figures: figures_in(by_row, spans) } }
+  Value {
+    wraps,
+    figures: figures_in(wrapping.figures_across(screen, notation, spans, wraps), spans),
+  }
 }
 
 // Whether this column of an area is inside an amount. So is the point of "Fr." before its digits,
@@ -226,7 +259,7 @@ fn Progress.read_value(
 ) -> Bool {
   tokens = tokens_before(wording.tokens, @token)
   jumps = jumps_in(tokens)
-  areas = @value_areas(screen, figures, jumps)
+  areas = @value_areas(screen, figures, jumps, names.size)
   var best = self
   best.found.fillings.append(fill(screen, figures, names, areas[..1], is_open: true))
   best.column = areas[0].end
@@ -305,7 +338,11 @@ fn Match.add_open_value(
     [above, span]
   }
 
-  @fillings.append(
-    fill(screen, wrapping.rejoined(screen, notation, [], [overrun]), names, spans, is_open: true)
-  )
+  values = if names.size > 1 {
+    wrapping.figures_across(screen, notation, spans, [overrun])
+  } else {
+    []
+  }
+
+  @fillings.append(fill(screen, values, names, spans, is_open: true))
 }

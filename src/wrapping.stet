@@ -47,10 +47,10 @@ fn parts_of(screen: Screen, wraps: [Wrap], row: Int) -> List<Span> {
   List.filled_by(columns.size - 1, at => Span { row, start: columns[at], end: columns[at + 1] })
 }
 
-// Each cell on the wraps' rows is in just one line.
-fn lines_of(screen: Screen, wraps: [Wrap]) -> List<Line> {
+// Takes parts of rows in reading order, and puts each in just one line.
+fn lines_of(screen: Screen, parts: [Span], wraps: [Wrap]) -> List<Line> {
   var lines = List<Line>()
-  for part in rows_of(wraps).flat_map(row => parts_of(screen, wraps, row)) {
+  for part in parts {
     before = lines.find_where(line => line.wrap_to(part, wraps) is not none)
     if before is none { lines.push(Line {}) }
     edit line = lines[before else (lines.size - 1)]
@@ -91,6 +91,30 @@ fn part_on(row: Int, parts: [Span]) -> Span {
     else panic("a figure's span and extent have its digits")
 }
 
+fn read_across(screen: Screen, notation: Notation, parts: [Span], wraps: [Wrap]) -> List<Figure> {
+  lines_of(screen, parts, wraps).flat_map(line => {
+    notation.figures_on(Screen.of_row(line.cells)).map(figure => line.place(figure))
+  })
+}
+
+// The figures of just one value, which has a span on each of its rows, and of the words before it.
+pub fn figures_across(
+  screen: Screen,
+  notation: Notation,
+  spans: [Span],
+  wraps: [Wrap],
+) -> List<Figure> {
+  exact = wraps.map(wrap => wrap.exact(screen))
+  parts = spans.map(span => Span {
+    row: span.row,
+    start: exact.first_where(wrap => wrap.row == span.row - 1)?.start
+      else screen.phrase_start(span.row, span.start),
+    end: exact.first_where(wrap => wrap.row == span.row)?.end else span.end,
+  })
+
+  read_across(screen, notation, parts, exact)
+}
+
 // Takes a screen's figures as they were read row by row, and reads those on the wraps' rows again.
 // Returns them all in reading order.
 pub fn rejoined(
@@ -105,10 +129,9 @@ pub fn rejoined(
 
   if wraps.is_empty() { return copy by_row }
   rows = rows_of(wraps)
-  var found = by_row.filter(figure => not rows.has(figure.digits.row))
-  for line in lines_of(screen, wraps.map(wrap => wrap.exact(screen))) {
-    found.append(notation.figures_on(Screen.of_row(line.cells)).map(figure => line.place(figure)))
-  }
-
+  exact = wraps.map(wrap => wrap.exact(screen))
+  parts = rows.flat_map(row => parts_of(screen, exact, row))
+  found = by_row.filter(figure => not rows.has(figure.digits.row))
+    + read_across(screen, notation, parts, exact)
   found.sorted_by(figure => (figure.span.row, figure.span.start))
 }
