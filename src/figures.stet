@@ -61,22 +61,42 @@ const currencies: List<(Text, Text)> = [
   ("£", "GBP"),
 ]
 
+const currency_words: List<Text> =
+  currencies.map(((spelling, _)) => spelling.replace(".", "").replace("$", ""))
+
+const currency_symbols: List<Char> = currencies.filter_map(
+  ((spelling, _)) => if spelling.char_list() is [symbol] { symbol } else { none }
+)
+
 pub fn is_currency(text: Str) -> Bool { currencies.any(((spelling, _)) => spelling == text) }
 
 pub fn has_currency(text: Str) -> Bool {
   currencies.any(((spelling, _)) => text.contains(spelling))
 }
 
-// Whether a text has only what an amount may: digits, marks, signs, padding and currencies.
-pub fn may_be_in_amount(text: Str) -> Bool {
-  var rest = Text(text)
-  for (spelling, _) in currencies { rest = rest.replace(spelling, " ") }
-  rest.char_list().chunks_by(char => unicode.is_upper(char)).all(run => {
-    if unicode.is_upper(run[0]) { return run.size == 3 }
-    run.all(
-      char => char.is_digit() or char.is_space() or is_mark(char) or is_sign(char) or is_fill(char)
-    )
-  })
+// Whether a span has only what an amount may: digits, marks, signs, padding and currencies.
+pub fn may_be_in_amount(screen: Screen, span: Span) -> Bool {
+  every column in span.start..span.end {
+    char = screen.char_at(span.row, column)
+    char.is_digit()
+      or char.is_space()
+      or is_mark(char)
+      or is_sign(char)
+      or is_fill(char)
+      or is_in_currency(screen, span.row, column)
+  }
+}
+
+// Whether a cell is in a currency's spelling, or in a word of three capitals.
+pub fn is_in_currency(screen: Screen, row: Int, column: Int) -> Bool {
+  char = screen.char_at(row, column)
+  if not unicode.is_letter(char) { return currency_symbols.has(char) }
+  var start = column, end = column
+  while screen.is_letter(row, start - 1) { start -= 1 }
+  while screen.is_letter(row, end) { end += 1 }
+  if not (2 <= end - start <= 3) { return false }
+  (end - start == 3 and every at in start..end { unicode.is_upper(screen.char_at(row, at)) })
+    or currency_words.has(screen.text_in(Span { row, start, end }))
 }
 
 // Whether the figure's quote has its currency, as it does if the minus comes before that.

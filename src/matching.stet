@@ -2,7 +2,7 @@
 part matching_values
 
 import unicode
-import ./figures { Figure, Notation, has_currency, is_currency, may_be_in_amount }
+import ./figures { Figure, Notation, is_currency, is_in_currency, may_be_in_amount }
 import ./screen { Screen, Span }
 import ./wording { Jump, Token, Wording }
 import ./wrapping { Wrap }
@@ -42,32 +42,38 @@ fn is_word_edge(screen: Screen, row: Int, column: Int) -> Bool {
     or (unicode.is_lower(before) and unicode.is_upper(after))
 }
 
+fn starts_phrase(screen: Screen, row: Int, column: Int) -> Bool {
+  not screen.is_blank(row, column)
+    and not screen.is_wall(row, column)
+    and screen.is_break(row, column - 1)
+}
+
 // The places on later rows where text that ends here may go on, nearest first. They're the starts
 // of phrases within the same walls, or the left edge if the terminal wrapped the line. The
 // message's own `jump` may take it over rows that are blank below it, and further right.
 fn continuations(screen: Screen, row: Int, end: Int, jump: Jump) -> List<Span> {
   var places = List<Span>()
   if not screen.is_break(row, end) { return places }
-  var columns = List<Int>()
-  for column in reverse 0..end {
-    if screen.is_wall(row, column) { break }
-    columns.push(column)
-  }
-
-  for column in end..screen.columns {
-    if not jump.is_indented or screen.is_wall(row, column) { break }
-    columns.push(column)
-  }
-
+  var left = end, right = end
+  while not screen.is_wall(row, left - 1) { left -= 1 }
+  while jump.is_indented and not screen.is_wall(row, right) { right += 1 }
   for below in row + 1..=row + jump.rows {
-    var starts = columns.filter(
-      column => screen.is_break(below, column - 1) and not screen.is_break(below, column)
-    )
-    left = screen.skip_blanks(below, 0)
-    is_overrun = end == screen.columns or screen.runs_on(row, end, 0)
-    if is_overrun and left < screen.columns { starts.push_unique(left) }
-    places.append(starts.map(start => Span { row: below, start, end: start }))
-    if screen.skip_blanks(below, screen.phrase_start(row, end)) < end { break }
+    for column in reverse left..end {
+      if starts_phrase(screen, below, column) { places.push(Span.at(below, column)) }
+    }
+
+    for column in end..right {
+      if starts_phrase(screen, below, column) { places.push(Span.at(below, column)) }
+    }
+
+    if end == screen.columns or screen.runs_on(row, end, 0) {
+      first = screen.skip_blanks(below, 0)
+      if first < screen.columns { places.push_unique(Span.at(below, first)) }
+    }
+
+    if below < row + jump.rows and screen.skip_blanks(below, screen.phrase_start(row, end)) < end {
+      break
+    }
   }
 
   places

@@ -85,17 +85,12 @@ fn phrase_before(screen: Screen, figures: [Figure], row: Int, column: Int) -> Sp
 // Whether the gap between two phrases may be the padding of an amount that wraps, as in "CHF  -".
 // Its row then has too little of it for a figure's extent to say so.
 fn may_be_padding(screen: Screen, figures: [Figure], before: Span, after: Span) -> Bool {
-  word = screen.text_in(after).words().first() else return false
-  are_two_amounts = not figures_in(figures, [before]).is_empty()
-    and figures.any(figure => figure.extent.overlaps(Span {
-      ..after,
-      end: after.start + word.char_count(),
-    }))
-
-  not before.is_empty()
-    and may_be_in_amount(screen.text_in(before))
-    and may_be_in_amount(word)
-    and not are_two_amounts
+  if before.is_empty() or after.is_empty() or not may_be_in_amount(screen, before) { return false }
+  var word = Span { ..after, end: after.start }
+  while word.end < after.end and not screen.is_blank(word.row, word.end) { word.end += 1 }
+  may_be_in_amount(screen, word)
+    and (figures_in(figures, [before]).is_empty()
+      or not figures.any(figure => figure.extent.overlaps(word)))
 }
 
 fn widened_left(screen: Screen, figures: [Figure], area: Span) -> Span {
@@ -119,9 +114,9 @@ fn widened_right(screen: Screen, figures: [Figure], area: Span) -> Span {
 // The phrase where a value starts. If there's none, it's empty and right at this column.
 fn first_area(screen: Screen, figures: [Figure], row: Int, column: Int) -> Span {
   phrase = phrase_after(screen, figures, row, column)
-  if phrase.is_empty() { return Span { row, start: column, end: column } }
+  if phrase.is_empty() { return Span.at(row, column) }
   wide = widened_right(screen, figures, phrase)
-  if may_be_in_amount(screen.text_in(wide)) { wide } else { phrase }
+  if may_be_in_amount(screen, wide) { wide } else { phrase }
 }
 
 // The phrase at the `place` where a value goes on from `above`. If the terminal has wrapped it,
@@ -136,11 +131,13 @@ fn next_area(screen: Screen, figures: [Figure], above: Span, place: Span) -> Spa
   widened_right(screen, figures, widened_left(screen, figures, area))
 }
 
+// Whether an area has just a part of an amount, or has one at either end.
 fn has_part_of_amount(screen: Screen, figures: [Figure], area: Span) -> Bool {
-  text = screen.text_in(area)
-  may_be_in_amount(text)
-    or not figures_in(figures, [area]).is_empty()
-    or text.words().any(word => has_currency(word) and may_be_in_amount(word))
+  may_be_in_amount(screen, area)
+    or is_in_currency(screen, area.row, area.start)
+    or is_in_currency(screen, area.row, area.end - 1)
+    or figures_in(figures, [area])
+      .any(figure => figure.extent.start <= area.start or figure.extent.end >= area.end)
 }
 
 // How many of an area's figures can't be the first digits of an amount that goes on in the next
@@ -173,7 +170,7 @@ fn Progress.value_areas(
 
     // This only saves time in a column of amounts. It allows for a date, whose parts may count as
     // two.
-    finished += finished_figures(figures, above)
+    if areas.size > 1 { finished += finished_figures(figures, above) }
     has_too_many = areas.size > max(jumps.size, 1) and finished > 2 * holes
     if spare < 0 or has_too_many { return areas }
 

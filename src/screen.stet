@@ -17,6 +17,9 @@ pub data Cell {
 // The columns from `start` up to, but not including, `end`.
 pub data Span { row: Int, start: Int, end: Int }
 
+// The empty span just before a column.
+pub fn Span.at(row: Int, column: Int) -> Span { Span { row, start: column, end: column } }
+
 pub fn Span.is_empty(self) -> Bool { @start == @end }
 
 pub fn Span.contains(self, other: Span) -> Bool {
