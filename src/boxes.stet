@@ -169,8 +169,9 @@ pub fn damage(screen: Screen, frames: [Frame], index: Int) -> List<Span> {
     for row in top..=bottom {
       if holds_wall(screen, row, column) { continue }
       if in_front.any(other => other.hides(screen, row, column)) { continue }
-      start = min(column, screen.columns - 1)
-      cells.push_unique(Span { row: min(row, screen.rows.size - 1), start, end: start + 1 })
+      cells.push_unique(
+        Span.of_cell(min(row, screen.rows.size - 1), min(column, screen.columns - 1))
+      )
     }
   }
 

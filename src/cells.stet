@@ -89,7 +89,7 @@ fn Area.marks(self, row: Int) -> List<Span> {
 
   var marks = List<Span>()
   for column in start..end {
-    mark = Span { row, start: column, end: column + 1 }
+    mark = Span.of_cell(row, column)
     if not @view.screen.is_blank(row, column) and @has(mark) { marks.push(mark) }
   }
 

@@ -67,7 +67,7 @@ table Place | anchor: Anchor {
 test "every figure is in just one field" (screens: [List<(Place, Bool)>; 3]) {
   versions = screens.map(shown => List.filled_by(shown.size, row => {
     (place, value) = shown[row]
-    span = Span { row, start: 0, end: 1 }
+    span = Span.of_cell(row, 0)
     figure = Figure {
       digits: span,
       span,

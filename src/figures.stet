@@ -215,6 +215,8 @@ fn Row.at(self, column: Int) -> Char { @chars.get(column) else ' ' }
 
 fn Row.span(self, start: Int, end: Int) -> Span { Span { row: @index, start, end } }
 
+fn Row.cell(self, column: Int) -> Span { Span.of_cell(@index, column) }
+
 fn Row.count_digits(self, column: Int) -> Int {
   claim result >= 0 and not is_numeral(char_in(@chars, column + result))
   claim every at in column..column + result { is_numeral(char_in(@chars, at)) }
@@ -530,9 +532,9 @@ fn Row.number_at(self, start: Int, own: [Format], others: [Format]) -> Number {
   // The Swiss write a negative amount as CHF-120.00.
   follows_currency = is_dash(@at(start - 1)) and @currency_beside(start - 1, :before) is not none
   if (follows_currency and not @is_range_dash(start - 1)) or @has_minus_before(start) {
-    number.add_minus(@span(start - 1, start))
+    number.add_minus(@cell(start - 1))
   } else if @trailing_minus(span.end) is some(dash) {
-    number.add_minus(@span(dash, dash + 1))
+    number.add_minus(@cell(dash))
   }
 
   @add_parentheses(edit number, own)
@@ -549,7 +551,7 @@ fn Row.currency_before(self, number: Number) -> Currency? {
   if not is_minus(@at(edge - 1)) { return @currency_beside(edge, :before) }
   if @is_range_dash(edge - 1) { return none }
   currency = try @currency_beside(@padding_start(edge - 1), :before)
-  Currency { ..currency, minus: @span(edge - 1, edge) }
+  Currency { ..currency, minus: @cell(edge - 1) }
 }
 
 fn Row.currency_after(self, number: Number) -> Currency? {
@@ -564,7 +566,7 @@ fn Row.currency_after(self, number: Number) -> Currency? {
   joint = @at(currency.end)
   is_in_words = (joint.is_space() or is_minus(joint)) and @is_word(currency.end + 1)
   if is_in_words and not number.has_decimals { return none }
-  Currency { ..currency, minus: @span(edge, edge + 1) }
+  Currency { ..currency, minus: @cell(edge) }
 }
 
 // Whether the currency after a number that has none before it belongs to the next number instead.
@@ -595,7 +597,7 @@ fn Row.minus_before_code(self, number: Number, free: Int) -> Span? {
   if start <= free or not @has_minus_before(start) { return none }
   is_code = @chars[start..end].all(char => unicode.is_upper(char))
     and not @acronyms.has(@quote(@span(start, end)))
-  if is_code { @span(start - 1, start) } else { none }
+  if is_code { @cell(start - 1) } else { none }
 }
 
 // A minus before a number and its currency, which touches their fill or is a lone dash.
@@ -611,12 +613,12 @@ fn Row.distant_minus_before(self, number: Number, free: Int) -> Span? {
     // In [10]-[20] or Total-[20], it joins something to the field.
     before = @at(fill - 2)
     is_first = before == '(' or @is_padding(fill - 2) or @screen.is_wall(@index, fill - 2)
-    if is_first and before != ']' { return @span(fill - 1, fill) }
+    if is_first and before != ']' { return @cell(fill - 1) }
   }
 
   // Before a plain number, a lone dash is more likely to be a list's bullet.
   is_money = number.has_decimals or number.currency is not none
-  if is_money and @has_lone_dash_before(fill) { @span(fill - 2, fill - 1) } else { none }
+  if is_money and @has_lone_dash_before(fill) { @cell(fill - 2) } else { none }
 }
 
 // Takes in the brackets of an input field, so that its padding doesn't end a message's value.
@@ -645,7 +647,7 @@ fn Row.dress(self, take number: Number, next: Number?, free: Int, own: [Format])
   if @currency_before(number) is some(currency) and currency.start >= free {
     @add_currency(edit number, currency)
     if currency.start > free and @has_minus_before(currency.start) {
-      number.add_minus(@span(currency.start - 1, currency.start))
+      number.add_minus(@cell(currency.start - 1))
     }
   } else if @currency_after(number) is some(currency)
       and not @goes_to_next(currency, number, next) {
@@ -667,7 +669,7 @@ fn Row.quote(self, span: Span) -> Text {
   var text = ""
   for column in span.start..span.end {
     if @at(column).is_space() and @at(column - 1).is_space() { continue }
-    text.add(@screen.text_in(@span(column, column + 1)))
+    text.add(@screen.text_in(@cell(column)))
   }
 
   text

@@ -31,7 +31,7 @@ fn is_between_words(cell: Cell, column: Int) -> Bool {
 // The single space that an unused column has in a span, if it has one.
 fn space_in(screen: Screen, span: Span, column: Int) -> Span? {
   if not span.is_split_at(span.row, column) or screen.is_break(span.row, column) { return none }
-  Span { row: span.row, start: column, end: column + 1 }
+  Span.of_cell(span.row, column)
 }
 
 fn cuts(screen: Screen, cells: [Cell], column: Int) -> List<Span> {

@@ -97,7 +97,7 @@ fn longest(jumps: [Jump]) -> Jump {
 }
 
 fn Progress.take_char(edit self, wording: Wording, char: Char, column: Int, joins: Bool) {
-  cell = Span { row: @row, start: column, end: column + 1 }
+  cell = Span.of_cell(@row, column)
   if joins { @found.spans[@found.spans.size - 1].end = cell.end } else { @found.spans.push(cell) }
   if wording.shortcut?.token == @token { @found.key_cell = cell }
   if unicode.is_letter(char) { @found.letters += 1 }

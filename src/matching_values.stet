@@ -29,7 +29,7 @@ fn fill(
     values = figures_in(figures, spans).map(figure => figure.extents())
     is_divisible = values.size == names.size and spans.all(span => {
       every column in span.start..span.end {
-        cell = Span { row: span.row, start: column, end: column + 1 }
+        cell = Span.of_cell(span.row, column)
         screen.is_blank(span.row, column)
           or values.any(parts => parts.any(part => part.contains(cell)))
       }

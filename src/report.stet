@@ -28,7 +28,7 @@ fn screen_html(screen: Screen, found: [Finding]) -> Html {
 
       // A narrow space would shift the rest of its row in many fonts, and fake a broken border.
       text: Text = if cell.char.is_space() { " " } else { cell.text }
-      (classes_of(cell, Span { row, start: column, end: column + 1 }, found), text)
+      (classes_of(cell, Span.of_cell(row, column), found), text)
     })
 
     for run in drawn.chunks_by(cell => cell.0) {

@@ -20,6 +20,8 @@ pub data Span { row: Int, start: Int, end: Int }
 // The empty span just before a column.
 pub fn Span.at(row: Int, column: Int) -> Span { Span { row, start: column, end: column } }
 
+pub fn Span.of_cell(row: Int, column: Int) -> Span { Span { row, start: column, end: column + 1 } }
+
 pub fn Span.is_empty(self) -> Bool { @start == @end }
 
 pub fn Span.contains(self, other: Span) -> Bool {

@@ -119,7 +119,7 @@ fn leading_cursors(screen: Screen, pieces: [Piece]) -> List<Span> {
     for column in piece.span.start..piece.span.end {
       char = screen.char_at(piece.span.row, column)
       if char is not '>' | '▶' | '►' and char != wide_filler { return cursors }
-      cursors.push(Span { ..piece.span, start: column, end: column + 1 })
+      cursors.push(Span.of_cell(piece.span.row, column))
     }
   }
 

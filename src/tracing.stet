@@ -87,7 +87,7 @@ fn find_readings(book: Phrasebook, view: View) -> List<Reading> {
 fn are_letters_covered(screen: Screen, span: Span, texts: [List<Span>]) -> Bool {
   every column in span.start..span.end {
     not screen.is_letter(span.row, column) or texts.any(text => {
-      text.any(part => part.contains(Span { row: span.row, start: column, end: column + 1 }))
+      text.any(part => part.contains(Span.of_cell(span.row, column)))
     })
   }
 }
@@ -213,7 +213,7 @@ fn rank(book: Phrasebook, view: View, evidence: Evidence, reading: Reading) -> [
 fn has_stray_word(screen: Screen, known: [Span], row: Int, last: Int, step: Int) -> Bool {
   joint = screen.char_at(row, last + step)
   word = last + 2 * step
-  cell = Span { row, start: word, end: word + 1 }
+  cell = Span.of_cell(row, word)
   screen.is_letter(row, last)
     and screen.is_letter(row, word)
     and (joint.is_space() or joint is '-' | '\'' | '’' | '.' | '@' | '/' | '_')

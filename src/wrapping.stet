@@ -19,7 +19,7 @@ data Line { cells: List<Cell> = [], places: List<Span?> = [] }
 fn Line.add(edit self, screen: Screen, part: Span) {
   for column in part.start..part.end {
     @cells.push(screen.rows[part.row][column])
-    @places.push(Span { row: part.row, start: column, end: column + 1 })
+    @places.push(Span.of_cell(part.row, column))
   }
 }
 
