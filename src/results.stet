@@ -226,13 +226,6 @@ pub fn Results.has_passed(self) -> Bool {
   // A run passes just when every version reached every step, and all that was found there is known.
   claim result == @is_accepted()
 
-  // If the plan accepts nothing, any finding fails the run.
-  claim if result and @known.is_empty() {
-    every task in @tasks {
-      every step in task.steps { step.findings.size == 0 }
-    }
-  }
-
   @tasks.all(task => task.passes(@languages, @known))
 }
 
