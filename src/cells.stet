@@ -3,7 +3,8 @@ import ./boxes { Frame }
 import ./figures { Figure, is_sign }
 import ./phrasebook
 import ./screen { Screen, Span }
-import ./tracing { Sighting, View }
+import ./tracing { Sighting }
+import ./view { View }
 
 pub type Content =
   | message(Sighting)  // a message's own text, as far as its first value or the end of the row

@@ -15,7 +15,7 @@ fn cut(screen: Str, row: Int = 0) -> List<Text> {
   area = Area {
     view: views[0],
     sightings,
-    figures: views[0].figures,
+    figures: views[0].figures_by_row,
     frames,
     box: if frames.is_empty() { none } else { 0 },
   }

@@ -11,9 +11,10 @@ import ./phrasebook { EntryId, LanguageId, Phrasebook }
 import ./plan { Exemptions }
 import ./screen { Span }
 import ./tables
-import ./tracing { Reading, Sighting, View }
+import ./tracing { Reading, Sighting }
+import ./view { View }
 
-// A version's screen, with all that has been recognized on it.
+// A version's screen, with all that has been recognized on it. Its `figures` are read across wraps.
 data Traced {
   view: View,
   sightings: List<Sighting>,
@@ -217,7 +218,8 @@ fn Comparison.new(
   claim identical(result.book, book) and result.exemptions == exemptions
   claim result.screens.size == views.size
   claim every index, traced in result.screens {
-    traced.view == views[index] and traced.figures == traced.view.figures_given(traced.sightings)
+    traced.view == views[index]
+      and traced.figures == tracing.figures_across_wraps(traced.view, traced.sightings)
   }
 
   frames = views.map(view => boxes.find(view.screen))
@@ -226,7 +228,7 @@ fn Comparison.new(
     Traced {
       view: views[index],
       sightings: sightings[index],
-      figures: views[index].figures_given(sightings[index]),
+      figures: tracing.figures_across_wraps(views[index], sightings[index]),
       frames: frames[index],
       seats: grid.seats(index),
     }

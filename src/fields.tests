@@ -13,7 +13,7 @@ const catalogs = """
 fn paired(screens: [Str]) -> List<Text> {
   views = views_of(screens)
   sightings = tracing.trace(book_of(catalogs), views)
-  versions = views.map(view => view.figures.map(figure => Anchored {
+  versions = views.map(view => view.figures_by_row.map(figure => Anchored {
     anchor: anchor_of(figure.span, sightings[view.language], boxes.find(view.screen)),
     figure,
   }))

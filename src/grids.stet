@@ -8,7 +8,8 @@ import ./plan { Exemptions }
 import ./row_keys { RowKey }
 import ./screen { Span }
 import ./tables { Table }
-import ./tracing { Sighting, View }
+import ./tracing { Sighting }
+import ./view { View }
 
 // `places` has its position in each version's table. A column is paired if it has a `heading`,
 // which is then on every screen. The others only stand together by their order.

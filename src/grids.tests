@@ -13,7 +13,14 @@ fn grid_of(screens: [Str], exempt: Exemptions = Exemptions {}) -> Grid {
   views = views_of(screens)
   sightings = tracing.trace(book, views)
   shown = views.map(view => {
-    tables.find(book, view, sightings[view.language], view.figures, boxes.find(view.screen), 0)
+    tables.find(
+      book,
+      view,
+      sightings[view.language],
+      view.figures_by_row,
+      boxes.find(view.screen),
+      0,
+    )
   })
 
   Grid(book, exempt, views, shown, 0)

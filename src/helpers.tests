@@ -4,7 +4,7 @@ import ./catalog { Message }
 import ./figures { Format, Notation }
 import ./phrasebook { Language, Phrasebook }
 import ./screen { Screen }
-import ./tracing { View }
+import ./view { View }
 
 // The screen of a terminal that has printed these lines, which may contain escape sequences.
 pub fn screen_of(lines: Str, columns: tui.Dimension = 60) -> Screen {
@@ -52,7 +52,7 @@ pub fn views_of(
     screen = screen_of(screens[language], columns)
     own = if language == 0 { swiss } else { french }
     notation = Notation { own: [own], others: [swiss, french] }
-    View { language, screen, notation, figures: notation.figures_on(screen) }
+    View { language, screen, notation, figures_by_row: notation.figures_on(screen) }
   })
 }
 

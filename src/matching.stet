@@ -2,8 +2,9 @@
 part matching_values
 
 import unicode
-import ./figures { Figure, Notation, is_currency, is_in_currency, may_be_in_amount }
+import ./figures { Figure, is_currency, is_in_currency, may_be_in_amount }
 import ./screen { Screen, Span }
+import ./view { View }
 import ./wording { Jump, Token, Wording }
 import ./wrapping { Wrap }
 
@@ -202,52 +203,45 @@ fn Progress.cut(self, screen: Screen, wording: Wording) -> Cut? {
 }
 
 // Matches a wording, or the beginning of it, whose first fixed character is at this cell.
-pub fn match_at(
-  screen: Screen,
-  notation: Notation,
-  figures: [Figure],
-  wording: Wording,
-  row: Int,
-  column: Int,
-) -> Match? {
+pub fn match_at(view: View, wording: Wording, row: Int, column: Int) -> Match? {
   var progress = Progress { token: 0, row, column }
   leading = skip_holes(wording.tokens, edit progress.token)
   touches_value = progress.token > 0 and wording.tokens[progress.token - 1] is :hole(_)
-  if not touches_value and not is_word_edge(screen, row, column) { return none }
-  if wording.tokens.get(progress.token) != :char(screen.char_at(row, column)) { return none }
+  if not touches_value and not is_word_edge(view.screen, row, column) { return none }
+  if wording.tokens.get(progress.token) != :char(view.screen.char_at(row, column)) { return none }
   if leading is some(names) {
-    span = phrase_before(screen, figures, row, column)
-    wrap = overrun_between(screen, row - 1, screen.columns, span.start)
-    progress.found.add_open_value(screen, notation, figures, names, span, wrap)
+    span = view.phrase_before(row, column)
+    wrap = overrun_between(view.screen, row - 1, view.screen.columns, span.start)
+    progress.found.add_open_value(view, names, span, wrap)
   }
 
-  var is_whole = progress.read_text(screen, wording), ends_in_dots = false
+  var is_whole = progress.read_text(view.screen, wording), ends_in_dots = false
   while is_whole and skip_holes(wording.tokens, edit progress.token) is some(names) {
     if progress.token == wording.tokens.size {
-      span = phrase_after(screen, figures, progress.row, progress.column)
-      wrap = overrun_between(screen, span.row, span.end, 0)
-      progress.found.add_open_value(screen, notation, figures, names, span, wrap)
-      ends_in_dots = Progress { ..progress, column: span.end }.dots(screen) is not none
+      span = view.phrase_after(progress.row, progress.column)
+      wrap = overrun_between(view.screen, span.row, span.end, 0)
+      progress.found.add_open_value(view, names, span, wrap)
+      ends_in_dots = Progress { ..progress, column: span.end }.dots(view.screen) is not none
     } else {
-      is_whole = progress.read_value(screen, notation, figures, wording, names)
+      is_whole = progress.read_value(view, wording, names)
     }
   }
 
-  progress.found.has_dots = ends_in_dots or progress.dots(screen) is not none
+  progress.found.has_dots = ends_in_dots or progress.dots(view.screen) is not none
   if not is_whole {
-    return Match { ..progress.found, cut: try progress.cut(screen, wording) }
+    return Match { ..progress.found, cut: try progress.cut(view.screen, wording) }
   }
 
   // A mark that seems to end the message may be an amount's, which the terminal has split.
   if wording.tokens is [.., :hole(_), :char(mark)] and not unicode.is_letter(mark) {
-    end = end_of_phrase(screen, figures, progress.row, progress.column)
-    if overrun_between(screen, progress.row, end, 0) is some(wrap) {
+    end = view.end_of_phrase(progress.row, progress.column)
+    if overrun_between(view.screen, progress.row, end, 0) is some(wrap) {
       progress.found.wraps.push(wrap)
     }
   }
 
   ends_in_value = wording.tokens is [.., :char(_), :hole(_)]
-  if ends_in_value or is_word_edge(screen, progress.row, progress.column) {
+  if ends_in_value or is_word_edge(view.screen, progress.row, progress.column) {
     progress.found
   } else {
     none

@@ -7,13 +7,11 @@ fn best(message: Str, lines: Str, columns: Int = 60) -> Text {
   wording = Wording.parse(message, '&')
   format = figures.Format { group_mark: '\'', decimal_mark: '.' }
   notation = figures.Notation { own: [format], others: [] }
-  shown = notation.figures_on(screen)
+  view = View { language: 0, screen, notation, figures_by_row: notation.figures_on(screen) }
   var matches = List<Match>()
   for row in 0..screen.rows.size {
     for column in 0..columns {
-      if match_at(screen, notation, shown, wording, row, column) is some(found) {
-        matches.push(found)
-      }
+      if match_at(view, wording, row, column) is some(found) { matches.push(found) }
     }
   }
 

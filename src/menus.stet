@@ -2,7 +2,8 @@
 import ./boxes { Frame }
 import ./phrasebook { EntryId, Phrasebook }
 import ./screen { Screen, Span }
-import ./tracing { Reading, Sighting, View }
+import ./tracing { Reading, Sighting }
+import ./view { View }
 
 // A menu is the items in one box, or those outside all boxes. `entries` has more than one if
 // several have the same text and key, and the likeliest is first. It `is_marked` if the screen

@@ -24,7 +24,7 @@ fn paired(german: Str, french: Str, exempt: Exemptions = Exemptions {}) -> List<
     area = Area {
       view,
       sightings: sightings[view.language],
-      figures: view.figures,
+      figures: view.figures_by_row,
       frames: [],
       box: none,
     }

@@ -7,7 +7,8 @@ import ./headings { Heading }
 import ./menus
 import ./phrasebook { EntryId, Phrasebook }
 import ./screen { Screen, Span, wide_filler }
-import ./tracing { Sighting, View }
+import ./tracing { Sighting }
+import ./view { View }
 
 // It has a cell for each heading. `top` is the screen's row that it starts on.
 pub data Row { top: Int, cells: List<Cell> }
@@ -261,7 +262,7 @@ pub fn trace_all(
   loop {
     sightings = tracing.trace(book, views)
     shown = List.filled_by(views.size, index => {
-      figures = drawn[index].figures_given(sightings[index])
+      figures = tracing.figures_across_wraps(drawn[index], sightings[index])
       find(book, views[index], sightings[index], figures, frames[index], key_heading)
     })
 

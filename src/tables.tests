@@ -10,7 +10,7 @@ const catalogs = """
 
 fn table_on(view: View) -> Table {
   book = book_of(catalogs)
-  find(book, view, tracing.trace(book, [view])[0], view.figures, boxes.find(view.screen), 0)
+  find(book, view, tracing.trace(book, [view])[0], view.figures_by_row, boxes.find(view.screen), 0)
 }
 
 // Each row, headings first, with a slash between its cells.
@@ -194,7 +194,7 @@ test "each message is a heading, with its values and remarks, however close the 
 
   book = book_of(heading_catalogs)
   view = views_of([line], columns: 200)[0]
-  found = find(book, view, tracing.trace(book, [view])[0], view.figures, [], 0)
+  found = find(book, view, tracing.trace(book, [view])[0], view.figures_by_row, [], 0)
   expect found.rows[0].cells.map(cell => cell.quote(view.screen)) == expected
   for index, title in titles {
     entry = book.find(title.caption.id) else panic("the catalog has every caption")

@@ -3,20 +3,12 @@
 // One screen often leaves that open. Two entries may have the same text, and a clipped label may
 // look like data. So each screen is traced alone first, and then again in the light of the others.
 import unicode
-import ./figures { Figure, Notation }
+import ./figures { Figure }
 import ./matching { Filling, Match }
 import ./phrasebook { EntryId, LanguageId, Phrase, PhraseId, Phrasebook }
 import ./screen { Cell, Screen, Span }
+import ./view { View }
 import ./wrapping
-
-// What one version showed. Its `figures` are read row by row, since no message is known yet.
-pub data View { language: LanguageId, screen: Screen, notation: Notation, figures: List<Figure> }
-
-// Its figures, with those in these messages read as they would be if none had wrapped.
-pub fn View.figures_given(self, sightings: [Sighting]) -> List<Figure> {
-  wraps = sightings.flat_map(sighting => sighting.best().found.wraps)
-  wrapping.rejoined(@screen, @notation, @figures, wraps)
-}
 
 pub data Reading { phrase: PhraseId, entry: EntryId, found: Match }
 
@@ -30,6 +22,12 @@ pub fn Sighting.best(self) -> read Reading { @readings[0] }
 
 pub fn Sighting.may_be(self, entry: EntryId) -> Bool {
   @readings.any(reading => reading.entry == entry)
+}
+
+// All of a view's figures, with those in these messages read as they would be if none had wrapped.
+pub fn figures_across_wraps(view: View, sightings: [Sighting]) -> List<Figure> {
+  wraps = sightings.flat_map(sighting => sighting.best().found.wraps)
+  wrapping.rejoined(view.screen, view.notation, view.figures_by_row, wraps)
 }
 
 pub fn Reading.start(self) -> Span { @found.spans[0] }
@@ -57,9 +55,7 @@ fn find_readings(book: Phrasebook, view: View) -> List<Reading> {
     for column, cell in cells {
       for id in book.starting_with(cell.char) {
         phrase = book.phrases[id]
-        found = matching.match_at(
-          view.screen, view.notation, view.figures, phrase.wording, row, column,
-        ) else continue
+        found = matching.match_at(view, phrase.wording, row, column) else continue
         if found.cut is none or found.letters >= min_clipped_letters {
           readings.push(Reading { phrase: id, entry: phrase.entry, found })
         }

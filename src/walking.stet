@@ -7,7 +7,8 @@ import ./phrasebook { EntryId, LanguageId, Phrasebook }
 import ./plan { Action, Setup, Step, Task }
 import ./screen { Screen }
 import ./session { NotStarted, Outcome, Session }
-import ./tracing { View }
+import ./tracing
+import ./view { View }
 
 // Why a version lost its way, and what it showed then, if it started at all.
 pub data Loss { reason: Text, screen: Screen? }
@@ -23,10 +24,10 @@ pub fn view_of(setup: Setup, book: Phrasebook, language: LanguageId, screen: Scr
   // Its figures are read from that screen, by that language's formats first.
   claim result.notation.own == setup.versions[language].formats
   claim result.notation.others == setup.all_formats()
-  claim result.figures
+  claim result.figures_by_row
     == figures.find(screen, setup.versions[language].formats, setup.all_formats(), book.acronyms)
   claim figures.are_read_from(
-    result.figures,
+    result.figures_by_row,
     screen,
     setup.versions[language].formats,
     setup.all_formats(),
@@ -38,7 +39,7 @@ pub fn view_of(setup: Setup, book: Phrasebook, language: LanguageId, screen: Scr
     acronyms: book.acronyms,
   }
 
-  View { language, screen, notation, figures: notation.figures_on(screen) }
+  View { language, screen, notation, figures_by_row: notation.figures_on(screen) }
 }
 
 // Leads one version.

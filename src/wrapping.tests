@@ -4,7 +4,7 @@ import ./tracing
 // A French screen's figures, once its message has been found.
 fn figures_in(message: Str, lines: Str, columns: Int = 60) -> List<Figure> {
   view = views_of(["", lines], columns: columns)[1]
-  view.figures_given(tracing.trace(book_of("Pay = Zahlen = {message}"), [view])[0])
+  tracing.figures_across_wraps(view, tracing.trace(book_of("Pay = Zahlen = {message}"), [view])[0])
 }
 
 fn quotes(message: Str, lines: Str, columns: Int = 60) -> Text {
