@@ -141,7 +141,7 @@ fn Progress.read_next_row(edit self, screen: Screen, wording: Wording, char: Cha
   place = places.first_where(at => screen.char_at(at.row, at.start) == char) else return false
   var trial = Progress { ..self, row: place.row, column: place.start }
   if jumps.is_empty() {
-    trial.found.wraps.push(Wrap { row: @row, end: @column, start: place.start })
+    trial.found.wraps.push(Wrap(screen, @row, @column, place.start))
   }
 
   is_whole = trial.read_text(screen, wording)
@@ -211,7 +211,7 @@ pub fn match_at(view: View, wording: Wording, row: Int, column: Int) -> Match? {
   if wording.tokens.get(progress.token) != :char(view.screen.char_at(row, column)) { return none }
   if leading is some(names) {
     span = view.phrase_before(row, column)
-    wrap = overrun_between(view.screen, row - 1, view.screen.columns, span.start)
+    wrap = Wrap.of_open_value(view.screen, row - 1, view.screen.columns, span.start)
     progress.found.add_open_value(view, names, span, wrap)
   }
 
@@ -219,7 +219,7 @@ pub fn match_at(view: View, wording: Wording, row: Int, column: Int) -> Match? {
   while is_whole and skip_holes(wording.tokens, edit progress.token) is some(names) {
     if progress.token == wording.tokens.size {
       span = view.phrase_after(progress.row, progress.column)
-      wrap = overrun_between(view.screen, span.row, span.end, 0)
+      wrap = Wrap.of_open_value(view.screen, span.row, span.end, 0)
       progress.found.add_open_value(view, names, span, wrap)
       ends_in_dots = Progress { ..progress, column: span.end }.dots(view.screen) is not none
     } else {
@@ -235,7 +235,7 @@ pub fn match_at(view: View, wording: Wording, row: Int, column: Int) -> Match? {
   // A mark that seems to end the message may be an amount's, which the terminal has split.
   if wording.tokens is [.., :hole(_), :char(mark)] and not unicode.is_letter(mark) {
     end = view.end_of_phrase(progress.row, progress.column)
-    if overrun_between(view.screen, progress.row, end, 0) is some(wrap) {
+    if Wrap.of_open_value(view.screen, progress.row, end, 0) is some(wrap) {
       progress.found.wraps.push(wrap)
     }
   }

@@ -46,10 +46,8 @@ fn first_area(view: View, row: Int, column: Int) -> Span {
 fn next_area(view: View, above: Span, place: Span) -> Span {
   end = view.end_of_phrase(place.row, place.start)
   var area = view.phrase_before(place.row, end)
-  if view.screen.runs_on(above.row, above.end, place.start) {
-    area.start = min(area.start, view.screen.skip_blanks(place.row, 0))
-  }
-
+  wrap = Wrap(view.screen, above.row, above.end, place.start)
+  area.start = min(area.start, view.screen.skip_blanks(place.row, wrap.start))
   view.widened_right(view.widened_left(area))
 }
 
@@ -100,7 +98,7 @@ fn Progress.value_areas(self, view: View, jumps: [Jump], holes: Int) -> List<Spa
 
 // If the terminal has wrapped a value, all the rest of the row is in it.
 fn with_overrun(screen: Screen, area: Span) -> Span {
-  if screen.runs_on(area.row, area.end, 0) { Span { ..area, end: screen.columns } } else { area }
+  Span { ..area, end: Wrap(screen, area.row, area.end, 0).end }
 }
 
 // The breaks between a value's spans, apart from the message's own among `tokens`. One of those
@@ -110,12 +108,12 @@ fn wraps_between(screen: Screen, tokens: [Token], spans: [Span]) -> List<Wrap> {
   var wraps = List<Wrap>()
   for index in 1..spans.size {
     (above, below) = (spans[index - 1], spans[index])
-    wrap = Wrap { row: above.row, end: above.end, start: below.start }
+    wrap = Wrap(screen, above.row, above.end, below.start)
     is_own = has_inner_break
       or below.row > above.row + 1
       or (above.is_empty() and tokens.first() is some(:line_break(_)))
       or (below.is_empty() and tokens.last() is some(:line_break(_)))
-    if not is_own or wrap.is_terminals(screen) { wraps.push(wrap) }
+    if not is_own or wrap.is_terminals { wraps.push(wrap) }
   }
 
   wraps
@@ -204,15 +202,6 @@ fn Progress.read_value(edit self, view: View, wording: Wording, names: [Text]) -
   false
 }
 
-// The terminal's break in a row, if no wall or other figure parts it from column `end`, or from
-// `start` of the next.
-fn overrun_between(screen: Screen, row: Int, end: Int, start: Int) -> Wrap? {
-  if not screen.runs_on(row, end, start) { return none }
-  between = screen.text_in(Span { row, start: end, end: screen.columns })
-    + screen.text_in(Span { row: row + 1, start: 0, end: start })
-  if between.bytes.any(byte => byte.is_digit()) { none } else { Wrap { row, end, start } }
-}
-
 // Takes a value at either end of a message. It ends with its row, unless the terminal has wrapped
 // it.
 fn Match.add_open_value(edit self, view: View, names: [Text], span: Span, wrap: Wrap?) {
@@ -226,8 +215,13 @@ fn Match.add_open_value(edit self, view: View, names: [Text], span: Span, wrap: 
     )
   )
   @wraps.push(overrun)
-  above = view.phrase_before(overrun.row, overrun.end)
-  below = view.phrase_after(overrun.row + 1, overrun.start)
+  above = if span.row == overrun.row { span } else { view.phrase_before(overrun.row, overrun.end) }
+  below = if span.row == overrun.row {
+    view.phrase_after(span.row + 1, overrun.start)
+  } else {
+    span
+  }
+
   is_one_phrase = span.is_empty() or view.screen.columns - above.end + below.start <= 1
   spans: List<Span> = if not is_one_phrase {
     [span]

@@ -3,13 +3,32 @@ import ./figures { Figure, Notation }
 import ./screen { Cell, Screen, Span }
 
 // A place where a message's text ends at column `end` of a row, and goes on at `start` of the next.
-pub data Wrap { row: Int, end: Int, start: Int }
+// It's the program's break, unless it `is_terminals`.
+pub type Wrap {
+  pub readonly row: Int,
+  pub readonly end: Int,
+  pub readonly start: Int,
+  pub readonly is_terminals: Bool,
+}
 
-pub fn Wrap.is_terminals(self, screen: Screen) -> Bool { screen.runs_on(@row, @end, @start) }
+// The wrap between text that seems to end at `end` and to go on at `start`. The terminal breaks a
+// row at its edge, so if the break is its own, the text takes in all that's between those columns.
+pub fn Wrap.new(screen: Screen, row: Int, end: Int, start: Int) -> Wrap {
+  if screen.runs_on(row, end, start) {
+    Wrap { row, end: screen.columns, start: 0, is_terminals: true }
+  } else {
+    Wrap { row, end, start, is_terminals: false }
+  }
+}
 
-// The terminal breaks a row at its edge, so any blanks before and after that are part of the text.
-fn Wrap.exact(self, screen: Screen) -> Wrap {
-  if @is_terminals(screen) { Wrap { row: @row, end: screen.columns, start: 0 } } else { self }
+// The same for a value at either end of a message, where no words show that it goes on. Only the
+// terminal's break counts there, and only if it takes in no other figure.
+pub fn Wrap.of_open_value(screen: Screen, row: Int, end: Int, start: Int) -> Wrap? {
+  wrap = Wrap(screen, row, end, start)
+  if not wrap.is_terminals { return none }
+  taken_in = screen.text_in(Span { row, start: end, end: wrap.end })
+    + screen.text_in(Span { row: row + 1, start: wrap.start, end: start })
+  if taken_in.bytes.any(byte => byte.is_digit()) { none } else { wrap }
 }
 
 // Parts of rows that wraps have joined. `places` says where each cell is on the screen, and is none
@@ -26,8 +45,10 @@ fn Line.add(edit self, screen: Screen, part: Span) {
 // The wrap that leads from the end of the line to this part of a row.
 fn Line.wrap_to(self, part: Span, wraps: [Wrap]) -> Wrap? {
   last = try try @places.last()
-  wrap = Wrap { row: last.row, end: last.end, start: part.start }
-  if last.row == part.row - 1 and wraps.has(wrap) { wrap } else { none }
+  if last.row != part.row - 1 { return none }
+  try wraps.first_where(
+    wrap => (wrap.row, wrap.end, wrap.start) == (last.row, last.end, part.start)
+  )
 }
 
 // The rows that these wraps lead from or to, from top to bottom.
@@ -54,7 +75,7 @@ fn lines_of(screen: Screen, parts: [Span], wraps: [Wrap]) -> List<Line> {
     before = lines.find_where(line => line.wrap_to(part, wraps) is not none)
     if before is none { lines.push(Line {}) }
     edit line = lines[before else (lines.size - 1)]
-    if line.wrap_to(part, wraps) is some(wrap) and not wrap.is_terminals(screen) {
+    if line.wrap_to(part, wraps) is some(wrap) and not wrap.is_terminals {
       line.cells.push(Cell {})
       line.places.push(none)
     }
@@ -104,15 +125,14 @@ pub fn figures_across(
   spans: [Span],
   wraps: [Wrap],
 ) -> List<Figure> {
-  exact = wraps.map(wrap => wrap.exact(screen))
   parts = spans.map(span => Span {
     row: span.row,
-    start: exact.first_where(wrap => wrap.row == span.row - 1)?.start
+    start: wraps.first_where(wrap => wrap.row == span.row - 1)?.start
       else screen.phrase_start(span.row, span.start),
-    end: exact.first_where(wrap => wrap.row == span.row)?.end else span.end,
+    end: wraps.first_where(wrap => wrap.row == span.row)?.end else span.end,
   })
 
-  read_across(screen, notation, parts, exact)
+  read_across(screen, notation, parts, wraps)
 }
 
 // Takes a screen's figures as they were read row by row, and reads those on the wraps' rows again.
@@ -129,9 +149,8 @@ pub fn rejoined(
 
   if wraps.is_empty() { return copy by_row }
   rows = rows_of(wraps)
-  exact = wraps.map(wrap => wrap.exact(screen))
-  parts = rows.flat_map(row => parts_of(screen, exact, row))
+  parts = rows.flat_map(row => parts_of(screen, wraps, row))
   found = by_row.filter(figure => not rows.has(figure.digits.row))
-    + read_across(screen, notation, parts, exact)
+    + read_across(screen, notation, parts, wraps)
   found.sorted_by(figure => (figure.span.row, figure.span.start))
 }
