@@ -80,11 +80,6 @@ fn continuations(screen: Screen, row: Int, end: Int, jump: Jump) -> List<Span> {
   places
 }
 
-// The holes and blanks between this token and the text before it.
-fn tokens_before(tokens: [Token], at: Int) -> [Token] {
-  tokens[(tokens[..at].find_last_where(token => token is :char(_)) else -1) + 1..at]
-}
-
 fn jumps_in(tokens: [Token]) -> List<Jump> {
   tokens.filter_map(token => if token is :line_break(jump) { jump } else { none })
 }
@@ -158,15 +153,11 @@ fn Progress.improves_on(self, other: Progress, screen: Screen, wording: Wording)
   @found.chars - other.found.chars >= needed and @cut(screen, wording) is not none
 }
 
-// Skips holes and the blanks around them, and returns their names in order.
-fn skip_holes(tokens: [Token], edit at: Int) -> List<Text>? {
-  var names = List<Text>()
-  while tokens.get(at) is some(token) and token is not :char(_) {
-    if token is :hole(name) { names.push(name) }
-    at += 1
-  }
-
-  if names.is_empty() { none } else { names }
+// The position of the first character at or after this token, or else of the end.
+fn next_char(tokens: [Token], start: Int) -> Int {
+  var at = start
+  while tokens.get(at) is some(token) and token is not :char(_) { at += 1 }
+  at
 }
 
 // The dots that follow what has matched. A value takes them in, but the wording's own don't count.
@@ -202,48 +193,41 @@ fn Progress.cut(self, screen: Screen, wording: Wording) -> Cut? {
   }
 }
 
+// Matches text and values by turns, and returns whether all the rest of the wording was there.
+fn Progress.read_rest(edit self, view: View, wording: Wording) -> Bool {
+  if not @read_text(view.screen, wording) { return false }
+  while @token < wording.tokens.size {
+    @token = next_char(wording.tokens, @token)
+    holes = Holes.before(wording.tokens, @token)
+    if @token == wording.tokens.size {
+      @read_last_value(view, holes)
+    } else if not @read_inner_value(view, wording, holes) {
+      return false
+    }
+  }
+
+  true
+}
+
 // Matches a wording, or the beginning of it, whose first fixed character is at this cell.
 pub fn match_at(view: View, wording: Wording, row: Int, column: Int) -> Match? {
-  var progress = Progress { token: 0, row, column }
-  leading = skip_holes(wording.tokens, edit progress.token)
-  touches_value = progress.token > 0 and wording.tokens[progress.token - 1] is :hole(_)
-  if not touches_value and not is_word_edge(view.screen, row, column) { return none }
-  if wording.tokens.get(progress.token) != :char(view.screen.char_at(row, column)) { return none }
-  if leading is some(names) {
-    span = view.phrase_before(row, column)
-    wrap = Wrap.of_open_value(view.screen, row - 1, view.screen.columns, span.start)
-    progress.found.add_open_value(view, names, span, wrap)
-  }
+  screen = view.screen
+  tokens = wording.tokens
+  first = next_char(tokens, 0)
+  starts_in_value = first > 0 and tokens[first - 1] is :hole(_)
+  if not starts_in_value and not is_word_edge(screen, row, column) { return none }
+  if tokens.get(first) != :char(screen.char_at(row, column)) { return none }
 
-  var is_whole = progress.read_text(view.screen, wording), ends_in_dots = false
-  while is_whole and skip_holes(wording.tokens, edit progress.token) is some(names) {
-    if progress.token == wording.tokens.size {
-      span = view.phrase_after(progress.row, progress.column)
-      wrap = Wrap.of_open_value(view.screen, span.row, span.end, 0)
-      progress.found.add_open_value(view, names, span, wrap)
-      ends_in_dots = Progress { ..progress, column: span.end }.dots(view.screen) is not none
-    } else {
-      is_whole = progress.read_value(view, wording, names)
-    }
-  }
-
-  progress.found.has_dots = ends_in_dots or progress.dots(view.screen) is not none
+  var progress = Progress { token: first, row, column }
+  if first > 0 { progress.read_first_value(view, Holes.before(tokens, first)) }
+  is_whole = progress.read_rest(view, wording)
+  if progress.dots(screen) is not none { progress.found.has_dots = true }
   if not is_whole {
-    return Match { ..progress.found, cut: try progress.cut(view.screen, wording) }
+    return Match { ..progress.found, cut: try progress.cut(screen, wording) }
   }
 
-  // A mark that seems to end the message may be an amount's, which the terminal has split.
-  if wording.tokens is [.., :hole(_), :char(mark)] and not unicode.is_letter(mark) {
-    end = view.end_of_phrase(progress.row, progress.column)
-    if Wrap.of_open_value(view.screen, progress.row, end, 0) is some(wrap) {
-      progress.found.wraps.push(wrap)
-    }
-  }
-
-  ends_in_value = wording.tokens is [.., :char(_), :hole(_)]
-  if ends_in_value or is_word_edge(view.screen, progress.row, progress.column) {
-    progress.found
-  } else {
-    none
-  }
+  ends_in_value = tokens is [.., :char(_), :hole(_)]
+  if not ends_in_value and not is_word_edge(screen, progress.row, progress.column) { return none }
+  progress.read_past_last_mark(view, wording)
+  progress.found
 }

@@ -1,194 +1,258 @@
 // Finds where a message's values are, on one row or over several.
+//
+// A value between a message's words ends where the next of them appears. The rows that it may take
+// are found first, with its `part` of each, and then those are searched for the words. A value at
+// either end of a message is open, and just takes the rest of its phrase.
 part of matching
 
-// Divides some spans among holes that have no text between them. They can only be told apart if
-// there's a figure for each and nothing else, so otherwise they count as one, with a name such as
-// "1+2". `figures` are those in the spans.
-fn fill(
-  screen: Screen,
-  figures: [Figure],
-  names: [Text],
-  spans: [Span],
-  is_open: Bool,
-) -> List<Filling> {
-  if names.size > 1 {
-    values = figures.map(figure => figure.extents())
-    is_divisible = values.size == names.size and spans.all(span => {
-      every column in span.start..span.end {
-        cell = Span.of_cell(span.row, column)
-        screen.is_blank(span.row, column)
-          or values.any(parts => parts.any(part => part.contains(cell)))
-      }
-    })
+// Holes that have no text between them, and so take their values from one place. `tokens` has them
+// and the blanks around them.
+data Holes { tokens: [Token] }
 
-    if is_divisible {
-      return List
-        .filled_by(names.size, index => {
-          values[index].map(span => Filling { name: names[index], span, is_open })
-        })
-        .join([])
-    }
-  }
-
-  spans.map(span => Filling { name: names.sorted().join("+"), span, is_open })
+// The holes that end at this token.
+fn Holes.before(tokens: [Token], at: Int) -> Holes {
+  start = (tokens[..at].find_last_where(token => token is :char(_)) else -1) + 1
+  Holes { tokens: tokens[start..at] }
 }
 
-// The phrase where a value starts. If there's none, it's empty and right at this column.
-fn first_area(view: View, row: Int, column: Int) -> Span {
-  phrase = view.phrase_after(row, column)
-  if phrase.is_empty() { return Span.at(row, column) }
-  wide = view.widened_right(phrase)
-  if may_be_in_amount(view.screen, wide) { wide } else { phrase }
+fn Holes.count(self) -> Int { @tokens.count(token => token is :hole(_)) }
+
+fn Holes.names(self) -> List<Text> {
+  @tokens.filter_map(token => if token is :hole(name) { name } else { none })
 }
 
-// The phrase at the `place` where a value goes on from `above`. If the terminal has wrapped it,
-// that's with all before it on its row.
-fn next_area(view: View, above: Span, place: Span) -> Span {
-  end = view.end_of_phrase(place.row, place.start)
-  var area = view.phrase_before(place.row, end)
-  wrap = Wrap(view.screen, above.row, above.end, place.start)
-  area.start = min(area.start, view.screen.skip_blanks(place.row, wrap.start))
-  view.widened_right(view.widened_left(area))
-}
+// Any value may wrap at each of the message's own line breaks, or once if there are none. Further
+// wraps are only for the terminal, or for an amount.
+fn Holes.usual_wraps(self) -> Int { max(@tokens.count(token => token is :line_break(_)), 1) }
 
-// Whether an area has just a part of an amount, or has one at either end.
-fn has_part_of_amount(view: View, area: Span) -> Bool {
-  may_be_in_amount(view.screen, area)
-    or is_in_currency(view.screen, area.row, area.start)
-    or is_in_currency(view.screen, area.row, area.end - 1)
-    or view.figures_by_row_in([area])
-      .any(figure => figure.extent.start <= area.start or figure.extent.end >= area.end)
-}
-
-// How many of an area's figures can't be the first digits of an amount that goes on in the next
-// row.
-fn finished_figures(view: View, area: Span) -> Int {
-  view.figures_by_row_in([area]).count(figure => {
-    figure.digits.end < area.end or figure.text.contains(".") or figure.text.contains(",")
-  })
-}
-
-// The phrases that a value may take up: one on this row, and one after each of the message's own
-// line breaks, or else on the next row. It also goes on past a row that the terminal has wrapped,
-// or that has a part of an amount.
-fn Progress.value_areas(self, view: View, jumps: [Jump], holes: Int) -> List<Span> {
-  margin = @found.spans.map(span => span.start).min() else 0
-  var areas: List<Span> = [first_area(view, @row, @column)], spare = max(jumps.size, 1)
-  var finished = 0
-  loop {
-    above = areas[areas.size - 1]
-    is_full =
-      view.screen.skip_blanks_back(above.row, view.screen.columns) >= view.screen.columns - 1
-    is_free = (is_full and view.screen.runs_on(above.row, above.end, 0))
-      or (areas.size > 1 and has_part_of_amount(view, above))
-    if not is_free { spare -= 1 }
-
-    // This only saves time in a column of amounts. It allows for a date, whose parts may count as
-    // two.
-    if areas.size > 1 { finished += finished_figures(view, above) }
-    has_too_many = areas.size > max(jumps.size, 1) and finished > 2 * holes
-    if spare < 0 or has_too_many { return areas }
-
-    // What's left of the message is more likely to be another column.
-    places = continuations(view.screen, above.row, above.end, longest(jumps))
-    place = places.min_by(at => at.start < margin) else return areas
-    areas.push(next_area(view, above, place))
-  }
-}
-
-// If the terminal has wrapped a value, all the rest of the row is in it.
-fn with_overrun(screen: Screen, area: Span) -> Span {
-  Span { ..area, end: Wrap(screen, area.row, area.end, 0).end }
-}
-
-// The breaks between a value's spans, apart from the message's own among `tokens`. One of those
-// that's between two holes can't be told from the program's, so then only the terminal's count.
-fn wraps_between(screen: Screen, tokens: [Token], spans: [Span]) -> List<Wrap> {
-  has_inner_break = not jumps_in(tokens[1..max(1, tokens.size - 1)]).is_empty()
+// The breaks between a value's spans, apart from the message's own. One of those that's between two
+// holes can't be told from the program's, so then only the terminal's count.
+fn Holes.wraps_between(self, screen: Screen, spans: [Span]) -> List<Wrap> {
+  has_inner_break = @tokens[1..max(1, @tokens.size - 1)].any(token => token is :line_break(_))
   var wraps = List<Wrap>()
   for index in 1..spans.size {
     (above, below) = (spans[index - 1], spans[index])
     wrap = Wrap(screen, above.row, above.end, below.start)
     is_own = has_inner_break
       or below.row > above.row + 1
-      or (above.is_empty() and tokens.first() is some(:line_break(_)))
-      or (below.is_empty() and tokens.last() is some(:line_break(_)))
+      or (above.is_empty() and @tokens.first() is some(:line_break(_)))
+      or (below.is_empty() and @tokens.last() is some(:line_break(_)))
     if not is_own or wrap.is_terminals { wraps.push(wrap) }
   }
 
   wraps
 }
 
-// Where a value wraps, and its figures as they would be on one row.
-data Value { wraps: List<Wrap>, figures: List<Figure> }
-
-fn Value.new(view: View, tokens: [Token], spans: [Span]) -> Value {
-  wraps = wraps_between(view.screen, tokens, spans)
-  Value { wraps, figures: view.figures_across(spans, wraps) }
+// Gives the spans to all the holes as one, with a name such as "1+2" if there are several.
+fn Holes.fill_as_one(self, spans: [Span], is_open: Bool) -> List<Filling> {
+  var names = @names()
+  names.sort()
+  spans.map(span => Filling { name: names.join("+"), span, is_open })
 }
 
-// Whether this column of an area is inside an amount. So is the point of "Fr." before its digits,
-// which may be in the `next` areas.
-fn is_inside_amount(view: View, area: Span, column: Int, next: [Span]) -> Bool {
-  is_point = view.screen.char_at(area.row, column) == '.' and is_currency(view.screen.text_in(Span {
-    row: area.row,
-    start: max(0, column - 2),
-    end: column + 1,
-  }))
+// A value's span on each of its rows, the wraps between those, and its figures as they would be on
+// one row.
+data ValueText { spans: List<Span>, wraps: List<Wrap>, figures_across_wraps: List<Figure> }
 
-  if view.figure_split_at(area.row, column) is some(figure) {
-    return figure.span.is_split_at(area.row, column) or (is_point and column < figure.digits.start)
+fn ValueText.new(view: View, take spans: List<Span>, take wraps: List<Wrap>) -> ValueText {
+  ValueText { figures_across_wraps: view.figures_across(spans, wraps), spans, wraps }
+}
+
+fn Holes.value_of(self, view: View, take spans: List<Span>) -> ValueText {
+  wraps = @wraps_between(view.screen, spans)
+  ValueText(view, spans, wraps)
+}
+
+fn ValueText.has_only_figures(self, screen: Screen) -> Bool {
+  extents = @figures_across_wraps.flat_map(figure => figure.extents())
+  @spans.all(span => every column in span.start..span.end {
+    screen.is_blank(span.row, column)
+      or extents.any(extent => extent.contains(Span.of_cell(span.row, column)))
+  })
+}
+
+// Several holes can only be told apart if there's a figure for each, and nothing else.
+fn Holes.fill(self, screen: Screen, value: ValueText, is_open: Bool) -> List<Filling> {
+  figures = value.figures_across_wraps
+  if @count() == 1 or figures.size != @count() or not value.has_only_figures(screen) {
+    return @fill_as_one(value.spans, is_open)
   }
 
-  is_point and not view.figures_by_row_in(next).is_empty()
+  var fillings = List<Filling>()
+  for index, name in @names() {
+    for span in figures[index].extents() { fillings.push(Filling { name, span, is_open }) }
+  }
+
+  fillings
 }
 
-// Finds the end of a value, which is where the text after it first appears. That may be on a later
-// row, but never inside a figure. If none of that text is there in full, it takes the most of it.
-fn Progress.read_value(edit self, view: View, wording: Wording, names: [Text]) -> Bool {
-  tokens = tokens_before(wording.tokens, @token)
-  jumps = jumps_in(tokens)
-  areas = @value_areas(view, jumps, names.size)
-  var best = self
-  best.found.fillings.append(
-    fill(
-      view.screen,
-      if names.size > 1 { view.figures_by_row_in(areas[..1]) } else { [] },
-      names,
-      areas[..1],
-      is_open: true,
-    )
+// Takes a value that no words end. Reading its figures is slow, and one hole doesn't need them.
+fn Match.add_open_value(edit self, view: View, holes: Holes, spans: [Span], wraps: [Wrap]) {
+  @wraps.extend(wraps)
+  @fillings.append(
+    if holes.count() == 1 {
+      holes.fill_as_one(spans, is_open: true)
+    } else {
+      holes.fill(view.screen, ValueText(view, spans, wraps), is_open: true)
+    }
   )
-  best.column = areas[0].end
-  for index, area in areas {
-    for column in area.start..=view.screen.skip_blanks(area.row, area.end) {
-      if wording.tokens[@token] != :char(view.screen.char_at(area.row, column)) { continue }
-      if is_inside_amount(view, area, column, areas[index + 1..]) { continue }
-      if wording.tokens[@token - 1] is not :hole(_)
-          and not is_word_edge(view.screen, area.row, column) {
-        continue
-      }
+}
 
-      var trial = Progress { ..self, row: area.row, column }
+// Whether there's at most one blank between two phrases, with the terminal's break between them.
+fn are_one_phrase(screen: Screen, above: Span, below: Span) -> Bool {
+  screen.columns - above.end + below.start <= 1
+}
+
+// Takes the value that a message begins with.
+fn Progress.read_first_value(edit self, view: View, holes: Holes) {
+  phrase = view.phrase_before(@row, @column)
+  wrap = Wrap.of_open_value(view.screen, @row - 1, view.screen.columns, phrase.start)
+    else return @found.add_open_value(view, holes, [phrase], [])
+  above = view.phrase_before(wrap.row, wrap.end)
+  is_wrapped = phrase.is_empty() or are_one_phrase(view.screen, above, phrase)
+  @found.add_open_value(view, holes, if is_wrapped { [above, phrase] } else { [phrase] }, [wrap])
+}
+
+// Takes the value that a message ends with.
+fn Progress.read_last_value(edit self, view: View, holes: Holes) {
+  phrase = view.phrase_after(@row, @column)
+  @found.has_dots = Progress { ..self, column: phrase.end }.dots(view.screen) is not none
+  wrap = Wrap.of_open_value(view.screen, @row, phrase.end, 0)
+    else return @found.add_open_value(view, holes, [phrase], [])
+  below = view.phrase_after(wrap.row + 1, wrap.start)
+  is_wrapped = phrase.is_empty() or are_one_phrase(view.screen, phrase, below)
+  @found.add_open_value(view, holes, if is_wrapped { [phrase, below] } else { [phrase] }, [wrap])
+}
+
+// The phrase where a value starts. If there's none, it's empty and right at this column.
+fn first_part(view: View, row: Int, column: Int) -> Span {
+  phrase = view.phrase_after(row, column)
+  if phrase.is_empty() { return Span.at(row, column) }
+  wide = view.widened_right(phrase)
+  if may_be_in_amount(view.screen, wide) { wide } else { phrase }
+}
+
+// The phrase at the `place` where a value goes on from `above`, with all that the wrap takes in.
+fn next_part(view: View, above: Span, place: Span) -> Span {
+  wrap = Wrap(view.screen, above.row, above.end, place.start)
+  var phrase = view.phrase_before(place.row, view.end_of_phrase(place.row, place.start))
+  phrase.start = min(phrase.start, view.screen.skip_blanks(place.row, wrap.start))
+  view.widened_right(view.widened_left(phrase))
+}
+
+// A part that the value goes on from, with all that the wrap takes in.
+fn up_to_wrap(screen: Screen, part: Span) -> Span {
+  Span { ..part, end: Wrap(screen, part.row, part.end, 0).end }
+}
+
+// Whether a part's row is full, so that the terminal had to wrap it.
+fn runs_out_of_room(screen: Screen, part: Span) -> Bool {
+  screen.skip_blanks_back(part.row, screen.columns) >= screen.columns - 1
+    and screen.runs_on(part.row, part.end, 0)
+}
+
+// Whether a part has just a piece of an amount, or has one at either end.
+fn has_piece_of_amount(view: View, part: Span) -> Bool {
+  may_be_in_amount(view.screen, part)
+    or is_in_currency(view.screen, part.row, part.start)
+    or is_in_currency(view.screen, part.row, part.end - 1)
+    or view.figures_by_row_in([part])
+      .any(figure => figure.extent.start <= part.start or figure.extent.end >= part.end)
+}
+
+// How many of a part's figures can't be the first digits of an amount that goes on in the next row.
+fn finished_figures(view: View, part: Span) -> Int {
+  view.figures_by_row_in([part]).count(figure => {
+    figure.digits.end < part.end or figure.text.contains(".") or figure.text.contains(",")
+  })
+}
+
+// The most that a value which starts here may take of each row.
+fn Progress.value_parts(self, view: View, holes: Holes) -> List<Span> {
+  margin = @found.spans.map(span => span.start).min() else 0
+  jump = longest(jumps_in(holes.tokens))
+  var parts: List<Span> = [first_part(view, @row, @column)]
+  var unexplained_wraps = 0, finished = 0
+  loop {
+    above = parts[parts.size - 1]
+    is_later = parts.size > 1
+    is_explained =
+      runs_out_of_room(view.screen, above) or (is_later and has_piece_of_amount(view, above))
+    if not is_explained { unexplained_wraps += 1 }
+    if unexplained_wraps > holes.usual_wraps() { return parts }
+
+    // This only saves time in a column of amounts. It allows for a date, whose parts may count as
+    // two.
+    if is_later { finished += finished_figures(view, above) }
+    if parts.size > holes.usual_wraps() and finished > 2 * holes.count() { return parts }
+
+    // What's left of the message is more likely to be another column.
+    places = continuations(view.screen, above.row, above.end, jump)
+    place = places.min_by(at => at.start < margin) else return parts
+    parts.push(next_part(view, above, place))
+  }
+}
+
+// Whether a column of a row is inside an amount. So is the point of "Fr." before its digits, which
+// may be in the `later` parts.
+fn is_inside_amount(view: View, row: Int, column: Int, later: [Span]) -> Bool {
+  is_point = view.screen.char_at(row, column) == '.'
+    and is_currency(view.screen.text_in(Span { row, start: max(0, column - 2), end: column + 1 }))
+  if view.figure_split_at(row, column) is some(figure) {
+    return figure.span.is_split_at(row, column) or (is_point and column < figure.digits.start)
+  }
+
+  is_point and not view.figures_by_row_in(later).is_empty()
+}
+
+// Whether a value may end just before this cell.
+fn Progress.may_end_value_at(
+  self,
+  view: View,
+  wording: Wording,
+  row: Int,
+  column: Int,
+  later: [Span],
+) -> Bool {
+  not is_inside_amount(view, row, column, later)
+    and (wording.tokens[@token - 1] is :hole(_) or is_word_edge(view.screen, row, column))
+}
+
+// The value that starts here, takes the parts `above`, and ends with `last`. Returns none if it
+// can't be one value.
+fn Progress.value_in(self, view: View, holes: Holes, above: [Span], last: Span) -> ValueText? {
+  screen = view.screen
+  value = holes.value_of(view, above.map(part => up_to_wrap(screen, part)) + [last])
+  count = value.figures_across_wraps.size
+
+  // Further rows are only for its amount. Those of a form would have more figures, or none.
+  if above.size > holes.usual_wraps() and not (1 <= count <= holes.count()) { return none }
+
+  // With too many figures, what follows a gap on its first row is another column's.
+  gap = screen.phrase_end(@row, @column)
+  if above.is_empty() or count <= holes.count() or gap >= value.spans[0].end { return value }
+  first = up_to_wrap(screen, Span { row: @row, start: @column, end: gap })
+  holes.value_of(view, [first] + value.spans[1..])
+}
+
+// Reads a value and the text after it, and returns whether that was all there. If it never is, this
+// takes the most of it, or else the value is what the message is cut off in.
+fn Progress.read_inner_value(edit self, view: View, wording: Wording, holes: Holes) -> Bool {
+  :char(next) = wording.tokens[@token] else panic("text follows an inner value")
+  parts = @value_parts(view, holes)
+  var best = Progress { ..self, column: parts[0].end }
+  best.found.add_open_value(view, holes, parts[..1], [])
+  for index, part in parts {
+    for column in part.start..=view.screen.skip_blanks(part.row, part.end) {
+      if view.screen.char_at(part.row, column) != next { continue }
+      if not @may_end_value_at(view, wording, part.row, column, parts[index + 1..]) { continue }
+      var trial = Progress { ..self, row: part.row, column }
       is_whole = trial.read_text(view.screen, wording)
       if not is_whole and not trial.improves_on(best, view.screen, wording) { continue }
 
-      var spans = areas[..index].map(above => with_overrun(view.screen, above))
-        + [Span { ..area, end: column }]
-      var value = Value(view, tokens, spans)
-
-      // Further rows are only for its amount. Those of a form would have more figures, or none.
-      if index > max(jumps.size, 1) and not (1 <= value.figures.size <= names.size) { continue }
-
-      // With too many figures, what follows a gap on its first row is another column's.
-      gap = view.screen.phrase_end(@row, @column)
-      if index > 0 and value.figures.size > names.size and gap < spans[0].end {
-        spans[0] = with_overrun(view.screen, Span { row: @row, start: @column, end: gap })
-        value = Value(view, tokens, spans)
-      }
-
-      trial.found.wraps.append(value.wraps)
-      trial.found.fillings.append(fill(view.screen, value.figures, names, spans, is_open: false))
+      value = @value_in(view, holes, parts[..index], Span { ..part, end: column }) else continue
+      trial.found.wraps.extend(value.wraps)
+      trial.found.fillings.append(holes.fill(view.screen, value, is_open: false))
       if is_whole {
         self = trial
         return true
@@ -202,36 +266,11 @@ fn Progress.read_value(edit self, view: View, wording: Wording, names: [Text]) -
   false
 }
 
-// Takes a value at either end of a message. It ends with its row, unless the terminal has wrapped
-// it.
-fn Match.add_open_value(edit self, view: View, names: [Text], span: Span, wrap: Wrap?) {
-  some(overrun) = wrap else return @fillings.append(
-    fill(
-      view.screen,
-      if names.size > 1 { view.figures_by_row_in([span]) } else { [] },
-      names,
-      [span],
-      is_open: true,
-    )
-  )
-  @wraps.push(overrun)
-  above = if span.row == overrun.row { span } else { view.phrase_before(overrun.row, overrun.end) }
-  below = if span.row == overrun.row {
-    view.phrase_after(span.row + 1, overrun.start)
-  } else {
-    span
-  }
-
-  is_one_phrase = span.is_empty() or view.screen.columns - above.end + below.start <= 1
-  spans: List<Span> = if not is_one_phrase {
-    [span]
-  } else if span.row == above.row {
-    [span, below]
-  } else {
-    [above, span]
-  }
-
-  values = if names.size > 1 { view.figures_across(spans, [overrun]) } else { [] }
-
-  @fillings.append(fill(view.screen, values, names, spans, is_open: true))
+// A mark that seems to end a message, right after a value, may be in an amount that the terminal
+// has split. Then the value goes on, as an open one would.
+fn Progress.read_past_last_mark(edit self, view: View, wording: Wording) {
+  [.., :hole(_), :char(mark)] = wording.tokens else return
+  if unicode.is_letter(mark) { return }
+  end = view.end_of_phrase(@row, @column)
+  if Wrap.of_open_value(view.screen, @row, end, 0) is some(wrap) { @found.wraps.push(wrap) }
 }
