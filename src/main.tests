@@ -27,7 +27,8 @@ const french_catalog = """
   msgstr "Montant"
   """
 
-fn version(menu: Str, key: Str, form: Str) -> Script {
+// Shows a menu, and then a form once it gets the key.
+fn menu_program(menu: Str, key: Str, form: Str) -> Script {
   Script { steps: [:stdout(menu), :read_until(key), :stdout("\r\u{1b}[K{form}"), :read_to_end] }
 }
 
@@ -35,8 +36,8 @@ fn version(menu: Str, key: Str, form: Str) -> Script {
 fn with_french(form: Str, scene: fn()) {
   files: [(Str, [u8])] = [("qa/plan", plan_text), ("po/fr.po", french_catalog)]
   scenarios.run(main, autostart: false, files: files, () => {
-    Exec.register("claims-de", version("Zahlen", "z", "Betrag 1'200.50"))
-    Exec.register("claims-fr", version("Payer", "p", form))
+    Exec.register("claims-de", menu_program("Zahlen", "z", "Betrag 1'200.50"))
+    Exec.register("claims-fr", menu_program("Payer", "p", form))
     scene()
   })
 }
@@ -172,74 +173,95 @@ test "a plan may exempt a text and a figure" {
   })
 }
 
-table Locale | sample: Str {
-  de         | "1’234.50"
-  fr         | "1\u{202f}234,50"
-  it         | "1.234,50"
-  rm         | "1'234.50"
+// One of the plan's languages. `amounts` is how it writes 1234.50.
+data FakeVersion { name: Text, amounts: Text, program: Script }
+
+// Each line is a msgid and its text in de, fr, it and rm, where a blank is a missing translation.
+const messages = """
+  Claim = Schadenfall = Sinistre = Sinistro = Cas da donn
+  Accident = Unfall = Accident = Infortunio = Accident
+  Approved = Bewilligt = Approuvé = Approvato = Approvà
+  Born = Geboren = Naissance = Nascita = Naschientscha
+  Costs = Kosten = Frais = Costi = Custs
+  Customer = Kunde = Client = Cliente = Client
+  Date = Datum = Date = Data = Data
+  Excess = Selbstbehalt = Franchise = Franchigia = Resalva
+  Labor = Arbeit = Travail = Lavoro = Lavur
+  Name = Name = Nom = Nome = Num
+  Number = Nummer = Numéro = Numero = Numer
+  Payout = Auszahlung = Versement = Versamento = Pajament
+  Premium = Prämie = Prime = Premio = Premia
+  Receipt = Beleg = Reçu = Ricevuta = Quittanza
+  Rejected = Abgelehnt = Refusé = Respinto = Refusà
+  Reserve = Reserve = Réserve = Riserva = Reserva
+  Share = Anteil = Part = Quota = Cumpart
+  Status = Status = Statut = Stato = Stadi
+  """
+
+// Runs a test's commands on a machine that has these versions, with a file called plan. That has
+// `settings` at the top and `tasks` at the end. `catalogs` has a column for each version.
+fn with_versions(
+  versions: [FakeVersion],
+  catalogs: Str = messages,
+  settings: Str = "",
+  tasks: Str = "task Settle\nsee Claim",
+  scene: fn(),
+) {
+  rows = catalogs.lines().map(line => line.split('=').map(column => column.trim()))
+  scenarios.run(main, autostart: false, () => {
+    var plan = "{settings}\n"
+    for index, version in versions {
+      name = version.name
+      plan.add("language {name}\nrun {name}\ncatalog {name}.po\namounts {version.amounts}\n")
+      entries = rows.map(row => "msgid \"{row[0]}\"\nmsgstr \"{row[index + 1]}\"\n")
+      write_file("{name}.po", entries.join(""))
+      Exec.register(name, version.program)
+    }
+
+    write_file("plan", "{plan}{tasks}\n")
+    scene()
+  })
 }
 
-// Each msgid, and its text in each Locale.
-const messages: List<(Text, [Text; 4])> = [
-  ("Claim", ["Schadenfall", "Sinistre", "Sinistro", "Cas da donn"]),
-  ("Payout", ["Auszahlung", "Versement", "Versamento", "Pajament"]),
-  ("Excess", ["Selbstbehalt", "Franchise", "Franchigia", "Resalva"]),
-  ("Premium", ["Prämie", "Prime", "Premio", "Premia"]),
-  ("Costs", ["Kosten", "Frais", "Costi", "Custs"]),
-  ("Number", ["Nummer", "Numéro", "Numero", "Numer"]),
-  ("Accident", ["Unfall", "Accident", "Infortunio", "Accident"]),
-  ("Born", ["Geboren", "Naissance", "Nascita", "Naschientscha"]),
-  ("Labor", ["Arbeit", "Travail", "Lavoro", "Lavur"]),
-  ("Share", ["Anteil", "Part", "Quota", "Cumpart"]),
-  ("Approved", ["Genehmigt", "Approuvé", "Approvato", "Approvà"]),
-  ("Rejected", ["Abgelehnt", "Refusé", "Respinto", "Refusà"]),
-]
+table Locale | amounts: Str      | title: Str {
+  de         | "1’234.50"        | "Schadenfall"
+  fr         | "1\u{202f}234,50" | "Sinistre"
+  it         | "1.234,50"        | "Sinistro"
+  rm         | "1'234.50"        | "Cas da donn"
+}
 
-// Checks four versions that show these forms under a heading, and expects just these findings.
-// `settings` goes at the top of the plan. The heading is the first of `entries`, and with a `key`,
-// the forms are tables. `french` is how that version writes amounts.
-fn expect_findings(
-  forms: [Str; 4],
-  findings: [Str],
-  settings: Str = "",
-  entries: [(Text, [Text; 4])] = messages,
-  key: Str? = none,
-  french: Str = Locale.fr.sample,
-) {
-  scenarios.run(main, autostart: false, () => {
-    var plan = "{settings}\n", totals = ""
-    for index, language in Locale.all {
-      name = language.name
-      sample = if language == :fr { french } else { language.sample }
-      plan.add("language {name}\nrun {name}\ncatalog {name}.po\namounts {sample}\n")
-      count = findings.count(finding => finding.starts_with(name))
-      totals.add("{name}: {count.with_noun("problem", "problems")}\n")
-      catalog = entries.map(((id, texts)) => "msgid \"{id}\"\nmsgstr \"{texts[index]}\"\n")
-      write_file("{name}.po", catalog.join(""))
-      screen = "{entries[0].1[index]}\n\n{forms[index]}\n".replace("\n", "\r\n")
-      Exec.register(name, Script { steps: [:stdout(screen)] })
-    }
+// A version for each Locale, which shows its form under the title "Claim". `french` is how that
+// one writes amounts.
+fn showing(forms: [Str], french: Str = Locale.fr.amounts) -> List<FakeVersion> {
+  Locale.all.map(locale => {
+    screen = "{locale.title}\n\n{forms[Int(locale)]}\n".replace("\n", "\r\n")
+    amounts = if locale == :fr { french } else { locale.amounts }
+    FakeVersion { name: locale.name, amounts, program: Script { steps: [:stdout(screen)] } }
+  })
+}
 
-    var title = entries[0].0
-    plan.add("task Pay\nsee {title}\n")
-    if key is some(heading) {
-      plan.add("table {heading}\n")
-      title.add(", {heading}")
-    }
+// How a run of the four versions ends if it has just these problems, all at one step.
+fn outcome(problems: [Str], step: Str = "step 1 (Claim)") -> CommandResult {
+  totals = Locale.all
+    .map(locale => {
+      count = problems.count(problem => problem.starts_with(locale.name))
+      "{locale.name}: {count.with_noun("problem", "problems")}\n"
+    })
+    .join("")
 
-    write_file("plan", plan)
-    var expected = CommandResult { stdout: totals }
-    if not findings.is_empty() {
-      stdout = "Pay, step 1 ({title})\n  {findings.join("\n  ")}\n\n{totals}"
-      expected = CommandResult { exit_code: 1, stdout }
-    }
+  if problems.is_empty() { return CommandResult { stdout: totals } }
+  CommandResult { exit_code: 1, stdout: "Settle, {step}\n  {problems.join("\n  ")}\n\n{totals}" }
+}
 
-    expect run_command("plan") == expected
+// Checks four versions that show these forms, and expects just these findings.
+fn expect_findings(forms: [Str], findings: [Str], catalogs: Str = messages, settings: Str = "") {
+  with_versions(showing(forms), catalogs, settings, () => {
+    expect run_command("plan") == outcome(findings)
   })
 }
 
 // Expects a figure to be wrong in just one version, or none.
-fn check_forms(forms: [Str; 4], wrong: Locale? = none, finding: Str = "") {
+fn check_forms(forms: [Str], wrong: Locale? = none, finding: Str = "") {
   language = wrong else return expect_findings(forms, [])
   expect_findings(forms, ["{language.name} figure: {finding}"])
 }
@@ -332,14 +354,14 @@ test "a message that two versions show is missing from the other two" {
   approved = `missing: "Approved" is on the screens of de and rm, but not on this one`
   rejected = `missing: "Rejected" is on the screens of fr and it, but not on this one`
   expect_findings(
-    ["Genehmigt", "Refusé", "Respinto", "Approvà"],
+    ["Bewilligt", "Refusé", "Respinto", "Approvà"],
     ["de {rejected}", "fr {approved}", "it {approved}", "rm {rejected}"],
   )
 }
 
 test "a message that just one of four versions shows is missing from none" {
   approved = `missing: "Approved" is on the screens of de and rm, but not on this one`
-  expect_findings(["Genehmigt", "Refusé", "", "Approvà"], ["fr {approved}", "it {approved}"])
+  expect_findings(["Bewilligt", "Refusé", "", "Approvà"], ["fr {approved}", "it {approved}"])
 }
 
 test "an amount at the wrong label is reported on both rows" {
@@ -485,25 +507,13 @@ test "a dash before three capitals that are a message is no minus" {
   colon = each("", ":")
   taxes = ["MWST", "TVA", "IVA", "TPV"].map(text => Text(text) + colon)
   forms = taxes.map(text => "-{text} 20")
-  expect_findings(
-    [forms[0], forms[1], forms[2], forms[3]],
-    [],
-    entries: messages + [(Text("VAT"), [taxes[0], taxes[1], taxes[2], taxes[3]])],
-  )
+  expect_findings(forms, [], "{messages}\nVAT = {taxes.join(" = ")}")
 }
 
-const payment_messages: List<(Text, [Text; 4])> = [
-  ("Claim", ["Schadenfall", "Sinistre", "Sinistro", "Cas da donn"]),
-  (
-    "We pay %s today.",
-    [
-      "Wir zahlen heute %s an den Kunden.",
-      "Nous versons ce jour %s au client.",
-      "Oggi versiamo %s al cliente.",
-      "Oz pajain nus %s al client.",
-    ],
-  ),
-]
+const payment_messages = """
+  {messages}
+  We pay %s today. = Wir zahlen heute %s an den Kunden. = Nous versons ce jour %s au client. = Oggi versiamo %s al cliente. = Oz pajain nus %s al client.
+  """
 
 test "an amount that wraps keeps its sign and its currency" {
   (wrapped, finding) = each(
@@ -517,9 +527,9 @@ test "an amount that wraps keeps its sign and its currency" {
     boxed("Oz pajain nus CHF 200.00 al client.", 48),
   ]
   expect_findings(
-    [forms[0], forms[1], forms[2], forms[3]],
+    forms,
     ["fr figure: at \"We pay %s today.\", this has {finding}"],
-    entries: payment_messages,
+    payment_messages,
   )
 }
 
@@ -531,12 +541,9 @@ test "a right amount passes, whether the program or the terminal splits it" {
     "Oz pajain nus -CHF 12'450.35 al client.",
   ]
 
-  expect_findings(
-    [forms[0], forms[1], forms[2], forms[3]],
-    [],
-    entries: payment_messages,
-    french: "1 234,50",
-  )
+  with_versions(showing(forms, french: "1 234,50"), payment_messages, () => {
+    expect run_command("plan") == outcome([])
+  })
 }
 
 test "a message with a blank line isn't clipped in a narrow box, and may be untranslated" {
@@ -548,8 +555,8 @@ test "a message with a blank line isn't clipped in a narrow box, and may be untr
   ]
   forms = texts.map(text => boxed(text.replace(`\n`, "\n"), 27))
   finding = `fr untranslated: "Der Fall ist abgeschlossen. Die Gebühr ist fällig." is the de text of "Closed. The fee is due.", whose translation isn't being used`
-  entries = [messages[0], (Text(`Closed.\n\nThe fee is due.`), texts)]
-  expect_findings([forms[0], forms[0], forms[2], forms[3]], [finding], entries: entries)
+  catalogs = "{messages}\n" + `Closed.\n\nThe fee is due. = ` + texts.join(" = ")
+  expect_findings([forms[0], forms[0], forms[2], forms[3]], [finding], catalogs)
 }
 
 test "a message with a blank line may be missing, and its words aren't untranslated" {
@@ -560,45 +567,24 @@ test "a message with a blank line may be missing, and its words aren't untransla
     `Il cas è serrà.\n\nStatus: %s`,
   ]
   forms = texts.map(text => text.replace(`\n`, "\n").replace("%s", "A"))
-  entries: List<(Text, [Text; 4])> = [
-    messages[0],
-    (`Closed.\n\nState: %s`, texts),
-    ("State", ["Status", "Statut", "Stato", "Stadi"]),
-  ]
+
+  // "Status" is German for a message that Romansh has as "Stadi".
+  catalogs = "{messages}\n" + `Closed.\n\nState: %s = ` + texts.join(" = ")
   finding = `it missing: "Closed. State: %s" is on every other screen, but not on this one`
-  expect_findings([forms[0], forms[1], "", forms[3]], [finding], entries: entries)
+  expect_findings([forms[0], forms[1], "", forms[3]], [finding], catalogs)
 }
 
-const list_messages: List<(Text, [Text; 4])> = [
-  ("Claims", ["Schadenfälle", "Sinistres", "Sinistri", "Cas da donn"]),
-  ("Number", ["Nummer", "Numéro", "Numero", "Numer"]),
-  ("Name", ["Name", "Nom", "Nome", "Num"]),
-  ("Status", ["Status", "Statut", "Stato", "Stadi"]),
-  ("Date", ["Datum", "Date", "Data", "Data"]),
-  ("Receipt", ["Beleg", "Reçu", "Ricevuta", "Quittanza"]),
-  ("Excess", ["Selbstbehalt", "Franchise", "Franchigia", "Resalva"]),
-  ("Payout", ["Auszahlung", "Versement", "Versamento", "Pajament"]),
-  ("Reserve", ["Reserve", "Réserve", "Riserva", "Reserva"]),
-  ("Approved", ["Bewilligt", "Approuvé", "Approvato", "Approvà"]),
-  ("Rejected", ["Abgelehnt", "Refusé", "Respinto", "Refusà"]),
-]
-
-// `untranslated` is a text to leave out of its catalog.
+// Checks four versions that show these tables, and expects just these findings.
 fn expect_table(
-  forms: [Str; 4],
+  tables: [Str],
   findings: [Str],
   key: Str = "Number",
+  catalogs: Str = messages,
   settings: Str = "",
-  untranslated: Str = "",
 ) {
-  var entries = list_messages
-  for edit entry in entries {
-    for edit text in entry.1 {
-      if text == untranslated { text = "" }
-    }
-  }
-
-  expect_findings(forms, findings, settings, entries, key)
+  with_versions(showing(tables), catalogs, settings, "task Settle\nsee Claim\ntable {key}", () => {
+    expect run_command("plan") == outcome(findings, "step 1 (Claim, {key})")
+  })
 }
 
 test "a table passes, whatever the order of its rows and columns" {
@@ -723,7 +709,7 @@ test "a table may have walls, padded amounts, wrapped rows and an untranslated h
       `it figure: for "4712" at "Payout", this has EUR 80,00 where de has CHF 80.00; fr has CHF 80,00; rm has CHF 80.00`,
       `rm untranslated: "Auszahlung" is the de text of "Payout", which has no translation`,
     ],
-    untranslated: "Pajament",
+    catalogs: messages.replace("Pajament", ""),
   )
 }
 
@@ -883,20 +869,9 @@ test "a row that some versions lack is reported once, and compared among the res
   )
 }
 
-const tight_messages: List<(Text, [Text; 4])> = [
-  ("Claims", ["Schadenfälle", "Sinistres", "Sinistri", "Cas da donn"]),
-  ("Number", ["Nummer", "Numéro", "Numero", "Numer"]),
-  ("Customer", ["Kunde", "Client", "Cliente", "Client"]),
-  ("Status", ["Status", "Statut", "Stato", "Stadi"]),
-  ("Excess", ["Selbstbehalt", "Franchise", "Franchigia", "Resalva persunala"]),
-  ("Payout", ["Auszahlung", "Versement", "Versamento", "Pajament"]),
-  ("Approved", ["Bewilligt", "Approuvé", "Approvato", "Approvà"]),
-  ("Rejected", ["Abgelehnt", "Refusé", "Respinto", "Refusà"]),
-]
-
-// For tables whose translations fill their columns.
-fn expect_tight_table(forms: [Str; 4], findings: [Str]) {
-  expect_findings(forms, findings, entries: tight_messages, key: "Number")
+// For tables whose translations fill their columns. One Romansh heading has two words.
+fn expect_tight_table(tables: [Str], findings: [Str]) {
+  expect_table(tables, findings, catalogs: messages.replace("Resalva", "Resalva persunala"))
 }
 
 test "a table passes if only some versions have a heading one space from the key's" {
@@ -1206,32 +1181,21 @@ data Form { excess: Text = "", italian: Text = "12.280,35", romansh: Text = "12'
 
 // Runs a test's commands on a machine whose plan has these `known` texts, and ends with `more`.
 fn with_known(known: [Str], form: Form, more: Str, scene: fn()) {
-  versions: [(Str, [Str; 3], [Str; 2])] = [
-    ("1’234.50", ["Schadenfall", "Selbstbehalt", "Auszahlung"], ["200.00", "12’280.35"]),
-    ("1 234,50", ["Sinistre", "Franchise", "Versement"], ["200,00", "12 280,35"]),
-    ("1.234,50", ["Sinistro", "Franchigia", "Pagamento"], ["200,00", form.italian]),
-    ("1'234.50", ["Cas da donn", form.excess, "Pajament"], ["200.00", form.romansh]),
+  excess = if form.excess.is_empty() { "Selbstbehalt" } else { form.excess }
+  forms: [Str] = [
+    "Selbstbehalt        200.00\nAuszahlung       12’280.35",
+    "Franchise           200,00\nVersement        12 280,35",
+    "Franchigia          200,00\nVersamento       {form.italian}",
+    "{excess.pad_end(20)}200.00\nPajament         {form.romansh}",
   ]
 
-  scenarios.run(main, autostart: false, () => {
-    var plan = "timeout 3s\n{known.map(text => "known {text}\n").join("")}"
-    for index, (sample, texts, amounts) in versions {
-      name = Locale.all[index].name
-      plan.add("language {name}\nrun {name}\ncatalog {name}.po\namounts {sample}\n")
-      var catalog = ""
-      for at, id in ["Claim", "Excess", "Payout"] {
-        catalog.add("msgid \"{id}\"\nmsgstr \"{texts[at]}\"\n")
-      }
-
-      write_file("{name}.po", catalog)
-      excess = if texts[1].is_empty() { "Selbstbehalt" } else { texts[1] }
-      rows = "{excess.pad_end(20)}{amounts[0]}\r\n{texts[2].pad_end(17)}{amounts[1]}\r\n"
-      Exec.register(name, Script { steps: [:stdout("{texts[0]}\r\n\r\n{rows}")] })
-    }
-
-    write_file("plan", "{plan}task Settle\nsee Claim\n{more}")
-    scene()
-  })
+  with_versions(
+    showing(forms, french: "1 234,50"),
+    messages.replace("Resalva", form.excess),
+    settings: (["timeout 3s"] + known.map(text => "known {text}")).join("\n"),
+    tasks: "task Settle\nsee Claim\n{more}",
+    scene,
+  )
 }
 
 test "a known problem is still printed, and doesn't fail the run" {
@@ -1443,29 +1407,20 @@ test "the report of a known loss says that the run failed and who was lost, and 
 
 // Chooses an item from a German and a Romansh menu, each of which waits for one of the `keys`. An
 // underlined letter is between < and >.
-fn check_menu(
-  catalogs: [Str; 2],
-  menus: [Str; 2],
-  keys: [Str; 2],
-  item: Str,
-  expected: CommandResult,
-) {
-  scenarios.run(main, autostart: false, () => {
-    var plan = "timeout 3s\n"
-    for index, name in ["de", "rm"] {
-      plan.add("language {name}\nrun {name}\ncatalog {name}.po\namounts 1'234.50\n")
-      entries = "Claim=Fall;Receipt=Beleg;{catalogs[index]}"
-      write_file(
-        "{name}.po",
-        "msgid \"{entries.replace("=", "\"\nmsgstr \"").replace(";", "\"\nmsgid \"")}\"\n",
-      )
-      menu = "Fall\r\n\r\n{menus[index]}\r\n".replace("<", "\u{1b}[4m").replace(">", "\u{1b}[0m")
-      Exec.register(name, version(menu, keys[index], "Beleg"))
-    }
-
-    write_file("plan", "{plan}task Settle\nsee Claim\nchoose {item}\nsee Receipt\n")
-    expect run_command("plan") == expected
+fn check_menu(catalogs: Str, menus: [Str; 2], keys: [Str; 2], item: Str, expected: CommandResult) {
+  versions = List.filled_by(2, index => {
+    menu = "Fall\r\n\r\n{menus[index]}\r\n".replace("<", "\u{1b}[4m").replace(">", "\u{1b}[0m")
+    program = menu_program(menu, keys[index], "Beleg")
+    FakeVersion { name: ["de", "rm"][index], amounts: "1'234.50", program }
   })
+
+  with_versions(
+    versions,
+    "Claim = Fall = Fall\nReceipt = Beleg = Beleg\n{catalogs}",
+    settings: "timeout 3s",
+    tasks: "task Settle\nsee Claim\nchoose {item}\nsee Receipt",
+    () => { expect run_command("plan") == expected },
+  )
 }
 
 test "an untranslated item clashes, though its text is also a heading in its own catalog" {
@@ -1482,7 +1437,7 @@ test "an untranslated item clashes, though its text is also a heading in its own
     """
 
   check_menu(
-    ["Status=Status;&Status=&Status;&Print=&Drucken", "Status=Status;&Status=;&Print=&Stampar"],
+    "Status = Status = Status\n&Status = &Status =\n&Print = &Drucken = &Stampar",
     ["<S>tatus\r\n<D>rucken", "<S>tatus\r\n<S>tampar"],
     ["d", "s"],
     "&Print",
@@ -1492,7 +1447,7 @@ test "an untranslated item clashes, though its text is also a heading in its own
 
 test "an item that shows its msgid's key is chosen by that, and isn't untranslated" {
   check_menu(
-    ["&Options=&Einstellungen", "&Options=O&ptions"],
+    "&Options = &Einstellungen = O&ptions",
     ["<E>instellungen", "<O>ptions"],
     ["e", "o"],
     "&Options",
