@@ -1,6 +1,6 @@
 // End-to-end tests of a run as a whole. The main_*.tests files have those of each other subject.
 import server/scenarios { CommandResult, run_command, write_file }
-import ./main_helpers { plan_text, refusal, with_french }
+import ./main_helpers { Locale, outcome, plan_text, refusal, showing, with_french, with_versions }
 
 with scenarios
 
@@ -39,6 +39,28 @@ test "a version that loses its way fails the run, and its screen isn't compared"
       """
 
     expect run_command("qa/plan") == CommandResult { exit_code: 1, stdout }
+  })
+}
+
+test "each version is typed an amount in its own form, and one that exits doesn't hide a finding" {
+  var versions = showing(["", "", "", ""])
+  for index, (typed, shown) in [
+    ("1234.50", "Auszahlung  1234.50"),
+    ("1234,50", ""),
+    ("1234,50", "Versamento  1234,50"),
+    ("1234.50", "Pajament  1234.505"),
+  ] {
+    versions[index].program.steps.extend([:read_until("{typed}\r"), :stdout(shown)])
+  }
+
+  versions[Int(Locale.fr)].program.code = 3
+  problems = [
+    "fr lost its way: the program exited with code 3",
+    `rm figure: at "Payout", this has 1234.505 where de has 1234.50; it has 1234,50`,
+  ]
+  tasks = "task Settle\nsee Claim\ntype-amount 1234.50\npress enter\nsee Payout"
+  with_versions(versions, tasks: tasks, () => {
+    expect run_command("plan") == outcome(problems, "step 2 (Payout)")
   })
 }
 

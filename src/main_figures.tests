@@ -1,7 +1,9 @@
 // End-to-end tests of the figures on a form.
 import server/scenarios { run_command }
 import ./helpers { boxed }
-import ./main_helpers { Locale, expect_findings, messages, outcome, showing, with_versions }
+import ./main_helpers {
+  Locale, add_to_catalog, expect_findings, messages, outcome, showing, with_versions,
+}
 
 with scenarios
 
@@ -173,6 +175,19 @@ test "a dash before three capitals that are a message is no minus" {
   expect_findings(forms, [], "{messages}\nVAT = {taxes.join(" = ")}")
 }
 
+test "parentheses are a minus only in a language that uses them" {
+  var versions = showing([
+    "Auszahlung  (200.00)",
+    "Versement  -200,00",
+    "Versamento  (200,00)",
+    "Pajament  200.00-",
+  ])
+  versions[Int(Locale.de)].amounts = "(1’234.50)"
+  finding =
+    `it figure: at "Payout", this has 200,00 where de has (200.00); fr has -200,00; rm has 200.00-`
+  with_versions(versions, () => { expect run_command("plan") == outcome([finding]) })
+}
+
 // Labels
 
 test "an amount at the wrong label is reported on both rows" {
@@ -284,5 +299,34 @@ test "a right amount passes, whether the program or the terminal splits it" {
 
   with_versions(showing(forms, french: "1 234,50"), payment_messages, () => {
     expect run_command("plan") == outcome([])
+  })
+}
+
+test "a plural form's amount is compared by its placeholder's name, though the 1 is spelled out" {
+  plurals = [
+    (`{n} Beleg über {sum}`, `{n} Belege über {sum}`),
+    (`{sum} pour un justificatif`, `{sum} pour {n} justificatifs`),
+    (`{n} ricevuta di {sum}`, `{n} ricevute di {sum}`),
+    (`{n} quittanza da {sum}`, `{n} quittanzas da {sum}`),
+  ]
+  forms = [
+    "1 Beleg über 200.00",
+    "200,00 pour un justificatif",
+    "1 ricevuta di 200,00",
+    "1 quittanza da 200.05",
+  ]
+
+  with_versions(showing(forms), () => {
+    for index, (one, many) in plurals {
+      add_to_catalog(Locale.all[index], [
+        `msgid "{n} receipt for {sum}"`,
+        `msgid_plural "{n} receipts for {sum}"`,
+        "msgstr[0] \"{one}\"",
+        "msgstr[1] \"{many}\"",
+      ])
+    }
+
+    finding = `rm figure: at "{n} receipt for {sum}", this has 200.05 where de has 200.00; fr has 200,00; it has 200,00`
+    expect run_command("plan") == outcome([finding])
   })
 }

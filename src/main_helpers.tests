@@ -119,6 +119,13 @@ pub fn showing(forms: [Str], french: Str = Locale.fr.amounts) -> List<FakeVersio
   })
 }
 
+// Adds an entry as it's written in a .po file, for what the lines of `catalogs` can't say.
+pub fn add_to_catalog(locale: Locale, lines: [Str]) {
+  file = "{locale.name}.po"
+  before = read_file(file) else panic("there's no catalog")
+  write_file(file, "{before}\n{lines.join("\n")}\n")
+}
+
 // How a run of the four versions ends if it has just these problems, all at one step.
 pub fn outcome(problems: [Str], step: Str = "step 1 (Claim)") -> CommandResult {
   totals = Locale.all

@@ -1,6 +1,6 @@
 // End-to-end tests of choosing from menus.
 import server/scenarios { CommandResult, run_command }
-import ./main_helpers { FakeVersion, menu_program, with_versions }
+import ./main_helpers { FakeVersion, menu_program, messages, outcome, showing, with_versions }
 
 with scenarios
 
@@ -51,5 +51,25 @@ test "an item that shows its msgid's key is chosen by that, and isn't untranslat
     ["e", "o"],
     "&Options",
     CommandResult { stdout: "de: 0 problems\nrm: 0 problems\n" },
+  )
+}
+
+test "a plan may have another marker, and choose with Alt held" {
+  var versions = showing(["[Z]ahlen", "[P]ayer", "Pa[g]are", "Pa[j]ar"])
+  for index, (key, label) in [
+    ("z", "Auszahlung"),
+    ("p", "Versement"),
+    ("g", "Versamento"),
+    ("j", "Pajament"),
+  ] {
+    versions[index].program.steps.extend([:read_until("\u{1b}{key}\r"), :stdout(label)])
+  }
+
+  with_versions(
+    versions,
+    "{messages}\n_Pay = _Zahlen = _Payer = Pa_gare = Pa_jar",
+    settings: "marker _",
+    tasks: "task Settle\nsee Claim\nchoose-alt _Pay\npress enter\nsee Payout",
+    () => { expect run_command("plan") == outcome([]) },
   )
 }

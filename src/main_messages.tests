@@ -1,7 +1,9 @@
-// End-to-end tests of how messages are shown.
-import server/scenarios
+// End-to-end tests of how messages are shown, and of the boxes around them.
+import server/scenarios { run_command }
 import ./helpers { boxed }
-import ./main_helpers { expect_findings, messages }
+import ./main_helpers {
+  Locale, add_to_catalog, expect_findings, messages, outcome, showing, with_versions,
+}
 
 with scenarios
 
@@ -45,4 +47,32 @@ test "a message with a blank line may be missing, and its words aren't untransla
   catalogs = "{messages}\n" + `Closed.\n\nState: %s = ` + texts.join(" = ")
   finding = `it missing: "Closed. State: %s" is on every other screen, but not on this one`
   expect_findings([forms[0], forms[1], "", forms[3]], [finding], catalogs)
+}
+
+test "a message is named with its context, and a fuzzy translation of it counts as none" {
+  tasks = "task Settle\nsee state|Open"
+  with_versions(showing(["Offen", "Ouvert", "Open", "Avert"]), tasks: tasks, () => {
+    for index, text in ["Offen", "Ouvert", "Aperto", "Avert"] {
+      locale = Locale.all[index]
+      flags = if locale == :it { "#, fuzzy" } else { "" }
+      add_to_catalog(locale, [flags, `msgctxt "state"`, `msgid "Open"`, "msgstr \"{text}\""])
+    }
+
+    finding = `it untranslated: "Open" is the source text of "state|Open", which has no translation`
+    expect run_command("plan") == outcome([finding], "step 1 (state|Open)")
+  })
+}
+
+test "a text that the plan calls data isn't untranslated" {
+  expect_findings(
+    ["Kunde  Hagel", "Client  Hagel", "Cliente  Hagel", "Client  Hagel"],
+    [],
+    "{messages}\nHail = Hagel = Grêle = Grandine = Granella",
+    settings: "data Hagel",
+  )
+}
+
+test "a wall that's pushed aside breaks its box" {
+  forms = ["Auszahlung", "Versement  ", "Versamento", "Pajament"].map(text => boxed(text, 10))
+  expect_findings(forms, ["fr broken border: the box at row 3, column 1 is broken on row 4"])
 }

@@ -1,6 +1,8 @@
 // End-to-end tests of the page that --report writes.
 import server/scenarios { read_file, run_command, write_file }
-import ./main_helpers { Form, excess_line, plan_text, refusal, report_of, with_french, with_known }
+import ./main_helpers {
+  Form, excess_line, plan_text, refusal, report_of, showing, with_french, with_known, with_versions,
+}
 
 with scenarios
 
@@ -43,6 +45,14 @@ test "the report never replaces an input, and one that can't be saved is an erro
       == refusal("the report would overwrite qa/../po/fr.po")
     expect run_command("qa/plan --report no/out.html")
       == refusal("no/out.html: no such file or folder")
+  })
+}
+
+test "a catalog that's named as the report is left as it was" {
+  with_versions(showing(["", "", "", ""]), () => {
+    before = read_file("fr.po") else panic("there's no catalog")
+    expect run_command("plan --report fr.po") == refusal("the report would overwrite ./fr.po")
+    expect read_file("fr.po") == before
   })
 }
 
