@@ -1,7 +1,7 @@
 import random
-import ./helpers { Drawing, Layout, Padding, book_of, boxed, language_names, views_of }
+import ./helpers { Drawing, Layout, Padding, book_of, boxed, language_names, screen_of, views_of }
 
-const catalogs = """
+const form_catalogs = """
   Refund = Zahlung = Remboursement = Rimborso
   Total = Total = Total = Totale
   Policy = Police = Police = Polizza
@@ -12,15 +12,35 @@ const catalogs = """
   Claim %s is closed = %s ist zu = Le dossier %s est clos = %s chiuso
   """
 
-fn found(screens: [Str], exempt: Exemptions = Exemptions {}, book: Str = catalogs) -> List<Text> {
-  all = compare(book_of(book), views_of(screens), exempt)
-  all.map(finding => "{language_names[finding.language]} {finding.kind.title}: {finding.text}")
+// What a comparison is given, apart from its screens.
+data Given {
+  catalogs: Text = form_catalogs,
+  data: List<Text> = [],
+  varying: List<EntryId> = [],
+  key_heading: EntryId? = none,
+  has_parentheses: Bool = false,
+  columns: Int = 60,
+}
+
+fn findings_on(screens: [Str], given: Given = Given {}) -> List<Finding> {
+  compare(
+    book_of(given.catalogs),
+    views_of(screens, given.has_parentheses, given.columns),
+    Exemptions { data: given.data, varying: given.varying },
+    given.key_heading,
+  )
+}
+
+// The findings, as they're printed.
+fn found(screens: [Str], given: Given = Given {}) -> List<Text> {
+  findings_on(screens, given).map(finding => {
+    "{language_names[finding.language]} {finding.kind.title}: {finding.text}"
+  })
 }
 
 // The languages that have any finding.
-fn blamed(screens: [Text], book: Str, exempt: Exemptions = Exemptions {}) -> List<LanguageId> {
-  all = compare(book_of(book), views_of(screens.map(screen => screen[..])), exempt)
-  Set.of(all.map(finding => finding.language)).keys()
+fn blamed(screens: [Str], given: Given = Given {}) -> List<LanguageId> {
+  Set.of(findings_on(screens, given).map(finding => finding.language)).keys()
 }
 
 test "sound screens have no findings" {
@@ -45,7 +65,7 @@ const longer_messages = """
 test "a whole message isn't clipped for having dots after it" {
   dots = each(" ....... 5", "…", "...")
   screens = ["Auszahlung", "Versement", "Versamento"][..].map(label => Text(label) + dots)
-  expect blamed(screens, longer_messages) == []
+  expect blamed(screens, Given { catalogs: longer_messages }) == []
 }
 
 // What may follow a label, whether or not it's whole.
@@ -78,7 +98,7 @@ test "dots after a label are reported just if they cut it off" (
     "{if is_longer and not cuts[language] { long[language] } else { short[language] }}{dots.text}"
   })
 
-  all = compare(book_of(longer_messages), views_of(screens.map(text => text[..])), Exemptions {})
+  all = findings_on(screens, Given { catalogs: longer_messages })
   expect all.all(finding => finding.kind == :clipped)
   for language, cut in cuts {
     expect all.any(finding => finding.language == language) == cut
@@ -95,35 +115,40 @@ test "fallback text says where it's from, and whether there's a translation" {
 test "text that two languages share is only untranslated in a third" {
   expect found(["Police", "Police", "Police"])
     == [`it untranslated: "Police" is the de text of "Policy", whose translation isn't being used`]
-  expect found(["Police", "Police", "Police"], exempt: Exemptions { data: ["Police"] }) == []
+  expect found(["Police", "Police", "Police"], Given { data: ["Police"] }) == []
 }
 
 test "a language's own words aren't untranslated for spelling another's message together" {
-  book = "Total = Total = Total\nTotal: = Total: = Total :\nA = Bonus = Bonus\nB = Total Bonus = Bonus total"
+  given = Given {
+    catalogs: "Total = Total = Total\nTotal: = Total: = Total :\nA = Bonus = Bonus\nB = Total Bonus = Bonus total",
+  }
+
   shown = each("Total: 5", "Total Bonus", "Total\nBonus")
-  expect found([shown, shown], book: book).all(finding => not finding.contains("untranslated"))
+  expect found([shown, shown], given).all(finding => not finding.contains("untranslated"))
 }
 
 test "a language's own text isn't untranslated for ending in dots" {
-  book = """
-    Open = Öffnen = Ouvrir
-    Total = Summe = Total
-    Bonus = Total Bonus = Bonus total
-    Page %d = Seite %d = Page %d
-    Page %d of %d = Page %d von %d = %d sur %d
-    """
+  given = Given {
+    catalogs: """
+      Open = Öffnen = Ouvrir
+      Total = Summe = Total
+      Bonus = Total Bonus = Bonus total
+      Page %d = Seite %d = Page %d
+      Page %d of %d = Page %d von %d = %d sur %d
+      """,
+  }
 
   dots = each("…", "...")
   (german, french) = each(("Summe", "Total"), ("Seite 3", "Page 3"))
-  all = found([german + dots, french + dots], book: book)
+  all = found([german + dots, french + dots], given)
   expect all.filter(finding => finding.contains("untranslated")) == []
-  expect found(["Öffnen", "Öffn{dots}"], book: book)
+  expect found(["Öffnen", "Öffn{dots}"], given)
     .has(`fr untranslated: "Öffnen" is the de text of "Open", whose translation isn't being used`)
 }
 
 test "nor for standing where only another language's message could" {
-  book = "Total = Summe = Total\nSum = %sTotal = %s en tout"
-  expect found(["Summe", "HTTotal"], book: book).filter(finding => finding.contains("untranslated"))
+  given = Given { catalogs: "Total = Summe = Total\nSum = %sTotal = %s en tout" }
+  expect found(["Summe", "HTTotal"], given).filter(finding => finding.contains("untranslated"))
     == []
 }
 
@@ -151,16 +176,15 @@ test "a screen of a language's own messages has nothing untranslated" (
   ending: Ending,
 ) {
   rows = [(Word.total, Word.total)] + entries.first_items(8)
-  book =
-    List.filled_by(rows.size, id => "id{id} = {rows[id].0.text} = {rows[id].1.text}").join("\n")
+  lines = List.filled_by(rows.size, id => "id{id} = {rows[id].0.text} = {rows[id].1.text}")
+  given = Given { catalogs: lines.join("\n") }
   screens = [rows.map(row => row.0), rows.map(row => row.1)].map(words => {
     texts = words.map(word => word.text.replace("&", "").replace("%s", "7") + ending.text)
     texts.first_items(if is_on_one_row { 4 } else { 9 })
       .join(if is_on_one_row { " " } else { "\n" })
   })
 
-  expect compare(book_of(book), views_of([screens[0], screens[1]]), Exemptions {})
-    .all(finding => finding.kind != :untranslated)
+  expect findings_on(screens, given).all(finding => finding.kind != :untranslated)
 }
 
 test "a message is missing if every other version shows it" {
@@ -180,7 +204,10 @@ test "a message is missing just where it's absent, and two others or all the oth
   statuses: [Status?; 5],
   count: VersionCount,
 ) {
-  book = Status.all.map(status => "{status.name} = {status.texts[..].join(" = ")}").join("\n")
+  given = Given {
+    catalogs: Status.all.map(status => "{status.name} = {status.texts[..].join(" = ")}").join("\n"),
+  }
+
   screens = List.filled_by(count, language => statuses[language]?.texts[language] else "")
   shown = List.filled_by(count, language => (language_names[language], statuses[language]))
   var expected = List<Text>()
@@ -198,12 +225,12 @@ test "a message is missing just where it's absent, and two others or all the oth
     }
   }
 
-  expect found(screens, book: book).sorted() == expected.sorted()
+  expect found(screens, given).sorted() == expected.sorted()
 }
 
 test "a language's own text doesn't stand in for a message that it translates otherwise" {
-  book = "Location = Ort = Lieu = Luogo\nRental = Miete = Location = Noleggio"
-  expect found(["Ort", "Location", "Luogo"], book: book)
+  given = Given { catalogs: "Location = Ort = Lieu = Luogo\nRental = Miete = Location = Noleggio" }
+  expect found(["Ort", "Location", "Luogo"], given)
     == [`fr missing: "Location" is on every other screen, but not on this one`]
 }
 
@@ -280,8 +307,8 @@ test "a long dash before an amount is its minus" {
 }
 
 test "a finding about lost parentheses shows them" {
-  views = views_of(["Total (5)", "Total ( 5 CHF)", "Totale 5"], has_parentheses: true)
-  expect compare(book_of(catalogs), views, Exemptions {}).map(finding => finding.text)
+  screens = ["Total (5)", "Total ( 5 CHF)", "Totale 5"]
+  expect findings_on(screens, Given { has_parentheses: true }).map(finding => finding.text)
     == [`at "Total", this has 5 where de has (5); fr has (5)`]
 }
 
@@ -367,22 +394,27 @@ test "a figure may be absent" {
 }
 
 test "only a plural form may spell out its number" {
-  expect found(
-    ["1 Schaden", "un sinistre"],
-    book: "%d claim(s) = %d Schaden = un sinistre;%d sinistres",
-  ) == []
-  expect found(["1 Schaden", "un sinistre"], book: "%d claims = %d Schaden = un sinistre").size == 2
+  plural = Given { catalogs: "%d claim(s) = %d Schaden = un sinistre;%d sinistres" }
+  plain = Given { catalogs: "%d claims = %d Schaden = un sinistre" }
+  expect found(["1 Schaden", "un sinistre"], plural) == []
+  expect found(["1 Schaden", "un sinistre"], plain).size == 2
 }
 
 test "a singular doesn't stand for another number" {
-  book = "%d claim(s) = %d Schaden;%d Schäden = un sinistre;%d sinistres = %d danno;%d danni"
-  expect found(["5 Schäden", "un sinistre", "5 danni"], book: book)
+  given = Given {
+    catalogs: "%d claim(s) = %d Schaden;%d Schäden = un sinistre;%d sinistres = %d danno;%d danni",
+  }
+
+  expect found(["5 Schäden", "un sinistre", "5 danni"], given)
     == [`fr figure: at "%d claim(s)", this has nothing where de has 5; it has 5`]
 }
 
 test "nor may it leave out an amount" {
-  book = "%d claim(s) for %s = %d Schaden über %s = un sinistre = %d danno di %s"
-  expect found(["1 Schaden über 200.00", "un sinistre", "1 danno di 200,00"], book: book)
+  given = Given {
+    catalogs: "%d claim(s) for %s = %d Schaden über %s = un sinistre = %d danno di %s",
+  }
+
+  expect found(["1 Schaden über 200.00", "un sinistre", "1 danno di 200,00"], given)
     == [`fr figure: at "%d claim(s) for %s", this has nothing where de has 200.00; it has 200,00`]
 }
 
@@ -409,32 +441,32 @@ test "a plural form passes just when it tells the count and the amount" (
   })
 
   is_right = form.fits_any or (form.fits_one and count == 1)
-  expect blamed(screens, "claim(s) = {forms.join(" = ")}") == if is_right { [] } else { [1] }
+  expect blamed(screens, Given { catalogs: "claim(s) = {forms.join(" = ")}" })
+    == if is_right { [] } else { [1] }
 }
 
 test "a message may spell out a figure of its own" {
-  expect found(["2. Säule", "deuxième pilier"], book: "Pillar = 2. Säule = deuxième pilier") == []
+  given = Given { catalogs: "Pillar = 2. Säule = deuxième pilier" }
+  expect found(["2. Säule", "deuxième pilier"], given) == []
 }
 
 test "a version that spells out a message's own figure doesn't hide a difference between others" {
-  book = """
-    Term = innert 30 Tagen = sous trente jours = entro 20 giorni
-    Start = 30 Tage ab dem 1. = dès le premier, 30 jours = dal 1, trenta giorni
-    End = 30 Tage vor dem 1. = 20 jours avant le premier = 30 giorni prima del 1
-    """
+  given = Given {
+    catalogs: """
+      Term = innert 30 Tagen = sous trente jours = entro 20 giorni
+      Start = 30 Tage ab dem 1. = dès le premier, 30 jours = dal 1, trenta giorni
+      End = 30 Tage vor dem 1. = 20 jours avant le premier = 30 giorni prima del 1
+      """,
+  }
 
-  expect found(["innert 30 Tagen", "sous trente jours", "entro 20 giorni"], book: book) == [
+  expect found(["innert 30 Tagen", "sous trente jours", "entro 20 giorni"], given) == [
     `de figure: at "Term", this has 30 where it has 20`,
     `it figure: at "Term", this has 20 where de has 30`,
   ]
-  expect found(
-    ["30 Tage ab dem 1.", "dès le premier, 30 jours", "dal 1, trenta giorni"],
-    book: book,
-  ) == []
-  expect found(
-    ["30 Tage vor dem 1.", "20 jours avant le premier", "30 giorni prima del 1"],
-    book: book,
-  ) == [`fr figure: at "End", this has 20 where de has 30; it has 30`]
+  expect found(["30 Tage ab dem 1.", "dès le premier, 30 jours", "dal 1, trenta giorni"], given)
+    == []
+  expect found(["30 Tage vor dem 1.", "20 jours avant le premier", "30 giorni prima del 1"], given)
+    == [`fr figure: at "End", this has 20 where de has 30; it has 30`]
 }
 
 test "data that's the same on every screen agrees, whatever it looks like" {
@@ -463,7 +495,7 @@ test "a changed amount is reported in its own version and nowhere else" (
     rows.join("\n")
   })
 
-  all = compare(book_of(catalogs), views_of([screens[0], screens[1], screens[2]]), Exemptions {})
+  all = findings_on(screens)
   expect all.map(finding => (finding.language, finding.spans[0].row))
     == if change == 0 { [] } else { [(wrong_language, wrong_row)] }
 }
@@ -474,7 +506,7 @@ test "a name that's one language's word doesn't hide two amounts that are swappe
     "4711  Anna Hagel  900,00\n4712  Urs Meier   300,00",
     "4711  Anna Hagel  300,00\n4712  Urs Meier   900,00",
   ]
-  expect blamed(screens.map(screen => Text(screen)), "Hail = Hagel = Grêle = Grandine") == [2]
+  expect blamed(screens, Given { catalogs: "Hail = Hagel = Grêle = Grandine" }) == [2]
 }
 
 // What may head a row in each version. The last few are taken for a message in only some of them.
@@ -502,7 +534,7 @@ test "amounts that have changed places are reported in just their version, whate
     rows.join("\n")
   })
 
-  expect blamed(screens, catalogs) == if first == second { [] } else { [wrong] }
+  expect blamed(screens) == if first == second { [] } else { [wrong] }
 }
 
 table Label | texts: [Str; 4] {
@@ -529,8 +561,8 @@ fn form_of(language: Int, values: [Value?], wraps: [Bool], has_name: Bool) -> Te
 // The language and the label of each finding.
 fn faulted_rows(forms: [Text]) -> List<Text> {
   lines = Label.all.map(label => "{label.name} = {label.texts[..].join(" = ")}")
-  book = "{lines.join("\n")}\nHail = Hagel = Grêle = Grandine = Granella"
-  all = found(forms.map(form => form[..]), book: book)
+  given = Given { catalogs: "{lines.join("\n")}\nHail = Hagel = Grêle = Grandine = Granella" }
+  all = found(forms, given)
   all.map(finding => Text(finding.cut(',').0)).sorted()
 }
 
@@ -579,11 +611,11 @@ test "two versions that each lack a value are reported at just those labels" {
 }
 
 test "a name isn't untranslated for having another language's short message in it" {
-  book = "%s of %s = %s von %s = %s de %s = %s di %s"
+  given = Given { catalogs: "%s of %s = %s von %s = %s de %s = %s di %s" }
   names = "Urs von Arx\nJean de Weck\n"
-  expect found([names + "1 von 3", names + "1 de 3", names + "1 di 3"], book: book) == []
-  expect found([names + "1 von 3", names + "1 von 3", names + "1 di 3"], book: book).size == 1
-  expect found([names, names], book: book) == []
+  expect found([names + "1 von 3", names + "1 de 3", names + "1 di 3"], given) == []
+  expect found([names + "1 von 3", names + "1 von 3", names + "1 di 3"], given).size == 1
+  expect found([names, names], given) == []
 }
 
 test "a name isn't clipped for beginning like a message" {
@@ -600,19 +632,18 @@ test "a box may be broken beyond recognition" {
 test "the figures of a message that varies aren't compared, and the rest are" {
   screens = ["47 ist zu\nTotal 5", "Le dossier 48 est clos\nTotal {each(5, 6)}"]
   is_same = screens[1].ends_with("5")
-  expect found([screens[0], screens[1]], Exemptions { varying: [7] }).size
-    == if is_same { 0 } else { 2 }
+  expect found(screens, Given { varying: [7] }).size == if is_same { 0 } else { 2 }
 }
 
 test "an amount isn't exempt for sharing its row with a value that varies" {
   screens = ["47 ist zu  CHF 200.00", "Le dossier 48 est clos  CHF 200,00", "49 chiuso  CHF 900,00"]
-  expect found(screens, Exemptions { varying: [7] })
+  expect found(screens, Given { varying: [7] })
     == [`it figure: at "Claim %s is closed", this has 900,00 where de has 200.00; fr has 200,00`]
 }
 
 test "a label that varies covers the figures that are joined, however their currency is padded" {
   german = "Zahlung  {each("47 5", "47, CHF   5", "47   CHF / 5")}"
-  expect found([german, "Remboursement  48 6"], Exemptions { varying: [0] }) == []
+  expect found([german, "Remboursement  48 6"], Given { varying: [0] }) == []
 }
 
 test "a label that varies doesn't cover a figure on its other side, or in the next input field" {
@@ -623,7 +654,7 @@ test "a label that varies doesn't cover a figure on its other side, or in the ne
     }
   )
 
-  expect found([screens[0], screens[1]], Exemptions { varying: [0] }) == [
+  expect found(screens, Given { varying: [0] }) == [
     `de figure: at "Refund", this has 5 where fr has 6`,
     `fr figure: at "Refund", this has 6 where de has 5`,
   ]
@@ -659,8 +690,7 @@ test "a label that varies covers just its nearest figure, and those joined to it
     "{if is_twice { "{label}   {language}  " } else { "" }}{label}   {parts.join("")}"
   })
 
-  views = views_of([screens[0], screens[1], screens[2]], columns: 80)
-  all = compare(book_of(catalogs), views, Exemptions { varying: [0] })
+  all = findings_on(screens, Given { varying: [0], columns: 80 })
   is_compared = joints[..changed].any(joint => joint.is_gap)
   expect all.map(finding => finding.language) == if is_compared { [2] } else { [] }
 }
@@ -672,10 +702,12 @@ const sentences = """
   Refund = Zahlung = Remboursement = Rimborso
   """
 
+const in_sentences = Given { catalogs: sentences }
+
 test "a message is still whole if its amount is padded" {
   amount = each("CHF    200.00", "200.00    CHF", "[   200.00] CHF", "CHF [200.00   ]")
   german = "Bitte {amount} jetzt zahlen"
-  expect found([german, "Payez 200,00 CHF maintenant", "Pagare CHF 200,00 subito"], book: sentences)
+  expect found([german, "Payez 200,00 CHF maintenant", "Pagare CHF 200,00 subito"], in_sentences)
     == []
 }
 
@@ -685,15 +717,15 @@ test "a padded amount is still its message's value" {
     "Somme CHF 5,00\n7,00 CHF est dû",
     "Somma CHF 7,00\n5,00 CHF è dovuto",
   ]
-  expect found(screens, book: sentences) == [
+  expect found(screens, in_sentences) == [
     `it figure: at "Total %s", this has 7,00 where de has 5.00; fr has 5,00`,
     `it figure: at "%s is due", this has 5,00 where de has 7.00; fr has 7,00`,
   ]
 }
 
 test "a translation may reorder two values that have only a space between them" {
-  book = "Paid %s %s = Bezahlt %s %s = Payé %2$s %1$s"
-  expect found(["Bezahlt 08.01.2027 CHF 200.00", "Payé 200,00 CHF 08.01.2027"], book: book) == []
+  given = Given { catalogs: "Paid %s %s = Bezahlt %s %s = Payé %2$s %1$s" }
+  expect found(["Bezahlt 08.01.2027 CHF 200.00", "Payé 200,00 CHF 08.01.2027"], given) == []
 }
 
 // The ways that a translator may word a message with two values.
@@ -711,7 +743,7 @@ test "a message's values are compared by placeholder, however each version words
   cents: (u16, u16),
   is_swapped: Bool,
 ) {
-  book = "Message = {phrasings[..].map(phrasing => phrasing.text).join(" = ")}"
+  given = Given { catalogs: "Message = {phrasings[..].map(phrasing => phrasing.text).join(" = ")}" }
   screens = List.filled_by(3, language => {
     (first, second) = if is_swapped and language == 2 { (cents.1, cents.0) } else { cents }
     phrasings[language].text
@@ -719,7 +751,7 @@ test "a message's values are compared by placeholder, however each version words
       .replace("%2$s", amount_text(second, language))
   })
 
-  expect blamed(screens, book) == if is_swapped and cents.0 != cents.1 { [2] } else { [] }
+  expect blamed(screens, given) == if is_swapped and cents.0 != cents.1 { [2] } else { [] }
 }
 
 test "a value may wrap past a figure in the box beside it" {
@@ -727,7 +759,7 @@ test "a value may wrap past a figure in the box beside it" {
     "┌──────────┐┌─┐\n│Summe 5.00││7│\n│          ││8│\n└──────────┘└─┘",
     "┌──────────┐┌─┐\n│Somme     ││7│\n│5,00      ││8│\n└──────────┘└─┘",
   ]
-  expect found(screens, book: sentences) == []
+  expect found(screens, in_sentences) == []
 }
 
 // A line of a longer message, in German, French and Italian.
@@ -772,10 +804,7 @@ fn found_in_verses(
     if is_boxed { boxed(text.replace("%s", "7"), 50) } else { text.replace("%s", "7") }
   })
 
-  found(
-    [screens[0], screens[1], screens[2]],
-    book: "Notice = {texts.join(" = ").replace("\n", `\n`)}",
-  )
+  found(screens, Given { catalogs: "Notice = {texts.join(" = ").replace("\n", `\n`)}" })
 }
 
 test "a message gets the same findings with blank lines and indents as with plain line breaks" (
@@ -823,8 +852,7 @@ test "versions are reported just when their money differs, however each lines it
     place.lines[language].replace("%s", shown[language].text(amount_text(120050, language)))
   })
 
-  views = views_of([screens[0], screens[1], screens[2]], has_parentheses: true, columns: 90)
-  all = compare(book_of(sentences), views, Exemptions {})
+  all = findings_on(screens, Given { ..in_sentences, has_parentheses: true, columns: 90 })
   currencies = Set.of(shown.filter_map(drawing => drawing.currency_code()))
   if italian_slip == :sign or currencies.size > 1 {
     expect all.any(finding => finding.language == 2)
@@ -847,17 +875,16 @@ table Sentence | pattern: Str {
 
 // The findings if the Italian screen is this, and the others have the sentence with 1 212 450,35
 // francs. German has the values the other way round.
-fn found_in_sentence(sentence: Sentence, italian: Str) -> List<Text> {
-  text = sentence.pattern.replace("A", "%1$s").replace("N", "%2$s").replace("\n", `\n`)
+fn Sentence.found_with(self, italian: Str) -> List<Text> {
+  text = @pattern.replace("A", "%1$s").replace("N", "%2$s").replace("\n", `\n`)
   count = if text.contains("%2$s") { " %2$s" } else { "" }
   (german, french) = ("Wir zahlen{count} %1$s aus", "Nous versons %1$s{count} ici")
   screens = [
     german.replace("%1$s", "CHF 1'212'450.35"),
     french.replace("%1$s", "CHF 1 212 450,35"),
   ].map(screen => screen.replace("%2$s", "08.01.2027"))
-  views = views_of([screens[0], screens[1], italian], has_parentheses: true, columns: 130)
-  compare(book_of("Pay = {german} = {french} = {text}"), views, Exemptions {})
-    .map(finding => "{language_names[finding.language]} {finding.kind.title}: {finding.text}")
+  catalogs = "Pay = {german} = {french} = {text}"
+  found([screens[0], screens[1], italian], Given { catalogs, has_parentheses: true, columns: 130 })
 }
 
 // A dot of padding can't be told from a message's last full stop, so the value would end there.
@@ -886,7 +913,7 @@ test "a program's break in a message changes no finding from what one space ther
   }
 
   screens = [wrapped, unwrapped].map(text => if is_boxed { boxed(text, 126) } else { text })
-  expect found_in_sentence(sentence, screens[0]) == found_in_sentence(sentence, screens[1])
+  expect sentence.found_with(screens[0]) == sentence.found_with(screens[1])
 }
 
 test "the terminal's break in a message changes no finding" (
@@ -896,12 +923,12 @@ test "the terminal's break in a message changes no finding" (
 ) {
   text = sentence.with_amount(drawing)
   wrapped = " ".repeat(130 - Int(place) % text.cut('\n').0.char_count()) + text
-  expect found_in_sentence(sentence, wrapped) == found_in_sentence(sentence, text)
+  expect sentence.found_with(wrapped) == sentence.found_with(text)
 }
 
 test "a finding marks an amount on each of its rows" {
   screens = ["Bitte 5.00 jetzt zahlen", "Payez -CHF\n5,00 maintenant", "Pagare 5,00 subito"]
-  [finding] = compare(book_of(sentences), views_of(screens), Exemptions {}) else panic("not one")
+  [finding] = findings_on(screens, in_sentences) else panic("not one")
   expect finding.spans == [Span { row: 1, start: 0, end: 4 }, Span { row: 0, start: 6, end: 10 }]
 }
 
@@ -911,8 +938,8 @@ test "a finding about a currency names it just once, however the amount is drawn
   code = drawing.currency_code() else return
   pounds = "Total £ {if drawing.layout.is_negative { "-" } else { "" }}5"
   screens = ["Total  {drawing.text("5.00")}", pounds, pounds.replace("Total", "Totale")]
-  views = views_of([screens[0], screens[1], screens[2]], has_parentheses: true, columns: 90)
-  [finding] = compare(book_of(catalogs), views, Exemptions {}) else panic("not one")
+  [finding] =
+    findings_on(screens, Given { has_parentheses: true, columns: 90 }) else panic("not one")
   names = Set.of([code, Text(drawing.currency.spelling)]).keys()
   expect names.sum(name => finding.text.count(name)) == 1
 }
@@ -997,14 +1024,12 @@ const list_catalogs = """
   Paid so far = Bisher bezahlt = Déjà versé = Pagato finora = Gia pajà
   """
 
-// Compares tables whose key is their Number.
-fn found_in_tables(screens: [Str], exempt: Exemptions = Exemptions {}) -> List<Text> {
-  all = compare(book_of(list_catalogs), views_of(screens), exempt, key_heading: 0)
-  all.map(finding => "{language_names[finding.language]} {finding.kind.title}: {finding.text}")
-}
+// For tables whose key is their Number.
+const in_tables = Given { catalogs: list_catalogs, key_heading: 0 }
+const in_wide_tables = Given { ..in_tables, columns: 160 }
 
 test "without a majority, every version is blamed for a row" {
-  expect found_in_tables(["Nummer\n1", "Numéro"]) == [
+  expect found(["Nummer\n1", "Numéro"], in_tables) == [
     `de table: "1" is in this table, but not in that of fr`,
     `fr table: "1" is in the table of de, but not in this one`,
   ]
@@ -1012,14 +1037,14 @@ test "without a majority, every version is blamed for a row" {
 
 test "a version that lacks a row doesn't throw off the pairing of its figures" {
   screens = ["Nummer  Status\n1       2 von 3", "Numéro  Statut\n1       sur 3, 2", "Numero  Stato"]
-  expect found_in_tables(screens).filter(finding => not finding.contains("missing"))
+  expect found(screens, in_tables).filter(finding => not finding.contains("missing"))
     == [`it table: "1" is in the table of de and fr, but not in this one`]
 }
 
 test "a text that two messages share may be either, in any row" {
   german = "Nummer  Status\n1       Abgelehnt\n2       Verweigert"
   french = "Numéro  Statut\n2       Refusé\n1       Refusé"
-  expect found_in_tables([german, french]) == []
+  expect found([german, french], in_tables) == []
 }
 
 test "a cell isn't compared if it's a message in just one version, or is data" {
@@ -1028,11 +1053,11 @@ test "a cell isn't compared if it's a message in just one version, or is data" {
     "Numéro  Statut\n1       Anna",
     "Numero  Stato\n1",
   ]
-  expect found_in_tables(screens) == []
+  expect found(screens, in_tables) == []
 
   names = ["Nummer  Status\n1       Police", "Numéro  Statut\n1       Police"]
-  expect found_in_tables(names).count(finding => finding.contains(" table: ")) == 2
-  expect found_in_tables(names, Exemptions { data: ["Police"] })
+  expect found(names, in_tables).count(finding => finding.contains(" table: ")) == 2
+  expect found(names, Given { ..in_tables, data: ["Police"] })
     .all(finding => not finding.contains(" table: "))
 }
 
@@ -1042,7 +1067,7 @@ test "a table's findings come last, by row and then by column, as the versions f
     "Numéro  Franchise  Versement  %\n1       1          1          1\n2       1          1          1\n\n1",
     "Numero  Franchigia  %  Versamento\n3\n1       7           8  9\n2       4           5  6\n\n2",
   ]
-  expect found_in_tables(screens).map(finding => Text(finding.cut_text(" where").0)) == [
+  expect found(screens, in_tables).map(finding => Text(finding.cut_text(" where").0)) == [
     `it figure: this has 2`,
     `it figure: for "2" at "Payout", this has 6`,
     `it figure: for "2", this has 5`,
@@ -1061,7 +1086,7 @@ test "the figures in headings and keys are compared too" {
     "Numero      Stato  Versamento 2028  2026\n03.05.1965\nEUR 5",
     "Numer       Stadi  Pajament 2027  2026\n03.05.2065\nCHF 5",
   ]
-  expect found_in_tables(screens) == [
+  expect found(screens, in_tables) == [
     `it figure: at "Payout", this has 2028 where de has 2027; fr has 2027; rm has 2027`,
     `it figure: for "CHF 5" at "Number", this has EUR 5 where de has CHF 5; fr has CHF 5; rm has CHF 5`,
     `rm figure: for "03.05.65" at "Number", this has 03.05.2065 where fr has 03.05.1965; it has 03.05.1965`,
@@ -1069,14 +1094,13 @@ test "the figures in headings and keys are compared too" {
 }
 
 test "a finding marks its cell, the blank of an empty one, or the key of an extra row" {
-  views = views_of([
+  screens = [
     "Nummer  Status     Auszahlung  Selbstbehalt  %\n1       Bewilligt  CHF 5       7             8 %\n2",
     "Numéro  Statut     Versement   Franchise     %\n1       Approuvé   CHF 5       7             8 %\n2",
     "Numero  Stato      Versamento  Franchigia    %\n3 A\n1       Respinto   CHF   6                   9 %",
-  ])
-  all = compare(book_of(list_catalogs), views, Exemptions {}, key_heading: 0)
-    .filter(finding => finding.kind != :missing)
-  expect all.map(finding => views[2].screen.passage(finding.spans))
+  ]
+  all = findings_on(screens, in_tables).filter(finding => finding.kind != :missing)
+  expect all.map(finding => screen_of(screens[2]).passage(finding.spans))
     == ["CHF   6", "          ", "9 %", "Respinto", "", "3 A"]
   expect all[1].spans == [Span { row: 2, start: 31, end: 41 }]
 }
@@ -1134,11 +1158,10 @@ fn Style.draw(self, claims: [Claim], language: Int) -> Text {
 
 // The findings if the Italian version has `italian`, and the others `claims`.
 fn found_in_lists(claims: [Claim], italian: [Claim], styles: [Style; 3]) -> List<Text> {
-  found_in_tables([
-    styles[0].draw(claims, 0),
-    styles[1].draw(claims, 1),
-    styles[2].draw(italian, 2),
-  ])
+  found(
+    [styles[0].draw(claims, 0), styles[1].draw(claims, 1), styles[2].draw(italian, 2)],
+    in_tables,
+  )
 }
 
 test "tables with the same rows pass, however each orders its rows and columns" (
@@ -1162,8 +1185,9 @@ test "an amount in the wrong row or column is reported in just the two cells" (
     "it figure: for \"{4711 + place / 2}\" at \"{Column.all[2 + place % 2].title}\""
   })
 
-  found = found_in_lists(claims, italian, styles).map(finding => Text(finding.cut_text(", this").0))
-  expect found.sorted() == expected
+  places_found =
+    found_in_lists(claims, italian, styles).map(finding => Text(finding.cut_text(", this").0))
+  expect places_found.sorted() == expected
 }
 
 // What may stand between a table's headings and its first row. R is a ruled line.
@@ -1189,8 +1213,7 @@ test "a table gets the same findings with a blank row under its headings as with
     "{top}\n{spacers[language].lines.replace("R", "─".repeat(58))}{rows}"
   })
 
-  expect found_in_tables([screens[0], screens[1], screens[2]])
-    == found_in_lists(claims, italian, styles)
+  expect found(screens, in_tables) == found_in_lists(claims, italian, styles)
 }
 
 test "one changed digit is reported in just its version, wherever it is in a table" (
@@ -1206,7 +1229,10 @@ test "one changed digit is reported in just its version, wherever it is in a tab
 }
 
 test "an amount that wraps in a cell's message is compared in its own row, even in a key" {
-  book = "Number = Nummer = Numéro = Numero\nNote = Notiz = Note = Nota\n{sentences}"
+  given = Given {
+    catalogs: "Number = Nummer = Numéro = Numero\nNote = Notiz = Note = Nota\n{sentences}",
+  }
+
   (cells, key_heading, key) = each(
     (["Pagare -CHF", "1 200,00 subito"], 0, "1"),
     (["Pagare -CHF 1", "200,00 subito"], 0, "1"),
@@ -1219,12 +1245,7 @@ test "an amount that wraps in a cell's message is compared in its own row, even 
     "Numéro  Note\n1       Payez -CHF 1 200,00 maintenant\n2       300,00",
     "Numero  Nota\n1       {cells[0].replace("CHF", currency)}\n        {cells[1]}\n2       300,00",
   ]
-  all = compare(
-    book_of(book),
-    views_of([screens[0], screens[1], screens[2]]),
-    Exemptions {},
-    key_heading,
-  )
+  all = findings_on(screens, Given { ..given, key_heading })
   finding = "for \"{key}\" at \"Note\", this has -EUR 1 200,00 where de has -CHF 1'200.00; fr has -CHF 1 200,00"
   expect all.map(each_one => each_one.text) == if currency == "EUR" { [finding] } else { [] }
 }
@@ -1242,7 +1263,7 @@ test "a cell isn't taken into the column that's one space from it" {
     ("Kunde        Nummer\nCaduff S-2026/47112", "Client  Numéro\nCaduff  S-2026/47112"),
   )
 
-  expect found_in_tables([german, french]) == []
+  expect found([german, french], in_tables) == []
 }
 
 test "a name stays whole under a centered heading, one space after a figure or a message" {
@@ -1251,7 +1272,7 @@ test "a name stays whole under a centered heading, one space after a figure or a
     "Numéro   Statut      Client\n  4711  Approuvé Gina Maria Rossi",
     "Numero  Stato      Cliente\n4711    Approvato  Gina Maria Rossi",
   ]
-  expect found_in_tables(screens) == []
+  expect found(screens, in_tables) == []
 }
 
 test "a name stays whole if the columns are further apart than its words" {
@@ -1262,18 +1283,18 @@ test "a name stays whole if the columns are further apart than its words" {
   )
 
   italian = screen.replace("Nummer", "Numero")
-  expect found_in_tables([screen, screen, italian]).all(finding => not finding.contains("Police"))
+  expect found([screen, screen, italian], in_tables).all(finding => not finding.contains("Police"))
 }
 
 test "a message isn't taken for a name because other words are in the next column" {
   untranslated = ["Nummer Selbstbehalt Auszahlung", "Numéro Selbstbehalt Auszahlung"]
-  expect found_in_tables(untranslated).map(finding => Text(finding.cut(',').0)) == [
+  expect found(untranslated, in_tables).map(finding => Text(finding.cut(',').0)) == [
     `fr untranslated: "Selbstbehalt" is the de text of "Excess"`,
     `fr untranslated: "Auszahlung" is the de text of "Payout"`,
   ]
 
   absent = ["Nummer Status\nCaduff Bewilligt", "Numéro Statut\nCaduff"]
-  expect found_in_tables(absent)
+  expect found(absent, in_tables)
     == [`fr missing: "Approved" is on every other screen, but not on this one`]
 }
 
@@ -1290,7 +1311,7 @@ test "a heading or a cell may wrap one space from the next column" {
     4711          5,00  en cours d'examen  12 280,35
     """
 
-  expect found_in_tables([german, french]) == []
+  expect found([german, french], in_tables) == []
 }
 
 // The columns of a list that may be crowded, with their headings in German, French and Italian.
@@ -1377,12 +1398,6 @@ fn Look.draw(self, entries: [Entry], language: Int, gap: Str, cursor: Cursor? = 
   List.filled_by(entries.size + 1, row => columns.map(cells => cells[row]).join(gap)).join("\n")
 }
 
-fn found_in_crowded(screens: [Text]) -> List<Text> {
-  views = views_of(screens.map(screen => screen[..]), columns: 160)
-  all = compare(book_of(list_catalogs), views, Exemptions {}, key_heading: 0)
-  all.map(finding => "{language_names[finding.language]} {finding.kind.title}: {finding.text}")
-}
-
 test "a table gets the same findings whether one space or several part its columns" (
   entries: Entries,
   looks: [Look; 3],
@@ -1391,7 +1406,7 @@ test "a table gets the same findings whether one space or several part its colum
     List.filled_by(3, language => looks[language].draw(entries, language, gap))
   }) else panic("there are two gaps")
 
-  expect found_in_crowded(tight) == found_in_crowded(wide)
+  expect found(tight, in_wide_tables) == found(wide, in_wide_tables)
 }
 
 test "where a cursor stands never changes a table's findings" (
@@ -1406,7 +1421,7 @@ test "where a cursor stands never changes a table's findings" (
 
   plain =
     List.filled_by(3, language => screens[language].replace(cursors[language].pointer.text, " "))
-  expect found_in_crowded(screens) == found_in_crowded(plain)
+  expect found(screens, in_wide_tables) == found(plain, in_wide_tables)
 }
 
 test "a key is the same with a cursor and without" {
@@ -1424,11 +1439,11 @@ test "a key is the same with a cursor and without" {
     "    Nummer      Auszahlung\n{cursor}{german.pad_end(12)}      0.95",
     "    Numéro      Versement\n    {french.pad_end(12)}      0,95",
   ]
-  expect found_in_crowded(screens) == []
+  expect found(screens, in_wide_tables) == []
 }
 
 test "a cursor's sign further on in a key is a part of it" {
-  expect found_in_tables(["  Nummer\n> A > B", "  Numéro\n  A B"])[0]
+  expect found(["  Nummer\n> A > B", "  Numéro\n  A B"], in_tables)[0]
     == `de table: "A > B" is in this table, but not in that of fr`
 }
 
@@ -1439,5 +1454,5 @@ test "a cursor on a wrapped or blank row doesn't make it a row of its own" {
     "Status      Nummer\nwird noch > 4711\ngeprüft   >\n          >\n5",
   )
 
-  expect found_in_tables([german, french]) == []
+  expect found([german, french], in_tables) == []
 }
