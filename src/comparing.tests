@@ -1105,21 +1105,22 @@ test "a finding marks its cell, the blank of an empty one, or the key of an extr
   expect all[1].spans == [Span { row: 2, start: 31, end: 41 }]
 }
 
-// The columns of a list of claims, with their headings in German, French and Italian.
-table Column | title: Str | texts: [Str; 3] {
-  number     | "Number"   | ["Nummer", "Numéro", "Numero"]
-  status     | "Status"   | ["Status", "Statut", "Stato"]
-  excess     | "Excess"   | ["Selbstbehalt", "Franchise", "Franchigia"]
-  payout     | "Payout"   | ["Auszahlung", "Versement", "Versamento"]
+// A roomy list's columns are all 13 wide, with two spaces or a wall between them, and its texts
+// have no faults. The headings are in German, French and Italian.
+table RoomyColumn | title: Str | texts: [Str; 3] {
+  number          | "Number"   | ["Nummer", "Numéro", "Numero"]
+  status          | "Status"   | ["Status", "Statut", "Stato"]
+  excess          | "Excess"   | ["Selbstbehalt", "Franchise", "Franchigia"]
+  payout          | "Payout"   | ["Auszahlung", "Versement", "Versamento"]
 }
 
 // Its number is 4711 or later, by its place in the list. Its amounts are its excess and its payout.
-data Claim { is_approved: Bool, cents: [u16?; 2] }
+data RoomyClaim { is_approved: Bool, cents: [u16?; 2] }
 
-type Claims = List<Claim> where 1 <= it.size <= 5
+type RoomyClaims = List<RoomyClaim> where 1 <= it.size <= 5
 
 // How one version lays out its table. `seed` shuffles its rows and columns.
-data Style {
+data RoomyStyle {
   seed: u8,
   has_walls: Bool,
   is_ruled: Bool,
@@ -1127,7 +1128,13 @@ data Style {
   is_currency_first: Bool,
 }
 
-fn Claim.text(self, place: Int, heading: Column, style: Style, language: Int) -> Text {
+fn RoomyClaim.text(
+  self,
+  place: Int,
+  heading: RoomyColumn,
+  style: RoomyStyle,
+  language: Int,
+) -> Text {
   statuses = [["Abgelehnt", "Refusé", "Respinto"], ["Bewilligt", "Approuvé", "Approvato"]]
   if heading == :number { return "{4711 + place}" }
   if heading == :status {
@@ -1138,13 +1145,13 @@ fn Claim.text(self, place: Int, heading: Column, style: Style, language: Int) ->
   if style.is_currency_first { "CHF {digits.pad_start(9)}" } else { "{digits} CHF" }
 }
 
-fn Style.line(self, cells: [Text]) -> Text {
+fn RoomyStyle.line(self, cells: [Text]) -> Text {
   padded = cells.map(cell => if @is_right_aligned { cell.pad_start(13) } else { cell.pad_end(13) })
   padded.join(if @has_walls { "│" } else { "  " })
 }
 
-fn Style.draw(self, claims: [Claim], language: Int) -> Text {
-  var rng = random.new(@seed), headings = copy Column.all
+fn RoomyStyle.draw(self, claims: [RoomyClaim], language: Int) -> Text {
+  var rng = random.new(@seed), headings = copy RoomyColumn.all
   var places = List.filled_by(claims.size, place => Int(place))
   rng.shuffle(edit headings)
   rng.shuffle(edit places)
@@ -1157,7 +1164,11 @@ fn Style.draw(self, claims: [Claim], language: Int) -> Text {
 }
 
 // The findings if the Italian version has `italian`, and the others `claims`.
-fn found_in_lists(claims: [Claim], italian: [Claim], styles: [Style; 3]) -> List<Text> {
+fn found_in_roomy_lists(
+  claims: [RoomyClaim],
+  italian: [RoomyClaim],
+  styles: [RoomyStyle; 3],
+) -> List<Text> {
   found(
     [styles[0].draw(claims, 0), styles[1].draw(claims, 1), styles[2].draw(italian, 2)],
     in_tables,
@@ -1165,28 +1176,28 @@ fn found_in_lists(claims: [Claim], italian: [Claim], styles: [Style; 3]) -> List
 }
 
 test "tables with the same rows pass, however each orders its rows and columns" (
-  claims: Claims,
-  styles: [Style; 3],
+  claims: RoomyClaims,
+  styles: [RoomyStyle; 3],
 ) {
-  expect found_in_lists(claims, claims, styles) == []
+  expect found_in_roomy_lists(claims, claims, styles) == []
 }
 
 test "an amount in the wrong row or column is reported in just the two cells" (
-  claims: Claims,
-  styles: [Style; 3],
+  claims: RoomyClaims,
+  styles: [RoomyStyle; 3],
   cells: [u8; 2],
 ) {
   places = cells[..].map(cell => Int(cell) % (2 * claims.size)).sorted()
   amounts = places.map(place => claims[place / 2].cents[place % 2])
-  var italian: List<Claim> = claims
+  var italian: List<RoomyClaim> = claims
   for index, place in places { italian[place / 2].cents[place % 2] = amounts[1 - index] }
 
   expected = places.filter(_ => amounts[0] != amounts[1]).map(place => {
-    "it figure: for \"{4711 + place / 2}\" at \"{Column.all[2 + place % 2].title}\""
+    "it figure: for \"{4711 + place / 2}\" at \"{RoomyColumn.all[2 + place % 2].title}\""
   })
 
   places_found =
-    found_in_lists(claims, italian, styles).map(finding => Text(finding.cut_text(", this").0))
+    found_in_roomy_lists(claims, italian, styles).map(finding => Text(finding.cut_text(", this").0))
   expect places_found.sorted() == expected
 }
 
@@ -1202,9 +1213,9 @@ table Spacer  | lines: Str {
 }
 
 test "a table gets the same findings with a blank row under its headings as without" (
-  claims: Claims,
-  italian: Claims,
-  styles: [Style; 3],
+  claims: RoomyClaims,
+  italian: RoomyClaims,
+  styles: [RoomyStyle; 3],
   spacers: [Spacer; 3],
 ) {
   screens = List.filled_by(3, language => {
@@ -1213,7 +1224,7 @@ test "a table gets the same findings with a blank row under its headings as with
     "{top}\n{spacers[language].lines.replace("R", "─".repeat(58))}{rows}"
   })
 
-  expect found(screens, in_tables) == found_in_lists(claims, italian, styles)
+  expect found(screens, in_tables) == found_in_roomy_lists(claims, italian, styles)
 }
 
 test "one changed digit is reported in just its version, wherever it is in a table" (
@@ -1314,14 +1325,15 @@ test "a heading or a cell may wrap one space from the next column" {
   expect found([german, french], in_tables) == []
 }
 
-// The columns of a list that may be crowded, with their headings in German, French and Italian.
-table Strip | is_text: Bool | texts: [Str; 3] {
-  number    | false         | ["Nummer", "Numéro", "Numero"]
-  customer  | true          | ["Kunde", "Client", "Cliente"]
-  status    | true          | ["Status", "Statut", "Stato"]
-  term      | false         | ["Frist", "Délai", "Termine"]
-  paid      | false         | ["Bisher bezahlt", "Déjà versé", "Pagato finora"]
-  payout    | false         | ["Auszahlung", "Versement", "Versamento"]
+// A crowded list's columns are about as wide as their texts, and may be one space apart. Those
+// texts may have several words, and may be clipped, untranslated or wrong.
+table CrowdedColumn | is_text: Bool | texts: [Str; 3] {
+  number            | false         | ["Nummer", "Numéro", "Numero"]
+  customer          | true          | ["Kunde", "Client", "Cliente"]
+  status            | true          | ["Status", "Statut", "Stato"]
+  term              | false         | ["Frist", "Délai", "Termine"]
+  paid              | false         | ["Bisher bezahlt", "Déjà versé", "Pagato finora"]
+  payout            | false         | ["Auszahlung", "Versement", "Versamento"]
 }
 
 table Name   | text: Str {
@@ -1341,18 +1353,18 @@ table Verdict | texts: [Str; 3] {
 }
 
 // If it `is_moved`, Italian has each of its two amounts under the other's heading.
-data Entry { name: Name, verdict: Verdict, days: u8, cents: [i32?; 2], is_moved: Bool }
+data CrowdedClaim { name: Name, verdict: Verdict, days: u8, cents: [i32?; 2], is_moved: Bool }
 
-type Entries = List<Entry> where 1 <= it.size <= 3
+type CrowdedClaims = List<CrowdedClaim> where 1 <= it.size <= 3
 
-fn Entry.text(self, place: Int, strip: Strip, language: Int) -> Text {
-  match strip {
+fn CrowdedClaim.text(self, place: Int, column: CrowdedColumn, language: Int) -> Text {
+  match column {
     :number => ["4711", "2026/4712", "S-2026/4713"][place]
     :customer => @name.text
     :status => @verdict.texts[language]
     :term => "{@days} {["Tage", "jours", "giorni"][language]}"
     :paid | :payout => {
-      is_second = (strip == :payout) != (@is_moved and language == 2)
+      is_second = (column == :payout) != (@is_moved and language == 2)
       cents = Int(@cents[if is_second { 1 } else { 0 }] else return "")
       "{if cents < 0 { "-" } else { "" }}{amount_text(cents.abs(), language)}"
     }
@@ -1361,7 +1373,12 @@ fn Entry.text(self, place: Int, strip: Strip, language: Int) -> Text {
 
 // How one version lays that list out. Text is flush left, and figures are flush right. Each column
 // is `slack` wider than it has to be, and `seed` shuffles the rows and columns.
-data Look { seed: u8, slack: [Padding; 6], are_headings_left: Bool, is_untranslated: [Bool; 6] }
+data CrowdedStyle {
+  seed: u8,
+  slack: [Padding; 6],
+  are_headings_left: Bool,
+  is_untranslated: [Bool; 6],
+}
 
 table Pointer | text: Str {
   angle       | ">"
@@ -1372,22 +1389,28 @@ table Pointer | text: Str {
 // It stands in a margin of its own, before the key or else before the whole row.
 data Cursor { pointer: Pointer, row: u8, spaces: Padding, is_before_key: Bool }
 
-fn Look.draw(self, entries: [Entry], language: Int, gap: Str, cursor: Cursor? = none) -> Text {
-  var rng = random.new(@seed), strips = copy Strip.all
-  var places = List.filled_by(entries.size, place => Int(place))
-  rng.shuffle(edit strips)
+fn CrowdedStyle.draw(
+  self,
+  claims: [CrowdedClaim],
+  language: Int,
+  gap: Str,
+  cursor: Cursor? = none,
+) -> Text {
+  var rng = random.new(@seed), columns = copy CrowdedColumn.all
+  var places = List.filled_by(claims.size, place => Int(place))
+  rng.shuffle(edit columns)
   rng.shuffle(edit places)
-  columns = strips.map(strip => {
-    heading = Text(strip.texts[if @is_untranslated[Int(strip)] { 0 } else { language }])
-    cells = places.map(place => entries[place].text(place, strip, language))
-    width = ((cells + [heading]).map(text => text.char_count()).max() else 0) + @slack[Int(strip)]
-    is_left = strip.is_text or @are_headings_left
+  drawn_columns = columns.map(column => {
+    heading = Text(column.texts[if @is_untranslated[Int(column)] { 0 } else { language }])
+    cells = places.map(place => claims[place].text(place, column, language))
+    width = ((cells + [heading]).map(text => text.char_count()).max() else 0) + @slack[Int(column)]
+    is_left = column.is_text or @are_headings_left
     var lines =
-      cells.map(cell => if strip.is_text { cell.pad_end(width) } else { cell.pad_start(width) })
+      cells.map(cell => if column.is_text { cell.pad_end(width) } else { cell.pad_start(width) })
     lines.insert(0, if is_left { heading.pad_end(width) } else { heading.pad_start(width) })
-    if cursor is some(shown) and strip == if shown.is_before_key { :number } else { strips[0] } {
+    if cursor is some(shown) and column == if shown.is_before_key { :number } else { columns[0] } {
       for row in 0..lines.size {
-        mark = if row == 1 + Int(shown.row) % entries.size { shown.pointer.text } else { " " }
+        mark = if row == 1 + Int(shown.row) % claims.size { shown.pointer.text } else { " " }
         lines[row] = "{mark}{" ".repeat(shown.spaces)}{lines[row]}"
       }
     }
@@ -1395,28 +1418,30 @@ fn Look.draw(self, entries: [Entry], language: Int, gap: Str, cursor: Cursor? = 
     lines
   })
 
-  List.filled_by(entries.size + 1, row => columns.map(cells => cells[row]).join(gap)).join("\n")
+  List
+    .filled_by(claims.size + 1, row => drawn_columns.map(cells => cells[row]).join(gap))
+    .join("\n")
 }
 
 test "a table gets the same findings whether one space or several part its columns" (
-  entries: Entries,
-  looks: [Look; 3],
+  claims: CrowdedClaims,
+  styles: [CrowdedStyle; 3],
 ) {
   [tight, wide] = [" ", "   "].map(gap => {
-    List.filled_by(3, language => looks[language].draw(entries, language, gap))
+    List.filled_by(3, language => styles[language].draw(claims, language, gap))
   }) else panic("there are two gaps")
 
   expect found(tight, in_wide_tables) == found(wide, in_wide_tables)
 }
 
 test "where a cursor stands never changes a table's findings" (
-  entries: Entries,
-  looks: [Look; 3],
+  claims: CrowdedClaims,
+  styles: [CrowdedStyle; 3],
   cursors: [Cursor; 3],
   is_tight: Bool,
 ) {
   screens = List.filled_by(3, language => {
-    looks[language].draw(entries, language, if is_tight { " " } else { "   " }, cursors[language])
+    styles[language].draw(claims, language, if is_tight { " " } else { "   " }, cursors[language])
   })
 
   plain =
