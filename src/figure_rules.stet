@@ -2,32 +2,27 @@
 part of figures
 
 // Whether each amount has the screen's digits, and each digit is in a figure or a time of day.
-pub spec fn are_read_from(
-  found: [Figure],
-  screen: Screen,
-  own: [Format],
-  others: [Format],
-) -> Bool {
+pub spec fn are_read_from(found: [Figure], screen: Screen, notation: Notation) -> Bool {
   (every figure in found {
     0 <= figure.digits.row < screen.rows.size
-      and is_faithful(figure, chars_on(screen, figure.digits.row), own, others)
+      and is_faithful(figure, chars_on(screen, figure.digits.row), notation)
   }) and (every row in 0..screen.rows.size { has_every_digit(found, chars_on(screen, row), row) })
 }
 
 // Whether a figure is what its row has at its place. Of a date, this only checks the shape.
-spec fn is_faithful(figure: Figure, chars: [Char], own: [Format], others: [Format]) -> Bool {
+spec fn is_faithful(figure: Figure, chars: [Char], notation: Notation) -> Bool {
   if figure.value is :date(_) { return is_shaped_like_date(chars, figure.digits) }
   if not is_whole_number(chars, figure.digits) { return false }
   text = chars[figure.digits.start..figure.digits.end]
-  :amount(amount) = figure.value else return not is_settled(text, own)
+  :amount(amount) = figure.value else return not notation.settles(text)
   is_zero = amount.whole.size + amount.fraction.size == 0
   if amount.is_negative and not has_sign_in(chars, figure.extent) { return false }
   if is_plainly_negative(chars, figure.digits) and not (amount.is_negative or is_zero) {
     return false
   }
 
-  any format in own + others {
-    may_read(format, text, own, others) and is_spelled(amount, text, format.decimal_mark)
+  any format in notation.own + notation.others {
+    notation.may_read(format, text) and is_spelled(amount, text, format.decimal_mark)
   }
 }
 
@@ -95,15 +90,15 @@ spec fn Format.fits(self, chars: [Char]) -> Bool {
 }
 
 // Whether a format may be used for some text. Another language's may only if none of its own fits.
-spec fn may_read(format: Format, chars: [Char], own: [Format], others: [Format]) -> Bool {
+spec fn Notation.may_read(self, format: Format, chars: [Char]) -> Bool {
   format.fits(chars)
-    and (own.has(format) or (others.has(format) and every mine in own { not mine.fits(chars) }))
+    and (@own.has(format) or (@others.has(format) and every mine in @own { not mine.fits(chars) }))
 }
 
 // Whether a language's formats settle what some text means: one fits, and no other one does.
-spec fn is_settled(chars: [Char], own: [Format]) -> Bool {
-  any format in own {
-    format.fits(chars) and every rival in own { rival == format or not rival.fits(chars) }
+spec fn Notation.settles(self, chars: [Char]) -> Bool {
+  any format in @own {
+    format.fits(chars) and every rival in @own { rival == format or not rival.fits(chars) }
   }
 }
 
@@ -167,14 +162,14 @@ spec fn Row.starts_number(self, column: Int) -> Bool {
 }
 
 // Whether a number's digits are all there on this row, with a format that may read them.
-spec fn Row.holds(self, number: Number, own: [Format], others: [Format]) -> Bool {
+spec fn Row.holds(self, number: Number) -> Bool {
   if number.digits.row != @index or not is_whole_number(@chars, number.digits) { return false }
   if not @has_right_sign(number) { return false }
   text = @text_of(number)
   if number.format is some(format) {
-    may_read(format, text, own, others)
+    @notation.may_read(format, text)
   } else {
-    not is_settled(text, own)
+    not @notation.settles(text)
   }
 }
 

@@ -149,6 +149,12 @@ fn Format.groups_with(self, char: Char) -> Bool {
   }
 }
 
+// If any language groups digits with spaces they all do, so that a phone number is split alike on
+// every screen.
+fn Notation.groups_with(self, char: Char) -> Bool {
+  @own.any(format => format.groups_with(char)) or @others.any(format => format.groups_with(char))
+}
+
 fn digits_of(chars: [Char]) -> List<Digit> {
   claim result.map(digit => Int(digit)) == numerals(chars)
 
@@ -183,14 +189,10 @@ fn Format.read(self, has_minus: Bool, chars: [Char]) -> Amount? {
 
 // A language's own formats come first. The others serve for a figure that was never localized, such
 // as a version number, but only if they agree about it.
-fn format_for(chars: [Char], own: [Format], others: [Format]) -> Format? {
-  claim if result is some(format) {
-    may_read(format, chars, own, others)
-  } else {
-    not is_settled(chars, own)
-  }
+fn Notation.format_for(self, chars: [Char]) -> Format? {
+  claim if result is some(format) { @may_read(format, chars) } else { not @settles(chars) }
 
-  for formats in [own, others] {
+  for formats in [@own[..], @others[..]] {
     fitting = formats.filter(format => format.read(false, chars) is not none)
     first = fitting.first() else continue
     reading = first.read(false, chars)
@@ -207,8 +209,8 @@ fn shows_decimals(chars: [Char], format: Format?) -> Bool {
   mark is '.' | ',' and chars.count(char => char == mark) == 1
 }
 
-// One row of a screen, which reads as blank beyond its ends. `acronyms` are no currency's code.
-type Row { screen: read Screen, index: Int, chars: List<Char>, acronyms: [Text] }
+// One row of a screen, which reads as blank beyond its ends.
+type Row { screen: read Screen, notation: read Notation, index: Int, chars: List<Char> }
   claim 0 <= @index < @screen.rows.size and @chars == chars_on(@screen, @index)
 
 fn Row.at(self, column: Int) -> Char { @chars.get(column) else ' ' }
@@ -333,10 +335,8 @@ fn Row.time_end(self, start: Int) -> Int? {
   if end > hour_end and not @has_more_digits(end) { end } else { none }
 }
 
-// Returns where the digits that start here end, along with the marks between them. If any language
-// groups digits with spaces they all do here, so that a phone number is split alike on every
-// screen.
-fn Row.number_end(self, start: Int, formats: [Format]) -> Int {
+// Returns where the digits that start here end, along with the marks between them.
+fn Row.number_end(self, start: Int) -> Int {
   proved require @starts_number(start)
   claim is_whole_number(@chars, Span { row: @index, start, end: result })
 
@@ -347,9 +347,7 @@ fn Row.number_end(self, start: Int, formats: [Format]) -> Int {
     digits = @count_digits(end + 1)
     if is_mark(mark) and digits > 0 {
       may_have_spaces = false
-    } else if not (may_have_spaces
-        and digits == 3
-        and formats.any(format => format.groups_with(mark))) {
+    } else if not (may_have_spaces and digits == 3 and @notation.groups_with(mark)) {
       return end
     }
 
@@ -466,13 +464,13 @@ fn Row.add_currency(self, edit number: Number, currency: Currency) {
   if currency.minus is some(cell) { number.add_minus(cell) }
 }
 
-fn Row.add_parentheses(self, edit number: Number, own: [Format]) {
+fn Row.add_parentheses(self, edit number: Number) {
   claim number.digits == (old number).digits and number.format == (old number).format
   claim if @has_right_sign(old number) { @has_right_sign(number) }
   claim number.extent.end >= (old number).extent.end
   claim has_no_numeral(@chars, (old number).extent.end, number.extent.end)
 
-  if not number.is_amount() or not own.any(format => format.has_parentheses) { return }
+  if not number.is_amount() or not @notation.own.any(format => format.has_parentheses) { return }
   open = @padding_start(number.extent.start) - 1
   close = @padding_end(number.extent.end)
   if @at(open) == '(' and @at(close) == ')' {
@@ -516,14 +514,14 @@ fn Row.trailing_minus(self, end: Int) -> Int? {
 }
 
 // Reads the digits that start here, with a minus that touches them or parentheses around them.
-fn Row.number_at(self, start: Int, own: [Format], others: [Format]) -> Number {
+fn Row.number_at(self, start: Int) -> Number {
   proved require @starts_number(start)
-  claim @holds(result, own, others) and result.digits.start == start
+  claim @holds(result) and result.digits.start == start
   claim result.digits.end <= result.extent.end
   claim has_no_numeral(@chars, result.digits.end, result.extent.end)
 
-  end = @number_end(start, own + others)
-  format = format_for(@chars[start..end], own, others)
+  end = @number_end(start)
+  format = @notation.format_for(@chars[start..end])
 
   span = @span(start, @whole_francs_end(end) else end)
   has_decimals = span.end > end or shows_decimals(@chars[start..end], format)
@@ -537,7 +535,7 @@ fn Row.number_at(self, start: Int, own: [Format], others: [Format]) -> Number {
     number.add_minus(@cell(dash))
   }
 
-  @add_parentheses(edit number, own)
+  @add_parentheses(edit number)
   number
 }
 
@@ -596,7 +594,7 @@ fn Row.minus_before_code(self, number: Number, free: Int) -> Span? {
   start = end - 3
   if start <= free or not @has_minus_before(start) { return none }
   is_code = @chars[start..end].all(char => unicode.is_upper(char))
-    and not @acronyms.has(@quote(@span(start, end)))
+    and not @notation.acronyms.has(@quote(@span(start, end)))
   if is_code { @cell(start - 1) } else { none }
 }
 
@@ -640,7 +638,7 @@ fn Row.with_brackets(self, extent: Span, free: Int) -> Span {
 }
 
 // Looks further out for a number's currency and sign. All before `free` belongs to another figure.
-fn Row.dress(self, take number: Number, next: Number?, free: Int, own: [Format]) -> Number {
+fn Row.dress(self, take number: Number, next: Number?, free: Int) -> Number {
   claim result.digits == (old number).digits and result.format == (old number).format
   claim if @has_right_sign(old number) { @has_right_sign(result) }
 
@@ -659,7 +657,7 @@ fn Row.dress(self, take number: Number, next: Number?, free: Int, own: [Format])
     number.add_minus(cell)
   }
 
-  @add_parentheses(edit number, own)
+  @add_parentheses(edit number)
   number.extent = @with_brackets(number.extent, free)
   number
 }
@@ -707,12 +705,12 @@ fn Row.figure(self, number: Number) -> Figure {
 }
 
 // Whether an amount begins at a decimal mark here, as .50 does and Fr.50 doesn't.
-fn Row.starts_fraction(self, column: Int, formats: [Format]) -> Bool {
+fn Row.starts_fraction(self, column: Int) -> Bool {
   if @at(column) is not '.' | ',' or not @at(column + 1).is_digit() { return false }
   if @at(column - 1).is_digit() { return false }
 
   // In .200.00, the first point is all that's left of a fill.
-  end = @number_end(column + 1, formats)
+  end = @number_end(column + 1)
   has_later_mark =
     @chars[column + 1..end].any(char => char is '.' | ',') or @whole_francs_end(end) is not none
   if @at(column) == '.' and has_later_mark { return false }
@@ -730,14 +728,13 @@ fn Row.continues_ratio(self, previous: Number?, column: Int) -> Bool {
   previous?.digits.end == column - 1 and @at(column - 1) == ':'
 }
 
-fn Row.figures(self, own: [Format], others: [Format]) -> List<Figure> {
+fn Row.figures(self) -> List<Figure> {
   claim every figure in result {
-    figure.digits.row == @index and is_faithful(figure, @chars, own, others)
+    figure.digits.row == @index and is_faithful(figure, @chars, @notation)
   }
 
   claim has_every_digit(result, @chars, @index)
 
-  formats = own + others
   var figures = List<Figure>(), numbers = List<Number>(), at = 0
   while at < @chars.size {
     invariant at >= 0
@@ -750,7 +747,7 @@ fn Row.figures(self, own: [Format], others: [Format]) -> List<Figure> {
         and is_shaped_like_date(@chars, figure.digits)
     }
 
-    invariant every number in numbers { @holds(number, own, others) }
+    invariant every number in numbers { @holds(number) }
 
     // Each digit so far is in a time, a date or a number.
     invariant every column in 0..at {
@@ -760,7 +757,7 @@ fn Row.figures(self, own: [Format], others: [Format]) -> List<Figure> {
         or (any number in numbers { covers(number.digits, column) })
     }
 
-    if not @at(at).is_digit() and not @starts_fraction(at, formats) {
+    if not @at(at).is_digit() and not @starts_fraction(at) {
       at += 1
     } else if @time_end(at) is some(end) and not @continues_ratio(numbers.last(), at) {
       at = end
@@ -777,7 +774,7 @@ fn Row.figures(self, own: [Format], others: [Format]) -> List<Figure> {
 
       at = shape.end
     } else {
-      number = @number_at(at, own, others)
+      number = @number_at(at)
       at = number.extent.end
       numbers.push(number)
     }
@@ -786,7 +783,7 @@ fn Row.figures(self, own: [Format], others: [Format]) -> List<Figure> {
   var free = 0
   for index, number in numbers {
     invariant every figure in figures {
-      figure.digits.row == @index and is_faithful(figure, @chars, own, others)
+      figure.digits.row == @index and is_faithful(figure, @chars, @notation)
     }
 
     // Each digit is in a time, a figure or a number that's still to come.
@@ -797,7 +794,7 @@ fn Row.figures(self, own: [Format], others: [Format]) -> List<Figure> {
         or (any later in index..numbers.size { covers(numbers[later].digits, column) })
     }
 
-    dressed = @dress(number, numbers.get(index + 1), free, own)
+    dressed = @dress(number, numbers.get(index + 1), free)
     figures.push(@figure(dressed))
     free = dressed.extent.end
   }
@@ -806,24 +803,15 @@ fn Row.figures(self, own: [Format], others: [Format]) -> List<Figure> {
 }
 
 // Returns a screen's figures in reading order. Times of day are left out, since no two runs agree
-// about a clock. Three capitals may be a currency's code, unless they're among the `acronyms`.
-pub fn find(
-  screen: Screen,
-  own: [Format],
-  others: [Format],
-  acronyms: [Text] = [],
-) -> List<Figure> {
-  claim are_read_from(result, screen, own, others)
+// about a clock.
+pub fn Notation.figures_on(self, screen: Screen) -> List<Figure> {
+  claim are_read_from(result, screen, self)
 
   var figures = List<Figure>()
   for index, cells in screen.rows {
-    row = Row { screen, index, chars: cells.map(cell => cell.char), acronyms }
-    figures.append(row.figures(own, others))
+    row = Row { screen, notation: self, index, chars: cells.map(cell => cell.char) }
+    figures.append(row.figures())
   }
 
   figures
-}
-
-pub fn Notation.figures_on(self, screen: Screen) -> List<Figure> {
-  find(screen, @own, @others, @acronyms)
 }

@@ -12,7 +12,8 @@ table Sample | text: Str  | group: Str | point: Str {
 fn format_of(sample: Str) -> Format { Format.from_sample(sample) else panic("a bad sample") }
 
 fn figures_in(line: Str, sample: Str = "1'234.50", others: [Str] = []) -> List<Figure> {
-  find(screen_of(line, 140), [format_of(sample)], others.map(other => format_of(other)))
+  notation = Notation { own: [format_of(sample)], others: others.map(other => format_of(other)) }
+  notation.figures_on(screen_of(line, 140))
 }
 
 fn spelled(value: Value) -> Text {
@@ -374,7 +375,8 @@ test "a row of amounts reads as it was meant, however it's lined up" (
     line.add(if divider == :spaces and drawing.layout.needs_divider { "│" } else { divider.text })
   }
 
-  figures = find(screen_of(line, 250), [format_of("({sample.text})")], [])
+  notation = Notation { own: [format_of("({sample.text})")], others: [] }
+  figures = notation.figures_on(screen_of(line, 250))
   expect figures.size == cells.size
   for index, (size, drawing, _, _) in cells {
     cents = Int(size) * if drawing.layout.is_negative { -11 } else { 11 }

@@ -24,14 +24,9 @@ pub fn view_of(setup: Setup, book: Phrasebook, language: LanguageId, screen: Scr
   // Its figures are read from that screen, by that language's formats first.
   claim result.notation.own == setup.versions[language].formats
   claim result.notation.others == setup.all_formats()
-  claim result.figures_by_row
-    == figures.find(screen, setup.versions[language].formats, setup.all_formats(), book.acronyms)
-  claim figures.are_read_from(
-    result.figures_by_row,
-    screen,
-    setup.versions[language].formats,
-    setup.all_formats(),
-  )
+  claim result.notation.acronyms == book.acronyms
+  claim result.figures_by_row == result.notation.figures_on(screen)
+  claim figures.are_read_from(result.figures_by_row, screen, result.notation)
 
   notation = figures.Notation {
     own: setup.versions[language].formats,
