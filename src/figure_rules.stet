@@ -1,4 +1,4 @@
-// What it means to read a screen's figures rightly. The claims in figures.stet are in these terms.
+// What it means to read a screen's figures rightly. The claims of this module are in these terms.
 part of figures
 
 // Whether each amount has the screen's digits, and each digit is in a figure or a time of day.
