@@ -27,14 +27,19 @@ const currency_symbols: List<Char> = currencies.filter_map(
   ((spelling, _)) => if spelling.char_list() is [symbol] { symbol } else { none }
 )
 
-pub fn is_currency(text: Str) -> Bool { currencies.any(((spelling, _)) => spelling == text) }
+// Whether the whole text is one spelling.
+pub fn is_currency_spelling(text: Str) -> Bool {
+  currencies.any(((spelling, _)) => spelling == text)
+}
 
-pub fn has_currency(text: Str) -> Bool {
+// Whether a spelling is anywhere in the text, even inside a word.
+pub fn contains_currency_spelling(text: Str) -> Bool {
   currencies.any(((spelling, _)) => text.contains(spelling))
 }
 
-// Whether a cell is in a currency's spelling, or in a word of three capitals.
-pub fn is_in_currency(screen: Screen, row: Int, column: Int) -> Bool {
+// Whether a cell is a currency's symbol, or is in its word or in any word of three capitals. This
+// is only a guess at where an amount may be.
+pub fn is_in_currency_or_capitals(screen: Screen, row: Int, column: Int) -> Bool {
   char = screen.char_at(row, column)
   if not unicode.is_letter(char) { return currency_symbols.has(char) }
   var start = column, end = column
@@ -46,15 +51,16 @@ pub fn is_in_currency(screen: Screen, row: Int, column: Int) -> Bool {
 }
 
 // Whether the figure's quote has its currency, as it does if the minus comes before that.
-pub fn Figure.quotes_currency(self) -> Bool { has_currency(@text) }
+pub fn Figure.quotes_currency(self) -> Bool { contains_currency_spelling(@text) }
 
 // `minus` is one that stands between the currency and its digits.
 data Currency { code: Text, start: Int, end: Int, minus: Span? = none }
 
 type Side = before | after
 
-// Returns the currency that touches this column on the given side.
-fn Row.currency_beside(self, column: Int, side: Side) -> Currency? {
+// Returns the currency that touches this column on the given side, unless letters go on beyond it.
+// This is what gives a figure its currency.
+fn Row.whole_currency_beside(self, column: Int, side: Side) -> Currency? {
   for (spelling, code) in currencies {
     chars = spelling.char_list()
     start = if side == :before { column - chars.size } else { column }
@@ -69,7 +75,7 @@ fn Row.currency_beside(self, column: Int, side: Side) -> Currency? {
 
 // The size of the currency or percent sign that touches this column on the given side, or else 0.
 fn Row.unit_size(self, column: Int, side: Side) -> Int {
-  if @currency_beside(column, side) is some(currency) { return currency.end - currency.start }
+  if @whole_currency_beside(column, side) is some(currency) { return currency.end - currency.start }
   if @at(if side == :before { column - 1 } else { column }) == '%' { 1 } else { 0 }
 }
 
@@ -81,20 +87,26 @@ fn Row.add_currency(self, edit number: Number, currency: Currency) {
 
 fn Row.currency_before(self, number: Number) -> Currency? {
   edge = @padding_start(number.extent.start)
-  if @at(edge - 1) == '+' { return @currency_beside(@padding_start(edge - 1), :before) }
-  if not is_minus(@at(edge - 1)) { return @currency_beside(edge, :before) }
+  if @at(edge - 1) == '+' {
+    return @whole_currency_beside(@padding_start(edge - 1), :before)
+  }
+
+  if not is_minus(@at(edge - 1)) { return @whole_currency_beside(edge, :before) }
   if @is_range_dash(edge - 1) { return none }
-  currency = try @currency_beside(@padding_start(edge - 1), :before)
+  currency = try @whole_currency_beside(@padding_start(edge - 1), :before)
   Currency { ..currency, minus: @cell(edge - 1) }
 }
 
 fn Row.currency_after(self, number: Number) -> Currency? {
   edge = @padding_end(number.extent.end)
-  if @at(edge) == '+' { return @currency_beside(@padding_end(edge + 1), :after) }
-  if not is_minus(@at(edge)) { return @currency_beside(edge, :after) }
+  if @at(edge) == '+' {
+    return @whole_currency_beside(@padding_end(edge + 1), :after)
+  }
+
+  if not is_minus(@at(edge)) { return @whole_currency_beside(edge, :after) }
   if is_minus(@at(edge - 1)) { return none }  // A dash after another is a rule.
   if @is_range_dash(edge) { return none }
-  currency = try @currency_beside(@padding_end(edge + 1), :after)
+  currency = try @whole_currency_beside(@padding_end(edge + 1), :after)
 
   // In "50-CHF-Gutschein" or "4711 - Fr. Meier", the dash joins a number to some words.
   joint = @at(currency.end)

@@ -27,7 +27,7 @@ fn Row.starts_fraction(self, column: Int) -> Bool {
   if @at(column) == '.' and has_later_mark { return false }
 
   has_minus = is_dash(@at(column - 1))
-  if has_minus and @currency_beside(column - 1, :before) is not none { return true }
+  if has_minus and @whole_currency_beside(column - 1, :before) is not none { return true }
   before = if has_minus { column - 2 } else { column - 1 }
   @at(before).is_space()
     or @at(before) is '(' | '[' | ':' | '*' | '_'
@@ -55,7 +55,7 @@ fn Row.number_end(self, start: Int) -> Int {
 }
 
 fn Row.may_end_number(self, column: Int) -> Bool {
-  not @is_word(column) or @currency_beside(column, :after) is not none
+  not @is_word(column) or @whole_currency_beside(column, :after) is not none
 }
 
 // The Swiss write whole francs as 120.– or 120.--. Returns where that ends, if digits that end here
@@ -86,7 +86,8 @@ fn Row.number_at(self, start: Int) -> Number {
   var number = Number { digits: @span(start, end), format, has_decimals, span, extent: span }
 
   // The Swiss write a negative amount as CHF-120.00.
-  follows_currency = is_dash(@at(start - 1)) and @currency_beside(start - 1, :before) is not none
+  follows_currency =
+    is_dash(@at(start - 1)) and @whole_currency_beside(start - 1, :before) is not none
   if (follows_currency and not @is_range_dash(start - 1)) or @has_minus_before(start) {
     number.add_minus(@cell(start - 1))
   } else if @trailing_minus(span.end) is some(dash) {

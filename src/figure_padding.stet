@@ -11,7 +11,7 @@ fn Row.is_full_stop(self, column: Int) -> Bool {
   before = @at(column - 1)
   if @at(column) != '.' or before.is_space() or is_fill(before) { return false }
   is_alone = (@at(column + 1).is_space() or @at(column + 1) == ')') and @at(column + 2) != '.'
-  is_alone or @currency_beside(column + 1, :before) is not none
+  is_alone or @whole_currency_beside(column + 1, :before) is not none
 }
 
 // Padding doesn't part an amount from its currency or its sign.

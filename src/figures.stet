@@ -37,7 +37,7 @@ pub fn may_be_in_amount(screen: Screen, span: Span) -> Bool {
       or is_mark(char)
       or is_sign(char)
       or is_fill(char)
-      or is_in_currency(screen, span.row, column)
+      or is_in_currency_or_capitals(screen, span.row, column)
   }
 }
 

@@ -2,7 +2,7 @@
 part matching_values
 
 import unicode
-import ./figures { Figure, is_currency, is_in_currency, may_be_in_amount }
+import ./figures { Figure, is_currency_spelling, is_in_currency_or_capitals, may_be_in_amount }
 import ./screen { Screen, Span }
 import ./view { View }
 import ./wording { Jump, Token, Wording }

@@ -154,8 +154,8 @@ fn runs_out_of_room(screen: Screen, part: Span) -> Bool {
 // Whether a part has just a piece of an amount, or has one at either end.
 fn has_piece_of_amount(view: View, part: Span) -> Bool {
   may_be_in_amount(view.screen, part)
-    or is_in_currency(view.screen, part.row, part.start)
-    or is_in_currency(view.screen, part.row, part.end - 1)
+    or is_in_currency_or_capitals(view.screen, part.row, part.start)
+    or is_in_currency_or_capitals(view.screen, part.row, part.end - 1)
     or view.figures_by_row_in([part])
       .any(figure => figure.extent.start <= part.start or figure.extent.end >= part.end)
 }
@@ -197,7 +197,12 @@ fn Progress.value_parts(self, view: View, holes: Holes) -> List<Span> {
 // may be in the `later` parts.
 fn is_inside_amount(view: View, row: Int, column: Int, later: [Span]) -> Bool {
   is_point = view.screen.char_at(row, column) == '.'
-    and is_currency(view.screen.text_in(Span { row, start: max(0, column - 2), end: column + 1 }))
+    and is_currency_spelling(view.screen.text_in(Span {
+      row,
+      start: max(0, column - 2),
+      end: column + 1,
+    }))
+
   if view.figure_split_at(row, column) is some(figure) {
     return figure.span.is_split_at(row, column) or (is_point and column < figure.digits.start)
   }

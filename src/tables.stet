@@ -1,7 +1,7 @@
 // Reads a table off one screen.
 import ./boxes { Frame }
 import ./cells { Area, Cell, Piece }
-import ./figures { Figure, has_currency }
+import ./figures { Figure, contains_currency_spelling }
 import ./gutters
 import ./headings { Heading }
 import ./menus
@@ -50,7 +50,7 @@ fn Layout.heading_over(self, span: Span) -> Int {
 // as in "Fr. Meier". `key` has what's before it. It never is if that would take in the amount's
 // sign.
 fn is_in_key(screen: Screen, piece: Piece, key: Cell) -> Bool {
-  (has_currency(screen.text_in(piece.span)) or cells.has_letter(screen, piece.span))
+  (contains_currency_spelling(screen.text_in(piece.span)) or cells.has_letter(screen, piece.span))
     and screen.char_at(piece.span.row, screen.skip_blanks(piece.span.row, piece.span.end)) != ')'
     and key.pieces.last().map(last => piece.span.start - last.span.end > 1) != true
 }
