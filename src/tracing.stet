@@ -32,6 +32,10 @@ pub fn figures_across_wraps(view: View, sightings: [Sighting]) -> List<Figure> {
 
 pub fn Reading.start(self) -> Span { @found.spans[0] }
 
+fn Reading.is_in(self, book: Phrasebook, language: LanguageId) -> Bool {
+  book.phrases[@phrase].language == language
+}
+
 // The more of the screen that a reading explains, the better it is.
 fn Reading.weight(self) -> Int {
   @found.chars + if @found.has_dots { 1 } else { 0 }
@@ -64,17 +68,14 @@ fn find_readings(book: Phrasebook, view: View) -> List<Reading> {
   }
 
   own = readings
-    .filter(
-      reading => book.phrases[reading.phrase].language == view.language
-        and reading.found.cut is none
-    )
+    .filter(reading => reading.is_in(book, view.language) and reading.found.cut is none)
     .map(reading => reading.found.spans)
 
   // The version's own messages, side by side, may happen to spell one of another language's. But a
   // reading of just the same text stays, since it ranks lower and may still name the right entry.
   readings.filter(reading => {
     spans = reading.found.spans
-    book.phrases[reading.phrase].language == view.language
+    reading.is_in(book, view.language)
       or own.has(spans)
       or not spans.all(span => are_letters_covered(view.screen, span, own))
   })
@@ -174,6 +175,14 @@ fn Reading.is_key_marked(self, screen: Screen) -> Bool {
     or stands_out(screen, @found.spans, key)
 }
 
+// The readings whose key the screen marks, from any catalog.
+fn Sighting.marked_readings(self, screen: Screen) -> List<Reading> {
+  @readings.filter(reading => {
+    (reading.found.cut is none or reading.found.cut == @best().found.cut)
+      and reading.is_key_marked(screen)
+  })
+}
+
 // A bracket before the key shows that a text is an item, even if it encloses more, as in "[Save]".
 fn Reading.looks_like_item(self, screen: Screen) -> Bool {
   key = @found.key_cell else return false
@@ -186,7 +195,6 @@ pub fn Sighting.looks_like_item(self, screen: Screen) -> Bool {
 
 // Lower is likelier. The version's own words come before anything that the other screens suggest.
 fn rank(book: Phrasebook, view: View, evidence: Evidence, reading: Reading) -> [Int; 6] {
-  phrase = book.phrases[reading.phrase]
   key_rank = if reading.found.key_cell is none {
     1
   } else if reading.looks_like_item(view.screen) {
@@ -197,7 +205,7 @@ fn rank(book: Phrasebook, view: View, evidence: Evidence, reading: Reading) -> [
 
   [
     -reading.weight(),
-    if phrase.language == view.language { 0 } else { 1 },
+    if reading.is_in(book, view.language) { 0 } else { 1 },
     evidence.doubt(reading, view.screen),
     if reading.found.cut is none { 0 } else { 1 },
     -reading.found.chars,
@@ -233,8 +241,14 @@ fn stands_alone(screen: Screen, expected: [Span], found: Match) -> Bool {
     and not has_stray_word(screen, known, last.row, last.end - 1, 1)
 }
 
-// Gives each piece of text to the likeliest reading of it. Returns them in reading order.
-fn choose(book: Phrasebook, view: View, readings: [Reading], evidence: Evidence) -> List<Sighting> {
+// Gives each piece of text to the likeliest reading of it, along with the others of just that text.
+// A reading that isn't convincing only counts as often as the evidence misses its entry.
+fn pick_readings(
+  book: Phrasebook,
+  view: View,
+  readings: [Reading],
+  evidence: Evidence,
+) -> List<Sighting> {
   plausible =
     readings.filter(reading => reading.is_convincing() or evidence.missing.has(reading.entry))
   var sightings = List<Sighting>(), missing = copy evidence.missing
@@ -251,42 +265,63 @@ fn choose(book: Phrasebook, view: View, readings: [Reading], evidence: Evidence)
     }
   }
 
-  expected = sightings.flat_map(sighting => {
+  sightings
+}
+
+// The text that isn't a stray word if it's beside a message. That's the version's own messages,
+// unless the evidence expects any.
+fn expected_text(
+  book: Phrasebook,
+  view: View,
+  sightings: [Sighting],
+  evidence: Evidence,
+) -> List<Span> {
+  sightings.flat_map(sighting => {
     best = sighting.best()
     if evidence.expects_any {
       return best.found.spans + best.found.fillings.map(filling => filling.span)
     }
 
-    if book.phrases[best.phrase].language == view.language { best.found.spans } else { [] }
+    if best.is_in(book, view.language) { best.found.spans } else { [] }
   })
+}
 
+// A language's own text is only a fallback for an entry that the language doesn't translate.
+fn Sighting.drop_false_friends(edit self, book: Phrasebook, language: LanguageId) {
+  if not @best().is_in(book, language) { return }
+  @readings = @readings.filter(reading => {
+    reading.is_in(book, language) or not book.has_translation(reading.entry, language)
+  })
+}
+
+// Among other words, another language's word or the start of a message is most likely a name. But a
+// name has no mark on a key.
+fn Sighting.is_likely_name(self, book: Phrasebook, view: View, evidence: Evidence) -> Bool {
+  best = @best()
+  is_own = best.is_in(book, view.language)
+  if @stands_alone or (best.is_convincing() and (is_own or not @marked.is_empty())) { return false }
+  is_backed = is_own or evidence.vouches_for(book.phrases[best.phrase])
+  not is_backed or evidence.repeats(view.screen, best.start())
+}
+
+// The messages that a screen is taken to show, in reading order.
+fn sightings_from(
+  book: Phrasebook,
+  view: View,
+  readings: [Reading],
+  evidence: Evidence,
+) -> List<Sighting> {
+  var sightings = pick_readings(book, view, readings, evidence)
+  expected = expected_text(book, view, sightings, evidence)
   for edit sighting in sightings {
     sighting.stands_alone = stands_alone(view.screen, expected, sighting.best().found)
-    sighting.marked = sighting.readings.filter(reading => {
-      (reading.found.cut is none or reading.found.cut == sighting.best().found.cut)
-        and reading.is_key_marked(view.screen)
-    })
 
-    // A language's own text is only a fallback for an entry that the language doesn't translate.
-    if book.phrases[sighting.best().phrase].language == view.language {
-      sighting.readings = sighting.readings.filter(reading => {
-        book.phrases[reading.phrase].language == view.language
-          or not book.has_translation(reading.entry, view.language)
-      })
-    }
+    // A reading that's about to be dropped may still be the one whose key is marked.
+    sighting.marked = sighting.marked_readings(view.screen)
+    sighting.drop_false_friends(book, view.language)
   }
 
-  // Among other words, another language's word or the start of a message is most likely a name.
-  // But a name has no mark on a key.
-  sightings.retain(sighting => {
-    best = sighting.best()
-    phrase = book.phrases[best.phrase]
-    is_own = phrase.language == view.language
-    is_likely = best.is_convincing() and (is_own or not sighting.marked.is_empty())
-    if sighting.stands_alone or is_likely { return true }
-    (is_own or evidence.vouches_for(phrase)) and not evidence.repeats(view.screen, best.start())
-  })
-
+  sightings.retain(sighting => not sighting.is_likely_name(book, view, evidence))
   sightings.sorted_by(sighting => (sighting.best().start().row, sighting.best().start().start))
 }
 
@@ -316,7 +351,7 @@ pub fn trace(book: Phrasebook, views: [View]) -> List<List<Sighting>> {
   readings = views.map(view => find_readings(book, view))
   texts = views.map(view => view.screen.text())
   hints = List.filled_by(views.size, index => {
-    hints_from(book, choose(book, views[index], readings[index], Evidence {}))
+    hints_from(book, sightings_from(book, views[index], readings[index], Evidence {}))
   })
 
   List.filled_by(views.size, index => {
@@ -330,7 +365,7 @@ pub fn trace(book: Phrasebook, views: [View]) -> List<List<Sighting>> {
     }
 
     evidence = Evidence { hints: others, texts: texts[..index] + texts[index + 1..], missing }
-    choose(book, views[index], readings[index], evidence)
+    sightings_from(book, views[index], readings[index], evidence)
   })
 }
 
@@ -349,14 +384,14 @@ fn Evidence.seeking(entry: EntryId) -> Evidence {
 
 // Traces one screen that should show an entry.
 pub fn look_for(book: Phrasebook, view: View, entry: EntryId) -> List<Sighting> {
-  choose(book, view, lone_readings(book, view), Evidence.seeking(entry))
+  sightings_from(book, view, lone_readings(book, view), Evidence.seeking(entry))
 }
 
 // The same, but it takes any other message to be expected too, as a table's headings are.
 pub fn look_for_any(book: Phrasebook, view: View, entry: EntryId) -> List<Sighting> {
   readings = lone_readings(book, view)
   missing = Map.of(readings, reading => (reading.entry, readings.size))
-  choose(book, view, readings, Evidence { missing, sought: entry, expects_any: true })
+  sightings_from(book, view, readings, Evidence { missing, sought: entry, expects_any: true })
 }
 
 pub fn Sighting.overlaps(self, spans: [Span]) -> Bool {
@@ -417,7 +452,7 @@ pub fn absent(book: Phrasebook, view: View, entries: [EntryId]) -> List<EntryId>
   if entries.is_empty() { return [] }
   readings = lone_readings(book, view)
   entries.filter(entry => {
-    sightings = choose(book, view, readings, Evidence.seeking(entry))
+    sightings = sightings_from(book, view, readings, Evidence.seeking(entry))
     not sightings.any(sighting => sighting.reading_as(entry) is not none)
   })
 }
