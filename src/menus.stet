@@ -34,7 +34,7 @@ fn item_of(book: Phrasebook, frames: [Frame], sighting: Sighting, reading: Readi
 
   // A language's own text stays its own message, even with the key of another.
   if entries.is_empty() { entries = sighting.entries() }
-  is_marked = not sighting.marked.is_empty()
+  is_marked = sighting.has_marked_key()
   box = boxes.innermost(frames, reading.start().row, reading.start().start)
   Item {
     entries,
@@ -46,20 +46,9 @@ fn item_of(book: Phrasebook, frames: [Frame], sighting: Sighting, reading: Readi
   }
 }
 
-// Among other words, an item is known by the mark on its key. If a screen has no marks, it's known
-// by coming first, as in "Delete report.txt".
-fn may_be_item(screen: Screen, sighting: Sighting, has_marks: Bool) -> Bool {
-  start = sighting.best().start()
-  sighting.stands_alone
-    or sighting.looks_like_item(screen)
-    or not (has_marks or screen.is_letter(start.row, start.start - 2))
-}
-
 pub fn items_on(book: Phrasebook, screen: Screen, sightings: [Sighting]) -> List<Item> {
   frames = boxes.find(screen)
-  has_marks = sightings.any(sighting => sighting.looks_like_item(screen))
-  sightings
-    .filter(sighting => may_be_item(screen, sighting, has_marks))
+  tracing.possible_items(screen, sightings)
     .filter_map(sighting => item_of(book, frames, sighting, sighting.best()))
 }
 

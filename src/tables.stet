@@ -93,7 +93,7 @@ fn is_menu(area: Area, items: [menus.Item], row: Int, key: Cell) -> Bool {
     best.start().row == row
       and area.has(best.start())
       and items.any(item => item.spans == best.found.spans)
-      and (not is_data or sighting.looks_like_item(area.view.screen))
+      and (not is_data or sighting.is_drawn_as_item(area.view.screen))
   })
 }
 

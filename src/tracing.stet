@@ -2,6 +2,8 @@
 //
 // One screen often leaves that open. Two entries may have the same text, and a clipped label may
 // look like data. So each screen is traced alone first, and then again in the light of the others.
+part tracing_items
+
 import unicode
 import ./figures { Figure }
 import ./matching { Filling, Match }
@@ -135,81 +137,15 @@ fn Evidence.repeats(self, screen: Screen, span: Span) -> Bool {
   not @texts.is_empty() and @texts.all(text => text.contains(words))
 }
 
-// The most that may stand between a key and its item, as in "s - Save".
-const max_key_gap = 3
-
-// Whether a letter stands alone just before a text, as in "s Save", "[S] Save" or "Alt+S Save".
-fn follows_letter(screen: Screen, text: Span, letter: Char) -> Bool {
-  for column in reverse text.start - max_key_gap - 1..text.start {
-    if screen.is_wall(text.row, column) { break }
-    if screen.is_letter(text.row, column) {
-      return unicode.lower_char(screen.char_at(text.row, column)) == unicode.lower_char(letter)
-        and not screen.is_letter(text.row, column - 1)
-    }
-  }
-
-  false
-}
-
-fn emphasis(cell: Cell) -> (Bool, Bool) { (cell.style.underline, cell.style.bold) }
-
-// Whether a letter is drawn unlike the rest of its text. Of just two letters that's so of both, and
-// the one that stands out is underlined, or else bold, or else unlike what follows them.
-fn stands_out(screen: Screen, text: [Span], letter: Span) -> Bool {
-  cell = screen.rows[letter.row][letter.start]
-  cells = text.flat_map(span => copy screen.rows[span.row][span.start..span.end])
-  others = cells.filter(other => other.style != cell.style)
-  if others.is_empty() or others.size != cells.size - 1 { return false }
-  [other] = others else return true
-  if emphasis(cell) != emphasis(other) { return emphasis(cell) > emphasis(other) }
-  screen.rows[letter.row].get(text[0].end)?.style != cell.style
-}
-
-// Whether a shortcut's letter is in brackets, is repeated before its message, or is drawn unlike
-// the rest of it.
-fn Reading.is_key_marked(self, screen: Screen) -> Bool {
-  key = @found.key_cell else return false
-  (screen.char_at(key.row, key.start - 1), screen.char_at(key.row, key.end)) is ('[', ']')
-      | ('(', ')')
-    or follows_letter(screen, @start(), screen.char_at(key.row, key.start))
-    or stands_out(screen, @found.spans, key)
-}
-
-// The readings whose key the screen marks, from any catalog.
-fn Sighting.marked_readings(self, screen: Screen) -> List<Reading> {
-  @readings.filter(reading => {
-    (reading.found.cut is none or reading.found.cut == @best().found.cut)
-      and reading.is_key_marked(screen)
-  })
-}
-
-// A bracket before the key shows that a text is an item, even if it encloses more, as in "[Save]".
-fn Reading.looks_like_item(self, screen: Screen) -> Bool {
-  key = @found.key_cell else return false
-  screen.char_at(key.row, key.start - 1) is '[' | '(' or @is_key_marked(screen)
-}
-
-pub fn Sighting.looks_like_item(self, screen: Screen) -> Bool {
-  not @marked.is_empty() or @best().looks_like_item(screen)
-}
-
 // Lower is likelier. The version's own words come before anything that the other screens suggest.
 fn rank(book: Phrasebook, view: View, evidence: Evidence, reading: Reading) -> [Int; 6] {
-  key_rank = if reading.found.key_cell is none {
-    1
-  } else if reading.looks_like_item(view.screen) {
-    0
-  } else {
-    2
-  }
-
   [
     -reading.weight(),
     if reading.is_in(book, view.language) { 0 } else { 1 },
     evidence.doubt(reading, view.screen),
     if reading.found.cut is none { 0 } else { 1 },
     -reading.found.chars,
-    key_rank,
+    reading.key_look(view.screen).rank,
   ]
 }
 
@@ -299,7 +235,7 @@ fn Sighting.drop_false_friends(edit self, book: Phrasebook, language: LanguageId
 fn Sighting.is_likely_name(self, book: Phrasebook, view: View, evidence: Evidence) -> Bool {
   best = @best()
   is_own = best.is_in(book, view.language)
-  if @stands_alone or (best.is_convincing() and (is_own or not @marked.is_empty())) { return false }
+  if @stands_alone or (best.is_convincing() and (is_own or @has_marked_key())) { return false }
   is_backed = is_own or evidence.vouches_for(book.phrases[best.phrase])
   not is_backed or evidence.repeats(view.screen, best.start())
 }
