@@ -1,5 +1,5 @@
 // Compares the screens that the versions showed at one step.
-part comparing_figures, comparing_tables
+part comparing_figures, comparing_tables, comparing_votes
 
 import ./boxes { Edge, Frame }
 import ./fields { Anchor, Anchored, Field, Labels, Slot }

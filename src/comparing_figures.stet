@@ -33,43 +33,31 @@ fn Comparison.with_singular(self, anchor: Anchor, figure: Figure) -> Anchor {
   if is_singular { :singular(entry, name) } else { anchor }
 }
 
-// What one version shows in a field. `text` is for the report, and `key` is what's compared.
-data Reported { language: LanguageId, key: figures.Value?, text: Text, spans: List<Span> }
+// A version with no figure votes for none.
+type ValueVote = Vote<figures.Value?>
 
-fn key_of(figure: Figure, drops_century: Bool) -> figures.Value {
+fn compared_value(figure: Figure, drops_century: Bool) -> figures.Value {
   if drops_century { figure.value.without_century() } else { figure.value }
 }
 
-fn value_shown(language: LanguageId, figure: Figure?, drops_century: Bool) -> Reported {
-  some(shown) = figure else return Reported { language, key: none, text: "nothing", spans: [] }
-  Reported {
+fn value_vote(language: LanguageId, figure: Figure?, drops_century: Bool) -> ValueVote {
+  some(shown) = figure else return Vote { language, choice: none, text: "nothing", spans: [] }
+  Vote {
     language,
-    key: key_of(shown, drops_century),
+    choice: compared_value(shown, drops_century),
     text: shown.text,
     spans: [shown.span] + shown.wrapped,
   }
 }
 
-fn currency_shown(language: LanguageId, figure: Figure) -> Reported? {
+fn currency_vote(language: LanguageId, figure: Figure) -> Vote<Text>? {
   currency = try figure.currency
-  Reported {
+  Vote {
     language,
-    key: :code(currency),
+    choice: currency,
     text: if figure.quotes_currency() { figure.text } else { "{currency} {figure.text}" },
     spans: [figure.span] + figure.wrapped,
   }
-}
-
-spec fn blames(found: [Finding], language: LanguageId) -> Bool {
-  any finding in found { finding.kind == :figure and finding.language == language }
-}
-
-spec fn votes(field: [Reported], key: figures.Value?) -> Int {
-  field.count(shown => shown.key == key)
-}
-
-spec fn is_outvoted(odd: Reported, field: [Reported]) -> Bool {
-  (any other in field { other.key != odd.key }) and 2 * votes(field, odd.key) <= field.size
 }
 
 // How a finding about a table's cell begins. It has no heading if its column isn't paired.
@@ -87,42 +75,6 @@ fn Comparison.place_of(self, field: Field) -> Text {
   }
 
   if field.anchor.entry() is some(entry) { "at {@name(entry)}, " } else { "" }
-}
-
-fn Comparison.disagreements(self, place: Str, field: [Reported]) -> List<Finding> {
-  claim are_all(result, :figure)
-
-  // Of two versions that differ, at least one is reported.
-  claim every a in field {
-    every b in field {
-      if a.key != b.key { blames(result, a.language) or blames(result, b.language) }
-    }
-  }
-
-  // A version is only reported if it differs from another, and isn't in a majority.
-  claim every finding in result {
-    any odd in field {
-      finding.language == odd.language and finding.spans == odd.spans and is_outvoted(odd, field)
-    }
-  }
-
-  var found = List<Finding>()
-  verdicts = fields.odd_ones_out(field.map(shown => shown.key))
-  for index, is_odd in verdicts {
-    invariant every done in 0..index {
-      if verdicts[done] { blames(found, field[done].language) }
-    }
-
-    if not is_odd { continue }
-    odd = field[index]
-    others = field
-      .filter(other => other.key != odd.key)
-      .map(other => "{@book.languages[other.language]} has {other.text}")
-    text = "{place}this has {odd.text} where {others.join("; ")}"
-    found.push(Finding { language: odd.language, kind: :figure, text, spans: odd.spans })
-  }
-
-  found
 }
 
 fn Traced.slot_of(self, figure: Figure) -> Slot? { @seats.get(figure.digits)?.slot }
@@ -313,7 +265,7 @@ spec fn Comparison.reports_differences(self, found: [Finding], field: Field) -> 
   every a, ours in @screens {
     every b, theirs in @screens {
       if @differ(field, a, b) {
-        blames(found, ours.view.language) or blames(found, theirs.view.language)
+        blames(found, :figure, ours.view.language) or blames(found, :figure, theirs.view.language)
       }
     }
   }
@@ -342,15 +294,15 @@ spec fn Comparison.takes_part(self, field: Field, version: Int) -> Bool {
   field.figures[version] is not none or not @is_excused(field, version)
 }
 
-spec fn Comparison.is_value_of(self, shown: Reported, field: Field, version: Int) -> Bool {
+spec fn Comparison.is_value_of(self, shown: ValueVote, field: Field, version: Int) -> Bool {
   shown.language == @screens[version].view.language
-    and shown.key == field.figures[version].map(figure => key_of(figure, field.has_short_year()))
+    and shown.choice
+      == field.figures[version].map(figure => compared_value(figure, field.has_short_year()))
 }
 
-spec fn Comparison.is_currency_of(self, shown: Reported, field: Field, version: Int) -> Bool {
+spec fn Comparison.is_currency_of(self, shown: Vote<Text>, field: Field, version: Int) -> Bool {
   shown.language == @screens[version].view.language
-    and shown.key is some(:code(code))
-    and field.figures[version]?.currency == code
+    and field.figures[version]?.currency == shown.choice
 }
 
 // Whether a figure is this date, with a century added.
@@ -360,7 +312,7 @@ fn adds_century(figure: Figure, date: figures.Value) -> Bool {
 
 spec fn Comparison.is_century_of(
   self,
-  shown: Reported,
+  shown: ValueVote,
   field: Field,
   version: Int,
   date: figures.Value,
@@ -368,7 +320,7 @@ spec fn Comparison.is_century_of(
   field.figures[version] is some(figure)
     and adds_century(figure, date)
     and shown.language == @screens[version].view.language
-    and shown.key == figure.value
+    and shown.choice == figure.value
 }
 
 // Whether two versions have this date in a field, in different centuries.
@@ -389,7 +341,7 @@ spec fn Comparison.reports_centuries(
   every a, ours in @screens {
     every b, theirs in @screens {
       if differ_in_century(field, a, b, date) {
-        blames(found, ours.view.language) or blames(found, theirs.view.language)
+        blames(found, :figure, ours.view.language) or blames(found, :figure, theirs.view.language)
       }
     }
   }
@@ -402,7 +354,7 @@ fn Comparison.check_century(self, field: Field, date: figures.Value) -> List<Fin
   claim @reports_centuries(result, field, date)
   claim every finding in result { @stands_out(finding.language, field) }
 
-  var centuries = List<Reported>()
+  var centuries = List<ValueVote>()
   for index, figure in field.figures {
     invariant every done in 0..index {
       if field.figures[done] is some(ours) and adds_century(ours, date) {
@@ -412,7 +364,7 @@ fn Comparison.check_century(self, field: Field, date: figures.Value) -> List<Fin
 
     invariant centuries.size <= index and every ours: Figure {
       if adds_century(ours, date) {
-        backers(field.figures[..index], ours) <= votes(centuries, ours.value)
+        backers(field.figures[..index], ours) <= votes_for(centuries, ours.value)
       }
     }
 
@@ -421,15 +373,17 @@ fn Comparison.check_century(self, field: Field, date: figures.Value) -> List<Fin
     }
 
     if figure is some(shown) and adds_century(shown, date) {
-      centuries.push(value_shown(@screens[index].view.language, shown, drops_century: false))
+      centuries.push(value_vote(@screens[index].view.language, shown, drops_century: false))
     }
   }
 
   prove every ours: Figure {
-    if adds_century(ours, date) { backers(field.figures, ours) <= votes(centuries, ours.value) }
+    if adds_century(ours, date) {
+      backers(field.figures, ours) <= votes_for(centuries, ours.value)
+    }
   }
 
-  @disagreements(@place_of(field), centuries)
+  @outvoted(:figure, @place_of(field), centuries)
 }
 
 // Takes each date by itself, since versions that differ in the rest of it are reported for that.
@@ -464,7 +418,7 @@ fn Comparison.check_values(self, field: Field) -> List<Finding> {
           and not (field.has_short_year()
             and field.figures[a] is some(figure)
             and differ_in_century(field, a, b, figure.value.without_century())) {
-        blames(result, ours.view.language) or blames(result, theirs.view.language)
+        blames(result, :figure, ours.view.language) or blames(result, :figure, theirs.view.language)
       }
     }
   }
@@ -472,7 +426,7 @@ fn Comparison.check_values(self, field: Field) -> List<Finding> {
   claim every finding in result { @stands_out(finding.language, field) }
 
   drops_century = field.has_short_year()
-  var values = List<Reported>(), currencies = List<Reported>()
+  var values = List<ValueVote>(), currencies = List<Vote<Text>>()
   for index, figure in field.figures {
     invariant every done in 0..index {
       (if @takes_part(field, done) {
@@ -484,9 +438,10 @@ fn Comparison.check_values(self, field: Field) -> List<Finding> {
     }
 
     invariant every ours: Figure {
-      backers(field.figures[..index], ours) <= votes(values, key_of(ours, drops_century))
+      backers(field.figures[..index], ours)
+          <= votes_for(values, compared_value(ours, drops_century))
         and if ours.currency is some(code) {
-          backers(field.figures[..index], ours) <= votes(currencies, :code(code))
+          backers(field.figures[..index], ours) <= votes_for(currencies, code)
         }
     }
 
@@ -502,22 +457,20 @@ fn Comparison.check_values(self, field: Field) -> List<Finding> {
 
     language = @screens[index].view.language
     if figure is none and @is_excused(field, index) { continue }
-    values.push(value_shown(language, figure, drops_century))
+    values.push(value_vote(language, figure, drops_century))
 
     // A version needn't name the currency, but those that do have to agree.
-    if figure is some(shown) and currency_shown(language, shown) is some(currency) {
+    if figure is some(shown) and currency_vote(language, shown) is some(currency) {
       currencies.push(currency)
     }
   }
 
   prove every ours: Figure {
-    backers(field.figures, ours) <= votes(values, key_of(ours, drops_century))
+    backers(field.figures, ours) <= votes_for(values, compared_value(ours, drops_century))
   }
 
   prove every ours: Figure {
-    if ours.currency is some(code) {
-      backers(field.figures, ours) <= votes(currencies, :code(code))
-    }
+    if ours.currency is some(code) { backers(field.figures, ours) <= votes_for(currencies, code) }
   }
 
   // Each backer votes for its value, so a version that a majority backs isn't outvoted.
@@ -531,7 +484,7 @@ fn Comparison.check_values(self, field: Field) -> List<Finding> {
   }
 
   place = @place_of(field)
-  @disagreements(place, values) + @disagreements(place, currencies)
+  @outvoted(:figure, place, values) + @outvoted(:figure, place, currencies)
 }
 
 fn Comparison.check_field(self, field: Field) -> List<Finding> {

@@ -5,16 +5,12 @@ fn Comparison.language_name(self, version: Int) -> read Text {
   @book.languages[@screens[version].view.language]
 }
 
-spec fn blames_table(found: [Finding], language: LanguageId) -> Bool {
-  any finding in found { finding.kind == :table and finding.language == language }
-}
-
 // Whether, if one version has a row and another lacks it, at least one of them is reported.
 spec fn Comparison.reports_absence(self, found: [Finding], row: grids.Row) -> Bool {
   every a, ours in @screens {
     every b, theirs in @screens {
       if row.places.get(a) is some(some(_)) and row.places.get(b) is some(none) {
-        blames_table(found, ours.view.language) or blames_table(found, theirs.view.language)
+        blames(found, :table, ours.view.language) or blames(found, :table, theirs.view.language)
       }
     }
   }
@@ -37,7 +33,7 @@ fn Comparison.check_presence(self, row: grids.Row, key: Str) -> List<Finding> {
   for version, is_odd in verdicts {
     invariant every done in 0..version {
       if verdicts[done] {
-        done < @screens.size and blames_table(found, @screens[done].view.language)
+        done < @screens.size and blames(found, :table, @screens[done].view.language)
       }
     }
 
@@ -88,14 +84,14 @@ fn Comparison.check_messages(
 
   if sure_count < 2 { return [] }
   entries = settled(candidates)
-  shown = List.filled_by(entries.size, index => Reported {
+  votes = List.filled_by(entries.size, index => Vote {
     language: @screens[versions[index]].view.language,
-    key: entries[index].map(entry => figures.Value.code("{entry}")),
+    choice: entries[index],
     text: entries[index].map(entry => @name(entry)) else "no message",
     spans: @grid.place_of_cell(row, column, versions[index]),
   })
 
-  @disagreements(place, shown).map(finding => Finding { ..finding, kind: :table })
+  @outvoted(:table, place, votes)
 }
 
 fn Comparison.check_row(self, row: grids.Row) -> List<Finding> {
