@@ -323,6 +323,12 @@ spec fn Comparison.is_century_of(
     and shown.choice == figure.value
 }
 
+spec fn differ_in_currency(field: Field, a: Int, b: Int) -> Bool {
+  field.figures[a]?.currency is some(ours)
+    and field.figures[b]?.currency is some(theirs)
+    and ours != theirs
+}
+
 // Whether two versions have this date in a field, in different centuries.
 spec fn differ_in_century(field: Field, a: Int, b: Int, date: figures.Value) -> Bool {
   field.figures[a] is some(ours)
@@ -408,13 +414,14 @@ fn Comparison.check_centuries(self, field: Field) -> List<Finding> {
   found
 }
 
-// Compares values and currencies. It leaves out the centuries of dates if some version does.
-fn Comparison.check_values(self, field: Field) -> List<Finding> {
+// Compares the values. It leaves out the centuries of dates if some version does.
+fn Comparison.check_values(self, field: Field, place: Str) -> List<Finding> {
   proved require field.figures.size == @screens.size
   claim are_all(result, :figure)
   claim every a, ours in @screens {
     every b, theirs in @screens {
       if @differ(field, a, b)
+          and not differ_in_currency(field, a, b)
           and not (field.has_short_year()
             and field.figures[a] is some(figure)
             and differ_in_century(field, a, b, figure.value.without_century())) {
@@ -426,23 +433,17 @@ fn Comparison.check_values(self, field: Field) -> List<Finding> {
   claim every finding in result { @stands_out(finding.language, field) }
 
   drops_century = field.has_short_year()
-  var values = List<ValueVote>(), currencies = List<Vote<Text>>()
+  var values = List<ValueVote>()
   for index, figure in field.figures {
     invariant every done in 0..index {
-      (if @takes_part(field, done) {
+      if @takes_part(field, done) {
         any shown in values { @is_value_of(shown, field, done) }
-      })
-        and (if field.figures[done]?.currency is not none {
-          any shown in currencies { @is_currency_of(shown, field, done) }
-        })
+      }
     }
 
     invariant every ours: Figure {
       backers(field.figures[..index], ours)
-          <= votes_for(values, compared_value(ours, drops_century))
-        and if ours.currency is some(code) {
-          backers(field.figures[..index], ours) <= votes_for(currencies, code)
-        }
+        <= votes_for(values, compared_value(ours, drops_century))
     }
 
     invariant every shown in values {
@@ -451,26 +452,12 @@ fn Comparison.check_values(self, field: Field) -> List<Finding> {
       }
     }
 
-    invariant every shown in currencies {
-      any done in 0..index { @is_currency_of(shown, field, done) }
-    }
-
-    language = @screens[index].view.language
     if figure is none and @is_excused(field, index) { continue }
-    values.push(value_vote(language, figure, drops_century))
-
-    // A version needn't name the currency, but those that do have to agree.
-    if figure is some(shown) and currency_vote(language, shown) is some(currency) {
-      currencies.push(currency)
-    }
+    values.push(value_vote(@screens[index].view.language, figure, drops_century))
   }
 
   prove every ours: Figure {
     backers(field.figures, ours) <= votes_for(values, compared_value(ours, drops_century))
-  }
-
-  prove every ours: Figure {
-    if ours.currency is some(code) { backers(field.figures, ours) <= votes_for(currencies, code) }
   }
 
   // Each backer votes for its value, so a version that a majority backs isn't outvoted.
@@ -478,23 +465,56 @@ fn Comparison.check_values(self, field: Field) -> List<Finding> {
     if is_outvoted(odd, values) { @stands_out(odd.language, field) }
   }
 
-  // The same goes for currencies, though fewer versions may vote.
+  @outvoted(:figure, place, values)
+}
+
+// A version needn't name the currency, but those that do have to agree.
+fn Comparison.check_currencies(self, field: Field, place: Str) -> List<Finding> {
+  proved require field.figures.size == @screens.size
+  claim are_all(result, :figure)
+  claim every a, ours in @screens {
+    every b, theirs in @screens {
+      if differ_in_currency(field, a, b) {
+        blames(result, :figure, ours.view.language) or blames(result, :figure, theirs.view.language)
+      }
+    }
+  }
+
+  claim every finding in result { @stands_out(finding.language, field) }
+
+  var currencies = List<Vote<Text>>()
+  for index, figure in field.figures {
+    invariant every done in 0..index {
+      if field.figures[done]?.currency is not none {
+        any shown in currencies { @is_currency_of(shown, field, done) }
+      }
+    }
+
+    invariant currencies.size <= index and every ours: Figure {
+      if ours.currency is some(code) {
+        backers(field.figures[..index], ours) <= votes_for(currencies, code)
+      }
+    }
+
+    invariant every shown in currencies {
+      any done in 0..index { @is_currency_of(shown, field, done) }
+    }
+
+    if figure is some(shown) and currency_vote(@screens[index].view.language, shown) is some(vote) {
+      currencies.push(vote)
+    }
+  }
+
+  prove every ours: Figure {
+    if ours.currency is some(code) { backers(field.figures, ours) <= votes_for(currencies, code) }
+  }
+
+  // A version that a majority of them all backs isn't outvoted, though fewer may vote.
   prove every odd in currencies {
     if is_outvoted(odd, currencies) { @stands_out(odd.language, field) }
   }
 
-  place = @place_of(field)
-  @outvoted(:figure, place, values) + @outvoted(:figure, place, currencies)
-}
-
-fn Comparison.check_field(self, field: Field) -> List<Finding> {
-  proved require field.figures.size == @screens.size
-  claim are_all(result, :figure)
-  claim @reports_differences(result, field)
-  claim every finding in result { @stands_out(finding.language, field) }
-
-  found = @check_values(field)
-  if field.has_short_year() { found + @check_centuries(field) } else { found }
+  @outvoted(:figure, place, currencies)
 }
 
 // Whether the findings about figures are for the differences in these fields, and for nothing else.
@@ -516,18 +536,23 @@ fn Comparison.with_cell_marked(self, finding: Finding, field: Field) -> Finding 
   Finding { ..finding, spans: @grid.place_of_figure(slot, version, field.figures[version]) }
 }
 
-fn Comparison.findings_in(self, field: Field) -> List<Finding> {
+// The versions vote on a field's value, on its currency, and on any century that the first vote
+// left out.
+fn Comparison.check_field(self, field: Field) -> List<Finding> {
   proved require field.figures.size == @screens.size
   claim are_all(result, :figure)
   claim @reports_differences(result, field)
   claim every finding in result { @stands_out(finding.language, field) }
 
-  @check_field(field).map(finding => @with_cell_marked(finding, field))
+  place = @place_of(field)
+  centuries = if field.has_short_year() { @check_centuries(field) } else { [] }
+  found = @check_values(field, place) + @check_currencies(field, place) + centuries
+  found.map(finding => @with_cell_marked(finding, field))
 }
 
 fn Comparison.figures(self) -> List<Finding> {
   claim are_all(result, :figure)
   claim @reports_just(result, @form())
 
-  @form().flat_map(field => @findings_in(field))
+  @form().flat_map(field => @check_field(field))
 }
