@@ -7,7 +7,7 @@ import io
 import system
 import ./catalog { BadLine }
 import ./phrasebook { Language, Phrasebook }
-import ./plan { Version }
+import ./plan { Outline, Version }
 import ./report
 import ./results { Results }
 
@@ -54,13 +54,13 @@ fn protect_input(input: Path, options: Options) {
 
 // Whether the plan has been read, and each of its tasks has been cleared by all of its versions.
 spec fn has_cleared_the_plan() -> Bool {
-  any plan.parse_setup(text) returned setup {
-    any plan.parse_tasks(tasks_text, book) returned tasks {
-      any plan.parse_exemptions(exemptions_text, _) returned exemptions {
-        any plan.parse_known(known_text) returned known {
-          tasks_text == text
-            and exemptions_text == text
-            and known_text == text
+  any Outline.setup(outline) returned setup {
+    any Outline.tasks(tasks_outline, book) returned tasks {
+      any Outline.exemptions(exemptions_outline, _) returned exemptions {
+        any Outline.known(known_outline) returned known {
+          tasks_outline == outline
+            and exemptions_outline == outline
+            and known_outline == outline
             and every task in tasks { results.has_cleared(setup, book, exemptions, known, task) }
         }
       }
@@ -69,8 +69,8 @@ spec fn has_cleared_the_plan() -> Bool {
 }
 
 spec fn has_met_a_problem() -> Bool {
-  any plan.parse_exemptions(_, _) returned exemptions {
-    any plan.parse_known(_) returned known { results.has_met_a_problem(exemptions, known) }
+  any Outline.exemptions(_, _) returned exemptions {
+    any Outline.known(_) returned known { results.has_met_a_problem(exemptions, known) }
   }
 }
 
@@ -83,11 +83,12 @@ fn check(options: Options) -> Results {
   file = options.plan.path()
   folder = options.plan.setting().parent_folder()
   text = read_text(file)
-  setup = plan.parse_setup(text) catch e { fail failure_in(file, e) }
+  outline = Outline.parse(text) catch e { fail failure_in(file, e) }
+  setup = outline.setup() catch e { fail failure_in(file, e) }
   book = Phrasebook(setup.versions.map(version => load_language(version, folder)), setup.marker)
-  tasks = plan.parse_tasks(text, book) catch e { fail failure_in(file, e) }
-  exemptions = plan.parse_exemptions(text, book) catch e { fail failure_in(file, e) }
-  known = plan.parse_known(text) catch e { fail failure_in(file, e) }
+  tasks = outline.tasks(book) catch e { fail failure_in(file, e) }
+  exemptions = outline.exemptions(book) catch e { fail failure_in(file, e) }
+  known = outline.known()
   for input in [file] + setup.versions.filter_map(version => catalog_path(version, folder)) {
     protect_input(input, options)
   }

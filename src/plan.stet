@@ -1,6 +1,7 @@
 // Reads a plan, which says how to run each version and which tasks to walk it through.
 //
-// The tasks name messages, so they're read in a second pass, once the catalogs are loaded.
+// Its text is parsed once, into an Outline. The setup comes out of that first, since it says where
+// the catalogs are. The tasks and exemptions name messages, so they have to wait for those.
 import shlex
 import time
 import extra/tui
@@ -76,8 +77,10 @@ fn read_lines(text: Str) -> List<Line> {
 // A line that opens a section, and those that follow it.
 data Section { head: Line, body: List<Line> }
 
-// Returns the lines before the first section, and then the sections.
-fn read_sections(text: Str) -> (List<Line>, List<Section>) {
+// A plan's lines, before any is interpreted. `top` has those before the first section.
+pub type Outline { top: List<Line>, sections: List<Section> }
+
+pub fn Outline.parse(text: Str) -> Outline {
   var top = List<Line>(), sections = List<Section>()
   for line in read_lines(text) {
     if line.keyword is "language" | "task" {
@@ -91,7 +94,15 @@ fn read_sections(text: Str) -> (List<Line>, List<Section>) {
     }
   }
 
-  (top, sections)
+  Outline { top, sections }
+}
+
+fn Outline.top_lines(self, keyword: Str) -> List<Line> {
+  @top.filter(line => line.keyword == keyword)
+}
+
+fn Outline.sections_of(self, keyword: Str) -> List<Section> {
+  @sections.filter(section => section.head.keyword == keyword)
 }
 
 fn Line.duration(self) -> Duration {
@@ -136,8 +147,8 @@ fn Setup.apply(edit self, edit common: Version, line: Line) {
       [marker] = line.value.char_list() else fail line.mistake("expected one character")
       @marker = marker
     }
-    "data" | "varies" => {}  // These are for parse_exemptions.
-    "known" => {}            // This is for parse_known.
+    "data" | "varies" => {}  // These are for Outline.exemptions.
+    "known" => {}            // This is for Outline.known.
     "run" | "env" => common.apply(line)
     else => fail line.mistake("a plan has no setting called {line.keyword}")
   }
@@ -150,17 +161,16 @@ fn Version.lack(self) -> Str? {
   none
 }
 
-pub fn parse_setup(text: Str) -> Setup {
+pub fn Outline.setup(self) -> Setup {
   claim if succeeds { result.versions.size >= 2 }
 
-  (top, sections) = read_sections(text)
   var setup = Setup {}, common = Version { name: "" }
-  for line in top { setup.apply(edit common, line) }
+  for line in @top { setup.apply(edit common, line) }
   if setup.quiet >= setup.timeout {
     fail BadLine { line: 1, reason: "timeout has to be longer than quiet" }
   }
 
-  for section in sections.filter(each_one => each_one.head.keyword == "language") {
+  for section in @sections_of("language") {
     head = section.head
     var version = Version { ..common, name: head.value }
     for line in section.body { version.apply(line) }
@@ -232,24 +242,21 @@ fn Section.task(self, book: Phrasebook) -> Task {
   Task { title: @head.value, steps: steps + [step] }
 }
 
-pub fn parse_tasks(text: Str, book: Phrasebook) -> List<Task> {
+pub fn Outline.tasks(self, book: Phrasebook) -> List<Task> {
   // A plan with nothing to check would always pass.
   claim if succeeds { result.size > 0 }
 
-  sections = read_sections(text).1.filter(section => section.head.keyword == "task")
+  sections = @sections_of("task")
   if sections.is_empty() { fail BadLine { line: 1, reason: "a plan needs a task" } }
   sections.map(section => section.task(book))
 }
 
-pub fn parse_exemptions(text: Str, book: Phrasebook) -> Exemptions {
-  top = read_sections(text).0
+pub fn Outline.exemptions(self, book: Phrasebook) -> Exemptions {
   Exemptions {
-    data: top.filter(line => line.keyword == "data").map(line => line.value),
-    varying: top.filter(line => line.keyword == "varies").map(line => line.entry(book)),
+    data: @top_lines("data").map(line => line.value),
+    varying: @top_lines("varies").map(line => line.entry(book)),
   }
 }
 
 // The printed lines of the problems that the plan accepts, in its order.
-pub fn parse_known(text: Str) -> Set<Text> {
-  Set.of(read_sections(text).0.filter(line => line.keyword == "known").map(line => line.value))
-}
+pub fn Outline.known(self) -> Set<Text> { Set.of(@top_lines("known").map(line => line.value)) }

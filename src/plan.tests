@@ -9,13 +9,15 @@ const languages = """
     amounts 1 234,50
   """
 
+fn setup_of(text: Str) -> Setup { Outline.parse(text).setup() }
+
 fn setup_mistake(text: Str) -> Text {
-  _ = parse_setup(text) catch e { return "{e.line}: {e.reason}" }
+  _ = setup_of(text) catch e { return "{e.line}: {e.reason}" }
   "none"
 }
 
 fn tasks_of(lines: Str) -> List<Task> {
-  parse_tasks("task Pay\n{lines}", book_of("Main menu = a = b\n&Pay = c = d"))
+  Outline.parse("task Pay\n{lines}").tasks(book_of("Main menu = a = b\n&Pay = c = d"))
 }
 
 fn task_mistake(lines: Str) -> Text {
@@ -24,7 +26,7 @@ fn task_mistake(lines: Str) -> Text {
 }
 
 test "a language inherits the plan's command and variables, and may replace them" {
-  setup = parse_setup(
+  setup = setup_of(
     "# Claims\nscreen 100x30\ntimeout 2s\nmarker _\nrun ./claims 'a b'\nenv A=1\n{languages}\nenv A=2=3\nrun other"
   )
   expect (setup.columns, setup.rows, setup.timeout, setup.marker) == (100, 30, 2s, '_')
@@ -60,7 +62,7 @@ test "a setting that can't be understood is refused, and not ignored" {
   expect setup_mistake("marker ab") == "1: expected one character"
   expect setup_mistake("colors 8") == "1: a plan has no setting called colors"
   expect setup_mistake("run x\nlanguage it\nsource") == "2: it needs an amounts line"
-  expect parse_setup("run x\nquiet 1s\n{languages}").quiet == 1s
+  expect setup_of("run x\nquiet 1s\n{languages}").quiet == 1s
 }
 
 table Move | line: Str         | action: Action? {
@@ -127,7 +129,7 @@ test "a second table in one step is a mistake" {
 test "known texts are kept as they're written, once each and in the plan's order" {
   text = "known b  #1\r\nrun x\n  known\ta \n# known c\nknown b  #1\nknown B #1\n{languages}"
   expect setup_mistake(text) == "none"
-  expect parse_known(text).keys() == ["b  #1", "a", "B #1"]
+  expect Outline.parse(text).known().keys() == ["b  #1", "a", "B #1"]
 }
 
 test "a known line is a mistake if it has no text, or is under a language or a task" {

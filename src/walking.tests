@@ -45,7 +45,12 @@ fn walks_with(french: Script) -> List<Walk> {
   Exec.register("fr", french)
   Exec.register("it", Script { steps: [:sleep(8s)] + program("Pagare", "g", "Importo", "Pagato") })
   book = book_of(catalogs)
-  walks = walk_all(plan.parse_setup(plan_text), book, plan.parse_tasks(plan_text, book)[0], ".")
+  walks = walk_all(
+    plan.Outline.parse(plan_text).setup(),
+    book,
+    plan.Outline.parse(plan_text).tasks(book)[0],
+    ".",
+  )
 
   expect shown(walks[0]) == ["Zahlen", "Betrag", "Bezahlt"] and walks[0].loss is none
   expect shown(walks[2]) == ["Pagare", "Importo", "Pagato"] and walks[2].loss is none
@@ -71,7 +76,7 @@ test "a version on the wrong screen gets no more keys, and isn't compared again"
   expect walks[1].loss?.reason == `"Amount" didn't appear within 10s`
   expect keys_sent_to("fr") == "p"
 
-  setup = plan.parse_setup(plan_text)
+  setup = plan.Outline.parse(plan_text).setup()
   languages = [0, 1, 2].map(
     step => views_at(setup, book_of(catalogs), walks, step).map(view => view.language)
   )
@@ -108,8 +113,8 @@ test "whatever fails, each screen is from its own step, and a walk that's cut sh
   Exec.register("fr", Script { steps: program("Payer", "p", "Montant", "Payé") })
   Exec.register("it", Script { steps: program("Pagare", "g", "Importo", "Pagato") })
   book = book_of(catalogs)
-  setup = plan.parse_setup(plan_text)
-  task = plan.parse_tasks(plan_text, book)[0]
+  setup = plan.Outline.parse(plan_text).setup()
+  task = plan.Outline.parse(plan_text).tasks(book)[0]
   walks = simulate(() => walk_all(setup, book, task, "."))
 
   expected = [
