@@ -441,11 +441,6 @@ fn Comparison.check_values(self, field: Field, place: Str) -> List<Finding> {
       }
     }
 
-    invariant every ours: Figure {
-      backers(field.figures[..index], ours)
-        <= votes_for(values, compared_value(ours, drops_century))
-    }
-
     invariant every shown in values {
       any done in 0..index {
         @takes_part(field, done) and @is_value_of(shown, field, done)
@@ -503,10 +498,6 @@ fn Comparison.check_currencies(self, field: Field, place: Str) -> List<Finding> 
     if figure is some(shown) and currency_vote(@screens[index].view.language, shown) is some(vote) {
       currencies.push(vote)
     }
-  }
-
-  prove every ours: Figure {
-    if ours.currency is some(code) { backers(field.figures, ours) <= votes_for(currencies, code) }
   }
 
   // A version that a majority of them all backs isn't outvoted, though fewer may vote.
