@@ -3,7 +3,7 @@
 There are no open questions.
 
 ## Rules that must always hold
-Where today's program falls short of a rule, the rule says so, and README.md's limits have an example.
+Where today's program falls short of a rule, the rule says so, and README.md says more.
 
 1. Screens are only compared with those from the same step of the same task.
 2. A version that loses its way gets no more keys, and the others carry on. *Exception:* with a short timeout, tracing its screen can make the others late.
